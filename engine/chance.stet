@@ -1,0 +1,43 @@
+// Every random choice comes from the id of the particle that it's about. An id depends only on the
+// particle's ancestry, and never on its lane, on other emitters or on births that were skipped.
+//
+// Any change here, or to the order of a caller's draws, changes every effect that users have made.
+import fnv
+import splitmix
+
+// The root of an emitter's ids. It comes from the name, since a position in the list would change
+// when another emitter was put in front.
+pub fn emitter_id(name: Str, seed: u64) -> u64 { fnv.hash_64(name) ^ splitmix.mix(seed) }
+
+// The id of an emitter's nth particle, or of the nth piece of a particle that bursts.
+pub fn child_id(parent: u64, nth: Size) -> u64 {
+  // Without the inner mix, children's ids would be the draws of the parent's own Stream.
+  splitmix.mix(splitmix.mix(~parent) +% u64(nth) *% splitmix.increment)
+}
+
+// The numbers from `low` to `high`. Each particle picks one of them, with even odds.
+pub data Between { low: F32, high: F32 }
+
+pub fn Between.new(low: F32, high: F32) -> Between { Between { low, high } }
+
+pub fn Between.exactly(value: F32) -> Between { Between(value, value) }
+
+// The number that's a fraction of the way from `low` to `high`.
+pub inline fn Between.at(self, fraction: F32) -> F32 { @low + (@high - @low) * fraction }
+
+// The choices that are made at one particle's birth.
+pub type Stream { state: u64 }
+
+pub fn Stream.new(id: u64) -> Stream { Stream { state: id } }
+
+pub fn Stream.bits(edit self) -> u32 { u32(splitmix.next(edit @state) >> 32) }
+
+pub fn Stream.fraction(edit self) -> F32 { fraction_of(@bits()) }
+
+pub fn Stream.pick(edit self, range: Between) -> F32 { range.at(@fraction()) }
+
+// Picks a number from a range of this width whose middle is zero.
+pub fn Stream.scatter(edit self, width: F32) -> F32 { (@fraction() - 0.5) * width }
+
+// Turns random bits into a number that's at least 0 and less than 1.
+pub inline fn fraction_of(bits: u32) -> F32 { F32(i32(bits >> 8)) * F32(1.0 / 16_777_216.0) }
