@@ -1,0 +1,47 @@
+// What the caller defines. Lengths are in the caller's own units, and the defaults suit pixels.
+// Speeds are per second, and angles are in degrees clockwise from up.
+import ./chance { Between }
+import ./geometry { Point }
+
+pub data Effect {
+  // Frames are numbered from 0 to frame_count - 1.
+  frame_count: u32,
+  frames_per_second: F32 = 30.0,
+
+  // More steps follow tight swirls more closely, and take longer.
+  steps_per_frame: u8 = 2,
+  emitters: List<Emitter> = [],
+  gravity: Point = Point(0.0, 600.0),
+}
+
+// Releases `count` particles evenly over `duration` frames, or all at once if that's 0.
+pub data Emitter {
+  // The name and the seed decide the emitter's random numbers. Change either for another take.
+  name: Text,
+  seed: u64 = 0,
+  count: u32,
+  start_frame: u32 = 0,
+  duration: u32 = 0,
+
+  // Particles start anywhere in a rectangle whose middle is `position`.
+  position: Point = Point {},
+  width: F32 = 0.0,
+  height: F32 = 0.0,
+  motion: Motion = Motion {},
+}
+
+// How one kind of particle is launched, and how it flies.
+pub data Motion {
+  // The middle and the whole width of the fan that particles are launched in.
+  direction: F32 = 0.0,
+  spread: F32 = 360.0,
+  speed: Between = Between(100.0, 300.0),
+
+  // In seconds. It's rounded to a whole number of steps, and is at least one.
+  life: Between = Between(1.0, 2.0),
+
+  // Multiplies gravity. Embers rise if it's negative.
+  weight: F32 = 1.0,
+}
+
+internal fn Effect.steps_per_second(self) -> F32 { @frames_per_second * F32(@steps_per_frame) }

@@ -1,0 +1,77 @@
+// Checks an effect once, so that the engine needn't check a number again.
+import ./chance { Between }
+import ./effect { Effect, Emitter, Motion }
+import ./geometry { Point }
+
+// An F32 this large can only move by sixteenths of a unit. Products of settings up to this size
+// also stay finite, so no particle ends up at infinity or NaN.
+const largest: F32 = 1_000_000.0
+
+// A lane counts its steps in an i32.
+const most_steps_of_life: F32 = 2_000_000_000.0
+
+// Names the first setting that's wrong, by a path such as "emitters[0].motion.speed.low".
+pub data InvalidEffect { setting: Text, problem: Text }
+
+InvalidEffect is Shown {
+  fn text(self) -> Text { "{@setting} {@problem}" }
+}
+
+pub fn check_effect(effect: Effect) {
+  check_count("frame_count", effect.frame_count)
+  check_count("steps_per_frame", effect.steps_per_frame)
+  check_number("frames_per_second", effect.frames_per_second, low: 1.0)
+  check_point("gravity", effect.gravity)
+
+  var names = Set<Text>()
+  for index, emitter in effect.emitters {
+    setting = "emitters[{index}]"
+
+    // Two emitters with one name would share their random numbers.
+    if names.has(emitter.name) {
+      refuse("{setting}.name", "is already used by another emitter")
+    }
+
+    names.add(emitter.name)
+    check_emitter(setting, emitter, effect.steps_per_second())
+  }
+}
+
+fn check_emitter(setting: Str, emitter: Emitter, steps_per_second: F32) {
+  check_point("{setting}.position", emitter.position)
+  check_number("{setting}.width", emitter.width, low: 0.0)
+  check_number("{setting}.height", emitter.height, low: 0.0)
+  check_motion("{setting}.motion", emitter.motion, steps_per_second)
+}
+
+fn check_motion(setting: Str, motion: Motion, steps_per_second: F32) {
+  longest_life = min(largest, most_steps_of_life / steps_per_second)
+  check_number("{setting}.direction", motion.direction)
+  check_number("{setting}.spread", motion.spread, low: 0.0, high: 360.0)
+  check_between("{setting}.speed", motion.speed, low: 0.0)
+  check_between("{setting}.life", motion.life, low: 0.0, high: longest_life)
+  check_number("{setting}.weight", motion.weight)
+}
+
+fn check_point(setting: Str, point: Point) {
+  check_number("{setting}.x", point.x)
+  check_number("{setting}.y", point.y)
+}
+
+fn check_between(setting: Str, range: Between, low: F32 = -largest, high: F32 = largest) {
+  check_number("{setting}.low", range.low, low, high)
+  check_number("{setting}.high", range.high, range.low, high)
+}
+
+fn check_number(setting: Str, number: F32, low: F32 = -largest, high: F32 = largest) {
+  // Written with `not`, this refuses a NaN too.
+  if not (low <= number <= high) {
+    refuse(setting, "is {number}, and must be from {low} to {high}")
+  }
+}
+
+fn check_count(setting: Str, count: Int) {
+  if count == 0 { refuse(setting, "must be at least 1") }
+}
+
+fn refuse(setting: Str, problem: Str) { fail InvalidEffect { setting, problem } }

@@ -1,0 +1,63 @@
+// What's said about a valid effect after one change to it.
+fn verdict(change: fn(edit Effect)) -> Text {
+  var effect = Effect { frame_count: 10, emitters: [Emitter { name: "sparks", count: 5 }] }
+  change(edit effect)
+  check_effect(effect) catch problem { return "{problem}" }
+  "valid"
+}
+
+test "an effect needs frames and steps, but no emitters" {
+  expect verdict((edit it) => it.emitters.clear()) == "valid"
+  expect verdict((edit it) => { it.frame_count = 0 }) == "frame_count must be at least 1"
+  expect verdict((edit it) => { it.steps_per_frame = 0 }) == "steps_per_frame must be at least 1"
+  expect verdict((edit it) => { it.frames_per_second = 0.0 })
+    == "frames_per_second is 0, and must be from 1 to 1000000"
+}
+
+test "emitters can't share a name" {
+  expect verdict((edit it) => it.emitters.push(Emitter { name: "sparks", count: 1 }))
+    == "emitters[1].name is already used by another emitter"
+}
+
+test "a range can't run backward" {
+  expect verdict((edit it) => { it.emitters[0].motion.speed = Between(5.0, 4.0) })
+    == "emitters[0].motion.speed.high is 4, and must be from 5 to 1000000"
+}
+
+test "a life has to fit in a lane's count of steps" {
+  expect verdict((edit it) => {
+    it.frames_per_second = 100_000.0
+    it.emitters[0].motion.life.high = 10_001.0
+  }) == "emitters[0].motion.life.high is 10001, and must be from 1 to 10000"
+}
+
+// Expects a setting to refuse each number that isn't finite or is too large.
+fn expect_checked(setting: Str, set: fn(edit Effect, F32)) {
+  for bad in [F32.nan(), F32.infinity(), -F32.infinity(), F32(2e6)] {
+    expect verdict((edit it) => set(edit it, bad)).starts_with("{setting} is {bad}")
+  }
+}
+
+test "an emitter's numbers are checked" {
+  expect_checked("emitters[0].position.x", (edit it, bad) => { it.emitters[0].position.x = bad })
+  expect_checked("emitters[0].width", (edit it, bad) => { it.emitters[0].width = bad })
+  expect_checked("emitters[0].height", (edit it, bad) => { it.emitters[0].height = bad })
+}
+
+test "a motion's numbers are checked" {
+  bad = F32.nan()
+  (setting, motion) = each(
+    ("direction", Motion { direction: bad }),
+    ("spread", Motion { spread: 361.0 }),
+    ("speed.low", Motion { speed: Between(-1.0, 1.0) }),
+    ("life.high", Motion { life: Between(1.0, bad) }),
+    ("weight", Motion { weight: bad }),
+  )
+
+  expect verdict((edit it) => { it.emitters[0].motion = motion })
+    .starts_with("emitters[0].motion.{setting} is")
+}
+
+test "the forces' numbers are checked" {
+  expect_checked("gravity.y", (edit it, bad) => { it.gravity.y = bad })
+}
