@@ -1,0 +1,79 @@
+// Stores particles of one kind, each in a SIMD lane of its own.
+//
+// A particle keeps its lane for life, and a lane that falls vacant is refilled by a later birth.
+// Moving a survivor into the gap would change the order of drawing, and overlaps would flicker.
+import masks
+import ./geometry { Point }
+
+pub const lane_count = 16
+
+pub type Lane = masks.Lane16
+
+// A Point for each lane.
+pub data Points {
+  x: [F32; lane_count] = [0.0; lane_count],
+  y: [F32; lane_count] = [0.0; lane_count],
+}
+
+pub inline fn Points.at(self, lane: Lane) -> Point { Point(@x[lane], @y[lane]) }
+
+pub inline fn Points.set(edit self, lane: Lane, point: Point) {
+  @x[lane] = point.x
+  @y[lane] = point.y
+}
+
+// The particles that are advanced together. Vacant lanes are computed too, and then ignored.
+pub data Block {
+  position: Points = Points {},
+  velocity: Points = Points {},
+
+  // How much of the next step the particle moves for. It's only less than 1 after a birth that was
+  // due between two steps, which keeps a steady stream from clumping into bands.
+  next_move: [F32; lane_count] = [0.0; lane_count],
+
+  // This is 0 in a vacant lane.
+  steps_left: [i32; lane_count] = [0; lane_count],
+
+  // Has a bit for each lane that holds a particle.
+  live: u16 = 0,
+  life: [i32; lane_count] = [1; lane_count],
+  id: [u64; lane_count] = [0; lane_count],
+}
+
+pub data Newborn { id: u64, position: Point, velocity: Point, life: i32, first_move: F32 }
+
+fn Block.put(edit self, lane: Lane, newborn: Newborn) {
+  @position.set(lane, newborn.position)
+  @velocity.set(lane, newborn.velocity)
+  @next_move[lane] = newborn.first_move
+  @steps_left[lane] = newborn.life
+  @live |= u16(1) << lane
+  @life[lane] = newborn.life
+  @id[lane] = newborn.id
+}
+
+// Visits each lane whose bit is set in the mask, in order.
+pub inline fn each_lane(mask: u16, visit: fn(Lane)) {
+  var rest = u64(mask)
+  for _ in 0..mask.count_ones() {
+    visit(masks.first_set_bit(rest))
+    rest = masks.clear_first_set_bit(rest)
+  }
+}
+
+pub data Pool { blocks: List<Block> = [] }
+
+pub fn Pool.live_count(self) -> Size { @blocks.sum(block => Int(block.live.count_ones())) }
+
+// Puts `count` particles in the first vacant lanes, and then frees the blocks that are still empty.
+pub fn Pool.refill(edit self, count: Size, nth_newborn: fn(Size) -> Newborn) {
+  var at: Size = 0
+  for nth in 0..count {
+    while at < @blocks.size and @blocks[at].live == u16.max_value() { at += 1 }
+    if at == @blocks.size { @blocks.push(Block {}) }
+    edit block = @blocks[at]
+    block.put(masks.first_set_bit(u64(~block.live)), nth_newborn(nth))
+  }
+
+  @blocks.retain(block => block.live != 0)
+}
