@@ -1,0 +1,21 @@
+// An effect that has been checked, and laid out for the engine. It never changes.
+import ./chance
+import ./effect { Effect, Motion }
+import ./validation { check_effect }
+
+// Particles that share their settings, and so can share blocks of lanes.
+pub data Kind { emitter: Size, emitter_id: u64, motion: Motion }
+
+pub type Plan { pub readonly effect: Effect, pub readonly kinds: List<Kind> }
+
+pub fn Plan.new(take effect: Effect) -> Plan {
+  check_effect(effect)
+
+  var kinds = List<Kind>()
+  for index, emitter in effect.emitters {
+    emitter_id = chance.emitter_id(emitter.name, emitter.seed)
+    kinds.push(Kind { emitter: index, emitter_id, motion: emitter.motion })
+  }
+
+  Plan { effect, kinds }
+}

@@ -1,0 +1,44 @@
+// The whole state of an effect at one frame. The next frame depends only on this and the plan.
+import ./births
+import ./flight { Conditions, fly }
+import ./plan { Plan }
+import ./pool { Pool }
+
+// There's a pool for each of the plan's kinds.
+pub type World { pub readonly frame: Size, pub readonly pools: List<Pool> }
+
+pub fn World.at_start(plan: Plan) -> World {
+  var pools = List.filled(plan.kinds.size, Pool {})
+  give_birth(edit pools, plan, 0)
+  World { frame: 0, pools }
+}
+
+pub fn World.advance(edit self, plan: Plan) {
+  steps_per_frame = Int(plan.effect.steps_per_frame)
+  for step in @frame * steps_per_frame..(@frame + 1) * steps_per_frame {
+    move_particles(edit @pools, plan)
+    give_birth(edit @pools, plan, step + 1)
+  }
+
+  @frame += 1
+}
+
+fn move_particles(edit pools: [Pool], plan: Plan) {
+  seconds = 1.0 / plan.effect.steps_per_second()
+  for index, kind in plan.kinds {
+    gravity = plan.effect.gravity * kind.motion.weight
+    fly(edit pools[index].blocks, Conditions { seconds, gravity })
+  }
+}
+
+fn give_birth(edit pools: [Pool], plan: Plan, step: Int) {
+  for index, kind in plan.kinds {
+    emitter = plan.effect.emitters[kind.emitter]
+    first = births.due_before(plan.effect, emitter, step)
+    count = births.due_before(plan.effect, emitter, step + 1) - first
+    pools[index].refill(
+      count,
+      nth => births.emitted(plan.effect, emitter, kind.emitter_id, first + nth),
+    )
+  }
+}

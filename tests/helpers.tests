@@ -1,0 +1,25 @@
+import particles { Between, Effect, Emitter, Frame, Motion, Particle, Point, Timeline }
+
+pub fn played(effect: Effect) -> List<Frame> {
+  var timeline = Timeline(effect)
+  List.filled_by(effect.frame_count, number => timeline.frame(number))
+}
+
+// An effect of four seconds, with one particle that outlives it and leaves nothing to chance.
+pub fn one_throw(position: Point, direction: F32, speed: F32) -> Effect {
+  motion = Motion {
+    direction,
+    spread: 0.0,
+    speed: Between.exactly(speed),
+    life: Between.exactly(99.0),
+  }
+
+  Effect { frame_count: 121, emitters: [Emitter { name: "ball", count: 1, position, motion }] }
+}
+
+// The first particle of each frame.
+pub fn track(effect: Effect) -> List<Particle> {
+  played(effect).map(frame => frame.layers[0].particles[0])
+}
+
+pub fn is_near(a: Point, b: Point, tolerance: F32) -> Bool { (a - b).length() <= tolerance }
