@@ -7,6 +7,7 @@ import ./engine/chance
 import ./engine/effect
 import ./engine/frame
 import ./engine/geometry
+import ./engine/keyframes
 import ./engine/plan { Plan }
 import ./engine/validation
 import ./engine/world { World }
@@ -14,6 +15,9 @@ import ./engine/world { World }
 pub type Effect = effect.Effect
 pub type Emitter = effect.Emitter
 pub type Motion = effect.Motion
+pub type Swirl = effect.Swirl
+pub type Keyframe<T: Plain> = keyframes.Keyframe<T>
+pub type Ease = keyframes.Ease
 pub type InvalidEffect = validation.InvalidEffect
 
 pub type Frame = frame.Frame

@@ -45,5 +45,13 @@ fn launched(
   direction = heading(motion.direction + stream.scatter(motion.spread))
   speed = stream.pick(motion.speed)
   life = (stream.pick(motion.life) * effect.steps_per_second()).round_half_even()
-  Newborn { id, position, velocity: direction * speed, life: max(i32(life), 1), first_move: 1.0 }
+  Newborn {
+    id,
+    position,
+    velocity: direction * speed,
+    drag: stream.pick(motion.drag),
+    stream: stream.bits(),
+    life: max(i32(life), 1),
+    first_move: 1.0,
+  }
 }

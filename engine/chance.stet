@@ -39,5 +39,16 @@ pub fn Stream.pick(edit self, range: Between) -> F32 { range.at(@fraction()) }
 // Picks a number from a range of this width whose middle is zero.
 pub fn Stream.scatter(edit self, width: F32) -> F32 { (@fraction() - 0.5) * width }
 
+// In flight, a particle's stream has 32 bits, since vectors multiply those quickly. Its state moves
+// on by this step, and `scrambled` turns each state into random bits.
+pub const lane_stream_step: u32 = 0x9e37_79b9
+
+// This is MurmurHash3's finalizer.
+pub inline fn scrambled(state: u32) -> u32 {
+  var bits = (state ^ (state >> 16)) *% 0x85eb_ca6b
+  bits = (bits ^ (bits >> 13)) *% 0xc2b2_ae35
+  bits ^ (bits >> 16)
+}
+
 // Turns random bits into a number that's at least 0 and less than 1.
 pub inline fn fraction_of(bits: u32) -> F32 { F32(i32(bits >> 8)) * F32(1.0 / 16_777_216.0) }

@@ -2,6 +2,7 @@
 // Speeds are per second, and angles are in degrees clockwise from up.
 import ./chance { Between }
 import ./geometry { Point }
+import ./keyframes { Keyframe }
 
 pub data Effect {
   // Frames are numbered from 0 to frame_count - 1.
@@ -12,7 +13,18 @@ pub data Effect {
   steps_per_frame: u8 = 2,
   emitters: List<Emitter> = [],
   gravity: Point = Point(0.0, 600.0),
+
+  // The air's velocity. With no keys, the air is still.
+  wind: List<Keyframe<Point>> = [],
+  swirls: List<Swirl> = [],
+
+  // Multiplies every particle's drag. With no keys, it's 1.
+  drag: List<Keyframe<F32>> = [],
 }
+
+// Turns the air clockwise, or the other way if the speed is negative. The air has that speed at
+// `radius` from the center, and is slower both inside and outside. Each list needs a key.
+pub data Swirl { center: List<Keyframe<Point>>, radius: F32, speed: List<Keyframe<F32>> }
 
 // Releases `count` particles evenly over `duration` frames, or all at once if that's 0.
 pub data Emitter {
@@ -42,6 +54,13 @@ pub data Motion {
 
   // Multiplies gravity. Embers rise if it's negative.
   weight: F32 = 1.0,
+
+  // How quickly it takes on the air's velocity, per second. It falls no faster than gravity divided
+  // by this, and at 0 it ignores wind and swirls.
+  drag: Between = Between(1.0, 2.0),
+
+  // The typical acceleration from the little gusts that each particle meets on its own.
+  flutter: F32 = 0.0,
 }
 
 internal fn Effect.steps_per_second(self) -> F32 { @frames_per_second * F32(@steps_per_frame) }

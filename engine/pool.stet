@@ -26,6 +26,11 @@ pub inline fn Points.set(edit self, lane: Lane, point: Point) {
 pub data Block {
   position: Points = Points {},
   velocity: Points = Points {},
+  drag: [F32; lane_count] = [0.0; lane_count],
+
+  // The acceleration from flutter, and the state of the random stream that drives it.
+  gust: Points = Points {},
+  stream: [u32; lane_count] = [0; lane_count],
 
   // How much of the next step the particle moves for. It's only less than 1 after a birth that was
   // due between two steps, which keeps a steady stream from clumping into bands.
@@ -40,11 +45,22 @@ pub data Block {
   id: [u64; lane_count] = [0; lane_count],
 }
 
-pub data Newborn { id: u64, position: Point, velocity: Point, life: i32, first_move: F32 }
+pub data Newborn {
+  id: u64,
+  position: Point,
+  velocity: Point,
+  drag: F32,
+  stream: u32,
+  life: i32,
+  first_move: F32,
+}
 
 fn Block.put(edit self, lane: Lane, newborn: Newborn) {
   @position.set(lane, newborn.position)
   @velocity.set(lane, newborn.velocity)
+  @drag[lane] = newborn.drag
+  @gust.set(lane, Point {})
+  @stream[lane] = newborn.stream
   @next_move[lane] = newborn.first_move
   @steps_left[lane] = newborn.life
   @live |= u16(1) << lane

@@ -3,6 +3,8 @@ fn Pool.add(edit self, first_id: Size, count: Size) {
     id: u64(first_id + nth),
     position: Point {},
     velocity: Point {},
+    drag: 0.0,
+    stream: 0,
     life: 1,
     first_move: 1.0,
   })

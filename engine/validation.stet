@@ -1,11 +1,15 @@
 // Checks an effect once, so that the engine needn't check a number again.
 import ./chance { Between }
-import ./effect { Effect, Emitter, Motion }
+import ./effect { Effect, Emitter, Motion, Swirl }
 import ./geometry { Point }
+import ./keyframes { Keyframe }
 
 // An F32 this large can only move by sixteenths of a unit. Products of settings up to this size
 // also stay finite, so no particle ends up at infinity or NaN.
 const largest: F32 = 1_000_000.0
+
+// The engine divides by the square of a radius.
+const smallest_radius: F32 = 0.000_001
 
 // A lane counts its steps in an i32.
 const most_steps_of_life: F32 = 2_000_000_000.0
@@ -22,6 +26,9 @@ pub fn check_effect(effect: Effect) {
   check_count("steps_per_frame", effect.steps_per_frame)
   check_number("frames_per_second", effect.frames_per_second, low: 1.0)
   check_point("gravity", effect.gravity)
+  check_keys("wind", effect.wind, check_point)
+  check_keys("drag", effect.drag, (setting, drag) => check_number(setting, drag, low: 0.0))
+  for index, swirl in effect.swirls { check_swirl("swirls[{index}]", swirl) }
 
   var names = Set<Text>()
   for index, emitter in effect.emitters {
@@ -51,6 +58,30 @@ fn check_motion(setting: Str, motion: Motion, steps_per_second: F32) {
   check_between("{setting}.speed", motion.speed, low: 0.0)
   check_between("{setting}.life", motion.life, low: 0.0, high: longest_life)
   check_number("{setting}.weight", motion.weight)
+  check_between("{setting}.drag", motion.drag, low: 0.0)
+  check_number("{setting}.flutter", motion.flutter, low: 0.0)
+}
+
+fn check_swirl(setting: Str, swirl: Swirl) {
+  check_count("{setting}.center.size", swirl.center.size)
+  check_keys("{setting}.center", swirl.center, check_point)
+  check_number("{setting}.radius", swirl.radius, low: smallest_radius)
+  check_count("{setting}.speed.size", swirl.speed.size)
+  check_keys("{setting}.speed", swirl.speed, (key, speed) => check_number(key, speed))
+}
+
+fn check_keys<T: Plain>(
+  setting: Str,
+  keys: [Keyframe<T>],
+  check_value: fn(Str, T) fails InvalidEffect,
+) {
+  for index, key in keys {
+    if index > 0 and key.frame <= keys[index - 1].frame {
+      refuse("{setting}[{index}].frame", "must be later than the key before it")
+    }
+
+    check_value("{setting}[{index}].value", key.value)
+  }
 }
 
 fn check_point(setting: Str, point: Point) {

@@ -52,6 +52,8 @@ test "a motion's numbers are checked" {
     ("speed.low", Motion { speed: Between(-1.0, 1.0) }),
     ("life.high", Motion { life: Between(1.0, bad) }),
     ("weight", Motion { weight: bad }),
+    ("drag.low", Motion { drag: Between(-1.0, 1.0) }),
+    ("flutter", Motion { flutter: bad }),
   )
 
   expect verdict((edit it) => { it.emitters[0].motion = motion })
@@ -60,4 +62,25 @@ test "a motion's numbers are checked" {
 
 test "the forces' numbers are checked" {
   expect_checked("gravity.y", (edit it, bad) => { it.gravity.y = bad })
+  expect_checked("wind[0].value.x", (edit it, bad) => it.wind.push(Keyframe(0, Point(bad, 0.0))))
+  expect_checked("drag[0].value", (edit it, bad) => it.drag.push(Keyframe(0, bad)))
+}
+
+test "keys must be in order" {
+  frame = each(u32(4), 5)
+  expect verdict((edit it) => { it.drag = [Keyframe(5, 1.0), Keyframe(frame, 2.0)] })
+    == "drag[1].frame must be later than the key before it"
+}
+
+test "a swirl needs a center, a radius and a speed" {
+  good = Swirl { center: [Keyframe(0, Point {})], radius: 1.0, speed: [Keyframe(0, 1.0)] }
+  (expected, swirl) = each(
+    ("valid", good),
+    ("swirls[0].center.size", Swirl { ..good, center: [] }),
+    ("swirls[0].radius", Swirl { ..good, radius: 0.0 }),
+    ("swirls[0].speed.size", Swirl { ..good, speed: [] }),
+    ("swirls[0].speed[0].value", Swirl { ..good, speed: [Keyframe(0, F32.nan())] }),
+  )
+
+  expect verdict((edit it) => it.swirls.push(swirl)).starts_with(expected)
 }

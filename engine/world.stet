@@ -1,6 +1,7 @@
 // The whole state of an effect at one frame. The next frame depends only on this and the plan.
+import ./air { Air }
 import ./births
-import ./flight { Conditions, fly }
+import ./flight { Dynamics, fly }
 import ./plan { Plan }
 import ./pool { Pool }
 
@@ -16,18 +17,18 @@ pub fn World.at_start(plan: Plan) -> World {
 pub fn World.advance(edit self, plan: Plan) {
   steps_per_frame = Int(plan.effect.steps_per_frame)
   for step in @frame * steps_per_frame..(@frame + 1) * steps_per_frame {
-    move_particles(edit @pools, plan)
+    move_particles(edit @pools, plan, step)
     give_birth(edit @pools, plan, step + 1)
   }
 
   @frame += 1
 }
 
-fn move_particles(edit pools: [Pool], plan: Plan) {
-  seconds = 1.0 / plan.effect.steps_per_second()
+// Moves every particle from one step to the next, through the air as it is halfway between them.
+fn move_particles(edit pools: [Pool], plan: Plan, step: Int) {
+  air = Air.at(plan.effect, (F64(step) + 0.5) / F64(plan.effect.steps_per_frame))
   for index, kind in plan.kinds {
-    gravity = plan.effect.gravity * kind.motion.weight
-    fly(edit pools[index].blocks, Conditions { seconds, gravity })
+    fly(edit pools[index].blocks, Dynamics.of(plan.effect, kind.motion), air)
   }
 }
 

@@ -11,6 +11,7 @@ pub fn one_throw(position: Point, direction: F32, speed: F32) -> Effect {
     direction,
     spread: 0.0,
     speed: Between.exactly(speed),
+    drag: Between.exactly(0.0),
     life: Between.exactly(99.0),
   }
 
