@@ -14,6 +14,10 @@ pub fn due_before(effect: Effect, emitter: Emitter, step: Int) -> Size {
   Int(emitter.count).mul_div(elapsed, duration, :ceiling) else never
 }
 
+pub fn due_at(effect: Effect, emitter: Emitter, step: Int) -> Size {
+  due_before(effect, emitter, step + 1) - due_before(effect, emitter, step)
+}
+
 fn steps_of_release(effect: Effect, emitter: Emitter) -> Size {
   Int(emitter.duration) * effect.steps_per_frame
 }

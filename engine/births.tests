@@ -3,7 +3,7 @@ import ./chance { Between }
 const shot = Effect { frame_count: 100, frames_per_second: 30.0, steps_per_frame: 2 }
 
 fn due_by_step(emitter: Emitter) -> List<Int> {
-  List.filled_by(8, step => due_before(shot, emitter, step + 1) - due_before(shot, emitter, step))
+  List.filled_by(8, step => due_at(shot, emitter, step))
 }
 
 test "with no duration, every particle is due at the start" {

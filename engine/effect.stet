@@ -11,6 +11,9 @@ pub data Effect {
 
   // More steps follow tight swirls more closely, and take longer.
   steps_per_frame: u8 = 2,
+
+  // The most particles that may be alive at once. Births beyond it are skipped, and counted.
+  particle_limit: u32 = 100_000,
   emitters: List<Emitter> = [],
   gravity: Point = Point(0.0, 600.0),
 
@@ -34,6 +37,9 @@ pub data Emitter {
   count: u32,
   start_frame: u32 = 0,
   duration: u32 = 0,
+
+  // When a step's births don't all fit, higher priorities go first, and then earlier names.
+  priority: Int = 0,
 
   // Particles start anywhere in a rectangle whose middle is `position`.
   position: Point = Point {},

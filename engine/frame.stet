@@ -7,8 +7,16 @@ import ./world { World }
 // There's a layer for each of the effect's emitters, in their order.
 pub data Frame { number: Size, layers: List<Layer> }
 
-// Any two particles stay in the same order for as long as both are alive.
-pub data Layer { name: Text, particles: List<Particle> = [] }
+pub data Layer {
+  name: Text,
+
+  // Any two particles stay in the same order for as long as both are alive.
+  particles: List<Particle> = [],
+
+  // The births from frame 0 to this one, and those that were skipped at the particle limit.
+  born: Int = 0,
+  skipped: Int = 0,
+}
 
 pub data Particle {
   // It's the same in every frame, and whatever else is in the effect.
@@ -21,10 +29,15 @@ pub data Particle {
 
 pub fn Frame.particle_count(self) -> Size { @layers.sum(layer => layer.particles.size) }
 
+// Counts the births that were skipped at the particle limit, from frame 0 to this one.
+pub fn Frame.skipped(self) -> Int { @layers.sum(layer => layer.skipped) }
+
 pub fn frame_of(world: World, plan: Plan) -> Frame {
   var layers = plan.effect.emitters.map(emitter => Layer { name: emitter.name })
   for index, kind in plan.kinds {
     edit layer = layers[kind.emitter]
+    layer.born += world.pools[index].born
+    layer.skipped += world.pools[index].skipped
     layer.particles.reserve(world.pools[index].live_count())
     add_particles(edit layer.particles, world.pools[index].blocks)
   }

@@ -77,7 +77,8 @@ pub inline fn each_lane(mask: u16, visit: fn(Lane)) {
   }
 }
 
-pub data Pool { blocks: List<Block> = [] }
+// The counts are of every birth since the effect began.
+pub data Pool { blocks: List<Block> = [], born: Int = 0, skipped: Int = 0 }
 
 pub fn Pool.live_count(self) -> Size { @blocks.sum(block => Int(block.live.count_ones())) }
 
@@ -91,5 +92,6 @@ pub fn Pool.refill(edit self, count: Size, nth_newborn: fn(Size) -> Newborn) {
     block.put(masks.first_set_bit(u64(~block.live)), nth_newborn(nth))
   }
 
+  @born += count
   @blocks.retain(block => block.live != 0)
 }

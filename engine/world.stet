@@ -2,6 +2,7 @@
 import ./air { Air }
 import ./births
 import ./flight { Dynamics, fly }
+import ./limit { Request, share_room }
 import ./plan { Plan }
 import ./pool { Pool }
 
@@ -33,13 +34,20 @@ fn move_particles(edit pools: [Pool], plan: Plan, step: Int) {
 }
 
 fn give_birth(edit pools: [Pool], plan: Plan, step: Int) {
-  for index, kind in plan.kinds {
+  requests = plan.kinds.map(kind => {
+    emitter = plan.effect.emitters[kind.emitter]
+    Request { priority: kind.priority, count: births.due_at(plan.effect, emitter, step) }
+  })
+
+  room = plan.effect.particle_limit - pools.sum(pool => pool.live_count())
+  for index, granted in share_room(requests, room) {
+    kind = plan.kinds[index]
     emitter = plan.effect.emitters[kind.emitter]
     first = births.due_before(plan.effect, emitter, step)
-    count = births.due_before(plan.effect, emitter, step + 1) - first
     pools[index].refill(
-      count,
+      granted,
       nth => births.emitted(plan.effect, emitter, kind.emitter_id, first + nth),
     )
+    pools[index].skipped += requests[index].count - granted
   }
 }
