@@ -4,6 +4,7 @@
 pub module
 
 import ./engine/chance
+import ./engine/checkpoints { Checkpoints }
 import ./engine/effect
 import ./engine/frame
 import ./engine/geometry
@@ -35,13 +36,24 @@ NoSuchFrame is Shown {
   }
 }
 
-// Plays one effect. To change the effect, make a new Timeline.
-pub type Timeline { plan: Plan, playhead: World }
+// What a Timeline is keeping, and how much work it has done, to help with choosing a budget.
+pub data Usage { checkpoint_count: Size, checkpoint_bytes: Size, frames_simulated: Int }
 
-pub fn Timeline.new(take effect: Effect) -> Timeline fails InvalidEffect {
+// Plays one effect. To change the effect, make a new Timeline.
+pub type Timeline {
+  plan: Plan,
+  playhead: World,
+  checkpoints: Checkpoints,
+  frames_simulated: Int = 0,
+}
+
+// The budget is the most bytes that checkpoints may take. It changes how long a jump takes, and
+// never what a frame shows.
+pub fn Timeline.new(take effect: Effect, memory_budget: Size = 256 << 20) -> Timeline
+    fails InvalidEffect {
   plan = Plan(effect)
   playhead = World.at_start(plan)
-  Timeline { plan, playhead }
+  Timeline { plan, playhead, checkpoints: Checkpoints(memory_budget) }
 }
 
 // Returns a frame, which is exactly the same whichever frames were asked for before it.
@@ -52,7 +64,26 @@ pub fn Timeline.frame(edit self, number: Int) -> Frame fails NoSuchFrame {
   frame.frame_of(@playhead, @plan)
 }
 
+pub fn Timeline.usage(self) -> Usage {
+  Usage {
+    checkpoint_count: @checkpoints.worlds.size,
+    checkpoint_bytes: @checkpoints.bytes,
+    frames_simulated: @frames_simulated,
+  }
+}
+
+// Plays to a frame from the nearest place before it: the playhead, a checkpoint or the start.
 fn Timeline.seek(edit self, number: Size) {
-  if number < @playhead.frame { @playhead = World.at_start(@plan) }
-  for _ in @playhead.frame..number { @playhead.advance(@plan) }
+  is_rewind = number < @playhead.frame
+  if @checkpoints.latest_by(number) is some(checkpoint) {
+    if is_rewind or checkpoint.frame > @playhead.frame { @playhead = checkpoint }
+  } else if is_rewind {
+    @playhead = World.at_start(@plan)
+  }
+
+  for _ in @playhead.frame..number {
+    @playhead.advance(@plan)
+    @frames_simulated += 1
+    @checkpoints.offer(@playhead)
+  }
 }

@@ -45,6 +45,13 @@ pub data Block {
   id: [u64; lane_count] = [0; lane_count],
 }
 
+// What a Block takes in memory, rounded up. The language can't say, so this has to grow by hand
+// whenever Block does.
+const block_bytes = 52 * lane_count + 32
+
+// An allowance for a Pool's own fields, and for its allocation.
+const pool_bytes = 64
+
 pub data Newborn {
   id: u64,
   position: Point,
@@ -81,6 +88,9 @@ pub inline fn each_lane(mask: u16, visit: fn(Lane)) {
 pub data Pool { blocks: List<Block> = [], born: Int = 0, skipped: Int = 0 }
 
 pub fn Pool.live_count(self) -> Size { @blocks.sum(block => Int(block.live.count_ones())) }
+
+// The memory that a copy of the pool takes.
+pub fn Pool.bytes(self) -> Size { pool_bytes + @blocks.size * block_bytes }
 
 // Puts `count` particles in the first vacant lanes, and then frees the blocks that are still empty.
 pub fn Pool.refill(edit self, count: Size, nth_newborn: fn(Size) -> Newborn) {

@@ -6,13 +6,23 @@ import ./limit { Request, share_room }
 import ./plan { Plan }
 import ./pool { Pool }
 
-// There's a pool for each of the plan's kinds.
-pub type World { pub readonly frame: Size, pub readonly pools: List<Pool> }
+// An allowance for a World's own fields, and for its place in a list that has spare capacity.
+const world_bytes = 128
+
+pub type World {
+  pub readonly frame: Size,
+
+  // There's one for each of the plan's kinds.
+  pub readonly pools: List<Pool>,
+
+  // The memory that a copy of this world takes.
+  pub readonly bytes: Size,
+}
 
 pub fn World.at_start(plan: Plan) -> World {
   var pools = List.filled(plan.kinds.size, Pool {})
   give_birth(edit pools, plan, 0)
-  World { frame: 0, pools }
+  World { frame: 0, bytes: bytes_of(pools), pools }
 }
 
 pub fn World.advance(edit self, plan: Plan) {
@@ -23,7 +33,10 @@ pub fn World.advance(edit self, plan: Plan) {
   }
 
   @frame += 1
+  @bytes = bytes_of(@pools)
 }
+
+fn bytes_of(pools: [Pool]) -> Size { world_bytes + pools.sum(pool => pool.bytes()) }
 
 // Moves every particle from one step to the next, through the air as it is halfway between them.
 fn move_particles(edit pools: [Pool], plan: Plan, step: Int) {

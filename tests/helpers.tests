@@ -1,7 +1,8 @@
 import particles { Between, Effect, Emitter, Frame, Motion, Particle, Point, Timeline }
 
+// Every frame in order, with no help from checkpoints.
 pub fn played(effect: Effect) -> List<Frame> {
-  var timeline = Timeline(effect)
+  var timeline = Timeline(effect, memory_budget: 0)
   List.filled_by(effect.frame_count, number => timeline.frame(number))
 }
 

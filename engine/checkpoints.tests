@@ -1,0 +1,44 @@
+import ./effect { Effect, Emitter }
+import ./plan { Plan }
+
+// Offers every frame of an effect with no particles, whose worlds are all the same size.
+fn after_playing(frames: Size, room_for: Size) -> Checkpoints {
+  plan = Plan(Effect { frame_count: 10_000 })
+  var world = World.at_start(plan)
+  var checkpoints = Checkpoints(world.bytes * room_for)
+  for _ in 0..frames {
+    world.advance(plan)
+    checkpoints.offer(world)
+    checkpoints.offer(world)
+  }
+
+  checkpoints
+}
+
+fn Checkpoints.frames(self) -> List<Int> { @worlds.map(world => Int(world.frame)).sorted() }
+
+expect after_playing(100, room_for: 0).frames() == []
+expect after_playing(16, room_for: 9).frames() == [4, 8, 12, 16]
+expect after_playing(32, room_for: 4).frames() == [8, 16, 24, 32]
+expect after_playing(130, room_for: 4).frames() == [32, 64, 96, 128]
+
+test "a long shot is thinned even if the budget is large" {
+  expect after_playing(8192, room_for: 9999).frames() == List.filled_by(1024, nth => 8 * (nth + 1))
+}
+
+test "the latest checkpoint by a frame is found" {
+  checkpoints = after_playing(32, room_for: 4)
+  expect [7, 8, 23, 99].map(frame => checkpoints.latest_by(frame)?.frame else 0) == [0, 8, 16, 32]
+}
+
+test "a world that's too large doesn't push the others out" {
+  plan =
+    Plan(Effect { frame_count: 9, emitters: [Emitter { name: "a", count: 999, start_frame: 8 }] })
+  var world = World.at_start(plan), checkpoints = Checkpoints(5000)
+  for _ in 0..8 {
+    world.advance(plan)
+    checkpoints.offer(world)
+  }
+
+  expect checkpoints.frames() == [4]
+}
