@@ -16,6 +16,8 @@ import ./engine/world { World }
 pub type Effect = effect.Effect
 pub type Emitter = effect.Emitter
 pub type Motion = effect.Motion
+pub type Obstacle = effect.Obstacle
+pub type Shape = effect.Shape
 pub type Swirl = effect.Swirl
 pub type Keyframe<T: Plain> = keyframes.Keyframe<T>
 pub type Ease = keyframes.Ease

@@ -15,6 +15,7 @@ pub data Effect {
   // The most particles that may be alive at once. Births beyond it are skipped, and counted.
   particle_limit: u32 = 100_000,
   emitters: List<Emitter> = [],
+  obstacles: List<Obstacle> = [],
   gravity: Point = Point(0.0, 600.0),
 
   // The air's velocity. With no keys, the air is still.
@@ -28,6 +29,30 @@ pub data Effect {
 // Turns the air clockwise, or the other way if the speed is negative. The air has that speed at
 // `radius` from the center, and is slower both inside and outside. Each list needs a key.
 pub data Swirl { center: List<Keyframe<Point>>, radius: F32, speed: List<Keyframe<F32>> }
+
+// Particles meet an obstacle with their centers, and don't meet each other.
+pub data Obstacle {
+  shape: Shape,
+
+  // The share of its speed toward the surface that a particle rebounds with, from 0 to 1.
+  bounce: F32 = 0.3,
+
+  // 0 is ice, and 1 holds a particle on a slope of 45 degrees.
+  friction: F32 = 0.5,
+}
+
+pub type Shape =
+  // Everything below this y.
+  | floor(F32)
+
+  // Everything behind an endless line, given by a point on it and the direction that it faces.
+  | wall(Point, F32)
+
+  // The top left and bottom right corners.
+  | box(Point, Point)
+
+  // The center and the radius.
+  | circle(Point, F32)
 
 // Releases `count` particles evenly over `duration` frames, or all at once if that's 0.
 pub data Emitter {

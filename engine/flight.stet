@@ -3,14 +3,23 @@ import masks
 import ./air { Air }
 import ./chance { fraction_of, lane_stream_step, scrambled }
 import ./effect { Effect, Motion }
-import ./geometry { Point }
-import ./pool { Block, Points, lane_count }
+import ./geometry { Point, larger }
+import ./pool { Block, Lane, Points, lane_count }
+import ./scenery { Hits, Scenery }
 
 // A smaller job than this isn't worth handing to another core.
 const blocks_per_job = 512
 
 // About how long a gust of flutter lasts.
 const gust_seconds: F32 = 0.25
+
+// A particle that's wedged in a corner could bounce forever. After this many bounces in one step,
+// it waits where it is for the next.
+const most_bounces = 3
+
+// A sliding particle leaves its surface at this slope at least. If it went exactly along it,
+// rounding could make it hit again at once, and stick. Much more would show as extra friction.
+const least_lift: F32 = 0.000_002
 
 // The numbers that a step of one kind of particle needs, and that are the same at every step.
 pub data Dynamics { seconds: F32, gravity: Point, gust_kept: F32, gust_added: F32 }
@@ -24,15 +33,15 @@ pub fn Dynamics.of(effect: Effect, motion: Motion) -> Dynamics {
   Dynamics { seconds, gravity: effect.gravity * motion.weight, gust_kept, gust_added }
 }
 
-pub fn fly(edit blocks: [Block], dynamics: Dynamics, air: Air) {
-  blocks.parallel_chunks(blocks_per_job, (_, edit job) => fly_job(edit job, dynamics, air))
+pub fn fly(edit blocks: [Block], dynamics: Dynamics, air: Air, scenery: Scenery) {
+  blocks.parallel_chunks(blocks_per_job, (_, edit job) => fly_job(edit job, dynamics, air, scenery))
 }
 
-simd fn fly_job(edit blocks: [Block], dynamics: Dynamics, air: Air) {
+simd fn fly_job(edit blocks: [Block], dynamics: Dynamics, air: Air, scenery: Scenery) {
   for edit block in blocks {
     if dynamics.gust_added > 0.0 { flutter(edit block, dynamics) }
     accelerate(edit block, dynamics, air)
-    travel(edit block, dynamics)
+    travel(edit block, dynamics, scenery)
     grow_older(edit block)
   }
 }
@@ -64,11 +73,47 @@ inline fn accelerate(edit block: Block, dynamics: Dynamics, air: Air) {
   }
 }
 
-inline fn travel(edit block: Block, dynamics: Dynamics) {
+inline fn travel(edit block: Block, dynamics: Dynamics, scenery: Scenery) {
+  // A vacant lane gets no time, so that it can't slow its block down by hitting something.
+  var seconds_left = [F32(0.0); lane_count]
   for lane in 0..lane_count {
-    path = block.velocity.at(lane) * (block.next_move[lane] * dynamics.seconds)
-    block.position.set(lane, block.position.at(lane) + path)
+    seconds = block.next_move[lane] * dynamics.seconds
+    seconds_left[lane] = if block.steps_left[lane] > 0 { seconds } else { 0.0 }
   }
+
+  for _ in 0..most_bounces {
+    var path = Points {}
+    for lane in 0..lane_count { path.set(lane, block.velocity.at(lane) * seconds_left[lane]) }
+    hits = scenery.first_hits(block.position, path)
+    for lane in 0..lane_count {
+      block.position.set(lane, block.position.at(lane) + path.at(lane) * hits.share[lane])
+      seconds_left[lane] *= 1.0 - hits.share[lane]
+    }
+
+    if masks.bitmask_x16(lane => hits.share[lane] < 1.0) == 0 { break }
+    for lane in 0..lane_count { bounce(edit block, lane, hits, dynamics) }
+  }
+}
+
+inline fn bounce(edit block: Block, lane: Lane, hits: Hits, dynamics: Dynamics) {
+  is_hit = hits.share[lane] < 1.0
+  normal = hits.normal.at(lane)
+  along = normal.quarter_turn()
+
+  // Going back onto the surface at each contact keeps rounding from sinking a particle into it.
+  position = block.position.at(lane)
+  block.position.set_if(is_hit, lane, position - normal * (normal.dot(position) - hits.level[lane]))
+
+  velocity = block.velocity.at(lane)
+  impact = -normal.dot(velocity)
+
+  // The velocity has the whole step's gravity in it, however early the hit came. Unless that's
+  // taken off, it feeds a small hop that never dies down.
+  from_gravity = normal.dot(dynamics.gravity).abs() * dynamics.seconds
+  rebound = larger(impact * hits.bounce[lane] - from_gravity, 0.0)
+  slide = larger(along.dot(velocity).abs() - (impact + rebound) * hits.friction[lane], 0.0)
+  away = normal * larger(rebound, slide * least_lift) + along * slide.copysign(along.dot(velocity))
+  block.velocity.set_if(is_hit, lane, away)
 }
 
 inline fn grow_older(edit block: Block) {

@@ -35,3 +35,12 @@ pub fn heading(degrees: F32) -> Point {
   turns = [near_up, near_up.quarter_turn(), -near_up, -near_up.quarter_turn()]
   turns[Int(quarters).floor_mod(4)]
 }
+
+// Each of these is one vector instruction. `max` and `min` take several, to handle NaN and -0.0.
+pub inline fn larger(a: F32, b: F32) -> F32 {
+  if a > b { a } else { b }
+}
+
+pub inline fn smaller(a: F32, b: F32) -> F32 {
+  if a < b { a } else { b }
+}

@@ -22,6 +22,12 @@ pub inline fn Points.set(edit self, lane: Lane, point: Point) {
   @y[lane] = point.y
 }
 
+// Stores to the lane either way, so that a loop over the lanes has no branch.
+pub inline fn Points.set_if(edit self, should_set: Bool, lane: Lane, point: Point) {
+  @x[lane] = if should_set { point.x } else { @x[lane] }
+  @y[lane] = if should_set { point.y } else { @y[lane] }
+}
+
 // The particles that are advanced together. Vacant lanes are computed too, and then ignored.
 pub data Block {
   position: Points = Points {},

@@ -1,6 +1,6 @@
 // Checks an effect once, so that the engine needn't check a number again.
 import ./chance { Between }
-import ./effect { Effect, Emitter, Motion, Swirl }
+import ./effect { Effect, Emitter, Motion, Obstacle, Swirl }
 import ./geometry { Point }
 import ./keyframes { Keyframe }
 
@@ -29,6 +29,7 @@ pub fn check_effect(effect: Effect) {
   check_keys("wind", effect.wind, check_point)
   check_keys("drag", effect.drag, (setting, drag) => check_number(setting, drag, low: 0.0))
   for index, swirl in effect.swirls { check_swirl("swirls[{index}]", swirl) }
+  for index, obstacle in effect.obstacles { check_obstacle("obstacles[{index}]", obstacle) }
 
   var names = Set<Text>()
   for index, emitter in effect.emitters {
@@ -68,6 +69,29 @@ fn check_swirl(setting: Str, swirl: Swirl) {
   check_number("{setting}.radius", swirl.radius, low: smallest_radius)
   check_count("{setting}.speed.size", swirl.speed.size)
   check_keys("{setting}.speed", swirl.speed, (key, speed) => check_number(key, speed))
+}
+
+fn check_obstacle(setting: Str, obstacle: Obstacle) {
+  check_number("{setting}.bounce", obstacle.bounce, low: 0.0, high: 1.0)
+  check_number("{setting}.friction", obstacle.friction, low: 0.0)
+  match obstacle.shape {
+    :floor(y) => check_number("{setting}.shape.y", y)
+    :wall(through, facing) => {
+      check_point("{setting}.shape.point", through)
+      check_number("{setting}.shape.direction", facing)
+    }
+    :box(top_left, bottom_right) => {
+      check_point("{setting}.shape.top_left", top_left)
+      check_point("{setting}.shape.bottom_right", bottom_right)
+      if bottom_right.x <= top_left.x or bottom_right.y <= top_left.y {
+        refuse("{setting}.shape.bottom_right", "must be below and to the right of the top left")
+      }
+    }
+    :circle(center, radius) => {
+      check_point("{setting}.shape.center", center)
+      check_number("{setting}.shape.radius", radius, low: smallest_radius)
+    }
+  }
 }
 
 fn check_keys<T: Plain>(

@@ -84,3 +84,16 @@ test "a swirl needs a center, a radius and a speed" {
 
   expect verdict((edit it) => it.swirls.push(swirl)).starts_with(expected)
 }
+
+test "an obstacle needs some area, and can't add energy" {
+  (expected, obstacle) = each(
+    ("bounce", Obstacle { shape: :floor(0.0), bounce: 1.1 }),
+    ("friction", Obstacle { shape: :floor(0.0), friction: -1.0 }),
+    ("shape.y", Obstacle { shape: :floor(F32.nan()) }),
+    ("shape.direction", Obstacle { shape: :wall(Point {}, F32.infinity()) }),
+    ("shape.bottom_right", Obstacle { shape: :box(Point {}, Point(1.0, 0.0)) }),
+    ("shape.radius", Obstacle { shape: :circle(Point {}, 0.0) }),
+  )
+
+  expect verdict((edit it) => it.obstacles.push(obstacle)).starts_with("obstacles[0].{expected} ")
+}

@@ -42,7 +42,7 @@ fn bytes_of(pools: [Pool]) -> Size { world_bytes + pools.sum(pool => pool.bytes(
 fn move_particles(edit pools: [Pool], plan: Plan, step: Int) {
   air = Air.at(plan.effect, (F64(step) + 0.5) / F64(plan.effect.steps_per_frame))
   for index, kind in plan.kinds {
-    fly(edit pools[index].blocks, Dynamics.of(plan.effect, kind.motion), air)
+    fly(edit pools[index].blocks, Dynamics.of(plan.effect, kind.motion), air, plan.scenery)
   }
 }
 

@@ -1,0 +1,146 @@
+// Obstacles, as flat faces and discs, and where a particle's path first meets one.
+//
+// The whole path is tested and not just its end, so a fast particle can't skip over a thin
+// obstacle.
+import masks
+import ./effect { Obstacle }
+import ./geometry { Point, heading, larger }
+import ./pool { Lane, Points, lane_count }
+
+// Rounding can leave a resting particle just inside an obstacle. It still counts as outside down to
+// this fraction of the obstacle's coordinates, which is about a hundred roundings.
+const skin_share: F32 = 0.000_01
+
+pub data Surface { bounce: F32, friction: F32 }
+
+// The points whose dot product with `normal` is `level`, and with its quarter turn is from `start`
+// to `end`. It stops a particle that's heading into it, unless that's over `depth` behind it.
+pub data Face { normal: Point, level: F32, start: F32, end: F32, depth: F32, surface: Surface }
+
+// A particle that's within `core` of the center was born there, and is free to leave.
+pub data Disc { center: Point, radius: F32, core: F32, surface: Surface }
+
+pub data Scenery { faces: List<Face> = [], discs: List<Disc> = [] }
+
+pub fn Scenery.of(obstacles: [Obstacle]) -> Scenery {
+  var scenery = Scenery {}
+  for obstacle in obstacles {
+    surface = Surface { bounce: obstacle.bounce, friction: obstacle.friction }
+    match obstacle.shape {
+      :floor(y) => scenery.faces.push(wall(Point(0.0, y), 0.0, surface))
+      :wall(through, facing) => scenery.faces.push(wall(through, facing, surface))
+      :box(top_left, bottom_right) => for facing in [F32(0.0), 90.0, 180.0, 270.0] {
+        scenery.faces.push(side_of_box(top_left, bottom_right, facing, surface))
+      }
+      :circle(center, radius) => {
+        skin = min((center.length() + radius) * skin_share, radius / 2.0)
+        scenery.discs.push(Disc { center, radius, core: radius - skin, surface })
+      }
+    }
+  }
+
+  scenery
+}
+
+fn wall(through: Point, facing: F32, surface: Surface) -> Face {
+  normal = heading(facing)
+  far = F32.infinity()
+  Face { normal, level: normal.dot(through), start: -far, end: far, depth: far, surface }
+}
+
+fn side_of_box(corner: Point, opposite: Point, facing: F32, surface: Surface) -> Face {
+  normal = heading(facing)
+  along = normal.quarter_turn()
+  skin = max(corner.length(), opposite.length()) * skin_share
+  Face {
+    normal,
+    level: max(normal.dot(corner), normal.dot(opposite)),
+    start: min(along.dot(corner), along.dot(opposite)) - skin,
+    end: max(along.dot(corner), along.dot(opposite)) + skin,
+
+    // Any deeper, and a thin box's underside would catch a particle that's leaving its top.
+    depth: min(skin, normal.dot(opposite - corner).abs() / 2.0),
+    surface,
+  }
+}
+
+// The first surface on each lane's path, as the line that touches it there.
+pub data Hits {
+  // How much of the path is clear. It's 1 if nothing is hit, and the other fields are then 0.
+  share: [F32; lane_count] = [1.0; lane_count],
+  normal: Points = Points {},
+  level: [F32; lane_count] = [0.0; lane_count],
+  bounce: [F32; lane_count] = [0.0; lane_count],
+  friction: [F32; lane_count] = [0.0; lane_count],
+}
+
+pub inline fn Scenery.first_hits(self, from: Points, path: Points) -> Hits {
+  var hits = Hits {}
+  for face in @faces { hits.meet_face(face, from, path) }
+  for disc in @discs { hits.meet_disc(disc, from, path) }
+  hits
+}
+
+inline fn Hits.meet_face(edit self, face: Face, from: Points, path: Points) {
+  if masks.bitmask_x16(lane => face.is_line_crossed(from.at(lane), path.at(lane))) == 0 { return }
+  for lane in 0..lane_count {
+    (start, move) = (from.at(lane), path.at(lane))
+    share = larger(face.normal.dot(start) - face.level, 0.0) / -face.normal.dot(move)
+    along = face.normal.quarter_turn().dot(start + move * share)
+    is_hit = face.is_line_crossed(start, move) & (face.start <= along) & (along <= face.end)
+    @keep_if_first(lane, is_hit, share, face.normal, face.level, face.surface)
+  }
+}
+
+inline fn Face.is_line_crossed(self, start: Point, move: Point) -> Bool {
+  height = @normal.dot(start) - @level
+  descent = -@normal.dot(move)
+  (descent > 0.0) & (descent > height) & (height >= -@depth)
+}
+
+inline fn Hits.meet_disc(edit self, disc: Disc, from: Points, path: Points) {
+  if masks.bitmask_x16(lane => disc.is_within_reach(from.at(lane), path.at(lane))) == 0 { return }
+  for lane in 0..lane_count {
+    (start, move) = (from.at(lane), path.at(lane))
+    outward = start - disc.center
+    per_length = 1.0 / move.length()
+    ahead = -outward.dot(move) * per_length
+    aside = outward.dot(move.quarter_turn()) * per_length
+    half_chord_squared = disc.radius * disc.radius - aside * aside
+    share = larger(ahead - half_chord_squared.sqrt(), 0.0) * per_length
+    contact = outward + move * share
+    distance = contact.length()
+    normal = contact * (1.0 / distance)
+
+    // On a path that's millions of times longer than the radius, `contact` can round to the center.
+    is_hit = disc.is_within_reach(start, move) & (half_chord_squared > 0.0) & (distance > 0.0)
+    @keep_if_first(lane, is_hit, share, normal, normal.dot(disc.center) + disc.radius, disc.surface)
+  }
+}
+
+// Whether a particle is outside, heading closer, and near enough that it might arrive.
+inline fn Disc.is_within_reach(self, start: Point, move: Point) -> Bool {
+  outward = start - @center
+  distance_squared = outward.dot(outward)
+  reach = @radius + move.x.abs() + move.y.abs()
+  (distance_squared >= @core * @core)
+    & (outward.dot(move) < 0.0)
+    & (distance_squared <= reach * reach)
+}
+
+inline fn Hits.keep_if_first(
+  edit self,
+  lane: Lane,
+  is_hit: Bool,
+  share: F32,
+  normal: Point,
+  level: F32,
+  surface: Surface,
+) {
+  is_first = is_hit & (share < @share[lane])
+  @share[lane] = if is_first { share } else { @share[lane] }
+  @normal.set_if(is_first, lane, normal)
+  @level[lane] = if is_first { level } else { @level[lane] }
+  @bounce[lane] = if is_first { surface.bounce } else { @bounce[lane] }
+  @friction[lane] = if is_first { surface.friction } else { @friction[lane] }
+}

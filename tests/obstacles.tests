@@ -1,0 +1,103 @@
+import particles { Between, Effect, Emitter, Motion, Obstacle, Point, Shape }
+import ./helpers { is_near, one_throw, played, track }
+
+// Where a weightless particle is, a second after it leaves the origin.
+fn after_a_second(direction: F32, speed: F32, shape: Shape, bounce: F32 = 1.0) -> Point {
+  var effect = one_throw(Point {}, direction, speed)
+  effect.gravity = Point {}
+  effect.obstacles = [Obstacle { shape, bounce, friction: 0.0 }]
+  track(effect)[30].position
+}
+
+test "each shape reflects a particle like a mirror" {
+  (direction, shape, expected) = each<(F32, Shape, Point)>(
+    (180.0, :floor(31.0), Point(0.0, -38.0)),
+    (180.0, :wall(Point(0.0, 31.0), 45.0), Point(69.0, 31.0)),
+    (180.0, :box(Point(-5.0, 31.0), Point(5.0, 40.0)), Point(0.0, -38.0)),
+    (0.0, :box(Point(-5.0, -40.0), Point(5.0, -31.0)), Point(0.0, 38.0)),
+    (90.0, :box(Point(31.0, -5.0), Point(40.0, 5.0)), Point(-38.0, 0.0)),
+    (270.0, :box(Point(-40.0, -5.0), Point(-31.0, 5.0)), Point(38.0, 0.0)),
+    (90.0, :circle(Point(41.0, 0.0), 10.0), Point(-38.0, 0.0)),
+    (90.0, :circle(Point(41.0, 10.0), 14.142136), Point(31.0, -69.0)),
+  )
+
+  expect is_near(after_a_second(direction, 100.0, shape), expected, 0.01)
+}
+
+expect is_near(after_a_second(180.0, 100.0, :floor(31.0), bounce: 0.5), Point(0.0, -3.5), 0.01)
+
+test "a particle isn't stopped by what it misses, or starts inside and flies out of" {
+  shape = each(
+    Shape.box(Point(30.0, 0.1), Point(40.0, 5.0)),
+    :box(Point(30.0, -5.0), Point(40.0, -0.1)),
+    :circle(Point(40.0, 10.1), 10.0),
+    :box(Point(-9.0, -9.0), Point(9.0, 9.0)),
+    :circle(Point(5.0, 0.0), 10.0),
+    :wall(Point(20.0, 0.0), 90.0),
+  )
+
+  expect is_near(after_a_second(90.0, 100.0, shape), Point(100.0, 0.0), 0.01)
+}
+
+test "a particle that starts under the floor and heads down is put on it" {
+  expect after_a_second(180.0, 100.0, :floor(-20.0), bounce: 0.0) == Point(0.0, -20.0)
+}
+
+test "the fastest particle doesn't skip a thin obstacle" {
+  shape = each(Shape.box(Point(500.0, -5.0), Point(500.001, 5.0)), :circle(Point(500.0, 0.0), 0.1))
+  expect after_a_second(90.0, 1_000_000.0, shape).x < -900_000.0
+}
+
+test "a bouncing particle comes to a dead stop" {
+  var effect = one_throw(Point(0.0, 90.0), 90.0, 30.0)
+  effect.steps_per_frame = each(1, 2, 8)
+  effect.obstacles = [Obstacle { shape: :floor(100.0), bounce: each(0.0, 0.3, 0.6, 0.9) }]
+  ball = track(effect)
+  expect ball[110].position.y == 100.0
+  expect ball[110..].all(later => later.position == ball[110].position)
+}
+
+test "a particle slides down a slope unless friction holds it" {
+  var effect = one_throw(Point(300.0, 200.0), 0.0, 0.0)
+  effect.steps_per_frame = 20
+
+  // At 30 degrees, it accelerates by 600 * (0.5 - friction * 0.866).
+  (friction, distance) = each((F32(0.0), F32(150.0)), (0.2, 98.04), (0.6, 0.0))
+  effect.obstacles = [Obstacle { shape: :wall(Point(300.0, 200.0), 30.0), friction }]
+  expect is_near(
+    track(effect)[30].position,
+    Point(300.0, 200.0) + Point(0.866, 0.5) * distance,
+    0.4,
+  )
+}
+
+test "nothing leaks out of a funnel, or into the ball and box that are wedged in it" (
+  seed: u64,
+  bounce: u8,
+  speed: u16,
+) {
+  motion = Motion { speed: Between(0.0, F32(speed)), life: Between.exactly(9.0), flutter: 900.0 }
+  shapes: List<Shape> = [
+    :wall(Point(500.0, 500.0), 60.0),
+    :wall(Point(500.0, 500.0), -60.0),
+    :circle(Point(470.0, 450.0), 20.0),
+    :box(Point(515.0, 440.0), Point(560.0, 450.0)),
+  ]
+
+  effect = Effect {
+    frame_count: 60,
+    emitters: [
+      Emitter { name: "hail", seed, count: 48, position: Point(500.0, 400.0), width: 90.0, motion },
+    ],
+    obstacles: shapes.map(shape => Obstacle { shape, bounce: F32(bounce) / 255.0, friction: 0.1 }),
+  }
+
+  for frame in played(effect) {
+    for particle in frame.layers[0].particles {
+      Point { x, y } = particle.position
+      expect (500.0 - y) * 0.5 - (x - 500.0).abs() * 0.8660254 > -0.01
+      expect not is_near(particle.position, Point(470.0, 450.0), 19.99)
+      expect not (515.01 < x < 559.99 and 440.01 < y < 449.99)
+    }
+  }
+}
