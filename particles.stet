@@ -15,6 +15,7 @@ import ./engine/world { World }
 
 pub type Effect = effect.Effect
 pub type Emitter = effect.Emitter
+pub type Burst = effect.Burst
 pub type Motion = effect.Motion
 pub type Obstacle = effect.Obstacle
 pub type Shape = effect.Shape

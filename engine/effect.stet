@@ -71,6 +71,23 @@ pub data Emitter {
   width: F32 = 0.0,
   height: F32 = 0.0,
   motion: Motion = Motion {},
+
+  // The emitter's particles burst into the first of these, those pieces into the second, and so on.
+  bursts: List<Burst> = [],
+}
+
+// Replaces a particle with `count` pieces when it first touches an obstacle.
+pub data Burst {
+  count: u32,
+
+  // The share of the particles that burst, from 0 to 1. The others bounce.
+  chance: F32 = 1.0,
+
+  // With none, the pieces have their emitter's priority.
+  priority: Int? = none,
+
+  // Here a direction of 0 is straight out from the surface.
+  motion: Motion = Motion { spread: 140.0 },
 }
 
 // How one kind of particle is launched, and how it flies.

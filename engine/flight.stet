@@ -4,7 +4,7 @@ import ./air { Air }
 import ./chance { fraction_of, lane_stream_step, scrambled }
 import ./effect { Effect, Motion }
 import ./geometry { Point, larger }
-import ./pool { Block, Lane, Points, lane_count }
+import ./pool { Block, Lane, Points, has_lane, lane_count }
 import ./scenery { Hits, Scenery }
 
 // A smaller job than this isn't worth handing to another core.
@@ -81,6 +81,7 @@ inline fn travel(edit block: Block, dynamics: Dynamics, scenery: Scenery) {
     seconds_left[lane] = if block.steps_left[lane] > 0 { seconds } else { 0.0 }
   }
 
+  block.burst = 0
   for _ in 0..most_bounces {
     var path = Points {}
     for lane in 0..lane_count { path.set(lane, block.velocity.at(lane) * seconds_left[lane]) }
@@ -90,8 +91,19 @@ inline fn travel(edit block: Block, dynamics: Dynamics, scenery: Scenery) {
       seconds_left[lane] *= 1.0 - hits.share[lane]
     }
 
-    if masks.bitmask_x16(lane => hits.share[lane] < 1.0) == 0 { break }
+    touched = masks.bitmask_x16(lane => hits.share[lane] < 1.0)
+    if touched == 0 { break }
     for lane in 0..lane_count { bounce(edit block, lane, hits, dynamics) }
+
+    bursting = touched & block.fragile
+    block.burst |= bursting
+    if bursting == 0 { continue }
+    for lane in 0..lane_count {
+      is_bursting = has_lane(bursting, lane)
+      block.velocity.set_if(is_bursting, lane, hits.normal.at(lane))
+      block.steps_left[lane] = if is_bursting { 0 } else { block.steps_left[lane] }
+      seconds_left[lane] = if is_bursting { 0.0 } else { seconds_left[lane] }
+    }
   }
 }
 

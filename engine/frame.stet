@@ -1,6 +1,6 @@
 // What the caller gets to draw.
 import ./geometry { Point }
-import ./plan { Plan }
+import ./plan { Kind, Plan }
 import ./pool { Block, each_lane }
 import ./world { World }
 
@@ -21,6 +21,9 @@ pub data Layer {
 pub data Particle {
   // It's the same in every frame, and whatever else is in the effect.
   id: u64,
+
+  // This is 0 for an emitter's own particles, 1 for their pieces, and so on.
+  generation: u32,
   position: Point,
 
   // How much of its life is over, from 0 to 1.
@@ -39,17 +42,22 @@ pub fn frame_of(world: World, plan: Plan) -> Frame {
     layer.born += world.pools[index].born
     layer.skipped += world.pools[index].skipped
     layer.particles.reserve(world.pools[index].live_count())
-    add_particles(edit layer.particles, world.pools[index].blocks)
+    add_particles(edit layer.particles, world.pools[index].blocks, kind)
   }
 
   Frame { number: world.frame, layers }
 }
 
-fn add_particles(edit particles: List<Particle>, blocks: [Block]) {
+fn add_particles(edit particles: List<Particle>, blocks: [Block], kind: Kind) {
   for block in blocks {
     each_lane(block.live, lane => {
       age = 1.0 - F32(block.steps_left[lane]) / F32(block.life[lane])
-      particles.push(Particle { id: block.id[lane], position: block.position.at(lane), age })
+      particles.push(Particle {
+        id: block.id[lane],
+        generation: u32(kind.generation),
+        position: block.position.at(lane),
+        age,
+      })
     })
   }
 }

@@ -1,11 +1,23 @@
 // An effect that has been checked, and laid out for the engine. It never changes.
 import ./chance
-import ./effect { Effect, Motion }
+import ./effect { Effect, Emitter, Motion }
 import ./scenery { Scenery }
 import ./validation { check_effect }
 
 // Particles that share their settings, and so can share blocks of lanes.
-pub data Kind { emitter: Size, emitter_id: u64, priority: Int, motion: Motion }
+pub data Kind {
+  emitter: Size,
+  emitter_id: u64,
+
+  // This is 0 for the emitter's own particles, 1 for their pieces, and so on.
+  generation: Size,
+
+  // The place in the plan of the kind that bursts into this one.
+  parents: Size? = none,
+  priority: Int,
+  motion: Motion,
+  burst_chance: F32,
+}
 
 // The kinds are in the order that they get room in, which is highest priority first.
 pub type Plan {
@@ -18,17 +30,42 @@ pub fn Plan.new(take effect: Effect) -> Plan {
   check_effect(effect)
 
   var kinds = List<Kind>()
-  for index, emitter in effect.emitters {
-    emitter_id = chance.emitter_id(emitter.name, emitter.seed)
-    kinds.push(Kind {
-      emitter: index,
-      emitter_id,
-      priority: emitter.priority,
-      motion: emitter.motion,
-    })
-  }
+  for index, emitter in effect.emitters { kinds.append(kinds_of(emitter, index)) }
 
   // ~ reverses the order of Ints, as - would, but can't overflow.
   kinds.sort_by(kind => (~kind.priority, effect.emitters[kind.emitter].name[..]))
+  link_parents(edit kinds)
   Plan { scenery: Scenery.of(effect.obstacles), effect, kinds }
+}
+
+fn kinds_of(emitter: Emitter, index: Size) -> List<Kind> {
+  own = Kind {
+    emitter: index,
+    emitter_id: chance.emitter_id(emitter.name, emitter.seed),
+    generation: 0,
+    priority: emitter.priority,
+    motion: emitter.motion,
+    burst_chance: 0.0,
+  }
+
+  var kinds: List<Kind> = [own]
+  for parents, burst in emitter.bursts {
+    kinds[parents].burst_chance = burst.chance
+    kinds.push(Kind {
+      ..own,
+      generation: parents + 1,
+      priority: burst.priority else emitter.priority,
+      motion: burst.motion,
+    })
+  }
+
+  kinds
+}
+
+fn link_parents(edit kinds: [Kind]) {
+  var places = Map<(Int, Int), Size>()
+  for at, kind in kinds { places[(kind.emitter, kind.generation)] = at }
+  for edit kind in kinds {
+    kind.parents = places.get((kind.emitter, kind.generation - 1))
+  }
 }

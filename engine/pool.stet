@@ -47,6 +47,11 @@ pub data Block {
 
   // Has a bit for each lane that holds a particle.
   live: u16 = 0,
+
+  // The lanes that burst when they land, and those that did in the last step. Until a lane that has
+  // burst is refilled, its velocity holds the normal of the surface that it hit.
+  fragile: u16 = 0,
+  burst: u16 = 0,
   life: [i32; lane_count] = [1; lane_count],
   id: [u64; lane_count] = [0; lane_count],
 }
@@ -66,7 +71,11 @@ pub data Newborn {
   stream: u32,
   life: i32,
   first_move: F32,
+  is_fragile: Bool,
 }
+
+// Where a particle burst.
+pub data Landing { id: u64, position: Point, normal: Point }
 
 fn Block.put(edit self, lane: Lane, newborn: Newborn) {
   @position.set(lane, newborn.position)
@@ -77,9 +86,12 @@ fn Block.put(edit self, lane: Lane, newborn: Newborn) {
   @next_move[lane] = newborn.first_move
   @steps_left[lane] = newborn.life
   @live |= u16(1) << lane
+  @fragile = (@fragile & ~(u16(1) << lane)) | (u16(newborn.is_fragile) << lane)
   @life[lane] = newborn.life
   @id[lane] = newborn.id
 }
+
+pub inline fn has_lane(mask: u16, lane: Lane) -> Bool { (u32(mask) & (u32(1) << lane)) != 0 }
 
 // Visits each lane whose bit is set in the mask, in order.
 pub inline fn each_lane(mask: u16, visit: fn(Lane)) {
@@ -94,6 +106,20 @@ pub inline fn each_lane(mask: u16, visit: fn(Lane)) {
 pub data Pool { blocks: List<Block> = [], born: Int = 0, skipped: Int = 0 }
 
 pub fn Pool.live_count(self) -> Size { @blocks.sum(block => Int(block.live.count_ones())) }
+
+// Where particles burst in the last step. A refill overwrites these.
+pub fn Pool.landings(self) -> List<Landing> {
+  var landings = List<Landing>()
+  for block in @blocks {
+    each_lane(block.burst, lane => landings.push(Landing {
+      id: block.id[lane],
+      position: block.position.at(lane),
+      normal: block.velocity.at(lane),
+    }))
+  }
+
+  landings
+}
 
 // The memory that a copy of the pool takes.
 pub fn Pool.bytes(self) -> Size { pool_bytes + @blocks.size * block_bytes }

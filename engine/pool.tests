@@ -7,6 +7,7 @@ fn Pool.add(edit self, first_id: Size, count: Size) {
     stream: 0,
     life: 1,
     first_move: 1.0,
+    is_fragile: false,
   })
 }
 

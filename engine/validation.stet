@@ -50,6 +50,10 @@ fn check_emitter(setting: Str, emitter: Emitter, steps_per_second: F32) {
   check_number("{setting}.width", emitter.width, low: 0.0)
   check_number("{setting}.height", emitter.height, low: 0.0)
   check_motion("{setting}.motion", emitter.motion, steps_per_second)
+  for index, burst in emitter.bursts {
+    check_number("{setting}.bursts[{index}].chance", burst.chance, low: 0.0, high: 1.0)
+    check_motion("{setting}.bursts[{index}].motion", burst.motion, steps_per_second)
+  }
 }
 
 fn check_motion(setting: Str, motion: Motion, steps_per_second: F32) {

@@ -97,3 +97,13 @@ test "an obstacle needs some area, and can't add energy" {
 
   expect verdict((edit it) => it.obstacles.push(obstacle)).starts_with("obstacles[0].{expected} ")
 }
+
+test "a burst's numbers are checked" {
+  expect_checked("emitters[0].bursts[0].chance", (edit it, bad) => {
+    it.emitters[0].bursts.push(effect.Burst { count: 1, chance: bad })
+  })
+
+  expect_checked("emitters[0].bursts[0].motion.weight", (edit it, bad) => {
+    it.emitters[0].bursts.push(effect.Burst { count: 1, motion: Motion { weight: bad } })
+  })
+}

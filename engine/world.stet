@@ -1,6 +1,6 @@
 // The whole state of an effect at one frame. The next frame depends only on this and the plan.
 import ./air { Air }
-import ./births
+import ./births { Births }
 import ./flight { Dynamics, fly }
 import ./limit { Request, share_room }
 import ./plan { Plan }
@@ -47,20 +47,21 @@ fn move_particles(edit pools: [Pool], plan: Plan, step: Int) {
 }
 
 fn give_birth(edit pools: [Pool], plan: Plan, step: Int) {
-  requests = plan.kinds.map(kind => {
-    emitter = plan.effect.emitters[kind.emitter]
-    Request { priority: kind.priority, count: births.due_at(plan.effect, emitter, step) }
+  // Every landing has to be read before any pool is refilled.
+  due = plan.kinds.map(kind => if kind.parents is some(parents) {
+    Births.from_landings(plan.effect, kind, pools[parents].landings())
+  } else {
+    Births.from_emitter(plan.effect, kind, step)
+  })
+
+  requests = List.filled_by(due.size, at => Request {
+    priority: plan.kinds[at].priority,
+    count: due[at].count,
   })
 
   room = plan.effect.particle_limit - pools.sum(pool => pool.live_count())
-  for index, granted in share_room(requests, room) {
-    kind = plan.kinds[index]
-    emitter = plan.effect.emitters[kind.emitter]
-    first = births.due_before(plan.effect, emitter, step)
-    pools[index].refill(
-      granted,
-      nth => births.emitted(plan.effect, emitter, kind.emitter_id, first + nth),
-    )
-    pools[index].skipped += requests[index].count - granted
+  for at, granted in share_room(requests, room) {
+    pools[at].refill(granted, nth => due[at].newborn(plan.effect, plan.kinds[at], nth))
+    pools[at].skipped += due[at].count - granted
   }
 }
