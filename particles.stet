@@ -5,6 +5,7 @@ pub module
 
 import ./engine/chance
 import ./engine/checkpoints { Checkpoints }
+import ./engine/color
 import ./engine/effect
 import ./engine/frame
 import ./engine/geometry
@@ -17,6 +18,7 @@ pub type Effect = effect.Effect
 pub type Emitter = effect.Emitter
 pub type Burst = effect.Burst
 pub type Motion = effect.Motion
+pub type Look = effect.Look
 pub type Obstacle = effect.Obstacle
 pub type Shape = effect.Shape
 pub type Swirl = effect.Swirl
@@ -29,6 +31,7 @@ pub type Layer = frame.Layer
 pub type Particle = frame.Particle
 
 pub type Between = chance.Between
+pub type Color = color.Color
 pub type Point = geometry.Point
 
 pub data NoSuchFrame { number: Int, frame_count: u32 }

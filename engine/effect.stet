@@ -1,6 +1,7 @@
 // What the caller defines. Lengths are in the caller's own units, and the defaults suit pixels.
 // Speeds are per second, and angles are in degrees clockwise from up.
 import ./chance { Between }
+import ./color { Color, white }
 import ./geometry { Point }
 import ./keyframes { Keyframe }
 
@@ -11,6 +12,9 @@ pub data Effect {
 
   // More steps follow tight swirls more closely, and take longer.
   steps_per_frame: u8 = 2,
+
+  // How much of the motion since the last frame a streak shows, from 0 to 1.
+  shutter: F32 = 0.5,
 
   // The most particles that may be alive at once. Births beyond it are skipped, and counted.
   particle_limit: u32 = 100_000,
@@ -71,6 +75,7 @@ pub data Emitter {
   width: F32 = 0.0,
   height: F32 = 0.0,
   motion: Motion = Motion {},
+  look: Look = Look {},
 
   // The emitter's particles burst into the first of these, those pieces into the second, and so on.
   bursts: List<Burst> = [],
@@ -88,6 +93,7 @@ pub data Burst {
 
   // Here a direction of 0 is straight out from the surface.
   motion: Motion = Motion { spread: 140.0 },
+  look: Look = Look {},
 }
 
 // How one kind of particle is launched, and how it flies.
@@ -109,6 +115,22 @@ pub data Motion {
 
   // The typical acceleration from the little gusts that each particle meets on its own.
   flutter: F32 = 0.0,
+}
+
+// How one kind of particle is drawn. Changing this never moves a particle.
+pub data Look {
+  // Each particle picks one of these.
+  colors: List<Color> = [white],
+
+  // These multiply its color, blending from the first at its birth to the last as it expires.
+  tints: List<Color> = [],
+
+  // The diameter at birth, and what that has been multiplied by when it expires.
+  size: Between = Between(4.0, 8.0),
+  end_scale: F32 = 1.0,
+
+  // In degrees per second. It stops spinning while it's touching an obstacle.
+  spin: Between = Between(-360.0, 360.0),
 }
 
 internal fn Effect.steps_per_second(self) -> F32 { @frames_per_second * F32(@steps_per_frame) }

@@ -33,16 +33,31 @@ pub fn Dynamics.of(effect: Effect, motion: Motion) -> Dynamics {
   Dynamics { seconds, gravity: effect.gravity * motion.weight, gust_kept, gust_added }
 }
 
-pub fn fly(edit blocks: [Block], dynamics: Dynamics, air: Air, scenery: Scenery) {
-  blocks.parallel_chunks(blocks_per_job, (_, edit job) => fly_job(edit job, dynamics, air, scenery))
+pub fn fly(
+  edit blocks: [Block],
+  dynamics: Dynamics,
+  air: Air,
+  scenery: Scenery,
+  is_new_frame: Bool,
+) {
+  blocks.parallel_chunks(blocks_per_job, (_, edit job) => {
+    fly_job(edit job, dynamics, air, scenery, is_new_frame)
+  })
 }
 
-simd fn fly_job(edit blocks: [Block], dynamics: Dynamics, air: Air, scenery: Scenery) {
+simd fn fly_job(
+  edit blocks: [Block],
+  dynamics: Dynamics,
+  air: Air,
+  scenery: Scenery,
+  is_new_frame: Bool,
+) {
   for edit block in blocks {
+    if is_new_frame { block.previous = block.position }
     if dynamics.gust_added > 0.0 { flutter(edit block, dynamics) }
     accelerate(edit block, dynamics, air)
-    travel(edit block, dynamics, scenery)
-    grow_older(edit block)
+    touched = travel(edit block, dynamics, scenery)
+    grow_older(edit block, dynamics.seconds, touched)
   }
 }
 
@@ -73,7 +88,8 @@ inline fn accelerate(edit block: Block, dynamics: Dynamics, air: Air) {
   }
 }
 
-inline fn travel(edit block: Block, dynamics: Dynamics, scenery: Scenery) {
+// Returns a mask of the lanes that touched an obstacle.
+inline fn travel(edit block: Block, dynamics: Dynamics, scenery: Scenery) -> u16 {
   // A vacant lane gets no time, so that it can't slow its block down by hitting something.
   var seconds_left = [F32(0.0); lane_count]
   for lane in 0..lane_count {
@@ -81,7 +97,7 @@ inline fn travel(edit block: Block, dynamics: Dynamics, scenery: Scenery) {
     seconds_left[lane] = if block.steps_left[lane] > 0 { seconds } else { 0.0 }
   }
 
-  block.burst = 0
+  var touched: u16 = 0
   for _ in 0..most_bounces {
     var path = Points {}
     for lane in 0..lane_count { path.set(lane, block.velocity.at(lane) * seconds_left[lane]) }
@@ -91,12 +107,12 @@ inline fn travel(edit block: Block, dynamics: Dynamics, scenery: Scenery) {
       seconds_left[lane] *= 1.0 - hits.share[lane]
     }
 
-    touched = masks.bitmask_x16(lane => hits.share[lane] < 1.0)
-    if touched == 0 { break }
+    touching = masks.bitmask_x16(lane => hits.share[lane] < 1.0)
+    if touching == 0 { break }
+    touched |= touching
     for lane in 0..lane_count { bounce(edit block, lane, hits, dynamics) }
 
-    bursting = touched & block.fragile
-    block.burst |= bursting
+    bursting = touching & block.fragile
     if bursting == 0 { continue }
     for lane in 0..lane_count {
       is_bursting = has_lane(bursting, lane)
@@ -105,6 +121,9 @@ inline fn travel(edit block: Block, dynamics: Dynamics, scenery: Scenery) {
       seconds_left[lane] = if is_bursting { 0.0 } else { seconds_left[lane] }
     }
   }
+
+  block.burst = touched & block.fragile
+  touched
 }
 
 inline fn bounce(edit block: Block, lane: Lane, hits: Hits, dynamics: Dynamics) {
@@ -128,8 +147,9 @@ inline fn bounce(edit block: Block, lane: Lane, hits: Hits, dynamics: Dynamics) 
   block.velocity.set_if(is_hit, lane, away)
 }
 
-inline fn grow_older(edit block: Block) {
+inline fn grow_older(edit block: Block, seconds: F32, touched: u16) {
   for lane in 0..lane_count {
+    block.airtime[lane] += if has_lane(touched, lane) { 0.0 } else { seconds }
     block.next_move[lane] = 1.0
     block.steps_left[lane] = max(block.steps_left[lane], 1) - 1
   }

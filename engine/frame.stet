@@ -1,7 +1,9 @@
 // What the caller gets to draw.
+import ./appearance
+import ./color { Color }
 import ./geometry { Point }
 import ./plan { Kind, Plan }
-import ./pool { Block, each_lane }
+import ./pool { Block, Points, each_lane, lane_count }
 import ./world { World }
 
 // There's a layer for each of the effect's emitters, in their order.
@@ -26,6 +28,16 @@ pub data Particle {
   generation: u32,
   position: Point,
 
+  // Its motion streak is the straight line from here to `position`.
+  streak_from: Point,
+  color: Color,
+
+  // The diameter of a circle that holds whatever is drawn for it.
+  size: F32,
+
+  // In degrees. It keeps counting past a full turn.
+  angle: F32,
+
   // How much of its life is over, from 0 to 1.
   age: F32,
 }
@@ -42,22 +54,35 @@ pub fn frame_of(world: World, plan: Plan) -> Frame {
     layer.born += world.pools[index].born
     layer.skipped += world.pools[index].skipped
     layer.particles.reserve(world.pools[index].live_count())
-    add_particles(edit layer.particles, world.pools[index].blocks, kind)
+    add_particles(edit layer.particles, world.pools[index].blocks, kind, plan.effect.shutter)
   }
 
   Frame { number: world.frame, layers }
 }
 
-fn add_particles(edit particles: List<Particle>, blocks: [Block], kind: Kind) {
+simd fn add_particles(edit particles: List<Particle>, blocks: [Block], kind: Kind, shutter: F32) {
+  generation = u32(kind.generation)
+  color_count = u32(kind.look.colors.size)
+  var ages = [F32(0.0); lane_count], sizes = copy ages, angles = copy ages
+  var streaks = Points {}, colors = [u32(0); lane_count]
   for block in blocks {
-    each_lane(block.live, lane => {
-      age = 1.0 - F32(block.steps_left[lane]) / F32(block.life[lane])
-      particles.push(Particle {
-        id: block.id[lane],
-        generation: u32(kind.generation),
-        position: block.position.at(lane),
-        age,
-      })
-    })
+    for lane in 0..lane_count {
+      ages[lane] = appearance.age(block, lane)
+      sizes[lane] = appearance.size(block, lane, kind.look)
+      angles[lane] = appearance.angle(block, lane, kind.look)
+      streaks.set(lane, appearance.streak_from(block, lane, shutter))
+      colors[lane] = appearance.color_index(block, lane, color_count)
+    }
+
+    each_lane(block.live, lane => particles.push(Particle {
+      id: block.id[lane],
+      generation,
+      position: block.position.at(lane),
+      streak_from: streaks.at(lane),
+      color: kind.look.colors[colors[lane]].tinted(kind.tints[Int(ages[lane] * 255.0 + 0.5)]),
+      size: sizes[lane],
+      angle: angles[lane],
+      age: ages[lane],
+    }))
   }
 }

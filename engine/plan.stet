@@ -1,6 +1,7 @@
 // An effect that has been checked, and laid out for the engine. It never changes.
 import ./chance
-import ./effect { Effect, Emitter, Motion }
+import ./color { Gradient, gradient }
+import ./effect { Effect, Emitter, Look, Motion }
 import ./scenery { Scenery }
 import ./validation { check_effect }
 
@@ -17,6 +18,8 @@ pub data Kind {
   priority: Int,
   motion: Motion,
   burst_chance: F32,
+  look: Look,
+  tints: Gradient,
 }
 
 // The kinds are in the order that they get room in, which is highest priority first.
@@ -46,6 +49,8 @@ fn kinds_of(emitter: Emitter, index: Size) -> List<Kind> {
     priority: emitter.priority,
     motion: emitter.motion,
     burst_chance: 0.0,
+    look: emitter.look,
+    tints: gradient(emitter.look.tints),
   }
 
   var kinds: List<Kind> = [own]
@@ -56,6 +61,8 @@ fn kinds_of(emitter: Emitter, index: Size) -> List<Kind> {
       generation: parents + 1,
       priority: burst.priority else emitter.priority,
       motion: burst.motion,
+      look: burst.look,
+      tints: gradient(burst.look.tints),
     })
   }
 

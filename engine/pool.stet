@@ -42,6 +42,12 @@ pub data Block {
   // due between two steps, which keeps a steady stream from clumping into bands.
   next_move: [F32; lane_count] = [0.0; lane_count],
 
+  // Where it was in the last frame, or where it was born if that was later.
+  previous: Points = Points {},
+
+  // The seconds that it has spent touching nothing.
+  airtime: [F32; lane_count] = [0.0; lane_count],
+
   // This is 0 in a vacant lane.
   steps_left: [i32; lane_count] = [0; lane_count],
 
@@ -58,7 +64,7 @@ pub data Block {
 
 // What a Block takes in memory, rounded up. The language can't say, so this has to grow by hand
 // whenever Block does.
-const block_bytes = 52 * lane_count + 32
+const block_bytes = 64 * lane_count + 32
 
 // An allowance for a Pool's own fields, and for its allocation.
 const pool_bytes = 64
@@ -84,6 +90,8 @@ fn Block.put(edit self, lane: Lane, newborn: Newborn) {
   @gust.set(lane, Point {})
   @stream[lane] = newborn.stream
   @next_move[lane] = newborn.first_move
+  @previous.set(lane, newborn.position)
+  @airtime[lane] = 0.0
   @steps_left[lane] = newborn.life
   @live |= u16(1) << lane
   @fragile = (@fragile & ~(u16(1) << lane)) | (u16(newborn.is_fragile) << lane)

@@ -1,6 +1,6 @@
 // Checks an effect once, so that the engine needn't check a number again.
 import ./chance { Between }
-import ./effect { Effect, Emitter, Motion, Obstacle, Swirl }
+import ./effect { Effect, Emitter, Look, Motion, Obstacle, Swirl }
 import ./geometry { Point }
 import ./keyframes { Keyframe }
 
@@ -25,6 +25,7 @@ pub fn check_effect(effect: Effect) {
   check_count("frame_count", effect.frame_count)
   check_count("steps_per_frame", effect.steps_per_frame)
   check_number("frames_per_second", effect.frames_per_second, low: 1.0)
+  check_number("shutter", effect.shutter, low: 0.0, high: 1.0)
   check_point("gravity", effect.gravity)
   check_keys("wind", effect.wind, check_point)
   check_keys("drag", effect.drag, (setting, drag) => check_number(setting, drag, low: 0.0))
@@ -50,9 +51,11 @@ fn check_emitter(setting: Str, emitter: Emitter, steps_per_second: F32) {
   check_number("{setting}.width", emitter.width, low: 0.0)
   check_number("{setting}.height", emitter.height, low: 0.0)
   check_motion("{setting}.motion", emitter.motion, steps_per_second)
+  check_look("{setting}.look", emitter.look)
   for index, burst in emitter.bursts {
     check_number("{setting}.bursts[{index}].chance", burst.chance, low: 0.0, high: 1.0)
     check_motion("{setting}.bursts[{index}].motion", burst.motion, steps_per_second)
+    check_look("{setting}.bursts[{index}].look", burst.look)
   }
 }
 
@@ -65,6 +68,13 @@ fn check_motion(setting: Str, motion: Motion, steps_per_second: F32) {
   check_number("{setting}.weight", motion.weight)
   check_between("{setting}.drag", motion.drag, low: 0.0)
   check_number("{setting}.flutter", motion.flutter, low: 0.0)
+}
+
+fn check_look(setting: Str, look: Look) {
+  check_count("{setting}.colors.size", look.colors.size)
+  check_between("{setting}.size", look.size, low: 0.0)
+  check_number("{setting}.end_scale", look.end_scale, low: 0.0)
+  check_between("{setting}.spin", look.spin)
 }
 
 fn check_swirl(setting: Str, swirl: Swirl) {

@@ -107,3 +107,18 @@ test "a burst's numbers are checked" {
     it.emitters[0].bursts.push(effect.Burst { count: 1, motion: Motion { weight: bad } })
   })
 }
+
+test "looks and the shutter are checked" {
+  (setting, look) = each(
+    ("colors.size", Look { colors: [] }),
+    ("size.low", Look { size: Between(-1.0, 1.0) }),
+    ("end_scale", Look { end_scale: -1.0 }),
+    ("spin.high", Look { spin: Between(0.0, F32.nan()) }),
+  )
+
+  expect verdict((edit it) => { it.emitters[0].look = look })
+    .starts_with("emitters[0].look.{setting} ")
+  expect verdict((edit it) => it.emitters[0].bursts.push(effect.Burst { count: 1, look }))
+    .starts_with("emitters[0].bursts[0].look.{setting} ")
+  expect_checked("shutter", (edit it, bad) => { it.shutter = bad })
+}

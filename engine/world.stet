@@ -41,8 +41,10 @@ fn bytes_of(pools: [Pool]) -> Size { world_bytes + pools.sum(pool => pool.bytes(
 // Moves every particle from one step to the next, through the air as it is halfway between them.
 fn move_particles(edit pools: [Pool], plan: Plan, step: Int) {
   air = Air.at(plan.effect, (F64(step) + 0.5) / F64(plan.effect.steps_per_frame))
+  is_new_frame = step % plan.effect.steps_per_frame == 0
   for index, kind in plan.kinds {
-    fly(edit pools[index].blocks, Dynamics.of(plan.effect, kind.motion), air, plan.scenery)
+    dynamics = Dynamics.of(plan.effect, kind.motion)
+    fly(edit pools[index].blocks, dynamics, air, plan.scenery, is_new_frame)
   }
 }
 
