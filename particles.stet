@@ -3,6 +3,7 @@
 
 pub module
 
+import ./engine/bounds
 import ./engine/chance
 import ./engine/checkpoints { Checkpoints }
 import ./engine/color
@@ -29,6 +30,7 @@ pub type InvalidEffect = validation.InvalidEffect
 pub type Frame = frame.Frame
 pub type Layer = frame.Layer
 pub type Particle = frame.Particle
+pub type Bounds = bounds.Bounds
 
 pub type Between = chance.Between
 pub type Color = color.Color
@@ -51,6 +53,10 @@ pub type Timeline {
   playhead: World,
   checkpoints: Checkpoints,
   frames_simulated: Int = 0,
+
+  // The bounds of the first so many frames.
+  measured: Bounds? = none,
+  frames_measured: Size = 0,
 }
 
 // The budget is the most bytes that checkpoints may take. It changes how long a jump takes, and
@@ -68,6 +74,18 @@ pub fn Timeline.frame(edit self, number: Int) -> Frame fails NoSuchFrame {
   if not (0 <= number < frame_count) { fail NoSuchFrame { number, frame_count } }
   @seek(number)
   frame.frame_of(@playhead, @plan)
+}
+
+// Returns the bounds of all the frames together, or none if no frame has a particle. The first call
+// plays the whole effect, which also leaves checkpoints all along it.
+pub fn Timeline.bounds(edit self) -> Bounds? {
+  for number in @frames_measured..@plan.effect.frame_count {
+    @seek(number)
+    @measured = bounds.union(@measured, bounds.bounds_of(@playhead, @plan))
+    @frames_measured = number + 1
+  }
+
+  @measured
 }
 
 pub fn Timeline.usage(self) -> Usage {

@@ -1,13 +1,15 @@
 // What the caller gets to draw.
 import ./appearance
+import ./bounds { Bounds, bounds_of }
 import ./color { Color }
 import ./geometry { Point }
 import ./plan { Kind, Plan }
 import ./pool { Block, Points, each_lane, lane_count }
 import ./world { World }
 
-// There's a layer for each of the effect's emitters, in their order.
-pub data Frame { number: Size, layers: List<Layer> }
+// There's a layer for each of the effect's emitters, in their order. With no particles, there are
+// no bounds.
+pub data Frame { number: Size, layers: List<Layer>, bounds: Bounds? }
 
 pub data Layer {
   name: Text,
@@ -57,7 +59,7 @@ pub fn frame_of(world: World, plan: Plan) -> Frame {
     add_particles(edit layer.particles, world.pools[index].blocks, kind, plan.effect.shutter)
   }
 
-  Frame { number: world.frame, layers }
+  Frame { number: world.frame, layers, bounds: bounds_of(world, plan) }
 }
 
 simd fn add_particles(edit particles: List<Particle>, blocks: [Block], kind: Kind, shutter: F32) {

@@ -1,4 +1,4 @@
-import particles { Between, Effect, Emitter, Frame, Motion, Particle, Point, Timeline }
+import particles { Between, Bounds, Effect, Emitter, Frame, Motion, Particle, Point, Timeline }
 
 // Every frame in order, with no help from checkpoints.
 pub fn played(effect: Effect) -> List<Frame> {
@@ -25,3 +25,21 @@ pub fn track(effect: Effect) -> List<Particle> {
 }
 
 pub fn is_near(a: Point, b: Point, tolerance: F32) -> Bool { (a - b).length() <= tolerance }
+
+// Works out bounds from what a caller would draw.
+pub fn plain_bounds(frames: [Frame]) -> Bounds? {
+  var xs = List<F32>(), ys = List<F32>()
+  for frame in frames {
+    for particle in frame.layers.flat_map(layer => layer.particles) {
+      for end in [particle.position, particle.streak_from] {
+        xs.extend([end.x - particle.size / 2.0, end.x + particle.size / 2.0])
+        ys.extend([end.y - particle.size / 2.0, end.y + particle.size / 2.0])
+      }
+    }
+  }
+
+  Bounds {
+    top_left: Point(try xs.min(), try ys.min()),
+    bottom_right: Point(try xs.max(), try ys.max()),
+  }
+}

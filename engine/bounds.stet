@@ -1,0 +1,62 @@
+// The smallest rectangle that holds every particle at its full size, all along its streak.
+import ./appearance
+import ./effect { Look }
+import ./geometry { Point, larger, smaller }
+import ./plan { Plan }
+import ./pool { Block, Points, lane_count }
+import ./world { World }
+
+pub data Bounds { top_left: Point, bottom_right: Point }
+
+pub fn Bounds.width(self) -> F32 { @bottom_right.x - @top_left.x }
+
+pub fn Bounds.height(self) -> F32 { @bottom_right.y - @top_left.y }
+
+// Here none stands for no particles.
+pub fn union(first: Bounds?, second: Bounds?) -> Bounds? {
+  a = first else return second
+  b = second else return first
+  Bounds {
+    top_left: least(a.top_left, b.top_left),
+    bottom_right: greatest(a.bottom_right, b.bottom_right),
+  }
+}
+
+pub fn bounds_of(world: World, plan: Plan) -> Bounds? {
+  var all: Bounds? = none
+  for at, kind in plan.kinds {
+    all = union(all, bounds_of_blocks(world.pools[at].blocks, kind.look, plan.effect.shutter))
+  }
+
+  all
+}
+
+// Every block has a particle in it, since a pool frees its empty ones.
+simd fn bounds_of_blocks(blocks: [Block], look: Look, shutter: F32) -> Bounds? {
+  if blocks.is_empty() { return none }
+
+  far = F32.infinity()
+  var lows = Points { x: [far; lane_count], y: [far; lane_count] }
+  var highs = Points { x: [-far; lane_count], y: [-far; lane_count] }
+  for block in blocks {
+    for lane in 0..lane_count {
+      is_live = block.steps_left[lane] > 0
+      head = block.position.at(lane)
+      tail = appearance.streak_from(block, lane, shutter)
+      margin = Point(0.5, 0.5) * appearance.size(block, lane, look)
+      lows.set_if(is_live, lane, least(lows.at(lane), least(head, tail) - margin))
+      highs.set_if(is_live, lane, greatest(highs.at(lane), greatest(head, tail) + margin))
+    }
+  }
+
+  var all: Bounds? = none
+  for lane in 0..lane_count {
+    all = union(all, Bounds { top_left: lows.at(lane), bottom_right: highs.at(lane) })
+  }
+
+  all
+}
+
+inline fn least(a: Point, b: Point) -> Point { Point(smaller(a.x, b.x), smaller(a.y, b.y)) }
+
+inline fn greatest(a: Point, b: Point) -> Point { Point(larger(a.x, b.x), larger(a.y, b.y)) }

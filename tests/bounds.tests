@@ -1,0 +1,45 @@
+import particles { Between, Bounds, Effect, Emitter, Point, Timeline }
+import ./helpers { is_near, one_throw, plain_bounds, played }
+
+test "bounds include a particle's size and its streak" {
+  var effect = Effect { ..one_throw(Point {}, 90.0, 300.0), gravity: Point {} }
+  effect.emitters[0].look.size = Between.exactly(4.0)
+  frames = played(effect)
+  expect frames[0].bounds == Bounds { top_left: Point(-2.0, -2.0), bottom_right: Point(2.0, 2.0) }
+  expect frames[3].bounds is some(bounds)
+    and is_near(bounds.top_left, Point(23.0, -2.0), 0.001)
+    and is_near(Point(bounds.width(), bounds.height()), Point(9.0, 4.0), 0.001)
+}
+
+test "with no particles, there are no bounds" {
+  var timeline = Timeline(Effect {
+    frame_count: 5,
+    emitters: [Emitter { name: "late", count: 9, start_frame: 5 }],
+  })
+
+  expect timeline.frame(4).bounds is none
+  expect timeline.bounds() is none
+}
+
+test "an effect's bounds fit all of its frames exactly" (seed: u64, count: u8, extra_frames: u8) {
+  effect = Effect {
+    frame_count: 1 + extra_frames % 70,
+    emitters: [
+      Emitter { name: "a", seed, count, duration: 20, position: Point(900.0, 900.0) },
+      Emitter { name: "b", count: 3, position: Point(500.0, 2000.0) },
+    ],
+  }
+
+  frames = played(effect)
+  for frame in frames { expect frame.bounds == plain_bounds([frame]) }
+
+  var timeline = Timeline(effect)
+  _ = timeline.frame(frames.size - 1)
+  expect timeline.bounds() == plain_bounds(frames)
+  expect timeline.frame(frames.size / 2) == frames[frames.size / 2]
+
+  // The second time takes no work.
+  before = timeline.usage()
+  expect timeline.bounds() == plain_bounds(frames)
+  expect timeline.usage() == before
+}
