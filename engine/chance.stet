@@ -26,7 +26,7 @@ pub fn Between.exactly(value: F32) -> Between { Between(value, value) }
 pub inline fn Between.at(self, fraction: F32) -> F32 { @low + (@high - @low) * fraction }
 
 // The choices that are made at one particle's birth.
-pub type Stream { state: u64 }
+pub unique type Stream { state: u64 }
 
 pub fn Stream.new(id: u64) -> Stream { Stream { state: id } }
 
