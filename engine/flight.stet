@@ -81,8 +81,9 @@ inline fn accelerate(edit block: Block, dynamics: Dynamics, air: Air) {
 
   // Drag is solved for the velocity at the end of the step, so no amount of it can overshoot.
   for lane in 0..lane_count {
-    pull = block.drag[lane] * (air.drag * dynamics.seconds)
-    push = (dynamics.gravity + block.gust.at(lane)) * dynamics.seconds
+    seconds = block.next_move[lane] * dynamics.seconds
+    pull = block.drag[lane] * air.drag * seconds
+    push = (dynamics.gravity + block.gust.at(lane)) * seconds
     velocity = block.velocity.at(lane) + push + wind.at(lane) * pull
     block.velocity.set(lane, velocity * (1.0 / (1.0 + pull)))
   }

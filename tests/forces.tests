@@ -59,3 +59,15 @@ test "each particle flutters its own way, as widely with fine steps as with coar
   expect (places.sum(place => place.x * place.y) / 500.0).abs() < 300.0
   expect 42.0 < (places.sum(place => place.x * place.x) / 500.0).sqrt() < 54.0
 }
+
+test "a falling stream has no bands, though its births come between steps" {
+  var effect = one_throw(Point {}, 0.0, 0.0)
+  effect.emitters[0].count = 600
+  effect.emitters[0].duration = 30
+  stream = played(effect)[30].layers[0].particles
+
+  // These are 1/600 of a second apart, and fall at nearly 600 a second.
+  for nth in 0..30 {
+    expect (stream[nth].position.y - stream[nth + 1].position.y).is_near(1.0, 0.1)
+  }
+}
