@@ -1,4 +1,5 @@
 // What the caller gets to draw.
+import splitmix
 import ./appearance
 import ./bounds { Bounds, bounds_of }
 import ./color { Color }
@@ -48,6 +49,33 @@ pub fn Frame.particle_count(self) -> Size { @layers.sum(layer => layer.particles
 
 // Counts the births that were skipped at the particle limit, from frame 0 to this one.
 pub fn Frame.skipped(self) -> Int { @layers.sum(layer => layer.skipped) }
+
+// A hash of all the particles, bit for bit and in order. Note it when a shot is approved, and you
+// can tell later whether the frame is still the same. It's no defense against forgery.
+pub fn Frame.fingerprint(self) -> u64 {
+  var hash: u64 = 0
+  for layer in @layers {
+    for particle in layer.particles {
+      for word in particle.words() { hash = splitmix.mix(hash ^ word) }
+    }
+  }
+
+  hash
+}
+
+fn Particle.words(self) -> [u64; 6] {
+  rgba = u64(@color.red) << 24 | u64(@color.green) << 16 | u64(@color.blue) << 8 | @color.alpha
+  [
+    @id,
+    u64(@generation) << 32 | rgba,
+    bits_of_pair(@position.x, @position.y),
+    bits_of_pair(@streak_from.x, @streak_from.y),
+    bits_of_pair(@size, @angle),
+    u64(@age.bits()),
+  ]
+}
+
+fn bits_of_pair(a: F32, b: F32) -> u64 { u64(a.bits()) << 32 | b.bits() }
 
 pub fn frame_of(world: World, plan: Plan) -> Frame {
   var layers = plan.effect.emitters.map(emitter => Layer { name: emitter.name })

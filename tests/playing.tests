@@ -45,3 +45,16 @@ test "rewinding shows what playing did" {
   var timeline = Timeline(effect)
   for number in [89, 40, 40, 0, 41] { expect timeline.frame(number) == frames[number] }
 }
+
+test "a fingerprint notices the smallest change" {
+  frame = played(one_throw(Point {}, 90.0, 100.0))[9]
+  var changed = copy frame
+  edit ball = changed.layers[0].particles[0]
+  match each(0..3) {
+    0 => ball.position.y = ball.position.y.nextafter(0.0)
+    1 => ball.streak_from.x = ball.streak_from.x.nextafter(0.0)
+    else => ball.color.alpha -= 1
+  }
+
+  expect changed.fingerprint() != frame.fingerprint()
+}
