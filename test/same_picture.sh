@@ -1,0 +1,28 @@
+#!/bin/sh
+# The other tests run one lane at a time. This checks that real vector instructions of each width,
+# on one core or several, give the same picture. The last run has a million particles.
+set -e
+
+folder=$(mktemp -d)
+trap 'rm -r "$folder"' EXIT
+stet build bench/main.stet -o "$folder/wide"
+stet build bench/main.stet --no-avx512 -o "$folder/narrow"
+
+# The benchmark prints frame 110's fingerprint four times.
+expect_picture() {
+  fingerprint=$1
+  shift
+  "$@" > "$folder/report"
+  cat "$folder/report"
+  test "$(grep -c "frame 110 is $fingerprint" "$folder/report")" = 4
+}
+
+approved=88ea7af193594b2a # demo/celebration.tests has this one too.
+expect_picture $approved "$folder/wide" 1
+expect_picture $approved "$folder/narrow" 1
+
+crowded=c46e6fc74374f612
+expect_picture $crowded "$folder/wide" 50
+expect_picture $crowded env STET_CORES=1 "$folder/narrow" 50
+
+expect_picture 67944b3778612b40 "$folder/wide" 500
