@@ -58,6 +58,8 @@ pub type Timeline {
   measured: Bounds? = none,
   frames_measured: Size = 0,
 }
+  claim @playhead.is_as_played(@plan)
+  claim every checkpoint in @checkpoints.worlds { checkpoint.is_as_played(@plan) }
 
 // The budget is the most bytes that checkpoints may take. It changes how long a jump takes, and
 // never what a frame shows.
@@ -70,6 +72,12 @@ pub fn Timeline.new(take effect: Effect, memory_budget: Size = 256 << 20) -> Tim
 
 // Returns a frame, which is exactly the same whichever frames were asked for before it.
 pub fn Timeline.frame(edit self, number: Int) -> Frame fails NoSuchFrame {
+  claim succeeds == (0 <= number < @plan.effect.frame_count)
+  claim if succeeds {
+    world.played_to(@plan, number) is some(played)
+      and identical(result, frame.frame_of(played, @plan))
+  }
+
   frame_count = @plan.effect.frame_count
   if not (0 <= number < frame_count) { fail NoSuchFrame { number, frame_count } }
   @seek(number)
@@ -98,6 +106,8 @@ pub fn Timeline.usage(self) -> Usage {
 
 // Plays to a frame from the nearest place before it: the playhead, a checkpoint or the start.
 fn Timeline.seek(edit self, number: Size) {
+  claim @playhead.frame == number and identical(@plan, old @plan)
+
   is_rewind = number < @playhead.frame
   if @checkpoints.latest_by(number) is some(checkpoint) {
     if is_rewind or checkpoint.frame > @playhead.frame { @playhead = checkpoint }
@@ -105,7 +115,10 @@ fn Timeline.seek(edit self, number: Size) {
     @playhead = World.at_start(@plan)
   }
 
-  for _ in @playhead.frame..number {
+  for reached in @playhead.frame..number {
+    invariant @playhead.frame == reached and @playhead.is_as_played(@plan)
+    invariant every checkpoint in @checkpoints.worlds { checkpoint.is_as_played(@plan) }
+
     @playhead.advance(@plan)
     @frames_simulated += 1
     @checkpoints.offer(@playhead)

@@ -23,6 +23,10 @@ pub fn Checkpoints.new(budget: Size) -> Checkpoints { Checkpoints { budget } }
 
 // Keeps a copy of the world, if it's worth its room.
 pub fn Checkpoints.offer(edit self, world: World) {
+  claim every kept in @worlds {
+    identical(kept, world) or any earlier in old @worlds { identical(kept, earlier) }
+  }
+
   if not @is_worth_keeping(world) { return }
 
   // Others are dropped before the copy is made, so the budget holds even in between.

@@ -20,12 +20,16 @@ pub type World {
 }
 
 pub fn World.at_start(plan: Plan) -> World {
+  claim result.frame == 0
+
   var pools = List.filled(plan.kinds.size, Pool {})
   give_birth(edit pools, plan, 0)
   World { frame: 0, bytes: bytes_of(pools), pools }
 }
 
 pub fn World.advance(edit self, plan: Plan) {
+  claim @frame == old @frame + 1
+
   steps_per_frame = Int(plan.effect.steps_per_frame)
   for step in @frame * steps_per_frame..(@frame + 1) * steps_per_frame {
     move_particles(edit @pools, plan, step)
@@ -62,8 +66,30 @@ fn give_birth(edit pools: [Pool], plan: Plan, step: Int) {
   })
 
   room = plan.effect.particle_limit - pools.sum(pool => pool.live_count())
+
+  // allow(slow-guard): The order is checked once for each kind, and not for each particle.
   for at, granted in share_room(requests, room) {
     pools[at].refill(granted, nth => due[at].newborn(plan.effect, plan.kinds[at], nth))
     pools[at].skipped += due[at].count - granted
   }
+}
+
+// The rest of this file defines what a Timeline claims.
+
+// Whether playing straight from the start gives exactly this world, bit for bit.
+pub spec fn World.is_as_played(self, plan: Plan) -> Bool {
+  identical(played_to(plan, @frame), some(self))
+}
+
+// To a proof, this is none if playing panics or runs out of memory.
+pub spec fn played_to(plan: Plan, frame: Int) -> World? {
+  if frame <= 0 { started(plan) } else { advanced(try played_to(plan, frame - 1), plan) }
+}
+
+fn started(plan: Plan) -> World? { World.at_start(plan) }
+
+fn advanced(world: World, plan: Plan) -> World? {
+  var next = copy world
+  next.advance(plan)
+  next
 }
