@@ -66,7 +66,7 @@ pub data Block {
 // whenever Block does.
 const block_bytes = 64 * lane_count + 32
 
-// An allowance for a Pool's own fields, and for its allocation.
+// An allowance for a Pool's own fields.
 const pool_bytes = 64
 
 pub data Newborn {
@@ -129,8 +129,12 @@ pub fn Pool.landings(self) -> List<Landing> {
   landings
 }
 
-// The memory that a copy of the pool takes.
-pub fn Pool.bytes(self) -> Size { pool_bytes + @blocks.size * block_bytes }
+// The memory that a copy of the pool takes. The allocator rounds a small list up by as much as a
+// quarter, and a large one to whole pages.
+pub fn Pool.bytes(self) -> Size {
+  exact = @blocks.size * block_bytes
+  pool_bytes + exact + min(exact / 4, 64 << 10)
+}
 
 // Puts `count` particles in the first vacant lanes, and then frees the blocks that are still empty.
 pub fn Pool.refill(edit self, count: Size, nth_newborn: fn(Size) -> Newborn) {

@@ -48,3 +48,9 @@ test "a refill loses nobody, and survivors keep their order" (rounds: List<(u16,
     next_id += births
   }
 }
+
+test "a small pool's size allows for the allocator's rounding" {
+  var pool = Pool {}
+  pool.add(0, 1)
+  expect pool.bytes() >= 1280  // That's what one block was measured to take.
+}
