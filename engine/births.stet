@@ -2,11 +2,12 @@
 import ./chance { Stream, child_id }
 import ./effect { Effect, Emitter }
 import ./geometry { Point, heading, up }
+import ./limit { BirthCount }
 import ./plan { Kind }
 import ./pool { Landing, Newborn }
 
 // The births of one kind that are due at one step, whether or not there's room for them.
-pub type Births { pub readonly count: Size, source: Source }
+pub type Births { pub readonly count: BirthCount, source: Source }
 
 // An emitter's births are numbered on from those before them. A burst has so many at each landing.
 type Source = emitter(Size) | burst(u32, List<Landing>)

@@ -1,6 +1,9 @@
 // Decides which of one step's births there's room for.
 
-pub data Request { priority: Int, count: Size }
+// Millions of landings, each with billions of pieces, ask for more births than a Size can count.
+pub type BirthCount = Int where it >= 0
+
+pub data Request { priority: Int, count: BirthCount }
 
 // Returns how many births each request is granted. The requests come highest priority first.
 pub fn share_room(requests: [Request], room: Size) -> List<Size> {
