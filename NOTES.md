@@ -13,3 +13,14 @@
 4. Checkpoints never take more memory than my budget.
 5. Nothing is drawn outside the bounds that I'm given.
 6. No particle passes through an obstacle, however fast it goes.
+
+## Other rules that a user would notice
+- The particle limit holds at every step, so births can be skipped at a peak between two frames. A skipped birth isn't made up later, and doesn't change the ones after it.
+- Equal priorities go by the emitters' names, and then parents before their pieces. The order of the list doesn't matter.
+- An emitter's name must be unique, and keyframes must be in order.
+- A setting that's a float must be within a million of zero, since positions are 32-bit floats. For the same reason, a circle can be missed by a path that's millions of times longer than its radius.
+- The frame rate is at least 1, and a radius at least a millionth. Changing the frame rate or the steps per frame changes the paths.
+- A particle first shows on the frame of its birth if it's due in that frame's first step, and otherwise on the next.
+- Whether a particle will burst is settled at its birth. Any contact with an obstacle counts as landing, and pieces don't inherit its velocity.
+- A particle that's born inside a box or a circle is free to leave. One that's born behind a floor or a wall may fly out, and is put on the surface as soon as it heads deeper.
+- A streak is straight, even in a frame with a bounce.
