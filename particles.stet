@@ -60,11 +60,16 @@ pub type Timeline {
 }
   claim @playhead.is_as_played(@plan)
   claim every checkpoint in @checkpoints.worlds { checkpoint.is_as_played(@plan) }
+  claim every method {
+    identical(@plan, old @plan) and @checkpoints.budget == old @checkpoints.budget
+  }
 
 // The budget is the most bytes that checkpoints may take. It changes how long a jump takes, and
 // never what a frame shows.
 pub fn Timeline.new(take effect: Effect, memory_budget: Size = 256 << 20) -> Timeline
     fails InvalidEffect {
+  claim if succeeds { result.checkpoints.budget == memory_budget }
+
   plan = Plan(effect)
   playhead = World.at_start(plan)
   Timeline { plan, playhead, checkpoints: Checkpoints(memory_budget) }
@@ -106,7 +111,7 @@ pub fn Timeline.usage(self) -> Usage {
 
 // Plays to a frame from the nearest place before it: the playhead, a checkpoint or the start.
 fn Timeline.seek(edit self, number: Size) {
-  claim @playhead.frame == number and identical(@plan, old @plan)
+  claim @playhead.frame == number
 
   is_rewind = number < @playhead.frame
   if @checkpoints.latest_by(number) is some(checkpoint) {
