@@ -1,0 +1,247 @@
+// A plain version of the engine, which does one particle at a time and tries every obstacle. The
+// engine has to agree with it bit for bit, so the order of each float operation here matters.
+import ../tests/helpers { plain_bounds }
+import ./air { Air }
+import ./chance { Stream, child_id, fraction_of, lane_stream_step, scrambled }
+import ./effect { Effect }
+import ./flight { Dynamics }
+import ./frame { Frame, Layer, Particle }
+import ./geometry { Point, heading, larger, up }
+import ./plan { Kind, Plan }
+import ./scenery { Disc, Face, Scenery, Surface }
+
+data Mote {
+  id: u64,
+  position: Point,
+  previous: Point,
+  velocity: Point,
+  drag: F32,
+  stream: u32,
+  life: i32,
+  steps_left: i32,
+  is_fragile: Bool,
+  next_move: F32 = 1.0,
+  gust: Point = Point {},
+  airtime: F32 = 0.0,
+}
+
+data Hit { share: F32, normal: Point, level: F32, surface: Surface }
+
+data Landing { id: u64, position: Point, normal: Point }
+
+// The places set the order of drawing. They're added and freed 16 at a time.
+data Swarm { places: List<Mote?> = [], landings: List<Landing> = [], born: Int = 0, due: Int = 0 }
+
+pub fn plain_frames(effect: Effect) -> List<Frame> {
+  plan = Plan(effect)
+  var swarms = List.filled(plan.kinds.size, Swarm {}), frames = List<Frame>()
+  for step in 0..=Int(effect.frame_count - 1) * effect.steps_per_frame {
+    if step > 0 { move_all(edit swarms, plan, step - 1) }
+    give_birth(edit swarms, plan, step)
+    if step % effect.steps_per_frame == 0 { frames.push(picture(swarms, plan, frames.size)) }
+  }
+
+  frames
+}
+
+fn move_all(edit swarms: [Swarm], plan: Plan, step: Int) {
+  air = Air.at(plan.effect, (F64(step) + 0.5) / F64(plan.effect.steps_per_frame))
+  for at, edit swarm in swarms {
+    dynamics = Dynamics.of(plan.effect, plan.kinds[at].motion)
+    swarm.landings = []
+    for edit place in swarm.places {
+      edit mote = place else continue
+      if step % plan.effect.steps_per_frame == 0 { mote.previous = mote.position }
+      if mote.step(dynamics, air, plan.scenery) is some(landing) { swarm.landings.push(landing) }
+      if mote.steps_left == 0 { place = none }
+    }
+  }
+}
+
+fn Mote.step(edit self, dynamics: Dynamics, air: Air, scenery: Scenery) -> Landing? {
+  @stream = @stream +% lane_stream_step
+  bits = scrambled(@stream)
+  draw = Point(fraction_of(bits) - 0.5, fraction_of(bits <<% 16) - 0.5)
+  @gust = @gust * dynamics.gust_kept + draw * dynamics.gust_added
+
+  var wind = air.wind
+  for vortex in air.vortices { wind = wind + vortex.wind_at(@position) }
+  var seconds = @next_move * dynamics.seconds
+  pull = @drag * air.drag * seconds
+  @velocity =
+    (@velocity + (dynamics.gravity + @gust) * seconds + wind * pull) * (1.0 / (1.0 + pull))
+  @next_move = 1.0
+  @steps_left -= 1
+
+  for bounces in 0..3 {
+    path = @velocity * seconds
+    hit = first_hit(scenery, @position, path) else {
+      @position = @position + path
+      if bounces == 0 { @airtime += dynamics.seconds }
+      break
+    }
+
+    contact = @position + path * hit.share
+    @position = contact - hit.normal * (hit.normal.dot(contact) - hit.level)
+    if @is_fragile {
+      @steps_left = 0
+      return Landing { id: @id, position: @position, normal: hit.normal }
+    }
+
+    @velocity = rebounded(@velocity, hit, dynamics)
+    seconds *= 1.0 - hit.share
+  }
+
+  none
+}
+
+fn first_hit(scenery: Scenery, from: Point, path: Point) -> Hit? {
+  hits = scenery.faces.filter_map(face => face_hit(face, from, path))
+    + scenery.discs.filter_map(disc => disc_hit(disc, from, path))
+  hits.filter(hit => hit.share < 1.0).min_by(hit => hit.share)
+}
+
+fn face_hit(face: Face, from: Point, path: Point) -> Hit? {
+  height = face.normal.dot(from) - face.level
+  descent = -face.normal.dot(path)
+  if descent <= 0.0 or descent <= height or height < -face.depth { return none }
+  share = larger(height, 0.0) / descent
+  along = face.normal.quarter_turn().dot(from + path * share)
+  if along < face.start or along > face.end { return none }
+  Hit { share, normal: face.normal, level: face.level, surface: face.surface }
+}
+
+fn disc_hit(disc: Disc, from: Point, path: Point) -> Hit? {
+  outward = from - disc.center
+  reach = disc.radius + path.x.abs() + path.y.abs()
+  if not (disc.core * disc.core <= outward.dot(outward) <= reach * reach) { return none }
+  if outward.dot(path) >= 0.0 { return none }
+
+  per_length = 1.0 / path.length()
+  aside = outward.dot(path.quarter_turn()) * per_length
+  half_chord_squared = disc.radius * disc.radius - aside * aside
+  if not (half_chord_squared > 0.0) { return none }
+  share = larger(-outward.dot(path) * per_length - half_chord_squared.sqrt(), 0.0) * per_length
+  contact = outward + path * share
+  if not (contact.length() > 0.0) { return none }
+  normal = contact * (1.0 / contact.length())
+  Hit { share, normal, level: normal.dot(disc.center) + disc.radius, surface: disc.surface }
+}
+
+fn rebounded(velocity: Point, hit: Hit, dynamics: Dynamics) -> Point {
+  impact = -hit.normal.dot(velocity)
+  from_gravity = hit.normal.dot(dynamics.gravity).abs() * dynamics.seconds
+  rebound = larger(impact * hit.surface.bounce - from_gravity, 0.0)
+  along = hit.normal.quarter_turn()
+  slide = larger(along.dot(velocity).abs() - (impact + rebound) * hit.surface.friction, 0.0)
+  hit.normal * larger(rebound, slide * 0.000_002) + along * slide.copysign(along.dot(velocity))
+}
+
+fn give_birth(edit swarms: [Swarm], plan: Plan, step: Int) {
+  var room =
+    plan.effect.particle_limit - swarms.sum(it => it.places.count(place => place is not none))
+  for at, kind in plan.kinds {
+    due = if kind.parents is some(parents) {
+      swarms[parents].landings.flat_map(landing => pieces_of(landing, plan.effect, kind))
+    } else {
+      emitted(plan.effect, kind, step, swarms[at].due)
+    }
+
+    edit swarm = swarms[at]
+    var vacancy = 0
+    for mote in due.first_items(room) {
+      while swarm.places.get(vacancy) is some(some(_)) { vacancy += 1 }
+      if vacancy == swarm.places.size { swarm.places.grow_by(16, none) }
+      swarm.places[vacancy] = mote
+      swarm.born += 1
+      room -= 1
+    }
+
+    swarm.due += due.size
+    swarm.places = swarm.places.chunks(16)
+      .filter(block => block.any(place => place is not none))
+      .flat_map(block => copy block)
+  }
+}
+
+// The particles that are due at a step, given how many were due before it.
+fn emitted(effect: Effect, kind: Kind, step: Int, earlier: Int) -> List<Mote> {
+  emitter = effect.emitters[kind.emitter]
+  var motes = List<Mote>()
+  for nth in earlier..emitter.count {
+    delay = nth * emitter.duration * effect.steps_per_frame
+    if Int(emitter.start_frame) * effect.steps_per_frame + delay / emitter.count > step { break }
+
+    id = child_id(kind.emitter_id, nth)
+    var stream = Stream(id)
+    offset = Point(stream.scatter(emitter.width), stream.scatter(emitter.height))
+    mote = launched(effect, kind, id, stream, emitter.position + offset, up)
+    motes.push(Mote { ..mote, next_move: 1.0 - F32(delay % emitter.count) / F32(emitter.count) })
+  }
+
+  motes
+}
+
+fn pieces_of(landing: Landing, effect: Effect, kind: Kind) -> List<Mote> {
+  List.filled_by(effect.emitters[kind.emitter].bursts[kind.generation - 1].count, nth => {
+    id = child_id(landing.id, nth)
+    launched(effect, kind, id, Stream(id), landing.position, landing.normal)
+  })
+}
+
+fn launched(
+  effect: Effect,
+  kind: Kind,
+  id: u64,
+  take stream: Stream,
+  position: Point,
+  outward: Point,
+) -> Mote {
+  motion = kind.motion
+  aim = heading(motion.direction + stream.scatter(motion.spread))
+  speed = stream.pick(motion.speed)
+  life = max(i32((stream.pick(motion.life) * effect.steps_per_second()).round_half_even()), 1)
+  Mote {
+    id,
+    position,
+    previous: position,
+    velocity: (outward.quarter_turn() * aim.x - outward * aim.y) * speed,
+    drag: stream.pick(motion.drag),
+    stream: stream.bits(),
+    life,
+    steps_left: life,
+    is_fragile: stream.fraction() < kind.burst_chance,
+  }
+}
+
+fn picture(swarms: [Swarm], plan: Plan, number: Size) -> Frame {
+  var layers = plan.effect.emitters.map(emitter => Layer { name: emitter.name })
+  for at, kind in plan.kinds {
+    edit layer = layers[kind.emitter]
+    layer.born += swarms[at].born
+    layer.skipped += swarms[at].due - swarms[at].born
+    for place in swarms[at].places {
+      if place is some(mote) { layer.particles.push(mote.drawn(kind, plan.effect.shutter)) }
+    }
+  }
+
+  frame = Frame { number, layers, bounds: none }
+  Frame { ..frame, bounds: plain_bounds([frame]) }
+}
+
+fn Mote.drawn(self, kind: Kind, shutter: F32) -> Particle {
+  draws = List.filled_by(4, nth => scrambled(u32.wrap(@id) +% u32(nth) *% lane_stream_step))
+  look = kind.look
+  age = 1.0 - F32(@steps_left) / F32(@life)
+  color = look.colors[(Int(draws[0]) * look.colors.size) >> 32]
+  Particle {
+    id: @id,
+    generation: u32(kind.generation),
+    position: @position,
+    streak_from: @position + (@previous - @position) * shutter,
+    color: color.tinted(kind.tints[Int(age * 255.0 + 0.5)]),
+    size: look.size.at(fraction_of(draws[1])) * (1.0 + (look.end_scale - 1.0) * age),
+    angle: 360.0 * fraction_of(draws[2]) + look.spin.at(fraction_of(draws[3])) * @airtime,
+    age,
+  }
+}
