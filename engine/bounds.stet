@@ -2,8 +2,9 @@
 import ./appearance
 import ./effect { Look }
 import ./geometry { Point, larger, smaller }
+import ./lanes { Points }
 import ./plan { Plan }
-import ./pool { Block, Points, lane_count }
+import ./pool { Block, lane_count }
 import ./world { World }
 
 pub data Bounds { top_left: Point, bottom_right: Point }

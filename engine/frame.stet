@@ -4,8 +4,9 @@ import ./appearance
 import ./bounds { Bounds, bounds_of }
 import ./color { Color }
 import ./geometry { Point }
+import ./lanes { Points, each_lane }
 import ./plan { Kind, Plan }
-import ./pool { Block, Points, each_lane, lane_count }
+import ./pool { Block, lane_count }
 import ./world { World }
 
 // There's a layer for each of the effect's emitters, in their order. With no particles, there are
@@ -94,7 +95,7 @@ simd fn add_particles(edit particles: List<Particle>, blocks: [Block], kind: Kin
   generation = u32(kind.generation)
   color_count = u32(kind.look.colors.size)
   var ages = [F32(0.0); lane_count], sizes = copy ages, angles = copy ages
-  var streaks = Points {}, colors = [u32(0); lane_count]
+  var streaks = Points<lane_count> {}, colors = [u32(0); lane_count]
   for block in blocks {
     for lane in 0..lane_count {
       ages[lane] = appearance.age(block, lane)

@@ -12,6 +12,9 @@ pub inline fn Point.dot(self, other: Point) -> F32 { @x * other.x + @y * other.y
 
 pub inline fn Point.length(self) -> F32 { @dot(self).sqrt() }
 
+// The distance along both axes. It's quick to work out, and from 1 to 1.42 times the length.
+pub inline fn Point.taxicab_length(self) -> F32 { @x.abs() + @y.abs() }
+
 // Turns a vector clockwise by a right angle, so that up becomes right.
 pub inline fn Point.quarter_turn(self) -> Point { Point(-@y, @x) }
 

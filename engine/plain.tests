@@ -3,12 +3,12 @@
 import ../tests/helpers { plain_bounds }
 import ./air { Air }
 import ./chance { Stream, child_id, fraction_of, lane_stream_step, scrambled }
+import ./dynamics { Dynamics }
 import ./effect { Effect }
-import ./flight { Dynamics }
 import ./frame { Frame, Layer, Particle }
 import ./geometry { Point, heading, larger, up }
 import ./plan { Kind, Plan }
-import ./scenery { Disc, Face, Scenery, Surface }
+import ./scenery { Disc, Face, Group, Scenery, Surface }
 
 data Mote {
   id: u64,
@@ -34,9 +34,11 @@ data Swarm { places: List<Mote?> = [], landings: List<Landing> = [], born: Int =
 
 pub fn plain_frames(effect: Effect) -> List<Frame> {
   plan = Plan(effect)
+  singly = effect.obstacles.flat_map(obstacle => Scenery.of([obstacle]).groups)
+  scenery = Group { faces: singly.flat_map(it => it.faces), discs: singly.flat_map(it => it.discs) }
   var swarms = List.filled(plan.kinds.size, Swarm {}), frames = List<Frame>()
   for step in 0..=Int(effect.frame_count - 1) * effect.steps_per_frame {
-    if step > 0 { move_all(edit swarms, plan, step - 1) }
+    if step > 0 { move_all(edit swarms, plan, scenery, step - 1) }
     give_birth(edit swarms, plan, step)
     if step % effect.steps_per_frame == 0 { frames.push(picture(swarms, plan, frames.size)) }
   }
@@ -44,21 +46,21 @@ pub fn plain_frames(effect: Effect) -> List<Frame> {
   frames
 }
 
-fn move_all(edit swarms: [Swarm], plan: Plan, step: Int) {
+fn move_all(edit swarms: [Swarm], plan: Plan, scenery: Group, step: Int) {
   air = Air.at(plan.effect, (F64(step) + 0.5) / F64(plan.effect.steps_per_frame))
   for at, edit swarm in swarms {
-    dynamics = Dynamics.of(plan.effect, plan.kinds[at].motion)
+    dynamics = Dynamics.of(plan.effect, plan.kinds[at])
     swarm.landings = []
     for edit place in swarm.places {
       edit mote = place else continue
       if step % plan.effect.steps_per_frame == 0 { mote.previous = mote.position }
-      if mote.step(dynamics, air, plan.scenery) is some(landing) { swarm.landings.push(landing) }
+      if mote.step(dynamics, air, scenery) is some(landing) { swarm.landings.push(landing) }
       if mote.steps_left == 0 { place = none }
     }
   }
 }
 
-fn Mote.step(edit self, dynamics: Dynamics, air: Air, scenery: Scenery) -> Landing? {
+fn Mote.step(edit self, dynamics: Dynamics, air: Air, scenery: Group) -> Landing? {
   @stream = @stream +% lane_stream_step
   bits = scrambled(@stream)
   draw = Point(fraction_of(bits) - 0.5, fraction_of(bits <<% 16) - 0.5)
@@ -95,7 +97,7 @@ fn Mote.step(edit self, dynamics: Dynamics, air: Air, scenery: Scenery) -> Landi
   none
 }
 
-fn first_hit(scenery: Scenery, from: Point, path: Point) -> Hit? {
+fn first_hit(scenery: Group, from: Point, path: Point) -> Hit? {
   hits = scenery.faces.filter_map(face => face_hit(face, from, path))
     + scenery.discs.filter_map(disc => disc_hit(disc, from, path))
   hits.filter(hit => hit.share < 1.0).min_by(hit => hit.share)

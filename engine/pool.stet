@@ -4,38 +4,20 @@
 // Moving a survivor into the gap would change the order of drawing, and overlaps would flicker.
 import masks
 import ./geometry { Point }
+import ./lanes { Points, each_lane }
 
 pub const lane_count = 16
 
 pub type Lane = masks.Lane16
 
-// A Point for each lane.
-pub data Points {
-  x: [F32; lane_count] = [0.0; lane_count],
-  y: [F32; lane_count] = [0.0; lane_count],
-}
-
-pub inline fn Points.at(self, lane: Lane) -> Point { Point(@x[lane], @y[lane]) }
-
-pub inline fn Points.set(edit self, lane: Lane, point: Point) {
-  @x[lane] = point.x
-  @y[lane] = point.y
-}
-
-// Stores to the lane either way, so that a loop over the lanes has no branch.
-pub inline fn Points.set_if(edit self, should_set: Bool, lane: Lane, point: Point) {
-  @x[lane] = if should_set { point.x } else { @x[lane] }
-  @y[lane] = if should_set { point.y } else { @y[lane] }
-}
-
 // The particles that are advanced together. Vacant lanes are computed too, and then ignored.
 pub data Block {
-  position: Points = Points {},
-  velocity: Points = Points {},
+  position: Points<lane_count> = Points {},
+  velocity: Points<lane_count> = Points {},
   drag: [F32; lane_count] = [0.0; lane_count],
 
   // The acceleration from flutter, and the state of the random stream that drives it.
-  gust: Points = Points {},
+  gust: Points<lane_count> = Points {},
   stream: [u32; lane_count] = [0; lane_count],
 
   // How much of the next step the particle moves for. It's only less than 1 after a birth that was
@@ -43,7 +25,7 @@ pub data Block {
   next_move: [F32; lane_count] = [0.0; lane_count],
 
   // Where it was in the last frame, or where it was born if that was later.
-  previous: Points = Points {},
+  previous: Points<lane_count> = Points {},
 
   // The seconds that it has spent touching nothing.
   airtime: [F32; lane_count] = [0.0; lane_count],
@@ -99,15 +81,10 @@ fn Block.put(edit self, lane: Lane, newborn: Newborn) {
   @id[lane] = newborn.id
 }
 
-pub inline fn has_lane(mask: u16, lane: Lane) -> Bool { (u32(mask) & (u32(1) << lane)) != 0 }
-
-// Visits each lane whose bit is set in the mask, in order.
-pub inline fn each_lane(mask: u16, visit: fn(Lane)) {
-  var rest = u64(mask)
-  for _ in 0..mask.count_ones() {
-    visit(masks.first_set_bit(rest))
-    rest = masks.clear_first_set_bit(rest)
-  }
+pub inline fn Block.burst_lane(edit self, lane: Lane) {
+  @steps_left[lane] = 0
+  @live &= ~(u16(1) << lane)
+  @burst |= u16(1) << lane
 }
 
 // The counts are of every birth since the effect began.

@@ -3,13 +3,17 @@
 // The whole path is tested and not just its end, so a fast particle can't skip over a thin
 // obstacle.
 import masks
-import ./effect { Obstacle }
+import ./effect { Obstacle, Shape }
 import ./geometry { Point, heading, larger }
-import ./pool { Lane, Points, lane_count }
+import ./lanes { Points }
+import ./nearby { Groups, Nearby, Outline, most_groups }
 
 // Rounding can leave a resting particle just inside an obstacle. It still counts as outside down to
 // this fraction of the obstacle's coordinates, which is about a hundred roundings.
 const skin_share: F32 = 0.000_01
+
+// How many paths are tested at once.
+pub const batch_size = 16
 
 pub data Surface { bounce: F32, friction: F32 }
 
@@ -20,26 +24,67 @@ pub data Face { normal: Point, level: F32, start: F32, end: F32, depth: F32, sur
 // A particle that's within `core` of the center was born there, and is free to leave.
 pub data Disc { center: Point, radius: F32, core: F32, surface: Surface }
 
-pub data Scenery { faces: List<Face> = [], discs: List<Disc> = [] }
+// Of two surfaces that are hit at once, the earlier wins, and faces come before discs.
+pub data Group { faces: List<Face> = [], discs: List<Disc> = [] }
+
+pub data Scenery {
+  groups: List<Group>,
+  nearby: Nearby,
+
+  // Walls may slant, so they have no outlines and `nearby` doesn't find them.
+  walls: List<(Face, Groups)>,
+
+  // How far beyond its outline any obstacle might act, by its skin and by rounding.
+  margin: F32,
+}
 
 pub fn Scenery.of(obstacles: [Obstacle]) -> Scenery {
-  var scenery = Scenery {}
-  for obstacle in obstacles {
-    surface = Surface { bounce: obstacle.bounce, friction: obstacle.friction }
-    match obstacle.shape {
-      :floor(y) => scenery.faces.push(wall(Point(0.0, y), 0.0, surface))
-      :wall(through, facing) => scenery.faces.push(wall(through, facing, surface))
-      :box(top_left, bottom_right) => for facing in [F32(0.0), 90.0, 180.0, 270.0] {
-        scenery.faces.push(side_of_box(top_left, bottom_right, facing, surface))
-      }
-      :circle(center, radius) => {
-        skin = min((center.length() + radius) * skin_share, radius / 2.0)
-        scenery.discs.push(Disc { center, radius, core: radius - skin, surface })
+  in_order = obstacles.sorted_by(obstacle => obstacle.shape is :circle(_, _))
+  var groups = List<Group>(), outlines = List<Outline?>(), walls = List<(Face, Groups)>()
+  var extent: F32 = 0.0
+  for members in in_order.chunks(max(in_order.size.ceil_div(most_groups), 1)) {
+    var group = Group {}, around: Outline? = none
+    for obstacle in members {
+      group.add(obstacle)
+      if outline_of(obstacle.shape) is some(outline) {
+        around = outline.union(around else outline)
+        extent = max(extent, outline.extent())
+      } else {
+        walls.push((group.faces[group.faces.size - 1], u32(1) << groups.size))
       }
     }
+
+    groups.push(group)
+    outlines.push(around)
   }
 
-  scenery
+  Scenery { groups, nearby: Nearby.of(outlines), walls, margin: 3.0 * extent * skin_share }
+}
+
+fn Group.add(edit self, obstacle: Obstacle) {
+  surface = Surface { bounce: obstacle.bounce, friction: obstacle.friction }
+  match obstacle.shape {
+    :floor(y) => @faces.push(wall(Point(0.0, y), 0.0, surface))
+    :wall(through, facing) => @faces.push(wall(through, facing, surface))
+    :box(top_left, bottom_right) => for facing in [F32(0.0), 90.0, 180.0, 270.0] {
+      @faces.push(side_of_box(top_left, bottom_right, facing, surface))
+    }
+    :circle(center, radius) => {
+      skin = min((center.length() + radius) * skin_share, radius / 2.0)
+      @discs.push(Disc { center, radius, core: radius - skin, surface })
+    }
+  }
+}
+
+fn outline_of(shape: Shape) -> Outline? {
+  far = F32.infinity()
+  match shape {
+    :floor(y) => Outline(Point(-far, y), Point(far, far))
+    :wall(_, _) => none
+    :box(top_left, bottom_right) => Outline(top_left, bottom_right)
+    :circle(center, radius) =>
+      Outline(center - Point(radius, radius), center + Point(radius, radius))
+  }
 }
 
 fn wall(through: Point, facing: F32, surface: Surface) -> Face {
@@ -67,23 +112,45 @@ fn side_of_box(corner: Point, opposite: Point, facing: F32, surface: Surface) ->
 // The first surface on each lane's path, as the line that touches it there.
 pub data Hits {
   // How much of the path is clear. It's 1 if nothing is hit, and the other fields are then 0.
-  share: [F32; lane_count] = [1.0; lane_count],
-  normal: Points = Points {},
-  level: [F32; lane_count] = [0.0; lane_count],
-  bounce: [F32; lane_count] = [0.0; lane_count],
-  friction: [F32; lane_count] = [0.0; lane_count],
+  share: [F32; batch_size] = [1.0; batch_size],
+  normal: Points<batch_size> = Points {},
+  level: [F32; batch_size] = [0.0; batch_size],
+  bounce: [F32; batch_size] = [0.0; batch_size],
+  friction: [F32; batch_size] = [0.0; batch_size],
 }
 
-pub inline fn Scenery.first_hits(self, from: Points, path: Points) -> Hits {
-  var hits = Hits {}
-  for face in @faces { hits.meet_face(face, from, path) }
-  for disc in @discs { hits.meet_disc(disc, from, path) }
+pub inline fn Scenery.all_groups(self) -> Groups { u32((1 << @groups.size) - 1) }
+
+// Whether a particle might meet this wall within `reach` of a point.
+pub inline fn Face.is_near(self, point: Point, reach: F32) -> Bool {
+  @normal.dot(point) - @level <= reach + point.taxicab_length() * skin_share
+}
+
+pub inline fn Scenery.first_hits(
+  self,
+  among: Groups,
+  from: Points<batch_size>,
+  path: Points<batch_size>,
+) -> Hits {
+  var hits = Hits {}, rest = u64(among)
+  while rest != 0 {
+    group = @groups[masks.first_set_bit(rest)]
+    for face in group.faces { hits.meet_face(face, from, path) }
+    for disc in group.discs { hits.meet_disc(disc, from, path) }
+    rest = masks.clear_first_set_bit(rest)
+  }
+
   hits
 }
 
-inline fn Hits.meet_face(edit self, face: Face, from: Points, path: Points) {
+inline fn Hits.meet_face(
+  edit self,
+  face: Face,
+  from: Points<batch_size>,
+  path: Points<batch_size>,
+) {
   if masks.bitmask_x16(lane => face.is_line_crossed(from.at(lane), path.at(lane))) == 0 { return }
-  for lane in 0..lane_count {
+  for lane in 0..batch_size {
     (start, move) = (from.at(lane), path.at(lane))
     share = larger(face.normal.dot(start) - face.level, 0.0) / -face.normal.dot(move)
     along = face.normal.quarter_turn().dot(start + move * share)
@@ -98,9 +165,14 @@ inline fn Face.is_line_crossed(self, start: Point, move: Point) -> Bool {
   (descent > 0.0) & (descent > height) & (height >= -@depth)
 }
 
-inline fn Hits.meet_disc(edit self, disc: Disc, from: Points, path: Points) {
+inline fn Hits.meet_disc(
+  edit self,
+  disc: Disc,
+  from: Points<batch_size>,
+  path: Points<batch_size>,
+) {
   if masks.bitmask_x16(lane => disc.is_within_reach(from.at(lane), path.at(lane))) == 0 { return }
-  for lane in 0..lane_count {
+  for lane in 0..batch_size {
     (start, move) = (from.at(lane), path.at(lane))
     outward = start - disc.center
     per_length = 1.0 / move.length()
@@ -130,7 +202,7 @@ inline fn Disc.is_within_reach(self, start: Point, move: Point) -> Bool {
 
 inline fn Hits.keep_if_first(
   edit self,
-  lane: Lane,
+  lane: masks.Lane16,
   is_hit: Bool,
   share: F32,
   normal: Point,

@@ -1,7 +1,8 @@
 // The whole state of an effect at one frame. The next frame depends only on this and the plan.
 import ./air { Air }
 import ./births { Births }
-import ./flight { Dynamics, fly }
+import ./dynamics { Dynamics }
+import ./flight { fly }
 import ./limit { Request, share_room }
 import ./plan { Plan }
 import ./pool { Pool }
@@ -47,7 +48,7 @@ fn move_particles(edit pools: [Pool], plan: Plan, step: Int) {
   air = Air.at(plan.effect, (F64(step) + 0.5) / F64(plan.effect.steps_per_frame))
   is_new_frame = step % plan.effect.steps_per_frame == 0
   for index, kind in plan.kinds {
-    dynamics = Dynamics.of(plan.effect, kind.motion)
+    dynamics = Dynamics.of(plan.effect, kind)
     fly(edit pools[index].blocks, dynamics, air, plan.scenery, is_new_frame)
   }
 }

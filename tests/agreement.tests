@@ -1,5 +1,5 @@
 // Compares whole frames with the plain version of the engine.
-import particles { Effect, Timeline }
+import particles { Between, Burst, Effect, Emitter, Motion, Obstacle, Point, Timeline }
 import ../demo/celebration { celebration }
 import ../engine/plain { plain_frames }
 import ./dice { Dice, FrameNumber }
@@ -35,5 +35,35 @@ test "an effect among many obstacles agrees with the plain version" (seed: u32, 
   var dice = Dice(seed, is_wild)
   var effect = Effect { ..dice.effect(), frame_count: 16 }
   effect.obstacles = dice.clutter()
+  expect_agreement(effect, 0, [])
+}
+
+const cramped: List<Obstacle> = [
+  Obstacle { shape: :floor(45.0) },
+  Obstacle { shape: :wall(Point(-50.0, 0.0), 70.0), bounce: 1.0, friction: 0.0 },
+  Obstacle { shape: :wall(Point(50.0, 0.0), 230.0), bounce: 0.9 },
+  Obstacle { shape: :box(Point(-30.0, -10.0), Point(0.0, 10.0)), bounce: 0.0 },
+  Obstacle { shape: :circle(Point(20.0, 35.0), 18.0), bounce: 0.7, friction: 0.1 },
+]
+
+test "fast particles in a cramped space agree with the plain version" (seed: u32) {
+  var dice = Dice(seed, is_wild: false)
+  emitter = Emitter {
+    name: "a",
+    seed,
+    count: 40,
+    duration: 3,
+    width: 100.0,
+    height: 100.0,
+    motion: Motion {
+      speed: Between(0.0, 2000.0),
+      life: Between(0.0, 2.0),
+      drag: Between(0.0, 8.0),
+      flutter: F32(seed % 3 * 300),
+    },
+    bursts: [Burst { count: 1, chance: 0.25 }],
+  }
+
+  effect = Effect { ..dice.effect(), frame_count: 50, emitters: [emitter], obstacles: cramped }
   expect_agreement(effect, 0, [])
 }

@@ -1,0 +1,185 @@
+// Moves the particles that are near obstacles. Only a few of a block's lanes are, so they're
+// gathered from many blocks into full batches, and put back afterward.
+import hint
+import masks
+import ./dynamics { Dynamics }
+import ./geometry { Point, larger }
+import ./lanes { Points, each_lane, has_lane }
+import ./nearby { Groups }
+import ./pool { Block, Lane, lane_count }
+import ./scenery { Hits, Scenery, Surface, batch_size }
+
+// A particle that's wedged in a corner could bounce forever. After this many bounces in one step,
+// it waits where it is for the next.
+const most_bounces = 3
+
+// A sliding particle leaves its surface at this slope at least. If it went exactly along it,
+// rounding could make it hit again at once, and stick. Much more would show as extra friction.
+const least_lift: F32 = 0.000_002
+
+// Obstacles are looked for within this many times the taxicab length of a particle's path. A bounce
+// adds no speed, so that almost always covers where it goes afterward too.
+pub const reach_share: F32 = 1.5
+
+// If it goes further than this, as when it's put back from behind a wall, every obstacle is tried.
+const leash_share: F32 = 1.45
+
+// Particles that have their new velocities, and have yet to move.
+pub type Batch {
+  position: Points<batch_size> = Points {},
+  velocity: Points<batch_size> = Points {},
+  seconds: [F32; batch_size] = [0.0; batch_size],
+
+  // Each one's lane, counting from the first of the blocks.
+  homes: [u32; batch_size] = [0; batch_size],
+
+  // The groups that any of them is near.
+  groups: Groups = 0,
+  count: masks.Lane16 = 0,
+}
+
+pub fn Batch.new() -> Batch { Batch {} }
+
+// Takes the particle in a lane, and moves the batch if that fills it.
+pub inline fn Batch.add(
+  edit self,
+  edit blocks: [Block],
+  at: Size,
+  lane: Lane,
+  seconds: F32,
+  groups: Groups,
+  dynamics: Dynamics,
+  scenery: Scenery,
+) {
+  @position.set(@count, blocks[at].position.at(lane))
+  @velocity.set(@count, blocks[at].velocity.at(lane))
+  @seconds[@count] = seconds
+  @homes[@count] = u32(at * lane_count + lane)
+  @groups |= groups
+  if @count < batch_size - 1 {
+    @count += 1
+  } else {
+    @move(batch_size, edit blocks, dynamics, scenery)
+  }
+}
+
+// Moves the particles that are still waiting.
+pub inline fn Batch.finish(edit self, edit blocks: [Block], dynamics: Dynamics, scenery: Scenery) {
+  if @count > 0 { @move(@count, edit blocks, dynamics, scenery) }
+}
+
+simd fn Batch.move(
+  edit self,
+  count: Size,
+  edit blocks: [Block],
+  dynamics: Dynamics,
+  scenery: Scenery,
+) {
+  require count <= batch_size
+
+  hint.no_inline()
+
+  var fragile: u16 = 0
+  if dynamics.can_burst {
+    for nth in 0..count {
+      home = Int(@homes[nth])
+      fragile |= u16(has_lane(blocks[home / lane_count].fragile, home % lane_count)) << nth
+    }
+  }
+
+  // A spare lane gets no time, so that it can't slow the batch down by hitting something.
+  for nth in 0..batch_size {
+    @seconds[nth] = if i32(nth) < i32(count) { @seconds[nth] } else { 0.0 }
+  }
+
+  touched = @travel(fragile, dynamics, scenery)
+
+  var airtime = [F32(0.0); batch_size]
+  for nth in 0..batch_size {
+    airtime[nth] = if has_lane(touched, nth) { 0.0 } else { dynamics.seconds }
+  }
+
+  for nth in 0..count {
+    edit block = blocks[Int(@homes[nth]) / lane_count]
+    lane = Int(@homes[nth]) % lane_count
+    block.position.set(lane, @position.at(nth))
+    block.velocity.set(lane, @velocity.at(nth))
+    block.airtime[lane] += airtime[nth]
+  }
+
+  each_lane(touched & fragile, nth => {
+    blocks[Int(@homes[nth]) / lane_count].burst_lane(Int(@homes[nth]) % lane_count)
+  })
+
+  (@count, @groups) = (0, 0)
+}
+
+// Returns a mask of the lanes that touched an obstacle.
+inline fn Batch.travel(edit self, fragile: u16, dynamics: Dynamics, scenery: Scenery) -> u16 {
+  var position = @position, velocity = @velocity, seconds_left = copy @seconds
+  var leash = [F32(0.0); batch_size]
+  for lane in 0..batch_size {
+    leash[lane] = leash_share * (velocity.at(lane) * seconds_left[lane]).taxicab_length()
+  }
+
+  var touched: u16 = 0, groups = @groups
+  for _ in 0..most_bounces {
+    var path = Points<batch_size> {}
+    for lane in 0..batch_size { path.set(lane, velocity.at(lane) * seconds_left[lane]) }
+    strays = masks.bitmask_x16(lane => {
+      so_far = position.at(lane) - @position.at(lane)
+      so_far.taxicab_length() + path.at(lane).taxicab_length() > leash[lane]
+    })
+
+    if strays != 0 { groups = scenery.all_groups() }
+    hits = scenery.first_hits(groups, position, path)
+    for lane in 0..batch_size {
+      position.set(lane, position.at(lane) + path.at(lane) * hits.share[lane])
+      seconds_left[lane] *= 1.0 - hits.share[lane]
+    }
+
+    touching = masks.bitmask_x16(lane => hits.share[lane] < 1.0)
+    if touching == 0 { break }
+    touched |= touching
+    for lane in 0..batch_size {
+      (is_hit, normal) = (hits.share[lane] < 1.0, hits.normal.at(lane))
+      surface = Surface { bounce: hits.bounce[lane], friction: hits.friction[lane] }
+      position.set_if(is_hit, lane, onto_surface(position.at(lane), normal, hits.level[lane]))
+      velocity.set_if(is_hit, lane, rebounded(velocity.at(lane), normal, surface, dynamics))
+    }
+
+    bursting = touching & fragile
+    if bursting == 0 { continue }
+    for lane in 0..batch_size {
+      is_bursting = has_lane(bursting, lane)
+      velocity.set_if(is_bursting, lane, hits.normal.at(lane))
+      seconds_left[lane] = if is_bursting { 0.0 } else { seconds_left[lane] }
+    }
+  }
+
+  (@position, @velocity) = (position, velocity)
+  touched
+}
+
+// Going back onto the surface at each contact keeps rounding from sinking a particle into it.
+pub inline fn onto_surface(position: Point, normal: Point, level: F32) -> Point {
+  position - normal * (normal.dot(position) - level)
+}
+
+// The velocity that a particle leaves a surface with.
+pub inline fn rebounded(
+  velocity: Point,
+  normal: Point,
+  surface: Surface,
+  dynamics: Dynamics,
+) -> Point {
+  along = normal.quarter_turn()
+  impact = -normal.dot(velocity)
+
+  // The velocity has the whole step's gravity in it, however early the hit came. Unless that's
+  // taken off, it feeds a small hop that never dies down.
+  from_gravity = normal.dot(dynamics.gravity).abs() * dynamics.seconds
+  rebound = larger(impact * surface.bounce - from_gravity, 0.0)
+  slide = larger(along.dot(velocity).abs() - (impact + rebound) * surface.friction, 0.0)
+  normal * larger(rebound, slide * least_lift) + along * slide.copysign(along.dot(velocity))
+}
