@@ -2,9 +2,9 @@
 import ./appearance
 import ./effect { Look }
 import ./geometry { Point, larger, smaller }
-import ./lanes { Points }
+import ./lanes { Points, has_lane }
 import ./plan { Plan }
-import ./pool { Block, lane_count }
+import ./pool { Pool, lane_count }
 import ./world { World }
 
 pub data Bounds { top_left: Point, bottom_right: Point }
@@ -26,22 +26,23 @@ pub fn union(first: Bounds?, second: Bounds?) -> Bounds? {
 pub fn bounds_of(world: World, plan: Plan) -> Bounds? {
   var all: Bounds? = none
   for at, kind in plan.kinds {
-    all = union(all, bounds_of_blocks(world.pools[at].blocks, kind.look, plan.effect.shutter))
+    all = union(all, bounds_of_pool(world.pools[at], kind.look, plan.effect.shutter))
   }
 
   all
 }
 
 // Every block has a particle in it, since a pool frees its empty ones.
-simd fn bounds_of_blocks(blocks: [Block], look: Look, shutter: F32) -> Bounds? {
-  if blocks.is_empty() { return none }
+simd fn bounds_of_pool(pool: Pool, look: Look, shutter: F32) -> Bounds? {
+  if pool.blocks.is_empty() { return none }
 
   far = F32.infinity()
   var lows = Points { x: [far; lane_count], y: [far; lane_count] }
   var highs = Points { x: [-far; lane_count], y: [-far; lane_count] }
-  for block in blocks {
+  for at, block in pool.blocks {
+    live = pool.marks[at].live
     for lane in 0..lane_count {
-      is_live = block.steps_left[lane] > 0
+      is_live = has_lane(live, lane)
       head = block.position.at(lane)
       tail = appearance.streak_from(block, lane, shutter)
       margin = Point(0.5, 0.5) * appearance.size(block, lane, look)

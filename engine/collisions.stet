@@ -6,7 +6,7 @@ import ./dynamics { Dynamics }
 import ./geometry { Point, larger }
 import ./lanes { Points, each_lane, has_lane }
 import ./nearby { Groups }
-import ./pool { Block, Lane, lane_count }
+import ./pool { Block, Lane, Marks, lane_count }
 import ./scenery { Hits, Scenery, Surface, batch_size }
 
 // A particle that's wedged in a corner could bounce forever. After this many bounces in one step,
@@ -32,67 +32,53 @@ pub type Batch {
 
   // Each one's lane, counting from the first of the blocks.
   homes: [u32; batch_size] = [0; batch_size],
+  fragile: u16 = 0,
 
   // The groups that any of them is near.
   groups: Groups = 0,
-  count: masks.Lane16 = 0,
+  pub readonly count: Int where 0 <= it <= batch_size = 0,
 }
 
 pub fn Batch.new() -> Batch { Batch {} }
 
-// Takes the particle in a lane, and moves the batch if that fills it.
 pub inline fn Batch.add(
   edit self,
-  edit blocks: [Block],
+  blocks: [Block],
+  marks: [Marks],
   at: Size,
   lane: Lane,
   seconds: F32,
   groups: Groups,
-  dynamics: Dynamics,
-  scenery: Scenery,
 ) {
+  require @count < batch_size
+
   @position.set(@count, blocks[at].position.at(lane))
   @velocity.set(@count, blocks[at].velocity.at(lane))
   @seconds[@count] = seconds
   @homes[@count] = u32(at * lane_count + lane)
+  @fragile |= u16(has_lane(marks[at].fragile, lane)) << @count
   @groups |= groups
-  if @count < batch_size - 1 {
-    @count += 1
-  } else {
-    @move(batch_size, edit blocks, dynamics, scenery)
-  }
+  @count += 1
 }
 
-// Moves the particles that are still waiting.
-pub inline fn Batch.finish(edit self, edit blocks: [Block], dynamics: Dynamics, scenery: Scenery) {
-  if @count > 0 { @move(@count, edit blocks, dynamics, scenery) }
-}
-
-simd fn Batch.move(
+// Moves the particles, and puts them back. That empties the batch.
+pub simd fn Batch.move(
   edit self,
-  count: Size,
   edit blocks: [Block],
+  edit marks: [Marks],
   dynamics: Dynamics,
   scenery: Scenery,
 ) {
-  require count <= batch_size
-
   hint.no_inline()
 
-  var fragile: u16 = 0
-  if dynamics.can_burst {
-    for nth in 0..count {
-      home = Int(@homes[nth])
-      fragile |= u16(has_lane(blocks[home / lane_count].fragile, home % lane_count)) << nth
-    }
-  }
+  count = @count
 
   // A spare lane gets no time, so that it can't slow the batch down by hitting something.
   for nth in 0..batch_size {
     @seconds[nth] = if i32(nth) < i32(count) { @seconds[nth] } else { 0.0 }
   }
 
-  touched = @travel(fragile, dynamics, scenery)
+  touched = @travel(dynamics, scenery)
 
   var airtime = [F32(0.0); batch_size]
   for nth in 0..batch_size {
@@ -107,15 +93,15 @@ simd fn Batch.move(
     block.airtime[lane] += airtime[nth]
   }
 
-  each_lane(touched & fragile, nth => {
-    blocks[Int(@homes[nth]) / lane_count].burst_lane(Int(@homes[nth]) % lane_count)
+  each_lane(touched & @fragile, nth => {
+    marks[Int(@homes[nth]) / lane_count].burst_lane(Int(@homes[nth]) % lane_count)
   })
 
-  (@count, @groups) = (0, 0)
+  (@fragile, @groups, @count) = (0, 0, 0)
 }
 
 // Returns a mask of the lanes that touched an obstacle.
-inline fn Batch.travel(edit self, fragile: u16, dynamics: Dynamics, scenery: Scenery) -> u16 {
+inline fn Batch.travel(edit self, dynamics: Dynamics, scenery: Scenery) -> u16 {
   var position = @position, velocity = @velocity, seconds_left = copy @seconds
   var leash = [F32(0.0); batch_size]
   for lane in 0..batch_size {
@@ -148,7 +134,7 @@ inline fn Batch.travel(edit self, fragile: u16, dynamics: Dynamics, scenery: Sce
       velocity.set_if(is_hit, lane, rebounded(velocity.at(lane), normal, surface, dynamics))
     }
 
-    bursting = touching & fragile
+    bursting = touching & @fragile
     if bursting == 0 { continue }
     for lane in 0..batch_size {
       is_bursting = has_lane(bursting, lane)

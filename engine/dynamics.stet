@@ -6,7 +6,7 @@ import ./plan { Kind }
 // About how long a gust of flutter lasts.
 const gust_seconds: F32 = 0.25
 
-pub data Dynamics { seconds: F32, gravity: Point, gust_kept: F32, gust_added: F32, can_burst: Bool }
+pub data Dynamics { seconds: F32, gravity: Point, gust_kept: F32, gust_added: F32 }
 
 pub fn Dynamics.of(effect: Effect, kind: Kind) -> Dynamics {
   seconds = 1.0 / effect.steps_per_second()
@@ -18,6 +18,5 @@ pub fn Dynamics.of(effect: Effect, kind: Kind) -> Dynamics {
 
     // A draw has a variance of 1/12, so this gives gusts a standard deviation of `flutter`.
     gust_added: kind.motion.flutter * (12.0 * (1.0 - gust_kept * gust_kept)).sqrt(),
-    can_burst: kind.burst_chance > 0.0,
   }
 }

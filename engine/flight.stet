@@ -1,5 +1,6 @@
 // Advances blocks of particles by one step. No lane's result depends on another lane.
 import masks
+import parallel
 import ./air { Air }
 import ./chance { fraction_of, lane_stream_step, scrambled }
 import ./collisions { Batch, reach_share }
@@ -7,26 +8,30 @@ import ./dynamics { Dynamics }
 import ./geometry { Point }
 import ./lanes { Points, each_lane }
 import ./nearby { Groups, place_of }
-import ./pool { Block, lane_count }
-import ./scenery { Scenery }
+import ./pool { Block, Marks, Pool, lane_count }
+import ./scenery { Scenery, batch_size }
 
 // A smaller job than this isn't worth handing to another core.
-const blocks_per_job = 256
+const blocks_per_job = 64
 
-pub fn fly(
-  edit blocks: [Block],
-  dynamics: Dynamics,
-  air: Air,
-  scenery: Scenery,
-  is_new_frame: Bool,
-) {
-  blocks.parallel_chunks(blocks_per_job, (_, edit job) => {
-    fly_job(edit job, dynamics, air, scenery, is_new_frame)
+pub fn fly(edit pool: Pool, dynamics: Dynamics, air: Air, scenery: Scenery, is_new_frame: Bool) {
+  edit blocks = pool.blocks[..]
+  edit marks = pool.marks[..]
+  parallel.each_index(blocks.size.ceil_div(blocks_per_job), job => {
+    fly_job(
+      edit blocks.chunk_up_to(job, blocks_per_job),
+      edit marks.chunk_up_to(job, blocks_per_job),
+      dynamics,
+      air,
+      scenery,
+      is_new_frame,
+    )
   })
 }
 
 simd fn fly_job(
   edit blocks: [Block],
+  edit marks: [Marks],
   dynamics: Dynamics,
   air: Air,
   scenery: Scenery,
@@ -41,15 +46,19 @@ simd fn fly_job(
     if dynamics.gust_added > 0.0 { flutter(edit block, dynamics) }
     for lane in 0..lane_count { seconds[lane] = block.next_move[lane] * dynamics.seconds }
     accelerate(edit block, seconds, dynamics, air)
-    waiting = move_if_clear(edit block, edit near, seconds, dynamics, scenery)
-    grow_older(edit block)
+    waiting = move_if_clear(edit block, edit near, seconds, dynamics, scenery) & marks[at].live
+    marks[at].live &= grow_older(edit block)
+    marks[at].burst = 0
     each_lane(waiting, lane => {
       edit batch = batches[near[lane].trailing_zeros()]
-      batch.add(edit blocks, at, lane, seconds[lane], near[lane], dynamics, scenery)
+      batch.add(blocks, marks, at, lane, seconds[lane], near[lane])
+      if batch.count == batch_size { batch.move(edit blocks, edit marks, dynamics, scenery) }
     })
   }
 
-  for edit batch in batches { batch.finish(edit blocks, dynamics, scenery) }
+  for edit batch in batches {
+    if batch.count > 0 { batch.move(edit blocks, edit marks, dynamics, scenery) }
+  }
 }
 
 inline fn flutter(edit block: Block, dynamics: Dynamics) {
@@ -87,7 +96,7 @@ inline fn move_if_clear(
   seconds: [F32; lane_count],
   dynamics: Dynamics,
   scenery: Scenery,
-) -> u16 {
+) -> u64 {
   var path = Points<lane_count> {}, reach = [F32(0.0); lane_count], groups = [Groups(0); lane_count]
   for lane in 0..lane_count {
     path.set(lane, block.velocity.at(lane) * seconds[lane])
@@ -109,15 +118,15 @@ inline fn move_if_clear(
   }
 
   near = groups
-  masks.bitmask_x16(lane => groups[lane] != 0) & block.live
+  masks.bitmask_x64(lane => groups[lane] != 0)
 }
 
-inline fn grow_older(edit block: Block) {
+// Returns a mask of the lanes that have steps left.
+inline fn grow_older(edit block: Block) -> u64 {
   for lane in 0..lane_count {
     block.next_move[lane] = 1.0
     block.steps_left[lane] = max(block.steps_left[lane], 1) - 1
   }
 
-  block.live = masks.bitmask_x16(lane => block.steps_left[lane] > 0)
-  block.burst = 0
+  masks.bitmask_x64(lane => block.steps_left[lane] > 0)
 }

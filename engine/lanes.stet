@@ -18,14 +18,12 @@ pub inline fn Points.set_if(edit self, should_set: Bool, lane: Int, point: Point
   @y[lane] = if should_set { point.y } else { @y[lane] }
 }
 
-pub inline fn has_lane(mask: u16, lane: masks.Lane16) -> Bool {
-  (u32(mask) & (u32(1) << lane)) != 0
-}
+pub inline fn has_lane(mask: u64, lane: masks.Lane64) -> Bool { (mask & (u64(1) << lane)) != 0 }
 
 // Visits each lane whose bit is set in the mask, in order.
-pub inline fn each_lane(mask: u16, visit: fn(masks.Lane16)) {
-  var rest = u64(mask)
-  for _ in 0..mask.count_ones() {
+pub inline fn each_lane(mask: u64, visit: fn(masks.Lane64)) {
+  var rest = mask
+  while rest != 0 {
     visit(masks.first_set_bit(rest))
     rest = masks.clear_first_set_bit(rest)
   }

@@ -1,55 +1,69 @@
 // Stores particles of one kind, each in a SIMD lane of its own.
 //
-// A particle keeps its lane for life, and a lane that falls vacant is refilled by a later birth.
-// Moving a survivor into the gap would change the order of drawing, and overlaps would flicker.
+// A lane that falls vacant is refilled by a later birth, and particles are drawn in the order of
+// their lanes. Moving a survivor into the gap would change that order, and overlaps would flicker.
 import masks
 import ./geometry { Point }
 import ./lanes { Points, each_lane }
 
-pub const lane_count = 16
+// This is several vectors, so that the processor has other work while it waits for a result.
+pub const lane_count = 64
 
-pub type Lane = masks.Lane16
+// Lanes are freed in runs of this many. Changing it changes the order of drawing in every effect.
+pub const run_size = 16
 
-// The particles that are advanced together. Vacant lanes are computed too, and then ignored.
-pub data Block {
-  position: Points<lane_count> = Points {},
-  velocity: Points<lane_count> = Points {},
-  drag: [F32; lane_count] = [0.0; lane_count],
+const runs_per_block = lane_count / run_size
 
-  // The acceleration from flutter, and the state of the random stream that drives it.
-  gust: Points<lane_count> = Points {},
-  stream: [u32; lane_count] = [0; lane_count],
+pub type Lane = masks.Lane64
+
+// The particles in n lanes. Vacant lanes are computed too, and then ignored.
+pub data Particles<n> {
+  position: Points<n> = Points {},
+  velocity: Points<n> = Points {},
+  drag: [F32; n] = [0.0; n],
 
   // How much of the next step the particle moves for. It's only less than 1 after a birth that was
   // due between two steps, which keeps a steady stream from clumping into bands.
-  next_move: [F32; lane_count] = [0.0; lane_count],
-
-  // Where it was in the last frame, or where it was born if that was later.
-  previous: Points<lane_count> = Points {},
+  next_move: [F32; n] = [0.0; n],
 
   // The seconds that it has spent touching nothing.
-  airtime: [F32; lane_count] = [0.0; lane_count],
+  airtime: [F32; n] = [0.0; n],
+  steps_left: [i32; n] = [0; n],
 
-  // This is 0 in a vacant lane.
-  steps_left: [i32; lane_count] = [0; lane_count],
+  // The acceleration from flutter, and the state of the random stream that drives it.
+  gust: Points<n> = Points {},
+  stream: [u32; n] = [0; n],
 
-  // Has a bit for each lane that holds a particle.
-  live: u16 = 0,
+  // Where it was in the last frame, or where it was born if that was later.
+  previous: Points<n> = Points {},
+  life: [i32; n] = [1; n],
+  id: [u64; n] = [0; n],
+}
+
+// The particles that are advanced together.
+pub type Block = Particles<lane_count>
+
+// Has a bit for each of a block's lanes. These are kept apart, so that they're quick to search.
+pub data Marks {
+  live: u64 = 0,
 
   // The lanes that burst when they land, and those that did in the last step. Until a lane that has
   // burst is refilled, its velocity holds the normal of the surface that it hit.
-  fragile: u16 = 0,
-  burst: u16 = 0,
-  life: [i32; lane_count] = [1; lane_count],
-  id: [u64; lane_count] = [0; lane_count],
+  fragile: u64 = 0,
+  burst: u64 = 0,
 }
 
-// What a Block takes in memory, rounded up. The language can't say, so this has to grow by hand
-// whenever Block does.
-const block_bytes = 64 * lane_count + 32
+pub inline fn Marks.burst_lane(edit self, lane: Lane) {
+  @live &= ~(u64(1) << lane)
+  @burst |= u64(1) << lane
+}
+
+// What a Block and its Marks take in memory. The language can't say, so this has to grow by hand
+// whenever they do.
+const block_bytes = 64 * lane_count + 24
 
 // An allowance for a Pool's own fields.
-const pool_bytes = 64
+const pool_bytes = 128
 
 pub data Newborn {
   id: u64,
@@ -65,38 +79,61 @@ pub data Newborn {
 // Where a particle burst.
 pub data Landing { id: u64, position: Point, normal: Point }
 
-fn Block.put(edit self, lane: Lane, newborn: Newborn) {
-  @position.set(lane, newborn.position)
-  @velocity.set(lane, newborn.velocity)
-  @drag[lane] = newborn.drag
-  @gust.set(lane, Point {})
-  @stream[lane] = newborn.stream
-  @next_move[lane] = newborn.first_move
-  @previous.set(lane, newborn.position)
-  @airtime[lane] = 0.0
-  @steps_left[lane] = newborn.life
-  @live |= u16(1) << lane
-  @fragile = (@fragile & ~(u16(1) << lane)) | (u16(newborn.is_fragile) << lane)
-  @life[lane] = newborn.life
-  @id[lane] = newborn.id
+fn put(edit block: Block, edit marks: Marks, lane: Lane, newborn: Newborn) {
+  block.position.set(lane, newborn.position)
+  block.velocity.set(lane, newborn.velocity)
+  block.drag[lane] = newborn.drag
+  block.gust.set(lane, Point {})
+  block.stream[lane] = newborn.stream
+  block.next_move[lane] = newborn.first_move
+  block.previous.set(lane, newborn.position)
+  block.airtime[lane] = 0.0
+  block.steps_left[lane] = newborn.life
+  block.life[lane] = newborn.life
+  block.id[lane] = newborn.id
+  marks.live |= u64(1) << lane
+  marks.fragile = (marks.fragile & ~(u64(1) << lane)) | (u64(newborn.is_fragile) << lane)
 }
 
-pub inline fn Block.burst_lane(edit self, lane: Lane) {
-  @steps_left[lane] = 0
-  @live &= ~(u16(1) << lane)
-  @burst |= u16(1) << lane
+// Copies `count` lanes, from the one at `start` to the one at `lane`.
+inline fn copy_lanes<n, m>(
+  edit to: Particles<n>,
+  lane: Size,
+  from: Particles<m>,
+  start: Size,
+  count: Size,
+) {
+  copy_row(edit to.position.x, lane, from.position.x, start, count)
+  copy_row(edit to.position.y, lane, from.position.y, start, count)
+  copy_row(edit to.velocity.x, lane, from.velocity.x, start, count)
+  copy_row(edit to.velocity.y, lane, from.velocity.y, start, count)
+  copy_row(edit to.drag, lane, from.drag, start, count)
+  copy_row(edit to.next_move, lane, from.next_move, start, count)
+  copy_row(edit to.airtime, lane, from.airtime, start, count)
+  copy_row(edit to.steps_left, lane, from.steps_left, start, count)
+  copy_row(edit to.gust.x, lane, from.gust.x, start, count)
+  copy_row(edit to.gust.y, lane, from.gust.y, start, count)
+  copy_row(edit to.stream, lane, from.stream, start, count)
+  copy_row(edit to.previous.x, lane, from.previous.x, start, count)
+  copy_row(edit to.previous.y, lane, from.previous.y, start, count)
+  copy_row(edit to.life, lane, from.life, start, count)
+  copy_row(edit to.id, lane, from.id, start, count)
+}
+
+inline fn copy_row<T: Plain>(edit to: [T], lane: Size, from: [T], start: Size, count: Size) {
+  for nth in 0..count { to[lane + nth] = from[start + nth] }
 }
 
 // The counts are of every birth since the effect began.
-pub data Pool { blocks: List<Block> = [], born: Int = 0, skipped: Int = 0 }
+pub data Pool { blocks: List<Block> = [], marks: List<Marks> = [], born: Int = 0, skipped: Int = 0 }
 
-pub fn Pool.live_count(self) -> Size { @blocks.sum(block => Int(block.live.count_ones())) }
+pub fn live_count(marks: [Marks]) -> Size { marks.sum(it => Int(it.live.count_ones())) }
 
 // Where particles burst in the last step. A refill overwrites these.
 pub fn Pool.landings(self) -> List<Landing> {
   var landings = List<Landing>()
-  for block in @blocks {
-    each_lane(block.burst, lane => landings.push(Landing {
+  for at, block in @blocks {
+    each_lane(@marks[at].burst, lane => landings.push(Landing {
       id: block.id[lane],
       position: block.position.at(lane),
       normal: block.velocity.at(lane),
@@ -113,16 +150,55 @@ pub fn Pool.bytes(self) -> Size {
   pool_bytes + exact + min(exact / 4, 64 << 10)
 }
 
-// Puts `count` particles in the first vacant lanes, and then frees the blocks that are still empty.
+// Puts `count` particles in the first vacant lanes, and then frees the runs that are still empty.
 pub fn Pool.refill(edit self, count: Size, nth_newborn: fn(Size) -> Newborn) {
   var at: Size = 0
   for nth in 0..count {
-    while at < @blocks.size and @blocks[at].live == u16.max_value() { at += 1 }
-    if at == @blocks.size { @blocks.push(Block {}) }
-    edit block = @blocks[at]
-    block.put(masks.first_set_bit(u64(~block.live)), nth_newborn(nth))
+    while at < @marks.size and @marks[at].live == u64.max_value() { at += 1 }
+    if at == @marks.size {
+      @blocks.push(Block {})
+      @marks.push(Marks {})
+    }
+
+    put(edit @blocks[at], edit @marks[at], masks.first_set_bit(~@marks[at].live), nth_newborn(nth))
   }
 
   @born += count
-  @blocks.retain(block => block.live != 0)
+  @free_empty_runs(at)
+}
+
+// Closes up the gaps, given a block that there are none before.
+simd fn Pool.free_empty_runs(edit self, first_block: Size) {
+  var kept = first_block * runs_per_block
+  for run in first_block * runs_per_block..@marks.size * runs_per_block {
+    if run_bits(@marks[run / runs_per_block].live, run) == 0 { continue }
+    if kept < run { @move_run(run, kept) }
+    kept += 1
+  }
+
+  @blocks.truncate(kept.ceil_div(runs_per_block))
+  @marks.truncate(@blocks.size)
+}
+
+// The run that it goes to has to be empty.
+inline fn Pool.move_run(edit self, from: Size, to: Size) {
+  (from_block, to_block) = (from / runs_per_block, to / runs_per_block)
+  var run = Particles<run_size> {}
+  copy_lanes(edit run, 0, @blocks[from_block], first_lane(from), run_size)
+  copy_lanes(edit @blocks[to_block], first_lane(to), run, 0, run_size)
+
+  Marks { live, fragile, .. } = @marks[from_block]
+  @marks[from_block].live = with_run_bits(live, from, 0)
+  edit marks = @marks[to_block]
+  marks.live = with_run_bits(marks.live, to, run_bits(live, from))
+  marks.fragile = with_run_bits(marks.fragile, to, run_bits(fragile, from))
+}
+
+// Runs are numbered through the whole pool, and this says where one begins in its block.
+inline fn first_lane(run: Size) -> Lane { run % runs_per_block * run_size }
+
+inline fn run_bits(mask: u64, run: Size) -> u16 { u16.wrap(mask >> first_lane(run)) }
+
+inline fn with_run_bits(mask: u64, run: Size, bits: u16) -> u64 {
+  mask ^ (u64(run_bits(mask, run) ^ bits) << first_lane(run))
 }

@@ -13,34 +13,45 @@ fn Pool.add(edit self, first_id: Size, count: Size) {
 
 fn Pool.ids(self) -> List<u64> {
   var ids = List<u64>()
-  for block in @blocks { each_lane(block.live, lane => ids.push(block.id[lane])) }
+  for at, block in @blocks { each_lane(@marks[at].live, lane => ids.push(block.id[lane])) }
   ids
 }
 
 test "vacant lanes are refilled before the pool grows" {
   var pool = Pool {}
-  pool.add(0, 32)
-  pool.blocks[0].live = 0xfffd
-  pool.blocks[1].live = 0x7fff
-  pool.add(100, 2)
-  expect pool.blocks.size == 2 and pool.ids()[1] == 100 and pool.ids()[31] == 101
+  pool.add(0, 128)
+  pool.marks[0].live = ~2
+  pool.marks[1].live >>= 1
+  pool.add(200, 2)
+  expect pool.blocks.size == 2 and pool.ids()[1] == 200 and pool.ids()[127] == 201
 
-  pool.add(200, 1)
-  expect pool.blocks.size == 3 and pool.live_count() == 33
+  pool.add(300, 1)
+  expect pool.blocks.size == 3 and live_count(pool.marks) == 129
 }
 
 test "an empty block is freed" {
   var pool = Pool {}
-  pool.add(0, 17)
-  pool.blocks[0].live = 0
+  pool.add(0, 65)
+  pool.marks[0].live = 0
   pool.add(0, 0)
-  expect pool.blocks.size == 1 and pool.ids() == [16]
+  expect pool.blocks.size == 1 and pool.ids() == [64]
 }
 
-test "a refill loses nobody, and survivors keep their order" (rounds: List<(u16, u8)>) {
+test "an empty run is freed, so a later birth is drawn after the runs that followed it" {
+  var pool = Pool {}
+  pool.add(0, 65)
+  pool.marks[0] = Marks { live: 0x0000_0001_0000_ffff, fragile: 0x0000_0001_ffff_0000 }
+  pool.add(0, 0)
+  expect pool.marks == [Marks { live: 0x0000_0001_0001_ffff, fragile: 0x0000_0000_0001_0000 }]
+
+  pool.add(100, 1)
+  expect pool.ids()[15..] == [15, 32, 100, 64]
+}
+
+test "a refill loses nobody, and survivors keep their order" (rounds: List<(u64, u8)>) {
   var pool = Pool {}, next_id: Size = 0
   for (kept_lanes, births) in rounds {
-    for edit block in pool.blocks { block.live &= kept_lanes }
+    for edit marks in pool.marks { marks.live &= kept_lanes }
     survivors = pool.ids()
     pool.add(next_id, births)
     expect pool.ids().filter(id => id < next_id) == survivors
@@ -52,5 +63,5 @@ test "a refill loses nobody, and survivors keep their order" (rounds: List<(u16,
 test "a small pool's size allows for the allocator's rounding" {
   var pool = Pool {}
   pool.add(0, 1)
-  expect pool.bytes() >= 1280  // That's what one block was measured to take.
+  expect pool.bytes() >= 5120  // That's what one block was measured to take.
 }

@@ -5,7 +5,7 @@ import ./dynamics { Dynamics }
 import ./flight { fly }
 import ./limit { Request, share_room }
 import ./plan { Plan }
-import ./pool { Pool }
+import ./pool { Pool, live_count }
 
 // An allowance for a World's own fields, and for its place in a list that has spare capacity.
 const world_bytes = 128
@@ -49,7 +49,7 @@ fn move_particles(edit pools: [Pool], plan: Plan, step: Int) {
   is_new_frame = step % plan.effect.steps_per_frame == 0
   for index, kind in plan.kinds {
     dynamics = Dynamics.of(plan.effect, kind)
-    fly(edit pools[index].blocks, dynamics, air, plan.scenery, is_new_frame)
+    fly(edit pools[index], dynamics, air, plan.scenery, is_new_frame)
   }
 }
 
@@ -66,7 +66,7 @@ fn give_birth(edit pools: [Pool], plan: Plan, step: Int) {
     count: due[at].count,
   })
 
-  room = plan.effect.particle_limit - pools.sum(pool => pool.live_count())
+  room = plan.effect.particle_limit - pools.sum(pool => live_count(pool.marks))
 
   // allow(slow-guard): The order is checked once for each kind, and not for each particle.
   for at, granted in share_room(requests, room) {

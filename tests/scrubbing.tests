@@ -34,7 +34,7 @@ test cost_of_jump {
   50, 42, 1_000_000 => 2
   2, 61, 1_000_000  => 1
   50, 3, 1_000_000  => 3
-  50, 42, 5000      => 10
+  50, 42, 6000      => 10
   50, 42, 0         => 42
   50, 51, 0         => 1
 }
