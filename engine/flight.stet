@@ -3,13 +3,13 @@ import masks
 import parallel
 import ./air { Air }
 import ./chance { fraction_of, lane_stream_step, scrambled }
-import ./collisions { Batch, reach_share }
+import ./collisions { Batch, onto_surface, reach_share, rebounded }
 import ./dynamics { Dynamics }
-import ./geometry { Point }
-import ./lanes { Points, each_lane }
+import ./geometry { Point, larger, up }
+import ./lanes { Points, each_lane, has_lane }
 import ./nearby { Groups, place_of }
 import ./pool { Block, Marks, Pool, lane_count }
-import ./scenery { Scenery, batch_size }
+import ./scenery { Ledges, Scenery, Surface, batch_size }
 
 // A smaller job than this isn't worth handing to another core.
 const blocks_per_job = 64
@@ -46,7 +46,10 @@ simd fn fly_job(
     if dynamics.gust_added > 0.0 { flutter(edit block, dynamics) }
     for lane in 0..lane_count { seconds[lane] = block.next_move[lane] * dynamics.seconds }
     accelerate(edit block, seconds, dynamics, air)
-    waiting = move_if_clear(edit block, edit near, seconds, dynamics, scenery) & marks[at].live
+    around = look_around(block, marks[at].fragile, seconds, scenery)
+    move_freely(edit block, around, seconds, dynamics, scenery.ledges)
+    near = around.groups
+    waiting = masks.bitmask_x64(lane => around.groups[lane] != 0) & marks[at].live
     marks[at].live &= grow_older(edit block)
     marks[at].burst = 0
     each_lane(waiting, lane => {
@@ -88,37 +91,87 @@ inline fn accelerate(edit block: Block, seconds: [F32; lane_count], dynamics: Dy
   }
 }
 
-// Moves the particles that are near no obstacle. Returns a mask of the others, and sets `near` to
-// the groups that they're near.
-inline fn move_if_clear(
-  edit block: Block,
-  edit near: [Groups; lane_count],
+// What each lane's particle might meet in this step. At most one of its two sets has anything in
+// it.
+data Surroundings {
+  // The group of a ledge that it might land on, if that's all there is and it wouldn't burst there.
+  ledge: [Groups; lane_count] = [0; lane_count],
+
+  // Otherwise, the groups that a batch has to test it against.
+  groups: [Groups; lane_count] = [0; lane_count],
+}
+
+inline fn look_around(
+  block: Block,
+  fragile: u64,
   seconds: [F32; lane_count],
-  dynamics: Dynamics,
   scenery: Scenery,
-) -> u64 {
-  var path = Points<lane_count> {}, reach = [F32(0.0); lane_count], groups = [Groups(0); lane_count]
+) -> Surroundings {
+  var around = Surroundings {}
+  if scenery.groups.is_empty() { return around }
+
+  var reach = [F32(0.0); lane_count], found = [Groups(0); lane_count]
   for lane in 0..lane_count {
-    path.set(lane, block.velocity.at(lane) * seconds[lane])
-    reach[lane] = path.at(lane).taxicab_length() * reach_share + scenery.margin
-    found = scenery.nearby.groups_near(block.position.at(lane), reach[lane])
-    is_clear = scenery.nearby.is_clear_of(found, block.position.at(lane), reach[lane])
-    groups[lane] = if is_clear { 0 } else { found }
+    path = block.velocity.at(lane) * seconds[lane]
+    reach[lane] = path.taxicab_length() * reach_share + scenery.margin
+    found[lane] = scenery.nearby.groups_near(block.position.at(lane), reach[lane])
+  }
+
+  for lane in 0..lane_count {
+    placement = scenery.nearby.placement(found[lane], block.position.at(lane), reach[lane])
+    is_simple = placement.is_over & (not has_lane(fragile, lane))
+    around.ledge[lane] = if is_simple { found[lane] & scenery.ledges.groups } else { 0 }
+    around.groups[lane] = if placement.is_clear { 0 } else { found[lane] ^ around.ledge[lane] }
   }
 
   for (wall, group) in scenery.walls {
     for lane in 0..lane_count {
-      groups[lane] |= if wall.is_near(block.position.at(lane), reach[lane]) { group } else { 0 }
+      is_near = wall.is_near(block.position.at(lane), reach[lane])
+      around.groups[lane] |= if is_near { group | around.ledge[lane] } else { 0 }
+      around.ledge[lane] = if is_near { 0 } else { around.ledge[lane] }
     }
   }
 
-  for lane in 0..lane_count {
-    block.position.set_if(groups[lane] == 0, lane, block.position.at(lane) + path.at(lane))
-    block.airtime[lane] += if groups[lane] == 0 { dynamics.seconds } else { 0.0 }
+  around
+}
+
+// Moves the particles that don't need a batch. One bounce is enough for a ledge, since they leave
+// it heading up.
+inline fn move_freely(
+  edit block: Block,
+  around: Surroundings,
+  seconds: [F32; lane_count],
+  dynamics: Dynamics,
+  ledges: Ledges,
+) {
+  if masks.bitmask_x64(lane => around.ledge[lane] != 0) == 0 {
+    for lane in 0..lane_count {
+      is_free = around.groups[lane] == 0
+      end = block.position.at(lane) + block.velocity.at(lane) * seconds[lane]
+      block.position.set_if(is_free, lane, end)
+      block.airtime[lane] += if is_free { dynamics.seconds } else { 0.0 }
+    }
+
+    return
   }
 
-  near = groups
-  masks.bitmask_x64(lane => groups[lane] != 0)
+  for lane in 0..lane_count {
+    place = place_of(around.ledge[lane])
+    surface = Surface { bounce: ledges.bounce[place], friction: ledges.friction[place] }
+    (position, velocity) = (block.position.at(lane), block.velocity.at(lane))
+    path = velocity * seconds[lane]
+    height = larger(-position.y - ledges.level[place], 0.0)
+    share = height / path.y
+    contact = onto_surface(position + path * share, up, ledges.level[place])
+    away = rebounded(velocity, up, surface, dynamics)
+
+    is_hit = (around.ledge[lane] != 0) & (path.y > height)
+    is_free = (around.groups[lane] == 0) & (not is_hit)
+    block.position.set_if(is_free, lane, position + path)
+    block.position.set_if(is_hit, lane, contact + away * (seconds[lane] * (1.0 - share)))
+    block.velocity.set_if(is_hit, lane, away)
+    block.airtime[lane] += if is_free { dynamics.seconds } else { 0.0 }
+  }
 }
 
 // Returns a mask of the lanes that have steps left.

@@ -109,10 +109,22 @@ pub inline fn Nearby.groups_near(self, point: Point, reach: F32) -> Groups {
   @across.groups_near(point.x, reach) & @down.groups_near(point.y, reach)
 }
 
-// Whether a point is near none of the groups after all. That's only worked out if there's just one.
-pub inline fn Nearby.is_clear_of(self, groups: Groups, point: Point, reach: F32) -> Bool {
+// Where a point is, compared with a group's outline. Both are false if there are several groups.
+pub data Placement {
+  // It can't reach the outline after all.
+  is_clear: Bool,
+
+  // It's above the outline, and can't reach either side.
+  is_over: Bool,
+}
+
+pub inline fn Nearby.placement(self, groups: Groups, point: Point, reach: F32) -> Placement {
   place = place_of(groups)
   beside = larger(@left[place] - point.x, point.x - @right[place])
-  beyond = larger(@top[place] - point.y, point.y - @bottom[place])
-  (groups == 0) | (((groups & (groups -% 1)) == 0) & (larger(beside, beyond) > reach))
+  above = @top[place] - point.y
+  is_alone = (groups & (groups -% 1)) == 0
+  Placement {
+    is_clear: is_alone & (larger(beside, larger(above, point.y - @bottom[place])) > reach),
+    is_over: is_alone & (beside < -reach) & (above >= 0.0),
+  }
 }

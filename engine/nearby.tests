@@ -2,7 +2,7 @@ fn square(x: F32, y: F32, side: F32) -> Outline { Outline(Point(x, y), Point(x +
 
 fn Nearby.found(self, point: Point, reach: F32) -> Groups {
   groups = @groups_near(point, reach)
-  if @is_clear_of(groups, point, reach) { 0 } else { groups }
+  if @placement(groups, point, reach).is_clear { 0 } else { groups }
 }
 
 test "a point is near only the outlines around it" {
@@ -22,4 +22,11 @@ test "no outline within reach is missed" (squares: Squares, x: i16, y: i16, reac
     gap = [it.left - F32(x), F32(x) - it.right, it.top - F32(y), F32(y) - it.bottom].max() else 0.0
     expect gap > F32(reach) or (found >> group) & 1 == 1
   }
+}
+
+test "a point is over an outline if it's above it, and out of reach of its sides" {
+  nearby = Nearby.of([square(0.0, 0.0, 100.0), square(900.0, 0.0, 100.0)])
+  points = [Point(50.0, 0.0), Point(50.0, 0.1), Point(2.0, 0.0), Point(97.0, -1.0)]
+  expect points.map(point => nearby.placement(1, point, 2.0).is_over) == [true, false, false, true]
+  expect not nearby.placement(3, Point(950.0, 0.0), 2.0).is_over
 }

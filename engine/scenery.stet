@@ -6,7 +6,7 @@ import masks
 import ./effect { Obstacle, Shape }
 import ./geometry { Point, heading, larger }
 import ./lanes { Points }
-import ./nearby { Groups, Nearby, Outline, most_groups }
+import ./nearby { Groups, Nearby, Outline, most_groups, place_of }
 
 // Rounding can leave a resting particle just inside an obstacle. It still counts as outside down to
 // this fraction of the obstacle's coordinates, which is about a hundred roundings.
@@ -27,9 +27,19 @@ pub data Disc { center: Point, radius: F32, core: F32, surface: Surface }
 // Of two surfaces that are hit at once, the earlier wins, and faces come before discs.
 pub data Group { faces: List<Face> = [], discs: List<Disc> = [] }
 
+// Floors and the tops of boxes, by their groups' places. That's where particles come to rest, and
+// so where most contacts are. A ledge has to be a group by itself.
+pub data Ledges {
+  groups: Groups = 0,
+  level: [F32; most_groups] = [0.0; most_groups],
+  bounce: [F32; most_groups] = [0.0; most_groups],
+  friction: [F32; most_groups] = [0.0; most_groups],
+}
+
 pub data Scenery {
   groups: List<Group>,
   nearby: Nearby,
+  ledges: Ledges,
 
   // Walls may slant, so they have no outlines and `nearby` doesn't find them.
   walls: List<(Face, Groups)>,
@@ -41,7 +51,7 @@ pub data Scenery {
 pub fn Scenery.of(obstacles: [Obstacle]) -> Scenery {
   in_order = obstacles.sorted_by(obstacle => obstacle.shape is :circle(_, _))
   var groups = List<Group>(), outlines = List<Outline?>(), walls = List<(Face, Groups)>()
-  var extent: F32 = 0.0
+  var ledges = Ledges {}, extent: F32 = 0.0
   for members in in_order.chunks(max(in_order.size.ceil_div(most_groups), 1)) {
     var group = Group {}, around: Outline? = none
     for obstacle in members {
@@ -54,11 +64,15 @@ pub fn Scenery.of(obstacles: [Obstacle]) -> Scenery {
       }
     }
 
+    if members is [only] and has_ledge(only.shape) {
+      ledges.add(group.faces[0], u32(1) << groups.size)
+    }
+
     groups.push(group)
     outlines.push(around)
   }
 
-  Scenery { groups, nearby: Nearby.of(outlines), walls, margin: 3.0 * extent * skin_share }
+  Scenery { groups, nearby: Nearby.of(outlines), ledges, walls, margin: 3.0 * extent * skin_share }
 }
 
 fn Group.add(edit self, obstacle: Obstacle) {
@@ -74,6 +88,22 @@ fn Group.add(edit self, obstacle: Obstacle) {
       @discs.push(Disc { center, radius, core: radius - skin, surface })
     }
   }
+}
+
+// Rounding could put a particle that lands on a very thin box within reach of its underside.
+fn has_ledge(shape: Shape) -> Bool {
+  match shape {
+    :floor(_) => true
+    :box(top_left, bottom_right) => bottom_right.y - top_left.y >= 0.001
+    :wall(_, _) | :circle(_, _) => false
+  }
+}
+
+fn Ledges.add(edit self, top: Face, group: Groups) {
+  @groups |= group
+  @level[place_of(group)] = top.level
+  @bounce[place_of(group)] = top.surface.bounce
+  @friction[place_of(group)] = top.surface.friction
 }
 
 fn outline_of(shape: Shape) -> Outline? {

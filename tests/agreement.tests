@@ -67,3 +67,27 @@ test "fast particles in a cramped space agree with the plain version" (seed: u32
   effect = Effect { ..dice.effect(), frame_count: 50, emitters: [emitter], obstacles: cramped }
   expect_agreement(effect, 0, [])
 }
+
+test "particles that settle on ledges, and slide off them, agree with the plain version" (
+  seed: u32,
+) {
+  var dice = Dice(seed, is_wild: false)
+  thickness = [F32(1e-30), 0.001, 20.0][seed % 3]
+  motion = Motion { life: Between(1.0, 3.0), flutter: 300.0 }
+  effect = Effect {
+    ..dice.effect(),
+    frame_count: 60,
+    gravity: Point(0.0, 600.0),
+    emitters: [
+      Emitter { name: "a", seed, count: 40, position: Point(0.0, -10.0), width: 150.0, motion },
+    ],
+    obstacles: [
+      Obstacle { shape: :box(Point(-60.0, -thickness), Point(0.0, 0.0)), friction: 0.1 },
+      Obstacle { shape: :box(Point(10.0, 15.0), Point(50.0, 40.0)), bounce: 0.8 },
+      Obstacle { shape: :floor(40.0), bounce: 0.0, friction: 2.0 },
+      Obstacle { shape: :wall(Point(90.0, 0.0), -80.0) },
+    ],
+  }
+
+  expect_agreement(effect, 0, [])
+}
