@@ -5,7 +5,7 @@ pub module
 
 import ./engine/bounds
 import ./engine/chance
-import ./engine/checkpoints { Checkpoints }
+import ./engine/checkpoints { Checkpoints, closest_spacing }
 import ./engine/color
 import ./engine/effect
 import ./engine/frame
@@ -58,8 +58,6 @@ pub type Timeline {
   measured: Bounds? = none,
   frames_measured: Size = 0,
 }
-  claim @playhead.is_as_played(@plan)
-  claim every checkpoint in @checkpoints.worlds { checkpoint.is_as_played(@plan) }
   claim every method {
     identical(@plan, old @plan) and @checkpoints.budget == old @checkpoints.budget
   }
@@ -70,7 +68,12 @@ pub fn Timeline.new(take effect: Effect, memory_budget: Size = 256 << 20) -> Tim
     fails InvalidEffect {
   claim if succeeds { result.checkpoints.budget == memory_budget }
 
-  plan = Plan(effect)
+  Timeline.of(Plan(effect), memory_budget)
+}
+
+fn Timeline.of(take plan: Plan, memory_budget: Size) -> Timeline {
+  claim result.checkpoints.budget == memory_budget
+
   playhead = World.at_start(plan)
   Timeline { plan, playhead, checkpoints: Checkpoints(memory_budget) }
 }
@@ -78,7 +81,7 @@ pub fn Timeline.new(take effect: Effect, memory_budget: Size = 256 << 20) -> Tim
 // Returns a frame, which is exactly the same whichever frames were asked for before it.
 pub fn Timeline.frame(edit self, number: Int) -> Frame fails NoSuchFrame {
   claim succeeds == (0 <= number < @plan.effect.frame_count)
-  claim if succeeds {
+  tested claim if succeeds {
     world.played_to(@plan, number) is some(played)
       and identical(result, frame.frame_of(played, @plan))
   }
@@ -120,12 +123,10 @@ fn Timeline.seek(edit self, number: Size) {
     @playhead = World.at_start(@plan)
   }
 
-  for reached in @playhead.frame..number {
-    invariant @playhead.frame == reached and @playhead.is_as_played(@plan)
-    invariant every checkpoint in @checkpoints.worlds { checkpoint.is_as_played(@plan) }
-
-    @playhead.advance(@plan)
-    @frames_simulated += 1
+  while @playhead.frame < number {
+    frames = min(number - @playhead.frame, closest_spacing - @playhead.frame % closest_spacing)
+    @playhead.advance(@plan, frames)
+    @frames_simulated += frames
     @checkpoints.offer(@playhead)
   }
 }

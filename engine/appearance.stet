@@ -3,7 +3,7 @@
 import ./chance { fraction_of, lane_stream_step, scrambled }
 import ./effect { Look }
 import ./geometry { Point }
-import ./pool { Block, Lane }
+import ./page { Block, Lane }
 
 type Draw = color | size | angle | spin
 

@@ -4,7 +4,7 @@ import ./effect { Effect, Emitter }
 import ./geometry { Point, heading, up }
 import ./limit { BirthCount }
 import ./plan { Kind }
-import ./pool { Landing, Newborn }
+import ./page { Landing, Newborn }
 
 // The births of one kind that are due at one step, whether or not there's room for them.
 pub type Births { pub readonly count: BirthCount, source: Source }

@@ -4,7 +4,7 @@ import ./effect { Look }
 import ./geometry { Point, larger, smaller }
 import ./lanes { Points, has_lane }
 import ./plan { Plan }
-import ./pool { Pool, lane_count }
+import ./page { Page, lane_count }
 import ./world { World }
 
 pub data Bounds { top_left: Point, bottom_right: Point }
@@ -25,22 +25,22 @@ pub fn union(first: Bounds?, second: Bounds?) -> Bounds? {
 
 pub fn bounds_of(world: World, plan: Plan) -> Bounds? {
   var all: Bounds? = none
-  for at, kind in plan.kinds {
-    all = union(all, bounds_of_pool(world.pools[at], kind.look, plan.effect.shutter))
+  for page in world.pages {
+    all = union(all, bounds_of_page(page, plan.kinds[page.kind].look, plan.effect.shutter))
   }
 
   all
 }
 
-// Every block has a particle in it, since a pool frees its empty ones.
-simd fn bounds_of_pool(pool: Pool, look: Look, shutter: F32) -> Bounds? {
-  if pool.blocks.is_empty() { return none }
+// Every block has a particle in it, since a page frees its empty ones.
+simd fn bounds_of_page(page: Page, look: Look, shutter: F32) -> Bounds? {
+  if page.blocks.is_empty() { return none }
 
   far = F32.infinity()
   var lows = Points { x: [far; lane_count], y: [far; lane_count] }
   var highs = Points { x: [-far; lane_count], y: [-far; lane_count] }
-  for at, block in pool.blocks {
-    live = pool.marks[at].live
+  for at, block in page.blocks {
+    live = page.marks[at].live
     for lane in 0..lane_count {
       is_live = has_lane(live, lane)
       head = block.position.at(lane)

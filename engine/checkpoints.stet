@@ -6,7 +6,7 @@
 import ./world { World }
 
 // Restoring a checkpoint takes about as long as simulating a frame, so closer ones gain little.
-const closest_spacing = 4
+pub const closest_spacing = 4
 
 // The list is searched from end to end, so in a long, sparse shot more would only slow it down.
 const most_checkpoints = 1024

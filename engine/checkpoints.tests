@@ -7,7 +7,7 @@ fn after_playing(frames: Size, room_for: Size) -> Checkpoints {
   var world = World.at_start(plan)
   var checkpoints = Checkpoints(world.bytes * room_for)
   for _ in 0..frames {
-    world.advance(plan)
+    world.advance(plan, 1)
     checkpoints.offer(world)
     checkpoints.offer(world)
   }
@@ -36,7 +36,7 @@ test "a world that's too large doesn't push the others out" {
     Plan(Effect { frame_count: 9, emitters: [Emitter { name: "a", count: 999, start_frame: 8 }] })
   var world = World.at_start(plan), checkpoints = Checkpoints(5000)
   for _ in 0..8 {
-    world.advance(plan)
+    world.advance(plan, 1)
     checkpoints.offer(world)
   }
 

@@ -6,7 +6,7 @@ import ./dynamics { Dynamics }
 import ./geometry { Point, larger }
 import ./lanes { Points, each_lane, has_lane }
 import ./nearby { Groups }
-import ./pool { Block, Lane, Marks, lane_count }
+import ./page { Block, Lane, Marks, lane_count }
 import ./scenery { Hits, Scenery, Surface, batch_size }
 
 // A particle that's wedged in a corner could bounce forever. After this many bounces in one step,

@@ -1,6 +1,5 @@
 // Advances blocks of particles by one step. No lane's result depends on another lane.
 import masks
-import parallel
 import ./air { Air }
 import ./chance { fraction_of, lane_stream_step, scrambled }
 import ./collisions { Batch, onto_surface, reach_share, rebounded }
@@ -8,35 +7,19 @@ import ./dynamics { Dynamics }
 import ./geometry { Point, larger, up }
 import ./lanes { Points, each_lane, has_lane }
 import ./nearby { Groups, place_of }
-import ./pool { Block, Marks, Pool, lane_count }
+import ./page { Block, Page, lane_count }
 import ./scenery { Ledges, Scenery, Surface, batch_size }
 
-// A smaller job than this isn't worth handing to another core.
-const blocks_per_job = 64
-
-pub fn fly(edit pool: Pool, dynamics: Dynamics, air: Air, scenery: Scenery, is_new_frame: Bool) {
-  edit blocks = pool.blocks[..]
-  edit marks = pool.marks[..]
-  parallel.each_index(blocks.size.ceil_div(blocks_per_job), job => {
-    fly_job(
-      edit blocks.chunk_up_to(job, blocks_per_job),
-      edit marks.chunk_up_to(job, blocks_per_job),
-      dynamics,
-      air,
-      scenery,
-      is_new_frame,
-    )
-  })
-}
-
-simd fn fly_job(
-  edit blocks: [Block],
-  edit marks: [Marks],
+pub simd fn fly(
+  edit page: Page,
   dynamics: Dynamics,
   air: Air,
   scenery: Scenery,
   is_new_frame: Bool,
 ) {
+  edit blocks = page.blocks[..]
+  edit marks = page.marks[..]
+
   // There's a batch for each group of obstacles, so that most batches need to test only one.
   var batches = List.filled(scenery.groups.size, Batch())
   var near = [Groups(0); lane_count], seconds = [F32(0.0); lane_count]
@@ -62,6 +45,8 @@ simd fn fly_job(
   for edit batch in batches {
     if batch.count > 0 { batch.move(edit blocks, edit marks, dynamics, scenery) }
   }
+
+  page.take_stock()
 }
 
 inline fn flutter(edit block: Block, dynamics: Dynamics) {

@@ -6,7 +6,7 @@ import ./color { Color }
 import ./geometry { Point }
 import ./lanes { Points, each_lane }
 import ./plan { Kind, Plan }
-import ./pool { Pool, lane_count, live_count }
+import ./page { Page, lane_count }
 import ./world { World }
 
 // There's a layer for each of the effect's emitters, in their order. With no particles, there are
@@ -82,21 +82,27 @@ pub fn frame_of(world: World, plan: Plan) -> Frame {
   var layers = plan.effect.emitters.map(emitter => Layer { name: emitter.name })
   for index, kind in plan.kinds {
     edit layer = layers[kind.emitter]
-    layer.born += world.pools[index].born
-    layer.skipped += world.pools[index].skipped
-    layer.particles.reserve(live_count(world.pools[index].marks))
-    add_particles(edit layer.particles, world.pools[index], kind, plan.effect.shutter)
+    layer.born += world.tallies[index].born
+    layer.skipped += world.tallies[index].skipped
+  }
+
+  for pages in world.pages.chunks_by(page => plan.kinds[page.kind].emitter) {
+    edit particles = layers[plan.kinds[pages[0].kind].emitter].particles
+    particles.reserve(pages.sum(page => page.live_count))
+    for page in pages {
+      add_particles(edit particles, page, plan.kinds[page.kind], plan.effect.shutter)
+    }
   }
 
   Frame { number: world.frame, layers, bounds: bounds_of(world, plan) }
 }
 
-simd fn add_particles(edit particles: List<Particle>, pool: Pool, kind: Kind, shutter: F32) {
+simd fn add_particles(edit particles: List<Particle>, page: Page, kind: Kind, shutter: F32) {
   generation = u32(kind.generation)
   color_count = u32(kind.look.colors.size)
   var ages = [F32(0.0); lane_count], sizes = copy ages, angles = copy ages
   var streaks = Points<lane_count> {}, colors = [u32(0); lane_count]
-  for at, block in pool.blocks {
+  for at, block in page.blocks {
     for lane in 0..lane_count {
       ages[lane] = appearance.age(block, lane)
       sizes[lane] = appearance.size(block, lane, kind.look)
@@ -105,7 +111,7 @@ simd fn add_particles(edit particles: List<Particle>, pool: Pool, kind: Kind, sh
       colors[lane] = appearance.color_index(block, lane, color_count)
     }
 
-    each_lane(pool.marks[at].live, lane => particles.push(Particle {
+    each_lane(page.marks[at].live, lane => particles.push(Particle {
       id: block.id[lane],
       generation,
       position: block.position.at(lane),

@@ -142,7 +142,13 @@ fn rebounded(velocity: Point, hit: Hit, dynamics: Dynamics) -> Point {
 fn give_birth(edit swarms: [Swarm], plan: Plan, step: Int) {
   var room =
     plan.effect.particle_limit - swarms.sum(it => it.places.count(place => place is not none))
-  for at, kind in plan.kinds {
+  in_turn = List.filled_by(plan.kinds.size, at => at).sorted_by(at => {
+    kind = plan.kinds[at]
+    (~kind.priority, plan.effect.emitters[kind.emitter].name[..], kind.generation)
+  })
+
+  for at in in_turn {
+    kind = plan.kinds[at]
     due = if kind.parents is some(parents) {
       swarms[parents].landings.flat_map(landing => pieces_of(landing, plan.effect, kind))
     } else {

@@ -22,23 +22,32 @@ pub data Kind {
   tints: Gradient,
 }
 
-// The kinds are in the order that they get room in, which is highest priority first.
 pub type Plan {
   pub readonly effect: Effect,
+
+  // These are in the order that they're drawn in: by emitter, and then highest priority first.
   pub readonly kinds: List<Kind>,
+
+  // The kinds' places, in the order that they get room in.
+  pub readonly by_priority: List<Size>,
   pub readonly scenery: Scenery,
+
+  // It changes how the work is shared out, and never what a frame shows.
+  pub readonly runs_per_page: Size where it > 0,
 }
 
-pub fn Plan.new(take effect: Effect) -> Plan {
+pub fn Plan.new(take effect: Effect, runs_per_page: Size = 256) -> Plan {
   check_effect(effect)
 
   var kinds = List<Kind>()
   for index, emitter in effect.emitters { kinds.append(kinds_of(emitter, index)) }
 
   // ~ reverses the order of Ints, as - would, but can't overflow.
-  kinds.sort_by(kind => (~kind.priority, effect.emitters[kind.emitter].name[..]))
+  kinds.sort_by(kind => (kind.emitter, ~kind.priority))
   link_parents(edit kinds)
-  Plan { scenery: Scenery.of(effect.obstacles), effect, kinds }
+  var by_priority = List<Size>.filled_by(kinds.size, at => at)
+  by_priority.sort_by(at => (~kinds[at].priority, effect.emitters[kinds[at].emitter].name[..]))
+  Plan { scenery: Scenery.of(effect.obstacles), effect, kinds, by_priority, runs_per_page }
 }
 
 fn kinds_of(emitter: Emitter, index: Size) -> List<Kind> {

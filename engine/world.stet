@@ -1,86 +1,94 @@
 // The whole state of an effect at one frame. The next frame depends only on this and the plan.
 import ./air { Air }
-import ./births { Births }
+import ./arrivals { Arrivals, Tally }
 import ./dynamics { Dynamics }
 import ./flight { fly }
-import ./limit { Request, share_room }
+import ./page { Page }
 import ./plan { Plan }
-import ./pool { Pool, live_count }
 
 // An allowance for a World's own fields, and for its place in a list that has spare capacity.
 const world_bytes = 128
 
+// Fewer particles than this aren't worth handing to other cores.
+const least_crowd = 8192
+
 pub type World {
   pub readonly frame: Size,
 
+  // These are in the order of their kinds. A loop over one list keeps most pages on the same core
+  // from step to step, which matters on a processor whose cores don't all share a cache.
+  pub readonly pages: List<Page> = [],
+
   // There's one for each of the plan's kinds.
-  pub readonly pools: List<Pool>,
+  pub readonly tallies: List<Tally>,
 
   // The memory that a copy of this world takes.
-  pub readonly bytes: Size,
+  pub readonly bytes: Size = 0,
 }
 
 pub fn World.at_start(plan: Plan) -> World {
   claim result.frame == 0
 
-  var pools = List.filled(plan.kinds.size, Pool {})
-  give_birth(edit pools, plan, 0)
-  World { frame: 0, bytes: bytes_of(pools), pools }
+  var world = World { frame: 0, tallies: List.filled(plan.kinds.size, Tally {}) }
+  arrivals = Arrivals.admit(edit world.pages, edit world.tallies, plan, 0)
+  world.settle(plan, arrivals)
+  world
 }
 
-pub fn World.advance(edit self, plan: Plan) {
-  claim @frame == old @frame + 1
+pub fn World.advance(edit self, plan: Plan, frames: Size) {
+  claim @frame == old @frame + frames
 
+  // A step's births are put in their pages just before the next step, which saves a parallel loop.
+  var arrivals: Arrivals? = none
   steps_per_frame = Int(plan.effect.steps_per_frame)
-  for step in @frame * steps_per_frame..(@frame + 1) * steps_per_frame {
-    move_particles(edit @pools, plan, step)
-    give_birth(edit @pools, plan, step + 1)
+  end = (@frame + frames) * steps_per_frame
+  for step in @frame * steps_per_frame..end {
+    // Particles move through the air as it is halfway between the steps.
+    air = Air.at(plan.effect, (F64(step) + 0.5) / F64(steps_per_frame))
+    each_page(edit @pages, arrivals?.count else 0, (at, edit page) => {
+      if arrivals is some(due) { due.refill(edit page, at, plan) }
+      dynamics = Dynamics.of(plan.effect, plan.kinds[page.kind])
+      fly(edit page, dynamics, air, plan.scenery, is_new_frame: step == end - steps_per_frame)
+    })
+
+    arrivals = Arrivals.admit(edit @pages, edit @tallies, plan, step + 1)
   }
 
-  @frame += 1
-  @bytes = bytes_of(@pools)
+  if arrivals is some(due) { @settle(plan, due) }
+  @frame += frames
 }
 
-fn bytes_of(pools: [Pool]) -> Size { world_bytes + pools.sum(pool => pool.bytes()) }
-
-// Moves every particle from one step to the next, through the air as it is halfway between them.
-fn move_particles(edit pools: [Pool], plan: Plan, step: Int) {
-  air = Air.at(plan.effect, (F64(step) + 0.5) / F64(plan.effect.steps_per_frame))
-  is_new_frame = step % plan.effect.steps_per_frame == 0
-  for index, kind in plan.kinds {
-    dynamics = Dynamics.of(plan.effect, kind)
-    fly(edit pools[index], dynamics, air, plan.scenery, is_new_frame)
-  }
-}
-
-fn give_birth(edit pools: [Pool], plan: Plan, step: Int) {
-  // Every landing has to be read before any pool is refilled.
-  due = plan.kinds.map(kind => if kind.parents is some(parents) {
-    Births.from_landings(plan.effect, kind, pools[parents].landings())
+inline fn each_page(edit pages: [Page], newborns: Size, visit: pure fn(Int, edit Page)) {
+  if pages.sum(page => page.live_count) + newborns >= least_crowd {
+    pages.parallel_each(visit)
   } else {
-    Births.from_emitter(plan.effect, kind, step)
-  })
+    for at, edit page in pages { visit(at, edit page) }
+  }
+}
 
-  requests = List.filled_by(due.size, at => Request {
-    priority: plan.kinds[at].priority,
-    count: due[at].count,
-  })
+// Makes the world ready to be shown.
+fn World.settle(edit self, plan: Plan, arrivals: Arrivals) {
+  claim @frame == old @frame
 
-  room = plan.effect.particle_limit - pools.sum(pool => live_count(pool.marks))
+  each_page(edit @pages, arrivals.count, (at, edit page) => arrivals.refill(edit page, at, plan))
 
-  // allow(slow-guard): The order is checked once for each kind, and not for each particle.
-  for at, granted in share_room(requests, room) {
-    pools[at].refill(granted, nth => due[at].newborn(plan.effect, plan.kinds[at], nth))
-    pools[at].skipped += due[at].count - granted
+  join_small_pages(edit @pages, plan.runs_per_page)
+  @bytes = world_bytes + 20 * @tallies.size + @pages.sum(page => page.bytes())
+}
+
+// Pages shrink as their runs are freed, and many small ones would be slow.
+fn join_small_pages(edit pages: List<Page>, runs_per_page: Size) {
+  pages.retain(page => page.run_count > 0)
+  for at in reverse 1..pages.size {
+    run_count = pages[at - 1].run_count + pages[at].run_count
+    if pages[at - 1].kind == pages[at].kind and run_count <= runs_per_page {
+      next = pages.remove(at)
+      pages[at - 1].append(next)
+    }
   }
 }
 
 // The rest of this file defines what a Timeline claims.
-
-// Whether playing straight from the start gives exactly this world, bit for bit.
-pub spec fn World.is_as_played(self, plan: Plan) -> Bool {
-  identical(played_to(plan, @frame), some(self))
-}
 
 // To a proof, this is none if playing panics or runs out of memory.
 pub spec fn played_to(plan: Plan, frame: Int) -> World? {
@@ -91,6 +99,6 @@ fn started(plan: Plan) -> World? { World.at_start(plan) }
 
 fn advanced(world: World, plan: Plan) -> World? {
   var next = copy world
-  next.advance(plan)
+  next.advance(plan, 1)
   next
 }

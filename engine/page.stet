@@ -1,4 +1,4 @@
-// Stores particles of one kind, each in a SIMD lane of its own.
+// Stores some particles of one kind, each in a SIMD lane of its own. A page is one job for a core.
 //
 // A lane that falls vacant is refilled by a later birth, and particles are drawn in the order of
 // their lanes. Moving a survivor into the gap would change that order, and overlaps would flicker.
@@ -62,8 +62,8 @@ pub inline fn Marks.burst_lane(edit self, lane: Lane) {
 // whenever they do.
 const block_bytes = 64 * lane_count + 24
 
-// An allowance for a Pool's own fields.
-const pool_bytes = 128
+// An allowance for a Page's own fields.
+const page_bytes = 128
 
 pub data Newborn {
   id: u64,
@@ -124,34 +124,49 @@ inline fn copy_row<T: Plain>(edit to: [T], lane: Size, from: [T], start: Size, c
   for nth in 0..count { to[lane + nth] = from[start + nth] }
 }
 
-// The counts are of every birth since the effect began.
-pub data Pool { blocks: List<Block> = [], marks: List<Marks> = [], born: Int = 0, skipped: Int = 0 }
+pub data Page {
+  // Its kind's place in the plan.
+  kind: Size,
+  blocks: List<Block> = [],
+  marks: List<Marks> = [],
 
-pub fn live_count(marks: [Marks]) -> Size { marks.sum(it => Int(it.live.count_ones())) }
+  // How many runs it has. The last block may have more, which were freed or never used.
+  run_count: Size = 0,
+  live_count: Size = 0,
 
-// Where particles burst in the last step. A refill overwrites these.
-pub fn Pool.landings(self) -> List<Landing> {
-  var landings = List<Landing>()
+  // Where particles burst in the last step, in the order of their lanes.
+  landings: List<Landing> = [],
+}
+
+// Brings the count and the landings up to date after a step.
+pub inline fn Page.take_stock(edit self) {
+  @live_count = @marks.sum(marks => Int(marks.live.count_ones()))
+  @landings.clear()
   for at, block in @blocks {
-    each_lane(@marks[at].burst, lane => landings.push(Landing {
+    each_lane(@marks[at].burst, lane => @landings.push(Landing {
       id: block.id[lane],
       position: block.position.at(lane),
       normal: block.velocity.at(lane),
     }))
   }
-
-  landings
 }
 
-// The memory that a copy of the pool takes. The allocator rounds a small list up by as much as a
-// quarter, and a large one to whole pages.
-pub fn Pool.bytes(self) -> Size {
-  exact = @blocks.size * block_bytes
-  pool_bytes + exact + min(exact / 4, 64 << 10)
+// The memory that a copy of the page takes. The allocator rounds a list up by as much as a quarter.
+pub fn Page.bytes(self) -> Size {
+  exact = @blocks.size * block_bytes + @landings.size * 24
+  page_bytes + exact + exact / 4
+}
+
+// Adds the particles of the page that comes next. Both have to be freshly refilled.
+pub fn Page.append(edit self, take next: Page) {
+  @live_count += next.live_count
+  @blocks.append(next.blocks)
+  @marks.append(next.marks)
+  @free_empty_runs(0)
 }
 
 // Puts `count` particles in the first vacant lanes, and then frees the runs that are still empty.
-pub fn Pool.refill(edit self, count: Size, nth_newborn: fn(Size) -> Newborn) {
+pub fn Page.refill(edit self, count: Size, nth_newborn: fn(Size) -> Newborn) {
   var at: Size = 0
   for nth in 0..count {
     while at < @marks.size and @marks[at].live == u64.max_value() { at += 1 }
@@ -163,12 +178,12 @@ pub fn Pool.refill(edit self, count: Size, nth_newborn: fn(Size) -> Newborn) {
     put(edit @blocks[at], edit @marks[at], masks.first_set_bit(~@marks[at].live), nth_newborn(nth))
   }
 
-  @born += count
+  @live_count += count
   @free_empty_runs(at)
 }
 
 // Closes up the gaps, given a block that there are none before.
-simd fn Pool.free_empty_runs(edit self, first_block: Size) {
+simd fn Page.free_empty_runs(edit self, first_block: Size) {
   var kept = first_block * runs_per_block
   for run in first_block * runs_per_block..@marks.size * runs_per_block {
     if run_bits(@marks[run / runs_per_block].live, run) == 0 { continue }
@@ -176,12 +191,13 @@ simd fn Pool.free_empty_runs(edit self, first_block: Size) {
     kept += 1
   }
 
+  @run_count = kept
   @blocks.truncate(kept.ceil_div(runs_per_block))
   @marks.truncate(@blocks.size)
 }
 
 // The run that it goes to has to be empty.
-inline fn Pool.move_run(edit self, from: Size, to: Size) {
+inline fn Page.move_run(edit self, from: Size, to: Size) {
   (from_block, to_block) = (from / runs_per_block, to / runs_per_block)
   var run = Particles<run_size> {}
   copy_lanes(edit run, 0, @blocks[from_block], first_lane(from), run_size)
@@ -194,7 +210,7 @@ inline fn Pool.move_run(edit self, from: Size, to: Size) {
   marks.fragile = with_run_bits(marks.fragile, to, run_bits(fragile, from))
 }
 
-// Runs are numbered through the whole pool, and this says where one begins in its block.
+// Runs are numbered through the whole page, and this says where one begins in its block.
 inline fn first_lane(run: Size) -> Lane { run % runs_per_block * run_size }
 
 inline fn run_bits(mask: u64, run: Size) -> u16 { u16.wrap(mask >> first_lane(run)) }
