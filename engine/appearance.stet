@@ -3,31 +3,39 @@
 import ./chance { fraction_of, lane_stream_step, scrambled }
 import ./effect { Look }
 import ./geometry { Point }
-import ./page { Block, Lane }
+import ./page { Block, Lane, lane_count }
 
 type Draw = color | size | angle | spin
 
-inline fn draw(block: Block, lane: Lane, which: Draw) -> u32 {
-  scrambled(u32.wrap(block.id[lane]) +% u32(Int(which)) *% lane_stream_step)
+// The bits of each id that are used. They're narrowed in a loop of their own, so that the loops
+// that use them get vectors of the full width.
+pub inline fn seeds_of(block: Block) -> [u32; lane_count] {
+  var seeds = [u32(0); lane_count]
+  for lane in 0..lane_count { seeds[lane] = u32.wrap(block.id[lane]) }
+  seeds
 }
 
-pub inline fn age(block: Block, lane: Lane) -> F32 {
+inline fn draw(seed: u32, which: Draw) -> u32 {
+  scrambled(seed +% u32(Int(which)) *% lane_stream_step)
+}
+
+pub inline fn age_of(block: Block, lane: Lane) -> F32 {
   1.0 - F32(block.steps_left[lane]) / F32(block.life[lane])
 }
 
 // The place of the particle's color in its look's list.
-pub inline fn color_index(block: Block, lane: Lane, color_count: u32) -> u32 {
-  u32((u64(draw(block, lane, :color)) * color_count) >> 32)
+pub inline fn color_index(seed: u32, color_count: u32) -> u32 {
+  u32((u64(draw(seed, :color)) * color_count) >> 32)
 }
 
-pub inline fn size(block: Block, lane: Lane, look: Look) -> F32 {
-  scale = 1.0 + (look.end_scale - 1.0) * age(block, lane)
-  look.size.at(fraction_of(draw(block, lane, :size))) * scale
+pub inline fn size(seed: u32, age: F32, look: Look) -> F32 {
+  scale = 1.0 + (look.end_scale - 1.0) * age
+  look.size.at(fraction_of(draw(seed, :size))) * scale
 }
 
-pub inline fn angle(block: Block, lane: Lane, look: Look) -> F32 {
-  spin = look.spin.at(fraction_of(draw(block, lane, :spin)))
-  360.0 * fraction_of(draw(block, lane, :angle)) + spin * block.airtime[lane]
+pub inline fn angle(seed: u32, airtime: F32, look: Look) -> F32 {
+  spin = look.spin.at(fraction_of(draw(seed, :spin)))
+  360.0 * fraction_of(draw(seed, :angle)) + spin * airtime
 }
 
 pub inline fn streak_from(block: Block, lane: Lane, shutter: F32) -> Point {

@@ -4,7 +4,7 @@ import ./effect { Look }
 import ./geometry { Point, larger, smaller }
 import ./lanes { Points, has_lane }
 import ./plan { Plan }
-import ./page { Page, lane_count }
+import ./page { Lane, Page, lane_count }
 import ./world { World }
 
 pub data Bounds { top_left: Point, bottom_right: Point }
@@ -32,31 +32,62 @@ pub fn bounds_of(world: World, plan: Plan) -> Bounds? {
   all
 }
 
-// Every block has a particle in it, since a page frees its empty ones.
 simd fn bounds_of_page(page: Page, look: Look, shutter: F32) -> Bounds? {
-  if page.blocks.is_empty() { return none }
-
-  far = F32.infinity()
-  var lows = Points { x: [far; lane_count], y: [far; lane_count] }
-  var highs = Points { x: [-far; lane_count], y: [-far; lane_count] }
+  var extents = Extents()
   for at, block in page.blocks {
-    live = page.marks[at].live
+    (live, seeds) = (page.marks[at].live, appearance.seeds_of(block))
     for lane in 0..lane_count {
-      is_live = has_lane(live, lane)
-      head = block.position.at(lane)
+      size = appearance.size(seeds[lane], appearance.age_of(block, lane), look)
       tail = appearance.streak_from(block, lane, shutter)
-      margin = Point(0.5, 0.5) * appearance.size(block, lane, look)
-      lows.set_if(is_live, lane, least(lows.at(lane), least(head, tail) - margin))
-      highs.set_if(is_live, lane, greatest(highs.at(lane), greatest(head, tail) + margin))
+      extents.widen(lane, has_lane(live, lane), block.position.at(lane), tail, size)
     }
   }
 
-  var all: Bounds? = none
-  for lane in 0..lane_count {
-    all = union(all, Bounds { top_left: lows.at(lane), bottom_right: highs.at(lane) })
+  extents.bounds()
+}
+
+// Bounds that are being worked out, for each lane by itself.
+pub type Extents { lows: Points<lane_count>, highs: Points<lane_count> }
+
+const far = F32.infinity()
+
+pub inline fn Extents.new() -> Extents {
+  Extents {
+    lows: Points { x: [far; lane_count], y: [far; lane_count] },
+    highs: Points { x: [-far; lane_count], y: [-far; lane_count] },
+  }
+}
+
+pub inline fn Extents.widen(
+  edit self,
+  lane: Lane,
+  is_live: Bool,
+  head: Point,
+  tail: Point,
+  size: F32,
+) {
+  // This leaves a vacant lane out, whatever else is in it.
+  radius = if is_live { 0.5 * size } else { -far }
+  @lows.set(lane, least(least(head, tail) - Point(radius, radius), @lows.at(lane)))
+  @highs.set(lane, greatest(greatest(head, tail) + Point(radius, radius), @highs.at(lane)))
+}
+
+pub inline fn Extents.bounds(self) -> Bounds? {
+  top_left = Point(extreme(@lows.x, smaller), extreme(@lows.y, smaller))
+  bottom_right = Point(extreme(@highs.x, larger), extreme(@highs.y, larger))
+  if top_left.x == far { none } else { Bounds { top_left, bottom_right } }
+}
+
+// Picks among all the lanes. Most of that is done in vectors.
+inline fn extreme(row: [F32; lane_count], pick: fn(F32, F32) -> F32) -> F32 {
+  var best = [F32(0.0); 16]
+  for at in 0..16 {
+    best[at] = pick(pick(row[at], row[at + 16]), pick(row[at + 32], row[at + 48]))
   }
 
-  all
+  var found = best[0]
+  for number in best { found = pick(found, number) }
+  found
 }
 
 inline fn least(a: Point, b: Point) -> Point { Point(smaller(a.x, b.x), smaller(a.y, b.y)) }

@@ -41,3 +41,12 @@ pub fn gradient(stops: [Color]) -> Gradient {
 
   blended
 }
+
+// With more colors than this, a table of every shade would take more memory than it's worth.
+const most_tabled_colors = 64
+
+// Each color with each of the 256 tints, one color after another.
+pub fn shades_of(colors: [Color], tints: Gradient) -> List<Color>? {
+  if colors.size > most_tabled_colors { return none }
+  List.filled_by(colors.size * 256, at => colors[at / 256].tinted(tints[at % 256]))
+}

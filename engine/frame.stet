@@ -1,13 +1,14 @@
 // What the caller gets to draw.
+import parallel
 import splitmix
 import ./appearance
-import ./bounds { Bounds, bounds_of }
+import ./bounds { Bounds, Extents, union }
 import ./color { Color }
 import ./geometry { Point }
-import ./lanes { Points, each_lane }
+import ./lanes { Points, each_lane, has_lane }
 import ./plan { Kind, Plan }
-import ./page { Page, lane_count }
-import ./world { World }
+import ./page { Block, Page, lane_count }
+import ./world { World, is_crowd }
 
 // There's a layer for each of the effect's emitters, in their order. With no particles, there are
 // no bounds.
@@ -86,40 +87,120 @@ pub fn frame_of(world: World, plan: Plan) -> Frame {
     layer.skipped += world.tallies[index].skipped
   }
 
+  // A list is quickest to fill on one core, so each layer is one job. Giving it the place of its
+  // middle page sends it to the core that has most of its pages in its cache.
+  var jobs = List<[Page]>.filled(world.pages.size, []), start = 0
   for pages in world.pages.chunks_by(page => plan.kinds[page.kind].emitter) {
-    edit particles = layers[plan.kinds[pages[0].kind].emitter].particles
-    particles.reserve(pages.sum(page => page.live_count))
-    for page in pages {
-      add_particles(edit particles, page, plan.kinds[page.kind], plan.effect.shutter)
-    }
+    jobs[start + pages.size / 2] = pages
+    start += pages.size
   }
 
-  Frame { number: world.frame, layers, bounds: bounds_of(world, plan) }
+  drawings = if is_crowd(world.pages) {
+    parallel.map(jobs, pages => draw(pages, plan))
+  } else {
+    jobs.map(pages => draw(pages, plan))
+  }
+
+  var bounds: Bounds? = none
+  for at, drawing in take drawings {
+    if jobs[at].is_empty() { continue }
+    bounds = union(bounds, drawing.bounds)
+    layers[plan.kinds[world.pages[at].kind].emitter].particles = take drawing.particles
+  }
+
+  Frame { number: world.frame, layers, bounds }
 }
 
-simd fn add_particles(edit particles: List<Particle>, page: Page, kind: Kind, shutter: F32) {
+data Drawing { particles: List<Particle> = [], bounds: Bounds? = none }
+
+fn draw(pages: [Page], plan: Plan) -> Drawing {
+  var drawing = Drawing {}
+  drawing.particles.reserve_exact(pages.sum(page => page.live_count))
+  for page in pages {
+    bounds = add_particles(edit drawing.particles, page, plan.kinds[page.kind], plan.effect.shutter)
+    drawing.bounds = union(drawing.bounds, bounds)
+  }
+
+  drawing
+}
+
+// Returns their bounds.
+simd fn add_particles(
+  edit particles: List<Particle>,
+  page: Page,
+  kind: Kind,
+  shutter: F32,
+) -> Bounds? {
   generation = u32(kind.generation)
   color_count = u32(kind.look.colors.size)
-  var ages = [F32(0.0); lane_count], sizes = copy ages, angles = copy ages
-  var streaks = Points<lane_count> {}, colors = [u32(0); lane_count]
+  var extents = Extents(), rows = Rows {}
   for at, block in page.blocks {
+    (live, seeds) = (page.marks[at].live, appearance.seeds_of(block))
     for lane in 0..lane_count {
-      ages[lane] = appearance.age(block, lane)
-      sizes[lane] = appearance.size(block, lane, kind.look)
-      angles[lane] = appearance.angle(block, lane, kind.look)
-      streaks.set(lane, appearance.streak_from(block, lane, shutter))
-      colors[lane] = appearance.color_index(block, lane, color_count)
+      age = appearance.age_of(block, lane)
+      size = appearance.size(seeds[lane], age, kind.look)
+      tail = appearance.streak_from(block, lane, shutter)
+      extents.widen(lane, has_lane(live, lane), block.position.at(lane), tail, size)
+      (rows.ages[lane], rows.sizes[lane]) = (age, size)
+      rows.tails.set(lane, tail)
+      rows.angles[lane] = appearance.angle(seeds[lane], block.airtime[lane], kind.look)
+
+      // A vacant lane's age could be anything.
+      rows.tints[lane] = u32((age * 255.0 + 0.5).to_int_clamped(0, 255))
     }
 
-    each_lane(page.marks[at].live, lane => particles.push(Particle {
-      id: block.id[lane],
-      generation,
-      position: block.position.at(lane),
-      streak_from: streaks.at(lane),
-      color: kind.look.colors[colors[lane]].tinted(kind.tints[Int(ages[lane] * 255.0 + 0.5)]),
-      size: sizes[lane],
-      angle: angles[lane],
-      age: ages[lane],
-    }))
+    for lane in 0..lane_count {
+      rows.colors[lane] = appearance.color_index(seeds[lane], color_count)
+    }
+
+    if kind.shades is some(shades) {
+      rows.push_to(
+        edit particles,
+        block,
+        live,
+        generation,
+        (color, tint) => shades[color * 256 + tint],
+      )
+    } else {
+      rows.push_to(
+        edit particles,
+        block,
+        live,
+        generation,
+        (color, tint) => kind.look.colors[color].tinted(kind.tints[tint]),
+      )
+    }
   }
+
+  extents.bounds()
+}
+
+// What a block's particles look like. Colors and tints are given by their places.
+data Rows {
+  tails: Points<lane_count> = Points {},
+  ages: [F32; lane_count] = [0.0; lane_count],
+  sizes: [F32; lane_count] = [0.0; lane_count],
+  angles: [F32; lane_count] = [0.0; lane_count],
+  colors: [u32; lane_count] = [0; lane_count],
+  tints: [u32; lane_count] = [0; lane_count],
+}
+
+inline fn Rows.push_to(
+  self,
+  edit particles: List<Particle>,
+  block: Block,
+  live: u64,
+  generation: u32,
+  shade_of: fn(Int, Int) -> Color,
+) {
+  each_lane(live, lane => particles.push(Particle {
+    id: block.id[lane],
+    generation,
+    position: block.position.at(lane),
+    streak_from: @tails.at(lane),
+    color: shade_of(@colors[lane], @tints[lane]),
+    size: @sizes[lane],
+    angle: @angles[lane],
+    age: @ages[lane],
+  }))
 }

@@ -86,8 +86,9 @@ fn Mote.step(edit self, dynamics: Dynamics, air: Air, scenery: Group) -> Landing
     contact = @position + path * hit.share
     @position = contact - hit.normal * (hit.normal.dot(contact) - hit.level)
     if @is_fragile {
+      // Its lane goes on along the normal for no time, which can turn a -0.0 into 0.0.
       @steps_left = 0
-      return Landing { id: @id, position: @position, normal: hit.normal }
+      return Landing { id: @id, position: @position + hit.normal * 0.0, normal: hit.normal }
     }
 
     @velocity = rebounded(@velocity, hit, dynamics)

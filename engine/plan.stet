@@ -1,6 +1,6 @@
 // An effect that has been checked, and laid out for the engine. It never changes.
 import ./chance
-import ./color { Gradient, gradient }
+import ./color { Color, Gradient, gradient, shades_of }
 import ./effect { Effect, Emitter, Look, Motion }
 import ./scenery { Scenery }
 import ./validation { check_effect }
@@ -20,6 +20,7 @@ pub data Kind {
   burst_chance: F32,
   look: Look,
   tints: Gradient,
+  shades: List<Color>? = none,
 }
 
 pub type Plan {
@@ -75,6 +76,7 @@ fn kinds_of(emitter: Emitter, index: Size) -> List<Kind> {
     })
   }
 
+  for edit kind in kinds { kind.shades = shades_of(kind.look.colors, kind.tints) }
   kinds
 }
 

@@ -58,8 +58,12 @@ pub fn World.advance(edit self, plan: Plan, frames: Size) {
   @frame += frames
 }
 
+pub fn is_crowd(pages: [Page], newborns: Size = 0) -> Bool {
+  pages.sum(page => page.live_count) + newborns >= least_crowd
+}
+
 inline fn each_page(edit pages: [Page], newborns: Size, visit: pure fn(Int, edit Page)) {
-  if pages.sum(page => page.live_count) + newborns >= least_crowd {
+  if is_crowd(pages, newborns) {
     pages.parallel_each(visit)
   } else {
     for at, edit page in pages { visit(at, edit page) }

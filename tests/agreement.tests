@@ -32,6 +32,14 @@ test "a generated effect agrees with the plain version" (
 }
 
 test "an effect among many obstacles agrees with the plain version" (seed: u32, is_wild: Bool) {
+  expect_agreement_in_clutter(seed, is_wild)
+}
+
+test "a particle that bursts at -0.0 agrees with the plain version" {
+  expect_agreement_in_clutter(1_218_527_613, is_wild: true)
+}
+
+fn expect_agreement_in_clutter(seed: u32, is_wild: Bool) {
   var dice = Dice(seed, is_wild)
   var effect = Effect { ..dice.effect(), frame_count: 16 }
   effect.obstacles = dice.clutter()

@@ -46,7 +46,7 @@ fn Dice.motion(edit self) -> Motion {
 
 pub fn Dice.look(edit self) -> Look {
   Look {
-    colors: List.filled_by(1 + @rng.below(3), _ => Color(@rng.below(1 << 24))),
+    colors: List.filled_by([1, 2, 3, 3, 65][@rng.below(5)], _ => Color(@rng.below(1 << 24))),
     tints: List.filled_by(@rng.below(3), _ => Color(@rng.below(1 << 24))),
     size: @between(10.0),
     end_scale: @number(2.0),
