@@ -25,7 +25,7 @@ pub fn Arrivals.admit(
       pages[start_of(pages, parents)..start_of(pages, parents + 1)].flat_map(page => page.landings)
     Births.from_landings(plan.effect, kind, landings)
   } else {
-    Births.from_emitter(plan.effect, kind, step)
+    Births.from_emitter(kind, step)
   })
 
   requests = plan.by_priority.map(kind => Request {
@@ -80,5 +80,7 @@ fn share_out(
 pub fn Arrivals.refill(self, edit page: Page, at: Size, plan: Plan) {
   Share { first, count } = @shares[at]
   kind = page.kind
-  page.refill(count, nth => @births[kind].newborn(plan.effect, plan.kinds[kind], first + nth))
+  page.refill(count, (edit litter, nth) => {
+    @births[kind].make(edit litter, plan.effect, plan.kinds[kind], first + nth)
+  })
 }

@@ -1,10 +1,12 @@
 // Which particles are due at a step, and how each one starts.
-import ./chance { Stream, child_id }
-import ./effect { Effect, Emitter }
+import masks
+import ./chance { child_id, draw, fraction_of, scatter }
+import ./effect { Effect }
 import ./geometry { Point, heading, up }
+import ./lanes { Points }
 import ./limit { BirthCount }
+import ./page { Landing, Litter, Particles, litter_size }
 import ./plan { Kind }
-import ./page { Landing, Newborn }
 
 // The births of one kind that are due at one step, whether or not there's room for them.
 pub type Births { pub readonly count: BirthCount, source: Source }
@@ -12,10 +14,9 @@ pub type Births { pub readonly count: BirthCount, source: Source }
 // An emitter's births are numbered on from those before them. A burst has so many at each landing.
 type Source = emitter(Size) | burst(u32, List<Landing>)
 
-pub fn Births.from_emitter(effect: Effect, kind: Kind, step: Int) -> Births {
-  emitter = effect.emitters[kind.emitter]
-  earlier = due_before(effect, emitter, step)
-  Births { count: due_before(effect, emitter, step + 1) - earlier, source: :emitter(earlier) }
+pub fn Births.from_emitter(kind: Kind, step: Int) -> Births {
+  earlier = kind.release.due_before(step)
+  Births { count: kind.release.due_before(step + 1) - earlier, source: :emitter(earlier) }
 }
 
 pub fn Births.from_landings(effect: Effect, kind: Kind, take landings: List<Landing>) -> Births {
@@ -23,70 +24,81 @@ pub fn Births.from_landings(effect: Effect, kind: Kind, take landings: List<Land
   Births { count: landings.size * pieces, source: :burst(pieces, landings) }
 }
 
-pub fn Births.newborn(self, effect: Effect, kind: Kind, nth: Size) -> Newborn {
-  require nth < @count
+// Makes the births from `first` on. Lanes beyond the last birth are left with anything in them.
+pub simd fn Births.make(self, edit litter: Litter, effect: Effect, kind: Kind, first: Size) {
+  require first < @count
 
+  edit born = litter.particles
+
+  // The unit vector that a direction of 0 stands for.
+  var outward = Points { x: [up.x; litter_size], y: [up.y; litter_size] }
   match @source {
-    :emitter(earlier) => emitted(effect, kind, earlier + nth)
+    :emitter(earlier) => emit(edit born, effect, kind, u32(earlier + first))
     :burst(pieces, landings) => {
-      landing = landings[nth / pieces]
-      id = child_id(landing.id, nth % pieces)
-      launched(effect, kind, id, Stream(id), landing.position, landing.normal)
+      var parents = [u64(0); litter_size], nths = [u32(0); litter_size]
+      var at = first / pieces, nth = u32(first % pieces)
+      for lane in 0..min(@count - first, litter_size) {
+        (parents[lane], nths[lane]) = (landings[at].id, nth)
+        born.position.set(lane, landings[at].position)
+        outward.set(lane, landings[at].normal)
+        (at, nth) = if nth + 1 == pieces { (at + 1, 0) } else { (at, nth + 1) }
+      }
+
+      for lane in 0..litter_size { born.id[lane] = child_id(parents[lane], nths[lane]) }
+      born.next_move = [1.0; litter_size]
     }
   }
-}
 
-// Counts an emitter's particles that are due before a step. It's worked out afresh from integers,
-// so no rounding builds up over a long shot.
-fn due_before(effect: Effect, emitter: Emitter, step: Int) -> Size {
-  elapsed = step - Int(emitter.start_frame) * effect.steps_per_frame
-  duration = steps_of_release(effect, emitter)
-  if elapsed <= 0 { return 0 }
-  if elapsed >= duration { return emitter.count }
-  Int(emitter.count).mul_div(elapsed, duration, :ceiling) else never
-}
-
-fn steps_of_release(effect: Effect, emitter: Emitter) -> Size {
-  Int(emitter.duration) * effect.steps_per_frame
-}
-
-// An emitter's nth particle, counting the ones that were skipped.
-fn emitted(effect: Effect, kind: Kind, nth: Size) -> Newborn {
-  emitter = effect.emitters[kind.emitter]
-
-  // It's due nth * duration / count steps after the start, and `lateness` is the fraction in that.
-  count = u64(emitter.count)
-  remainder = u64(nth) * (u64(steps_of_release(effect, emitter)) % count) % count
-  lateness = F32(remainder) / F32(count)
-
-  id = child_id(kind.emitter_id, nth)
-  var stream = Stream(id)
-  offset = Point(stream.scatter(emitter.width), stream.scatter(emitter.height))
-  newborn = launched(effect, kind, id, stream, emitter.position + offset, up)
-  Newborn { ..newborn, first_move: 1.0 - lateness }
-}
-
-// `outward` is the unit vector that a direction of 0 stands for.
-fn launched(
-  effect: Effect,
-  kind: Kind,
-  id: u64,
-  take stream: Stream,
-  position: Point,
-  outward: Point,
-) -> Newborn {
   motion = kind.motion
-  aim = heading(motion.direction + stream.scatter(motion.spread))
-  speed = stream.pick(motion.speed)
-  life = (stream.pick(motion.life) * effect.steps_per_second()).round_half_even()
-  Newborn {
-    id,
-    position,
-    velocity: (outward.quarter_turn() * aim.x - outward * aim.y) * speed,
-    drag: stream.pick(motion.drag),
-    stream: stream.bits(),
-    life: max(i32(life), 1),
-    first_move: 1.0,
-    is_fragile: stream.fraction() < kind.burst_chance,
+  (aims, speeds) = (draws(born.id, kind, :aim), draws(born.id, kind, :speed))
+  for lane in 0..litter_size {
+    aim = heading(motion.direction + scatter(aims[lane], motion.spread))
+    direction = outward.at(lane).quarter_turn() * aim.x - outward.at(lane) * aim.y
+    born.velocity.set(lane, direction * motion.speed.at(fraction_of(speeds[lane])))
   }
+
+  give_traits(edit born, effect, kind)
+  (born.previous, born.steps_left) = (born.position, born.life)
+  fragility = draws(born.id, kind, :fragility)
+  litter.fragile = masks.bitmask_x16(lane => fraction_of(fragility[lane]) < kind.burst_chance)
+}
+
+// `first` counts all of the emitter's particles, including the ones that were skipped.
+inline fn emit(edit born: Particles<litter_size>, effect: Effect, kind: Kind, first: u32) {
+  emitter = effect.emitters[kind.emitter]
+  var serials = [u32(0); litter_size]
+  for lane in 0..litter_size { serials[lane] = first +% u32(lane) }
+  for lane in 0..litter_size { born.id[lane] = child_id(kind.emitter_id, serials[lane]) }
+  for lane in 0..litter_size {
+    born.next_move[lane] = kind.release.first_move(serials[lane])
+  }
+
+  (across, down) = (draws(born.id, kind, :across), draws(born.id, kind, :down))
+  for lane in 0..litter_size {
+    offset = Point(scatter(across[lane], emitter.width), scatter(down[lane], emitter.height))
+    born.position.set(lane, emitter.position + offset)
+  }
+}
+
+// Works out each particle's life, drag and first stream from its id.
+inline fn give_traits<n>(edit particles: Particles<n>, effect: Effect, kind: Kind) {
+  (lives, drags) = (draws(particles.id, kind, :life), draws(particles.id, kind, :drag))
+  steps_per_second = effect.steps_per_second()
+  for lane in 0..n {
+    life = (kind.motion.life.at(fraction_of(lives[lane])) * steps_per_second).round_half_even()
+    particles.life[lane] = max(i32(life), 1)
+    particles.drag[lane] = kind.motion.drag.at(fraction_of(drags[lane]))
+  }
+
+  particles.stream = draws(particles.id, kind, :stream)
+}
+
+// The choices that are made at a birth, in order. A piece starts from its aim.
+type Choice = across | down | aim | speed | life | drag | stream | fragility
+
+inline fn draws<n>(ids: [u64; n], kind: Kind, choice: Choice) -> [u32; n] {
+  nth = Int(choice) - if kind.generation > 0 { Int(Choice.aim) } else { 0 }
+  var bits = [u32(0); n]
+  for lane in 0..n { bits[lane] = draw(ids[lane], nth) }
+  bits
 }

@@ -10,8 +10,8 @@ import splitmix
 pub fn emitter_id(name: Str, seed: u64) -> u64 { fnv.hash_64(name) ^ splitmix.mix(seed) }
 
 // The id of an emitter's nth particle, or of the nth piece of a particle that bursts.
-pub fn child_id(parent: u64, nth: Size) -> u64 {
-  // Without the inner mix, children's ids would be the draws of the parent's own Stream.
+pub inline fn child_id(parent: u64, nth: Size) -> u64 {
+  // Without the inner mix, children's ids would be the parent's own draws.
   splitmix.mix(splitmix.mix(~parent) +% u64(nth) *% splitmix.increment)
 }
 
@@ -25,19 +25,14 @@ pub fn Between.exactly(value: F32) -> Between { Between(value, value) }
 // The number that's a fraction of the way from `low` to `high`.
 pub inline fn Between.at(self, fraction: F32) -> F32 { @low + (@high - @low) * fraction }
 
-// The choices that are made at one particle's birth.
-pub unique type Stream { state: u64 }
-
-pub fn Stream.new(id: u64) -> Stream { Stream { state: id } }
-
-pub fn Stream.bits(edit self) -> u32 { u32(splitmix.next(edit @state) >> 32) }
-
-pub fn Stream.fraction(edit self) -> F32 { fraction_of(@bits()) }
-
-pub fn Stream.pick(edit self, range: Between) -> F32 { range.at(@fraction()) }
+// The bits for the nth choice at a particle's birth.
+pub inline fn draw(id: u64, nth: Size) -> u32 {
+  var state = id +% u64(nth) *% splitmix.increment
+  u32(splitmix.next(edit state) >> 32)
+}
 
 // Picks a number from a range of this width whose middle is zero.
-pub fn Stream.scatter(edit self, width: F32) -> F32 { (@fraction() - 0.5) * width }
+pub inline fn scatter(bits: u32, width: F32) -> F32 { (fraction_of(bits) - 0.5) * width }
 
 // In flight, a particle's stream has 32 bits, since vectors multiply those quickly. Its state moves
 // on by this step, and `scrambled` turns each state into random bits.

@@ -17,9 +17,9 @@ test "relatives, and the particles of similar emitters, all have different ids" 
 test "the first two draws of an emitter's particles cover a square evenly" {
   var cells = [0; 16]
   for nth in 0..16_000 {
-    var stream = Stream(child_id(emitter_id("confetti", 0), nth))
-    row = Int(stream.pick(Between(0.0, 4.0)))
-    column = Int(stream.scatter(4.0) + 2.0)
+    id = child_id(emitter_id("confetti", 0), nth)
+    row = Int(Between(0.0, 4.0).at(fraction_of(draw(id, 0))))
+    column = Int(scatter(draw(id, 1), 4.0) + 2.0)
     cells[row * 4 + column] += 1
   }
 

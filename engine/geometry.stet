@@ -24,7 +24,7 @@ pub const up = Point(0.0, -1.0)
 //
 // This doesn't call std's sin and cos, whose last bit may change with the toolchain. A few bounces
 // would make such a change visible in a shot that was already approved.
-pub fn heading(degrees: F32) -> Point {
+pub inline fn heading(degrees: F32) -> Point {
   quarters = (degrees / 90.0).round_half_even()
   angle = (degrees - quarters * 90.0) * F32(pi / 180.0)
   square = angle * angle
@@ -35,8 +35,9 @@ pub fn heading(degrees: F32) -> Point {
     1.0 - square / 2.0 * (1.0 - square / 12.0 * (1.0 - square / 30.0 * (1.0 - square / 56.0)))
 
   near_up = Point(sine, -cosine)
-  turns = [near_up, near_up.quarter_turn(), -near_up, -near_up.quarter_turn()]
-  turns[Int(quarters).floor_mod(4)]
+  turns = i32(quarters)
+  turned = if (turns & 1) == 0 { near_up } else { near_up.quarter_turn() }
+  if (turns & 2) == 0 { turned } else { -turned }
 }
 
 // Each of these is one vector instruction. `max` and `min` take several, to handle NaN and -0.0.

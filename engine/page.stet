@@ -4,7 +4,7 @@
 // their lanes. Moving a survivor into the gap would change that order, and overlaps would flicker.
 import masks
 import ./geometry { Point }
-import ./lanes { Points, each_lane }
+import ./lanes { Points, each_lane, has_lane }
 
 // This is several vectors, so that the processor has other work while it waits for a result.
 pub const lane_count = 64
@@ -65,35 +65,14 @@ const block_bytes = 64 * lane_count + 24
 // An allowance for a Page's own fields.
 const page_bytes = 128
 
-pub data Newborn {
-  id: u64,
-  position: Point,
-  velocity: Point,
-  drag: F32,
-  stream: u32,
-  life: i32,
-  first_move: F32,
-  is_fragile: Bool,
-}
+// How many births are worked out at once.
+pub const litter_size = 16
+
+// Some newborns, and a mask of those that burst when they land.
+pub data Litter { particles: Particles<litter_size> = Particles {}, fragile: u16 = 0 }
 
 // Where a particle burst.
 pub data Landing { id: u64, position: Point, normal: Point }
-
-fn put(edit block: Block, edit marks: Marks, lane: Lane, newborn: Newborn) {
-  block.position.set(lane, newborn.position)
-  block.velocity.set(lane, newborn.velocity)
-  block.drag[lane] = newborn.drag
-  block.gust.set(lane, Point {})
-  block.stream[lane] = newborn.stream
-  block.next_move[lane] = newborn.first_move
-  block.previous.set(lane, newborn.position)
-  block.airtime[lane] = 0.0
-  block.steps_left[lane] = newborn.life
-  block.life[lane] = newborn.life
-  block.id[lane] = newborn.id
-  marks.live |= u64(1) << lane
-  marks.fragile = (marks.fragile & ~(u64(1) << lane)) | (u64(newborn.is_fragile) << lane)
-}
 
 // Copies `count` lanes, from the one at `start` to the one at `lane`.
 inline fn copy_lanes<n, m>(
@@ -166,20 +145,31 @@ pub fn Page.append(edit self, take next: Page) {
 }
 
 // Puts `count` particles in the first vacant lanes, and then frees the runs that are still empty.
-pub fn Page.refill(edit self, count: Size, nth_newborn: fn(Size) -> Newborn) {
-  var at: Size = 0
-  for nth in 0..count {
-    while at < @marks.size and @marks[at].live == u64.max_value() { at += 1 }
-    if at == @marks.size {
-      @blocks.push(Block {})
-      @marks.push(Marks {})
-    }
+// `make` fills a litter with the newborns from the nth on.
+pub inline fn Page.refill(edit self, count: Size, make: fn(edit Litter, Size)) {
+  var at: Size = 0, litter = Litter {}
+  for first in 0..count by litter_size {
+    make(edit litter, first)
+    for nth in 0..min(count - first, litter_size) {
+      while at < @marks.size and @marks[at].live == u64.max_value() { at += 1 }
+      if at == @marks.size { @add_block() }
 
-    put(edit @blocks[at], edit @marks[at], masks.first_set_bit(~@marks[at].live), nth_newborn(nth))
+      edit marks = @marks[at]
+      lane = masks.first_set_bit(~marks.live)
+      copy_lanes(edit @blocks[at], lane, litter.particles, nth, 1)
+      marks.live |= u64(1) << lane
+      marks.fragile =
+        (marks.fragile & ~(u64(1) << lane)) | (u64(has_lane(litter.fragile, nth)) << lane)
+    }
   }
 
   @live_count += count
   @free_empty_runs(at)
+}
+
+fn Page.add_block(edit self) {
+  @blocks.push(Block {})
+  @marks.push(Marks {})
 }
 
 // Closes up the gaps, given a block that there are none before.

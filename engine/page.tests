@@ -1,13 +1,6 @@
 fn Page.add(edit self, first_id: Size, count: Size) {
-  @refill(count, nth => Newborn {
-    id: u64(first_id + nth),
-    position: Point {},
-    velocity: Point {},
-    drag: 0.0,
-    stream: 0,
-    life: 1,
-    first_move: 1.0,
-    is_fragile: false,
+  @refill(count, (edit litter, first) => {
+    for lane in 0..litter_size { litter.particles.id[lane] = u64(first_id + first + lane) }
   })
 }
 

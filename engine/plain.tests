@@ -1,8 +1,9 @@
 // A plain version of the engine, which does one particle at a time and tries every obstacle. The
 // engine has to agree with it bit for bit, so the order of each float operation here matters.
+import splitmix
 import ../tests/helpers { plain_bounds }
 import ./air { Air }
-import ./chance { Stream, child_id, fraction_of, lane_stream_step, scrambled }
+import ./chance { Between, child_id, fraction_of, lane_stream_step, scrambled }
 import ./dynamics { Dynamics }
 import ./effect { Effect }
 import ./frame { Frame, Layer, Particle }
@@ -24,6 +25,20 @@ data Mote {
   gust: Point = Point {},
   airtime: F32 = 0.0,
 }
+
+// The choices that are made at one particle's birth.
+unique type Stream { state: u64 }
+
+fn Stream.new(id: u64) -> Stream { Stream { state: id } }
+
+fn Stream.bits(edit self) -> u32 { u32(splitmix.next(edit @state) >> 32) }
+
+fn Stream.fraction(edit self) -> F32 { fraction_of(@bits()) }
+
+fn Stream.pick(edit self, range: Between) -> F32 { range.at(@fraction()) }
+
+// Picks a number from a range of this width whose middle is zero.
+fn Stream.scatter(edit self, width: F32) -> F32 { (@fraction() - 0.5) * width }
 
 data Hit { share: F32, normal: Point, level: F32, surface: Surface }
 

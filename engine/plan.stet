@@ -2,6 +2,7 @@
 import ./chance
 import ./color { Color, Gradient, gradient, shades_of }
 import ./effect { Effect, Emitter, Look, Motion }
+import ./release { Release }
 import ./scenery { Scenery }
 import ./validation { check_effect }
 
@@ -9,6 +10,7 @@ import ./validation { check_effect }
 pub data Kind {
   emitter: Size,
   emitter_id: u64,
+  release: Release,
 
   // This is 0 for the emitter's own particles, 1 for their pieces, and so on.
   generation: Size,
@@ -41,7 +43,9 @@ pub fn Plan.new(take effect: Effect, runs_per_page: Size = 256) -> Plan {
   check_effect(effect)
 
   var kinds = List<Kind>()
-  for index, emitter in effect.emitters { kinds.append(kinds_of(emitter, index)) }
+  for index, emitter in effect.emitters {
+    kinds.append(kinds_of(emitter, index, effect.steps_per_frame))
+  }
 
   // ~ reverses the order of Ints, as - would, but can't overflow.
   kinds.sort_by(kind => (kind.emitter, ~kind.priority))
@@ -51,10 +55,11 @@ pub fn Plan.new(take effect: Effect, runs_per_page: Size = 256) -> Plan {
   Plan { scenery: Scenery.of(effect.obstacles), effect, kinds, by_priority, runs_per_page }
 }
 
-fn kinds_of(emitter: Emitter, index: Size) -> List<Kind> {
+fn kinds_of(emitter: Emitter, index: Size, steps_per_frame: u8) -> List<Kind> {
   own = Kind {
     emitter: index,
     emitter_id: chance.emitter_id(emitter.name, emitter.seed),
+    release: Release.of(emitter, steps_per_frame),
     generation: 0,
     priority: emitter.priority,
     motion: emitter.motion,
