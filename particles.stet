@@ -54,9 +54,10 @@ pub type Timeline {
   checkpoints: Checkpoints,
   frames_simulated: Int = 0,
 
-  // The bounds of the first so many frames.
-  measured: Bounds? = none,
-  frames_measured: Size = 0,
+  // The bounds of the frames up to the furthest that has been reached. Measuring each on the way
+  // there takes far less time than playing it again would.
+  measured: Bounds?,
+  furthest: Size = 0,
 }
   claim every method {
     identical(@plan, old @plan) and @checkpoints.budget == old @checkpoints.budget
@@ -75,7 +76,7 @@ fn Timeline.of(take plan: Plan, memory_budget: Size) -> Timeline {
   claim result.checkpoints.budget == memory_budget
 
   playhead = World.at_start(plan)
-  Timeline { plan, playhead, checkpoints: Checkpoints(memory_budget) }
+  Timeline { plan, measured: playhead.swept, playhead, checkpoints: Checkpoints(memory_budget) }
 }
 
 // Returns a frame, which is exactly the same whichever frames were asked for before it.
@@ -93,14 +94,10 @@ pub fn Timeline.frame(edit self, number: Int) -> Frame fails NoSuchFrame {
 }
 
 // Returns the bounds of all the frames together, or none if no frame has a particle. The first call
-// plays the whole effect, which also leaves checkpoints all along it.
+// plays what hasn't been reached yet, which also leaves checkpoints all along it.
 pub fn Timeline.bounds(edit self) -> Bounds? {
-  for number in @frames_measured..@plan.effect.frame_count {
-    @seek(number)
-    @measured = bounds.union(@measured, bounds.bounds_of(@playhead, @plan))
-    @frames_measured = number + 1
-  }
-
+  last = Int(@plan.effect.frame_count) - 1
+  if @furthest < last { @seek(last) }
   @measured
 }
 
@@ -125,7 +122,9 @@ fn Timeline.seek(edit self, number: Size) {
 
   while @playhead.frame < number {
     frames = min(number - @playhead.frame, closest_spacing - @playhead.frame % closest_spacing)
-    @playhead.advance(@plan, frames)
+    @playhead.advance(@plan, frames, should_measure: @playhead.frame + frames > @furthest)
+    @measured = bounds.union(@measured, @playhead.swept)
+    @furthest = max(@furthest, @playhead.frame)
     @frames_simulated += frames
     @checkpoints.offer(@playhead)
   }

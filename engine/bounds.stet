@@ -3,9 +3,7 @@ import ./appearance
 import ./effect { Look }
 import ./geometry { Point, larger, smaller }
 import ./lanes { Points, has_lane }
-import ./plan { Plan }
 import ./page { Lane, Page, lane_count }
-import ./world { World }
 
 pub data Bounds { top_left: Point, bottom_right: Point }
 
@@ -23,16 +21,7 @@ pub fn union(first: Bounds?, second: Bounds?) -> Bounds? {
   }
 }
 
-pub fn bounds_of(world: World, plan: Plan) -> Bounds? {
-  var all: Bounds? = none
-  for page in world.pages {
-    all = union(all, bounds_of_page(page, plan.kinds[page.kind].look, plan.effect.shutter))
-  }
-
-  all
-}
-
-simd fn bounds_of_page(page: Page, look: Look, shutter: F32) -> Bounds? {
+pub simd fn bounds_of_page(page: Page, look: Look, shutter: F32) -> Bounds? {
   var extents = Extents()
   for at, block in page.blocks {
     (live, seeds) = (page.marks[at].live, appearance.seeds_of(block))

@@ -15,7 +15,7 @@ pub simd fn fly(
   dynamics: Dynamics,
   air: Air,
   scenery: Scenery,
-  is_new_frame: Bool,
+  starts_streak: Bool,
 ) {
   edit blocks = page.blocks[..]
   edit marks = page.marks[..]
@@ -25,7 +25,7 @@ pub simd fn fly(
   var near = [Groups(0); lane_count], seconds = [F32(0.0); lane_count]
   for at in 0..blocks.size {
     edit block = blocks[at]
-    if is_new_frame { block.previous = block.position }
+    if starts_streak { block.previous = block.position }
     if dynamics.gust_added > 0.0 { flutter(edit block, dynamics) }
     for lane in 0..lane_count { seconds[lane] = block.next_move[lane] * dynamics.seconds }
     accelerate(edit block, seconds, dynamics, air)

@@ -3,6 +3,7 @@
 // A lane that falls vacant is refilled by a later birth, and particles are drawn in the order of
 // their lanes. Moving a survivor into the gap would change that order, and overlaps would flicker.
 import masks
+import ./bounds { Bounds }
 import ./geometry { Point }
 import ./lanes { Points, each_lane, has_lane }
 
@@ -115,6 +116,9 @@ pub data Page {
 
   // Where particles burst in the last step, in the order of their lanes.
   landings: List<Landing> = [],
+
+  // The bounds that have been measured, until the world collects them.
+  swept: Bounds? = none,
 }
 
 // Brings the count and the landings up to date after a step.

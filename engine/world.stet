@@ -1,6 +1,7 @@
 // The whole state of an effect at one frame. The next frame depends only on this and the plan.
 import ./air { Air }
 import ./arrivals { Arrivals, Tally }
+import ./bounds { Bounds, bounds_of_page, union }
 import ./dynamics { Dynamics }
 import ./flight { fly }
 import ./page { Page }
@@ -22,6 +23,9 @@ pub type World {
   // There's one for each of the plan's kinds.
   pub readonly tallies: List<Tally>,
 
+  // The bounds of the frames that it last advanced through, if those were measured.
+  pub readonly swept: Bounds? = none,
+
   // The memory that a copy of this world takes.
   pub readonly bytes: Size = 0,
 }
@@ -31,11 +35,12 @@ pub fn World.at_start(plan: Plan) -> World {
 
   var world = World { frame: 0, tallies: List.filled(plan.kinds.size, Tally {}) }
   arrivals = Arrivals.admit(edit world.pages, edit world.tallies, plan, 0)
-  world.settle(plan, arrivals)
+  world.settle(plan, arrivals, should_measure: true)
   world
 }
 
-pub fn World.advance(edit self, plan: Plan, frames: Size) {
+// Measuring sets `swept`, and takes a little longer.
+pub fn World.advance(edit self, plan: Plan, frames: Size, should_measure: Bool = false) {
   claim @frame == old @frame + frames
 
   // A step's births are put in their pages just before the next step, which saves a parallel loop.
@@ -43,19 +48,32 @@ pub fn World.advance(edit self, plan: Plan, frames: Size) {
   steps_per_frame = Int(plan.effect.steps_per_frame)
   end = (@frame + frames) * steps_per_frame
   for step in @frame * steps_per_frame..end {
+    // Streaks are only kept for a frame that's measured, or might be shown.
+    is_at_frame = step % steps_per_frame == 0
+    starts_streak = is_at_frame and (should_measure or step == end - steps_per_frame)
+
     // Particles move through the air as it is halfway between the steps.
     air = Air.at(plan.effect, (F64(step) + 0.5) / F64(steps_per_frame))
     each_page(edit @pages, arrivals?.count else 0, (at, edit page) => {
-      if arrivals is some(due) { due.refill(edit page, at, plan) }
+      if arrivals is some(due) {
+        due.refill(edit page, at, plan)
+        if is_at_frame and should_measure { measure(edit page, plan) }
+      }
+
       dynamics = Dynamics.of(plan.effect, plan.kinds[page.kind])
-      fly(edit page, dynamics, air, plan.scenery, is_new_frame: step == end - steps_per_frame)
+      fly(edit page, dynamics, air, plan.scenery, starts_streak)
     })
 
     arrivals = Arrivals.admit(edit @pages, edit @tallies, plan, step + 1)
   }
 
-  if arrivals is some(due) { @settle(plan, due) }
+  if arrivals is some(due) { @settle(plan, due, should_measure) }
   @frame += frames
+}
+
+fn measure(edit page: Page, plan: Plan) {
+  page.swept =
+    union(page.swept, bounds_of_page(page, plan.kinds[page.kind].look, plan.effect.shutter))
 }
 
 pub fn is_crowd(pages: [Page], newborns: Size = 0) -> Bool {
@@ -71,10 +89,16 @@ inline fn each_page(edit pages: [Page], newborns: Size, visit: pure fn(Int, edit
 }
 
 // Makes the world ready to be shown.
-fn World.settle(edit self, plan: Plan, arrivals: Arrivals) {
+fn World.settle(edit self, plan: Plan, arrivals: Arrivals, should_measure: Bool) {
   claim @frame == old @frame
 
-  each_page(edit @pages, arrivals.count, (at, edit page) => arrivals.refill(edit page, at, plan))
+  each_page(edit @pages, arrivals.count, (at, edit page) => {
+    arrivals.refill(edit page, at, plan)
+    if should_measure { measure(edit page, plan) }
+  })
+
+  @swept = none
+  for edit page in @pages { @swept = union(@swept, page.swept.take()) }
 
   join_small_pages(edit @pages, plan.runs_per_page)
   @bytes = world_bytes + 20 * @tallies.size + @pages.sum(page => page.bytes())

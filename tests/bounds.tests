@@ -1,4 +1,5 @@
 import particles { Between, Bounds, Effect, Emitter, Point, Timeline }
+import ./dice { Dice, FrameNumber }
 import ./helpers { is_near, one_throw, plain_bounds, played }
 
 test "bounds include a particle's size and its streak" {
@@ -42,4 +43,24 @@ test "an effect's bounds fit all of its frames exactly" (seed: u64, count: u8, e
   before = timeline.usage()
   expect timeline.bounds() == plain_bounds(frames)
   expect timeline.usage() == before
+}
+
+test "an effect's bounds are the same whatever was asked for first" (
+  seed: u32,
+  is_wild: Bool,
+  budget: u16,
+  numbers: List<FrameNumber>,
+) {
+  var dice = Dice(seed, is_wild)
+  effect = dice.effect()
+  var timeline = Timeline(effect, budget)
+  for number in numbers.first_items(4) { _ = timeline.frame(number) }
+  expect timeline.bounds() == plain_bounds(played(effect))
+}
+
+test "the bounds don't take another play of the frames that were jumped over" {
+  var timeline = Timeline(one_throw(Point {}, 90.0, 300.0))
+  _ = timeline.frame(100)
+  _ = timeline.bounds()
+  expect timeline.usage().frames_simulated == 120
 }
