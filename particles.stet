@@ -103,7 +103,7 @@ pub fn Timeline.bounds(edit self) -> Bounds? {
 
 pub fn Timeline.usage(self) -> Usage {
   Usage {
-    checkpoint_count: @checkpoints.worlds.size,
+    checkpoint_count: @checkpoints.snapshots.size,
     checkpoint_bytes: @checkpoints.bytes,
     frames_simulated: @frames_simulated,
   }
@@ -114,8 +114,8 @@ fn Timeline.seek(edit self, number: Size) {
   claim @playhead.frame == number
 
   is_rewind = number < @playhead.frame
-  if @checkpoints.latest_by(number) is some(checkpoint) {
-    if is_rewind or checkpoint.frame > @playhead.frame { @playhead = checkpoint }
+  if @checkpoints.latest_before(number) is some(checkpoint) {
+    if is_rewind or checkpoint.frame > @playhead.frame { @playhead.restore(@plan, checkpoint) }
   } else if is_rewind {
     @playhead = World.at_start(@plan)
   }
@@ -126,6 +126,6 @@ fn Timeline.seek(edit self, number: Size) {
     @measured = bounds.union(@measured, @playhead.swept)
     @furthest = max(@furthest, @playhead.frame)
     @frames_simulated += frames
-    @checkpoints.offer(@playhead)
+    @checkpoints.offer(@playhead, @plan)
   }
 }

@@ -1,7 +1,7 @@
 // Decides which of one step's births there's room for, and which page each goes in.
 import ./births { Births }
 import ./limit { Request, share_room }
-import ./page { Page, run_size }
+import ./page { Page, population, run_size }
 import ./plan { Plan }
 
 // One kind's births since the effect began.
@@ -33,7 +33,7 @@ pub fn Arrivals.admit(
     count: births[kind].count,
   })
 
-  room = plan.effect.particle_limit - pages.sum(page => page.live_count)
+  room = plan.effect.particle_limit - population(pages)
   var granted = List<Size>.filled(births.size, 0)
 
   // allow(slow-guard): The order is checked once for each kind, and not for each particle.

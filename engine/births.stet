@@ -1,11 +1,11 @@
 // Which particles are due at a step, and how each one starts.
 import masks
-import ./chance { child_id, draw, fraction_of, scatter }
+import ./chance { child_id, draw, fraction_of, lane_stream_step, scatter }
 import ./effect { Effect }
 import ./geometry { Point, heading, up }
 import ./lanes { Points }
 import ./limit { BirthCount }
-import ./page { Landing, Litter, Particles, litter_size }
+import ./page { Block, Landing, Litter, Particles, lane_count, litter_size }
 import ./plan { Kind }
 
 // The births of one kind that are due at one step, whether or not there's room for them.
@@ -63,20 +63,46 @@ pub simd fn Births.make(self, edit litter: Litter, effect: Effect, kind: Kind, f
   litter.fragile = masks.bitmask_x16(lane => fraction_of(fragility[lane]) < kind.burst_chance)
 }
 
-// `first` counts all of the emitter's particles, including the ones that were skipped.
+// `first` is the first lane's serial number.
 inline fn emit(edit born: Particles<litter_size>, effect: Effect, kind: Kind, first: u32) {
   emitter = effect.emitters[kind.emitter]
-  var serials = [u32(0); litter_size]
-  for lane in 0..litter_size { serials[lane] = first +% u32(lane) }
-  for lane in 0..litter_size { born.id[lane] = child_id(kind.emitter_id, serials[lane]) }
+  for lane in 0..litter_size { born.serial[lane] = first +% u32(lane) }
+  for lane in 0..litter_size { born.id[lane] = child_id(kind.emitter_id, born.serial[lane]) }
   for lane in 0..litter_size {
-    born.next_move[lane] = kind.release.first_move(serials[lane])
+    born.next_move[lane] = kind.release.first_move(born.serial[lane])
   }
 
   (across, down) = (draws(born.id, kind, :across), draws(born.id, kind, :down))
   for lane in 0..litter_size {
     offset = Point(scatter(across[lane], emitter.width), scatter(down[lane], emitter.height))
     born.position.set(lane, emitter.position + offset)
+  }
+}
+
+// Works out the rest of what particles were born with, as it stands at a step. An emitter's own
+// only need their serial numbers, and pieces need their ids and the steps that they have left.
+pub inline fn recall(edit block: Block, effect: Effect, kind: Kind, step: Int) {
+  if kind.generation == 0 {
+    for lane in 0..lane_count {
+      block.id[lane] = child_id(kind.emitter_id, block.serial[lane])
+    }
+  }
+
+  give_traits(edit block, effect, kind)
+  if kind.generation == 0 {
+    for lane in 0..lane_count {
+      age = kind.release.age_at(step, block.serial[lane])
+      first_move = kind.release.first_move(block.serial[lane])
+      block.steps_left[lane] = block.life[lane] -% age
+      block.next_move[lane] = if age == 0 { first_move } else { 1.0 }
+    }
+  } else {
+    block.next_move = [1.0; lane_count]
+  }
+
+  for lane in 0..lane_count {
+    age = u32.wrap(block.life[lane] -% block.steps_left[lane])
+    block.stream[lane] +%= age *% lane_stream_step
   }
 }
 

@@ -1,9 +1,10 @@
-// Keeps copies of the world, so that a jump needn't start again from frame 0.
+// Keeps snapshots of the world, so that a jump needn't start again from frame 0.
 //
 // A frame's rank is how many times 2 divides its number. When there's no room, a checkpoint may
 // only replace ones of lower rank. So every 4th frame thins out to every 8th, and then every 16th,
 // and the checkpoints stay spread over the whole shot however the animator moves through it.
-import ./world { World }
+import ./plan { Plan }
+import ./world { Snapshot, World }
 
 // Restoring a checkpoint takes about as long as simulating a frame, so closer ones gain little.
 pub const closest_spacing = 4
@@ -14,31 +15,27 @@ const most_checkpoints = 1024
 pub type Checkpoints {
   pub readonly budget: Size,
   pub readonly bytes: Size = 0,
-  pub readonly worlds: List<World> = [],
+  pub readonly snapshots: List<Snapshot> = [],
 }
-  claim @bytes == @worlds.sum(world => world.bytes)
+  claim @bytes == @snapshots.sum(kept => kept.bytes)
   claim @bytes <= @budget
 
 pub fn Checkpoints.new(budget: Size) -> Checkpoints { Checkpoints { budget } }
 
-// Keeps a copy of the world, if it's worth its room.
-pub fn Checkpoints.offer(edit self, world: World) {
-  claim every kept in @worlds {
-    identical(kept, world) or any earlier in old @worlds { identical(kept, earlier) }
-  }
-
+// Keeps a snapshot of the world, if it's worth its room.
+pub fn Checkpoints.offer(edit self, world: World, plan: Plan) {
   if not @is_worth_keeping(world) { return }
 
-  // Others are dropped before the copy is made, so the budget holds even in between.
-  while world.bytes > @budget - @bytes or @worlds.size >= most_checkpoints {
-    decreases @worlds.size
+  // Others are dropped before it's made, so the budget holds even in between.
+  while world.bytes > @budget - @bytes or @snapshots.size >= most_checkpoints {
+    decreases @snapshots.size
 
-    least = @worlds.find_min_by(kept => (rank(kept), -kept.bytes))
+    least = @snapshots.find_min_by(kept => (rank(kept.frame), -kept.bytes))
       else panic("a world that's worth keeping fits by itself")
-    @bytes -= @worlds.remove(least).bytes
+    @bytes -= @snapshots.remove(least).bytes
   }
 
-  @worlds.push(world)
+  @snapshots.push(world.snapshot(plan))
   @bytes += world.bytes
 }
 
@@ -46,18 +43,18 @@ fn Checkpoints.is_worth_keeping(self, world: World) -> Bool {
   if world.frame % closest_spacing != 0 { return false }
 
   var room = @budget, places = most_checkpoints
-  for kept in @worlds {
+  for kept in @snapshots {
     if kept.frame == world.frame { return false }
-    if rank(kept) >= rank(world) { (room, places) = (room - kept.bytes, places - 1) }
+    if rank(kept.frame) >= rank(world.frame) { (room, places) = (room - kept.bytes, places - 1) }
   }
 
   world.bytes <= room and places > 0
 }
 
-fn rank(world: World) -> Int { u64(world.frame).trailing_zeros() }
+fn rank(frame: Size) -> Int { u64(frame).trailing_zeros() }
 
-// The latest checkpoint that isn't after a frame.
-pub fn Checkpoints.latest_by(self, frame: Size) -> read World? {
-  latest = try @worlds.max_by(kept => if kept.frame <= frame { kept.frame } else { -1 })
-  if latest.frame <= frame { latest } else { none }
+// The latest checkpoint that's before a frame.
+pub fn Checkpoints.latest_before(self, frame: Size) -> read Snapshot? {
+  latest = try @snapshots.max_by(kept => if kept.frame < frame { kept.frame } else { -1 })
+  if latest.frame < frame { latest } else { none }
 }

@@ -1,5 +1,4 @@
 import ./effect { Effect, Emitter }
-import ./plan { Plan }
 
 // Offers every frame of an effect with no particles, whose worlds are all the same size.
 fn after_playing(frames: Size, room_for: Size) -> Checkpoints {
@@ -8,14 +7,14 @@ fn after_playing(frames: Size, room_for: Size) -> Checkpoints {
   var checkpoints = Checkpoints(world.bytes * room_for)
   for _ in 0..frames {
     world.advance(plan, 1)
-    checkpoints.offer(world)
-    checkpoints.offer(world)
+    checkpoints.offer(world, plan)
+    checkpoints.offer(world, plan)
   }
 
   checkpoints
 }
 
-fn Checkpoints.frames(self) -> List<Int> { @worlds.map(world => Int(world.frame)).sorted() }
+fn Checkpoints.frames(self) -> List<Int> { @snapshots.map(kept => Int(kept.frame)).sorted() }
 
 expect after_playing(100, room_for: 0).frames() == []
 expect after_playing(16, room_for: 9).frames() == [4, 8, 12, 16]
@@ -26,9 +25,10 @@ test "a long shot is thinned even if the budget is large" {
   expect after_playing(8192, room_for: 9999).frames() == List.filled_by(1024, nth => 8 * (nth + 1))
 }
 
-test "the latest checkpoint by a frame is found" {
+test "the latest checkpoint before a frame is found" {
   checkpoints = after_playing(32, room_for: 4)
-  expect [7, 8, 23, 99].map(frame => checkpoints.latest_by(frame)?.frame else 0) == [0, 8, 16, 32]
+  expect [8, 9, 24, 99].map(frame => checkpoints.latest_before(frame)?.frame else 0)
+    == [0, 8, 16, 32]
 }
 
 test "a world that's too large doesn't push the others out" {
@@ -37,7 +37,7 @@ test "a world that's too large doesn't push the others out" {
   var world = World.at_start(plan), checkpoints = Checkpoints(5000)
   for _ in 0..8 {
     world.advance(plan, 1)
-    checkpoints.offer(world)
+    checkpoints.offer(world, plan)
   }
 
   expect checkpoints.frames() == [4]

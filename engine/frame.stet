@@ -7,8 +7,8 @@ import ./color { Color }
 import ./geometry { Point }
 import ./lanes { Points, each_lane, has_lane }
 import ./plan { Kind, Plan }
-import ./page { Block, Page, lane_count }
-import ./world { World, is_crowd }
+import ./page { Block, Page, lane_count, population }
+import ./world { World, least_crowd }
 
 // There's a layer for each of the effect's emitters, in their order. With no particles, there are
 // no bounds.
@@ -95,7 +95,7 @@ pub fn frame_of(world: World, plan: Plan) -> Frame {
     start += pages.size
   }
 
-  drawings = if is_crowd(world.pages) {
+  drawings = if population(world.pages) >= least_crowd {
     parallel.map(jobs, pages => draw(pages, plan))
   } else {
     jobs.map(pages => draw(pages, plan))
@@ -115,7 +115,7 @@ data Drawing { particles: List<Particle> = [], bounds: Bounds? = none }
 
 fn draw(pages: [Page], plan: Plan) -> Drawing {
   var drawing = Drawing {}
-  drawing.particles.reserve_exact(pages.sum(page => page.live_count))
+  drawing.particles.reserve_exact(population(pages))
   for page in pages {
     bounds = add_particles(edit drawing.particles, page, plan.kinds[page.kind], plan.effect.shutter)
     drawing.bounds = union(drawing.bounds, bounds)

@@ -39,6 +39,9 @@ pub data Particles<n> {
   previous: Points<n> = Points {},
   life: [i32; n] = [1; n],
   id: [u64; n] = [0; n],
+
+  // Which of its emitter's particles it is, counting the ones that were skipped. A piece has none.
+  serial: [u32; n] = [0; n],
 }
 
 // The particles that are advanced together.
@@ -58,13 +61,6 @@ pub inline fn Marks.burst_lane(edit self, lane: Lane) {
   @live &= ~(u64(1) << lane)
   @burst |= u64(1) << lane
 }
-
-// What a Block and its Marks take in memory. The language can't say, so this has to grow by hand
-// whenever they do.
-const block_bytes = 64 * lane_count + 24
-
-// An allowance for a Page's own fields.
-const page_bytes = 128
 
 // How many births are worked out at once.
 pub const litter_size = 16
@@ -98,6 +94,7 @@ inline fn copy_lanes<n, m>(
   copy_row(edit to.previous.y, lane, from.previous.y, start, count)
   copy_row(edit to.life, lane, from.life, start, count)
   copy_row(edit to.id, lane, from.id, start, count)
+  copy_row(edit to.serial, lane, from.serial, start, count)
 }
 
 inline fn copy_row<T: Plain>(edit to: [T], lane: Size, from: [T], start: Size, count: Size) {
@@ -121,6 +118,8 @@ pub data Page {
   swept: Bounds? = none,
 }
 
+pub fn population(pages: [Page]) -> Size { pages.sum(page => page.live_count) }
+
 // Brings the count and the landings up to date after a step.
 pub inline fn Page.take_stock(edit self) {
   @live_count = @marks.sum(marks => Int(marks.live.count_ones()))
@@ -132,12 +131,6 @@ pub inline fn Page.take_stock(edit self) {
       normal: block.velocity.at(lane),
     }))
   }
-}
-
-// The memory that a copy of the page takes. The allocator rounds a list up by as much as a quarter.
-pub fn Page.bytes(self) -> Size {
-  exact = @blocks.size * block_bytes + @landings.size * 24
-  page_bytes + exact + exact / 4
 }
 
 // Adds the particles of the page that comes next. Both have to be freshly refilled.

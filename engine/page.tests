@@ -53,12 +53,6 @@ test "a refill loses nobody, and survivors keep their order" (rounds: List<(u64,
   }
 }
 
-test "a small page's size allows for the allocator's rounding" {
-  var page = Page { kind: 0 }
-  page.add(0, 1)
-  expect page.bytes() >= 5120  // That's what one block was measured to take.
-}
-
 test "pages that are joined keep their order, and their vacancies" {
   var page = Page { kind: 0 }, next = Page { kind: 0 }
   page.add(0, 15)

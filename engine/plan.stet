@@ -25,6 +25,8 @@ pub data Kind {
   shades: List<Color>? = none,
 }
 
+pub inline fn Kind.flutters(self) -> Bool { @motion.flutter > 0.0 }
+
 pub type Plan {
   pub readonly effect: Effect,
 

@@ -7,6 +7,9 @@ pub type Release {
   steps: Size,
   count: u32,
 
+  // The low bits of steps / count.
+  whole_steps: u32 = 0,
+
   // This is steps % count, and then the first 64 bits of that divided by count, rounded up. Vectors
   // can't divide integers, and multiplying by those bits is exact for any u32.
   spare_steps: u32 = 0,
@@ -23,7 +26,15 @@ pub fn Release.of(emitter: Emitter, steps_per_frame: u8) -> Release {
   spare_steps = u32(steps % count)
   shifted = u64(spare_steps) << 32
   low_bits = u32(((shifted % count) << 32).ceil_div(count))
-  Release { start, steps, count, spare_steps, high_bits: u32(shifted / count), low_bits }
+  Release {
+    start,
+    steps,
+    count,
+    whole_steps: u32.wrap(steps / count),
+    spare_steps,
+    high_bits: u32(shifted / count),
+    low_bits,
+  }
 }
 
 // Counts the particles that are due before a step.
@@ -32,6 +43,12 @@ pub fn Release.due_before(self, step: Int) -> Size {
   if elapsed <= 0 { return 0 }
   if elapsed >= @steps { return @count }
   Int(@count).mul_div(elapsed, @steps, :ceiling) else never
+}
+
+// The steps from the nth particle's birth to a step in its life. The terms may wrap, but a life
+// fits.
+pub inline fn Release.age_at(self, step: Int, nth: u32) -> i32 {
+  i32.wrap(u32.wrap(step - @start) -% nth *% @whole_steps -% @carried(nth))
 }
 
 // How much of its first step the nth particle is there for.

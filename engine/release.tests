@@ -6,6 +6,7 @@ fn release(count: u32, duration: u32, steps_per_frame: u8) -> Release {
 
 fn expect_as_by_division(release: Release, nth: u32) {
   delay = i128(nth) * release.steps
+  expect release.age_at(Int(delay / release.count) + 7, nth) == 7
   expect release.first_move(nth) == 1.0 - F32(u32(delay % release.count)) / F32(release.count)
 }
 

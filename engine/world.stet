@@ -1,17 +1,20 @@
 // The whole state of an effect at one frame. The next frame depends only on this and the plan.
+import parallel
 import ./air { Air }
 import ./arrivals { Arrivals, Tally }
 import ./bounds { Bounds, bounds_of_page, union }
 import ./dynamics { Dynamics }
 import ./flight { fly }
-import ./page { Page }
+import ./packing { PackedPage, packed_bytes }
+import ./page { Page, population }
 import ./plan { Plan }
 
-// An allowance for a World's own fields, and for its place in a list that has spare capacity.
-const world_bytes = 128
+// Allowances for a Snapshot's own fields and its place in a list, and for each Tally.
+const snapshot_bytes = 160
+const tally_bytes = 20
 
 // Fewer particles than this aren't worth handing to other cores.
-const least_crowd = 8192
+pub const least_crowd = 8192
 
 pub type World {
   pub readonly frame: Size,
@@ -26,7 +29,7 @@ pub type World {
   // The bounds of the frames that it last advanced through, if those were measured.
   pub readonly swept: Bounds? = none,
 
-  // The memory that a copy of this world takes.
+  // The memory that a snapshot of this world takes.
   pub readonly bytes: Size = 0,
 }
 
@@ -54,7 +57,7 @@ pub fn World.advance(edit self, plan: Plan, frames: Size, should_measure: Bool =
 
     // Particles move through the air as it is halfway between the steps.
     air = Air.at(plan.effect, (F64(step) + 0.5) / F64(steps_per_frame))
-    each_page(edit @pages, arrivals?.count else 0, (at, edit page) => {
+    each_page(edit @pages, population(@pages) + (arrivals?.count else 0), (at, edit page) => {
       if arrivals is some(due) {
         due.refill(edit page, at, plan)
         if is_at_frame and should_measure { measure(edit page, plan) }
@@ -76,12 +79,9 @@ fn measure(edit page: Page, plan: Plan) {
     union(page.swept, bounds_of_page(page, plan.kinds[page.kind].look, plan.effect.shutter))
 }
 
-pub fn is_crowd(pages: [Page], newborns: Size = 0) -> Bool {
-  pages.sum(page => page.live_count) + newborns >= least_crowd
-}
-
-inline fn each_page(edit pages: [Page], newborns: Size, visit: pure fn(Int, edit Page)) {
-  if is_crowd(pages, newborns) {
+// `crowd` is about how many particles there are to visit.
+inline fn each_page(edit pages: [Page], crowd: Size, visit: pure fn(Int, edit Page)) {
+  if crowd >= least_crowd {
     pages.parallel_each(visit)
   } else {
     for at, edit page in pages { visit(at, edit page) }
@@ -92,7 +92,7 @@ inline fn each_page(edit pages: [Page], newborns: Size, visit: pure fn(Int, edit
 fn World.settle(edit self, plan: Plan, arrivals: Arrivals, should_measure: Bool) {
   claim @frame == old @frame
 
-  each_page(edit @pages, arrivals.count, (at, edit page) => {
+  each_page(edit @pages, population(@pages) + arrivals.count, (at, edit page) => {
     arrivals.refill(edit page, at, plan)
     if should_measure { measure(edit page, plan) }
   })
@@ -101,7 +101,9 @@ fn World.settle(edit self, plan: Plan, arrivals: Arrivals, should_measure: Bool)
   for edit page in @pages { @swept = union(@swept, page.swept.take()) }
 
   join_small_pages(edit @pages, plan.runs_per_page)
-  @bytes = world_bytes + 20 * @tallies.size + @pages.sum(page => page.bytes())
+  @bytes = snapshot_bytes
+    + tally_bytes * @tallies.size
+    + @pages.sum(page => packed_bytes(page, plan.kinds[page.kind]))
 }
 
 // Pages shrink as their runs are freed, and many small ones would be slow.
@@ -114,6 +116,40 @@ fn join_small_pages(edit pages: List<Page>, runs_per_page: Size) {
       pages[at - 1].append(next)
     }
   }
+}
+
+// Enough of a world to work out the frames after its own, though not to show that one.
+pub type Snapshot {
+  pub readonly frame: Size,
+  pub readonly bytes: Size,
+  pages: List<PackedPage>,
+  tallies: List<Tally>,
+}
+
+pub fn World.snapshot(self, plan: Plan) -> Snapshot {
+  claim result.frame == @frame and result.bytes == @bytes
+
+  pages = if population(@pages) >= least_crowd {
+    parallel.map(@pages, page => PackedPage.of(page, plan.kinds[page.kind]))
+  } else {
+    @pages.map(page => PackedPage.of(page, plan.kinds[page.kind]))
+  }
+
+  Snapshot { frame: @frame, bytes: @bytes, pages, tallies: @tallies }
+}
+
+// Goes on from a snapshot. It has to be advanced before it's shown.
+pub fn World.restore(edit self, plan: Plan, snapshot: Snapshot) {
+  claim @frame == snapshot.frame
+
+  (@frame, @bytes, @tallies) = (snapshot.frame, snapshot.bytes, snapshot.tallies)
+  @pages.truncate(snapshot.pages.size)
+  @pages.grow_to(snapshot.pages.size, Page { kind: 0 })
+  step = @frame * plan.effect.steps_per_frame
+  each_page(edit @pages, snapshot.pages.sum(page => page.live_count), (at, edit page) => {
+    packed = snapshot.pages[at]
+    packed.unpack(edit page, plan.effect, plan.kinds[packed.kind], step)
+  })
 }
 
 // The rest of this file defines what a Timeline claims.

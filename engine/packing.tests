@@ -1,0 +1,40 @@
+import ../tests/dice { Dice }
+import ./frame { frame_of }
+import ./plan { Plan }
+import ./world { World }
+
+type Frames = Int where 0 <= it < 16
+
+test "a snapshot plays on as its world does, whatever it's unpacked over" (
+  seed: u32,
+  is_wild: Bool,
+  saved: Frames,
+  other: Frames,
+) {
+  var dice = Dice(seed, is_wild)
+  plan = Plan(dice.effect(), runs_per_page: 2)
+  var world = World.at_start(plan), restored = World.at_start(plan)
+  world.advance(plan, saved)
+  restored.advance(plan, other)
+  restored.restore(plan, world.snapshot(plan))
+  for _ in 0..8 {
+    world.advance(plan, 1)
+    restored.advance(plan, 1)
+    expect frame_of(restored, plan) == frame_of(world, plan)
+  }
+}
+
+test "a page's size covers its rows, and the allocator's rounding" (seed: u32) {
+  var dice = Dice(seed, is_wild: false)
+  plan = Plan(dice.effect())
+  var world = World.at_start(plan)
+  world.advance(plan, 12)
+  for page in world.pages {
+    kind = plan.kinds[page.kind]
+    rows = PackedPage.of(page, kind).rows
+    expect rows.size == page.blocks.size * rows_per_block(kind)
+
+    // Six rows were measured to take the room of eight.
+    expect packed_bytes(page, kind) >= max(rows.size, 8) * row_bytes
+  }
+}
