@@ -114,6 +114,12 @@ fn Timeline.seek(edit self, number: Size) {
   claim @playhead.frame == number
 
   is_rewind = number < @playhead.frame
+  stepping_to = if is_rewind and @playhead.frame - number <= closest_spacing {
+    some(number)
+  } else {
+    none
+  }
+
   if @checkpoints.latest_before(number) is some(checkpoint) {
     if is_rewind or checkpoint.frame > @playhead.frame { @playhead.restore(@plan, checkpoint) }
   } else if is_rewind {
@@ -126,6 +132,6 @@ fn Timeline.seek(edit self, number: Size) {
     @measured = bounds.union(@measured, @playhead.swept)
     @furthest = max(@furthest, @playhead.frame)
     @frames_simulated += frames
-    @checkpoints.offer(@playhead, @plan)
+    @checkpoints.offer(@playhead, @plan, stepping_to)
   }
 }

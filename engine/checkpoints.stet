@@ -3,6 +3,9 @@
 // A frame's rank is how many times 2 divides its number. When there's no room, a checkpoint may
 // only replace ones of lower rank. So every 4th frame thins out to every 8th, and then every 16th,
 // and the checkpoints stay spread over the whole shot however the animator moves through it.
+//
+// While the animator steps back, a few frames outrank all others: the last multiple of 4 before the
+// one that's wanted, the last multiple of 8, and so on. Each step then replays only a few frames.
 import ./plan { Plan }
 import ./world { Snapshot, World }
 
@@ -22,15 +25,16 @@ pub type Checkpoints {
 
 pub fn Checkpoints.new(budget: Size) -> Checkpoints { Checkpoints { budget } }
 
-// Keeps a snapshot of the world, if it's worth its room.
-pub fn Checkpoints.offer(edit self, world: World, plan: Plan) {
-  if not @is_worth_keeping(world) { return }
+// Keeps a snapshot of the world, if it's worth its room. `stepping_to` is the frame that's wanted,
+// if the animator is stepping back.
+pub fn Checkpoints.offer(edit self, world: World, plan: Plan, stepping_to: Size? = none) {
+  if not @is_worth_keeping(world, stepping_to) { return }
 
   // Others are dropped before it's made, so the budget holds even in between.
   while world.bytes > @budget - @bytes or @snapshots.size >= most_checkpoints {
     decreases @snapshots.size
 
-    least = @snapshots.find_min_by(kept => (rank(kept.frame), -kept.bytes))
+    least = @snapshots.find_min_by(kept => (rank(kept.frame, stepping_to), -kept.bytes))
       else panic("a world that's worth keeping fits by itself")
     @bytes -= @snapshots.remove(least).bytes
   }
@@ -39,19 +43,26 @@ pub fn Checkpoints.offer(edit self, world: World, plan: Plan) {
   @bytes += world.bytes
 }
 
-fn Checkpoints.is_worth_keeping(self, world: World) -> Bool {
+fn Checkpoints.is_worth_keeping(self, world: World, stepping_to: Size?) -> Bool {
   if world.frame % closest_spacing != 0 { return false }
 
   var room = @budget, places = most_checkpoints
   for kept in @snapshots {
     if kept.frame == world.frame { return false }
-    if rank(kept.frame) >= rank(world.frame) { (room, places) = (room - kept.bytes, places - 1) }
+    if rank(kept.frame, stepping_to) >= rank(world.frame, stepping_to) {
+      (room, places) = (room - kept.bytes, places - 1)
+    }
   }
 
   world.bytes <= room and places > 0
 }
 
-fn rank(frame: Size) -> Int { u64(frame).trailing_zeros() }
+fn rank(frame: Size, stepping_to: Size?) -> Int {
+  twos = u64(frame).trailing_zeros()
+  is_on_the_way =
+    stepping_to is some(wanted) and frame < wanted and u64(wanted - frame - 1).bit_width() <= twos
+  if is_on_the_way { 64 + twos } else { twos }
+}
 
 // The latest checkpoint that's before a frame.
 pub fn Checkpoints.latest_before(self, frame: Size) -> read Snapshot? {

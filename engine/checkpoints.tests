@@ -42,3 +42,20 @@ test "a world that's too large doesn't push the others out" {
 
   expect checkpoints.frames() == [4]
 }
+
+test "stepping back makes room for the frames on the way, and a later play takes it back" {
+  plan = Plan(Effect { frame_count: 10_000 })
+  var checkpoints = after_playing(130, room_for: 4), world = World.at_start(plan)
+  for _ in 0..45 {
+    world.advance(plan, 1)
+    checkpoints.offer(world, plan, stepping_to: 45)
+  }
+
+  expect checkpoints.frames() == [32, 40, 44, 128]
+  for _ in 45..130 {
+    world.advance(plan, 1)
+    checkpoints.offer(world, plan)
+  }
+
+  expect checkpoints.frames() == [32, 64, 96, 128]
+}

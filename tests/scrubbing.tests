@@ -38,3 +38,13 @@ test cost_of_jump {
   50, 42, 0         => 42
   50, 51, 0         => 1
 }
+
+test "stepping back replays only a few frames at each step, even with few checkpoints" {
+  frames = played(fountain)
+  var timeline = Timeline(fountain, 13_000)
+  _ = timeline.frame(63)
+  expect timeline.usage().checkpoint_count == 4
+
+  for number in reverse 0..63 { expect timeline.frame(number) == frames[number] }
+  expect timeline.usage().frames_simulated - 63 < 4 * 63
+}
