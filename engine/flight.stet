@@ -1,11 +1,10 @@
 // Advances blocks of particles by one step. No lane's result depends on another lane.
-import masks
 import ./air { Air }
 import ./chance { fraction_of, lane_stream_step, scrambled }
 import ./collisions { Batch, onto_surface, reach_share, rebounded }
 import ./dynamics { Dynamics }
 import ./geometry { Point, larger, up }
-import ./lanes { Points, each_lane, has_lane }
+import ./lanes { Points, each_lane, has_lane, mask_where, prefetch }
 import ./nearby { Groups, place_of }
 import ./page { Block, Page, lane_count }
 import ./scenery { Ledges, Scenery, Surface, batch_size }
@@ -24,16 +23,33 @@ pub simd fn fly(
   var batches = List.filled(scenery.groups.size, Batch())
   var near = [Groups(0); lane_count], seconds = [F32(0.0); lane_count]
   for at in 0..blocks.size {
-    edit block = blocks[at]
-    if starts_streak { block.previous = block.position }
-    if dynamics.gust_added > 0.0 { flutter(edit block, dynamics) }
-    for lane in 0..lane_count { seconds[lane] = block.next_move[lane] * dynamics.seconds }
-    accelerate(edit block, seconds, dynamics, air)
-    around = look_around(block, marks[at].fragile, seconds, scenery)
-    move_freely(edit block, around, seconds, dynamics, scenery.ledges)
+    // The next block is fetched a little at a time, since a burst of requests would stall this one.
+    next = min(at + 1, blocks.size - 1)
+    if starts_streak { blocks[at].previous = blocks[at].position }
+    if dynamics.gust_added > 0.0 {
+      flutter(edit blocks[at], dynamics)
+      prefetch(blocks[next].stream)
+    }
+
+    blocks[next].gust.prefetch()
+    for lane in 0..lane_count {
+      seconds[lane] = blocks[at].next_move[lane] * dynamics.seconds
+    }
+
+    accelerate(edit blocks[at], seconds, dynamics, air)
+    blocks[next].position.prefetch()
+    prefetch(blocks[next].next_move)
+    prefetch(blocks[next].drag)
+
+    around = look_around(blocks[at], marks[at].fragile, seconds, scenery)
+    blocks[next].velocity.prefetch()
+    prefetch(blocks[next].airtime)
+    prefetch(blocks[next].steps_left)
+
+    move_freely(edit blocks[at], around, seconds, dynamics, scenery.ledges)
     near = around.groups
-    waiting = masks.bitmask_x64(lane => around.groups[lane] != 0) & marks[at].live
-    marks[at].live &= grow_older(edit block)
+    waiting = mask_where(lane => around.groups[lane] != 0) & marks[at].live
+    marks[at].live &= grow_older(edit blocks[at])
     marks[at].burst = 0
     each_lane(waiting, lane => {
       edit batch = batches[near[lane].trailing_zeros()]
@@ -129,7 +145,7 @@ inline fn move_freely(
   dynamics: Dynamics,
   ledges: Ledges,
 ) {
-  if masks.bitmask_x64(lane => around.ledge[lane] != 0) == 0 {
+  if mask_where(lane => around.ledge[lane] != 0) == 0 {
     for lane in 0..lane_count {
       is_free = around.groups[lane] == 0
       end = block.position.at(lane) + block.velocity.at(lane) * seconds[lane]
@@ -166,5 +182,5 @@ inline fn grow_older(edit block: Block) -> u64 {
     block.steps_left[lane] = max(block.steps_left[lane], 1) - 1
   }
 
-  masks.bitmask_x64(lane => block.steps_left[lane] > 0)
+  mask_where(lane => block.steps_left[lane] > 0)
 }

@@ -20,6 +20,16 @@ pub inline fn Points.set_if(edit self, should_set: Bool, lane: Int, point: Point
 
 pub inline fn has_lane(mask: u64, lane: masks.Lane64) -> Bool { (mask & (u64(1) << lane)) != 0 }
 
+// This takes fewer instructions than masks.bitmask_x64, which first narrows each lane to a byte.
+pub inline fn mask_where(is_set: fn(masks.Lane64) -> Bool) -> u64 {
+  var mask: u64 = 0
+  for first in 0..64 by 16 {
+    mask |= u64(masks.bitmask_x16(lane => is_set(first + lane))) << first
+  }
+
+  mask
+}
+
 // Visits each lane whose bit is set in the mask, in order.
 pub inline fn each_lane(mask: u64, visit: fn(masks.Lane64)) {
   var rest = mask
@@ -27,4 +37,14 @@ pub inline fn each_lane(mask: u64, visit: fn(masks.Lane64)) {
     visit(masks.first_set_bit(rest))
     rest = masks.clear_first_set_bit(rest)
   }
+}
+
+// Starts loading a row of 32-bit numbers into the cache.
+pub inline fn prefetch<T: Plain>(row: [T]) {
+  for lane in 0..row.size by 16 { row.prefetch(lane) }
+}
+
+pub inline fn Points.prefetch(self) {
+  prefetch(@x)
+  prefetch(@y)
 }
