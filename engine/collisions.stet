@@ -1,6 +1,5 @@
 // Moves the particles that are near obstacles. Only a few of a block's lanes are, so they're
 // gathered from many blocks into full batches, and put back afterward.
-import hint
 import masks
 import ./dynamics { Dynamics }
 import ./geometry { Point, larger }
@@ -69,8 +68,6 @@ pub simd fn Batch.move(
   dynamics: Dynamics,
   scenery: Scenery,
 ) {
-  hint.no_inline()
-
   count = @count
 
   // A spare lane gets no time, so that it can't slow the batch down by hitting something.

@@ -99,3 +99,11 @@ test "particles that settle on ledges, and slide off them, agree with the plain 
 
   expect_agreement(effect, 0, [])
 }
+
+test "slow particles in the skin at a far box's corner agree with the plain version" {
+  corner = Point(500_000.0, 0.0)
+  motion = Motion { speed: Between(0.0, 10.0), weight: 0.1 }
+  emitter = Emitter { name: "a", count: 64, position: corner, width: 20.0, height: 20.0, motion }
+  box = Obstacle { shape: :box(corner, corner + Point(100.0, 100.0)) }
+  expect_agreement(Effect { frame_count: 30, emitters: [emitter], obstacles: [box] }, 0, [])
+}
