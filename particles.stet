@@ -59,6 +59,8 @@ pub type Timeline {
   measured: Bounds?,
   furthest: Size = 0,
 }
+  tested claim @playhead.is_as_played(@plan)
+  tested claim every checkpoint in @checkpoints.snapshots { checkpoint.plays_on_as_played(@plan) }
   claim every method {
     identical(@plan, old @plan) and @checkpoints.budget == old @checkpoints.budget
   }

@@ -5,6 +5,7 @@ import ./arrivals { Arrivals, Tally }
 import ./bounds { Bounds, bounds_of_page, union }
 import ./dynamics { Dynamics }
 import ./flight { fly }
+import ./frame { frame_of }
 import ./packing { PackedPage, packed_bytes }
 import ./page { Page, population }
 import ./plan { Plan }
@@ -154,12 +155,30 @@ pub fn World.restore(edit self, plan: Plan, snapshot: Snapshot) {
 
 // The rest of this file defines what a Timeline claims.
 
+// Whether this shows exactly what playing straight from the start does. The two worlds may still
+// differ in their vacant lanes, and in how they're cut into pages.
+pub spec fn World.is_as_played(self, plan: Plan) -> Bool {
+  played_to(plan, @frame) is some(played)
+    and identical(frame_of(played, plan), frame_of(self, plan))
+}
+
+pub spec fn Snapshot.plays_on_as_played(self, plan: Plan) -> Bool {
+  resumed(self, plan) is some(world) and world.is_as_played(plan)
+}
+
 // To a proof, this is none if playing panics or runs out of memory.
 pub spec fn played_to(plan: Plan, frame: Int) -> World? {
   if frame <= 0 { started(plan) } else { advanced(try played_to(plan, frame - 1), plan) }
 }
 
 fn started(plan: Plan) -> World? { World.at_start(plan) }
+
+fn resumed(snapshot: Snapshot, plan: Plan) -> World? {
+  var world = World { frame: 0, tallies: [] }
+  world.restore(plan, snapshot)
+  world.advance(plan, 1)
+  world
+}
 
 fn advanced(world: World, plan: Plan) -> World? {
   var next = copy world
