@@ -53,7 +53,7 @@ y points down, speeds are per second, and angles are degrees clockwise from up. 
 |-|-|
 | `Timeline(effect, memory_budget)` | A timeline whose checkpoints take at most so many bytes (256 MiB by default). It fails with `InvalidEffect`, which names the bad setting. After you edit an effect, make a new one |
 | `timeline.frame(number)` | The frame's bounds, and a layer for each emitter. Each particle has an id, position, streak, color, size, angle and age. It fails with `NoSuchFrame` |
-| `timeline.bounds()` | The bounds of all the frames together. The first call plays the whole effect |
+| `timeline.bounds()` | The bounds of all the frames together. The first call plays the frames that haven't been reached yet |
 | `timeline.usage()` | The checkpoints' count and bytes, and the frames simulated so far |
 | `frame.skipped()` | The births skipped at the particle limit so far. Each layer has its own `born` and `skipped` |
 | `frame.fingerprint()` | A hash to note when the client approves a shot, and to compare later |
@@ -65,31 +65,38 @@ y points down, speeds are per second, and angles are degrees clockwise from up. 
     tmp/demo 110 > tmp/frame.svg
 
 ## Speed
-Particles move in blocks of 16 SIMD lanes, and a large emitter uses every core. bench/main.stet times the demo's effect with its counts multiplied:
+Particles move in blocks of 64 SIMD lanes, and a large effect uses every core. bench/main.stet times the demo's effect with its counts multiplied:
 
     stet build bench/main.stet -o tmp/bench
     tmp/bench 50
 
-These are rough times for a frame, on four server cores with the default budget.
+These are rough times for a frame, on four server cores with AVX-512 and the default budget.
 
 | Particles | Playing | Jumping or rewinding, once it has been played |
 |-:|-:|-:|
-| 2,000 | 0.03 ms | 0.05 ms |
-| 100,000 | 1.5 ms | 3 ms |
-| 1,000,000 | 15 ms | 150 to 350 ms |
+| 2,000 | 0.02 ms | 0.04 ms |
+| 100,000 | 0.4 ms | 0.8 ms |
+| 1,000,000 | 4 ms | 12 to 20 ms |
 
-A checkpoint takes about 66 bytes for each lane, so only five fit in the last row. A larger budget shortens its jumps.
+A checkpoint takes 25 to 42 bytes for each lane, so only eight fit in the last row. A larger budget shortens its jumps.
+
+bench/session.stet times an animator's session with a shot of 600 frames, twelve emitters and up to 250,000 particles. It jumps, asks for the bounds, plays, jumps 100 times and steps back 120 times. That takes about 1.7 s in all, and 316 MiB with the default budget.
+
+Two things are slower than those times suggest:
+- Each emitter and each burst takes a whole block, so one with only a few particles still costs about a microsecond a frame.
+- Up to 32 obstacles are found one by one. Beyond that, neighbors in the list are tested together, so list those that stand together next to each other.
 
 ## What's proved
 These hold for every call that returns.
-- Every frame of the effect can be asked for, and is exactly what playing straight from the start gives, whatever you asked for before and whatever the budget.
-- The checkpoints' sizes never add up to more than the budget. Each size is an estimate, which was measured by hand. The allocator may also hold on to freed memory, which added up to 8% of the budget in those measurements.
-- Given a step's due births and the room that's left, no more are let in than fit, none is skipped while there's room, and none is skipped for one of lower priority. Finding the due births and the room, and counting the skipped ones, is only tested.
+- Every frame of the effect can be asked for, and no other.
+- The checkpoints' sizes never add up to more than the budget. Each size is an estimate, which was measured by hand. The allocator may also hold on to freed memory, which added up to 10% of the budget in those measurements.
+- Given a step's due births and the room that's left, no more are let in than fit, none is skipped while there's room, and none is skipped for one of lower priority. Finding the due births and the room, putting the newborns in lanes, and counting the skipped ones, is only tested.
 
 ## What's only tested
+- A frame is exactly what playing straight from the start gives, whatever you asked for before and whatever the budget.
 - Adding an emitter changes no other's particles while there's room, bounds fit exactly, and extreme settings give finite numbers. These are tried on generated effects.
-- Lanes agree bit for bit with a plain version that moves one particle at a time, and births, bursts and the limit agree with a model.
+- Whole frames agree bit for bit with a plain version that moves one particle at a time and tries every obstacle, and births, bursts and the limit agree with a model.
 - Forces and bounces match cases that were worked out by hand, and fast or wedged particles don't get through obstacles.
-- The demo's fingerprints stay the same from run to run, without vectors, with AVX2 or AVX-512, and on one core or several. Only x86-64 has been tried.
+- The demo's fingerprints stay the same from run to run, without vectors, with AVX2 or AVX-512, and on one core or several. The session's are checked with both of those vectors. Only x86-64 has been tried.
 
 Indexes and integer overflow are checked at run time where they aren't proved.
