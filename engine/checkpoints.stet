@@ -31,6 +31,7 @@ pub fn Checkpoints.offer(edit self, world: World, plan: Plan, stepping_to: Size?
   if not @is_worth_keeping(world, stepping_to) { return }
 
   // Others are dropped before it's made, so the budget holds even in between.
+  count = @snapshots.size
   while world.bytes > @budget - @bytes or @snapshots.size >= most_checkpoints {
     decreases @snapshots.size
 
@@ -38,6 +39,9 @@ pub fn Checkpoints.offer(edit self, world: World, plan: Plan, stepping_to: Size?
       else panic("a world that's worth keeping fits by itself")
     @bytes -= @snapshots.remove(least).bytes
   }
+
+  // A few large checkpoints may have replaced many small ones, whose places nothing pays for now.
+  if @snapshots.size + 1 < count { @snapshots.shrink_to_fit() }
 
   @snapshots.push(world.snapshot(plan))
   @bytes += world.bytes

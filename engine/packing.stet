@@ -28,11 +28,11 @@ fn rows_per_block(kind: Kind) -> Size {
   5 + (if kind.flutters() { 2 } else { 0 }) + (if kind.generation == 0 { 1 } else { 3 })
 }
 
-// The memory that a page takes once it's packed. The allocator was measured to round a small list
-// up by as much as a third, and a large one by 3%.
+// The memory that a page takes once it's packed. The allocator rounds its rows up by as much as a
+// third or 4 KiB, and its marks by less than 1 KiB.
 pub fn packed_bytes(page: Page, kind: Kind) -> Size {
   exact = page.blocks.size * (rows_per_block(kind) * row_bytes + marks_bytes)
-  packed_page_bytes + exact + min(exact / 3, 1024) + exact / 32
+  packed_page_bytes + exact + min(exact * 3 / 8, 5 << 10)
 }
 
 pub simd fn PackedPage.of(page: Page, kind: Kind) -> PackedPage {

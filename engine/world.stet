@@ -10,9 +10,10 @@ import ./packing { PackedPage, packed_bytes }
 import ./page { Page, population }
 import ./plan { Plan }
 
-// Allowances for a Snapshot's own fields and its place in a list, and for each Tally.
+// Allowances for a Snapshot's own fields and its place in a list, and for each Tally. They include
+// the allocator's rounding, and world.tests compares them with real memory.
 const snapshot_bytes = 160
-const tally_bytes = 20
+const tally_bytes = 25
 
 // Fewer particles than this aren't worth handing to other cores.
 pub const least_crowd = 8192

@@ -1,0 +1,50 @@
+// The budget is proved of sizes that are worked out by hand. These tests tie those to real memory:
+// what's asked of the heap, and what that comes to once the allocator has rounded it up.
+import bytes
+import sim
+import ../tests/dice { Dice }
+import ./checkpoints { Checkpoints }
+import ./effect { Effect, Emitter, Motion }
+
+fn expect_true_sizes(plan: Plan) {
+  var world = World.at_start(plan), checkpoints = Checkpoints(1 << 40), asked_for = 0
+  empty = memory_of(checkpoints)
+  for _ in 0..5 {
+    world.advance(plan, 4)
+    asked_for += sim.bytes_allocated(() => checkpoints.offer(world, plan))
+    held = memory_of(checkpoints) - empty
+    expect asked_for <= checkpoints.bytes and held <= checkpoints.bytes
+
+    // A size that was far too large would waste the budget.
+    expect checkpoints.bytes <= 2 * held + 64 * checkpoints.snapshots.size
+  }
+}
+
+fn memory_of(checkpoints: Checkpoints) -> Int {
+  bytes.memory_size(checkpoints) else panic("checkpoints are plain data")
+}
+
+fn puffs(emitter_count: Size, count: Size, flutter: F32 = 0.0) -> Plan {
+  emitters = List.filled_by(emitter_count, nth => {
+    Emitter { name: "{nth}", count: u32(count), motion: Motion { flutter } }
+  })
+
+  Plan(Effect { frame_count: 99, steps_per_frame: 1, emitters })
+}
+
+test "checkpoints take no more memory than they're counted as" (seed: u32, is_wild: Bool) {
+  var dice = Dice(seed, is_wild)
+  expect_true_sizes(Plan(dice.effect(), runs_per_page: 1 + seed % 9))
+}
+
+test "idle emitters are counted, and so are those with one particle" {
+  expect_true_sizes(puffs(each(0..=130), count: each(0, 1)))
+}
+
+test "a page of each size is counted" {
+  expect_true_sizes(puffs(1, count: 64 * each(1..=65), flutter: each(0.0, 9.0)))
+}
+
+test "a crowd that's packed on several cores is counted" {
+  expect_true_sizes(puffs(1, count: least_crowd))
+}
