@@ -1,7 +1,7 @@
 // Decides which of one step's births there's room for, and which page each goes in.
 import ./births { Births }
 import ./limit { Request, share_room }
-import ./page { Page, population, run_size }
+import ./page { Litter, Page, litter_size, population, run_size }
 import ./plan { Plan }
 
 // One kind's births since the effect began.
@@ -76,11 +76,15 @@ fn share_out(
   }
 }
 
-// Gives a page its share, given its place among the pages.
+// Gives a page its share, given its place among the pages, and frees the runs that are still empty.
 pub fn Arrivals.refill(self, edit page: Page, at: Size, plan: Plan) {
   Share { first, count } = @shares[at]
-  kind = page.kind
-  page.refill(count, (edit litter, nth) => {
-    @births[kind].make(edit litter, plan.effect, plan.kinds[kind], first + nth)
-  })
+  var litter = Litter {}, full_blocks: Size = 0
+  for done in 0..count by litter_size {
+    @births[page.kind].make(edit litter, plan.effect, plan.kinds[page.kind], first + done)
+    full_blocks = page.add(litter, min(count - done, litter_size), full_blocks)
+  }
+
+  page.landings.clear()
+  page.free_empty_runs(full_blocks)
 }

@@ -45,7 +45,7 @@ pub simd fn Births.make(self, edit litter: Litter, effect: Effect, kind: Kind, f
       }
 
       for lane in 0..litter_size { born.id[lane] = child_id(parents[lane], nths[lane]) }
-      born.next_move = [1.0; litter_size]
+      (born.next_move, born.serial) = ([1.0; litter_size], [0; litter_size])
     }
   }
 
@@ -58,7 +58,7 @@ pub simd fn Births.make(self, edit litter: Litter, effect: Effect, kind: Kind, f
   }
 
   give_traits(edit born, effect, kind)
-  (born.previous, born.steps_left) = (born.position, born.life)
+  (born.previous, born.steps_left, born.gust) = (born.position, born.life, Points {})
   fragility = draws(born.id, kind, :fragility)
   litter.fragile = masks.bitmask_x16(lane => fraction_of(fragility[lane]) < kind.burst_chance)
 }
@@ -81,7 +81,8 @@ inline fn emit(edit born: Particles<litter_size>, effect: Effect, kind: Kind, fi
 
 // Works out the rest of what particles were born with, as it stands at a step. An emitter's own
 // only need their serial numbers, and pieces need their ids and the steps that they have left.
-pub inline fn recall(edit block: Block, effect: Effect, kind: Kind, step: Int) {
+// `elders` is how many of the emitter's were due before that step.
+pub inline fn recall(edit block: Block, effect: Effect, kind: Kind, step: Int, elders: u32) {
   if kind.generation == 0 {
     for lane in 0..lane_count {
       block.id[lane] = child_id(kind.emitter_id, block.serial[lane])
@@ -91,15 +92,15 @@ pub inline fn recall(edit block: Block, effect: Effect, kind: Kind, step: Int) {
   give_traits(edit block, effect, kind)
   if kind.generation == 0 {
     for lane in 0..lane_count {
-      age = kind.release.age_at(step, block.serial[lane])
       first_move = kind.release.first_move(block.serial[lane])
-      block.steps_left[lane] = block.life[lane] -% age
-      block.next_move[lane] = if age == 0 { first_move } else { 1.0 }
+      block.steps_left[lane] = block.life[lane] -% kind.release.age_at(step, block.serial[lane])
+      block.next_move[lane] = if block.serial[lane] < elders { 1.0 } else { first_move }
     }
   } else {
-    block.next_move = [1.0; lane_count]
+    (block.next_move, block.serial) = ([1.0; lane_count], [0; lane_count])
   }
 
+  if not kind.flutters() { return }
   for lane in 0..lane_count {
     age = u32.wrap(block.life[lane] -% block.steps_left[lane])
     block.stream[lane] +%= age *% lane_stream_step

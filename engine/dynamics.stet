@@ -6,7 +6,7 @@ import ./plan { Kind }
 // About how long a gust of flutter lasts.
 const gust_seconds: F32 = 0.25
 
-pub data Dynamics { seconds: F32, gravity: Point, gust_kept: F32, gust_added: F32 }
+pub data Dynamics { seconds: F32, gravity: Point, flutters: Bool, gust_kept: F32, gust_added: F32 }
 
 pub fn Dynamics.of(effect: Effect, kind: Kind) -> Dynamics {
   seconds = 1.0 / effect.steps_per_second()
@@ -14,6 +14,7 @@ pub fn Dynamics.of(effect: Effect, kind: Kind) -> Dynamics {
   Dynamics {
     seconds,
     gravity: effect.gravity * kind.motion.weight,
+    flutters: kind.flutters(),
     gust_kept,
 
     // A draw has a variance of 1/12, so this gives gusts a standard deviation of `flutter`.

@@ -26,7 +26,7 @@ pub simd fn fly(
     // The next block is fetched a little at a time, since a burst of requests would stall this one.
     next = min(at + 1, blocks.size - 1)
     if starts_streak { blocks[at].previous = blocks[at].position }
-    if dynamics.gust_added > 0.0 {
+    if dynamics.flutters {
       flutter(edit blocks[at], dynamics)
       prefetch(blocks[next].stream)
     }
@@ -175,11 +175,12 @@ inline fn move_freely(
   }
 }
 
-// Returns a mask of the lanes that have steps left.
+// Returns a mask of the lanes that have steps left. A vacant lane goes on counting below zero,
+// since that's what `recall` works out for it.
 inline fn grow_older(edit block: Block) -> u64 {
   for lane in 0..lane_count {
     block.next_move[lane] = 1.0
-    block.steps_left[lane] = max(block.steps_left[lane], 1) - 1
+    block.steps_left[lane] -%= 1
   }
 
   mask_where(lane => block.steps_left[lane] > 0)

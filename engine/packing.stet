@@ -1,7 +1,8 @@
 // Packs a page into about half of its size, for a checkpoint. Twice as many then fit in a budget.
 //
-// Whatever follows from a particle's id or serial number is left out, and worked out again. So is
-// `previous`, so an unpacked page has to be advanced by a frame before it's shown.
+// Whatever follows from a particle's id or serial number is left out, and worked out again. So are
+// the streaks, so an unpacked page has to be advanced by a frame before it's shown. All else comes
+// back bit for bit, even in vacant lanes.
 import ./births { recall }
 import ./effect { Effect }
 import ./lanes { Points }
@@ -70,15 +71,18 @@ inline fn push_points(edit rows: List<Row>, points: Points<lane_count>) {
 // Overwrites a page, and reuses its memory. The step is the one that it was packed at.
 pub simd fn PackedPage.unpack(self, edit page: Page, effect: Effect, kind: Kind, step: Int) {
   (page.kind, page.run_count, page.live_count) = (@kind, @run_count, @live_count)
+  page.landings.clear()
   page.marks.clear()
   page.marks.extend(@marks)
   page.blocks.truncate(@marks.size)
   page.blocks.grow_to(@marks.size, Block {})
 
   row_count = rows_per_block(kind)
+  elders = u32(kind.release.due_before(step))
   for at, edit block in page.blocks {
     rows = @rows.chunk(at, row_count)
     block.position = points_of(rows[0], rows[1])
+    block.previous = block.position
     block.velocity = points_of(rows[2], rows[3])
     block.airtime = floats_of(rows[4])
     block.gust = if kind.flutters() { points_of(rows[5], rows[6]) } else { Points {} }
@@ -91,7 +95,7 @@ pub simd fn PackedPage.unpack(self, edit page: Page, effect: Effect, kind: Kind,
       for lane in 0..lane_count { block.steps_left[lane] = i32.wrap(last[lane]) }
     }
 
-    recall(edit block, effect, kind, step)
+    recall(edit block, effect, kind, step, elders)
   }
 }
 

@@ -20,6 +20,7 @@ test "a snapshot plays on as its world does, whatever it's unpacked over" (
   for _ in 0..8 {
     world.advance(plan, 1)
     restored.advance(plan, 1)
+    expect restored.pages == world.pages
     expect frame_of(restored, plan) == frame_of(world, plan)
   }
 }

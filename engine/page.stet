@@ -17,7 +17,8 @@ const runs_per_block = lane_count / run_size
 
 pub type Lane = masks.Lane64
 
-// The particles in n lanes. Vacant lanes are computed too, and then ignored.
+// The particles in n lanes. A vacant lane holds a ghost of some earlier particle, which is computed
+// like any other, and then ignored.
 pub data Particles<n> {
   position: Points<n> = Points {},
   velocity: Points<n> = Points {},
@@ -111,7 +112,7 @@ pub data Page {
   run_count: Size = 0,
   live_count: Size = 0,
 
-  // Where particles burst in the last step, in the order of their lanes.
+  // Where particles burst in the last step, in the order of their lanes, until it's refilled.
   landings: List<Landing> = [],
 
   // The bounds that have been measured, until the world collects them.
@@ -141,36 +142,37 @@ pub fn Page.append(edit self, take next: Page) {
   @free_empty_runs(0)
 }
 
-// Puts `count` particles in the first vacant lanes, and then frees the runs that are still empty.
-// `make` fills a litter with the newborns from the nth on.
-pub inline fn Page.refill(edit self, count: Size, make: fn(edit Litter, Size)) {
-  var at: Size = 0, litter = Litter {}
-  for first in 0..count by litter_size {
-    make(edit litter, first)
-    for nth in 0..min(count - first, litter_size) {
-      while at < @marks.size and @marks[at].live == u64.max_value() { at += 1 }
-      if at == @marks.size { @add_block() }
+// Puts a litter's first `count` particles in the first vacant lanes. It's given a number of blocks
+// that are known to be full, and returns another.
+pub inline fn Page.add(edit self, litter: Litter, count: Size, full_blocks: Size) -> Size {
+  var at = full_blocks
+  for nth in 0..count {
+    while at < @marks.size and @marks[at].live == u64.max_value() { at += 1 }
+    if at == @marks.size { @add_block(litter, nth) }
 
-      edit marks = @marks[at]
-      lane = masks.first_set_bit(~marks.live)
-      copy_lanes(edit @blocks[at], lane, litter.particles, nth, 1)
-      marks.live |= u64(1) << lane
-      marks.fragile =
-        (marks.fragile & ~(u64(1) << lane)) | (u64(has_lane(litter.fragile, nth)) << lane)
-    }
+    edit marks = @marks[at]
+    lane = masks.first_set_bit(~marks.live)
+    copy_lanes(edit @blocks[at], lane, litter.particles, nth, 1)
+    marks.live |= u64(1) << lane
+    marks.fragile =
+      (marks.fragile & ~(u64(1) << lane)) | (u64(has_lane(litter.fragile, nth)) << lane)
   }
 
   @live_count += count
-  @free_empty_runs(at)
+  at
 }
 
-fn Page.add_block(edit self) {
-  @blocks.push(Block {})
+// Its vacant lanes start as copies of a newborn, so that `recall` is right about them too.
+simd fn Page.add_block(edit self, litter: Litter, nth: Size) {
+  var run = Particles<run_size> {}, block = Block {}
+  for lane in 0..run_size { copy_lanes(edit run, lane, litter.particles, nth, 1) }
+  for at in 0..runs_per_block { copy_lanes(edit block, at * run_size, run, 0, run_size) }
+  @blocks.push(block)
   @marks.push(Marks {})
 }
 
 // Closes up the gaps, given a block that there are none before.
-simd fn Page.free_empty_runs(edit self, first_block: Size) {
+pub simd fn Page.free_empty_runs(edit self, first_block: Size) {
   var kept = first_block * runs_per_block
   for run in first_block * runs_per_block..@marks.size * runs_per_block {
     if run_bits(@marks[run / runs_per_block].live, run) == 0 { continue }
