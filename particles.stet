@@ -78,7 +78,12 @@ fn Timeline.of(take plan: Plan, memory_budget: Size) -> Timeline {
   claim result.checkpoints.budget == memory_budget
 
   playhead = World.at_start(plan)
-  Timeline { plan, measured: playhead.swept, playhead, checkpoints: Checkpoints(memory_budget) }
+  Timeline {
+    plan,
+    measured: playhead.bounds(plan),
+    playhead,
+    checkpoints: Checkpoints(memory_budget),
+  }
 }
 
 // Returns a frame, which is exactly the same whichever frames were asked for before it.
@@ -129,11 +134,13 @@ fn Timeline.seek(edit self, number: Size) {
   }
 
   while @playhead.frame < number {
-    frames = min(number - @playhead.frame, closest_spacing - @playhead.frame % closest_spacing)
-    @playhead.advance(@plan, frames, should_measure: @playhead.frame + frames > @furthest)
-    @measured = bounds.union(@measured, @playhead.swept)
-    @furthest = max(@furthest, @playhead.frame)
-    @frames_simulated += frames
+    @playhead.advance(@plan)
+    @frames_simulated += 1
+    if @playhead.frame > @furthest {
+      @measured = bounds.union(@measured, @playhead.bounds(@plan))
+      @furthest = @playhead.frame
+    }
+
     @checkpoints.offer(@playhead, @plan, stepping_to)
   }
 }

@@ -28,11 +28,13 @@ pub fn Checkpoints.new(budget: Size) -> Checkpoints { Checkpoints { budget } }
 // Keeps a snapshot of the world, if it's worth its room. `stepping_to` is the frame that's wanted,
 // if the animator is stepping back.
 pub fn Checkpoints.offer(edit self, world: World, plan: Plan, stepping_to: Size? = none) {
-  if not @is_worth_keeping(world, stepping_to) { return }
+  if world.frame % closest_spacing != 0 { return }
+  bytes = world.bytes(plan)
+  if not @is_worth_keeping(world.frame, bytes, stepping_to) { return }
 
   // Others are dropped before it's made, so the budget holds even in between.
   count = @snapshots.size
-  while world.bytes > @budget - @bytes or @snapshots.size >= most_checkpoints {
+  while bytes > @budget - @bytes or @snapshots.size >= most_checkpoints {
     decreases @snapshots.size
 
     least = @snapshots.find_min_by(kept => (rank(kept.frame, stepping_to), -kept.bytes))
@@ -44,21 +46,19 @@ pub fn Checkpoints.offer(edit self, world: World, plan: Plan, stepping_to: Size?
   if @snapshots.size + 1 < count { @snapshots.shrink_to_fit() }
 
   @snapshots.push(world.snapshot(plan))
-  @bytes += world.bytes
+  @bytes += bytes
 }
 
-fn Checkpoints.is_worth_keeping(self, world: World, stepping_to: Size?) -> Bool {
-  if world.frame % closest_spacing != 0 { return false }
-
+fn Checkpoints.is_worth_keeping(self, frame: Size, bytes: Size, stepping_to: Size?) -> Bool {
   var room = @budget, places = most_checkpoints
   for kept in @snapshots {
-    if kept.frame == world.frame { return false }
-    if rank(kept.frame, stepping_to) >= rank(world.frame, stepping_to) {
+    if kept.frame == frame { return false }
+    if rank(kept.frame, stepping_to) >= rank(frame, stepping_to) {
       (room, places) = (room - kept.bytes, places - 1)
     }
   }
 
-  world.bytes <= room and places > 0
+  bytes <= room and places > 0
 }
 
 fn rank(frame: Size, stepping_to: Size?) -> Int {

@@ -4,9 +4,9 @@ import ./effect { Effect, Emitter }
 fn after_playing(frames: Size, room_for: Size) -> Checkpoints {
   plan = Plan(Effect { frame_count: 10_000 })
   var world = World.at_start(plan)
-  var checkpoints = Checkpoints(world.bytes * room_for)
+  var checkpoints = Checkpoints(world.bytes(plan) * room_for)
   for _ in 0..frames {
-    world.advance(plan, 1)
+    world.advance(plan)
     checkpoints.offer(world, plan)
     checkpoints.offer(world, plan)
   }
@@ -36,7 +36,7 @@ test "a world that's too large doesn't push the others out" {
     Plan(Effect { frame_count: 9, emitters: [Emitter { name: "a", count: 999, start_frame: 8 }] })
   var world = World.at_start(plan), checkpoints = Checkpoints(5000)
   for _ in 0..8 {
-    world.advance(plan, 1)
+    world.advance(plan)
     checkpoints.offer(world, plan)
   }
 
@@ -47,13 +47,13 @@ test "stepping back makes room for the frames on the way, and a later play takes
   plan = Plan(Effect { frame_count: 10_000 })
   var checkpoints = after_playing(130, room_for: 4), world = World.at_start(plan)
   for _ in 0..45 {
-    world.advance(plan, 1)
+    world.advance(plan)
     checkpoints.offer(world, plan, stepping_to: 45)
   }
 
   expect checkpoints.frames() == [32, 40, 44, 128]
   for _ in 45..130 {
-    world.advance(plan, 1)
+    world.advance(plan)
     checkpoints.offer(world, plan)
   }
 

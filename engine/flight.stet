@@ -9,13 +9,7 @@ import ./nearby { Groups, place_of }
 import ./page { Block, Page, lane_count }
 import ./scenery { Ledges, Scenery, Surface, batch_size }
 
-pub simd fn fly(
-  edit page: Page,
-  dynamics: Dynamics,
-  air: Air,
-  scenery: Scenery,
-  starts_streak: Bool,
-) {
+pub simd fn fly(edit page: Page, dynamics: Dynamics, air: Air, scenery: Scenery) {
   edit blocks = page.blocks[..]
   edit marks = page.marks[..]
 
@@ -25,7 +19,6 @@ pub simd fn fly(
   for at in 0..blocks.size {
     // The next block is fetched a little at a time, since a burst of requests would stall this one.
     next = min(at + 1, blocks.size - 1)
-    if starts_streak { blocks[at].previous = blocks[at].position }
     if dynamics.flutters {
       flutter(edit blocks[at], dynamics)
       prefetch(blocks[next].stream)

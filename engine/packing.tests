@@ -14,12 +14,12 @@ test "a snapshot plays on as its world does, whatever it's unpacked over" (
   var dice = Dice(seed, is_wild)
   plan = Plan(dice.effect(), runs_per_page: 2)
   var world = World.at_start(plan), restored = World.at_start(plan)
-  world.advance(plan, saved)
-  restored.advance(plan, other)
+  for _ in 0..saved { world.advance(plan) }
+  for _ in 0..other { restored.advance(plan) }
   restored.restore(plan, world.snapshot(plan))
   for _ in 0..8 {
-    world.advance(plan, 1)
-    restored.advance(plan, 1)
+    world.advance(plan)
+    restored.advance(plan)
     expect restored.pages == world.pages
     expect frame_of(restored, plan) == frame_of(world, plan)
   }
@@ -29,7 +29,7 @@ test "a page's size covers its rows, and the allocator's rounding" (seed: u32) {
   var dice = Dice(seed, is_wild: false)
   plan = Plan(dice.effect())
   var world = World.at_start(plan)
-  world.advance(plan, 12)
+  for _ in 0..12 { world.advance(plan) }
   for page in world.pages {
     kind = plan.kinds[page.kind]
     rows = PackedPage.of(page, kind).rows

@@ -3,7 +3,6 @@
 // A lane that falls vacant is refilled by a later birth, and particles are drawn in the order of
 // their lanes. Moving a survivor into the gap would change that order, and overlaps would flicker.
 import masks
-import ./bounds { Bounds }
 import ./geometry { Point }
 import ./lanes { Points, each_lane, has_lane }
 
@@ -114,12 +113,13 @@ pub data Page {
 
   // Where particles burst in the last step, in the order of their lanes, until it's refilled.
   landings: List<Landing> = [],
-
-  // The bounds that have been measured, until the world collects them.
-  swept: Bounds? = none,
 }
 
 pub fn population(pages: [Page]) -> Size { pages.sum(page => page.live_count) }
+
+pub simd fn Page.start_streaks(edit self) {
+  for edit block in @blocks { block.previous = block.position }
+}
 
 // Brings the count and the landings up to date after a step.
 pub inline fn Page.take_stock(edit self) {

@@ -27,58 +27,56 @@ pub type World {
 
   // There's one for each of the plan's kinds.
   pub readonly tallies: List<Tally>,
-
-  // The bounds of the frames that it last advanced through, if those were measured.
-  pub readonly swept: Bounds? = none,
-
-  // The memory that a snapshot of this world takes.
-  pub readonly bytes: Size = 0,
 }
 
 pub fn World.at_start(plan: Plan) -> World {
   claim result.frame == 0
 
-  var world = World { frame: 0, tallies: List.filled(plan.kinds.size, Tally {}) }
-  arrivals = Arrivals.admit(edit world.pages, edit world.tallies, plan, 0)
-  world.settle(plan, arrivals, should_measure: true)
-  world
+  var pages = List<Page>(), tallies = List.filled(plan.kinds.size, Tally {})
+  arrivals = Arrivals.admit(edit pages, edit tallies, plan, 0)
+  settle(edit pages, plan, arrivals)
+  World { frame: 0, pages, tallies }
 }
 
-// Measuring sets `swept`, and takes a little longer.
-pub fn World.advance(edit self, plan: Plan, frames: Size, should_measure: Bool = false) {
-  claim @frame == old @frame + frames
+// Goes on to the next frame.
+pub fn World.advance(edit self, plan: Plan) {
+  claim @frame == old @frame + 1
 
-  // A step's births are put in their pages just before the next step, which saves a parallel loop.
-  var arrivals: Arrivals? = none
-  steps_per_frame = Int(plan.effect.steps_per_frame)
-  end = (@frame + frames) * steps_per_frame
-  for step in @frame * steps_per_frame..end {
-    // Streaks are only kept for a frame that's measured, or might be shown.
-    is_at_frame = step % steps_per_frame == 0
-    starts_streak = is_at_frame and (should_measure or step == end - steps_per_frame)
+  step = @frame * plan.effect.steps_per_frame
+  air = air_during(plan, step)
+  each_page(edit @pages, population(@pages), (_, edit page) => {
+    page.start_streaks()
+    fly_page(edit page, plan, air)
+  })
 
-    // Particles move through the air as it is halfway between the steps.
-    air = Air.at(plan.effect, (F64(step) + 0.5) / F64(steps_per_frame))
-    each_page(edit @pages, population(@pages) + (arrivals?.count else 0), (at, edit page) => {
-      if arrivals is some(due) {
-        due.refill(edit page, at, plan)
-        if is_at_frame and should_measure { measure(edit page, plan) }
-      }
+  finish_frame(edit @pages, edit @tallies, plan, step)
+  @frame += 1
+}
 
-      dynamics = Dynamics.of(plan.effect, plan.kinds[page.kind])
-      fly(edit page, dynamics, air, plan.scenery, starts_streak)
+// Does the rest of a frame, once its particles have flown through its first step.
+fn finish_frame(edit pages: List<Page>, edit tallies: List<Tally>, plan: Plan, first_step: Int) {
+  end = first_step + plan.effect.steps_per_frame
+  for step in first_step + 1..end {
+    // A step's births are put in their pages just before they fly, which saves a parallel loop.
+    arrivals = Arrivals.admit(edit pages, edit tallies, plan, step)
+    air = air_during(plan, step)
+    each_page(edit pages, population(pages) + arrivals.count, (at, edit page) => {
+      arrivals.refill(edit page, at, plan)
+      fly_page(edit page, plan, air)
     })
-
-    arrivals = Arrivals.admit(edit @pages, edit @tallies, plan, step + 1)
   }
 
-  if arrivals is some(due) { @settle(plan, due, should_measure) }
-  @frame += frames
+  arrivals = Arrivals.admit(edit pages, edit tallies, plan, end)
+  settle(edit pages, plan, arrivals)
 }
 
-fn measure(edit page: Page, plan: Plan) {
-  page.swept =
-    union(page.swept, bounds_of_page(page, plan.kinds[page.kind].look, plan.effect.shutter))
+// Particles move through the air as it is halfway between the steps.
+fn air_during(plan: Plan, step: Int) -> Air {
+  Air.at(plan.effect, (F64(step) + 0.5) / F64(plan.effect.steps_per_frame))
+}
+
+fn fly_page(edit page: Page, plan: Plan, air: Air) {
+  fly(edit page, Dynamics.of(plan.effect, plan.kinds[page.kind]), air, plan.scenery)
 }
 
 // `crowd` is about how many particles there are to visit.
@@ -90,22 +88,17 @@ inline fn each_page(edit pages: [Page], crowd: Size, visit: pure fn(Int, edit Pa
   }
 }
 
-// Makes the world ready to be shown.
-fn World.settle(edit self, plan: Plan, arrivals: Arrivals, should_measure: Bool) {
-  claim @frame == old @frame
+inline fn map_pages<T>(pages: [Page], make: pure fn(Page) -> T) -> List<T> {
+  if population(pages) >= least_crowd { parallel.map(pages, make) } else { pages.map(make) }
+}
 
-  each_page(edit @pages, population(@pages) + arrivals.count, (at, edit page) => {
+// Makes the pages ready to be shown.
+fn settle(edit pages: List<Page>, plan: Plan, arrivals: Arrivals) {
+  each_page(edit pages, population(pages) + arrivals.count, (at, edit page) => {
     arrivals.refill(edit page, at, plan)
-    if should_measure { measure(edit page, plan) }
   })
 
-  @swept = none
-  for edit page in @pages { @swept = union(@swept, page.swept.take()) }
-
-  join_small_pages(edit @pages, plan.runs_per_page)
-  @bytes = snapshot_bytes
-    + tally_bytes * @tallies.size
-    + @pages.sum(page => packed_bytes(page, plan.kinds[page.kind]))
+  join_small_pages(edit pages, plan.runs_per_page)
 }
 
 // Pages shrink as their runs are freed, and many small ones would be slow.
@@ -120,6 +113,25 @@ fn join_small_pages(edit pages: List<Page>, runs_per_page: Size) {
   }
 }
 
+// The bounds of its frame, which are quicker to get than the frame itself.
+pub fn World.bounds(self, plan: Plan) -> Bounds? {
+  var bounds: Bounds? = none
+  for found in map_pages(@pages, page => {
+    bounds_of_page(page, plan.kinds[page.kind].look, plan.effect.shutter)
+  }) {
+    bounds = union(bounds, found)
+  }
+
+  bounds
+}
+
+// The memory that a snapshot of this world takes.
+pub fn World.bytes(self, plan: Plan) -> Size {
+  snapshot_bytes
+    + tally_bytes * @tallies.size
+    + @pages.sum(page => packed_bytes(page, plan.kinds[page.kind]))
+}
+
 // Enough of a world to work out the frames after its own, though not to show that one.
 pub type Snapshot {
   pub readonly frame: Size,
@@ -129,22 +141,17 @@ pub type Snapshot {
 }
 
 pub fn World.snapshot(self, plan: Plan) -> Snapshot {
-  claim result.frame == @frame and result.bytes == @bytes
+  claim result.frame == @frame and result.bytes == @bytes(plan)
 
-  pages = if population(@pages) >= least_crowd {
-    parallel.map(@pages, page => PackedPage.of(page, plan.kinds[page.kind]))
-  } else {
-    @pages.map(page => PackedPage.of(page, plan.kinds[page.kind]))
-  }
-
-  Snapshot { frame: @frame, bytes: @bytes, pages, tallies: @tallies }
+  pages = map_pages(@pages, page => PackedPage.of(page, plan.kinds[page.kind]))
+  Snapshot { frame: @frame, bytes: @bytes(plan), pages, tallies: @tallies }
 }
 
 // Goes on from a snapshot. It has to be advanced before it's shown.
 pub fn World.restore(edit self, plan: Plan, snapshot: Snapshot) {
   claim @frame == snapshot.frame
 
-  (@frame, @bytes, @tallies) = (snapshot.frame, snapshot.bytes, snapshot.tallies)
+  (@frame, @tallies) = (snapshot.frame, snapshot.tallies)
   @pages.truncate(snapshot.pages.size)
   @pages.grow_to(snapshot.pages.size, Page { kind: 0 })
   step = @frame * plan.effect.steps_per_frame
@@ -177,12 +184,12 @@ fn started(plan: Plan) -> World? { World.at_start(plan) }
 fn resumed(snapshot: Snapshot, plan: Plan) -> World? {
   var world = World { frame: 0, tallies: [] }
   world.restore(plan, snapshot)
-  world.advance(plan, 1)
+  world.advance(plan)
   world
 }
 
 fn advanced(world: World, plan: Plan) -> World? {
   var next = copy world
-  next.advance(plan, 1)
+  next.advance(plan)
   next
 }

@@ -10,7 +10,7 @@ fn expect_true_sizes(plan: Plan) {
   var world = World.at_start(plan), checkpoints = Checkpoints(1 << 40), asked_for = 0
   empty = memory_of(checkpoints)
   for _ in 0..5 {
-    world.advance(plan, 4)
+    for _ in 0..4 { world.advance(plan) }
     asked_for += sim.bytes_allocated(() => checkpoints.offer(world, plan))
     held = memory_of(checkpoints) - empty
     expect asked_for <= checkpoints.bytes and held <= checkpoints.bytes

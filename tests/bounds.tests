@@ -1,4 +1,4 @@
-import particles { Between, Bounds, Effect, Emitter, Point, Timeline }
+import particles { Between, Bounds, Effect, Emitter, Look, Motion, Point, Timeline }
 import ./dice { Dice, FrameNumber }
 import ./helpers { is_near, one_throw, plain_bounds, played }
 
@@ -63,4 +63,23 @@ test "the bounds don't take another play of the frames that were jumped over" {
   _ = timeline.frame(100)
   _ = timeline.bounds()
   expect timeline.usage().frames_simulated == 120
+}
+
+test "a bound of zero has the same sign by any way to the end" (seed: u64, first: FrameNumber) {
+  // Each of these particles shows for one frame, at 0.0 or at -0.0.
+  (motion, look) = (Motion { life: Between.exactly(0.0) }, Look { size: Between.exactly(0.0) })
+  emitters = [u32(32), 30].map(count => {
+    Emitter { name: "{count}", seed, count, duration: count, position: -Point {}, motion, look }
+  })
+
+  effect = Effect { frame_count: 32, shutter: -0.0, emitters }
+  var playing = Timeline(effect), jumping = Timeline(effect)
+  for number in 0..32 { _ = playing.frame(number) }
+  _ = jumping.frame(first)
+  expect bits_of(jumping.bounds()) == bits_of(playing.bounds())
+}
+
+fn bits_of(bounds: Bounds?) -> List<u32> {
+  Bounds { top_left, bottom_right } = bounds else return []
+  [top_left.x, top_left.y, bottom_right.x, bottom_right.y].map(side => side.bits())
 }
