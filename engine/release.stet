@@ -3,9 +3,9 @@
 import ./effect { Emitter }
 
 pub type Release {
-  start: Size,
-  steps: Size,
-  count: u32,
+  pub readonly start: Size,
+  pub readonly steps: Size,
+  pub readonly count: u32,
 
   // The low bits of steps / count.
   whole_steps: u32 = 0,
@@ -16,8 +16,17 @@ pub type Release {
   high_bits: u32 = 0,
   low_bits: u32 = 0,
 }
+  claim if @count > 0 {
+    @whole_steps == @steps / @count % (1 << 32)
+      and @spare_steps == @steps % @count
+      and 0 <= ((Int(@high_bits) << 32) + @low_bits) * @count - (Int(@spare_steps) << 64) < @count
+  }
 
 pub fn Release.of(emitter: Emitter, steps_per_frame: u8) -> Release {
+  claim result.count == emitter.count
+  claim result.start == emitter.start_frame * steps_per_frame
+  claim result.steps == emitter.duration * steps_per_frame
+
   count = emitter.count
   start = Int(emitter.start_frame) * steps_per_frame
   steps = Int(emitter.duration) * steps_per_frame
@@ -37,8 +46,16 @@ pub fn Release.of(emitter: Emitter, steps_per_frame: u8) -> Release {
   }
 }
 
+// The step at which the nth particle is due.
+pub spec fn Release.step_of(self, nth: Int) -> Int {
+  if @count == 0 { @start } else { @start + nth * @steps / @count }
+}
+
 // Counts the particles that are due before a step.
 pub fn Release.due_before(self, step: Int) -> Size {
+  claim result <= @count
+  claim every nth in 0..@count { (nth < result) == (@step_of(nth) < step) }
+
   elapsed = step - @start
   if elapsed <= 0 { return 0 }
   if elapsed >= @steps { return @count }
@@ -48,6 +65,13 @@ pub fn Release.due_before(self, step: Int) -> Size {
 // The steps from the nth particle's birth to a step in its life. The terms may wrap, but a life
 // fits.
 pub inline fn Release.age_at(self, step: Int, nth: u32) -> i32 {
+  claim if nth < @count { result == i32.wrap(step - @step_of(nth)) }
+
+  proof if nth < @count { quotient_splits(nth, @steps, @count) }
+  prove if nth < @count { nth *% @whole_steps == nth * (@steps / @count) % (1 << 32) } by {
+    wrapped_product(nth, @steps / @count)
+  }
+
   i32.wrap(u32.wrap(step - @start) -% nth *% @whole_steps -% @carried(nth))
 }
 
@@ -58,7 +82,37 @@ pub inline fn Release.first_move(self, nth: u32) -> F32 {
   1.0 - F32(remainder) / F32(@count)
 }
 
-// This is nth * spare_steps / count.
 inline fn Release.carried(self, nth: u32) -> u32 {
+  claim if @count > 0 { result == nth * @spare_steps / @count }
+
+  spec fraction = (Int(@high_bits) << 32) + @low_bits
+  proof if @count > 0 { fraction_is_exact(nth, @spare_steps, @count, fraction) }
+  prove nth * fraction == ((nth * @high_bits) << 32) + nth * @low_bits
+
   u32((u64(nth) * @high_bits + ((u64(nth) * @low_bits) >> 32)) >> 32)
+}
+
+proof fn fraction_is_exact(nth: Int, spare: Int, count: Int, fraction: Int) {
+  require 0 <= nth < 1 << 32, 0 <= spare < count < 1 << 32
+  require 0 <= fraction * count - (spare << 64) < count
+  claim (nth * fraction) >> 64 == nth * spare / count
+
+  excess = fraction * count - (spare << 64)
+  (quotient, remainder) = (nth * spare / count, nth * spare % count)
+  prove 0 <= nth * excess < 1 << 64
+  prove (nth * fraction - (quotient << 64)) * count == (remainder << 64) + nth * excess
+  prove 0 <= (nth * fraction - (quotient << 64)) * count < count << 64
+  prove 0 <= nth * fraction - (quotient << 64) < 1 << 64
+}
+
+proof fn quotient_splits(nth: Int, steps: Int, count: Int) {
+  require nth >= 0, steps >= 0, count > 0
+  claim nth * steps / count == nth * (steps / count) + nth * (steps % count) / count
+
+  prove nth * steps == nth * (steps / count) * count + nth * (steps % count)
+}
+
+proof fn wrapped_product(a: Int, b: Int) {
+  require a >= 0, b >= 0
+  claim a * (b % (1 << 32)) % (1 << 32) == a * b % (1 << 32)
 }
