@@ -15,13 +15,22 @@ pub type Births { pub readonly count: BirthCount, source: Source }
 type Source = emitter(Size) | burst(u32, List<Landing>)
 
 pub fn Births.from_emitter(kind: Kind, step: Int) -> Births {
+  claim result.count == kind.release.count_before(step + 1) - kind.release.count_before(step)
+
   earlier = kind.release.due_before(step)
   Births { count: kind.release.due_before(step + 1) - earlier, source: :emitter(earlier) }
 }
 
 pub fn Births.from_landings(effect: Effect, kind: Kind, take landings: List<Landing>) -> Births {
+  claim result.count == landings.size * pieces_per_landing(effect, kind)
+
   pieces = effect.emitters[kind.emitter].bursts[kind.generation - 1].count
   Births { count: landings.size * pieces, source: :burst(pieces, landings) }
+}
+
+pub spec fn pieces_per_landing(effect: Effect, kind: Kind) -> Int {
+  emitter = effect.emitters.get(kind.emitter) else return 0
+  emitter.bursts.get(kind.generation - 1)?.count else 0
 }
 
 // Makes the births from `first` on. Lanes beyond the last birth are left with anything in them.

@@ -5,7 +5,7 @@ import ./dynamics { Dynamics }
 import ./geometry { Point, larger }
 import ./lanes { Points, each_lane, has_lane }
 import ./nearby { Groups }
-import ./page { Block, Lane, Marks, lane_count }
+import ./page { Block, Lane, Marks, lane_count, live_lanes }
 import ./scenery { Hits, Scenery, Surface, batch_size }
 
 // A particle that's wedged in a corner could bounce forever. After this many bounces in one step,
@@ -68,6 +68,8 @@ pub simd fn Batch.move(
   dynamics: Dynamics,
   scenery: Scenery,
 ) {
+  claim live_lanes(marks) <= live_lanes(old marks)
+
   count = @count
 
   // A spare lane gets no time, so that it can't slow the batch down by hitting something.

@@ -6,10 +6,13 @@ import ./dynamics { Dynamics }
 import ./geometry { Point, larger, up }
 import ./lanes { Points, each_lane, has_lane, mask_where, prefetch }
 import ./nearby { Groups, place_of }
-import ./page { Block, Page, lane_count }
+import ./page { Block, Page, lane_count, live_lanes }
 import ./scenery { Ledges, Scenery, Surface, batch_size }
 
 pub simd fn fly(edit page: Page, dynamics: Dynamics, air: Air, scenery: Scenery) {
+  proved require page.is_counted()
+  claim page.is_counted() and page.live_count <= old page.live_count and page.kind == old page.kind
+
   edit blocks = page.blocks[..]
   edit marks = page.marks[..]
 
@@ -17,6 +20,8 @@ pub simd fn fly(edit page: Page, dynamics: Dynamics, air: Air, scenery: Scenery)
   var batches = List.filled(scenery.groups.size, Batch())
   var near = [Groups(0); lane_count], seconds = [F32(0.0); lane_count]
   for at in 0..blocks.size {
+    invariant live_lanes(marks) <= old page.live_count
+
     // The next block is fetched a little at a time, since a burst of requests would stall this one.
     next = min(at + 1, blocks.size - 1)
     if dynamics.flutters {

@@ -115,7 +115,31 @@ pub data Page {
   landings: List<Landing> = [],
 }
 
-pub fn population(pages: [Page]) -> Size { pages.sum(page => page.live_count) }
+pub spec fn live_lanes(marks: [Marks]) -> Int { marks.sum(it => it.live.count_ones()) }
+
+// Whether its count is true.
+pub spec fn Page.is_counted(self) -> Bool {
+  @blocks.size == @marks.size and @live_count == live_lanes(@marks)
+}
+
+pub spec fn are_counted(pages: [Page]) -> Bool {
+  every page in pages { page.is_counted() }
+}
+
+// Whether they're in the order of their kinds, and each is of one of the first so many.
+pub spec fn are_in_order(pages: [Page], kind_count: Int) -> Bool {
+  every at, page in pages {
+    page.kind < kind_count and every earlier in 0..at { pages[earlier].kind <= page.kind }
+  }
+}
+
+pub spec fn live_in(pages: [Page]) -> Int { pages.sum(page => page.live_count) }
+
+pub fn population(pages: [Page]) -> Size {
+  claim result == live_in(pages)
+
+  pages.sum(page => page.live_count)
+}
 
 pub simd fn Page.start_streaks(edit self) {
   for edit block in @blocks { block.previous = block.position }
@@ -123,6 +147,8 @@ pub simd fn Page.start_streaks(edit self) {
 
 // Brings the count and the landings up to date after a step.
 pub inline fn Page.take_stock(edit self) {
+  claim @live_count == live_lanes(@marks)
+
   @live_count = @marks.sum(marks => Int(marks.live.count_ones()))
   @landings.clear()
   for at, block in @blocks {
@@ -136,6 +162,9 @@ pub inline fn Page.take_stock(edit self) {
 
 // Adds the particles of the page that comes next. Both have to be freshly refilled.
 pub fn Page.append(edit self, take next: Page) {
+  proved require @is_counted() and next.is_counted()
+  claim @is_counted() and @live_count == old @live_count + next.live_count
+
   @live_count += next.live_count
   @blocks.append(next.blocks)
   @marks.append(next.marks)
@@ -145,14 +174,23 @@ pub fn Page.append(edit self, take next: Page) {
 // Puts a litter's first `count` particles in the first vacant lanes. It's given a number of blocks
 // that are known to be full, and returns another.
 pub inline fn Page.add(edit self, litter: Litter, count: Size, full_blocks: Size) -> Size {
+  proved require @is_counted()
+  proved require full_blocks <= @marks.size
+  claim @is_counted() and @live_count == old @live_count + count and result <= @marks.size
+
   var at = full_blocks
   for nth in 0..count {
+    invariant @blocks.size == @marks.size and live_lanes(@marks) == @live_count + nth
+    invariant at <= @marks.size
+
     while at < @marks.size and @marks[at].live == u64.max_value() { at += 1 }
     if at == @marks.size { @add_block(litter, nth) }
 
     edit marks = @marks[at]
     lane = masks.first_set_bit(~marks.live)
     copy_lanes(edit @blocks[at], lane, litter.particles, nth, 1)
+    prove not has_bit(marks.live, lane)
+    prove (marks.live | (u64(1) << lane)).count_ones() == marks.live.count_ones() + 1
     marks.live |= u64(1) << lane
     marks.fragile =
       (marks.fragile & ~(u64(1) << lane)) | (u64(has_lane(litter.fragile, nth)) << lane)
@@ -164,6 +202,8 @@ pub inline fn Page.add(edit self, litter: Litter, count: Size, full_blocks: Size
 
 // Its vacant lanes start as copies of a newborn, so that `recall` is right about them too.
 simd fn Page.add_block(edit self, litter: Litter, nth: Size) {
+  claim @blocks.size == old @blocks.size + 1 and @marks == old @marks + [Marks {}]
+
   var run = Particles<run_size> {}, block = Block {}
   for lane in 0..run_size { copy_lanes(edit run, lane, litter.particles, nth, 1) }
   for at in 0..runs_per_block { copy_lanes(edit block, at * run_size, run, 0, run_size) }
@@ -173,11 +213,22 @@ simd fn Page.add_block(edit self, litter: Litter, nth: Size) {
 
 // Closes up the gaps, given a block that there are none before.
 pub simd fn Page.free_empty_runs(edit self, first_block: Size) {
+  proved require @is_counted() and first_block <= @marks.size
+  claim @is_counted()
+
   var kept = first_block * runs_per_block
   for run in first_block * runs_per_block..@marks.size * runs_per_block {
+    invariant @is_counted() and @marks.size == old @marks.size and kept <= run
+    invariant every gap in kept..run { @run_mask(gap) == 0 }
+
     if run_bits(@marks[run / runs_per_block].live, run) == 0 { continue }
     if kept < run { @move_run(run, kept) }
     kept += 1
+  }
+
+  prove every at in kept.ceil_div(runs_per_block)..@marks.size { @marks[at].live == 0 } by {
+    prove @run_mask(4 * at) | @run_mask(4 * at + 1) | @run_mask(4 * at + 2) | @run_mask(4 * at + 3)
+      == 0
   }
 
   @run_count = kept
@@ -185,8 +236,18 @@ pub simd fn Page.free_empty_runs(edit self, first_block: Size) {
   @marks.truncate(@blocks.size)
 }
 
-// The run that it goes to has to be empty.
+// Which of a run's lanes are live.
+spec fn Page.run_mask(self, run: Size) -> u16 {
+  run_bits(@marks.get(run / runs_per_block)?.live else 0, run)
+}
+
 inline fn Page.move_run(edit self, from: Size, to: Size) {
+  proved require @is_counted() and from != to and @run_mask(to) == 0
+  claim @is_counted() and @marks.size == old @marks.size and @run_mask(from) == 0
+  claim every run: Size {
+    run == from or run == to or @run_mask(run) == (old self).run_mask(run)
+  }
+
   (from_block, to_block) = (from / runs_per_block, to / runs_per_block)
   var run = Particles<run_size> {}
   copy_lanes(edit run, 0, @blocks[from_block], first_lane(from), run_size)
@@ -205,5 +266,12 @@ inline fn first_lane(run: Size) -> Lane { run % runs_per_block * run_size }
 inline fn run_bits(mask: u64, run: Size) -> u16 { u16.wrap(mask >> first_lane(run)) }
 
 inline fn with_run_bits(mask: u64, run: Size, bits: u16) -> u64 {
+  claim result.count_ones()
+    == mask.count_ones() - run_bits(mask, run).count_ones() + bits.count_ones()
+  claim every other: Size {
+    run_bits(result, other)
+      == if first_lane(other) == first_lane(run) { bits } else { run_bits(mask, other) }
+  }
+
   mask ^ (u64(run_bits(mask, run) ^ bits) << first_lane(run))
 }

@@ -51,10 +51,20 @@ pub spec fn Release.step_of(self, nth: Int) -> Int {
   if @count == 0 { @start } else { @start + nth * @steps / @count }
 }
 
-// Counts the particles that are due before a step.
-pub fn Release.due_before(self, step: Int) -> Size {
-  claim result <= @count
+// How many particles are due before a step.
+pub spec fn Release.count_before(self, step: Int) -> Int {
+  opaque
+
+  claim 0 <= result <= @count
   claim every nth in 0..@count { (nth < result) == (@step_of(nth) < step) }
+
+  if step <= @start { return 0 }
+  if step >= @start + @steps { return @count }
+  (@count * (step - @start)).ceil_div(@steps)
+}
+
+pub fn Release.due_before(self, step: Int) -> Size {
+  claim result == @count_before(step)
 
   elapsed = step - @start
   if elapsed <= 0 { return 0 }

@@ -22,6 +22,8 @@ InvalidEffect is Shown {
 }
 
 pub fn check_effect(effect: Effect) {
+  claim if succeeds { effect.frame_count > 0 and effect.steps_per_frame > 0 }
+
   check_count("frame_count", effect.frame_count)
   check_count("steps_per_frame", effect.steps_per_frame)
   check_number("frames_per_second", effect.frames_per_second, low: 1.0)

@@ -7,7 +7,7 @@ import ./dynamics { Dynamics }
 import ./flight { fly }
 import ./frame { frame_of }
 import ./packing { PackedPage, packed_bytes }
-import ./page { Page, population }
+import ./page { Page, are_counted, are_in_order, live_in, population }
 import ./plan { Plan }
 
 // Allowances for a Snapshot's own fields and its place in a list, and for each Tally. They include
@@ -29,45 +29,94 @@ pub type World {
   pub readonly tallies: List<Tally>,
 }
 
+// What's true of every world that playing reaches.
+pub spec fn World.is_sound(self, plan: Plan) -> Bool {
+  are_sound(@pages, plan) and add_up(@tallies, plan, @frame * plan.effect.steps_per_frame + 1)
+}
+
+spec fn are_sound(pages: [Page], plan: Plan) -> Bool {
+  are_in_order(pages, plan.kinds.size)
+    and are_counted(pages)
+    and live_in(pages) <= plan.effect.particle_limit
+}
+
+// Whether each of the emitters' particles that was due before a step was either born or skipped.
+spec fn add_up(tallies: [Tally], plan: Plan, step: Int) -> Bool {
+  tallies.size == plan.kinds.size and every at, kind in plan.kinds {
+    tallies[at].born >= 0
+      and tallies[at].skipped >= 0
+      and if kind.generation == 0 {
+        tallies[at].born + tallies[at].skipped == kind.release.count_before(step)
+      }
+  }
+}
+
 pub fn World.at_start(plan: Plan) -> World {
-  claim result.frame == 0
+  claim result.frame == 0 and result.is_sound(plan)
 
   var pages = List<Page>(), tallies = List.filled(plan.kinds.size, Tally {})
-  arrivals = Arrivals.admit(edit pages, edit tallies, plan, 0)
-  settle(edit pages, plan, arrivals)
+  settle(edit pages, edit tallies, plan, 0)
   World { frame: 0, pages, tallies }
 }
 
 // Goes on to the next frame.
 pub fn World.advance(edit self, plan: Plan) {
-  claim @frame == old @frame + 1
+  proved require @is_sound(plan)
+  claim @frame == old @frame + 1 and @is_sound(plan)
 
   step = @frame * plan.effect.steps_per_frame
-  air = air_during(plan, step)
-  each_page(edit @pages, population(@pages), (_, edit page) => {
-    page.start_streaks()
-    fly_page(edit page, plan, air)
-  })
-
+  take_off(edit @pages, plan, step)
   finish_frame(edit @pages, edit @tallies, plan, step)
   @frame += 1
 }
 
+// Starts a frame's streaks, and flies through its first step.
+fn take_off(edit pages: [Page], plan: Plan, step: Int) {
+  proved require are_sound(pages, plan)
+  claim are_sound(pages, plan)
+
+  air = air_during(plan, step)
+  each_page(edit pages, population(pages), (_, edit page) => {
+    invariant are_counted(pages) and live_in(pages) <= live_in(old pages)
+    invariant every i in 0..pages.size { pages[i].kind == (old pages)[i].kind }
+
+    page.start_streaks()
+    fly_page(edit page, plan, air)
+  })
+}
+
 // Does the rest of a frame, once its particles have flown through its first step.
 fn finish_frame(edit pages: List<Page>, edit tallies: List<Tally>, plan: Plan, first_step: Int) {
+  proved require are_sound(pages, plan) and add_up(tallies, plan, first_step + 1)
+  claim are_sound(pages, plan)
+  claim add_up(tallies, plan, first_step + plan.effect.steps_per_frame + 1)
+
   end = first_step + plan.effect.steps_per_frame
   for step in first_step + 1..end {
-    // A step's births are put in their pages just before they fly, which saves a parallel loop.
-    arrivals = Arrivals.admit(edit pages, edit tallies, plan, step)
-    air = air_during(plan, step)
-    each_page(edit pages, population(pages) + arrivals.count, (at, edit page) => {
-      arrivals.refill(edit page, at, plan)
-      fly_page(edit page, plan, air)
-    })
+    invariant are_sound(pages, plan) and add_up(tallies, plan, step)
+
+    refill_and_fly(edit pages, edit tallies, plan, step)
   }
 
-  arrivals = Arrivals.admit(edit pages, edit tallies, plan, end)
-  settle(edit pages, plan, arrivals)
+  settle(edit pages, edit tallies, plan, end)
+}
+
+// A step's births are put in their pages just before they fly, which saves a parallel loop.
+fn refill_and_fly(edit pages: List<Page>, edit tallies: [Tally], plan: Plan, step: Int) {
+  proved require are_sound(pages, plan) and add_up(tallies, plan, step)
+  claim are_sound(pages, plan) and add_up(tallies, plan, step + 1)
+
+  arrivals = Arrivals.admit(edit pages, edit tallies, plan, step)
+  air = air_during(plan, step)
+  spec waiting = pages
+  each_page(edit pages, population(pages) + arrivals.count, (at, edit page) => {
+    invariant are_counted(pages) and pages.size == waiting.size
+    invariant live_in(pages) <= live_in(waiting) + arrivals.shares[..at].sum(share => share.count)
+    invariant every i in 0..pages.size { pages[i].kind == waiting[i].kind }
+
+    arrivals.refill(edit page, at, plan)
+    fly_page(edit page, plan, air)
+  })
 }
 
 // Particles move through the air as it is halfway between the steps.
@@ -76,6 +125,9 @@ fn air_during(plan: Plan, step: Int) -> Air {
 }
 
 fn fly_page(edit page: Page, plan: Plan, air: Air) {
+  proved require page.is_counted()
+  claim page.is_counted() and page.live_count <= old page.live_count and page.kind == old page.kind
+
   fly(edit page, Dynamics.of(plan.effect, plan.kinds[page.kind]), air, plan.scenery)
 }
 
@@ -92,21 +144,39 @@ inline fn map_pages<T>(pages: [Page], make: pure fn(Page) -> T) -> List<T> {
   if population(pages) >= least_crowd { parallel.map(pages, make) } else { pages.map(make) }
 }
 
-// Makes the pages ready to be shown.
-fn settle(edit pages: List<Page>, plan: Plan, arrivals: Arrivals) {
+// Puts a step's births in their pages, and makes those ready to be shown.
+fn settle(edit pages: List<Page>, edit tallies: [Tally], plan: Plan, step: Int) {
+  proved require are_sound(pages, plan) and add_up(tallies, plan, step)
+  claim are_sound(pages, plan) and add_up(tallies, plan, step + 1)
+
+  // There's one more particle for each birth that's counted.
+  claim live_in(pages) - live_in(old pages)
+    == tallies.sum(tally => tally.born) - (old tallies).sum(tally => tally.born)
+
+  arrivals = Arrivals.admit(edit pages, edit tallies, plan, step)
+  spec waiting = pages
   each_page(edit pages, population(pages) + arrivals.count, (at, edit page) => {
+    invariant are_counted(pages) and pages.size == waiting.size
+    invariant live_in(pages) == live_in(waiting) + arrivals.shares[..at].sum(share => share.count)
+    invariant every i in 0..pages.size { pages[i].kind == waiting[i].kind }
+
     arrivals.refill(edit page, at, plan)
   })
 
-  join_small_pages(edit pages, plan.runs_per_page)
+  join_small_pages(edit pages, plan)
 }
 
 // Pages shrink as their runs are freed, and many small ones would be slow.
-fn join_small_pages(edit pages: List<Page>, runs_per_page: Size) {
-  pages.retain(page => page.run_count > 0)
+fn join_small_pages(edit pages: List<Page>, plan: Plan) {
+  proved require are_sound(pages, plan)
+  claim are_sound(pages, plan) and live_in(pages) == live_in(old pages)
+
+  pages.retain(page => page.live_count > 0)
   for at in reverse 1..pages.size {
+    invariant are_sound(pages, plan) and live_in(pages) == live_in(old pages)
+
     run_count = pages[at - 1].run_count + pages[at].run_count
-    if pages[at - 1].kind == pages[at].kind and run_count <= runs_per_page {
+    if pages[at - 1].kind == pages[at].kind and run_count <= plan.runs_per_page {
       next = pages.remove(at)
       pages[at - 1].append(next)
     }
