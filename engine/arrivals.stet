@@ -5,6 +5,7 @@ import ./page {
   Litter, Page, are_counted, are_in_order, litter_size, live_in, population, run_size,
 }
 import ./plan { Kind, Plan }
+import ./traits { are_explained, is_explained }
 
 // One kind's births since the effect began.
 pub data Tally { born: Int = 0, skipped: Int = 0 }
@@ -19,6 +20,15 @@ pub type Arrivals {
   pub readonly count: Size,
 }
   claim @count == @shares.sum(share => share.count)
+
+// Whether the share at a place is of births that are due for this page's kind, at this step.
+pub spec fn Arrivals.suits(self, page: Page, at: Int, plan: Plan, step: Int) -> Bool {
+  @shares.get(at) is some(share)
+    and plan.kinds.get(page.kind) is some(kind)
+    and @births.get(page.kind) is some(births)
+    and births.are_of(kind, step)
+    and share.first + share.count <= births.count
+}
 
 // How many births of a kind are due at a step, given the pages that have just flown.
 pub spec fn due_count(pages: [Page], plan: Plan, kind: Kind, step: Int) -> Int {
@@ -46,6 +56,8 @@ pub fn Arrivals.admit(
   proved require are_in_order(pages, kind_count) and are_counted(pages)
   proved require tallies.size == kind_count and live_in(pages) <= plan.effect.particle_limit
   claim are_in_order(pages, kind_count) and are_counted(pages) and result.shares.size == pages.size
+  claim every at, page in pages { result.suits(page, at, plan, step) }
+  claim if are_explained(old pages, plan, step) { are_explained(pages, plan, step) }
 
   // Each birth that's due is counted once, as born or as skipped.
   claim every at, kind in plan.kinds {
@@ -73,6 +85,7 @@ pub fn Arrivals.admit(
     invariant births.size == at
     invariant every done in 0..at {
       births[done].count == due_count(pages, plan, plan.kinds[done], step)
+        and births[done].are_of(plan.kinds[done], step)
     }
 
     births.push(due_births(pages, plan, kind, step))
@@ -86,6 +99,8 @@ pub fn Arrivals.admit(
       and live_in(pages) == live_in(old pages)
     invariant has_shares_before(pages, shares, kind)
     invariant shares.sum(share => share.count) == granted[..kind].sum()
+    invariant every at, share in shares { share.first + share.count <= granted[pages[at].kind] }
+    invariant if are_explained(old pages, plan, step) { are_explained(pages, plan, step) }
 
     share_out(edit pages, edit shares, kind, count, plan)
   }
@@ -109,7 +124,7 @@ pub fn Arrivals.admit(
 
 fn due_births(pages: [Page], plan: Plan, kind: Kind, step: Int) -> Births {
   proved require are_in_order(pages, plan.kinds.size)
-  claim result.count == due_count(pages, plan, kind, step)
+  claim result.count == due_count(pages, plan, kind, step) and result.are_of(kind, step)
 
   if kind.generation == 0 { return Births.from_emitter(kind, step) }
   parents = kind.parents else panic("a plan links each burst to its parents")
@@ -193,6 +208,17 @@ fn share_out(
   claim has_shares_before(pages, shares, kind + 1)
   claim live_in(pages) == live_in(old pages)
   claim shares.sum(share => share.count) == (old shares).sum(share => share.count) + count
+  claim every at, share in shares {
+    if at < old shares.size {
+      share == (old shares)[at] and pages[at].kind == (old pages)[at].kind
+    } else {
+      pages[at].kind == kind and share.first + share.count <= count
+    }
+  }
+
+  claim every step: Int {
+    if are_explained(old pages, plan, step) { are_explained(pages, plan, step) }
+  }
 
   page_size = plan.runs_per_page * run_size
   var given: Size = 0
@@ -200,6 +226,13 @@ fn share_out(
     invariant shares.size == at and given <= count
     invariant every done in 0..at { pages[done].kind <= kind }
     invariant shares.sum(share => share.count) == (old shares).sum(share => share.count) + given
+    invariant every done, share in shares {
+      if done < old shares.size {
+        share == (old shares)[done] and pages[done].kind == (old pages)[done].kind
+      } else {
+        pages[done].kind == kind and share.first + share.count <= count
+      }
+    }
 
     if pages[at].kind != kind { break }
     is_last = pages.get(at + 1)?.kind != kind
@@ -214,6 +247,17 @@ fn share_out(
     invariant has_shares_before(pages, shares, kind + 1) and live_in(pages) == live_in(old pages)
     invariant given <= count
     invariant shares.sum(share => share.count) == (old shares).sum(share => share.count) + given
+    invariant every at, share in shares {
+      if at < old shares.size {
+        share == (old shares)[at] and pages[at].kind == (old pages)[at].kind
+      } else {
+        pages[at].kind == kind and share.first + share.count <= count
+      }
+    }
+
+    invariant every step: Int {
+      if are_explained(old pages, plan, step) { are_explained(pages, plan, step) }
+    }
 
     share = Share { first: given, count: min(count - given, page_size) }
     pages.insert(shares.size, Page { kind })
@@ -227,12 +271,23 @@ pub fn Arrivals.refill(self, edit page: Page, at: Size, plan: Plan) {
   proved require page.is_counted() and at < @shares.size
   claim page.is_counted() and page.kind == old page.kind
   claim page.live_count == old page.live_count + @shares[at].count
+  claim page.landings.is_empty()
+  claim every step: Int {
+    if @suits(old page, at, plan, step) and is_explained(old page, plan, step) {
+      is_explained(page, plan, step)
+    }
+  }
 
   Share { first, count } = @shares[at]
   var litter = Litter {}, full_blocks: Size = 0, done: Size = 0
   while done < count {
     invariant page.is_counted() and full_blocks <= page.marks.size and page.kind == old page.kind
     invariant done <= count and page.live_count == old page.live_count + done
+    invariant every step: Int {
+      if @suits(old page, at, plan, step) and is_explained(old page, plan, step) {
+        is_explained(page, plan, step)
+      }
+    }
 
     @births[page.kind].make(edit litter, plan.effect, plan.kinds[page.kind], first + done)
     size = min(count - done, litter_size)

@@ -7,6 +7,7 @@ import ./lanes { Points }
 import ./limit { BirthCount }
 import ./page { Block, Landing, Litter, Particles, lane_count, litter_size }
 import ./plan { Kind }
+import ./traits { Cohort, bits_for, drag_for, life_for, traits_of }
 
 // The births of one kind that are due at one step, whether or not there's room for them.
 pub type Births { pub readonly count: BirthCount, source: Source }
@@ -14,7 +15,17 @@ pub type Births { pub readonly count: BirthCount, source: Source }
 // An emitter's births are numbered on from those before them. A burst has so many at each landing.
 type Source = emitter(Size) | burst(u32, List<Landing>)
 
+pub spec fn Births.are_of(self, kind: Kind, step: Int) -> Bool {
+  match @source {
+    :emitter(earlier) => kind.generation == 0
+      and earlier == kind.release.count_before(step)
+      and earlier + @count == kind.release.count_before(step + 1)
+    :burst(_, _) => kind.generation > 0
+  }
+}
+
 pub fn Births.from_emitter(kind: Kind, step: Int) -> Births {
+  claim if kind.generation == 0 { result.are_of(kind, step) }
   claim result.count == kind.release.count_before(step + 1) - kind.release.count_before(step)
 
   earlier = kind.release.due_before(step)
@@ -22,6 +33,7 @@ pub fn Births.from_emitter(kind: Kind, step: Int) -> Births {
 }
 
 pub fn Births.from_landings(effect: Effect, kind: Kind, take landings: List<Landing>) -> Births {
+  claim every step: Int { result.are_of(kind, step) }
   claim result.count == landings.size * pieces_per_landing(effect, kind)
 
   pieces = effect.emitters[kind.emitter].bursts[kind.generation - 1].count
@@ -36,6 +48,11 @@ pub spec fn pieces_per_landing(effect: Effect, kind: Kind) -> Int {
 // Makes the births from `first` on. Lanes beyond the last birth are left with anything in them.
 pub simd fn Births.make(self, edit litter: Litter, effect: Effect, kind: Kind, first: Size) {
   require first < @count
+  claim every step: Int {
+    if @are_of(kind, step) {
+      Cohort { effect, kind, step }.explains_first(litter.particles, @count - first)
+    }
+  }
 
   edit born = litter.particles
 
@@ -74,6 +91,12 @@ pub simd fn Births.make(self, edit litter: Litter, effect: Effect, kind: Kind, f
 
 // `first` is the first lane's serial number.
 inline fn emit(edit born: Particles<litter_size>, effect: Effect, kind: Kind, first: u32) {
+  claim every lane, serial in born.serial {
+    serial == first +% u32(lane)
+      and born.id[lane] == child_id(kind.emitter_id, serial)
+      and identical(born.next_move[lane], kind.release.first_move(serial))
+  }
+
   emitter = effect.emitters[kind.emitter]
   for lane in 0..litter_size { born.serial[lane] = first +% u32(lane) }
   for lane in 0..litter_size { born.id[lane] = child_id(kind.emitter_id, born.serial[lane]) }
@@ -92,6 +115,19 @@ inline fn emit(edit born: Particles<litter_size>, effect: Effect, kind: Kind, fi
 // only need their serial numbers, and pieces need their ids and the steps that they have left.
 // `elders` is how many of the emitter's were due before that step.
 pub inline fn recall(edit block: Block, effect: Effect, kind: Kind, step: Int, elders: u32) {
+  spec cohort = Cohort { effect, kind, step }
+
+  proved require elders == kind.release.count_before(step)
+  claim every lane in 0..lane_count {
+    if cohort.could_hold(traits_of(old block, lane)) { cohort.explains(traits_of(block, lane)) }
+  }
+
+  claim if kind.generation == 0 {
+    block.serial == old block.serial
+  } else {
+    block.id == old block.id and block.steps_left == old block.steps_left
+  }
+
   if kind.generation == 0 {
     for lane in 0..lane_count {
       block.id[lane] = child_id(kind.emitter_id, block.serial[lane])
@@ -118,11 +154,18 @@ pub inline fn recall(edit block: Block, effect: Effect, kind: Kind, step: Int, e
 
 // Works out each particle's life, drag and first stream from its id.
 inline fn give_traits<n>(edit particles: Particles<n>, effect: Effect, kind: Kind) {
+  claim every lane, id in particles.id {
+    particles.life[lane] == life_for(id, effect, kind)
+      and identical(particles.drag[lane], drag_for(id, kind))
+      and particles.stream[lane] == bits_for(id, kind, :stream)
+  }
+
   (lives, drags) = (draws(particles.id, kind, :life), draws(particles.id, kind, :drag))
   steps_per_second = effect.steps_per_second()
   for lane in 0..n {
     life = (kind.motion.life.at(fraction_of(lives[lane])) * steps_per_second).round_half_even()
     particles.life[lane] = max(i32(life), 1)
+    prove particles.life[lane] == life_for(particles.id[lane], effect, kind)
     particles.drag[lane] = kind.motion.drag.at(fraction_of(drags[lane]))
   }
 
@@ -130,9 +173,11 @@ inline fn give_traits<n>(edit particles: Particles<n>, effect: Effect, kind: Kin
 }
 
 // The choices that are made at a birth, in order. A piece starts from its aim.
-type Choice = across | down | aim | speed | life | drag | stream | fragility
+pub type Choice = across | down | aim | speed | life | drag | stream | fragility
 
 inline fn draws<n>(ids: [u64; n], kind: Kind, choice: Choice) -> [u32; n] {
+  claim every lane in 0..n { result[lane] == bits_for(ids[lane], kind, choice) }
+
   nth = Int(choice) - if kind.generation > 0 { Int(Choice.aim) } else { 0 }
   var bits = [u32(0); n]
   for lane in 0..n { bits[lane] = draw(ids[lane], nth) }

@@ -7,6 +7,7 @@ import ./lanes { Points, each_lane, has_lane }
 import ./nearby { Groups }
 import ./page { Block, Lane, Marks, lane_count, live_lanes }
 import ./scenery { Hits, Scenery, Surface, batch_size }
+import ./traits { has_only_moved }
 
 // A particle that's wedged in a corner could bounce forever. After this many bounces in one step,
 // it waits where it is for the next.
@@ -69,6 +70,7 @@ pub simd fn Batch.move(
   scenery: Scenery,
 ) {
   claim live_lanes(marks) <= live_lanes(old marks)
+  claim every at, block in blocks { has_only_moved(block, (old blocks)[at]) }
 
   count = @count
 

@@ -8,10 +8,15 @@ import ./lanes { Points, each_lane, has_lane, mask_where, prefetch }
 import ./nearby { Groups, place_of }
 import ./page { Block, Page, lane_count, live_lanes }
 import ./scenery { Ledges, Scenery, Surface, batch_size }
+import ./traits { has_only_moved, is_a_step_after }
 
 pub simd fn fly(edit page: Page, dynamics: Dynamics, air: Air, scenery: Scenery) {
   proved require page.is_counted()
   claim page.is_counted() and page.live_count <= old page.live_count and page.kind == old page.kind
+  claim page.blocks.size == old page.blocks.size
+  claim every at, block in page.blocks {
+    is_a_step_after(block, (old page.blocks)[at], dynamics.flutters)
+  }
 
   edit blocks = page.blocks[..]
   edit marks = page.marks[..]
@@ -21,6 +26,13 @@ pub simd fn fly(edit page: Page, dynamics: Dynamics, air: Air, scenery: Scenery)
   var near = [Groups(0); lane_count], seconds = [F32(0.0); lane_count]
   for at in 0..blocks.size {
     invariant live_lanes(marks) <= old page.live_count
+    invariant every done in 0..at {
+      is_a_step_after(blocks[done], (old page.blocks)[done], dynamics.flutters)
+    }
+
+    invariant every later in at..blocks.size {
+      has_only_moved(blocks[later], (old page.blocks)[later])
+    }
 
     // The next block is fetched a little at a time, since a burst of requests would stall this one.
     next = min(at + 1, blocks.size - 1)

@@ -5,6 +5,7 @@
 import masks
 import ./geometry { Point }
 import ./lanes { Points, each_lane, has_lane }
+import ./traits { Cohort, traits_of }
 
 // This is several vectors, so that the processor has other work while it waits for a result.
 pub const lane_count = 64
@@ -79,6 +80,18 @@ inline fn copy_lanes<n, m>(
   start: Size,
   count: Size,
 ) {
+  proved require lane + count <= n and start + count <= m
+  claim every at in 0..n {
+    identical(
+      traits_of(to, at),
+      if lane <= at < lane + count {
+        traits_of(from, start + at - lane)
+      } else {
+        traits_of(old to, at)
+      },
+    )
+  }
+
   copy_row(edit to.position.x, lane, from.position.x, start, count)
   copy_row(edit to.position.y, lane, from.position.y, start, count)
   copy_row(edit to.velocity.x, lane, from.velocity.x, start, count)
@@ -98,6 +111,14 @@ inline fn copy_lanes<n, m>(
 }
 
 inline fn copy_row<T: Plain>(edit to: [T], lane: Size, from: [T], start: Size, count: Size) {
+  claim every at, item in to {
+    if lane <= at < lane + count {
+      from.get(start + at - lane) is some(source) and identical(item, source)
+    } else {
+      identical(item, (old to)[at])
+    }
+  }
+
   for nth in 0..count { to[lane + nth] = from[start + nth] }
 }
 
@@ -141,7 +162,14 @@ pub fn population(pages: [Page]) -> Size {
   pages.sum(page => page.live_count)
 }
 
+// The page as it is when its streaks have just started.
+pub spec fn Page.without_streaks(self) -> Page {
+  Page { ..self, blocks: @blocks.map(block => Block { ..block, previous: block.position }) }
+}
+
 pub simd fn Page.start_streaks(edit self) {
+  claim identical(self, (old self).without_streaks())
+
   for edit block in @blocks { block.previous = block.position }
 }
 
@@ -164,6 +192,11 @@ pub inline fn Page.take_stock(edit self) {
 pub fn Page.append(edit self, take next: Page) {
   proved require @is_counted() and next.is_counted()
   claim @is_counted() and @live_count == old @live_count + next.live_count
+  claim every cohort: Cohort {
+    if cohort.explains_all(old @blocks) and cohort.explains_all(next.blocks) {
+      cohort.explains_all(@blocks)
+    }
+  }
 
   @live_count += next.live_count
   @blocks.append(next.blocks)
@@ -175,13 +208,23 @@ pub fn Page.append(edit self, take next: Page) {
 // that are known to be full, and returns another.
 pub inline fn Page.add(edit self, litter: Litter, count: Size, full_blocks: Size) -> Size {
   proved require @is_counted()
-  proved require full_blocks <= @marks.size
+  proved require full_blocks <= @marks.size and count <= litter_size
   claim @is_counted() and @live_count == old @live_count + count and result <= @marks.size
+  claim every cohort: Cohort {
+    if cohort.explains_all(old @blocks) and cohort.explains_first(litter.particles, count) {
+      cohort.explains_all(@blocks)
+    }
+  }
 
   var at = full_blocks
   for nth in 0..count {
     invariant @blocks.size == @marks.size and live_lanes(@marks) == @live_count + nth
     invariant at <= @marks.size
+    invariant every cohort: Cohort {
+      if cohort.explains_all(old @blocks) and cohort.explains_first(litter.particles, count) {
+        cohort.explains_all(@blocks)
+      }
+    }
 
     while at < @marks.size and @marks[at].live == u64.max_value() { at += 1 }
     if at == @marks.size { @add_block(litter, nth) }
@@ -202,11 +245,31 @@ pub inline fn Page.add(edit self, litter: Litter, count: Size, full_blocks: Size
 
 // Its vacant lanes start as copies of a newborn, so that `recall` is right about them too.
 simd fn Page.add_block(edit self, litter: Litter, nth: Size) {
+  proved require nth < litter_size
   claim @blocks.size == old @blocks.size + 1 and @marks == old @marks + [Marks {}]
+  claim every cohort: Cohort {
+    if cohort.explains_all(old @blocks) and cohort.explains(traits_of(litter.particles, nth)) {
+      cohort.explains_all(@blocks)
+    }
+  }
 
   var run = Particles<run_size> {}, block = Block {}
-  for lane in 0..run_size { copy_lanes(edit run, lane, litter.particles, nth, 1) }
-  for at in 0..runs_per_block { copy_lanes(edit block, at * run_size, run, 0, run_size) }
+  for lane in 0..run_size {
+    invariant every done in 0..lane {
+      identical(traits_of(run, done), traits_of(litter.particles, nth))
+    }
+
+    copy_lanes(edit run, lane, litter.particles, nth, 1)
+  }
+
+  for at in 0..runs_per_block {
+    invariant every done in 0..at * run_size {
+      identical(traits_of(block, done), traits_of(litter.particles, nth))
+    }
+
+    copy_lanes(edit block, at * run_size, run, 0, run_size)
+  }
+
   @blocks.push(block)
   @marks.push(Marks {})
 }
@@ -215,11 +278,17 @@ simd fn Page.add_block(edit self, litter: Litter, nth: Size) {
 pub simd fn Page.free_empty_runs(edit self, first_block: Size) {
   proved require @is_counted() and first_block <= @marks.size
   claim @is_counted()
+  claim every cohort: Cohort {
+    if cohort.explains_all(old @blocks) { cohort.explains_all(@blocks) }
+  }
 
   var kept = first_block * runs_per_block
   for run in first_block * runs_per_block..@marks.size * runs_per_block {
     invariant @is_counted() and @marks.size == old @marks.size and kept <= run
     invariant every gap in kept..run { @run_mask(gap) == 0 }
+    invariant every cohort: Cohort {
+      if cohort.explains_all(old @blocks) { cohort.explains_all(@blocks) }
+    }
 
     if run_bits(@marks[run / runs_per_block].live, run) == 0 { continue }
     if kept < run { @move_run(run, kept) }
@@ -246,6 +315,10 @@ inline fn Page.move_run(edit self, from: Size, to: Size) {
   claim @is_counted() and @marks.size == old @marks.size and @run_mask(from) == 0
   claim every run: Size {
     run == from or run == to or @run_mask(run) == (old self).run_mask(run)
+  }
+
+  claim every cohort: Cohort {
+    if cohort.explains_all(old @blocks) { cohort.explains_all(@blocks) }
   }
 
   (from_block, to_block) = (from / runs_per_block, to / runs_per_block)

@@ -7,8 +7,9 @@ import ./dynamics { Dynamics }
 import ./flight { fly }
 import ./frame { frame_of }
 import ./packing { PackedPage, packed_bytes }
-import ./page { Page, are_counted, are_in_order, live_in, population }
+import ./page { Page, are_counted, are_in_order, lane_count, live_in, population }
 import ./plan { Plan }
+import ./traits { Cohort, a_step_keeps_traits, are_explained, is_explained }
 
 // Allowances for a Snapshot's own fields and its place in a list, and for each Tally. They include
 // the allocator's rounding, and world.tests compares them with real memory.
@@ -31,13 +32,19 @@ pub type World {
 
 // What's true of every world that playing reaches.
 pub spec fn World.is_sound(self, plan: Plan) -> Bool {
-  are_sound(@pages, plan) and add_up(@tallies, plan, @frame * plan.effect.steps_per_frame + 1)
+  step = @frame * plan.effect.steps_per_frame
+  are_sound(@pages, plan, step) and are_settled(@pages) and add_up(@tallies, plan, step + 1)
 }
 
-spec fn are_sound(pages: [Page], plan: Plan) -> Bool {
+spec fn are_sound(pages: [Page], plan: Plan, step: Int) -> Bool {
   are_in_order(pages, plan.kinds.size)
     and are_counted(pages)
+    and are_explained(pages, plan, step)
     and live_in(pages) <= plan.effect.particle_limit
+}
+
+spec fn are_settled(pages: [Page]) -> Bool {
+  every page in pages { page.landings.is_empty() }
 }
 
 // Whether each of the emitters' particles that was due before a step was either born or skipped.
@@ -72,13 +79,16 @@ pub fn World.advance(edit self, plan: Plan) {
 
 // Starts a frame's streaks, and flies through its first step.
 fn take_off(edit pages: [Page], plan: Plan, step: Int) {
-  proved require are_sound(pages, plan)
-  claim are_sound(pages, plan)
+  proved require are_sound(pages, plan, step)
+  claim are_sound(pages, plan, step + 1)
 
   air = air_during(plan, step)
-  each_page(edit pages, population(pages), (_, edit page) => {
+  each_page(edit pages, population(pages), (at, edit page) => {
     invariant are_counted(pages) and live_in(pages) <= live_in(old pages)
     invariant every i in 0..pages.size { pages[i].kind == (old pages)[i].kind }
+    invariant every i, it in pages {
+      is_explained(it, plan, if i < at { step + 1 } else { step })
+    }
 
     page.start_streaks()
     fly_page(edit page, plan, air)
@@ -87,13 +97,13 @@ fn take_off(edit pages: [Page], plan: Plan, step: Int) {
 
 // Does the rest of a frame, once its particles have flown through its first step.
 fn finish_frame(edit pages: List<Page>, edit tallies: List<Tally>, plan: Plan, first_step: Int) {
-  proved require are_sound(pages, plan) and add_up(tallies, plan, first_step + 1)
-  claim are_sound(pages, plan)
+  proved require are_sound(pages, plan, first_step + 1) and add_up(tallies, plan, first_step + 1)
+  claim are_sound(pages, plan, first_step + plan.effect.steps_per_frame) and are_settled(pages)
   claim add_up(tallies, plan, first_step + plan.effect.steps_per_frame + 1)
 
   end = first_step + plan.effect.steps_per_frame
   for step in first_step + 1..end {
-    invariant are_sound(pages, plan) and add_up(tallies, plan, step)
+    invariant are_sound(pages, plan, step) and add_up(tallies, plan, step)
 
     refill_and_fly(edit pages, edit tallies, plan, step)
   }
@@ -103,8 +113,8 @@ fn finish_frame(edit pages: List<Page>, edit tallies: List<Tally>, plan: Plan, f
 
 // A step's births are put in their pages just before they fly, which saves a parallel loop.
 fn refill_and_fly(edit pages: List<Page>, edit tallies: [Tally], plan: Plan, step: Int) {
-  proved require are_sound(pages, plan) and add_up(tallies, plan, step)
-  claim are_sound(pages, plan) and add_up(tallies, plan, step + 1)
+  proved require are_sound(pages, plan, step) and add_up(tallies, plan, step)
+  claim are_sound(pages, plan, step + 1) and add_up(tallies, plan, step + 1)
 
   arrivals = Arrivals.admit(edit pages, edit tallies, plan, step)
   air = air_during(plan, step)
@@ -113,6 +123,9 @@ fn refill_and_fly(edit pages: List<Page>, edit tallies: [Tally], plan: Plan, ste
     invariant are_counted(pages) and pages.size == waiting.size
     invariant live_in(pages) <= live_in(waiting) + arrivals.shares[..at].sum(share => share.count)
     invariant every i in 0..pages.size { pages[i].kind == waiting[i].kind }
+    invariant every i, it in pages {
+      is_explained(it, plan, if i < at { step + 1 } else { step })
+    }
 
     arrivals.refill(edit page, at, plan)
     fly_page(edit page, plan, air)
@@ -127,8 +140,20 @@ fn air_during(plan: Plan, step: Int) -> Air {
 fn fly_page(edit page: Page, plan: Plan, air: Air) {
   proved require page.is_counted()
   claim page.is_counted() and page.live_count <= old page.live_count and page.kind == old page.kind
+  claim every step: Int {
+    if is_explained(old page, plan, step) { is_explained(page, plan, step + 1) }
+  }
 
   fly(edit page, Dynamics.of(plan.effect, plan.kinds[page.kind]), air, plan.scenery)
+  prove every cohort: Cohort {
+    if identical(cohort.kind, plan.kinds[page.kind]) and cohort.explains_all(old page.blocks) {
+      cohort.next().explains_all(page.blocks)
+    }
+  } by {
+    prove every at, block in page.blocks { cohort.next().explains_first(block, lane_count) } by {
+      a_step_keeps_traits(cohort, block, (old page.blocks)[at])
+    }
+  }
 }
 
 // `crowd` is about how many particles there are to visit.
@@ -146,8 +171,8 @@ inline fn map_pages<T>(pages: [Page], make: pure fn(Page) -> T) -> List<T> {
 
 // Puts a step's births in their pages, and makes those ready to be shown.
 fn settle(edit pages: List<Page>, edit tallies: [Tally], plan: Plan, step: Int) {
-  proved require are_sound(pages, plan) and add_up(tallies, plan, step)
-  claim are_sound(pages, plan) and add_up(tallies, plan, step + 1)
+  proved require are_sound(pages, plan, step) and add_up(tallies, plan, step)
+  claim are_sound(pages, plan, step) and are_settled(pages) and add_up(tallies, plan, step + 1)
 
   // There's one more particle for each birth that's counted.
   claim live_in(pages) - live_in(old pages)
@@ -159,21 +184,25 @@ fn settle(edit pages: List<Page>, edit tallies: [Tally], plan: Plan, step: Int) 
     invariant are_counted(pages) and pages.size == waiting.size
     invariant live_in(pages) == live_in(waiting) + arrivals.shares[..at].sum(share => share.count)
     invariant every i in 0..pages.size { pages[i].kind == waiting[i].kind }
+    invariant are_explained(pages, plan, step)
+    invariant every i in 0..at { pages[i].landings.is_empty() }
 
     arrivals.refill(edit page, at, plan)
   })
 
-  join_small_pages(edit pages, plan)
+  join_small_pages(edit pages, plan, proof_only(step))
 }
 
 // Pages shrink as their runs are freed, and many small ones would be slow.
-fn join_small_pages(edit pages: List<Page>, plan: Plan) {
-  proved require are_sound(pages, plan)
-  claim are_sound(pages, plan) and live_in(pages) == live_in(old pages)
+fn join_small_pages(edit pages: List<Page>, plan: Plan, step: ProofOnly<Int>) {
+  proved require are_sound(pages, plan, step) and are_settled(pages)
+  claim are_sound(pages, plan, step) and are_settled(pages) and live_in(pages) == live_in(old pages)
 
   pages.retain(page => page.live_count > 0)
   for at in reverse 1..pages.size {
-    invariant are_sound(pages, plan) and live_in(pages) == live_in(old pages)
+    invariant are_sound(pages, plan, step)
+      and are_settled(pages)
+      and live_in(pages) == live_in(old pages)
 
     run_count = pages[at - 1].run_count + pages[at].run_count
     if pages[at - 1].kind == pages[at].kind and run_count <= plan.runs_per_page {
