@@ -8,6 +8,7 @@ import ./effect { Effect }
 import ./lanes { Points }
 import ./page { Block, Lane, Marks, Page, lane_count }
 import ./plan { Kind }
+import ./traits { Cohort, traits_of }
 
 type Row = [u32; lane_count]
 
@@ -36,40 +37,108 @@ pub fn packed_bytes(page: Page, kind: Kind) -> Size {
   packed_page_bytes + exact + min(exact * 3 / 8, 5 << 10)
 }
 
-pub simd fn PackedPage.of(page: Page, kind: Kind) -> PackedPage {
-  var rows = List<Row>()
-  rows.reserve_exact(page.blocks.size * rows_per_block(kind))
-  for block in page.blocks {
-    push_points(edit rows, block.position)
-    push_points(edit rows, block.velocity)
-    push(edit rows, lane => block.airtime[lane].bits())
-    if kind.flutters() { push_points(edit rows, block.gust) }
-    if kind.generation == 0 {
-      push(edit rows, lane => block.serial[lane])
-    } else {
-      push(edit rows, lane => u32.wrap(block.id[lane]))
-      push(edit rows, lane => u32(block.id[lane] >> 32))
-      push(edit rows, lane => u32.wrap(block.steps_left[lane]))
+// Whether this is what packing a page gives.
+pub spec fn PackedPage.holds(self, page: Page, kind: Kind) -> Bool {
+  count = rows_per_block(kind)
+  (@kind, @run_count, @live_count, @marks)
+      == (page.kind, page.run_count, page.live_count, page.marks)
+    and @rows.size == page.blocks.size * count
+    and every at, block in page.blocks {
+      are_rows_of(@rows[at * count..(at + 1) * count], block, kind)
     }
+}
+
+spec fn are_rows_of(rows: [Row], block: Block, kind: Kind) -> Bool {
+  count = rows_per_block(kind)
+  rows.size == count
+    and are_bits_of(rows[0], block.position.x)
+    and are_bits_of(rows[1], block.position.y)
+    and are_bits_of(rows[2], block.velocity.x)
+    and are_bits_of(rows[3], block.velocity.y)
+    and are_bits_of(rows[4], block.airtime)
+    and (not kind.flutters()
+      or (are_bits_of(rows[5], block.gust.x) and are_bits_of(rows[6], block.gust.y)))
+    and every lane in 0..lane_count {
+      if kind.generation == 0 {
+        rows[count - 1][lane] == block.serial[lane]
+      } else {
+        (u64(rows[count - 2][lane]) << 32 | rows[count - 3][lane]) == block.id[lane]
+          and i32.wrap(rows[count - 1][lane]) == block.steps_left[lane]
+      }
+    }
+}
+
+spec fn are_bits_of(row: Row, floats: [F32; lane_count]) -> Bool {
+  every lane in 0..lane_count { identical(F32.from_bits(row[lane]), floats[lane]) }
+}
+
+pub simd fn PackedPage.of(page: Page, kind: Kind) -> PackedPage {
+  claim result.holds(page, kind)
+
+  row_count = rows_per_block(kind)
+  var rows = List<Row>()
+  rows.reserve_exact(page.blocks.size * row_count)
+  for at, block in page.blocks {
+    invariant rows.size == at * row_count
+    invariant every done in 0..at {
+      are_rows_of(rows[done * row_count..(done + 1) * row_count], page.blocks[done], kind)
+    }
+
+    push_block(edit rows, block, kind)
   }
 
   Page { run_count, live_count, marks, .. } = page
   PackedPage { kind: page.kind, run_count, live_count, marks, rows }
 }
 
-inline fn push(edit rows: List<Row>, bits_of: fn(Lane) -> u32) {
-  var row = [u32(0); lane_count]
-  for lane in 0..lane_count { row[lane] = bits_of(lane) }
-  rows.push(row)
+inline fn push_block(edit rows: List<Row>, block: Block, kind: Kind) {
+  claim (old rows).is_prefix_of(rows) and are_rows_of(rows[old rows.size..], block, kind)
+
+  rows.push(bits_of(block.position.x))
+  rows.push(bits_of(block.position.y))
+  rows.push(bits_of(block.velocity.x))
+  rows.push(bits_of(block.velocity.y))
+  rows.push(bits_of(block.airtime))
+  if kind.flutters() {
+    rows.push(bits_of(block.gust.x))
+    rows.push(bits_of(block.gust.y))
+  }
+
+  if kind.generation == 0 {
+    rows.push(block.serial)
+  } else {
+    rows.push(row_of(lane => u32.wrap(block.id[lane])))
+    rows.push(row_of(lane => u32(block.id[lane] >> 32)))
+    rows.push(row_of(lane => u32.wrap(block.steps_left[lane])))
+  }
 }
 
-inline fn push_points(edit rows: List<Row>, points: Points<lane_count>) {
-  push(edit rows, lane => points.x[lane].bits())
-  push(edit rows, lane => points.y[lane].bits())
+inline fn bits_of(floats: [F32; lane_count]) -> Row {
+  claim are_bits_of(result, floats)
+
+  row_of(lane => floats[lane].bits())
+}
+
+inline fn row_of(bits_at: fn(Lane) -> u32) -> Row {
+  var row = [u32(0); lane_count]
+  for lane in 0..lane_count { row[lane] = bits_at(lane) }
+  row
 }
 
 // Overwrites a page, and reuses its memory. The step is the one that it was packed at.
 pub simd fn PackedPage.unpack(self, edit page: Page, effect: Effect, kind: Kind, step: Int) {
+  spec cohort = Cohort { effect, kind, step }
+
+  // All but the streaks comes back, whatever was in the page.
+  claim every original: Page {
+    if @holds(original, kind)
+        and original.is_counted()
+        and original.landings.is_empty()
+        and cohort.explains_all(original.blocks) {
+      identical(page, original.without_streaks())
+    }
+  }
+
   (page.kind, page.run_count, page.live_count) = (@kind, @run_count, @live_count)
   page.landings.clear()
   page.marks.clear()
@@ -80,23 +149,77 @@ pub simd fn PackedPage.unpack(self, edit page: Page, effect: Effect, kind: Kind,
   row_count = rows_per_block(kind)
   elders = u32(kind.release.due_before(step))
   for at, edit block in page.blocks {
-    rows = @rows.chunk(at, row_count)
-    block.position = points_of(rows[0], rows[1])
-    block.previous = block.position
-    block.velocity = points_of(rows[2], rows[3])
-    block.airtime = floats_of(rows[4])
-    block.gust = if kind.flutters() { points_of(rows[5], rows[6]) } else { Points {} }
-    last = rows[row_count - 1]
-    if kind.generation == 0 {
-      block.serial = last
-    } else {
-      (lows, highs) = (rows[row_count - 3], rows[row_count - 2])
-      for lane in 0..lane_count { block.id[lane] = u64(highs[lane]) << 32 | lows[lane] }
-      for lane in 0..lane_count { block.steps_left[lane] = i32.wrap(last[lane]) }
+    invariant every original: Page {
+      if @holds(original, kind) and original.is_counted() and cohort.explains_all(original.blocks) {
+        every done in 0..at {
+          identical(page.blocks[done], original.blocks[done].without_streaks())
+        }
+      }
     }
 
-    recall(edit block, effect, kind, step, elders)
+    unpack_block(edit block, @rows.chunk(at, row_count), effect, kind, step, elders)
   }
+}
+
+inline fn unpack_block(
+  edit block: Block,
+  rows: [Row],
+  effect: Effect,
+  kind: Kind,
+  step: Int,
+  elders: u32,
+) {
+  spec cohort = Cohort { effect, kind, step }
+
+  proved require elders == kind.release.count_before(step)
+  claim every original: Block {
+    if are_rows_of(rows, original, kind) and cohort.explains_first(original, lane_count) {
+      identical(block, original.without_streaks())
+    }
+  }
+
+  block.position = points_of(rows[0], rows[1])
+  block.previous = block.position
+  block.velocity = points_of(rows[2], rows[3])
+  block.airtime = floats_of(rows[4])
+  block.gust = if kind.flutters() { points_of(rows[5], rows[6]) } else { Points {} }
+  last = rows[rows.size - 1]
+  if kind.generation == 0 {
+    block.serial = last
+  } else {
+    (lows, highs) = (rows[rows.size - 3], rows[rows.size - 2])
+    for lane in 0..lane_count { block.id[lane] = u64(highs[lane]) << 32 | lows[lane] }
+    for lane in 0..lane_count { block.steps_left[lane] = i32.wrap(last[lane]) }
+  }
+
+  spec kept = block
+  recall(edit block, effect, kind, step, elders)
+  prove every original: Block {
+    if are_rows_of(rows, original, kind) and cohort.explains_first(original, lane_count) {
+      identical(block, original.without_streaks())
+    }
+  } by {
+    prove every lane in 0..lane_count {
+      identical(traits_of(block, lane), traits_of(original, lane))
+    } by {
+      unfold cohort.explains(traits_of(original, lane))
+      prove cohort.could_hold(traits_of(kept, lane))
+      unfold cohort.explains(traits_of(block, lane))
+    }
+
+    same_traits(block, original)
+  }
+}
+
+proof fn same_traits(a: Block, b: Block) {
+  require every lane in 0..lane_count { identical(traits_of(a, lane), traits_of(b, lane)) }
+  claim identical(a, Block {
+    ..b,
+    position: a.position,
+    previous: a.previous,
+    velocity: a.velocity,
+    airtime: a.airtime,
+  })
 }
 
 inline fn points_of(x: Row, y: Row) -> Points<lane_count> {
@@ -104,6 +227,10 @@ inline fn points_of(x: Row, y: Row) -> Points<lane_count> {
 }
 
 inline fn floats_of(row: Row) -> [F32; lane_count] {
+  claim every floats: [F32; lane_count] {
+    if are_bits_of(row, floats) { identical(result, floats) }
+  }
+
   var floats = [F32(0.0); lane_count]
   for lane in 0..lane_count { floats[lane] = F32.from_bits(row[lane]) }
   floats

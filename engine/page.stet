@@ -164,7 +164,11 @@ pub fn population(pages: [Page]) -> Size {
 
 // The page as it is when its streaks have just started.
 pub spec fn Page.without_streaks(self) -> Page {
-  Page { ..self, blocks: @blocks.map(block => Block { ..block, previous: block.position }) }
+  Page { ..self, blocks: @blocks.map(block => block.without_streaks()) }
+}
+
+pub spec fn Particles.without_streaks(self) -> Particles<n> {
+  Particles { ..self, previous: @position }
 }
 
 pub simd fn Page.start_streaks(edit self) {

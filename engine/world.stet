@@ -239,8 +239,23 @@ pub type Snapshot {
   tallies: List<Tally>,
 }
 
+// Whether it's a snapshot of this world.
+pub spec fn Snapshot.holds(self, world: World, plan: Plan) -> Bool {
+  @frame == world.frame
+    and @tallies == world.tallies
+    and @pages.size == world.pages.size
+    and every at, page in world.pages {
+      plan.kinds.get(page.kind) is some(kind) and @pages[at].holds(page, kind)
+    }
+}
+
+pub spec fn World.without_streaks(self) -> World {
+  World { ..self, pages: @pages.map(page => page.without_streaks()) }
+}
+
 pub fn World.snapshot(self, plan: Plan) -> Snapshot {
   claim result.frame == @frame and result.bytes == @bytes(plan)
+  claim result.holds(self, plan)
 
   pages = map_pages(@pages, page => PackedPage.of(page, plan.kinds[page.kind]))
   Snapshot { frame: @frame, bytes: @bytes(plan), pages, tallies: @tallies }
@@ -249,12 +264,25 @@ pub fn World.snapshot(self, plan: Plan) -> Snapshot {
 // Goes on from a snapshot. It has to be advanced before it's shown.
 pub fn World.restore(edit self, plan: Plan, snapshot: Snapshot) {
   claim @frame == snapshot.frame
+  claim every original: World {
+    if snapshot.holds(original, plan) and original.is_sound(plan) {
+      identical(self, original.without_streaks())
+    }
+  }
 
   (@frame, @tallies) = (snapshot.frame, snapshot.tallies)
   @pages.truncate(snapshot.pages.size)
   @pages.grow_to(snapshot.pages.size, Page { kind: 0 })
   step = @frame * plan.effect.steps_per_frame
   each_page(edit @pages, snapshot.pages.sum(page => page.live_count), (at, edit page) => {
+    invariant every original: World {
+      if snapshot.holds(original, plan) and original.is_sound(plan) {
+        every done in 0..at {
+          identical(@pages[done], original.pages[done].without_streaks())
+        }
+      }
+    }
+
     packed = snapshot.pages[at]
     packed.unpack(edit page, plan.effect, plan.kinds[packed.kind], step)
   })
