@@ -59,8 +59,8 @@ pub type Timeline {
   measured: Bounds?,
   furthest: Size = 0,
 }
-  tested claim @playhead.is_as_played(@plan)
-  tested claim every checkpoint in @checkpoints.snapshots { checkpoint.plays_on_as_played(@plan) }
+  claim @playhead.is_as_played(@plan)
+  claim every checkpoint in @checkpoints.snapshots { checkpoint.is_as_played(@plan) }
   claim every method {
     identical(@plan, old @plan) and @checkpoints.budget == old @checkpoints.budget
   }
@@ -89,7 +89,7 @@ fn Timeline.of(take plan: Plan, memory_budget: Size) -> Timeline {
 // Returns a frame, which is exactly the same whichever frames were asked for before it.
 pub fn Timeline.frame(edit self, number: Int) -> Frame fails NoSuchFrame {
   claim succeeds == (0 <= number < @plan.effect.frame_count)
-  tested claim if succeeds {
+  claim if succeeds {
     world.played_to(@plan, number) is some(played)
       and identical(result, frame.frame_of(played, @plan))
   }
@@ -128,12 +128,21 @@ fn Timeline.seek(edit self, number: Size) {
   }
 
   if @checkpoints.latest_before(number) is some(checkpoint) {
-    if is_rewind or checkpoint.frame > @playhead.frame { @playhead.restore(@plan, checkpoint) }
+    if is_rewind or checkpoint.frame > @playhead.frame {
+      @playhead.restore(@plan, checkpoint)
+      proof if world.played_to(@plan, checkpoint.frame) is some(played) {
+        world.streaks_make_no_difference(played, @plan)
+      }
+    }
   } else if is_rewind {
     @playhead = World.at_start(@plan)
   }
 
   while @playhead.frame < number {
+    invariant @playhead.is_as_played(@plan)
+      or (@playhead.frame < number and @playhead.plays_on_as_played(@plan))
+    invariant every checkpoint in @checkpoints.snapshots { checkpoint.is_as_played(@plan) }
+
     @playhead.advance(@plan)
     @frames_simulated += 1
     if @playhead.frame > @furthest {

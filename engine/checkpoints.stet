@@ -28,6 +28,10 @@ pub fn Checkpoints.new(budget: Size) -> Checkpoints { Checkpoints { budget } }
 // Keeps a snapshot of the world, if it's worth its room. `stepping_to` is the frame that's wanted,
 // if the animator is stepping back.
 pub fn Checkpoints.offer(edit self, world: World, plan: Plan, stepping_to: Size? = none) {
+  claim every kept in @snapshots {
+    kept.holds(world, plan) or any earlier in old @snapshots { identical(kept, earlier) }
+  }
+
   if world.frame % closest_spacing != 0 { return }
   bytes = world.bytes(plan)
   if not @is_worth_keeping(world.frame, bytes, stepping_to) { return }

@@ -5,7 +5,6 @@ import ./arrivals { Arrivals, Tally }
 import ./bounds { Bounds, bounds_of_page, union }
 import ./dynamics { Dynamics }
 import ./flight { fly }
-import ./frame { frame_of }
 import ./packing { PackedPage, packed_bytes }
 import ./page { Page, are_counted, are_in_order, lane_count, live_in, population }
 import ./plan { Plan }
@@ -70,28 +69,38 @@ pub fn World.at_start(plan: Plan) -> World {
 pub fn World.advance(edit self, plan: Plan) {
   proved require @is_sound(plan)
   claim @frame == old @frame + 1 and @is_sound(plan)
+  claim identical(some(self), advanced(old self, plan))
 
   step = @frame * plan.effect.steps_per_frame
-  take_off(edit @pages, plan, step)
+  take_off(edit @pages, plan, air_during(plan, step), proof_only(step))
   finish_frame(edit @pages, edit @tallies, plan, step)
   @frame += 1
 }
 
 // Starts a frame's streaks, and flies through its first step.
-fn take_off(edit pages: [Page], plan: Plan, step: Int) {
+fn take_off(edit pages: [Page], plan: Plan, air: Air, step: ProofOnly<Int>) {
   proved require are_sound(pages, plan, step)
   claim are_sound(pages, plan, step + 1)
+  claim every at, page in old pages {
+    identical(some(pages[at]), flown(page.without_streaks(), plan, air))
+  }
 
-  air = air_during(plan, step)
   each_page(edit pages, population(pages), (at, edit page) => {
     invariant are_counted(pages) and live_in(pages) <= live_in(old pages)
-    invariant every i in 0..pages.size { pages[i].kind == (old pages)[i].kind }
+    invariant every i in at..pages.size { identical(pages[i], (old pages)[i]) }
+    invariant every i in 0..at {
+      pages[i].kind == (old pages)[i].kind
+        and identical(some(pages[i]), flown((old pages)[i].without_streaks(), plan, air))
+    }
+
     invariant every i, it in pages {
       is_explained(it, plan, if i < at { step + 1 } else { step })
     }
 
     page.start_streaks()
+    spec bare = page
     fly_page(edit page, plan, air)
+    prove identical(some(page), flown(bare, plan, air))
   })
 }
 
@@ -290,33 +299,68 @@ pub fn World.restore(edit self, plan: Plan, snapshot: Snapshot) {
 
 // The rest of this file defines what a Timeline claims.
 
-// Whether this shows exactly what playing straight from the start does. The two worlds may still
-// differ in their vacant lanes, and in how they're cut into pages.
+// Whether playing straight from the start gives exactly this world, bit for bit.
 pub spec fn World.is_as_played(self, plan: Plan) -> Bool {
-  played_to(plan, @frame) is some(played)
-    and identical(frame_of(played, plan), frame_of(self, plan))
+  @is_sound(plan) and identical(played_to(plan, @frame), some(self))
 }
 
-pub spec fn Snapshot.plays_on_as_played(self, plan: Plan) -> Bool {
-  resumed(self, plan) is some(world) and world.is_as_played(plan)
+pub spec fn Snapshot.is_as_played(self, plan: Plan) -> Bool {
+  played_to(plan, @frame) is some(played) and played.is_sound(plan) and @holds(played, plan)
 }
 
-// To a proof, this is none if playing panics or runs out of memory.
+// Whether the next frame will be as played, as it is after a restore.
+pub spec fn World.plays_on_as_played(self, plan: Plan) -> Bool {
+  @is_sound(plan) and identical(played_to(plan, @frame + 1), advanced(self, plan))
+}
+
+pub proof fn streaks_make_no_difference(world: World, plan: Plan) {
+  require world.is_as_played(plan)
+  claim world.without_streaks().plays_on_as_played(plan)
+
+  bare = world.without_streaks()
+  prove every at, page in world.pages {
+    identical(bare.pages[at].without_streaks(), page.without_streaks())
+  }
+
+  prove identical(bare.without_streaks(), bare)
+  prove bare.is_sound(plan)
+}
+
+// Plays one frame after another, with no checkpoints. To a proof, this is none if playing panics or
+// runs out of memory.
 pub spec fn played_to(plan: Plan, frame: Int) -> World? {
   if frame <= 0 { started(plan) } else { advanced(try played_to(plan, frame - 1), plan) }
 }
 
 fn started(plan: Plan) -> World? { World.at_start(plan) }
 
-fn resumed(snapshot: Snapshot, plan: Plan) -> World? {
-  var world = World { frame: 0, tallies: [] }
-  world.restore(plan, snapshot)
-  world.advance(plan)
-  world
+pub spec fn advanced(world: World, plan: Plan) -> World? {
+  step = try Int.of(world.frame * plan.effect.steps_per_frame)
+  air = try known_air(plan, step)
+  pages = world.without_streaks().pages
+    .map(page => if page.is_counted() { flown(page, plan, air) else page } else { page })
+  if not (are_sound(pages, plan, step + 1) and add_up(world.tallies, plan, step + 1)) {
+    return none
+  }
+
+  finished(World { ..world, pages }, plan, step)
 }
 
-fn advanced(world: World, plan: Plan) -> World? {
+fn known_air(plan: Plan, step: Int) -> Air? { air_during(plan, step) }
+
+fn flown(page: Page, plan: Plan, air: Air) -> Page? {
+  proved require page.is_counted()
+
+  var next = copy page
+  fly_page(edit next, plan, air)
+  next
+}
+
+fn finished(world: World, plan: Plan, step: Int) -> World? {
+  proved require are_sound(world.pages, plan, step + 1) and add_up(world.tallies, plan, step + 1)
+
   var next = copy world
-  next.advance(plan)
+  finish_frame(edit next.pages, edit next.tallies, plan, step)
+  next.frame += 1
   next
 }
