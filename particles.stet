@@ -60,7 +60,12 @@ pub type Timeline {
   furthest: Size = 0,
 }
   claim @playhead.is_as_played(@plan)
-  claim every checkpoint in @checkpoints.snapshots { checkpoint.is_as_played(@plan) }
+  claim every checkpoint in @checkpoints.snapshots {
+    checkpoint.is_as_played(@plan) and checkpoint.frame <= @furthest
+  }
+  claim @playhead.frame <= @furthest < @plan.effect.frame_count
+  claim identical(@measured, world.bounds_through(@plan, @furthest))
+  claim bounds.has_no_nan(@measured) and world.frames_fit_in(@measured, @plan, @furthest)
   claim every method {
     identical(@plan, old @plan) and @checkpoints.budget == old @checkpoints.budget
   }
@@ -94,6 +99,9 @@ pub fn Timeline.frame(edit self, number: Int) -> Frame fails NoSuchFrame {
       and identical(result, frame.frame_of(played, @plan))
   }
 
+  // Nothing is drawn outside its bounds.
+  claim if succeeds { result.fits_in(result.bounds) }
+
   frame_count = @plan.effect.frame_count
   if not (0 <= number < frame_count) { fail NoSuchFrame { number, frame_count } }
   @seek(number)
@@ -103,6 +111,17 @@ pub fn Timeline.frame(edit self, number: Int) -> Frame fails NoSuchFrame {
 // Returns the bounds of all the frames together, or none if no frame has a particle. The first call
 // plays what hasn't been reached yet, which also leaves checkpoints all along it.
 pub fn Timeline.bounds(edit self) -> Bounds? {
+  spec frame_count = (old @plan).effect.frame_count
+
+  // They depend on nothing but the effect, bit for bit.
+  claim identical(result, world.bounds_through(@plan, frame_count - 1))
+
+  // Nothing in any frame is drawn outside them.
+  claim every number in 0..frame_count {
+    world.played_to(@plan, number) is some(played)
+      and if frame.frame_of(played, @plan) returns shown { shown.fits_in(result) }
+  }
+
   last = Int(@plan.effect.frame_count) - 1
   if @furthest < last { @seek(last) }
   @measured
@@ -118,6 +137,7 @@ pub fn Timeline.usage(self) -> Usage {
 
 // Plays to a frame from the nearest place before it: the playhead, a checkpoint or the start.
 fn Timeline.seek(edit self, number: Size) {
+  proved require number < @plan.effect.frame_count
   claim @playhead.frame == number
 
   is_rewind = number < @playhead.frame
@@ -141,7 +161,13 @@ fn Timeline.seek(edit self, number: Size) {
   while @playhead.frame < number {
     invariant @playhead.is_as_played(@plan)
       or (@playhead.frame < number and @playhead.plays_on_as_played(@plan))
-    invariant every checkpoint in @checkpoints.snapshots { checkpoint.is_as_played(@plan) }
+    invariant every checkpoint in @checkpoints.snapshots {
+      checkpoint.is_as_played(@plan) and checkpoint.frame <= @furthest
+    }
+
+    invariant @playhead.frame <= @furthest < @plan.effect.frame_count
+    invariant identical(@measured, world.bounds_through(@plan, @furthest))
+    invariant bounds.has_no_nan(@measured) and world.frames_fit_in(@measured, @plan, @furthest)
 
     @playhead.advance(@plan)
     @frames_simulated += 1

@@ -10,6 +10,8 @@ type Draw = color | size | angle | spin
 // The bits of each id that are used. They're narrowed in a loop of their own, so that the loops
 // that use them get vectors of the full width.
 pub inline fn seeds_of(block: Block) -> [u32; lane_count] {
+  claim every lane, id in block.id { result[lane] == u32.wrap(id) }
+
   var seeds = [u32(0); lane_count]
   for lane in 0..lane_count { seeds[lane] = u32.wrap(block.id[lane]) }
   seeds

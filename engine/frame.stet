@@ -2,13 +2,13 @@
 import parallel
 import splitmix
 import ./appearance
-import ./bounds { Bounds, Extents, union }
+import ./bounds { Bounds, Extents, Sprite, has_no_nan, page_fits_in, sprite_of, union }
 import ./color { Color }
 import ./geometry { Point }
 import ./lanes { Points, each_lane, has_lane }
 import ./plan { Kind, Plan }
-import ./page { Block, Page, lane_count, population }
-import ./world { World, least_crowd }
+import ./page { Block, Lane, Page, are_counted, lane_count, live_in, live_lanes, population }
+import ./world { World, least_crowd, pages_fit_in }
 
 // There's a layer for each of the effect's emitters, in their order. With no particles, there are
 // no bounds.
@@ -47,6 +47,19 @@ pub data Particle {
   age: F32,
 }
 
+spec fn Particle.sprite(self) -> Sprite {
+  Sprite { head: @position, tail: @streak_from, size: @size }
+}
+
+spec fn all_fit_in(bounds: Bounds?, particles: [Particle]) -> Bool {
+  every particle in particles { particle.sprite().fits_in(bounds) }
+}
+
+// Whether nothing in it is drawn outside some bounds.
+pub spec fn Frame.fits_in(self, bounds: Bounds?) -> Bool {
+  every layer in @layers { all_fit_in(bounds, layer.particles) }
+}
+
 pub fn Frame.particle_count(self) -> Size { @layers.sum(layer => layer.particles.size) }
 
 // Counts the births that were skipped at the particle limit, from frame 0 to this one.
@@ -80,21 +93,14 @@ fn Particle.words(self) -> [u64; 6] {
 fn bits_of_pair(a: F32, b: F32) -> u64 { u64(a.bits()) << 32 | b.bits() }
 
 pub fn frame_of(world: World, plan: Plan) -> Frame {
-  var layers = plan.effect.emitters.map(emitter => Layer { name: emitter.name })
-  for index, kind in plan.kinds {
-    edit layer = layers[kind.emitter]
-    layer.born += world.tallies[index].born
-    layer.skipped += world.tallies[index].skipped
+  claim result.number == world.frame and result.fits_in(result.bounds)
+  claim every bounds: Bounds? {
+    if pages_fit_in(bounds, world.pages, plan) { result.fits_in(bounds) }
   }
 
-  // A list is quickest to fill on one core, so each layer is one job. Giving it the place of its
-  // middle page sends it to the core that has most of its pages in its cache.
-  var jobs = List<[Page]>.filled(world.pages.size, []), start = 0
-  for pages in world.pages.chunks_by(page => plan.kinds[page.kind].emitter) {
-    jobs[start + pages.size / 2] = pages
-    start += pages.size
-  }
+  var layers = empty_layers(world, plan)
 
+  jobs = jobs_of(world.pages, plan)
   drawings = if population(world.pages) >= least_crowd {
     parallel.map(jobs, pages => draw(pages, plan))
   } else {
@@ -103,6 +109,14 @@ pub fn frame_of(world: World, plan: Plan) -> Frame {
 
   var bounds: Bounds? = none
   for at, drawing in take drawings {
+    invariant has_no_nan(bounds)
+    invariant every layer in layers { all_fit_in(bounds, layer.particles) }
+    invariant every outer: Bounds? {
+      if pages_fit_in(outer, world.pages, plan) {
+        every layer in layers { all_fit_in(outer, layer.particles) }
+      }
+    }
+
     if jobs[at].is_empty() { continue }
     bounds = union(bounds, drawing.bounds)
     layers[plan.kinds[world.pages[at].kind].emitter].particles = take drawing.particles
@@ -111,14 +125,57 @@ pub fn frame_of(world: World, plan: Plan) -> Frame {
   Frame { number: world.frame, layers, bounds }
 }
 
+fn empty_layers(world: World, plan: Plan) -> List<Layer> {
+  claim every layer in result { layer.particles.is_empty() }
+
+  var layers = plan.effect.emitters.map(emitter => Layer { name: emitter.name })
+  for index, kind in plan.kinds {
+    edit layer = layers[kind.emitter]
+    layer.born += world.tallies[index].born
+    layer.skipped += world.tallies[index].skipped
+  }
+
+  layers
+}
+
+// A list is quickest to fill on one core, so each layer is one job. Giving it the place of its
+// middle page sends it to the core that has most of its pages in its cache.
+fn jobs_of(pages: [Page], plan: Plan) -> List<[Page]> {
+  claim result.size == pages.size
+  claim every job in result {
+    every page in job {
+      any source in pages { identical(page, source) }
+    }
+  }
+
+  var jobs = List<[Page]>.filled(pages.size, []), start = 0
+  for job in pages.chunks_by(page => plan.kinds[page.kind].emitter) {
+    jobs[start + job.size / 2] = job
+    start += job.size
+  }
+
+  jobs
+}
+
 data Drawing { particles: List<Particle> = [], bounds: Bounds? = none }
 
 fn draw(pages: [Page], plan: Plan) -> Drawing {
+  claim has_no_nan(result.bounds) and all_fit_in(result.bounds, result.particles)
+  claim every bounds: Bounds? {
+    if pages_fit_in(bounds, pages, plan) { all_fit_in(bounds, result.particles) }
+  }
+
   var drawing = Drawing {}
   drawing.particles.reserve_exact(population(pages))
   for page in pages {
+    invariant has_no_nan(drawing.bounds) and all_fit_in(drawing.bounds, drawing.particles)
+    invariant every outer: Bounds? {
+      if pages_fit_in(outer, pages, plan) { all_fit_in(outer, drawing.particles) }
+    }
+
     bounds = add_particles(edit drawing.particles, page, plan.kinds[page.kind], plan.effect.shutter)
     drawing.bounds = union(drawing.bounds, bounds)
+    prove page_fits_in(drawing.bounds, page, plan.kinds[page.kind].look, plan.effect.shutter)
   }
 
   drawing
@@ -131,12 +188,32 @@ simd fn add_particles(
   kind: Kind,
   shutter: F32,
 ) -> Bounds? {
+  claim has_no_nan(result) and page_fits_in(result, page, kind.look, shutter)
+  claim every bounds: Bounds? {
+    if all_fit_in(bounds, old particles) and page_fits_in(bounds, page, kind.look, shutter) {
+      all_fit_in(bounds, particles)
+    }
+  }
+
   generation = u32(kind.generation)
   color_count = u32(kind.look.colors.size)
   var extents = Extents(), rows = Rows {}
   for at, block in page.blocks {
+    invariant extents.holds_blocks(page, at, kind.look, shutter)
+    invariant every bounds: Bounds? {
+      if all_fit_in(bounds, old particles) and page_fits_in(bounds, page, kind.look, shutter) {
+        all_fit_in(bounds, particles)
+      }
+    }
+
     (live, seeds) = (page.marks[at].live, appearance.seeds_of(block))
     for lane in 0..lane_count {
+      invariant extents.holds_blocks(page, at, kind.look, shutter)
+      invariant extents.holds_lanes(block, live, lane, kind.look, shutter)
+      invariant every done in 0..lane {
+        identical(rows.sprite(block, done), sprite_of(block, done, kind.look, shutter))
+      }
+
       age = appearance.age_of(block, lane)
       size = appearance.size(seeds[lane], age, kind.look)
       tail = appearance.streak_from(block, lane, shutter)
@@ -185,6 +262,10 @@ data Rows {
   tints: [u32; lane_count] = [0; lane_count],
 }
 
+spec fn Rows.sprite(self, block: Block, lane: Lane) -> Sprite {
+  Sprite { head: block.position.at(lane), tail: @tails.at(lane), size: @sizes[lane] }
+}
+
 inline fn Rows.push_to(
   self,
   edit particles: List<Particle>,
@@ -193,6 +274,14 @@ inline fn Rows.push_to(
   generation: u32,
   shade_of: fn(Int, Int) -> Color,
 ) {
+  claim every bounds: Bounds? {
+    if all_fit_in(bounds, old particles) and every lane in 0..lane_count {
+      not has_bit(live, lane) or @sprite(block, lane).fits_in(bounds)
+    } {
+      all_fit_in(bounds, particles)
+    }
+  }
+
   each_lane(live, lane => particles.push(Particle {
     id: block.id[lane],
     generation,

@@ -41,7 +41,7 @@ pub type Plan {
   pub readonly runs_per_page: Size where it > 0,
 }
   claim is_permutation(@by_priority, range_list(0, @kinds.size))
-  claim @effect.steps_per_frame > 0
+  claim @effect.frame_count > 0 and @effect.steps_per_frame > 0
 
 pub fn Plan.new(take effect: Effect, runs_per_page: Size = 256) -> Plan {
   check_effect(effect)

@@ -2,7 +2,7 @@
 import parallel
 import ./air { Air }
 import ./arrivals { Arrivals, Tally }
-import ./bounds { Bounds, bounds_of_page, union }
+import ./bounds { Bounds, bounds_of_page, has_no_nan, page_fits_in, union }
 import ./dynamics { Dynamics }
 import ./flight { fly }
 import ./packing { PackedPage, packed_bytes }
@@ -221,12 +221,24 @@ fn join_small_pages(edit pages: List<Page>, plan: Plan, step: ProofOnly<Int>) {
   }
 }
 
+pub spec fn pages_fit_in(bounds: Bounds?, pages: [Page], plan: Plan) -> Bool {
+  every page in pages {
+    if plan.kinds.get(page.kind) is some(kind) {
+      page_fits_in(bounds, page, kind.look, plan.effect.shutter)
+    }
+  }
+}
+
 // The bounds of its frame, which are quicker to get than the frame itself.
 pub fn World.bounds(self, plan: Plan) -> Bounds? {
+  claim has_no_nan(result) and pages_fit_in(result, @pages, plan)
+
+  of_pages =
+    map_pages(@pages, page => bounds_of_page(page, plan.kinds[page.kind].look, plan.effect.shutter))
   var bounds: Bounds? = none
-  for found in map_pages(@pages, page => {
-    bounds_of_page(page, plan.kinds[page.kind].look, plan.effect.shutter)
-  }) {
+  for at, found in of_pages {
+    invariant has_no_nan(bounds) and pages_fit_in(bounds, @pages[..at], plan)
+
     bounds = union(bounds, found)
   }
 
@@ -330,6 +342,20 @@ pub proof fn streaks_make_no_difference(world: World, plan: Plan) {
 // runs out of memory.
 pub spec fn played_to(plan: Plan, frame: Int) -> World? {
   if frame <= 0 { started(plan) } else { advanced(try played_to(plan, frame - 1), plan) }
+}
+
+// The bounds of the frames up to this one, taken in order.
+pub spec fn bounds_through(plan: Plan, frame: Int) -> Bounds? {
+  if frame < 0 { return none }
+  played = try played_to(plan, frame)
+  union(bounds_through(plan, frame - 1), played.bounds(plan))
+}
+
+// Whether the frames up to this one can be played, and all fit in some bounds.
+pub spec fn frames_fit_in(bounds: Bounds?, plan: Plan, last: Int) -> Bool {
+  every frame in 0..=last {
+    played_to(plan, frame) is some(played) and pages_fit_in(bounds, played.pages, plan)
+  }
 }
 
 fn started(plan: Plan) -> World? { World.at_start(plan) }
