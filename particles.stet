@@ -74,13 +74,15 @@ pub type Timeline {
 // never what a frame shows.
 pub fn Timeline.new(take effect: Effect, memory_budget: Size = 256 << 20) -> Timeline
     fails InvalidEffect {
-  claim if succeeds { result.checkpoints.budget == memory_budget }
+  claim if succeeds {
+    identical(result.plan.effect, effect) and result.checkpoints.budget == memory_budget
+  }
 
   Timeline.of(Plan(effect), memory_budget)
 }
 
 fn Timeline.of(take plan: Plan, memory_budget: Size) -> Timeline {
-  claim result.checkpoints.budget == memory_budget
+  claim identical(result.plan, plan) and result.checkpoints.budget == memory_budget
 
   playhead = World.at_start(plan)
   Timeline {
@@ -97,6 +99,15 @@ pub fn Timeline.frame(edit self, number: Int) -> Frame fails NoSuchFrame {
   claim if succeeds {
     world.played_to(@plan, number) is some(played)
       and identical(result, frame.frame_of(played, @plan))
+  }
+
+  // There are never more particles than the limit, and each that was due was born or skipped.
+  claim if succeeds {
+    frame.particles_in(result.layers) <= @plan.effect.particle_limit
+  }
+
+  claim if succeeds {
+    result.number == number and result.counts_births(@plan.effect)
   }
 
   // Nothing is drawn outside its bounds.

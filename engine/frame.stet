@@ -4,10 +4,12 @@ import splitmix
 import ./appearance
 import ./bounds { Bounds, Extents, Sprite, has_no_nan, page_fits_in, sprite_of, union }
 import ./color { Color }
+import ./effect { Effect, Emitter }
 import ./geometry { Point }
 import ./lanes { Points, each_lane, has_lane }
-import ./plan { Kind, Plan }
-import ./page { Block, Lane, Page, are_counted, lane_count, live_in, live_lanes, population }
+import ./plan { Kind, Plan, own_kinds }
+import ./release { due_by }
+import ./page { Block, Lane, Page, lane_count, live_in, live_lanes, population }
 import ./world { World, least_crowd, pages_fit_in }
 
 // There's a layer for each of the effect's emitters, in their order. With no particles, there are
@@ -92,14 +94,34 @@ fn Particle.words(self) -> [u64; 6] {
 
 fn bits_of_pair(a: F32, b: F32) -> u64 { u64(a.bits()) << 32 | b.bits() }
 
+pub spec fn particles_in(layers: [Layer]) -> Int { layers.sum(layer => layer.particles.size) }
+
+// Whether each particle that was due by its frame is counted, as born or as skipped. If an emitter
+// has bursts, its layer counts their pieces too.
+pub spec fn Frame.counts_births(self, effect: Effect) -> Bool {
+  @layers.size == effect.emitters.size and every at, emitter in effect.emitters {
+    @layers[at].counts(due_by(@number, emitter, effect.steps_per_frame), emitter)
+  }
+}
+
+spec fn Layer.counts(self, due: Int, emitter: Emitter) -> Bool {
+  @born >= 0
+    and @skipped >= 0
+    and if emitter.bursts.is_empty() { @born + @skipped == due } else { @born + @skipped >= due }
+}
+
 pub fn frame_of(world: World, plan: Plan) -> Frame {
+  claim if world.is_sound(plan) {
+    particles_in(result.layers) <= plan.effect.particle_limit and result.counts_births(plan.effect)
+  }
+
   claim result.number == world.frame and result.fits_in(result.bounds)
   claim every bounds: Bounds? {
     if pages_fit_in(bounds, world.pages, plan) { result.fits_in(bounds) }
   }
 
   var layers = empty_layers(world, plan)
-
+  spec empty = layers
   jobs = jobs_of(world.pages, plan)
   drawings = if population(world.pages) >= least_crowd {
     parallel.map(jobs, pages => draw(pages, plan))
@@ -110,6 +132,12 @@ pub fn frame_of(world: World, plan: Plan) -> Frame {
   var bounds: Bounds? = none
   for at, drawing in take drawings {
     invariant has_no_nan(bounds)
+    invariant layers.size == empty.size
+    invariant every i, layer in layers {
+      layer.born == empty[i].born and layer.skipped == empty[i].skipped
+    }
+
+    invariant particles_in(layers) <= jobs[..at].sum(job => lanes_in(job))
     invariant every layer in layers { all_fit_in(bounds, layer.particles) }
     invariant every outer: Bounds? {
       if pages_fit_in(outer, world.pages, plan) {
@@ -122,14 +150,36 @@ pub fn frame_of(world: World, plan: Plan) -> Frame {
     layers[plan.kinds[world.pages[at].kind].emitter].particles = take drawing.particles
   }
 
+  prove if world.is_sound(plan) { lanes_in(world.pages) == live_in(world.pages) }
   Frame { number: world.frame, layers, bounds }
 }
 
 fn empty_layers(world: World, plan: Plan) -> List<Layer> {
   claim every layer in result { layer.particles.is_empty() }
+  claim if world.is_sound(plan) {
+    Frame { number: world.frame, layers: result, bounds: none }.counts_births(plan.effect)
+  }
 
   var layers = plan.effect.emitters.map(emitter => Layer { name: emitter.name })
   for index, kind in plan.kinds {
+    invariant layers.size == plan.effect.emitters.size
+    invariant if world.is_sound(plan) {
+      every at, emitter in plan.effect.emitters {
+        is_counted = own_kinds(plan.kinds[..index], at) > 0
+        layers[at].counts(
+          if is_counted { due_by(world.frame, emitter, plan.effect.steps_per_frame) } else { 0 },
+          emitter,
+        )
+      }
+    }
+
+    prove own_kinds(plan.kinds[..index + 1], kind.emitter) <= 1
+    proof release.counts_by_frame(
+      kind.release,
+      plan.effect.emitters[kind.emitter],
+      plan.effect.steps_per_frame,
+      world.frame,
+    )
     edit layer = layers[kind.emitter]
     layer.born += world.tallies[index].born
     layer.skipped += world.tallies[index].skipped
@@ -141,25 +191,32 @@ fn empty_layers(world: World, plan: Plan) -> List<Layer> {
 // A list is quickest to fill on one core, so each layer is one job. Giving it the place of its
 // middle page sends it to the core that has most of its pages in its cache.
 fn jobs_of(pages: [Page], plan: Plan) -> List<[Page]> {
-  claim result.size == pages.size
+  claim result.size == pages.size and result.sum(job => lanes_in(job)) <= lanes_in(pages)
   claim every job in result {
     every page in job {
       any source in pages { identical(page, source) }
     }
   }
 
-  var jobs = List<[Page]>.filled(pages.size, []), start = 0
-  for job in pages.chunks_by(page => plan.kinds[page.kind].emitter) {
-    jobs[start + job.size / 2] = job
-    start += job.size
+  var jobs = List<[Page]>.filled(pages.size, []), start: Size = 0
+  for end in 1..=pages.size {
+    invariant start < end and jobs.sum(job => lanes_in(job)) <= lanes_in(pages[..start])
+
+    emitter = plan.kinds[pages[start].kind].emitter
+    if pages.get(end) is some(next) and plan.kinds[next.kind].emitter == emitter { continue }
+    jobs[(start + end) / 2] = pages[start..end]
+    start = end
   }
 
   jobs
 }
 
+spec fn lanes_in(pages: [Page]) -> Int { pages.sum(page => live_lanes(page.marks)) }
+
 data Drawing { particles: List<Particle> = [], bounds: Bounds? = none }
 
 fn draw(pages: [Page], plan: Plan) -> Drawing {
+  claim result.particles.size <= lanes_in(pages)
   claim has_no_nan(result.bounds) and all_fit_in(result.bounds, result.particles)
   claim every bounds: Bounds? {
     if pages_fit_in(bounds, pages, plan) { all_fit_in(bounds, result.particles) }
@@ -167,7 +224,8 @@ fn draw(pages: [Page], plan: Plan) -> Drawing {
 
   var drawing = Drawing {}
   drawing.particles.reserve_exact(population(pages))
-  for page in pages {
+  for at, page in pages {
+    invariant drawing.particles.size <= lanes_in(pages[..at])
     invariant has_no_nan(drawing.bounds) and all_fit_in(drawing.bounds, drawing.particles)
     invariant every outer: Bounds? {
       if pages_fit_in(outer, pages, plan) { all_fit_in(outer, drawing.particles) }
@@ -188,6 +246,7 @@ simd fn add_particles(
   kind: Kind,
   shutter: F32,
 ) -> Bounds? {
+  claim particles.size <= old particles.size + live_lanes(page.marks)
   claim has_no_nan(result) and page_fits_in(result, page, kind.look, shutter)
   claim every bounds: Bounds? {
     if all_fit_in(bounds, old particles) and page_fits_in(bounds, page, kind.look, shutter) {
@@ -199,6 +258,8 @@ simd fn add_particles(
   color_count = u32(kind.look.colors.size)
   var extents = Extents(), rows = Rows {}
   for at, block in page.blocks {
+    invariant at <= page.marks.size
+      and particles.size == old particles.size + live_lanes(page.marks[..at])
     invariant extents.holds_blocks(page, at, kind.look, shutter)
     invariant every bounds: Bounds? {
       if all_fit_in(bounds, old particles) and page_fits_in(bounds, page, kind.look, shutter) {
@@ -274,6 +335,7 @@ inline fn Rows.push_to(
   generation: u32,
   shade_of: fn(Int, Int) -> Color,
 ) {
+  claim particles.size == old particles.size + live.count_ones()
   claim every bounds: Bounds? {
     if all_fit_in(bounds, old particles) and every lane in 0..lane_count {
       not has_bit(live, lane) or @sprite(block, lane).fits_in(bounds)

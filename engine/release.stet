@@ -22,10 +22,14 @@ pub type Release {
       and 0 <= ((Int(@high_bits) << 32) + @low_bits) * @count - (Int(@spare_steps) << 64) < @count
   }
 
+pub spec fn Release.is_of(self, emitter: Emitter, steps_per_frame: u8) -> Bool {
+  @count == emitter.count
+    and @start == emitter.start_frame * steps_per_frame
+    and @steps == emitter.duration * steps_per_frame
+}
+
 pub fn Release.of(emitter: Emitter, steps_per_frame: u8) -> Release {
-  claim result.count == emitter.count
-  claim result.start == emitter.start_frame * steps_per_frame
-  claim result.steps == emitter.duration * steps_per_frame
+  claim result.is_of(emitter, steps_per_frame)
 
   count = emitter.count
   start = Int(emitter.start_frame) * steps_per_frame
@@ -100,6 +104,33 @@ inline fn Release.carried(self, nth: u32) -> u32 {
   prove nth * fraction == ((nth * @high_bits) << 32) + nth * @low_bits
 
   u32((u64(nth) * @high_bits + ((u64(nth) * @low_bits) >> 32)) >> 32)
+}
+
+// How many of an emitter's particles are due by a frame, in terms of its settings alone.
+pub spec fn due_by(frame: Int, emitter: Emitter, steps_per_frame: u8) -> Int {
+  opaque
+
+  range_list(0, emitter.count).count(nth => {
+    nth * (emitter.duration * steps_per_frame) / emitter.count
+      <= (frame - emitter.start_frame) * steps_per_frame
+  })
+}
+
+pub proof fn counts_by_frame(release: Release, emitter: Emitter, steps_per_frame: u8, frame: Int) {
+  require release.is_of(emitter, steps_per_frame)
+  claim release.count_before(frame * steps_per_frame + 1) == due_by(frame, emitter, steps_per_frame)
+
+  due = release.count_before(frame * steps_per_frame + 1)
+  prove range_list(0, due).count(nth => nth < due) == due
+  prove range_list(due, emitter.count).count(nth => nth < due) == 0
+  prove range_list(0, emitter.count).count(nth => nth < due) == due
+  prove every nth in 0..emitter.count {
+    (nth < due)
+      == (nth * (emitter.duration * steps_per_frame) / emitter.count
+        <= (frame - emitter.start_frame) * steps_per_frame)
+  }
+
+  unfold due_by(frame, emitter, steps_per_frame)
 }
 
 proof fn fraction_is_exact(nth: Int, spare: Int, count: Int, fraction: Int) {
