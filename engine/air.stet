@@ -1,15 +1,15 @@
 // The air at one moment. Wind and swirls move the air, and drag makes particles follow it.
-import ./effect { Effect }
 import ./geometry { Point }
 import ./keyframes { number_at, point_at }
+import ./stage { Stage }
 
 pub data Air { wind: Point, vortices: List<Vortex>, drag: F32 }
 
 // A swirl at one moment.
 pub data Vortex { center: Point, radius_squared: F32, strength: F32 }
 
-pub fn Air.at(effect: Effect, frame: F64) -> Air {
-  vortices = effect.swirls.map(swirl => Vortex {
+pub fn Air.at(stage: Stage, frame: F64) -> Air {
+  vortices = stage.swirls.map(swirl => Vortex {
     center: point_at(swirl.center, frame) else panic("a checked swirl has a center"),
     radius_squared: swirl.radius * swirl.radius,
     strength: 2.0 * swirl.radius
@@ -17,9 +17,9 @@ pub fn Air.at(effect: Effect, frame: F64) -> Air {
   })
 
   Air {
-    wind: point_at(effect.wind, frame) else Point {},
+    wind: point_at(stage.wind, frame) else Point {},
     vortices,
-    drag: number_at(effect.drag, frame) else 1.0,
+    drag: number_at(stage.drag, frame) else 1.0,
   }
 }
 

@@ -1,5 +1,5 @@
 // Decides which of one step's births there's room for, and which page each goes in.
-import ./births { Births, pieces_per_landing }
+import ./births { Births }
 import ./limit { Request, share_room }
 import ./page {
   Litter, Page, are_counted, are_in_order, litter_size, live_in, population, run_size,
@@ -26,17 +26,17 @@ pub spec fn Arrivals.suits(self, page: Page, at: Int, plan: Plan, step: Int) -> 
   @shares.get(at) is some(share)
     and plan.kinds.get(page.kind) is some(kind)
     and @births.get(page.kind) is some(births)
-    and births.are_of(kind, step)
+    and births.are_of(kind.breed, step)
     and share.first + share.count <= births.count
 }
 
 // How many births of a kind are due at a step, given the pages that have just flown.
-pub spec fn due_count(pages: [Page], plan: Plan, kind: Kind, step: Int) -> Int {
-  if kind.generation == 0 {
-    return kind.release.count_before(step + 1) - kind.release.count_before(step)
+pub spec fn due_count(pages: [Page], kind: Kind, step: Int) -> Int {
+  if kind.breed.generation == 0 {
+    return kind.breed.release.count_before(step + 1) - kind.breed.release.count_before(step)
   }
 
-  pages.sum(page => landings_of(page, kind.parents)) * pieces_per_landing(plan.effect, kind)
+  pages.sum(page => landings_of(page, kind.parents)) * kind.breed.pieces
 }
 
 spec fn landings_of(page: Page, kind: Size?) -> Int {
@@ -62,7 +62,7 @@ pub fn Arrivals.admit(
   // Each birth that's due is counted once, as born or as skipped.
   claim every at, kind in plan.kinds {
     (born, skipped) = (tallies[at].born - before[at].born, tallies[at].skipped - before[at].skipped)
-    born >= 0 and skipped >= 0 and born + skipped == due_count(old pages, plan, kind, step)
+    born >= 0 and skipped >= 0 and born + skipped == due_count(old pages, kind, step)
   }
 
   // Those that are counted as born are all given to pages, and they fit within the limit.
@@ -84,8 +84,8 @@ pub fn Arrivals.admit(
   for at, kind in plan.kinds {
     invariant births.size == at
     invariant every done in 0..at {
-      births[done].count == due_count(pages, plan, plan.kinds[done], step)
-        and births[done].are_of(plan.kinds[done], step)
+      births[done].count == due_count(pages, plan.kinds[done], step)
+        and births[done].are_of(plan.kinds[done].breed, step)
     }
 
     births.push(due_births(pages, plan, kind, step))
@@ -124,9 +124,9 @@ pub fn Arrivals.admit(
 
 fn due_births(pages: [Page], plan: Plan, kind: Kind, step: Int) -> Births {
   proved require are_in_order(pages, plan.kinds.size)
-  claim result.count == due_count(pages, plan, kind, step) and result.are_of(kind, step)
+  claim result.count == due_count(pages, kind, step) and result.are_of(kind.breed, step)
 
-  if kind.generation == 0 { return Births.from_emitter(kind, step) }
+  if kind.breed.generation == 0 { return Births.from_emitter(kind.breed, step) }
   parents = kind.parents else panic("a plan links each burst to its parents")
   (start, end) = (start_of(pages, parents), start_of(pages, parents + 1))
   landings = pages[start..end].flat_map(page => page.landings)
@@ -137,7 +137,7 @@ fn due_births(pages: [Page], plan: Plan, kind: Kind, step: Int) -> Births {
     prove pages[end..].sum(page => landings_of(page, kind.parents)) == 0
   }
 
-  Births.from_landings(plan.effect, kind, landings)
+  Births.from_landings(kind.breed, landings)
 }
 
 fn start_of(pages: [Page], kind: Size) -> Size {
@@ -220,7 +220,7 @@ fn share_out(
     if are_explained(old pages, plan, step) { are_explained(pages, plan, step) }
   }
 
-  page_size = plan.runs_per_page * run_size
+  page_size = plan.stage.runs_per_page * run_size
   var given: Size = 0
   for at in shares.size..pages.size {
     invariant shares.size == at and given <= count
@@ -289,7 +289,7 @@ pub fn Arrivals.refill(self, edit page: Page, at: Size, plan: Plan) {
       }
     }
 
-    @births[page.kind].make(edit litter, plan.effect, plan.kinds[page.kind], first + done)
+    @births[page.kind].make(edit litter, plan.kinds[page.kind].breed, first + done)
     size = min(count - done, litter_size)
     full_blocks = page.add(litter, size, full_blocks)
     done += size

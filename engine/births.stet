@@ -1,56 +1,49 @@
 // Which particles are due at a step, and how each one starts.
 import masks
+import ./breed { Breed }
 import ./chance { child_id, draw, fraction_of, lane_stream_step, scatter }
-import ./effect { Effect }
 import ./geometry { Point, heading, up }
 import ./lanes { Points }
 import ./limit { BirthCount }
 import ./page { Block, Landing, Litter, Particles, lane_count, litter_size }
-import ./plan { Kind }
 import ./traits { Cohort, bits_for, drag_for, life_for, traits_of }
 
 // The births of one kind that are due at one step, whether or not there's room for them.
 pub type Births { pub readonly count: BirthCount, source: Source }
 
 // An emitter's births are numbered on from those before them. A burst has so many at each landing.
-type Source = emitter(Size) | burst(u32, List<Landing>)
+type Source = emitter(Size) | burst(List<Landing>)
 
-pub spec fn Births.are_of(self, kind: Kind, step: Int) -> Bool {
+pub spec fn Births.are_of(self, breed: Breed, step: Int) -> Bool {
   match @source {
-    :emitter(earlier) => kind.generation == 0
-      and earlier == kind.release.count_before(step)
-      and earlier + @count == kind.release.count_before(step + 1)
-    :burst(_, _) => kind.generation > 0
+    :emitter(earlier) => breed.generation == 0
+      and earlier == breed.release.count_before(step)
+      and earlier + @count == breed.release.count_before(step + 1)
+    :burst(_) => breed.generation > 0
   }
 }
 
-pub fn Births.from_emitter(kind: Kind, step: Int) -> Births {
-  claim if kind.generation == 0 { result.are_of(kind, step) }
-  claim result.count == kind.release.count_before(step + 1) - kind.release.count_before(step)
+pub fn Births.from_emitter(breed: Breed, step: Int) -> Births {
+  claim if breed.generation == 0 { result.are_of(breed, step) }
+  claim result.count == breed.release.count_before(step + 1) - breed.release.count_before(step)
 
-  earlier = kind.release.due_before(step)
-  Births { count: kind.release.due_before(step + 1) - earlier, source: :emitter(earlier) }
+  earlier = breed.release.due_before(step)
+  Births { count: breed.release.due_before(step + 1) - earlier, source: :emitter(earlier) }
 }
 
-pub fn Births.from_landings(effect: Effect, kind: Kind, take landings: List<Landing>) -> Births {
-  claim every step: Int { result.are_of(kind, step) }
-  claim result.count == landings.size * pieces_per_landing(effect, kind)
+pub fn Births.from_landings(breed: Breed, take landings: List<Landing>) -> Births {
+  claim every step: Int { result.are_of(breed, step) == (breed.generation > 0) }
+  claim result.count == landings.size * breed.pieces
 
-  pieces = effect.emitters[kind.emitter].bursts[kind.generation - 1].count
-  Births { count: landings.size * pieces, source: :burst(pieces, landings) }
-}
-
-pub spec fn pieces_per_landing(effect: Effect, kind: Kind) -> Int {
-  emitter = effect.emitters.get(kind.emitter) else return 0
-  emitter.bursts.get(kind.generation - 1)?.count else 0
+  Births { count: landings.size * breed.pieces, source: :burst(landings) }
 }
 
 // Makes the births from `first` on. Lanes beyond the last birth are left with anything in them.
-pub simd fn Births.make(self, edit litter: Litter, effect: Effect, kind: Kind, first: Size) {
+pub simd fn Births.make(self, edit litter: Litter, breed: Breed, first: Size) {
   require first < @count
   claim every step: Int {
-    if @are_of(kind, step) {
-      Cohort { effect, kind, step }.explains_first(litter.particles, @count - first)
+    if @are_of(breed, step) {
+      Cohort { breed, step }.explains_first(litter.particles, @count - first)
     }
   }
 
@@ -59,8 +52,9 @@ pub simd fn Births.make(self, edit litter: Litter, effect: Effect, kind: Kind, f
   // The unit vector that a direction of 0 stands for.
   var outward = Points { x: [up.x; litter_size], y: [up.y; litter_size] }
   match @source {
-    :emitter(earlier) => emit(edit born, effect, kind, u32(earlier + first))
-    :burst(pieces, landings) => {
+    :emitter(earlier) => emit(edit born, breed, u32(earlier + first))
+    :burst(landings) => {
+      pieces = breed.pieces
       var parents = [u64(0); litter_size], nths = [u32(0); litter_size]
       var at = first / pieces, nth = u32(first % pieces)
       for lane in 0..min(@count - first, litter_size) {
@@ -75,77 +69,79 @@ pub simd fn Births.make(self, edit litter: Litter, effect: Effect, kind: Kind, f
     }
   }
 
-  motion = kind.motion
-  (aims, speeds) = (draws(born.id, kind, :aim), draws(born.id, kind, :speed))
+  motion = breed.motion
+  (aims, speeds) = (draws(born.id, breed, :aim), draws(born.id, breed, :speed))
   for lane in 0..litter_size {
     aim = heading(motion.direction + scatter(aims[lane], motion.spread))
     direction = outward.at(lane).quarter_turn() * aim.x - outward.at(lane) * aim.y
     born.velocity.set(lane, direction * motion.speed.at(fraction_of(speeds[lane])))
   }
 
-  give_traits(edit born, effect, kind)
+  give_traits(edit born, breed)
   (born.previous, born.steps_left, born.gust) = (born.position, born.life, Points {})
-  fragility = draws(born.id, kind, :fragility)
-  litter.fragile = masks.bitmask_x16(lane => fraction_of(fragility[lane]) < kind.burst_chance)
+  fragility = draws(born.id, breed, :fragility)
+  litter.fragile = masks.bitmask_x16(lane => fraction_of(fragility[lane]) < breed.burst_chance)
 }
 
 // `first` is the first lane's serial number.
-inline fn emit(edit born: Particles<litter_size>, effect: Effect, kind: Kind, first: u32) {
+inline fn emit(edit born: Particles<litter_size>, breed: Breed, first: u32) {
   claim every lane, serial in born.serial {
     serial == first +% u32(lane)
-      and born.id[lane] == child_id(kind.emitter_id, serial)
-      and identical(born.next_move[lane], kind.release.first_move(serial))
+      and born.id[lane] == child_id(breed.emitter_id, serial)
+      and identical(born.next_move[lane], breed.release.first_move(serial))
   }
 
-  emitter = effect.emitters[kind.emitter]
   for lane in 0..litter_size { born.serial[lane] = first +% u32(lane) }
-  for lane in 0..litter_size { born.id[lane] = child_id(kind.emitter_id, born.serial[lane]) }
   for lane in 0..litter_size {
-    born.next_move[lane] = kind.release.first_move(born.serial[lane])
+    born.id[lane] = child_id(breed.emitter_id, born.serial[lane])
   }
 
-  (across, down) = (draws(born.id, kind, :across), draws(born.id, kind, :down))
   for lane in 0..litter_size {
-    offset = Point(scatter(across[lane], emitter.width), scatter(down[lane], emitter.height))
-    born.position.set(lane, emitter.position + offset)
+    born.next_move[lane] = breed.release.first_move(born.serial[lane])
+  }
+
+  (across, down) = (draws(born.id, breed, :across), draws(born.id, breed, :down))
+  for lane in 0..litter_size {
+    offset = Point(scatter(across[lane], breed.width), scatter(down[lane], breed.height))
+    born.position.set(lane, breed.position + offset)
   }
 }
 
 // Works out the rest of what particles were born with, as it stands at a step. An emitter's own
 // only need their serial numbers, and pieces need their ids and the steps that they have left.
 // `elders` is how many of the emitter's were due before that step.
-pub inline fn recall(edit block: Block, effect: Effect, kind: Kind, step: Int, elders: u32) {
-  spec cohort = Cohort { effect, kind, step }
+pub inline fn recall(edit block: Block, breed: Breed, step: Int, elders: u32) {
+  spec cohort = Cohort { breed, step }
 
-  proved require elders == kind.release.count_before(step)
+  proved require elders == breed.release.count_before(step)
   claim every lane in 0..lane_count {
     if cohort.could_hold(traits_of(old block, lane)) { cohort.explains(traits_of(block, lane)) }
   }
 
-  claim if kind.generation == 0 {
+  claim if breed.generation == 0 {
     block.serial == old block.serial
   } else {
     block.id == old block.id and block.steps_left == old block.steps_left
   }
 
-  if kind.generation == 0 {
+  if breed.generation == 0 {
     for lane in 0..lane_count {
-      block.id[lane] = child_id(kind.emitter_id, block.serial[lane])
+      block.id[lane] = child_id(breed.emitter_id, block.serial[lane])
     }
   }
 
-  give_traits(edit block, effect, kind)
-  if kind.generation == 0 {
+  give_traits(edit block, breed)
+  if breed.generation == 0 {
     for lane in 0..lane_count {
-      first_move = kind.release.first_move(block.serial[lane])
-      block.steps_left[lane] = block.life[lane] -% kind.release.age_at(step, block.serial[lane])
+      first_move = breed.release.first_move(block.serial[lane])
+      block.steps_left[lane] = block.life[lane] -% breed.release.age_at(step, block.serial[lane])
       block.next_move[lane] = if block.serial[lane] < elders { 1.0 } else { first_move }
     }
   } else {
     (block.next_move, block.serial) = ([1.0; lane_count], [0; lane_count])
   }
 
-  if not kind.flutters() { return }
+  if not breed.flutters() { return }
   for lane in 0..lane_count {
     age = u32.wrap(block.life[lane] -% block.steps_left[lane])
     block.stream[lane] +%= age *% lane_stream_step
@@ -153,32 +149,32 @@ pub inline fn recall(edit block: Block, effect: Effect, kind: Kind, step: Int, e
 }
 
 // Works out each particle's life, drag and first stream from its id.
-inline fn give_traits<n>(edit particles: Particles<n>, effect: Effect, kind: Kind) {
+inline fn give_traits<n>(edit particles: Particles<n>, breed: Breed) {
   claim every lane, id in particles.id {
-    particles.life[lane] == life_for(id, effect, kind)
-      and identical(particles.drag[lane], drag_for(id, kind))
-      and particles.stream[lane] == bits_for(id, kind, :stream)
+    particles.life[lane] == life_for(id, breed)
+      and identical(particles.drag[lane], drag_for(id, breed))
+      and particles.stream[lane] == bits_for(id, breed, :stream)
   }
 
-  (lives, drags) = (draws(particles.id, kind, :life), draws(particles.id, kind, :drag))
-  steps_per_second = effect.steps_per_second()
+  (lives, drags) = (draws(particles.id, breed, :life), draws(particles.id, breed, :drag))
+  steps_per_second = breed.steps_per_second
   for lane in 0..n {
-    life = (kind.motion.life.at(fraction_of(lives[lane])) * steps_per_second).round_half_even()
+    life = (breed.motion.life.at(fraction_of(lives[lane])) * steps_per_second).round_half_even()
     particles.life[lane] = max(i32(life), 1)
-    prove particles.life[lane] == life_for(particles.id[lane], effect, kind)
-    particles.drag[lane] = kind.motion.drag.at(fraction_of(drags[lane]))
+    prove particles.life[lane] == life_for(particles.id[lane], breed)
+    particles.drag[lane] = breed.motion.drag.at(fraction_of(drags[lane]))
   }
 
-  particles.stream = draws(particles.id, kind, :stream)
+  particles.stream = draws(particles.id, breed, :stream)
 }
 
 // The choices that are made at a birth, in order. A piece starts from its aim.
 pub type Choice = across | down | aim | speed | life | drag | stream | fragility
 
-inline fn draws<n>(ids: [u64; n], kind: Kind, choice: Choice) -> [u32; n] {
-  claim every lane in 0..n { result[lane] == bits_for(ids[lane], kind, choice) }
+inline fn draws<n>(ids: [u64; n], breed: Breed, choice: Choice) -> [u32; n] {
+  claim every lane in 0..n { result[lane] == bits_for(ids[lane], breed, choice) }
 
-  nth = Int(choice) - if kind.generation > 0 { Int(Choice.aim) } else { 0 }
+  nth = Int(choice) - if breed.generation > 0 { Int(Choice.aim) } else { 0 }
   var bits = [u32(0); n]
   for lane in 0..n { bits[lane] = draw(ids[lane], nth) }
   bits

@@ -1,5 +1,5 @@
 import ./chance { Between }
-import ./effect { Emitter, Motion }
+import ./effect { Effect, Emitter, Motion }
 import ./plan { Plan }
 
 fn plan_of(emitter: Emitter, steps_per_frame: u8 = 2) -> Plan {
@@ -7,13 +7,13 @@ fn plan_of(emitter: Emitter, steps_per_frame: u8 = 2) -> Plan {
 }
 
 fn Plan.due_by_step(self) -> List<Int> {
-  List.filled_by(8, step => Births.from_emitter(@kinds[0], step).count)
+  List.filled_by(8, step => Births.from_emitter(@kinds[0].breed, step).count)
 }
 
 // The emitter's particles from the nth on.
 fn Plan.litter(self, nth: Size) -> Particles<litter_size> {
   var litter = Litter {}
-  Births { count: 1, source: :emitter(nth) }.make(edit litter, @effect, @kinds[0], 0)
+  Births { count: 1, source: :emitter(nth) }.make(edit litter, @kinds[0].breed, 0)
   litter.particles
 }
 

@@ -3,11 +3,12 @@ import parallel
 import splitmix
 import ./appearance
 import ./bounds { Bounds, Extents, Sprite, has_no_nan, page_fits_in, sprite_of, union }
+import ./breed { Breed }
 import ./color { Color }
 import ./effect { Effect, Emitter }
 import ./geometry { Point }
 import ./lanes { Points, each_lane, has_lane }
-import ./plan { Kind, Plan, own_kinds }
+import ./plan { Plan, own_kinds }
 import ./release { due_by }
 import ./page { Block, Lane, Page, lane_count, live_in, live_lanes, population }
 import ./world { World, least_crowd, pages_fit_in }
@@ -175,7 +176,7 @@ fn empty_layers(world: World, plan: Plan) -> List<Layer> {
 
     prove own_kinds(plan.kinds[..index + 1], kind.emitter) <= 1
     proof release.counts_by_frame(
-      kind.release,
+      kind.breed.release,
       plan.effect.emitters[kind.emitter],
       plan.effect.steps_per_frame,
       world.frame,
@@ -231,9 +232,10 @@ fn draw(pages: [Page], plan: Plan) -> Drawing {
       if pages_fit_in(outer, pages, plan) { all_fit_in(outer, drawing.particles) }
     }
 
-    bounds = add_particles(edit drawing.particles, page, plan.kinds[page.kind], plan.effect.shutter)
+    bounds =
+      add_particles(edit drawing.particles, page, plan.kinds[page.kind].breed, plan.effect.shutter)
     drawing.bounds = union(drawing.bounds, bounds)
-    prove page_fits_in(drawing.bounds, page, plan.kinds[page.kind].look, plan.effect.shutter)
+    prove page_fits_in(drawing.bounds, page, plan.kinds[page.kind].breed.look, plan.effect.shutter)
   }
 
   drawing
@@ -243,45 +245,45 @@ fn draw(pages: [Page], plan: Plan) -> Drawing {
 simd fn add_particles(
   edit particles: List<Particle>,
   page: Page,
-  kind: Kind,
+  breed: Breed,
   shutter: F32,
 ) -> Bounds? {
   claim particles.size <= old particles.size + live_lanes(page.marks)
-  claim has_no_nan(result) and page_fits_in(result, page, kind.look, shutter)
+  claim has_no_nan(result) and page_fits_in(result, page, breed.look, shutter)
   claim every bounds: Bounds? {
-    if all_fit_in(bounds, old particles) and page_fits_in(bounds, page, kind.look, shutter) {
+    if all_fit_in(bounds, old particles) and page_fits_in(bounds, page, breed.look, shutter) {
       all_fit_in(bounds, particles)
     }
   }
 
-  generation = u32(kind.generation)
-  color_count = u32(kind.look.colors.size)
+  generation = u32(breed.generation)
+  color_count = u32(breed.look.colors.size)
   var extents = Extents(), rows = Rows {}
   for at, block in page.blocks {
     invariant at <= page.marks.size
       and particles.size == old particles.size + live_lanes(page.marks[..at])
-    invariant extents.holds_blocks(page, at, kind.look, shutter)
+    invariant extents.holds_blocks(page, at, breed.look, shutter)
     invariant every bounds: Bounds? {
-      if all_fit_in(bounds, old particles) and page_fits_in(bounds, page, kind.look, shutter) {
+      if all_fit_in(bounds, old particles) and page_fits_in(bounds, page, breed.look, shutter) {
         all_fit_in(bounds, particles)
       }
     }
 
     (live, seeds) = (page.marks[at].live, appearance.seeds_of(block))
     for lane in 0..lane_count {
-      invariant extents.holds_blocks(page, at, kind.look, shutter)
-      invariant extents.holds_lanes(block, live, lane, kind.look, shutter)
+      invariant extents.holds_blocks(page, at, breed.look, shutter)
+      invariant extents.holds_lanes(block, live, lane, breed.look, shutter)
       invariant every done in 0..lane {
-        identical(rows.sprite(block, done), sprite_of(block, done, kind.look, shutter))
+        identical(rows.sprite(block, done), sprite_of(block, done, breed.look, shutter))
       }
 
       age = appearance.age_of(block, lane)
-      size = appearance.size(seeds[lane], age, kind.look)
+      size = appearance.size(seeds[lane], age, breed.look)
       tail = appearance.streak_from(block, lane, shutter)
       extents.widen(lane, has_lane(live, lane), block.position.at(lane), tail, size)
       (rows.ages[lane], rows.sizes[lane]) = (age, size)
       rows.tails.set(lane, tail)
-      rows.angles[lane] = appearance.angle(seeds[lane], block.airtime[lane], kind.look)
+      rows.angles[lane] = appearance.angle(seeds[lane], block.airtime[lane], breed.look)
 
       // A vacant lane's age could be anything.
       rows.tints[lane] = u32((age * 255.0 + 0.5).to_int_clamped(0, 255))
@@ -291,7 +293,7 @@ simd fn add_particles(
       rows.colors[lane] = appearance.color_index(seeds[lane], color_count)
     }
 
-    if kind.shades is some(shades) {
+    if breed.shades is some(shades) {
       rows.push_to(
         edit particles,
         block,
@@ -305,7 +307,7 @@ simd fn add_particles(
         block,
         live,
         generation,
-        (color, tint) => kind.look.colors[color].tinted(kind.tints[tint]),
+        (color, tint) => breed.look.colors[color].tinted(breed.tints[tint]),
       )
     }
   }

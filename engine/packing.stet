@@ -4,10 +4,9 @@
 // the streaks, so an unpacked page has to be advanced by a frame before it's shown. All else comes
 // back bit for bit, even in vacant lanes.
 import ./births { recall }
-import ./effect { Effect }
+import ./breed { Breed }
 import ./lanes { Points }
 import ./page { Block, Lane, Marks, Page, lane_count }
-import ./plan { Kind }
 import ./traits { Cohort, traits_of }
 
 type Row = [u32; lane_count]
@@ -26,40 +25,40 @@ const row_bytes = 4 * lane_count
 const marks_bytes = 24
 const packed_page_bytes = 96
 
-fn rows_per_block(kind: Kind) -> Size {
-  5 + (if kind.flutters() { 2 } else { 0 }) + (if kind.generation == 0 { 1 } else { 3 })
+fn rows_per_block(breed: Breed) -> Size {
+  5 + (if breed.flutters() { 2 } else { 0 }) + (if breed.generation == 0 { 1 } else { 3 })
 }
 
 // The memory that a page takes once it's packed. The allocator rounds its rows up by as much as a
 // third or 4 KiB, and its marks by less than 1 KiB.
-pub fn packed_bytes(page: Page, kind: Kind) -> Size {
-  exact = page.blocks.size * (rows_per_block(kind) * row_bytes + marks_bytes)
+pub fn packed_bytes(page: Page, breed: Breed) -> Size {
+  exact = page.blocks.size * (rows_per_block(breed) * row_bytes + marks_bytes)
   packed_page_bytes + exact + min(exact * 3 / 8, 5 << 10)
 }
 
 // Whether this is what packing a page gives.
-pub spec fn PackedPage.holds(self, page: Page, kind: Kind) -> Bool {
-  count = rows_per_block(kind)
+pub spec fn PackedPage.holds(self, page: Page, breed: Breed) -> Bool {
+  count = rows_per_block(breed)
   (@kind, @run_count, @live_count, @marks)
       == (page.kind, page.run_count, page.live_count, page.marks)
     and @rows.size == page.blocks.size * count
     and every at, block in page.blocks {
-      are_rows_of(@rows[at * count..(at + 1) * count], block, kind)
+      are_rows_of(@rows[at * count..(at + 1) * count], block, breed)
     }
 }
 
-spec fn are_rows_of(rows: [Row], block: Block, kind: Kind) -> Bool {
-  count = rows_per_block(kind)
+spec fn are_rows_of(rows: [Row], block: Block, breed: Breed) -> Bool {
+  count = rows_per_block(breed)
   rows.size == count
     and are_bits_of(rows[0], block.position.x)
     and are_bits_of(rows[1], block.position.y)
     and are_bits_of(rows[2], block.velocity.x)
     and are_bits_of(rows[3], block.velocity.y)
     and are_bits_of(rows[4], block.airtime)
-    and (not kind.flutters()
+    and (not breed.flutters()
       or (are_bits_of(rows[5], block.gust.x) and are_bits_of(rows[6], block.gust.y)))
     and every lane in 0..lane_count {
-      if kind.generation == 0 {
+      if breed.generation == 0 {
         rows[count - 1][lane] == block.serial[lane]
       } else {
         (u64(rows[count - 2][lane]) << 32 | rows[count - 3][lane]) == block.id[lane]
@@ -72,39 +71,39 @@ spec fn are_bits_of(row: Row, floats: [F32; lane_count]) -> Bool {
   every lane in 0..lane_count { identical(F32.from_bits(row[lane]), floats[lane]) }
 }
 
-pub simd fn PackedPage.of(page: Page, kind: Kind) -> PackedPage {
-  claim result.holds(page, kind)
+pub simd fn PackedPage.of(page: Page, breed: Breed) -> PackedPage {
+  claim result.holds(page, breed)
 
-  row_count = rows_per_block(kind)
+  row_count = rows_per_block(breed)
   var rows = List<Row>()
   rows.reserve_exact(page.blocks.size * row_count)
   for at, block in page.blocks {
     invariant rows.size == at * row_count
     invariant every done in 0..at {
-      are_rows_of(rows[done * row_count..(done + 1) * row_count], page.blocks[done], kind)
+      are_rows_of(rows[done * row_count..(done + 1) * row_count], page.blocks[done], breed)
     }
 
-    push_block(edit rows, block, kind)
+    push_block(edit rows, block, breed)
   }
 
   Page { run_count, live_count, marks, .. } = page
   PackedPage { kind: page.kind, run_count, live_count, marks, rows }
 }
 
-inline fn push_block(edit rows: List<Row>, block: Block, kind: Kind) {
-  claim (old rows).is_prefix_of(rows) and are_rows_of(rows[old rows.size..], block, kind)
+inline fn push_block(edit rows: List<Row>, block: Block, breed: Breed) {
+  claim (old rows).is_prefix_of(rows) and are_rows_of(rows[old rows.size..], block, breed)
 
   rows.push(bits_of(block.position.x))
   rows.push(bits_of(block.position.y))
   rows.push(bits_of(block.velocity.x))
   rows.push(bits_of(block.velocity.y))
   rows.push(bits_of(block.airtime))
-  if kind.flutters() {
+  if breed.flutters() {
     rows.push(bits_of(block.gust.x))
     rows.push(bits_of(block.gust.y))
   }
 
-  if kind.generation == 0 {
+  if breed.generation == 0 {
     rows.push(block.serial)
   } else {
     rows.push(row_of(lane => u32.wrap(block.id[lane])))
@@ -126,12 +125,12 @@ inline fn row_of(bits_at: fn(Lane) -> u32) -> Row {
 }
 
 // Overwrites a page, and reuses its memory. The step is the one that it was packed at.
-pub simd fn PackedPage.unpack(self, edit page: Page, effect: Effect, kind: Kind, step: Int) {
-  spec cohort = Cohort { effect, kind, step }
+pub simd fn PackedPage.unpack(self, edit page: Page, breed: Breed, step: Int) {
+  spec cohort = Cohort { breed, step }
 
   // All but the streaks comes back, whatever was in the page.
   claim every original: Page {
-    if @holds(original, kind)
+    if @holds(original, breed)
         and original.is_counted()
         and original.landings.is_empty()
         and cohort.explains_all(original.blocks) {
@@ -146,34 +145,29 @@ pub simd fn PackedPage.unpack(self, edit page: Page, effect: Effect, kind: Kind,
   page.blocks.truncate(@marks.size)
   page.blocks.grow_to(@marks.size, Block {})
 
-  row_count = rows_per_block(kind)
-  elders = u32(kind.release.due_before(step))
+  row_count = rows_per_block(breed)
+  elders = u32(breed.release.due_before(step))
   for at, edit block in page.blocks {
     invariant every original: Page {
-      if @holds(original, kind) and original.is_counted() and cohort.explains_all(original.blocks) {
+      if @holds(original, breed)
+          and original.is_counted()
+          and cohort.explains_all(original.blocks) {
         every done in 0..at {
           identical(page.blocks[done], original.blocks[done].without_streaks())
         }
       }
     }
 
-    unpack_block(edit block, @rows.chunk(at, row_count), effect, kind, step, elders)
+    unpack_block(edit block, @rows.chunk(at, row_count), breed, step, elders)
   }
 }
 
-inline fn unpack_block(
-  edit block: Block,
-  rows: [Row],
-  effect: Effect,
-  kind: Kind,
-  step: Int,
-  elders: u32,
-) {
-  spec cohort = Cohort { effect, kind, step }
+inline fn unpack_block(edit block: Block, rows: [Row], breed: Breed, step: Int, elders: u32) {
+  spec cohort = Cohort { breed, step }
 
-  proved require elders == kind.release.count_before(step)
+  proved require elders == breed.release.count_before(step)
   claim every original: Block {
-    if are_rows_of(rows, original, kind) and cohort.explains_first(original, lane_count) {
+    if are_rows_of(rows, original, breed) and cohort.explains_first(original, lane_count) {
       identical(block, original.without_streaks())
     }
   }
@@ -182,9 +176,9 @@ inline fn unpack_block(
   block.previous = block.position
   block.velocity = points_of(rows[2], rows[3])
   block.airtime = floats_of(rows[4])
-  block.gust = if kind.flutters() { points_of(rows[5], rows[6]) } else { Points {} }
+  block.gust = if breed.flutters() { points_of(rows[5], rows[6]) } else { Points {} }
   last = rows[rows.size - 1]
-  if kind.generation == 0 {
+  if breed.generation == 0 {
     block.serial = last
   } else {
     (lows, highs) = (rows[rows.size - 3], rows[rows.size - 2])
@@ -193,9 +187,9 @@ inline fn unpack_block(
   }
 
   spec kept = block
-  recall(edit block, effect, kind, step, elders)
+  recall(edit block, breed, step, elders)
   prove every original: Block {
-    if are_rows_of(rows, original, kind) and cohort.explains_first(original, lane_count) {
+    if are_rows_of(rows, original, breed) and cohort.explains_first(original, lane_count) {
       identical(block, original.without_streaks())
     }
   } by {

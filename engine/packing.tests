@@ -31,11 +31,11 @@ test "a page's size covers its rows, and the allocator's rounding" (seed: u32) {
   var world = World.at_start(plan)
   for _ in 0..12 { world.advance(plan) }
   for page in world.pages {
-    kind = plan.kinds[page.kind]
-    rows = PackedPage.of(page, kind).rows
-    expect rows.size == page.blocks.size * rows_per_block(kind)
+    breed = plan.kinds[page.kind].breed
+    rows = PackedPage.of(page, breed).rows
+    expect rows.size == page.blocks.size * rows_per_block(breed)
 
     // Six rows were measured to take the room of eight.
-    expect packed_bytes(page, kind) >= max(rows.size, 8) * row_bytes
+    expect packed_bytes(page, breed) >= max(rows.size, 8) * row_bytes
   }
 }

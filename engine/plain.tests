@@ -62,9 +62,9 @@ pub fn plain_frames(effect: Effect) -> List<Frame> {
 }
 
 fn move_all(edit swarms: [Swarm], plan: Plan, scenery: Group, step: Int) {
-  air = Air.at(plan.effect, (F64(step) + 0.5) / F64(plan.effect.steps_per_frame))
+  air = Air.at(plan.stage, (F64(step) + 0.5) / F64(plan.effect.steps_per_frame))
   for at, edit swarm in swarms {
-    dynamics = Dynamics.of(plan.effect, plan.kinds[at])
+    dynamics = Dynamics.of(plan.stage, plan.kinds[at].breed.motion)
     swarm.landings = []
     for edit place in swarm.places {
       edit mote = place else continue
@@ -160,7 +160,7 @@ fn give_birth(edit swarms: [Swarm], plan: Plan, step: Int) {
     plan.effect.particle_limit - swarms.sum(it => it.places.count(place => place is not none))
   in_turn = List.filled_by(plan.kinds.size, at => at).sorted_by(at => {
     kind = plan.kinds[at]
-    (~kind.priority, plan.effect.emitters[kind.emitter].name[..], kind.generation)
+    (~kind.priority, plan.effect.emitters[kind.emitter].name[..], kind.breed.generation)
   })
 
   for at in in_turn {
@@ -196,7 +196,7 @@ fn emitted(effect: Effect, kind: Kind, step: Int, earlier: Int) -> List<Mote> {
     delay = nth * emitter.duration * effect.steps_per_frame
     if Int(emitter.start_frame) * effect.steps_per_frame + delay / emitter.count > step { break }
 
-    id = child_id(kind.emitter_id, nth)
+    id = child_id(kind.breed.emitter_id, nth)
     var stream = Stream(id)
     offset = Point(stream.scatter(emitter.width), stream.scatter(emitter.height))
     mote = launched(effect, kind, id, stream, emitter.position + offset, up)
@@ -207,7 +207,7 @@ fn emitted(effect: Effect, kind: Kind, step: Int, earlier: Int) -> List<Mote> {
 }
 
 fn pieces_of(landing: Landing, effect: Effect, kind: Kind) -> List<Mote> {
-  List.filled_by(effect.emitters[kind.emitter].bursts[kind.generation - 1].count, nth => {
+  List.filled_by(effect.emitters[kind.emitter].bursts[kind.breed.generation - 1].count, nth => {
     id = child_id(landing.id, nth)
     launched(effect, kind, id, Stream(id), landing.position, landing.normal)
   })
@@ -221,7 +221,7 @@ fn launched(
   position: Point,
   outward: Point,
 ) -> Mote {
-  motion = kind.motion
+  motion = kind.breed.motion
   aim = heading(motion.direction + stream.scatter(motion.spread))
   speed = stream.pick(motion.speed)
   life = max(i32((stream.pick(motion.life) * effect.steps_per_second()).round_half_even()), 1)
@@ -234,7 +234,7 @@ fn launched(
     stream: stream.bits(),
     life,
     steps_left: life,
-    is_fragile: stream.fraction() < kind.burst_chance,
+    is_fragile: stream.fraction() < kind.breed.burst_chance,
   }
 }
 
@@ -255,15 +255,15 @@ fn picture(swarms: [Swarm], plan: Plan, number: Size) -> Frame {
 
 fn Mote.drawn(self, kind: Kind, shutter: F32) -> Particle {
   draws = List.filled_by(4, nth => scrambled(u32.wrap(@id) +% u32(nth) *% lane_stream_step))
-  look = kind.look
+  look = kind.breed.look
   age = 1.0 - F32(@steps_left) / F32(@life)
   color = look.colors[(Int(draws[0]) * look.colors.size) >> 32]
   Particle {
     id: @id,
-    generation: u32(kind.generation),
+    generation: u32(kind.breed.generation),
     position: @position,
     streak_from: @position + (@previous - @position) * shutter,
-    color: color.tinted(kind.tints[Int(age * 255.0 + 0.5)]),
+    color: color.tinted(kind.breed.tints[Int(age * 255.0 + 0.5)]),
     size: look.size.at(fraction_of(draws[1])) * (1.0 + (look.end_scale - 1.0) * age),
     angle: 360.0 * fraction_of(draws[2]) + look.spin.at(fraction_of(draws[3])) * @airtime,
     age,

@@ -1,11 +1,11 @@
 // Defines, for proofs, what a checkpoint leaves out and how that follows from what it keeps. Births
 // establish this for each lane, flight keeps it, and unpacking relies on it.
 import ./births { Choice }
+import ./breed { Breed }
 import ./chance { child_id, draw, fraction_of, lane_stream_step }
-import ./effect { Effect }
 import ./geometry { Point }
 import ./page { Block, Page, Particles, lane_count }
-import ./plan { Kind, Plan }
+import ./plan { Plan }
 
 // All of one lane, apart from its motion.
 pub spec data Traits {
@@ -35,42 +35,42 @@ pub spec fn traits_of<n>(particles: Particles<n>, lane: Int) -> Traits {
 }
 
 // One kind of particle, at one step.
-pub spec data Cohort { effect: Effect, kind: Kind, step: Int }
+pub spec data Cohort { breed: Breed, step: Int }
 
 pub spec fn Cohort.next(self) -> Cohort { Cohort { ..self, step: @step + 1 } }
 
-pub spec fn bits_for(id: u64, kind: Kind, choice: Choice) -> u32 {
-  skipped = if kind.generation > 0 { Int(Choice.aim) } else { 0 }
+pub spec fn bits_for(id: u64, breed: Breed, choice: Choice) -> u32 {
+  skipped = if breed.generation > 0 { Int(Choice.aim) } else { 0 }
   draw(id, max(Int(choice) - skipped, 0))
 }
 
-pub spec fn life_for(id: u64, effect: Effect, kind: Kind) -> Int {
-  seconds = kind.motion.life.at(fraction_of(bits_for(id, kind, :life)))
-  max((seconds * effect.steps_per_second()).round_half_even().to_int() else 0, 1)
+pub spec fn life_for(id: u64, breed: Breed) -> Int {
+  seconds = breed.motion.life.at(fraction_of(bits_for(id, breed, :life)))
+  max((seconds * breed.steps_per_second).round_half_even().to_int() else 0, 1)
 }
 
-pub spec fn drag_for(id: u64, kind: Kind) -> F32 {
-  kind.motion.drag.at(fraction_of(bits_for(id, kind, :drag)))
+pub spec fn drag_for(id: u64, breed: Breed) -> F32 {
+  breed.motion.drag.at(fraction_of(bits_for(id, breed, :drag)))
 }
 
 // Whether a lane's traits are what `recall` would work out.
 pub spec fn Cohort.explains(self, lane: Traits) -> Bool {
   opaque
 
-  release = @kind.release
-  draws = if @kind.flutters() { u32.wrap(lane.life -% lane.steps_left) } else { 0 }
+  release = @breed.release
+  draws = if @breed.flutters() { u32.wrap(lane.life -% lane.steps_left) } else { 0 }
   next_move = if lane.serial < release.count_before(@step) {
     1.0
   } else {
     release.first_move(lane.serial)
   }
 
-  lane.life == life_for(lane.id, @effect, @kind)
-    and identical(lane.drag, drag_for(lane.id, @kind))
-    and lane.stream == bits_for(lane.id, @kind, :stream) +% draws *% lane_stream_step
+  lane.life == life_for(lane.id, @breed)
+    and identical(lane.drag, drag_for(lane.id, @breed))
+    and lane.stream == bits_for(lane.id, @breed, :stream) +% draws *% lane_stream_step
     and @could_hold(lane)
-    and if @kind.generation == 0 {
-      lane.id == child_id(@kind.emitter_id, lane.serial)
+    and if @breed.generation == 0 {
+      lane.id == child_id(@breed.emitter_id, lane.serial)
         and lane.steps_left == i32.wrap(lane.life - (@step - release.step_of(lane.serial)))
         and identical(lane.next_move, next_move)
     } else {
@@ -80,8 +80,8 @@ pub spec fn Cohort.explains(self, lane: Traits) -> Bool {
 
 // Whether what a checkpoint keeps of a lane makes sense.
 pub spec fn Cohort.could_hold(self, lane: Traits) -> Bool {
-  (@kind.flutters() or identical(lane.gust, Point {}))
-    and (@kind.generation > 0 or lane.serial < @kind.release.count_before(@step + 1))
+  (@breed.flutters() or identical(lane.gust, Point {}))
+    and (@breed.generation > 0 or lane.serial < @breed.release.count_before(@step + 1))
 }
 
 pub spec fn Cohort.explains_first<n>(self, particles: Particles<n>, count: Int) -> Bool {
@@ -95,7 +95,7 @@ pub spec fn Cohort.explains_all(self, blocks: [Block]) -> Bool {
 // Whether a page's lanes can all be recalled at a step.
 pub spec fn is_explained(page: Page, plan: Plan, step: Int) -> Bool {
   plan.kinds.get(page.kind) is some(kind)
-    and Cohort { effect: plan.effect, kind, step }.explains_all(page.blocks)
+    and Cohort { breed: kind.breed, step }.explains_all(page.blocks)
 }
 
 pub spec fn are_explained(pages: [Page], plan: Plan, step: Int) -> Bool {
@@ -129,7 +129,7 @@ pub spec fn has_only_moved(block: Block, earlier: Block) -> Bool {
 
 pub proof fn a_step_keeps_traits(cohort: Cohort, block: Block, earlier: Block) {
   require cohort.explains_first(earlier, lane_count)
-  require is_a_step_after(block, earlier, cohort.kind.flutters())
+  require is_a_step_after(block, earlier, cohort.breed.flutters())
   claim cohort.next().explains_first(block, lane_count)
 
   prove every lane in 0..lane_count { cohort.next().explains(traits_of(block, lane)) } by {

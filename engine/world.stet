@@ -3,7 +3,6 @@ import parallel
 import ./air { Air }
 import ./arrivals { Arrivals, Tally }
 import ./bounds { Bounds, bounds_of_page, has_no_nan, page_fits_in, union }
-import ./dynamics { Dynamics }
 import ./flight { fly }
 import ./packing { PackedPage, packed_bytes }
 import ./page { Page, are_counted, are_in_order, lane_count, live_in, population }
@@ -51,8 +50,8 @@ spec fn add_up(tallies: [Tally], plan: Plan, step: Int) -> Bool {
   tallies.size == plan.kinds.size and every at, kind in plan.kinds {
     tallies[at].born >= 0
       and tallies[at].skipped >= 0
-      and if kind.generation == 0 {
-        tallies[at].born + tallies[at].skipped == kind.release.count_before(step)
+      and if kind.breed.generation == 0 {
+        tallies[at].born + tallies[at].skipped == kind.breed.release.count_before(step)
       }
   }
 }
@@ -143,7 +142,7 @@ fn refill_and_fly(edit pages: List<Page>, edit tallies: [Tally], plan: Plan, ste
 
 // Particles move through the air as it is halfway between the steps.
 fn air_during(plan: Plan, step: Int) -> Air {
-  Air.at(plan.effect, (F64(step) + 0.5) / F64(plan.effect.steps_per_frame))
+  Air.at(plan.stage, (F64(step) + 0.5) / F64(plan.effect.steps_per_frame))
 }
 
 fn fly_page(edit page: Page, plan: Plan, air: Air) {
@@ -153,9 +152,10 @@ fn fly_page(edit page: Page, plan: Plan, air: Air) {
     if is_explained(old page, plan, step) { is_explained(page, plan, step + 1) }
   }
 
-  fly(edit page, Dynamics.of(plan.effect, plan.kinds[page.kind]), air, plan.scenery)
+  fly(edit page, plan.kinds[page.kind].breed.dynamics, air, plan.stage.scenery)
   prove every cohort: Cohort {
-    if identical(cohort.kind, plan.kinds[page.kind]) and cohort.explains_all(old page.blocks) {
+    if identical(cohort.breed, plan.kinds[page.kind].breed)
+        and cohort.explains_all(old page.blocks) {
       cohort.next().explains_all(page.blocks)
     }
   } by {
@@ -214,7 +214,7 @@ fn join_small_pages(edit pages: List<Page>, plan: Plan, step: ProofOnly<Int>) {
       and live_in(pages) == live_in(old pages)
 
     run_count = pages[at - 1].run_count + pages[at].run_count
-    if pages[at - 1].kind == pages[at].kind and run_count <= plan.runs_per_page {
+    if pages[at - 1].kind == pages[at].kind and run_count <= plan.stage.runs_per_page {
       next = pages.remove(at)
       pages[at - 1].append(next)
     }
@@ -224,7 +224,7 @@ fn join_small_pages(edit pages: List<Page>, plan: Plan, step: ProofOnly<Int>) {
 pub spec fn pages_fit_in(bounds: Bounds?, pages: [Page], plan: Plan) -> Bool {
   every page in pages {
     if plan.kinds.get(page.kind) is some(kind) {
-      page_fits_in(bounds, page, kind.look, plan.effect.shutter)
+      page_fits_in(bounds, page, kind.breed.look, plan.effect.shutter)
     }
   }
 }
@@ -233,8 +233,10 @@ pub spec fn pages_fit_in(bounds: Bounds?, pages: [Page], plan: Plan) -> Bool {
 pub fn World.bounds(self, plan: Plan) -> Bounds? {
   claim has_no_nan(result) and pages_fit_in(result, @pages, plan)
 
-  of_pages =
-    map_pages(@pages, page => bounds_of_page(page, plan.kinds[page.kind].look, plan.effect.shutter))
+  of_pages = map_pages(
+    @pages,
+    page => bounds_of_page(page, plan.kinds[page.kind].breed.look, plan.effect.shutter),
+  )
   var bounds: Bounds? = none
   for at, found in of_pages {
     invariant has_no_nan(bounds) and pages_fit_in(bounds, @pages[..at], plan)
@@ -249,7 +251,7 @@ pub fn World.bounds(self, plan: Plan) -> Bounds? {
 pub fn World.bytes(self, plan: Plan) -> Size {
   snapshot_bytes
     + tally_bytes * @tallies.size
-    + @pages.sum(page => packed_bytes(page, plan.kinds[page.kind]))
+    + @pages.sum(page => packed_bytes(page, plan.kinds[page.kind].breed))
 }
 
 // Enough of a world to work out the frames after its own, though not to show that one.
@@ -266,7 +268,7 @@ pub spec fn Snapshot.holds(self, world: World, plan: Plan) -> Bool {
     and @tallies == world.tallies
     and @pages.size == world.pages.size
     and every at, page in world.pages {
-      plan.kinds.get(page.kind) is some(kind) and @pages[at].holds(page, kind)
+      plan.kinds.get(page.kind) is some(kind) and @pages[at].holds(page, kind.breed)
     }
 }
 
@@ -278,7 +280,7 @@ pub fn World.snapshot(self, plan: Plan) -> Snapshot {
   claim result.frame == @frame and result.bytes == @bytes(plan)
   claim result.holds(self, plan)
 
-  pages = map_pages(@pages, page => PackedPage.of(page, plan.kinds[page.kind]))
+  pages = map_pages(@pages, page => PackedPage.of(page, plan.kinds[page.kind].breed))
   Snapshot { frame: @frame, bytes: @bytes(plan), pages, tallies: @tallies }
 }
 
@@ -305,7 +307,7 @@ pub fn World.restore(edit self, plan: Plan, snapshot: Snapshot) {
     }
 
     packed = snapshot.pages[at]
-    packed.unpack(edit page, plan.effect, plan.kinds[packed.kind], step)
+    packed.unpack(edit page, plan.kinds[packed.kind].breed, step)
   })
 }
 

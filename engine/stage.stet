@@ -1,0 +1,31 @@
+// What all of an effect's particles share. It holds nothing about any emitter.
+import ./effect { Effect, Swirl }
+import ./geometry { Point }
+import ./keyframes { Keyframe }
+import ./scenery { Scenery }
+
+pub data Stage {
+  steps_per_frame: u8,
+  steps_per_second: F32,
+  gravity: Point,
+  wind: List<Keyframe<Point>>,
+  swirls: List<Swirl>,
+  drag: List<Keyframe<F32>>,
+  scenery: Scenery,
+
+  // It changes how the work is shared out, and never what a frame shows.
+  runs_per_page: Size where it > 0,
+}
+
+pub fn Stage.of(effect: Effect, runs_per_page: Size) -> Stage {
+  Stage {
+    steps_per_frame: effect.steps_per_frame,
+    steps_per_second: effect.steps_per_second(),
+    gravity: effect.gravity,
+    wind: effect.wind,
+    swirls: effect.swirls,
+    drag: effect.drag,
+    scenery: Scenery.of(effect.obstacles),
+    runs_per_page,
+  }
+}
