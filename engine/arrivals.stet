@@ -1,11 +1,11 @@
 // Decides which of one step's births there's room for, and which page each goes in.
 import ./births { Births }
+import ./breed { Breed }
 import ./limit { Request, share_room }
-import ./page {
-  Litter, Page, are_counted, are_in_order, litter_size, live_in, population, run_size,
-}
+import ./page { Litter, Page, litter_size, run_size }
 import ./plan { Kind, Plan }
-import ./traits { are_explained, is_explained }
+import ./slot { Slot, are_counted, are_in_order, live_in, population }
+import ./traits { Cohort, are_explained, is_explained }
 
 // One kind's births since the effect began.
 pub data Tally { born: Int = 0, skipped: Int = 0 }
@@ -22,30 +22,30 @@ pub type Arrivals {
   claim @count == @shares.sum(share => share.count)
 
 // Whether the share at a place is of births that are due for this page's kind, at this step.
-pub spec fn Arrivals.suits(self, page: Page, at: Int, plan: Plan, step: Int) -> Bool {
+pub spec fn Arrivals.suits(self, slot: Slot, at: Int, plan: Plan, step: Int) -> Bool {
   @shares.get(at) is some(share)
-    and plan.kinds.get(page.kind) is some(kind)
-    and @births.get(page.kind) is some(births)
+    and plan.kinds.get(slot.kind) is some(kind)
+    and @births.get(slot.kind) is some(births)
     and births.are_of(kind.breed, step)
     and share.first + share.count <= births.count
 }
 
 // How many births of a kind are due at a step, given the pages that have just flown.
-pub spec fn due_count(pages: [Page], kind: Kind, step: Int) -> Int {
+pub spec fn due_count(slots: [Slot], kind: Kind, step: Int) -> Int {
   if kind.breed.generation == 0 {
     return kind.breed.release.count_before(step + 1) - kind.breed.release.count_before(step)
   }
 
-  pages.sum(page => landings_of(page, kind.parents)) * kind.breed.pieces
+  slots.sum(slot => landings_of(slot, kind.parents)) * kind.breed.pieces
 }
 
-spec fn landings_of(page: Page, kind: Size?) -> Int {
-  if page.kind == kind { page.landings.size } else { 0 }
+spec fn landings_of(slot: Slot, kind: Size?) -> Int {
+  if slot.kind == kind { slot.page.landings.size } else { 0 }
 }
 
 // Counts the births, and adds pages if they need any.
 pub fn Arrivals.admit(
-  edit pages: List<Page>,
+  edit slots: List<Slot>,
   edit tallies: [Tally],
   plan: Plan,
   step: Int,
@@ -53,27 +53,27 @@ pub fn Arrivals.admit(
   spec before = old tallies
   spec kind_count = plan.kinds.size
 
-  proved require are_in_order(pages, kind_count) and are_counted(pages)
-  proved require tallies.size == kind_count and live_in(pages) <= plan.effect.particle_limit
-  claim are_in_order(pages, kind_count) and are_counted(pages) and result.shares.size == pages.size
-  claim every at, page in pages { result.suits(page, at, plan, step) }
-  claim if are_explained(old pages, plan, step) { are_explained(pages, plan, step) }
+  proved require are_in_order(slots, kind_count) and are_counted(slots)
+  proved require tallies.size == kind_count and live_in(slots) <= plan.effect.particle_limit
+  claim are_in_order(slots, kind_count) and are_counted(slots) and result.shares.size == slots.size
+  claim every at, slot in slots { result.suits(slot, at, plan, step) }
+  claim if are_explained(old slots, plan, step) { are_explained(slots, plan, step) }
 
   // Each birth that's due is counted once, as born or as skipped.
   claim every at, kind in plan.kinds {
     (born, skipped) = (tallies[at].born - before[at].born, tallies[at].skipped - before[at].skipped)
-    born >= 0 and skipped >= 0 and born + skipped == due_count(old pages, kind, step)
+    born >= 0 and skipped >= 0 and born + skipped == due_count(old slots, kind, step)
   }
 
   // Those that are counted as born are all given to pages, and they fit within the limit.
   claim result.count == tallies.sum(tally => tally.born) - before.sum(tally => tally.born)
-  claim live_in(pages) == live_in(old pages)
-  claim live_in(pages) + result.count <= plan.effect.particle_limit
+  claim live_in(slots) == live_in(old slots)
+  claim live_in(slots) + result.count <= plan.effect.particle_limit
 
   // None is skipped while there's room, or for the sake of one with a lower priority.
   claim every at, kind in plan.kinds {
     if tallies[at].skipped > before[at].skipped {
-      live_in(pages) + result.count == plan.effect.particle_limit
+      live_in(slots) + result.count == plan.effect.particle_limit
         and every other_at, other in plan.kinds {
           if other.priority < kind.priority { tallies[other_at].born == before[other_at].born }
         }
@@ -84,25 +84,25 @@ pub fn Arrivals.admit(
   for at, kind in plan.kinds {
     invariant births.size == at
     invariant every done in 0..at {
-      births[done].count == due_count(pages, plan.kinds[done], step)
+      births[done].count == due_count(slots, plan.kinds[done], step)
         and births[done].are_of(plan.kinds[done].breed, step)
     }
 
-    births.push(due_births(pages, plan, kind, step))
+    births.push(due_births(slots, plan, kind, step))
   }
 
-  granted = grant(births, plan, plan.effect.particle_limit - population(pages))
+  granted = grant(births, plan, plan.effect.particle_limit - population(slots))
   var shares = List<Share>()
   for kind, count in granted {
-    invariant are_in_order(pages, kind_count)
-      and are_counted(pages)
-      and live_in(pages) == live_in(old pages)
-    invariant has_shares_before(pages, shares, kind)
+    invariant are_in_order(slots, kind_count)
+      and are_counted(slots)
+      and live_in(slots) == live_in(old slots)
+    invariant has_shares_before(slots, shares, kind)
     invariant shares.sum(share => share.count) == granted[..kind].sum()
-    invariant every at, share in shares { share.first + share.count <= granted[pages[at].kind] }
-    invariant if are_explained(old pages, plan, step) { are_explained(pages, plan, step) }
+    invariant every at, share in shares { share.first + share.count <= granted[slots[at].kind] }
+    invariant if are_explained(old slots, plan, step) { are_explained(slots, plan, step) }
 
-    share_out(edit pages, edit shares, kind, count, plan)
+    share_out(edit slots, edit shares, kind, count, plan)
   }
 
   for kind, count in granted {
@@ -122,33 +122,33 @@ pub fn Arrivals.admit(
   Arrivals { births, shares, count: granted.sum() }
 }
 
-fn due_births(pages: [Page], plan: Plan, kind: Kind, step: Int) -> Births {
-  proved require are_in_order(pages, plan.kinds.size)
-  claim result.count == due_count(pages, kind, step) and result.are_of(kind.breed, step)
+fn due_births(slots: [Slot], plan: Plan, kind: Kind, step: Int) -> Births {
+  proved require are_in_order(slots, plan.kinds.size)
+  claim result.count == due_count(slots, kind, step) and result.are_of(kind.breed, step)
 
   if kind.breed.generation == 0 { return Births.from_emitter(kind.breed, step) }
   parents = kind.parents else panic("a plan links each burst to its parents")
-  (start, end) = (start_of(pages, parents), start_of(pages, parents + 1))
-  landings = pages[start..end].flat_map(page => page.landings)
-  prove landings.size == pages.sum(page => landings_of(page, kind.parents)) by {
-    prove landings.size == pages[start..end].sum(page => page.landings.size)
-    prove pages[..start].sum(page => landings_of(page, kind.parents)) == 0
-    prove pages[start..end].sum(page => landings_of(page, kind.parents)) == landings.size
-    prove pages[end..].sum(page => landings_of(page, kind.parents)) == 0
+  (start, end) = (start_of(slots, parents), start_of(slots, parents + 1))
+  landings = slots[start..end].flat_map(slot => slot.page.landings)
+  prove landings.size == slots.sum(slot => landings_of(slot, kind.parents)) by {
+    prove landings.size == slots[start..end].sum(slot => slot.page.landings.size)
+    prove slots[..start].sum(slot => landings_of(slot, kind.parents)) == 0
+    prove slots[start..end].sum(slot => landings_of(slot, kind.parents)) == landings.size
+    prove slots[end..].sum(slot => landings_of(slot, kind.parents)) == 0
   }
 
   Births.from_landings(kind.breed, landings)
 }
 
-fn start_of(pages: [Page], kind: Size) -> Size {
-  proved require every at, page in pages {
-    every earlier in 0..at { pages[earlier].kind <= page.kind }
+fn start_of(slots: [Slot], kind: Size) -> Size {
+  proved require every at, slot in slots {
+    every earlier in 0..at { slots[earlier].kind <= slot.kind }
   }
 
-  claim result <= pages.size
-  claim every at, page in pages { (at < result) == (page.kind < kind) }
+  claim result <= slots.size
+  claim every at, slot in slots { (at < result) == (slot.kind < kind) }
 
-  pages.partition_point(page => page.kind < kind)
+  slots.partition_point(slot => slot.kind < kind)
 }
 
 // Returns how many of each kind's births there's room for.
@@ -189,108 +189,126 @@ fn grant(births: [Births], plan: Plan, room: Size) -> List<Size> {
 }
 
 // Whether just the pages of the kinds before this one have shares.
-spec fn has_shares_before(pages: [Page], shares: [Share], kind: Int) -> Bool {
-  shares.size <= pages.size and every at, page in pages { (at < shares.size) == (page.kind < kind) }
+spec fn has_shares_before(slots: [Slot], shares: [Share], kind: Int) -> Bool {
+  shares.size <= slots.size and every at, slot in slots { (at < shares.size) == (slot.kind < kind) }
 }
 
 // Adds a share for each of a kind's pages. Births fill the first vacant lanes, so only the last
 // page may grow.
 fn share_out(
-  edit pages: List<Page>,
+  edit slots: List<Slot>,
   edit shares: List<Share>,
   kind: Size,
   count: Size,
   plan: Plan,
 ) {
-  proved require are_in_order(pages, plan.kinds.size) and are_counted(pages)
-  proved require kind < plan.kinds.size and has_shares_before(pages, shares, kind)
-  claim are_in_order(pages, plan.kinds.size) and are_counted(pages)
-  claim has_shares_before(pages, shares, kind + 1)
-  claim live_in(pages) == live_in(old pages)
+  proved require are_in_order(slots, plan.kinds.size) and are_counted(slots)
+  proved require kind < plan.kinds.size and has_shares_before(slots, shares, kind)
+  claim are_in_order(slots, plan.kinds.size) and are_counted(slots)
+  claim has_shares_before(slots, shares, kind + 1)
+  claim live_in(slots) == live_in(old slots)
   claim shares.sum(share => share.count) == (old shares).sum(share => share.count) + count
   claim every at, share in shares {
     if at < old shares.size {
-      share == (old shares)[at] and pages[at].kind == (old pages)[at].kind
+      share == (old shares)[at] and slots[at].kind == (old slots)[at].kind
     } else {
-      pages[at].kind == kind and share.first + share.count <= count
+      slots[at].kind == kind and share.first + share.count <= count
     }
   }
 
   claim every step: Int {
-    if are_explained(old pages, plan, step) { are_explained(pages, plan, step) }
+    if are_explained(old slots, plan, step) { are_explained(slots, plan, step) }
   }
 
   page_size = plan.stage.runs_per_page * run_size
   var given: Size = 0
-  for at in shares.size..pages.size {
+  for at in shares.size..slots.size {
     invariant shares.size == at and given <= count
-    invariant every done in 0..at { pages[done].kind <= kind }
+    invariant every done in 0..at { slots[done].kind <= kind }
     invariant shares.sum(share => share.count) == (old shares).sum(share => share.count) + given
     invariant every done, share in shares {
       if done < old shares.size {
-        share == (old shares)[done] and pages[done].kind == (old pages)[done].kind
+        share == (old shares)[done] and slots[done].kind == (old slots)[done].kind
       } else {
-        pages[done].kind == kind and share.first + share.count <= count
+        slots[done].kind == kind and share.first + share.count <= count
       }
     }
 
-    if pages[at].kind != kind { break }
-    is_last = pages.get(at + 1)?.kind != kind
-    lanes = if is_last { page_size } else { pages[at].run_count * run_size }
-    share = Share { first: given, count: min(count - given, lanes - pages[at].live_count) }
+    if slots[at].kind != kind { break }
+    is_last = slots.get(at + 1)?.kind != kind
+    lanes = if is_last { page_size } else { slots[at].page.run_count * run_size }
+    share = Share { first: given, count: min(count - given, lanes - slots[at].page.live_count) }
     shares.push(share)
     given += share.count
   }
 
   while given < count {
-    invariant are_in_order(pages, plan.kinds.size) and are_counted(pages)
-    invariant has_shares_before(pages, shares, kind + 1) and live_in(pages) == live_in(old pages)
+    invariant are_in_order(slots, plan.kinds.size) and are_counted(slots)
+    invariant has_shares_before(slots, shares, kind + 1) and live_in(slots) == live_in(old slots)
     invariant given <= count
     invariant shares.sum(share => share.count) == (old shares).sum(share => share.count) + given
     invariant every at, share in shares {
       if at < old shares.size {
-        share == (old shares)[at] and pages[at].kind == (old pages)[at].kind
+        share == (old shares)[at] and slots[at].kind == (old slots)[at].kind
       } else {
-        pages[at].kind == kind and share.first + share.count <= count
+        slots[at].kind == kind and share.first + share.count <= count
       }
     }
 
     invariant every step: Int {
-      if are_explained(old pages, plan, step) { are_explained(pages, plan, step) }
+      if are_explained(old slots, plan, step) { are_explained(slots, plan, step) }
     }
 
     share = Share { first: given, count: min(count - given, page_size) }
-    pages.insert(shares.size, Page { kind })
+    slots.insert(shares.size, Slot { kind })
     shares.push(share)
     given += share.count
   }
 }
 
 // Gives a page its share, given its place among the pages, and frees the runs that are still empty.
-pub fn Arrivals.refill(self, edit page: Page, at: Size, plan: Plan) {
-  proved require page.is_counted() and at < @shares.size
-  claim page.is_counted() and page.kind == old page.kind
-  claim page.live_count == old page.live_count + @shares[at].count
-  claim page.landings.is_empty()
+pub fn Arrivals.refill(self, edit slot: Slot, at: Size, plan: Plan) {
+  proved require slot.page.is_counted() and at < @shares.size
+  claim slot.page.is_counted() and slot.kind == old slot.kind
+  claim slot.page.live_count == old slot.page.live_count + @shares[at].count
+  claim slot.page.landings.is_empty()
   claim every step: Int {
-    if @suits(old page, at, plan, step) and is_explained(old page, plan, step) {
-      is_explained(page, plan, step)
+    if @suits(old slot, at, plan, step) and is_explained(old slot, plan, step) {
+      is_explained(slot, plan, step)
     }
   }
 
-  Share { first, count } = @shares[at]
+  refill(edit slot.page, @births[slot.kind], @shares[at], plan.kinds[slot.kind].breed)
+}
+
+fn refill(edit page: Page, births: Births, share: Share, breed: Breed) {
+  proved require page.is_counted()
+  claim page.is_counted() and page.landings.is_empty()
+  claim page.live_count == old page.live_count + share.count
+  claim every step: Int {
+    cohort = Cohort { breed, step }
+    if births.are_of(breed, step)
+        and share.first + share.count <= births.count
+        and cohort.explains_all(old page.blocks) {
+      cohort.explains_all(page.blocks)
+    }
+  }
+
   var litter = Litter {}, full_blocks: Size = 0, done: Size = 0
-  while done < count {
-    invariant page.is_counted() and full_blocks <= page.marks.size and page.kind == old page.kind
-    invariant done <= count and page.live_count == old page.live_count + done
+  while done < share.count {
+    invariant page.is_counted() and full_blocks <= page.marks.size
+    invariant done <= share.count and page.live_count == old page.live_count + done
     invariant every step: Int {
-      if @suits(old page, at, plan, step) and is_explained(old page, plan, step) {
-        is_explained(page, plan, step)
+      cohort = Cohort { breed, step }
+      if births.are_of(breed, step)
+          and share.first + share.count <= births.count
+          and cohort.explains_all(old page.blocks) {
+        cohort.explains_all(page.blocks)
       }
     }
 
-    @births[page.kind].make(edit litter, plan.kinds[page.kind].breed, first + done)
-    size = min(count - done, litter_size)
+    births.make(edit litter, breed, share.first + done)
+    size = min(share.count - done, litter_size)
     full_blocks = page.add(litter, size, full_blocks)
     done += size
   }

@@ -12,7 +12,7 @@ import ./traits { has_only_moved, is_a_step_after }
 
 pub simd fn fly(edit page: Page, dynamics: Dynamics, air: Air, scenery: Scenery) {
   proved require page.is_counted()
-  claim page.is_counted() and page.live_count <= old page.live_count and page.kind == old page.kind
+  claim page.is_counted() and page.live_count <= old page.live_count
   claim page.blocks.size == old page.blocks.size
   claim every at, block in page.blocks {
     is_a_step_after(block, (old page.blocks)[at], dynamics.flutters)

@@ -10,7 +10,8 @@ import ./geometry { Point }
 import ./lanes { Points, each_lane, has_lane }
 import ./plan { Plan, own_kinds }
 import ./release { due_by }
-import ./page { Block, Lane, Page, lane_count, live_in, live_lanes, population }
+import ./page { Block, Lane, Page, lane_count, live_lanes }
+import ./slot { Slot, live_in, population }
 import ./world { World, least_crowd, pages_fit_in }
 
 // There's a layer for each of the effect's emitters, in their order. With no particles, there are
@@ -118,16 +119,16 @@ pub fn frame_of(world: World, plan: Plan) -> Frame {
 
   claim result.number == world.frame and result.fits_in(result.bounds)
   claim every bounds: Bounds? {
-    if pages_fit_in(bounds, world.pages, plan) { result.fits_in(bounds) }
+    if pages_fit_in(bounds, world.slots, plan) { result.fits_in(bounds) }
   }
 
   var layers = empty_layers(world, plan)
   spec empty = layers
-  jobs = jobs_of(world.pages, plan)
-  drawings = if population(world.pages) >= least_crowd {
-    parallel.map(jobs, pages => draw(pages, plan))
+  jobs = jobs_of(world.slots, plan)
+  drawings = if population(world.slots) >= least_crowd {
+    parallel.map(jobs, slots => draw(slots, plan))
   } else {
-    jobs.map(pages => draw(pages, plan))
+    jobs.map(slots => draw(slots, plan))
   }
 
   var bounds: Bounds? = none
@@ -141,17 +142,17 @@ pub fn frame_of(world: World, plan: Plan) -> Frame {
     invariant particles_in(layers) <= jobs[..at].sum(job => lanes_in(job))
     invariant every layer in layers { all_fit_in(bounds, layer.particles) }
     invariant every outer: Bounds? {
-      if pages_fit_in(outer, world.pages, plan) {
+      if pages_fit_in(outer, world.slots, plan) {
         every layer in layers { all_fit_in(outer, layer.particles) }
       }
     }
 
     if jobs[at].is_empty() { continue }
     bounds = union(bounds, drawing.bounds)
-    layers[plan.kinds[world.pages[at].kind].emitter].particles = take drawing.particles
+    layers[plan.kinds[world.slots[at].kind].emitter].particles = take drawing.particles
   }
 
-  prove if world.is_sound(plan) { lanes_in(world.pages) == live_in(world.pages) }
+  prove if world.is_sound(plan) { lanes_in(world.slots) == live_in(world.slots) }
   Frame { number: world.frame, layers, bounds }
 }
 
@@ -191,51 +192,60 @@ fn empty_layers(world: World, plan: Plan) -> List<Layer> {
 
 // A list is quickest to fill on one core, so each layer is one job. Giving it the place of its
 // middle page sends it to the core that has most of its pages in its cache.
-fn jobs_of(pages: [Page], plan: Plan) -> List<[Page]> {
-  claim result.size == pages.size and result.sum(job => lanes_in(job)) <= lanes_in(pages)
+fn jobs_of(slots: [Slot], plan: Plan) -> List<[Slot]> {
+  claim result.size == slots.size and result.sum(job => lanes_in(job)) <= lanes_in(slots)
   claim every job in result {
-    every page in job {
-      any source in pages { identical(page, source) }
+    every slot in job {
+      any source in slots { identical(slot, source) }
     }
   }
 
-  var jobs = List<[Page]>.filled(pages.size, []), start: Size = 0
-  for end in 1..=pages.size {
-    invariant start < end and jobs.sum(job => lanes_in(job)) <= lanes_in(pages[..start])
+  var jobs = List<[Slot]>.filled(slots.size, []), start: Size = 0
+  for end in 1..=slots.size {
+    invariant start < end and jobs.sum(job => lanes_in(job)) <= lanes_in(slots[..start])
 
-    emitter = plan.kinds[pages[start].kind].emitter
-    if pages.get(end) is some(next) and plan.kinds[next.kind].emitter == emitter { continue }
-    jobs[(start + end) / 2] = pages[start..end]
+    emitter = plan.kinds[slots[start].kind].emitter
+    if slots.get(end) is some(next) and plan.kinds[next.kind].emitter == emitter { continue }
+    jobs[(start + end) / 2] = slots[start..end]
     start = end
   }
 
   jobs
 }
 
-spec fn lanes_in(pages: [Page]) -> Int { pages.sum(page => live_lanes(page.marks)) }
+spec fn lanes_in(slots: [Slot]) -> Int { slots.sum(slot => live_lanes(slot.page.marks)) }
 
 data Drawing { particles: List<Particle> = [], bounds: Bounds? = none }
 
-fn draw(pages: [Page], plan: Plan) -> Drawing {
-  claim result.particles.size <= lanes_in(pages)
+fn draw(slots: [Slot], plan: Plan) -> Drawing {
+  claim result.particles.size <= lanes_in(slots)
   claim has_no_nan(result.bounds) and all_fit_in(result.bounds, result.particles)
   claim every bounds: Bounds? {
-    if pages_fit_in(bounds, pages, plan) { all_fit_in(bounds, result.particles) }
+    if pages_fit_in(bounds, slots, plan) { all_fit_in(bounds, result.particles) }
   }
 
   var drawing = Drawing {}
-  drawing.particles.reserve_exact(population(pages))
-  for at, page in pages {
-    invariant drawing.particles.size <= lanes_in(pages[..at])
+  drawing.particles.reserve_exact(population(slots))
+  for at, slot in slots {
+    invariant drawing.particles.size <= lanes_in(slots[..at])
     invariant has_no_nan(drawing.bounds) and all_fit_in(drawing.bounds, drawing.particles)
     invariant every outer: Bounds? {
-      if pages_fit_in(outer, pages, plan) { all_fit_in(outer, drawing.particles) }
+      if pages_fit_in(outer, slots, plan) { all_fit_in(outer, drawing.particles) }
     }
 
-    bounds =
-      add_particles(edit drawing.particles, page, plan.kinds[page.kind].breed, plan.effect.shutter)
+    bounds = add_particles(
+      edit drawing.particles,
+      slot.page,
+      plan.kinds[slot.kind].breed,
+      plan.effect.shutter,
+    )
     drawing.bounds = union(drawing.bounds, bounds)
-    prove page_fits_in(drawing.bounds, page, plan.kinds[page.kind].breed.look, plan.effect.shutter)
+    prove page_fits_in(
+      drawing.bounds,
+      slot.page,
+      plan.kinds[slot.kind].breed.look,
+      plan.effect.shutter,
+    )
   }
 
   drawing

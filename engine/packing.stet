@@ -13,7 +13,6 @@ type Row = [u32; lane_count]
 
 // The rows are in one list, block after block, so that the allocator's rounding is slight.
 pub type PackedPage {
-  pub readonly kind: Size,
   run_count: Size,
   pub readonly live_count: Size,
   marks: List<Marks>,
@@ -39,8 +38,7 @@ pub fn packed_bytes(page: Page, breed: Breed) -> Size {
 // Whether this is what packing a page gives.
 pub spec fn PackedPage.holds(self, page: Page, breed: Breed) -> Bool {
   count = rows_per_block(breed)
-  (@kind, @run_count, @live_count, @marks)
-      == (page.kind, page.run_count, page.live_count, page.marks)
+  (@run_count, @live_count, @marks) == (page.run_count, page.live_count, page.marks)
     and @rows.size == page.blocks.size * count
     and every at, block in page.blocks {
       are_rows_of(@rows[at * count..(at + 1) * count], block, breed)
@@ -87,7 +85,7 @@ pub simd fn PackedPage.of(page: Page, breed: Breed) -> PackedPage {
   }
 
   Page { run_count, live_count, marks, .. } = page
-  PackedPage { kind: page.kind, run_count, live_count, marks, rows }
+  PackedPage { run_count, live_count, marks, rows }
 }
 
 inline fn push_block(edit rows: List<Row>, block: Block, breed: Breed) {
@@ -138,7 +136,7 @@ pub simd fn PackedPage.unpack(self, edit page: Page, breed: Breed, step: Int) {
     }
   }
 
-  (page.kind, page.run_count, page.live_count) = (@kind, @run_count, @live_count)
+  (page.run_count, page.live_count) = (@run_count, @live_count)
   page.landings.clear()
   page.marks.clear()
   page.marks.extend(@marks)

@@ -1,6 +1,7 @@
 import ../tests/dice { Dice }
 import ./frame { frame_of }
 import ./plan { Plan }
+import ./slot { Slot }
 import ./world { World }
 
 type Frames = Int where 0 <= it < 16
@@ -20,7 +21,7 @@ test "a snapshot plays on as its world does, whatever it's unpacked over" (
   for _ in 0..8 {
     world.advance(plan)
     restored.advance(plan)
-    expect restored.pages == world.pages
+    expect restored.slots == world.slots
     expect frame_of(restored, plan) == frame_of(world, plan)
   }
 }
@@ -30,8 +31,8 @@ test "a page's size covers its rows, and the allocator's rounding" (seed: u32) {
   plan = Plan(dice.effect())
   var world = World.at_start(plan)
   for _ in 0..12 { world.advance(plan) }
-  for page in world.pages {
-    breed = plan.kinds[page.kind].breed
+  for Slot { kind, page } in world.slots {
+    breed = plan.kinds[kind].breed
     rows = PackedPage.of(page, breed).rows
     expect rows.size == page.blocks.size * rows_per_block(breed)
 

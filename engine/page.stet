@@ -123,8 +123,6 @@ inline fn copy_row<T: Plain>(edit to: [T], lane: Size, from: [T], start: Size, c
 }
 
 pub data Page {
-  // Its kind's place in the plan.
-  kind: Size,
   blocks: List<Block> = [],
   marks: List<Marks> = [],
 
@@ -141,25 +139,6 @@ pub spec fn live_lanes(marks: [Marks]) -> Int { marks.sum(it => it.live.count_on
 // Whether its count is true.
 pub spec fn Page.is_counted(self) -> Bool {
   @blocks.size == @marks.size and @live_count == live_lanes(@marks)
-}
-
-pub spec fn are_counted(pages: [Page]) -> Bool {
-  every page in pages { page.is_counted() }
-}
-
-// Whether they're in the order of their kinds, and each is of one of the first so many.
-pub spec fn are_in_order(pages: [Page], kind_count: Int) -> Bool {
-  every at, page in pages {
-    page.kind < kind_count and every earlier in 0..at { pages[earlier].kind <= page.kind }
-  }
-}
-
-pub spec fn live_in(pages: [Page]) -> Int { pages.sum(page => page.live_count) }
-
-pub fn population(pages: [Page]) -> Size {
-  claim result == live_in(pages)
-
-  pages.sum(page => page.live_count)
 }
 
 // The page as it is when its streaks have just started.

@@ -15,7 +15,7 @@ fn Page.ids(self) -> List<u64> {
 }
 
 test "vacant lanes are refilled before the page grows" {
-  var page = Page { kind: 0 }
+  var page = Page {}
   page.refill(0, 128)
   page.marks[0].live = ~2
   page.marks[1].live >>= 1
@@ -27,7 +27,7 @@ test "vacant lanes are refilled before the page grows" {
 }
 
 test "an empty block is freed" {
-  var page = Page { kind: 0 }
+  var page = Page {}
   page.refill(0, 65)
   page.marks[0].live = 0
   page.refill(0, 0)
@@ -35,7 +35,7 @@ test "an empty block is freed" {
 }
 
 test "an empty run is freed, so a later birth is drawn after the runs that followed it" {
-  var page = Page { kind: 0 }
+  var page = Page {}
   page.refill(0, 65)
   page.marks[0] = Marks { live: 0x0000_0001_0000_ffff, fragile: 0x0000_0001_ffff_0000 }
   page.refill(0, 0)
@@ -46,7 +46,7 @@ test "an empty run is freed, so a later birth is drawn after the runs that follo
 }
 
 test "a refill loses nobody, and survivors keep their order" (rounds: List<(u64, u8)>) {
-  var page = Page { kind: 0 }, next_id: Size = 0
+  var page = Page {}, next_id: Size = 0
   for (kept_lanes, births) in rounds {
     for edit marks in page.marks { marks.live &= kept_lanes }
     survivors = page.ids()
@@ -58,7 +58,7 @@ test "a refill loses nobody, and survivors keep their order" (rounds: List<(u64,
 }
 
 test "pages that are joined keep their order, and their vacancies" {
-  var page = Page { kind: 0 }, next = Page { kind: 0 }
+  var page = Page {}, next = Page {}
   page.refill(0, 15)
   next.refill(100, 2)
   page.append(next)

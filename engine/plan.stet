@@ -50,7 +50,7 @@ pub type Plan {
 }
   claim is_permutation(@by_priority, range_list(0, @kinds.size))
   claim @effect.frame_count > 0 and @effect.steps_per_frame > 0
-  claim identical(@stage, Stage.of(@effect, @stage.runs_per_page))
+  claim @stage.steps_per_frame == @effect.steps_per_frame
   claim every kind in @kinds { kind.is_of(@effect, @stage) and kind.is_linked(@kinds) }
   claim every emitter in 0..@effect.emitters.size { own_kinds(@kinds, emitter) == 1 }
 

@@ -4,8 +4,9 @@ import ./births { Choice }
 import ./breed { Breed }
 import ./chance { child_id, draw, fraction_of, lane_stream_step }
 import ./geometry { Point }
-import ./page { Block, Page, Particles, lane_count }
+import ./page { Block, Particles, lane_count }
 import ./plan { Plan }
+import ./slot { Slot }
 
 // All of one lane, apart from its motion.
 pub spec data Traits {
@@ -93,13 +94,13 @@ pub spec fn Cohort.explains_all(self, blocks: [Block]) -> Bool {
 }
 
 // Whether a page's lanes can all be recalled at a step.
-pub spec fn is_explained(page: Page, plan: Plan, step: Int) -> Bool {
-  plan.kinds.get(page.kind) is some(kind)
-    and Cohort { breed: kind.breed, step }.explains_all(page.blocks)
+pub spec fn is_explained(slot: Slot, plan: Plan, step: Int) -> Bool {
+  plan.kinds.get(slot.kind) is some(kind)
+    and Cohort { breed: kind.breed, step }.explains_all(slot.page.blocks)
 }
 
-pub spec fn are_explained(pages: [Page], plan: Plan, step: Int) -> Bool {
-  every page in pages { is_explained(page, plan, step) }
+pub spec fn are_explained(slots: [Slot], plan: Plan, step: Int) -> Bool {
+  every slot in slots { is_explained(slot, plan, step) }
 }
 
 // Whether a block's traits are what one step makes of some earlier ones.

@@ -5,8 +5,9 @@ import ./arrivals { Arrivals, Tally }
 import ./bounds { Bounds, bounds_of_page, has_no_nan, page_fits_in, union }
 import ./flight { fly }
 import ./packing { PackedPage, packed_bytes }
-import ./page { Page, are_counted, are_in_order, lane_count, live_in, population }
+import ./page { lane_count }
 import ./plan { Plan }
+import ./slot { Slot, are_counted, are_in_order, live_in, population }
 import ./traits { Cohort, a_step_keeps_traits, are_explained, is_explained }
 
 // Allowances for a Snapshot's own fields and its place in a list, and for each Tally. They include
@@ -22,7 +23,7 @@ pub type World {
 
   // These are in the order of their kinds. A loop over one list keeps most pages on the same core
   // from step to step, which matters on a processor whose cores don't all share a cache.
-  pub readonly pages: List<Page> = [],
+  pub readonly slots: List<Slot> = [],
 
   // There's one for each of the plan's kinds.
   pub readonly tallies: List<Tally>,
@@ -31,18 +32,18 @@ pub type World {
 // What's true of every world that playing reaches.
 pub spec fn World.is_sound(self, plan: Plan) -> Bool {
   step = @frame * plan.effect.steps_per_frame
-  are_sound(@pages, plan, step) and are_settled(@pages) and add_up(@tallies, plan, step + 1)
+  are_sound(@slots, plan, step) and are_settled(@slots) and add_up(@tallies, plan, step + 1)
 }
 
-spec fn are_sound(pages: [Page], plan: Plan, step: Int) -> Bool {
-  are_in_order(pages, plan.kinds.size)
-    and are_counted(pages)
-    and are_explained(pages, plan, step)
-    and live_in(pages) <= plan.effect.particle_limit
+spec fn are_sound(slots: [Slot], plan: Plan, step: Int) -> Bool {
+  are_in_order(slots, plan.kinds.size)
+    and are_counted(slots)
+    and are_explained(slots, plan, step)
+    and live_in(slots) <= plan.effect.particle_limit
 }
 
-spec fn are_settled(pages: [Page]) -> Bool {
-  every page in pages { page.landings.is_empty() }
+spec fn are_settled(slots: [Slot]) -> Bool {
+  every slot in slots { slot.page.landings.is_empty() }
 }
 
 // Whether each of the emitters' particles that was due before a step was either born or skipped.
@@ -59,9 +60,9 @@ spec fn add_up(tallies: [Tally], plan: Plan, step: Int) -> Bool {
 pub fn World.at_start(plan: Plan) -> World {
   claim result.frame == 0 and result.is_sound(plan)
 
-  var pages = List<Page>(), tallies = List.filled(plan.kinds.size, Tally {})
-  settle(edit pages, edit tallies, plan, 0)
-  World { frame: 0, pages, tallies }
+  var slots = List<Slot>(), tallies = List.filled(plan.kinds.size, Tally {})
+  settle(edit slots, edit tallies, plan, 0)
+  World { frame: 0, slots, tallies }
 }
 
 // Goes on to the next frame.
@@ -71,72 +72,72 @@ pub fn World.advance(edit self, plan: Plan) {
   claim identical(some(self), advanced(old self, plan))
 
   step = @frame * plan.effect.steps_per_frame
-  take_off(edit @pages, plan, air_during(plan, step), proof_only(step))
-  finish_frame(edit @pages, edit @tallies, plan, step)
+  take_off(edit @slots, plan, air_during(plan, step), proof_only(step))
+  finish_frame(edit @slots, edit @tallies, plan, step)
   @frame += 1
 }
 
 // Starts a frame's streaks, and flies through its first step.
-fn take_off(edit pages: [Page], plan: Plan, air: Air, step: ProofOnly<Int>) {
-  proved require are_sound(pages, plan, step)
-  claim are_sound(pages, plan, step + 1)
-  claim every at, page in old pages {
-    identical(some(pages[at]), flown(page.without_streaks(), plan, air))
+fn take_off(edit slots: [Slot], plan: Plan, air: Air, step: ProofOnly<Int>) {
+  proved require are_sound(slots, plan, step)
+  claim are_sound(slots, plan, step + 1)
+  claim every at, slot in old slots {
+    identical(some(slots[at]), flown(slot.without_streaks(), plan, air))
   }
 
-  each_page(edit pages, population(pages), (at, edit page) => {
-    invariant are_counted(pages) and live_in(pages) <= live_in(old pages)
-    invariant every i in at..pages.size { identical(pages[i], (old pages)[i]) }
+  each_slot(edit slots, population(slots), (at, edit slot) => {
+    invariant are_counted(slots) and live_in(slots) <= live_in(old slots)
+    invariant every i in at..slots.size { identical(slots[i], (old slots)[i]) }
     invariant every i in 0..at {
-      pages[i].kind == (old pages)[i].kind
-        and identical(some(pages[i]), flown((old pages)[i].without_streaks(), plan, air))
+      slots[i].kind == (old slots)[i].kind
+        and identical(some(slots[i]), flown((old slots)[i].without_streaks(), plan, air))
     }
 
-    invariant every i, it in pages {
+    invariant every i, it in slots {
       is_explained(it, plan, if i < at { step + 1 } else { step })
     }
 
-    page.start_streaks()
-    spec bare = page
-    fly_page(edit page, plan, air)
-    prove identical(some(page), flown(bare, plan, air))
+    slot.page.start_streaks()
+    spec bare = slot
+    fly_page(edit slot, plan, air)
+    prove identical(some(slot), flown(bare, plan, air))
   })
 }
 
 // Does the rest of a frame, once its particles have flown through its first step.
-fn finish_frame(edit pages: List<Page>, edit tallies: List<Tally>, plan: Plan, first_step: Int) {
-  proved require are_sound(pages, plan, first_step + 1) and add_up(tallies, plan, first_step + 1)
-  claim are_sound(pages, plan, first_step + plan.effect.steps_per_frame) and are_settled(pages)
+fn finish_frame(edit slots: List<Slot>, edit tallies: List<Tally>, plan: Plan, first_step: Int) {
+  proved require are_sound(slots, plan, first_step + 1) and add_up(tallies, plan, first_step + 1)
+  claim are_sound(slots, plan, first_step + plan.effect.steps_per_frame) and are_settled(slots)
   claim add_up(tallies, plan, first_step + plan.effect.steps_per_frame + 1)
 
   end = first_step + plan.effect.steps_per_frame
   for step in first_step + 1..end {
-    invariant are_sound(pages, plan, step) and add_up(tallies, plan, step)
+    invariant are_sound(slots, plan, step) and add_up(tallies, plan, step)
 
-    refill_and_fly(edit pages, edit tallies, plan, step)
+    refill_and_fly(edit slots, edit tallies, plan, step)
   }
 
-  settle(edit pages, edit tallies, plan, end)
+  settle(edit slots, edit tallies, plan, end)
 }
 
 // A step's births are put in their pages just before they fly, which saves a parallel loop.
-fn refill_and_fly(edit pages: List<Page>, edit tallies: [Tally], plan: Plan, step: Int) {
-  proved require are_sound(pages, plan, step) and add_up(tallies, plan, step)
-  claim are_sound(pages, plan, step + 1) and add_up(tallies, plan, step + 1)
+fn refill_and_fly(edit slots: List<Slot>, edit tallies: [Tally], plan: Plan, step: Int) {
+  proved require are_sound(slots, plan, step) and add_up(tallies, plan, step)
+  claim are_sound(slots, plan, step + 1) and add_up(tallies, plan, step + 1)
 
-  arrivals = Arrivals.admit(edit pages, edit tallies, plan, step)
+  arrivals = Arrivals.admit(edit slots, edit tallies, plan, step)
   air = air_during(plan, step)
-  spec waiting = pages
-  each_page(edit pages, population(pages) + arrivals.count, (at, edit page) => {
-    invariant are_counted(pages) and pages.size == waiting.size
-    invariant live_in(pages) <= live_in(waiting) + arrivals.shares[..at].sum(share => share.count)
-    invariant every i in 0..pages.size { pages[i].kind == waiting[i].kind }
-    invariant every i, it in pages {
+  spec waiting = slots
+  each_slot(edit slots, population(slots) + arrivals.count, (at, edit slot) => {
+    invariant are_counted(slots) and slots.size == waiting.size
+    invariant live_in(slots) <= live_in(waiting) + arrivals.shares[..at].sum(share => share.count)
+    invariant every i in 0..slots.size { slots[i].kind == waiting[i].kind }
+    invariant every i, it in slots {
       is_explained(it, plan, if i < at { step + 1 } else { step })
     }
 
-    arrivals.refill(edit page, at, plan)
-    fly_page(edit page, plan, air)
+    arrivals.refill(edit slot, at, plan)
+    fly_page(edit slot, plan, air)
   })
 }
 
@@ -145,101 +146,105 @@ fn air_during(plan: Plan, step: Int) -> Air {
   Air.at(plan.stage, (F64(step) + 0.5) / F64(plan.effect.steps_per_frame))
 }
 
-fn fly_page(edit page: Page, plan: Plan, air: Air) {
-  proved require page.is_counted()
-  claim page.is_counted() and page.live_count <= old page.live_count and page.kind == old page.kind
+fn fly_page(edit slot: Slot, plan: Plan, air: Air) {
+  proved require slot.page.is_counted()
+  claim slot.page.is_counted()
+    and slot.page.live_count <= old slot.page.live_count
+    and slot.kind == old slot.kind
   claim every step: Int {
-    if is_explained(old page, plan, step) { is_explained(page, plan, step + 1) }
+    if is_explained(old slot, plan, step) { is_explained(slot, plan, step + 1) }
   }
 
-  fly(edit page, plan.kinds[page.kind].breed.dynamics, air, plan.stage.scenery)
+  fly(edit slot.page, plan.kinds[slot.kind].breed.dynamics, air, plan.stage.scenery)
   prove every cohort: Cohort {
-    if identical(cohort.breed, plan.kinds[page.kind].breed)
-        and cohort.explains_all(old page.blocks) {
-      cohort.next().explains_all(page.blocks)
+    if identical(cohort.breed, plan.kinds[slot.kind].breed)
+        and cohort.explains_all(old slot.page.blocks) {
+      cohort.next().explains_all(slot.page.blocks)
     }
   } by {
-    prove every at, block in page.blocks { cohort.next().explains_first(block, lane_count) } by {
-      a_step_keeps_traits(cohort, block, (old page.blocks)[at])
+    prove every at, block in slot.page.blocks {
+      cohort.next().explains_first(block, lane_count)
+    } by {
+      a_step_keeps_traits(cohort, block, (old slot.page.blocks)[at])
     }
   }
 }
 
 // `crowd` is about how many particles there are to visit.
-inline fn each_page(edit pages: [Page], crowd: Size, visit: pure fn(Int, edit Page)) {
+inline fn each_slot(edit slots: [Slot], crowd: Size, visit: pure fn(Int, edit Slot)) {
   if crowd >= least_crowd {
-    pages.parallel_each(visit)
+    slots.parallel_each(visit)
   } else {
-    for at, edit page in pages { visit(at, edit page) }
+    for at, edit slot in slots { visit(at, edit slot) }
   }
 }
 
-inline fn map_pages<T>(pages: [Page], make: pure fn(Page) -> T) -> List<T> {
-  if population(pages) >= least_crowd { parallel.map(pages, make) } else { pages.map(make) }
+inline fn map_slots<T>(slots: [Slot], make: pure fn(Slot) -> T) -> List<T> {
+  if population(slots) >= least_crowd { parallel.map(slots, make) } else { slots.map(make) }
 }
 
 // Puts a step's births in their pages, and makes those ready to be shown.
-fn settle(edit pages: List<Page>, edit tallies: [Tally], plan: Plan, step: Int) {
-  proved require are_sound(pages, plan, step) and add_up(tallies, plan, step)
-  claim are_sound(pages, plan, step) and are_settled(pages) and add_up(tallies, plan, step + 1)
+fn settle(edit slots: List<Slot>, edit tallies: [Tally], plan: Plan, step: Int) {
+  proved require are_sound(slots, plan, step) and add_up(tallies, plan, step)
+  claim are_sound(slots, plan, step) and are_settled(slots) and add_up(tallies, plan, step + 1)
 
   // There's one more particle for each birth that's counted.
-  claim live_in(pages) - live_in(old pages)
+  claim live_in(slots) - live_in(old slots)
     == tallies.sum(tally => tally.born) - (old tallies).sum(tally => tally.born)
 
-  arrivals = Arrivals.admit(edit pages, edit tallies, plan, step)
-  spec waiting = pages
-  each_page(edit pages, population(pages) + arrivals.count, (at, edit page) => {
-    invariant are_counted(pages) and pages.size == waiting.size
-    invariant live_in(pages) == live_in(waiting) + arrivals.shares[..at].sum(share => share.count)
-    invariant every i in 0..pages.size { pages[i].kind == waiting[i].kind }
-    invariant are_explained(pages, plan, step)
-    invariant every i in 0..at { pages[i].landings.is_empty() }
+  arrivals = Arrivals.admit(edit slots, edit tallies, plan, step)
+  spec waiting = slots
+  each_slot(edit slots, population(slots) + arrivals.count, (at, edit slot) => {
+    invariant are_counted(slots) and slots.size == waiting.size
+    invariant live_in(slots) == live_in(waiting) + arrivals.shares[..at].sum(share => share.count)
+    invariant every i in 0..slots.size { slots[i].kind == waiting[i].kind }
+    invariant are_explained(slots, plan, step)
+    invariant every i in 0..at { slots[i].page.landings.is_empty() }
 
-    arrivals.refill(edit page, at, plan)
+    arrivals.refill(edit slot, at, plan)
   })
 
-  join_small_pages(edit pages, plan, proof_only(step))
+  join_small_pages(edit slots, plan, proof_only(step))
 }
 
 // Pages shrink as their runs are freed, and many small ones would be slow.
-fn join_small_pages(edit pages: List<Page>, plan: Plan, step: ProofOnly<Int>) {
-  proved require are_sound(pages, plan, step) and are_settled(pages)
-  claim are_sound(pages, plan, step) and are_settled(pages) and live_in(pages) == live_in(old pages)
+fn join_small_pages(edit slots: List<Slot>, plan: Plan, step: ProofOnly<Int>) {
+  proved require are_sound(slots, plan, step) and are_settled(slots)
+  claim are_sound(slots, plan, step) and are_settled(slots) and live_in(slots) == live_in(old slots)
 
-  pages.retain(page => page.live_count > 0)
-  for at in reverse 1..pages.size {
-    invariant are_sound(pages, plan, step)
-      and are_settled(pages)
-      and live_in(pages) == live_in(old pages)
+  slots.retain(slot => slot.page.live_count > 0)
+  for at in reverse 1..slots.size {
+    invariant are_sound(slots, plan, step)
+      and are_settled(slots)
+      and live_in(slots) == live_in(old slots)
 
-    run_count = pages[at - 1].run_count + pages[at].run_count
-    if pages[at - 1].kind == pages[at].kind and run_count <= plan.stage.runs_per_page {
-      next = pages.remove(at)
-      pages[at - 1].append(next)
+    run_count = slots[at - 1].page.run_count + slots[at].page.run_count
+    if slots[at - 1].kind == slots[at].kind and run_count <= plan.stage.runs_per_page {
+      next = slots.remove(at)
+      slots[at - 1].page.append(next.page)
     }
   }
 }
 
-pub spec fn pages_fit_in(bounds: Bounds?, pages: [Page], plan: Plan) -> Bool {
-  every page in pages {
-    if plan.kinds.get(page.kind) is some(kind) {
-      page_fits_in(bounds, page, kind.breed.look, plan.effect.shutter)
+pub spec fn pages_fit_in(bounds: Bounds?, slots: [Slot], plan: Plan) -> Bool {
+  every slot in slots {
+    if plan.kinds.get(slot.kind) is some(kind) {
+      page_fits_in(bounds, slot.page, kind.breed.look, plan.effect.shutter)
     }
   }
 }
 
 // The bounds of its frame, which are quicker to get than the frame itself.
 pub fn World.bounds(self, plan: Plan) -> Bounds? {
-  claim has_no_nan(result) and pages_fit_in(result, @pages, plan)
+  claim has_no_nan(result) and pages_fit_in(result, @slots, plan)
 
-  of_pages = map_pages(
-    @pages,
-    page => bounds_of_page(page, plan.kinds[page.kind].breed.look, plan.effect.shutter),
+  of_pages = map_slots(
+    @slots,
+    slot => bounds_of_page(slot.page, plan.kinds[slot.kind].breed.look, plan.effect.shutter),
   )
   var bounds: Bounds? = none
   for at, found in of_pages {
-    invariant has_no_nan(bounds) and pages_fit_in(bounds, @pages[..at], plan)
+    invariant has_no_nan(bounds) and pages_fit_in(bounds, @slots[..at], plan)
 
     bounds = union(bounds, found)
   }
@@ -251,37 +256,45 @@ pub fn World.bounds(self, plan: Plan) -> Bounds? {
 pub fn World.bytes(self, plan: Plan) -> Size {
   snapshot_bytes
     + tally_bytes * @tallies.size
-    + @pages.sum(page => packed_bytes(page, plan.kinds[page.kind].breed))
+    + @slots.sum(slot => packed_bytes(slot.page, plan.kinds[slot.kind].breed))
 }
 
 // Enough of a world to work out the frames after its own, though not to show that one.
 pub type Snapshot {
   pub readonly frame: Size,
   pub readonly bytes: Size,
-  pages: List<PackedPage>,
+  slots: List<PackedSlot>,
   tallies: List<Tally>,
 }
+
+data PackedSlot { kind: Size, page: PackedPage }
 
 // Whether it's a snapshot of this world.
 pub spec fn Snapshot.holds(self, world: World, plan: Plan) -> Bool {
   @frame == world.frame
     and @tallies == world.tallies
-    and @pages.size == world.pages.size
-    and every at, page in world.pages {
-      plan.kinds.get(page.kind) is some(kind) and @pages[at].holds(page, kind.breed)
+    and @slots.size == world.slots.size
+    and every at, slot in world.slots {
+      plan.kinds.get(slot.kind) is some(kind)
+        and @slots[at].kind == slot.kind
+        and @slots[at].page.holds(slot.page, kind.breed)
     }
 }
 
 pub spec fn World.without_streaks(self) -> World {
-  World { ..self, pages: @pages.map(page => page.without_streaks()) }
+  World { ..self, slots: @slots.map(slot => slot.without_streaks()) }
 }
 
 pub fn World.snapshot(self, plan: Plan) -> Snapshot {
   claim result.frame == @frame and result.bytes == @bytes(plan)
   claim result.holds(self, plan)
 
-  pages = map_pages(@pages, page => PackedPage.of(page, plan.kinds[page.kind].breed))
-  Snapshot { frame: @frame, bytes: @bytes(plan), pages, tallies: @tallies }
+  slots = map_slots(@slots, slot => PackedSlot {
+    kind: slot.kind,
+    page: PackedPage.of(slot.page, plan.kinds[slot.kind].breed),
+  })
+
+  Snapshot { frame: @frame, bytes: @bytes(plan), slots, tallies: @tallies }
 }
 
 // Goes on from a snapshot. It has to be advanced before it's shown.
@@ -294,20 +307,21 @@ pub fn World.restore(edit self, plan: Plan, snapshot: Snapshot) {
   }
 
   (@frame, @tallies) = (snapshot.frame, snapshot.tallies)
-  @pages.truncate(snapshot.pages.size)
-  @pages.grow_to(snapshot.pages.size, Page { kind: 0 })
+  @slots.truncate(snapshot.slots.size)
+  @slots.grow_to(snapshot.slots.size, Slot { kind: 0 })
   step = @frame * plan.effect.steps_per_frame
-  each_page(edit @pages, snapshot.pages.sum(page => page.live_count), (at, edit page) => {
+  each_slot(edit @slots, snapshot.slots.sum(slot => slot.page.live_count), (at, edit slot) => {
     invariant every original: World {
       if snapshot.holds(original, plan) and original.is_sound(plan) {
         every done in 0..at {
-          identical(@pages[done], original.pages[done].without_streaks())
+          identical(@slots[done], original.slots[done].without_streaks())
         }
       }
     }
 
-    packed = snapshot.pages[at]
-    packed.unpack(edit page, plan.kinds[packed.kind].breed, step)
+    packed = snapshot.slots[at]
+    slot.kind = packed.kind
+    packed.page.unpack(edit slot.page, plan.kinds[packed.kind].breed, step)
   })
 }
 
@@ -332,8 +346,8 @@ pub proof fn streaks_make_no_difference(world: World, plan: Plan) {
   claim world.without_streaks().plays_on_as_played(plan)
 
   bare = world.without_streaks()
-  prove every at, page in world.pages {
-    identical(bare.pages[at].without_streaks(), page.without_streaks())
+  prove every at, slot in world.slots {
+    identical(bare.slots[at].without_streaks(), slot.without_streaks())
   }
 
   prove identical(bare.without_streaks(), bare)
@@ -356,7 +370,7 @@ pub spec fn bounds_through(plan: Plan, frame: Int) -> Bounds? {
 // Whether the frames up to this one can be played, and all fit in some bounds.
 pub spec fn frames_fit_in(bounds: Bounds?, plan: Plan, last: Int) -> Bool {
   every frame in 0..=last {
-    played_to(plan, frame) is some(played) and pages_fit_in(bounds, played.pages, plan)
+    played_to(plan, frame) is some(played) and pages_fit_in(bounds, played.slots, plan)
   }
 }
 
@@ -365,30 +379,30 @@ fn started(plan: Plan) -> World? { World.at_start(plan) }
 pub spec fn advanced(world: World, plan: Plan) -> World? {
   step = try Int.of(world.frame * plan.effect.steps_per_frame)
   air = try known_air(plan, step)
-  pages = world.without_streaks().pages
-    .map(page => if page.is_counted() { flown(page, plan, air) else page } else { page })
-  if not (are_sound(pages, plan, step + 1) and add_up(world.tallies, plan, step + 1)) {
+  slots = world.without_streaks().slots
+    .map(slot => if slot.page.is_counted() { flown(slot, plan, air) else slot } else { slot })
+  if not (are_sound(slots, plan, step + 1) and add_up(world.tallies, plan, step + 1)) {
     return none
   }
 
-  finished(World { ..world, pages }, plan, step)
+  finished(World { ..world, slots }, plan, step)
 }
 
 fn known_air(plan: Plan, step: Int) -> Air? { air_during(plan, step) }
 
-fn flown(page: Page, plan: Plan, air: Air) -> Page? {
-  proved require page.is_counted()
+fn flown(slot: Slot, plan: Plan, air: Air) -> Slot? {
+  proved require slot.page.is_counted()
 
-  var next = copy page
+  var next = copy slot
   fly_page(edit next, plan, air)
   next
 }
 
 fn finished(world: World, plan: Plan, step: Int) -> World? {
-  proved require are_sound(world.pages, plan, step + 1) and add_up(world.tallies, plan, step + 1)
+  proved require are_sound(world.slots, plan, step + 1) and add_up(world.tallies, plan, step + 1)
 
   var next = copy world
-  finish_frame(edit next.pages, edit next.tallies, plan, step)
+  finish_frame(edit next.slots, edit next.tallies, plan, step)
   next.frame += 1
   next
 }
