@@ -23,6 +23,11 @@ pub fn Air.at(stage: Stage, frame: F64) -> Air {
   }
 }
 
+// Particles move through the air as it is halfway between two steps.
+pub fn Air.during(stage: Stage, step: Int) -> Air {
+  Air.at(stage, (F64(step) + 0.5) / F64(stage.steps_per_frame))
+}
+
 // The air is still at the center and fastest at the radius, and fades with distance beyond that.
 pub inline fn Vortex.wind_at(self, position: Point) -> Point {
   outward = position - @center

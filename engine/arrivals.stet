@@ -1,10 +1,14 @@
 // Decides which of one step's births there's room for, and which page each goes in.
-import ./births { Births }
+import ./alone { refilled, shares_for, with_births, with_shares }
+import ./births { Births, births_of }
 import ./breed { Breed }
 import ./limit { Request, share_room }
 import ./page { Litter, Page, litter_size, run_size }
 import ./plan { Kind, Plan }
-import ./slot { Slot, are_counted, are_in_order, live_in, population }
+import ./slot {
+  Slot, are_counted, are_in_order, first_of, first_splits, live_in, pages_are_together, pages_of,
+  population,
+}
 import ./traits { Cohort, are_explained, is_explained }
 
 // One kind's births since the effect began.
@@ -28,6 +32,23 @@ pub spec fn Arrivals.suits(self, slot: Slot, at: Int, plan: Plan, step: Int) -> 
     and @births.get(slot.kind) is some(births)
     and births.are_of(kind.breed, step)
     and share.first + share.count <= births.count
+}
+
+// What refilling makes of the slot at a place.
+pub spec fn Arrivals.refilled(self, slot: Slot, at: Int, plan: Plan) -> Slot {
+  share = @shares.get(at) else return slot
+  births = @births.get(slot.kind) else return slot
+  kind = plan.kinds.get(slot.kind) else return slot
+  Slot { ..slot, page: refilled(slot.page, births, share, kind.breed) }
+}
+
+pub spec fn Arrivals.all_refilled(self, slots: [Slot], plan: Plan) -> [Slot] {
+  range_list(0, slots.size).map(at => @refilled(slots[at], at, plan))
+}
+
+// The pages of the kind that bursts into this one.
+pub spec fn parents_of(slots: [Slot], kind: Kind) -> [Page] {
+  if kind.breed.generation > 0 and kind.parents is some(at) { pages_of(slots, at) } else { [] }
 }
 
 // How many births of a kind are due at a step, given the pages that have just flown.
@@ -80,12 +101,31 @@ pub fn Arrivals.admit(
     }
   }
 
+  claim every kind in plan.kinds { kind.breed.generation == 0 or kind.parents is not none }
+
+  // Unless some of its births are skipped, a kind's pages depend only on its own and its parents'.
+  claim every at, kind in plan.kinds {
+    if tallies[at].skipped == before[at].skipped {
+      identical(
+        pages_of(result.all_refilled(slots, plan), at),
+        with_births(
+          pages_of(old slots, at),
+          parents_of(old slots, kind),
+          kind.breed,
+          step,
+          plan.stage,
+        ),
+      )
+    }
+  }
+
   var births = List<Births>()
   for at, kind in plan.kinds {
     invariant births.size == at
     invariant every done in 0..at {
       births[done].count == due_count(slots, plan.kinds[done], step)
         and births[done].are_of(plan.kinds[done].breed, step)
+        and are_due(births[done], slots, plan.kinds[done], step)
     }
 
     births.push(due_births(slots, plan, kind, step))
@@ -101,6 +141,13 @@ pub fn Arrivals.admit(
     invariant shares.sum(share => share.count) == granted[..kind].sum()
     invariant every at, share in shares { share.first + share.count <= granted[slots[at].kind] }
     invariant if are_explained(old slots, plan, step) { are_explained(slots, plan, step) }
+    invariant every done in 0..kind {
+      is_shared(slots, shares, done, pages_of(old slots, done), granted[done], plan)
+    }
+
+    invariant every later in kind..kind_count {
+      identical(pages_of(slots, later), pages_of(old slots, later))
+    }
 
     share_out(edit slots, edit shares, kind, count, plan)
   }
@@ -119,12 +166,96 @@ pub fn Arrivals.admit(
     tallies[kind].skipped += births[kind].count - count
   }
 
-  Arrivals { births, shares, count: granted.sum() }
+  arrivals = Arrivals { births, shares, count: granted.sum() }
+  prove every at, kind in plan.kinds {
+    if granted[at] == arrivals.births[at].count {
+      identical(
+        pages_of(arrivals.all_refilled(slots, plan), at),
+        with_births(
+          pages_of(old slots, at),
+          parents_of(old slots, kind),
+          kind.breed,
+          step,
+          plan.stage,
+        ),
+      )
+    }
+  } by {
+    refills_by_kind(arrivals, slots, at, pages_of(old slots, at), granted[at], plan)
+    prove are_due(arrivals.births[at], old slots, kind, step)
+    unfold with_births(
+      pages_of(old slots, at),
+      parents_of(old slots, kind),
+      kind.breed,
+      step,
+      plan.stage,
+    )
+  }
+
+  arrivals
+}
+
+spec fn are_due(births: Births, slots: [Slot], kind: Kind, step: Int) -> Bool {
+  (kind.breed.generation == 0 or kind.parents is not none)
+    and identical(
+      some(births),
+      births_of(kind.breed, parents_of(slots, kind).flat_map(page => page.landings), step),
+    )
+}
+
+// Whether a kind's slots are these pages and then new ones, and have their shares of `count`.
+spec fn is_shared(
+  slots: [Slot],
+  shares: [Share],
+  kind: Int,
+  pages: [Page],
+  count: Size,
+  plan: Plan,
+) -> Bool {
+  (start, end) = (first_of(slots, kind), first_of(slots, kind + 1))
+  start <= end <= shares.size <= slots.size
+    and shares[start..end] == shares_for(pages, 0, count, plan.stage)
+    and every at in start..end {
+      identical(slots[at].page, pages.get(at - start) else Page {})
+    }
+}
+
+proof fn refills_by_kind(
+  arrivals: Arrivals,
+  slots: [Slot],
+  kind: Int,
+  pages: [Page],
+  count: Size,
+  plan: Plan,
+) {
+  require are_in_order(slots, plan.kinds.size),
+    0 <= kind < plan.kinds.size,
+    kind < arrivals.births.size
+  require is_shared(slots, arrivals.shares, kind, pages, count, plan)
+  claim identical(
+    pages_of(arrivals.all_refilled(slots, plan), kind),
+    with_shares(
+      pages,
+      shares_for(pages, 0, count, plan.stage),
+      arrivals.births[kind],
+      plan.kinds[kind].breed,
+    ),
+  )
+
+  first_splits(slots, kind, plan.kinds.size)
+  first_splits(slots, kind + 1, plan.kinds.size)
+  pages_are_together(
+    arrivals.all_refilled(slots, plan),
+    kind,
+    first_of(slots, kind),
+    first_of(slots, kind + 1),
+  )
 }
 
 fn due_births(slots: [Slot], plan: Plan, kind: Kind, step: Int) -> Births {
   proved require are_in_order(slots, plan.kinds.size)
   claim result.count == due_count(slots, kind, step) and result.are_of(kind.breed, step)
+  claim are_due(result, slots, kind, step)
 
   if kind.breed.generation == 0 { return Births.from_emitter(kind.breed, step) }
   parents = kind.parents else panic("a plan links each burst to its parents")
@@ -137,7 +268,19 @@ fn due_births(slots: [Slot], plan: Plan, kind: Kind, step: Int) -> Births {
     prove slots[end..].sum(slot => landings_of(slot, kind.parents)) == 0
   }
 
+  prove identical(landings, parents_of(slots, kind).flat_map(page => page.landings)) by {
+    pages_are_together(slots, parents, start, end)
+    same_landings(slots[start..end])
+  }
+
   Births.from_landings(kind.breed, landings)
+}
+
+proof fn same_landings(slots: [Slot]) {
+  claim identical(
+    slots.flat_map(slot => slot.page.landings),
+    slots.map(slot => slot.page).flat_map(page => page.landings),
+  )
 }
 
 fn start_of(slots: [Slot], kind: Size) -> Size {
@@ -210,7 +353,7 @@ fn share_out(
   claim shares.sum(share => share.count) == (old shares).sum(share => share.count) + count
   claim every at, share in shares {
     if at < old shares.size {
-      share == (old shares)[at] and slots[at].kind == (old slots)[at].kind
+      share == (old shares)[at] and identical(slots[at], (old slots)[at])
     } else {
       slots[at].kind == kind and share.first + share.count <= count
     }
@@ -220,11 +363,29 @@ fn share_out(
     if are_explained(old slots, plan, step) { are_explained(slots, plan, step) }
   }
 
+  claim is_shared(slots, shares, kind, pages_of(old slots, kind), count, plan)
+  claim every other in 0..kind + 1 { first_of(slots, other) == first_of(old slots, other) }
+  claim every other in kind + 1..plan.kinds.size {
+    identical(pages_of(slots, other), pages_of(old slots, other))
+  }
+
+  spec start = shares.size
+  spec end = first_of(slots, kind + 1)
+  spec mine = pages_of(slots, kind)
+  proof {
+    first_splits(slots, kind, plan.kinds.size)
+    first_splits(slots, kind + 1, plan.kinds.size)
+    prove start == first_of(slots, kind)
+    pages_are_together(slots, kind, start, end)
+  }
+
   page_size = plan.stage.runs_per_page * run_size
   var given: Size = 0
   for at in shares.size..slots.size {
     invariant shares.size == at and given <= count
-    invariant every done in 0..at { slots[done].kind <= kind }
+    invariant at <= end
+    invariant shares[start..] + shares_for(mine[at - start..], given, count, plan.stage)
+      == shares_for(mine, 0, count, plan.stage)
     invariant shares.sum(share => share.count) == (old shares).sum(share => share.count) + given
     invariant every done, share in shares {
       if done < old shares.size {
@@ -245,11 +406,22 @@ fn share_out(
   while given < count {
     invariant are_in_order(slots, plan.kinds.size) and are_counted(slots)
     invariant has_shares_before(slots, shares, kind + 1) and live_in(slots) == live_in(old slots)
-    invariant given <= count
+    invariant given <= count and end <= shares.size and first_of(slots, kind + 1) == shares.size
+    invariant shares[start..] + shares_for([], given, count, plan.stage)
+      == shares_for(mine, 0, count, plan.stage)
+    invariant every at in start..shares.size {
+      identical(slots[at].page, mine.get(at - start) else Page {})
+    }
+
+    invariant every other in 0..kind + 1 { first_of(slots, other) == first_of(old slots, other) }
+    invariant every other in kind + 1..plan.kinds.size {
+      identical(pages_of(slots, other), pages_of(old slots, other))
+    }
+
     invariant shares.sum(share => share.count) == (old shares).sum(share => share.count) + given
     invariant every at, share in shares {
       if at < old shares.size {
-        share == (old shares)[at] and slots[at].kind == (old slots)[at].kind
+        share == (old shares)[at] and identical(slots[at], (old slots)[at])
       } else {
         slots[at].kind == kind and share.first + share.count <= count
       }
@@ -271,17 +443,17 @@ pub fn Arrivals.refill(self, edit slot: Slot, at: Size, plan: Plan) {
   proved require slot.page.is_counted() and at < @shares.size
   claim slot.page.is_counted() and slot.kind == old slot.kind
   claim slot.page.live_count == old slot.page.live_count + @shares[at].count
-  claim slot.page.landings.is_empty()
+  claim slot.page.landings.is_empty() and identical(slot, @refilled(old slot, at, plan))
   claim every step: Int {
     if @suits(old slot, at, plan, step) and is_explained(old slot, plan, step) {
       is_explained(slot, plan, step)
     }
   }
 
-  refill(edit slot.page, @births[slot.kind], @shares[at], plan.kinds[slot.kind].breed)
+  refill_page(edit slot.page, @births[slot.kind], @shares[at], plan.kinds[slot.kind].breed)
 }
 
-fn refill(edit page: Page, births: Births, share: Share, breed: Breed) {
+pub fn refill_page(edit page: Page, births: Births, share: Share, breed: Breed) {
   proved require page.is_counted()
   claim page.is_counted() and page.landings.is_empty()
   claim page.live_count == old page.live_count + share.count

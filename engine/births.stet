@@ -23,7 +23,20 @@ pub spec fn Births.are_of(self, breed: Breed, step: Int) -> Bool {
   }
 }
 
+// The births that are due at a step, given where the generation before has just burst.
+pub spec fn births_of(breed: Breed, landings: [Landing], step: Int) -> Births? {
+  if breed.generation == 0 {
+    earlier = breed.release.count_before(step)
+    count = try BirthCount.of(breed.release.count_before(step + 1) - earlier)
+    return Births { count, source: :emitter(earlier) }
+  }
+
+  if landings.size > 1 << 48 { return none }
+  Births { count: try BirthCount.of(landings.size * breed.pieces), source: :burst(landings) }
+}
+
 pub fn Births.from_emitter(breed: Breed, step: Int) -> Births {
+  claim if breed.generation == 0 { identical(some(result), births_of(breed, [], step)) }
   claim if breed.generation == 0 { result.are_of(breed, step) }
   claim result.count == breed.release.count_before(step + 1) - breed.release.count_before(step)
 
@@ -33,6 +46,10 @@ pub fn Births.from_emitter(breed: Breed, step: Int) -> Births {
 
 pub fn Births.from_landings(breed: Breed, take landings: List<Landing>) -> Births {
   claim every step: Int { result.are_of(breed, step) == (breed.generation > 0) }
+  claim every step: Int {
+    if breed.generation > 0 { identical(some(result), births_of(breed, landings, step)) }
+  }
+
   claim result.count == landings.size * breed.pieces
 
   Births { count: landings.size * breed.pieces, source: :burst(landings) }

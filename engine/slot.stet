@@ -28,3 +28,28 @@ pub fn population(slots: [Slot]) -> Size {
 
   slots.sum(slot => slot.page.live_count)
 }
+
+pub spec fn pages_of(slots: [Slot], kind: Int) -> [Page] {
+  slots.filter(slot => slot.kind == kind).map(slot => slot.page)
+}
+
+// Where a kind's slots begin, if they're in order.
+pub spec fn first_of(slots: [Slot], kind: Int) -> Int { slots.count(slot => slot.kind < kind) }
+
+pub proof fn first_splits(slots: [Slot], kind: Int, kind_count: Int) {
+  require are_in_order(slots, kind_count)
+  claim every at, slot in slots { (at < first_of(slots, kind)) == (slot.kind < kind) }
+
+  if slots.size > 0 { first_splits(slots[..slots.size - 1], kind, kind_count) }
+}
+
+pub proof fn pages_are_together(slots: [Slot], kind: Int, start: Int, end: Int) {
+  require 0 <= start <= end <= slots.size
+  require every at, slot in slots { (start <= at < end) == (slot.kind == kind) }
+  claim identical(pages_of(slots, kind), slots[start..end].map(slot => slot.page))
+
+  prove slots[..start].filter(slot => slot.kind == kind).is_empty()
+  prove identical(slots[start..end].filter(slot => slot.kind == kind), slots[start..end])
+  prove slots[end..].filter(slot => slot.kind == kind).is_empty()
+  prove identical(slots, slots[..start] + slots[start..end] + slots[end..])
+}

@@ -1,13 +1,20 @@
 // The whole state of an effect at one frame. The next frame depends only on this and the plan.
+part proofs/alone
+
 import parallel
 import ./air { Air }
-import ./arrivals { Arrivals, Tally }
+import ./alone {
+  after_births, air_of, alone, appended, before_births, flown, is_at_frame, joined, survivors,
+  with_births,
+}
+import ./arrivals { Arrivals, Tally, parents_of }
 import ./bounds { Bounds, bounds_of_page, has_no_nan, page_fits_in, union }
 import ./flight { fly }
 import ./packing { PackedPage, packed_bytes }
 import ./page { lane_count }
 import ./plan { Plan }
-import ./slot { Slot, are_counted, are_in_order, live_in, population }
+import ./stage { Stage }
+import ./slot { Slot, are_counted, are_in_order, live_in, pages_of, population }
 import ./traits { Cohort, a_step_keeps_traits, are_explained, is_explained }
 
 // Allowances for a Snapshot's own fields and its place in a list, and for each Tally. They include
@@ -59,6 +66,7 @@ spec fn add_up(tallies: [Tally], plan: Plan, step: Int) -> Bool {
 
 pub fn World.at_start(plan: Plan) -> World {
   claim result.frame == 0 and result.is_sound(plan)
+  claim are_alone(result.slots, result.tallies, plan, 0)
 
   var slots = List<Slot>(), tallies = List.filled(plan.kinds.size, Tally {})
   settle(edit slots, edit tallies, plan, 0)
@@ -72,7 +80,7 @@ pub fn World.advance(edit self, plan: Plan) {
   claim identical(some(self), advanced(old self, plan))
 
   step = @frame * plan.effect.steps_per_frame
-  take_off(edit @slots, plan, air_during(plan, step), proof_only(step))
+  take_off(edit @slots, plan, Air.during(plan.stage, step), proof_only(step))
   finish_frame(edit @slots, edit @tallies, plan, step)
   @frame += 1
 }
@@ -82,7 +90,7 @@ fn take_off(edit slots: [Slot], plan: Plan, air: Air, step: ProofOnly<Int>) {
   proved require are_sound(slots, plan, step)
   claim are_sound(slots, plan, step + 1)
   claim every at, slot in old slots {
-    identical(some(slots[at]), flown(slot.without_streaks(), plan, air))
+    identical(slots[at], flown_slot(slot.without_streaks(), plan, air))
   }
 
   each_slot(edit slots, population(slots), (at, edit slot) => {
@@ -90,7 +98,7 @@ fn take_off(edit slots: [Slot], plan: Plan, air: Air, step: ProofOnly<Int>) {
     invariant every i in at..slots.size { identical(slots[i], (old slots)[i]) }
     invariant every i in 0..at {
       slots[i].kind == (old slots)[i].kind
-        and identical(some(slots[i]), flown((old slots)[i].without_streaks(), plan, air))
+        and identical(slots[i], flown_slot((old slots)[i].without_streaks(), plan, air))
     }
 
     invariant every i, it in slots {
@@ -98,9 +106,7 @@ fn take_off(edit slots: [Slot], plan: Plan, air: Air, step: ProofOnly<Int>) {
     }
 
     slot.page.start_streaks()
-    spec bare = slot
     fly_page(edit slot, plan, air)
-    prove identical(some(slot), flown(bare, plan, air))
   })
 }
 
@@ -109,10 +115,21 @@ fn finish_frame(edit slots: List<Slot>, edit tallies: List<Tally>, plan: Plan, f
   proved require are_sound(slots, plan, first_step + 1) and add_up(tallies, plan, first_step + 1)
   claim are_sound(slots, plan, first_step + plan.effect.steps_per_frame) and are_settled(slots)
   claim add_up(tallies, plan, first_step + plan.effect.steps_per_frame + 1)
+  claim if first_step >= 0
+      and is_at_frame(first_step, plan.stage)
+      and await_births(old slots, old tallies, plan, first_step + 1) {
+    are_alone(slots, tallies, plan, first_step + plan.effect.steps_per_frame)
+  }
 
+  proof between_frames(first_step, plan.stage)
   end = first_step + plan.effect.steps_per_frame
   for step in first_step + 1..end {
     invariant are_sound(slots, plan, step) and add_up(tallies, plan, step)
+    invariant if first_step >= 0
+        and is_at_frame(first_step, plan.stage)
+        and await_births(old slots, old tallies, plan, first_step + 1) {
+      await_births(slots, tallies, plan, step)
+    }
 
     refill_and_fly(edit slots, edit tallies, plan, step)
   }
@@ -124,14 +141,23 @@ fn finish_frame(edit slots: List<Slot>, edit tallies: List<Tally>, plan: Plan, f
 fn refill_and_fly(edit slots: List<Slot>, edit tallies: [Tally], plan: Plan, step: Int) {
   proved require are_sound(slots, plan, step) and add_up(tallies, plan, step)
   claim are_sound(slots, plan, step + 1) and add_up(tallies, plan, step + 1)
+  claim if step >= 0
+      and not is_at_frame(step, plan.stage)
+      and await_births(old slots, old tallies, plan, step) {
+    await_births(slots, tallies, plan, step + 1)
+  }
 
   arrivals = Arrivals.admit(edit slots, edit tallies, plan, step)
-  air = air_during(plan, step)
+  air = Air.during(plan.stage, step)
   spec waiting = slots
   each_slot(edit slots, population(slots) + arrivals.count, (at, edit slot) => {
     invariant are_counted(slots) and slots.size == waiting.size
     invariant live_in(slots) <= live_in(waiting) + arrivals.shares[..at].sum(share => share.count)
-    invariant every i in 0..slots.size { slots[i].kind == waiting[i].kind }
+    invariant every i in at..slots.size { identical(slots[i], waiting[i]) }
+    invariant every i in 0..at {
+      identical(slots[i], flown_slot(arrivals.refilled(waiting[i], i, plan), plan, air))
+    }
+
     invariant every i, it in slots {
       is_explained(it, plan, if i < at { step + 1 } else { step })
     }
@@ -139,11 +165,15 @@ fn refill_and_fly(edit slots: List<Slot>, edit tallies: [Tally], plan: Plan, ste
     arrivals.refill(edit slot, at, plan)
     fly_page(edit slot, plan, air)
   })
-}
 
-// Particles move through the air as it is halfway between the steps.
-fn air_during(plan: Plan, step: Int) -> Air {
-  Air.at(plan.stage, (F64(step) + 0.5) / F64(plan.effect.steps_per_frame))
+  spec refilled = arrivals.all_refilled(waiting, plan)
+  prove identical(slots, refilled.map(slot => flown_slot(slot, plan, air)))
+  proof if step >= 0
+      and not is_at_frame(step, plan.stage)
+      and await_births(old slots, old tallies, plan, step) {
+    births_arrive(old slots, old tallies, refilled, tallies, plan, step)
+    flies_between_frames(refilled, tallies, plan, air, step)
+  }
 }
 
 fn fly_page(edit slot: Slot, plan: Plan, air: Air) {
@@ -151,6 +181,7 @@ fn fly_page(edit slot: Slot, plan: Plan, air: Air) {
   claim slot.page.is_counted()
     and slot.page.live_count <= old slot.page.live_count
     and slot.kind == old slot.kind
+  claim identical(slot, flown_slot(old slot, plan, air))
   claim every step: Int {
     if is_explained(old slot, plan, step) { is_explained(slot, plan, step + 1) }
   }
@@ -188,6 +219,10 @@ fn settle(edit slots: List<Slot>, edit tallies: [Tally], plan: Plan, step: Int) 
   proved require are_sound(slots, plan, step) and add_up(tallies, plan, step)
   claim are_sound(slots, plan, step) and are_settled(slots) and add_up(tallies, plan, step + 1)
 
+  claim if is_at_frame(step, plan.stage) and await_births(old slots, old tallies, plan, step) {
+    are_alone(slots, tallies, plan, step)
+  }
+
   // There's one more particle for each birth that's counted.
   claim live_in(slots) - live_in(old slots)
     == tallies.sum(tally => tally.born) - (old tallies).sum(tally => tally.born)
@@ -197,32 +232,54 @@ fn settle(edit slots: List<Slot>, edit tallies: [Tally], plan: Plan, step: Int) 
   each_slot(edit slots, population(slots) + arrivals.count, (at, edit slot) => {
     invariant are_counted(slots) and slots.size == waiting.size
     invariant live_in(slots) == live_in(waiting) + arrivals.shares[..at].sum(share => share.count)
-    invariant every i in 0..slots.size { slots[i].kind == waiting[i].kind }
+    invariant every i in at..slots.size { identical(slots[i], waiting[i]) }
+    invariant every i in 0..at { identical(slots[i], arrivals.refilled(waiting[i], i, plan)) }
     invariant are_explained(slots, plan, step)
     invariant every i in 0..at { slots[i].page.landings.is_empty() }
 
     arrivals.refill(edit slot, at, plan)
   })
 
+  spec refilled = slots
+  prove identical(refilled, arrivals.all_refilled(waiting, plan))
   join_small_pages(edit slots, plan, proof_only(step))
+  proof if is_at_frame(step, plan.stage) and await_births(old slots, old tallies, plan, step) {
+    births_arrive(old slots, old tallies, refilled, tallies, plan, step)
+    joins_at_frame(refilled, slots, tallies, plan, step)
+  }
 }
 
 // Pages shrink as their runs are freed, and many small ones would be slow.
 fn join_small_pages(edit slots: List<Slot>, plan: Plan, step: ProofOnly<Int>) {
   proved require are_sound(slots, plan, step) and are_settled(slots)
   claim are_sound(slots, plan, step) and are_settled(slots) and live_in(slots) == live_in(old slots)
+  claim every kind: Size {
+    identical(pages_of(slots, kind), joined(survivors(pages_of(old slots, kind)), plan.stage))
+  }
 
   slots.retain(slot => slot.page.live_count > 0)
+  spec kept = slots
+  prove every kind: Size {
+    identical(pages_of(kept, kind), survivors(pages_of(old slots, kind)))
+  } by {
+    survives_by_kind(old slots, kind)
+  }
+
   for at in reverse 1..slots.size {
     invariant are_sound(slots, plan, step)
       and are_settled(slots)
       and live_in(slots) == live_in(old slots)
+    invariant kept.is_empty() or is_joined_from(slots, kept, at - 1, plan.stage)
 
+    spec earlier = slots
     run_count = slots[at - 1].page.run_count + slots[at].page.run_count
     if slots[at - 1].kind == slots[at].kind and run_count <= plan.stage.runs_per_page {
       next = slots.remove(at)
       slots[at - 1].page.append(next.page)
+      prove identical(slots[at - 1].page, appended(earlier[at - 1].page, earlier[at].page))
     }
+
+    proof joins_one_more(earlier, slots, kept, at, plan)
   }
 }
 
@@ -360,6 +417,25 @@ pub spec fn played_to(plan: Plan, frame: Int) -> World? {
   if frame <= 0 { started(plan) } else { advanced(try played_to(plan, frame - 1), plan) }
 }
 
+// Whether none of an emitter's births has been skipped.
+pub spec fn has_had_room(tallies: [Tally], plan: Plan, emitter: Int) -> Bool {
+  every at, kind in plan.kinds { kind.emitter != emitter or tallies.get(at)?.skipped == 0 }
+}
+
+// Whether each emitter that has had room has, bit for bit, the pages that it would have alone.
+pub spec fn are_alone(slots: [Slot], tallies: [Tally], plan: Plan, step: Int) -> Bool {
+  opaque
+
+  every at, kind in plan.kinds {
+    if has_had_room(tallies, plan, kind.emitter) {
+      identical(
+        pages_of(slots, at),
+        alone(plan.effect.emitters[kind.emitter], kind.breed.generation, step, plan.stage),
+      )
+    }
+  }
+}
+
 // The bounds of the frames up to this one, taken in order.
 pub spec fn bounds_through(plan: Plan, frame: Int) -> Bounds? {
   if frame < 0 { return none }
@@ -378,9 +454,8 @@ fn started(plan: Plan) -> World? { World.at_start(plan) }
 
 pub spec fn advanced(world: World, plan: Plan) -> World? {
   step = try Int.of(world.frame * plan.effect.steps_per_frame)
-  air = try known_air(plan, step)
-  slots = world.without_streaks().slots
-    .map(slot => if slot.page.is_counted() { flown(slot, plan, air) else slot } else { slot })
+  air = try air_of(plan.stage, step)
+  slots = world.slots.map(slot => flown_slot(slot.without_streaks(), plan, air))
   if not (are_sound(slots, plan, step + 1) and add_up(world.tallies, plan, step + 1)) {
     return none
   }
@@ -388,18 +463,19 @@ pub spec fn advanced(world: World, plan: Plan) -> World? {
   finished(World { ..world, slots }, plan, step)
 }
 
-fn known_air(plan: Plan, step: Int) -> Air? { air_during(plan, step) }
-
-fn flown(slot: Slot, plan: Plan, air: Air) -> Slot? {
-  proved require slot.page.is_counted()
-
-  var next = copy slot
-  fly_page(edit next, plan, air)
-  next
+spec fn flown_slot(slot: Slot, plan: Plan, air: Air) -> Slot {
+  kind = plan.kinds.get(slot.kind) else return slot
+  Slot { ..slot, page: flown(slot.page, kind.breed, air, plan.stage) }
 }
 
 fn finished(world: World, plan: Plan, step: Int) -> World? {
   proved require are_sound(world.slots, plan, step + 1) and add_up(world.tallies, plan, step + 1)
+  claim if result is some(next)
+      and step >= 0
+      and is_at_frame(step, plan.stage)
+      and await_births(world.slots, world.tallies, plan, step + 1) {
+    are_alone(next.slots, next.tallies, plan, step + plan.effect.steps_per_frame)
+  }
 
   var next = copy world
   finish_frame(edit next.slots, edit next.tallies, plan, step)
