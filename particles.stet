@@ -101,6 +101,10 @@ pub fn Timeline.frame(edit self, number: Int) -> Frame fails NoSuchFrame {
       and identical(result, frame.frame_of(played, @plan))
   }
 
+  claim if succeeds {
+    world.played_to(@plan, number) is some(played) and played.is_sound(@plan)
+  }
+
   // There are never more particles than the limit, and each that was due was born or skipped.
   claim if succeeds {
     frame.particles_in(result.layers) <= @plan.effect.particle_limit

@@ -12,7 +12,7 @@ import ./plan { Plan, own_kinds }
 import ./release { due_by }
 import ./page { Block, Lane, Page, lane_count, live_lanes }
 import ./slot { Slot, live_in, population }
-import ./world { World, least_crowd, pages_fit_in }
+import ./world { World, has_had_room, least_crowd, pages_fit_in }
 
 // There's a layer for each of the effect's emitters, in their order. With no particles, there are
 // no bounds.
@@ -117,6 +117,10 @@ pub fn frame_of(world: World, plan: Plan) -> Frame {
     particles_in(result.layers) <= plan.effect.particle_limit and result.counts_births(plan.effect)
   }
 
+  claim every at, layer in result.layers {
+    if world.is_sound(plan) and layer.skipped == 0 { has_had_room(world.tallies, plan, at) }
+  }
+
   claim result.number == world.frame and result.fits_in(result.bounds)
   claim every bounds: Bounds? {
     if pages_fit_in(bounds, world.slots, plan) { result.fits_in(bounds) }
@@ -162,9 +166,19 @@ fn empty_layers(world: World, plan: Plan) -> List<Layer> {
     Frame { number: world.frame, layers: result, bounds: none }.counts_births(plan.effect)
   }
 
+  claim every at, layer in result {
+    if world.is_sound(plan) and layer.skipped == 0 { has_had_room(world.tallies, plan, at) }
+  }
+
   var layers = plan.effect.emitters.map(emitter => Layer { name: emitter.name })
   for index, kind in plan.kinds {
     invariant layers.size == plan.effect.emitters.size
+    invariant every done in 0..index {
+      if world.is_sound(plan) {
+        world.tallies[done].skipped <= layers[plan.kinds[done].emitter].skipped
+      }
+    }
+
     invariant if world.is_sound(plan) {
       every at, emitter in plan.effect.emitters {
         is_counted = own_kinds(plan.kinds[..index], at) > 0

@@ -1,7 +1,7 @@
 // An effect that has been checked, and laid out for the engine. It never changes.
 import ./breed { Breed, known_breed }
 import ./effect { Effect }
-import ./stage { Stage }
+import ./stage { Stage, known_stage, without_emitters }
 import ./validation { check_effect }
 
 // One generation of one emitter's particles. They share their settings, and so can share blocks of
@@ -51,6 +51,7 @@ pub type Plan {
   claim is_permutation(@by_priority, range_list(0, @kinds.size))
   claim @effect.frame_count > 0 and @effect.steps_per_frame > 0
   claim @stage.steps_per_frame == @effect.steps_per_frame
+  claim identical(some(@stage), known_stage(without_emitters(@effect), @stage.runs_per_page))
   claim every kind in @kinds { kind.is_of(@effect, @stage) and kind.is_linked(@kinds) }
   claim every emitter in 0..@effect.emitters.size { own_kinds(@kinds, emitter) == 1 }
 

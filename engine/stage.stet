@@ -29,3 +29,13 @@ pub fn Stage.of(effect: Effect, runs_per_page: Size) -> Stage {
     runs_per_page,
   }
 }
+
+// All but the emitters, and how long they play and how much room they have.
+pub spec fn without_emitters(effect: Effect) -> Effect {
+  Effect { ..effect, emitters: [], frame_count: 0, particle_limit: 0 }
+}
+
+// To a proof, this is none if making the stage panics.
+pub fn known_stage(effect: Effect, runs_per_page: Size) -> Stage? {
+  Stage.of(effect, runs_per_page)
+}

@@ -217,19 +217,3 @@ proof fn between_frames(first_step: Int, stage: Stage) {
     is_at_frame(end, stage) and every step in first_step + 1..end { not is_at_frame(step, stage) }
   }
 }
-
-pub proof fn plays_as_if_alone(plan: Plan, frame: Int) {
-  require frame >= 0
-  claim if played_to(plan, frame) is some(played) {
-    played.frame == frame
-      and are_alone(played.slots, played.tallies, plan, frame * plan.effect.steps_per_frame)
-  }
-
-  if frame == 0 { return }
-  plays_as_if_alone(plan, frame - 1)
-  step = (frame - 1) * plan.effect.steps_per_frame
-  prove is_at_frame(step, plan.stage)
-  if played_to(plan, frame - 1) is some(earlier) and air_of(plan.stage, step) is some(air) {
-    flies_from_frame(earlier.slots, earlier.tallies, plan, air, step)
-  }
-}
