@@ -1,6 +1,7 @@
 # Notes
 
 ## Open questions
+- **May mending a leak change an approved shot?** Rules 1 and 6 clashed once, and rule 6 won. Particles leaked where a hairline box, thinner than about a 50,000th of its distance from the origin, met another box. Only an effect with such a joint can look different now.
 - **May an important birth push out a particle that's already alive?** The spec only speaks of skipping births, so it may not: nothing vanishes in mid-air. Priority decides among the births of one step, and a low-priority emitter that filled the room earlier keeps it until its particles expire.
 - **Two dimensions or three?** Two, with y pointing down, as on a screen.
 - **What does "keyframed" cover?** Wind, swirls and drag. Emitters and obstacles stand still.

@@ -9,7 +9,7 @@ import ./effect { Effect }
 import ./frame { Frame, Layer, Particle }
 import ./geometry { Point, heading, larger, up }
 import ./plan { Kind, Plan }
-import ./scenery { Disc, Face, Group, Scenery, Surface }
+import ./scenery { Disc, Face, Group, Surface, slivers_among }
 
 data Mote {
   id: u64,
@@ -49,8 +49,8 @@ data Swarm { places: List<Mote?> = [], landings: List<Landing> = [], born: Int =
 
 pub fn plain_frames(effect: Effect) -> List<Frame> {
   plan = Plan(effect)
-  singly = effect.obstacles.flat_map(obstacle => Scenery.of([obstacle]).groups)
-  scenery = Group { faces: singly.flat_map(it => it.faces), discs: singly.flat_map(it => it.discs) }
+  var scenery = Group {}
+  for obstacle in effect.obstacles { scenery.add(obstacle, slivers_among(effect.obstacles)) }
   var swarms = List.filled(plan.kinds.size, Swarm {}), frames = List<Frame>()
   for step in 0..=Int(effect.frame_count - 1) * effect.steps_per_frame {
     if step > 0 { move_all(edit swarms, plan, scenery, step - 1) }
