@@ -39,7 +39,7 @@ pub proof fn emitters_are_independent(a: Plan, b: Plan, in_a: Size, in_b: Size, 
   plays_as_if_alone(a, number)
   plays_as_if_alone(b, number)
   if played_to(a, number) is some(first) and played_to(b, number) is some(second) {
+    // Both have the pages that the emitter would have alone.
     unfold are_alone(first.slots, first.tallies, a, number * a.effect.steps_per_frame)
-    unfold are_alone(second.slots, second.tallies, b, number * b.effect.steps_per_frame)
   }
 }

@@ -1,4 +1,6 @@
 // Decides which of one step's births there's room for, and which page each goes in.
+part proofs/arrivals
+
 import ./alone { refilled, shares_for, with_births, with_shares }
 import ./births { Births, births_of }
 import ./breed { Breed }
@@ -134,13 +136,8 @@ pub fn Arrivals.admit(
   granted = grant(births, plan, plan.effect.particle_limit - population(slots))
   var shares = List<Share>()
   for kind, count in granted {
-    invariant are_in_order(slots, kind_count)
-      and are_counted(slots)
-      and live_in(slots) == live_in(old slots)
-    invariant has_shares_before(slots, shares, kind)
     invariant shares.sum(share => share.count) == granted[..kind].sum()
     invariant every at, share in shares { share.first + share.count <= granted[slots[at].kind] }
-    invariant if are_explained(old slots, plan, step) { are_explained(slots, plan, step) }
     invariant every done in 0..kind {
       is_shared(slots, shares, done, pages_of(old slots, done), granted[done], plan)
     }
@@ -153,14 +150,10 @@ pub fn Arrivals.admit(
   }
 
   for kind, count in granted {
-    invariant tallies.sum(tally => tally.born)
-      == before.sum(tally => tally.born) + granted[..kind].sum()
     invariant every at in 0..kind {
       tallies[at].born == before[at].born + granted[at]
         and tallies[at].skipped == before[at].skipped + births[at].count - granted[at]
     }
-
-    invariant every at in kind..kind_count { tallies[at] == before[at] }
 
     tallies[kind].born += count
     tallies[kind].skipped += births[kind].count - count
@@ -183,73 +176,9 @@ pub fn Arrivals.admit(
   } by {
     refills_by_kind(arrivals, slots, at, pages_of(old slots, at), granted[at], plan)
     prove are_due(arrivals.births[at], old slots, kind, step)
-    unfold with_births(
-      pages_of(old slots, at),
-      parents_of(old slots, kind),
-      kind.breed,
-      step,
-      plan.stage,
-    )
   }
 
   arrivals
-}
-
-spec fn are_due(births: Births, slots: [Slot], kind: Kind, step: Int) -> Bool {
-  (kind.breed.generation == 0 or kind.parents is not none)
-    and identical(
-      some(births),
-      births_of(kind.breed, parents_of(slots, kind).flat_map(page => page.landings), step),
-    )
-}
-
-// Whether a kind's slots are these pages and then new ones, and have their shares of `count`.
-spec fn is_shared(
-  slots: [Slot],
-  shares: [Share],
-  kind: Int,
-  pages: [Page],
-  count: Size,
-  plan: Plan,
-) -> Bool {
-  (start, end) = (first_of(slots, kind), first_of(slots, kind + 1))
-  start <= end <= shares.size <= slots.size
-    and shares[start..end] == shares_for(pages, 0, count, plan.stage)
-    and every at in start..end {
-      identical(slots[at].page, pages.get(at - start) else Page {})
-    }
-}
-
-proof fn refills_by_kind(
-  arrivals: Arrivals,
-  slots: [Slot],
-  kind: Int,
-  pages: [Page],
-  count: Size,
-  plan: Plan,
-) {
-  require are_in_order(slots, plan.kinds.size),
-    0 <= kind < plan.kinds.size,
-    kind < arrivals.births.size
-  require is_shared(slots, arrivals.shares, kind, pages, count, plan)
-  claim identical(
-    pages_of(arrivals.all_refilled(slots, plan), kind),
-    with_shares(
-      pages,
-      shares_for(pages, 0, count, plan.stage),
-      arrivals.births[kind],
-      plan.kinds[kind].breed,
-    ),
-  )
-
-  first_splits(slots, kind, plan.kinds.size)
-  first_splits(slots, kind + 1, plan.kinds.size)
-  pages_are_together(
-    arrivals.all_refilled(slots, plan),
-    kind,
-    first_of(slots, kind),
-    first_of(slots, kind + 1),
-  )
 }
 
 fn due_births(slots: [Slot], plan: Plan, kind: Kind, step: Int) -> Births {
@@ -261,12 +190,7 @@ fn due_births(slots: [Slot], plan: Plan, kind: Kind, step: Int) -> Births {
   parents = kind.parents else panic("a plan links each burst to its parents")
   (start, end) = (start_of(slots, parents), start_of(slots, parents + 1))
   landings = slots[start..end].flat_map(slot => slot.page.landings)
-  prove landings.size == slots.sum(slot => landings_of(slot, kind.parents)) by {
-    prove landings.size == slots[start..end].sum(slot => slot.page.landings.size)
-    prove slots[..start].sum(slot => landings_of(slot, kind.parents)) == 0
-    prove slots[start..end].sum(slot => landings_of(slot, kind.parents)) == landings.size
-    prove slots[end..].sum(slot => landings_of(slot, kind.parents)) == 0
-  }
+  prove landings.size == slots.sum(slot => landings_of(slot, kind.parents))
 
   prove identical(landings, parents_of(slots, kind).flat_map(page => page.landings)) by {
     pages_are_together(slots, parents, start, end)
@@ -274,13 +198,6 @@ fn due_births(slots: [Slot], plan: Plan, kind: Kind, step: Int) -> Births {
   }
 
   Births.from_landings(kind.breed, landings)
-}
-
-proof fn same_landings(slots: [Slot]) {
-  claim identical(
-    slots.flat_map(slot => slot.page.landings),
-    slots.map(slot => slot.page).flat_map(page => page.landings),
-  )
 }
 
 fn start_of(slots: [Slot], kind: Size) -> Size {
@@ -329,11 +246,6 @@ fn grant(births: [Births], plan: Plan, room: Size) -> List<Size> {
 
   prove every at in 0..births.size { plan.by_priority.has(at) }
   granted
-}
-
-// Whether just the pages of the kinds before this one have shares.
-spec fn has_shares_before(slots: [Slot], shares: [Share], kind: Int) -> Bool {
-  shares.size <= slots.size and every at, slot in slots { (at < shares.size) == (slot.kind < kind) }
 }
 
 // Adds a share for each of a kind's pages. Births fill the first vacant lanes, so only the last
@@ -468,17 +380,6 @@ pub fn refill_page(edit page: Page, births: Births, share: Share, breed: Breed) 
 
   var litter = Litter {}, full_blocks: Size = 0, done: Size = 0
   while done < share.count {
-    invariant page.is_counted() and full_blocks <= page.marks.size
-    invariant done <= share.count and page.live_count == old page.live_count + done
-    invariant every step: Int {
-      cohort = Cohort { breed, step }
-      if births.are_of(breed, step)
-          and share.first + share.count <= births.count
-          and cohort.explains_all(old page.blocks) {
-        cohort.explains_all(page.blocks)
-      }
-    }
-
     births.make(edit litter, breed, share.first + done)
     size = min(share.count - done, litter_size)
     full_blocks = page.add(litter, size, full_blocks)

@@ -178,7 +178,6 @@ inline fn give_traits<n>(edit particles: Particles<n>, breed: Breed) {
   for lane in 0..n {
     life = (breed.motion.life.at(fraction_of(lives[lane])) * steps_per_second).round_half_even()
     particles.life[lane] = max(i32(life), 1)
-    prove particles.life[lane] == life_for(particles.id[lane], breed)
     particles.drag[lane] = breed.motion.drag.at(fraction_of(drags[lane]))
   }
 

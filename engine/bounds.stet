@@ -93,7 +93,6 @@ pub simd fn bounds_of_page(page: Page, look: Look, shutter: F32) -> Bounds? {
 
     (live, seeds) = (page.marks[at].live, appearance.seeds_of(block))
     for lane in 0..lane_count {
-      invariant extents.holds_blocks(page, at, look, shutter)
       invariant extents.holds_lanes(block, live, lane, look, shutter)
 
       size = appearance.size(seeds[lane], appearance.age_of(block, lane), look)
@@ -196,7 +195,6 @@ inline fn extreme(row: [F32; lane_count], pick: fn(F32, F32) -> F32) -> F32 {
   prove every at in 0..16 { pick(best[at], row[at]) == best[at] }
   var found = best[0]
   for at, number in best {
-    invariant not found.is_nan()
     invariant every done in 0..at { pick(found, best[done]) == found }
 
     found = pick(found, number)

@@ -172,13 +172,6 @@ fn empty_layers(world: World, plan: Plan) -> List<Layer> {
 
   var layers = plan.effect.emitters.map(emitter => Layer { name: emitter.name })
   for index, kind in plan.kinds {
-    invariant layers.size == plan.effect.emitters.size
-    invariant every done in 0..index {
-      if world.is_sound(plan) {
-        world.tallies[done].skipped <= layers[plan.kinds[done].emitter].skipped
-      }
-    }
-
     invariant if world.is_sound(plan) {
       every at, emitter in plan.effect.emitters {
         is_counted = own_kinds(plan.kinds[..index], at) > 0
@@ -189,7 +182,6 @@ fn empty_layers(world: World, plan: Plan) -> List<Layer> {
       }
     }
 
-    prove own_kinds(plan.kinds[..index + 1], kind.emitter) <= 1
     proof release.counts_by_frame(
       kind.breed.release,
       plan.effect.emitters[kind.emitter],
@@ -243,9 +235,6 @@ fn draw(slots: [Slot], plan: Plan) -> Drawing {
   for at, slot in slots {
     invariant drawing.particles.size <= lanes_in(slots[..at])
     invariant has_no_nan(drawing.bounds) and all_fit_in(drawing.bounds, drawing.particles)
-    invariant every outer: Bounds? {
-      if pages_fit_in(outer, slots, plan) { all_fit_in(outer, drawing.particles) }
-    }
 
     bounds = add_particles(
       edit drawing.particles,
@@ -287,11 +276,6 @@ simd fn add_particles(
     invariant at <= page.marks.size
       and particles.size == old particles.size + live_lanes(page.marks[..at])
     invariant extents.holds_blocks(page, at, breed.look, shutter)
-    invariant every bounds: Bounds? {
-      if all_fit_in(bounds, old particles) and page_fits_in(bounds, page, breed.look, shutter) {
-        all_fit_in(bounds, particles)
-      }
-    }
 
     (live, seeds) = (page.marks[at].live, appearance.seeds_of(block))
     for lane in 0..lane_count {

@@ -75,14 +75,7 @@ pub simd fn PackedPage.of(page: Page, breed: Breed) -> PackedPage {
   row_count = rows_per_block(breed)
   var rows = List<Row>()
   rows.reserve_exact(page.blocks.size * row_count)
-  for at, block in page.blocks {
-    invariant rows.size == at * row_count
-    invariant every done in 0..at {
-      are_rows_of(rows[done * row_count..(done + 1) * row_count], page.blocks[done], breed)
-    }
-
-    push_block(edit rows, block, breed)
-  }
+  for block in page.blocks { push_block(edit rows, block, breed) }
 
   Page { run_count, live_count, marks, .. } = page
   PackedPage { run_count, live_count, marks, rows }
@@ -184,7 +177,6 @@ inline fn unpack_block(edit block: Block, rows: [Row], breed: Breed, step: Int, 
     for lane in 0..lane_count { block.steps_left[lane] = i32.wrap(last[lane]) }
   }
 
-  spec kept = block
   recall(edit block, breed, step, elders)
   prove every original: Block {
     if are_rows_of(rows, original, breed) and cohort.explains_first(original, lane_count) {
@@ -195,23 +187,9 @@ inline fn unpack_block(edit block: Block, rows: [Row], breed: Breed, step: Int, 
       identical(traits_of(block, lane), traits_of(original, lane))
     } by {
       unfold cohort.explains(traits_of(original, lane))
-      prove cohort.could_hold(traits_of(kept, lane))
       unfold cohort.explains(traits_of(block, lane))
     }
-
-    same_traits(block, original)
   }
-}
-
-proof fn same_traits(a: Block, b: Block) {
-  require every lane in 0..lane_count { identical(traits_of(a, lane), traits_of(b, lane)) }
-  claim identical(a, Block {
-    ..b,
-    position: a.position,
-    previous: a.previous,
-    velocity: a.velocity,
-    airtime: a.airtime,
-  })
 }
 
 inline fn points_of(x: Row, y: Row) -> Points<lane_count> {

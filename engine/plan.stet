@@ -99,7 +99,6 @@ fn kinds_of(effect: Effect, stage: Stage, index: Size) -> List<Kind> {
   emitter = effect.emitters[index]
   var kinds = List<Kind>()
   for generation in 0..emitter.bursts.size + 1 {
-    invariant every kind in kinds { kind.is_of(effect, stage) }
     invariant every at in 0..effect.emitters.size {
       own_kinds(kinds, at) == Int(at == index and generation > 0)
     }
@@ -128,12 +127,10 @@ fn link_parents(edit kinds: [Kind]) {
     places[(kind.emitter, kind.breed.generation)] = at
   }
 
-  for at, edit kind in kinds {
+  for edit kind in kinds {
     invariant every i, it in kinds {
       identical(it, Kind { ..(old kinds)[i], parents: it.parents })
     }
-
-    invariant every done in 0..at { kinds[done].is_linked(old kinds) }
 
     kind.parents = places.get((kind.emitter, kind.breed.generation - 1))
   }

@@ -63,7 +63,6 @@ pub proof fn plays_as_if_alone(plan: Plan, frame: Int) {
   if frame == 0 { return }
   plays_as_if_alone(plan, frame - 1)
   step = (frame - 1) * plan.effect.steps_per_frame
-  prove is_at_frame(step, plan.stage)
   if played_to(plan, frame - 1) is some(earlier) and air_of(plan.stage, step) is some(air) {
     flies_from_frame(earlier.slots, earlier.tallies, plan, air, step)
   }

@@ -82,9 +82,7 @@ pub inline fn Release.age_at(self, step: Int, nth: u32) -> i32 {
   claim if nth < @count { result == i32.wrap(step - @step_of(nth)) }
 
   proof if nth < @count { quotient_splits(nth, @steps, @count) }
-  prove if nth < @count { nth *% @whole_steps == nth * (@steps / @count) % (1 << 32) } by {
-    wrapped_product(nth, @steps / @count)
-  }
+  prove if nth < @count { nth *% @whole_steps == nth * (@steps / @count) % (1 << 32) }
 
   i32.wrap(u32.wrap(step - @start) -% nth *% @whole_steps -% @carried(nth))
 }
@@ -101,7 +99,6 @@ inline fn Release.carried(self, nth: u32) -> u32 {
 
   spec fraction = (Int(@high_bits) << 32) + @low_bits
   proof if @count > 0 { fraction_is_exact(nth, @spare_steps, @count, fraction) }
-  prove nth * fraction == ((nth * @high_bits) << 32) + nth * @low_bits
 
   u32((u64(nth) * @high_bits + ((u64(nth) * @low_bits) >> 32)) >> 32)
 }
@@ -142,18 +139,9 @@ proof fn fraction_is_exact(nth: Int, spare: Int, count: Int, fraction: Int) {
   (quotient, remainder) = (nth * spare / count, nth * spare % count)
   prove 0 <= nth * excess < 1 << 64
   prove (nth * fraction - (quotient << 64)) * count == (remainder << 64) + nth * excess
-  prove 0 <= (nth * fraction - (quotient << 64)) * count < count << 64
-  prove 0 <= nth * fraction - (quotient << 64) < 1 << 64
 }
 
 proof fn quotient_splits(nth: Int, steps: Int, count: Int) {
   require nth >= 0, steps >= 0, count > 0
   claim nth * steps / count == nth * (steps / count) + nth * (steps % count) / count
-
-  prove nth * steps == nth * (steps / count) * count + nth * (steps % count)
-}
-
-proof fn wrapped_product(a: Int, b: Int) {
-  require a >= 0, b >= 0
-  claim a * (b % (1 << 32)) % (1 << 32) == a * b % (1 << 32)
 }

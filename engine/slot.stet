@@ -49,7 +49,5 @@ pub proof fn pages_are_together(slots: [Slot], kind: Int, start: Int, end: Int) 
   claim identical(pages_of(slots, kind), slots[start..end].map(slot => slot.page))
 
   prove slots[..start].filter(slot => slot.kind == kind).is_empty()
-  prove identical(slots[start..end].filter(slot => slot.kind == kind), slots[start..end])
   prove slots[end..].filter(slot => slot.kind == kind).is_empty()
-  prove identical(slots, slots[..start] + slots[start..end] + slots[end..])
 }

@@ -133,9 +133,5 @@ pub proof fn a_step_keeps_traits(cohort: Cohort, block: Block, earlier: Block) {
   require is_a_step_after(block, earlier, cohort.breed.flutters())
   claim cohort.next().explains_first(block, lane_count)
 
-  prove every lane in 0..lane_count { cohort.next().explains(traits_of(block, lane)) } by {
-    prove cohort.explains(traits_of(earlier, lane))
-    unfold cohort.explains(traits_of(earlier, lane))
-    unfold cohort.next().explains(traits_of(block, lane))
-  }
+  prove every lane in 0..lane_count { cohort.next().explains(traits_of(block, lane)) }
 }

@@ -106,6 +106,9 @@ fn take_off(edit slots: [Slot], plan: Plan, air: Air, step: ProofOnly<Int>) {
     }
 
     slot.page.start_streaks()
+
+    // Streaks aren't among a lane's traits.
+    prove is_explained(slot, plan, step)
     fly_page(edit slot, plan, air)
   })
 }
@@ -121,10 +124,8 @@ fn finish_frame(edit slots: List<Slot>, edit tallies: List<Tally>, plan: Plan, f
     are_alone(slots, tallies, plan, first_step + plan.effect.steps_per_frame)
   }
 
-  proof between_frames(first_step, plan.stage)
   end = first_step + plan.effect.steps_per_frame
   for step in first_step + 1..end {
-    invariant are_sound(slots, plan, step) and add_up(tallies, plan, step)
     invariant if first_step >= 0
         and is_at_frame(first_step, plan.stage)
         and await_births(old slots, old tallies, plan, first_step + 1) {
@@ -230,12 +231,8 @@ fn settle(edit slots: List<Slot>, edit tallies: [Tally], plan: Plan, step: Int) 
   arrivals = Arrivals.admit(edit slots, edit tallies, plan, step)
   spec waiting = slots
   each_slot(edit slots, population(slots) + arrivals.count, (at, edit slot) => {
-    invariant are_counted(slots) and slots.size == waiting.size
     invariant live_in(slots) == live_in(waiting) + arrivals.shares[..at].sum(share => share.count)
-    invariant every i in at..slots.size { identical(slots[i], waiting[i]) }
     invariant every i in 0..at { identical(slots[i], arrivals.refilled(waiting[i], i, plan)) }
-    invariant are_explained(slots, plan, step)
-    invariant every i in 0..at { slots[i].page.landings.is_empty() }
 
     arrivals.refill(edit slot, at, plan)
   })
@@ -245,7 +242,6 @@ fn settle(edit slots: List<Slot>, edit tallies: [Tally], plan: Plan, step: Int) 
   join_small_pages(edit slots, plan, proof_only(step))
   proof if is_at_frame(step, plan.stage) and await_births(old slots, old tallies, plan, step) {
     births_arrive(old slots, old tallies, refilled, tallies, plan, step)
-    joins_at_frame(refilled, slots, tallies, plan, step)
   }
 }
 

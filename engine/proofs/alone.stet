@@ -47,23 +47,6 @@ proof fn births_arrive(
   }
 
   claim have_births(refilled, counted, plan, step)
-
-  prove every at, kind in plan.kinds {
-    if has_had_room(counted, plan, kind.emitter) {
-      identical(
-        pages_of(refilled, at),
-        after_births(plan.effect.emitters[kind.emitter], kind.breed.generation, step, plan.stage),
-      )
-    }
-  } by {
-    emitter = plan.effect.emitters[kind.emitter]
-    prove has_had_room(tallies, plan, kind.emitter)
-    prove identical(
-      parents_of(slots, kind),
-      before_births(emitter, kind.breed.generation - 1, step, plan.stage),
-    )
-    unfold after_births(emitter, kind.breed.generation, step, plan.stage)
-  }
 }
 
 proof fn flies_between_frames(slots: [Slot], tallies: [Tally], plan: Plan, air: Air, step: Int) {
@@ -85,13 +68,6 @@ proof fn flies_between_frames(slots: [Slot], tallies: [Tally], plan: Plan, air: 
     }
   } by {
     flies_by_kind(slots, at, plan, air)
-    unfold before_births(
-      plan.effect.emitters[kind.emitter],
-      kind.breed.generation,
-      step + 1,
-      plan.stage,
-    )
-    unfold alone(plan.effect.emitters[kind.emitter], kind.breed.generation, step, plan.stage)
   }
 }
 
@@ -106,11 +82,6 @@ proof fn flies_from_frame(slots: [Slot], tallies: [Tally], plan: Plan, air: Air,
   )
 
   bare = slots.map(slot => slot.without_streaks())
-  prove identical(
-    slots.map(slot => flown_slot(slot.without_streaks(), plan, air)),
-    bare.map(slot => flown_slot(slot, plan, air)),
-  )
-  unfold are_alone(slots, tallies, plan, step)
   prove every at, kind in plan.kinds {
     if has_had_room(tallies, plan, kind.emitter) {
       identical(
@@ -126,24 +97,7 @@ proof fn flies_from_frame(slots: [Slot], tallies: [Tally], plan: Plan, air: Air,
   } by {
     starts_streaks_by_kind(slots, at)
     flies_by_kind(bare, at, plan, air)
-    unfold before_births(
-      plan.effect.emitters[kind.emitter],
-      kind.breed.generation,
-      step + 1,
-      plan.stage,
-    )
   }
-}
-
-proof fn joins_at_frame(slots: [Slot], fewer: [Slot], tallies: [Tally], plan: Plan, step: Int) {
-  require is_at_frame(step, plan.stage), have_births(slots, tallies, plan, step)
-  require every kind: Size {
-    identical(pages_of(fewer, kind), joined(survivors(pages_of(slots, kind)), plan.stage))
-  }
-
-  claim are_alone(fewer, tallies, plan, step)
-
-  unfold are_alone(fewer, tallies, plan, step)
 }
 
 proof fn flies_by_kind(slots: [Slot], kind: Int, plan: Plan, air: Air) {
@@ -199,7 +153,6 @@ proof fn joins_one_more(slots: [Slot], next: [Slot], kept: [Slot], at: Int, plan
     first_and_rest(slots[at..], kind)
     prove identical(pages_of(slots[at..], kind), joined(pages_of(kept[at..], kind), plan.stage))
     prove if kind < slots[at].kind { pages_of(slots[at..], kind).is_empty() }
-    unfold joined(pages_of(kept[at - 1..], kind), plan.stage)
   }
 }
 
@@ -209,11 +162,4 @@ proof fn first_and_rest(slots: [Slot], kind: Int) {
     pages_of(slots, kind),
     (if slots[0].kind == kind { [slots[0].page] } else { [] }) + pages_of(slots[1..], kind),
   )
-}
-
-proof fn between_frames(first_step: Int, stage: Stage) {
-  claim if first_step >= 0 and is_at_frame(first_step, stage) {
-    end = first_step + stage.steps_per_frame
-    is_at_frame(end, stage) and every step in first_step + 1..end { not is_at_frame(step, stage) }
-  }
 }
