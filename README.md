@@ -80,23 +80,28 @@ These are rough times for a frame, on four server cores with AVX-512 and the def
 
 A checkpoint takes 25 to 42 bytes for each lane, so only eight fit in the last row. A larger budget shortens its jumps.
 
-bench/session.stet times an animator's session with a shot of 600 frames, twelve emitters and up to 250,000 particles. It jumps, asks for the bounds, plays, jumps 100 times and steps back 120 times. That takes about 1.7 s in all, and 316 MiB with the default budget.
+bench/session.stet times an animator's session with a shot of 600 frames, twelve emitters and up to 250,000 particles. It jumps, asks for the bounds, plays, jumps 100 times and steps back 120 times. That takes about 1.7 s in all, and 315 MiB with the default budget.
 
 Two things are slower than those times suggest:
 - Each emitter and each burst takes a whole block, so one with only a few particles still costs about a microsecond a frame.
 - Up to 32 obstacles are found one by one. Beyond that, neighbors in the list are tested together, so list those that stand together next to each other.
 
 ## What's proved
-These hold for every call that returns.
-- Every frame of the effect can be asked for, and no other.
-- The checkpoints' sizes never add up to more than the budget. Each size is an estimate, which was measured by hand. The allocator may also hold on to freed memory, which added up to 10% of the budget in those measurements.
-- Given a step's due births and the room that's left, no more are let in than fit, none is skipped while there's room, and none is skipped for one of lower priority. Finding the due births and the room, putting the newborns in lanes, and counting the skipped ones, is only tested.
+These hold for every effect that's accepted, and every call that returns. The claims are in [particles.stet](particles.stet), unless another file is named.
+- **Any way to a frame.** Every frame of the effect can be asked for, and no other. It's bit for bit what playing straight from the start gives, whatever you asked for before and whatever the budget. A checkpoint is only ever one that was held before, or of the frame that was just played. Both sides of this proof use the engine's own steps, so it doesn't say that those are right, or that a later version will give the same.
+- **Bounds.** A frame's bounds hold each of its particles at its full size, at both ends of its streak. The effect's bounds hold every particle of every frame, and are bit for bit the same whatever you asked for first. Edges are worked out in 32-bit floats. That each particle's numbers are finite and its size isn't negative, which this relies on, is only tested. So is that the bounds are no larger than they need be.
+- **The limit.** No frame has more particles than the limit, and nor does any step in between. At each step, every birth that's due is counted once, as born or as skipped. None is skipped while there's room, or for one of lower priority ([engine/arrivals.stet](engine/arrivals.stet)). That births take their turns in order of priority is checked at each step. How ties go is only tested.
+- **The counts.** In the layer of an emitter with no bursts, born plus skipped is exactly what its settings make due by that frame. With bursts it's at least that, and each step adds a burst's count for each landing that was recorded. That the right particles land and expire is only tested.
+- **Other emitters.** Take one emitter in two effects whose other emitters, order, length and limit may differ. While its layer has skipped nothing in either, the engine holds the same particles for it in both, bit for bit ([proved.stet](proved.stet)). Drawing those as a layer is only tested.
+- **The budget.** The checkpoints' sizes never add up to more than the budget ([engine/checkpoints.stet](engine/checkpoints.stet)). That each size covers its real memory is only tested.
+
+The proofs take it that a loop on several cores gives what it would on one.
 
 ## What's only tested
-- A frame is exactly what playing straight from the start gives, whatever you asked for before and whatever the budget.
-- Adding an emitter changes no other's particles while there's room, bounds fit exactly, and extreme settings give finite numbers. These are tried on generated effects.
-- Whole frames agree bit for bit with a plain version that moves one particle at a time and tries every obstacle, and births, bursts and the limit agree with a model.
-- Forces and bounces match cases that were worked out by hand, and fast or wedged particles don't get through obstacles.
-- The demo's fingerprints stay the same from run to run, without vectors, with AVX2 or AVX-512, and on one core or several. The session's are checked with both of those vectors. Only x86-64 has been tried.
+- **The same tomorrow.** The 300 shots in [approved/](approved/shots.stet) use every setting. All their frames, bounds and counts have to match recorded fingerprints, with AVX2 and with AVX-512, and the first 40 without vectors too. The demo's and the session's are also recorded, and the demo's are checked on one core and on several. Only x86-64 has been tried.
+- **Memory.** Each checkpoint's size is compared with what it asks of the heap, and with Stet's own estimate of how the allocator rounds that. The allocator may also hold on to freed memory, which added up to 10% of the budget when it was measured by hand.
+- **Obstacles.** Particles stay out of generated obstacles, and inside cages of thin boxes at any speed, by geometry that shares nothing with the engine.
+- **Motion and drawing.** Forces and bounces match cases that were worked out by hand. Whole frames agree bit for bit with a plain version that moves one particle at a time and tries every obstacle, though it shares the engine's faces, air and dynamics. Births, bursts and the limit agree with a model.
+- **Settings.** Good ones are accepted, bad ones are refused by name, and extreme ones give finite numbers.
 
 Indexes and integer overflow are checked at run time where they aren't proved.
