@@ -86,3 +86,16 @@ fn expect_caged(seed: u32, thickness: F32, bounce: u8, steps_per_frame: u8) {
     expect track.all(point => max(point.x.abs(), point.y.abs()) <= outer)
   }
 }
+
+test "particles that slide down a wide hill are stopped by a post" {
+  hill = Shape.circle(Point(-6000.0, 8000.0), 10_000.0)
+  post = Shape.box(Point(0.0, -100.0), Point(20.0, 30.0))
+  motion = Motion { speed: Between(0.0, 50.0), life: Between.exactly(9.0), flutter: 300.0 }
+  effect = Effect {
+    frame_count: 120,
+    emitters: [Emitter { name: "a", count: 64, position: Point(-9.0, -20.0), motion }],
+    obstacles: [hill, post].map(shape => Obstacle { shape, friction: 0.1 }),
+  }
+
+  for track in tracks(effect) { expect track.all(point => point.x < 0.01) }
+}
