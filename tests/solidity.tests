@@ -1,6 +1,7 @@
 // Looks for particles that get into obstacles or through them. It works out where those are in 64
 // bits, from the effect's own settings, and so shares no geometry with the engine.
 import particles { Between, Effect, Emitter, Motion, Obstacle, Point, Shape }
+import random { Rng }
 import ./dice { Dice }
 import ./helpers { played }
 
@@ -98,4 +99,58 @@ test "particles that slide down a wide hill are stopped by a post" {
   }
 
   for track in tracks(effect) { expect track.all(point => point.x < 0.01) }
+}
+
+// One side of a room. A particle has got out if it's more than `give` deep in `beyond`.
+data Side { shape: Shape, beyond: Shape, give: F64 }
+
+// A shape of any kind and size, whose surface is 50 from the middle of a room, and faces it.
+fn side_of_room(edit rng: Rng, middle: Point, quarter_turns: Size) -> Side {
+  facing = 90.0 * F32(quarter_turns)
+  inward = [Point(0.0, -1.0), Point(1.0, 0.0), Point(0.0, 1.0), Point(-1.0, 0.0)][quarter_turns]
+  surface = middle - inward * 50.0
+  rounding = 0.000_01 * F64(middle.length() + 150.0)
+  match rng.below(4) {
+    0 => {
+      wall = Shape.wall(surface, facing + F32(rng.float()) * 20.0 - 10.0)
+
+      // The largest circle may round a particle a little way into it.
+      Side { shape: wall, beyond: wall, give: 0.5 }
+    }
+    1 => {
+      radius = F32(200.0 * 4000.0.pow(rng.float()))
+      circle = Shape.circle(surface - inward * radius, radius)
+      Side { shape: circle, beyond: circle, give: rounding + 0.000_02 * radius }
+    }
+    else => {
+      thickness = max(F32(1e-8 * 1e10.pow(rng.float())), middle.length() * 1e-6 + 0.000_01)
+      reach = inward.quarter_turn() * F32(150.0 * 5000.0.pow(rng.float() * F64(rng.below(2))))
+      (a, b) = (surface - reach, surface + reach - inward * thickness)
+      Side {
+        shape: :box(Point(min(a.x, b.x), min(a.y, b.y)), Point(max(a.x, b.x), max(a.y, b.y))),
+        beyond: :wall(surface, facing),
+        give: min(F64(thickness), rounding + 0.000_01 * reach.length()),
+      }
+    }
+  }
+}
+
+test "no particle gets out of a room, whatever its sides are made of" (seed: u32, bounce: u8) {
+  var rng = random.new(seed), dice = Dice(seed, is_wild: false)
+  middle = Point(0.6, -0.8) * [F32(0.0), 80.0, 1000.0, 100_000.0][rng.below(4)]
+  sides = List.filled_by(4, turns => side_of_room(edit rng, middle, turns))
+  top_speed = [F32(100.0), 100.0, 1e4, 1e6][rng.below(4)]
+  effect = Effect {
+    ..dice.effect(),
+    emitters: [Emitter { ..hail(seed, top_speed, 70.0), position: middle }],
+    obstacles: sides.map(side => {
+      Obstacle { shape: side.shape, bounce: F32(bounce) / 255.0, friction: 0.1 }
+    }),
+  }
+
+  for track in tracks(effect) {
+    for side in sides {
+      expect track.all(point => depth(side.beyond, point) < side.give)
+    }
+  }
 }
