@@ -113,13 +113,9 @@ inline fn Batch.travel(edit self, dynamics: Dynamics, scenery: Scenery) -> u16 {
   for _ in 0..most_bounces {
     var path = Points<batch_size> {}
     for lane in 0..batch_size { path.set(lane, velocity.at(lane) * seconds_left[lane]) }
-    strays = masks.bitmask_x16(lane => {
-      so_far = position.at(lane) - @position.at(lane)
-      so_far.taxicab_length() + path.at(lane).taxicab_length() > leash[lane]
-    })
-
-    if strays != 0 { groups = scenery.all_groups() }
+    if @is_straying(position, path, leash) { groups = scenery.all_groups() }
     hits = scenery.first_hits(groups, position, path)
+    from = copy position
     for lane in 0..batch_size {
       position.set(lane, position.at(lane) + path.at(lane) * hits.share[lane])
       seconds_left[lane] *= 1.0 - hits.share[lane]
@@ -135,6 +131,15 @@ inline fn Batch.travel(edit self, dynamics: Dynamics, scenery: Scenery) -> u16 {
       velocity.set_if(is_hit, lane, rebounded(velocity.at(lane), normal, surface, dynamics))
     }
 
+    // A large circle rounds coarsely, so its surface may seem to be inside a small neighbor. A
+    // particle that would be put there bounces from where it was instead.
+    if @is_straying(position, Points {}, leash) { groups = scenery.all_groups() }
+    each_lane(touching & scenery.breaches(groups, from, position), lane => {
+      if not scenery.is_buried(from.at(lane), hits.normal.at(lane), hits.level[lane]) {
+        position.set(lane, from.at(lane))
+      }
+    })
+
     bursting = touching & @fragile
     if bursting == 0 { continue }
     for lane in 0..batch_size {
@@ -146,6 +151,21 @@ inline fn Batch.travel(edit self, dynamics: Dynamics, scenery: Scenery) -> u16 {
 
   (@position, @velocity) = (position, velocity)
   touched
+}
+
+// Whether any lane has got so far, or is about to, that it might meet a group that it wasn't near.
+inline fn Batch.is_straying(
+  self,
+  position: Points<batch_size>,
+  path: Points<batch_size>,
+  leash: [F32; batch_size],
+) -> Bool {
+  strays = masks.bitmask_x16(lane => {
+    so_far = position.at(lane) - @position.at(lane)
+    so_far.taxicab_length() + path.at(lane).taxicab_length() > leash[lane]
+  })
+
+  strays != 0
 }
 
 // Going back onto the surface at each contact keeps rounding from sinking a particle into it.

@@ -69,13 +69,16 @@ fn move_all(edit swarms: [Swarm], plan: Plan, scenery: Group, step: Int) {
     for edit place in swarm.places {
       edit mote = place else continue
       if step % plan.effect.steps_per_frame == 0 { mote.previous = mote.position }
-      if mote.step(dynamics, air, scenery) is some(landing) { swarm.landings.push(landing) }
+      if mote.step(dynamics, air, scenery, plan.stage.scenery.margin) is some(landing) {
+        swarm.landings.push(landing)
+      }
+
       if mote.steps_left == 0 { place = none }
     }
   }
 }
 
-fn Mote.step(edit self, dynamics: Dynamics, air: Air, scenery: Group) -> Landing? {
+fn Mote.step(edit self, dynamics: Dynamics, air: Air, scenery: Group, margin: F32) -> Landing? {
   @stream = @stream +% lane_stream_step
   bits = scrambled(@stream)
   draw = Point(fraction_of(bits) - 0.5, fraction_of(bits <<% 16) - 0.5)
@@ -99,7 +102,10 @@ fn Mote.step(edit self, dynamics: Dynamics, air: Air, scenery: Group) -> Landing
     }
 
     contact = @position + path * hit.share
-    @position = contact - hit.normal * (hit.normal.dot(contact) - hit.level)
+    landed = contact - hit.normal * (hit.normal.dot(contact) - hit.level)
+    is_buried =
+      hit.level - hit.normal.dot(@position) > margin + @position.taxicab_length() * 0.000_01
+    if is_buried or not is_breached(scenery, @position, landed) { @position = landed }
     if @is_fragile {
       // Its lane goes on along the normal for no time, which can turn a -0.0 into 0.0.
       @steps_left = 0
@@ -117,6 +123,26 @@ fn first_hit(scenery: Group, from: Point, path: Point) -> Hit? {
   hits = scenery.faces.filter_map(face => face_hit(face, from, path))
     + scenery.discs.filter_map(disc => disc_hit(disc, from, path))
   hits.filter(hit => hit.share < 1.0).min_by(hit => hit.share)
+}
+
+fn is_breached(scenery: Group, from: Point, to: Point) -> Bool {
+  scenery.faces.any(face => is_face_breached(face, from, to))
+    or scenery.discs.any(disc => is_disc_breached(disc, from, to))
+}
+
+fn is_face_breached(face: Face, from: Point, to: Point) -> Bool {
+  (was, now) = (face.level - face.normal.dot(from), face.level - face.normal.dot(to))
+  if was > face.depth or now <= was or now <= face.depth / 2.0 { return false }
+  share_back = min((now - face.depth / 2.0) / face.normal.dot(from - to), 1.0)
+  face.corners.0 < face.normal.quarter_turn().dot(to + (from - to) * share_back) < face.corners.1
+}
+
+fn is_disc_breached(disc: Disc, from: Point, to: Point) -> Bool {
+  (was, now, back) = (from - disc.center, to - disc.center, from - to)
+  if was.dot(was) < disc.core * disc.core or not (was.dot(back) > 0.0) { return false }
+  nearest = if now.dot(back) < 0.0 { now - back * (now.dot(back) / back.dot(back)) } else { now }
+  halfway = (disc.radius + disc.core) / 2.0
+  nearest.dot(nearest) < halfway * halfway
 }
 
 fn face_hit(face: Face, from: Point, path: Point) -> Hit? {

@@ -4,8 +4,8 @@
 // obstacle.
 import masks
 import ./effect { Obstacle, Shape }
-import ./geometry { Point, heading, larger }
-import ./lanes { Points }
+import ./geometry { Point, heading, larger, smaller }
+import ./lanes { Points, each_lane }
 import ./nearby { Groups, Nearby, Outline, most_groups, place_of }
 
 // Rounding can leave a resting particle just inside an obstacle. It still counts as outside down to
@@ -19,7 +19,17 @@ pub data Surface { bounce: F32, friction: F32 }
 
 // The points whose dot product with `normal` is `level`, and with its quarter turn is from `start`
 // to `end`. It stops a particle that's heading into it, unless that's over `depth` behind it.
-pub data Face { normal: Point, level: F32, start: F32, end: F32, depth: F32, surface: Surface }
+pub data Face {
+  normal: Point,
+  level: F32,
+  start: F32,
+  end: F32,
+  depth: F32,
+  surface: Surface,
+
+  // Where the box really starts and ends. The face overhangs it, so that no corner has a crack.
+  corners: (F32, F32),
+}
 
 // A particle that's within `core` of the center was born there, and is free to leave.
 pub data Disc { center: Point, radius: F32, core: F32, surface: Surface }
@@ -123,18 +133,21 @@ fn outline_of(shape: Shape) -> Outline? {
 fn wall(through: Point, facing: F32, surface: Surface) -> Face {
   normal = heading(facing)
   far = F32.infinity()
-  Face { normal, level: normal.dot(through), start: -far, end: far, depth: far, surface }
+  level = normal.dot(through)
+  Face { normal, level, start: -far, end: far, depth: far, surface, corners: (-far, far) }
 }
 
 fn side_of_box(corner: Point, opposite: Point, facing: F32, surface: Surface) -> Face {
   normal = heading(facing)
   along = normal.quarter_turn()
   skin = skin_of_box(corner, opposite)
+  (a, b) = (along.dot(corner), along.dot(opposite))
   Face {
     normal,
     level: max(normal.dot(corner), normal.dot(opposite)),
-    start: min(along.dot(corner), along.dot(opposite)) - skin,
-    end: max(along.dot(corner), along.dot(opposite)) + skin,
+    start: min(a, b) - skin,
+    end: max(a, b) + skin,
+    corners: (min(a, b), max(a, b)),
 
     // Any deeper, and a thin box's underside would catch a particle that's leaving its top.
     depth: min(skin, normal.dot(opposite - corner).abs() / 2.0),
@@ -187,13 +200,11 @@ pub inline fn Scenery.first_hits(
   from: Points<batch_size>,
   path: Points<batch_size>,
 ) -> Hits {
-  var hits = Hits {}, rest = u64(among)
-  while rest != 0 {
-    group = @groups[masks.first_set_bit(rest)]
-    for face in group.faces { hits.meet_face(face, from, path) }
-    for disc in group.discs { hits.meet_disc(disc, from, path) }
-    rest = masks.clear_first_set_bit(rest)
-  }
+  var hits = Hits {}
+  each_lane(among, at => {
+    for face in @groups[at].faces { hits.meet_face(face, from, path) }
+    for disc in @groups[at].discs { hits.meet_disc(disc, from, path) }
+  })
 
   hits
 }
@@ -270,4 +281,57 @@ inline fn Hits.keep_if_first(
   @level[lane] = if is_first { level } else { @level[lane] }
   @bounce[lane] = if is_first { surface.bounce } else { @bounce[lane] }
   @friction[lane] = if is_first { surface.friction } else { @friction[lane] }
+}
+
+// Whether a point is further behind a surface than rounding could have left it. Only a particle
+// that was born behind a floor or a wall can be.
+pub inline fn Scenery.is_buried(self, point: Point, normal: Point, level: F32) -> Bool {
+  level - normal.dot(point) > @margin + point.taxicab_length() * skin_share
+}
+
+// The lanes that would go over halfway through the skin of a box or a circle, on a straight line
+// from one point to another. Once a particle is all the way through, nothing stops it.
+pub inline fn Scenery.breaches(
+  self,
+  among: Groups,
+  from: Points<batch_size>,
+  to: Points<batch_size>,
+) -> u16 {
+  var lanes: u16 = 0
+  each_lane(among, at => {
+    for face in @groups[at].faces {
+      sinking = masks.bitmask_x16(lane => face.is_sunk_into(from.at(lane), to.at(lane)))
+      if sinking == 0 { continue }
+      lanes |= sinking & masks.bitmask_x16(lane => face.is_spanning(from.at(lane), to.at(lane)))
+    }
+
+    for disc in @groups[at].discs {
+      lanes |= masks.bitmask_x16(lane => disc.is_breached(from.at(lane), to.at(lane)))
+    }
+  })
+
+  lanes
+}
+
+inline fn Face.is_sunk_into(self, from: Point, to: Point) -> Bool {
+  (before, after) = (@normal.dot(from) - @level, @normal.dot(to) - @level)
+  (before >= -@depth) & (after < smaller(before, -0.5 * @depth))
+}
+
+// Whether a line that sinks into it does so between its corners.
+inline fn Face.is_spanning(self, from: Point, to: Point) -> Bool {
+  excess = @level - @normal.dot(to) - 0.5 * @depth
+  crossing = to + (from - to) * smaller(excess / @normal.dot(from - to), 1.0)
+  along = @normal.quarter_turn().dot(crossing)
+  (@corners.0 < along) & (along < @corners.1)
+}
+
+// This works back from the line's end, which is where it matters that rounding is slight.
+inline fn Disc.is_breached(self, from: Point, to: Point) -> Bool {
+  (before, after, back) = (from - @center, to - @center, from - to)
+  nearest = after + back * larger(-after.dot(back) / back.dot(back), 0.0)
+  limit = 0.5 * (@radius + @core)
+  (before.dot(before) >= @core * @core)
+    & (before.dot(back) > 0.0)
+    & (nearest.dot(nearest) < limit * limit)
 }
