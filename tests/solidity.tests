@@ -154,3 +154,51 @@ test "no particle gets out of a room, whatever its sides are made of" (seed: u32
     }
   }
 }
+
+// Fires weightless particles from near a point, and returns where they are two frames later. A step
+// takes them `stride` units, give or take a few roundings.
+fn volley(shape: Shape, from: Point, direction: F32, stride: F32, scatter: Point) -> List<Point> {
+  motion = Motion {
+    direction,
+    spread: 0.0,
+    speed: Between(stride * 29.999_97, stride * 30.000_03),
+    drag: Between.exactly(0.0),
+  }
+
+  emitter = Emitter {
+    name: "a",
+    count: 512,
+    position: from,
+    width: scatter.x,
+    height: scatter.y,
+    motion,
+  }
+
+  effect = Effect {
+    frame_count: 3,
+    steps_per_frame: 1,
+    gravity: Point {},
+    emitters: [emitter],
+    obstacles: [Obstacle { shape }],
+  }
+
+  played(effect)[2].layers[0].particles.map(particle => particle.position)
+}
+
+test "a long step that ends just at a surface doesn't get through it" {
+  shape = each(Shape.box(Point(-1.0, 0.3), Point(1.0, 1.0)), :circle(Point(0.0, 1.3), 1.0))
+  ends = volley(shape, Point(0.0, 0.3 - 1666.0), 180.0, 1666.0, Point(0.0, 0.001))
+  expect ends.all(end => end.y < 0.31)
+}
+
+test "a long step doesn't slip in between the two faces at a corner" {
+  box = Shape.box(Point {}, Point(1.0, 1.0))
+  stride = 100.0 * F32(each(30..50))
+  ends = volley(box, Point(-2000.0, -2000.0), 135.0, stride, Point(0.002, 0.002))
+  expect ends.all(end => min(end.x, end.y) < 0.01)
+}
+
+test "a long step doesn't skip a tiny circle" {
+  ends = volley(:circle(Point {}, 0.000_1), Point(-9000.0, 0.0), 90.0, 30_000.0, Point(99.0, 0.0))
+  expect ends.all(end => end.x < 0.0)
+}
