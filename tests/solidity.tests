@@ -202,3 +202,35 @@ test "a long step doesn't skip a tiny circle" {
   ends = volley(:circle(Point {}, 0.000_1), Point(-9000.0, 0.0), 90.0, 30_000.0, Point(99.0, 0.0))
   expect ends.all(end => end.x < 0.0)
 }
+
+test "a step of any length is stopped by a shape of any size that it's aimed at" (seed: u32) {
+  var rng = random.new(seed)
+  (size, distance) = (F32(1e-6 * 1e8.pow(rng.float())), F32(200.0 * 100.0.pow(rng.float())))
+  top = size * F32(rng.float())
+  stride = if rng.below(2) == 0 { distance } else { distance * F32(1.0 + 0.6 * rng.float()) }
+  shape = each(
+    Shape.circle(Point(0.0, top + size), size),
+    :box(Point(-size, top), Point(size, top + size)),
+    :box(Point(-1e5, top), Point(1e5, top + max(size, 0.001))),
+  )
+
+  ends = volley(shape, Point(0.0, top - distance), 180.0, stride, Point(0.0, distance * 1e-6))
+  expect ends.all(end => end.y < top + 0.1 * size)
+}
+
+test "a step of any length is stopped by a corner that it's aimed at from any side" (seed: u32) {
+  var rng = random.new(seed)
+  distance = 200.0 * 100.0.pow(rng.float())
+  size = F32(distance * 1e-4 * 100.0.pow(rng.float()))
+  quarter_turns = rng.below(4)
+  direction = F32(90 * quarter_turns + 20 + rng.below(50))
+  angle = F64(direction).to_radians()
+  ahead = Point(F32(angle.sin()), -F32(angle.cos()))
+
+  // The corner is at the origin, and the box lies ahead of it.
+  far = Point(size.copysign(ahead.x), size.copysign(ahead.y))
+  box = Shape.box(Point(min(far.x, 0.0), min(far.y, 0.0)), Point(max(far.x, 0.0), max(far.y, 0.0)))
+  (stride, scatter) = (F32(distance * (1.0 + 0.6 * rng.float())), F32(distance * 1e-6))
+  ends = volley(box, -ahead * F32(distance), direction, stride, Point(scatter, scatter))
+  expect ends.all(end => min(end.x / far.x, end.y / far.y) < 0.1)
+}
