@@ -19,7 +19,7 @@
 - The particle limit holds at every step, so births can be skipped at a peak between two frames. A skipped birth isn't made up later, and doesn't change the ones after it.
 - Equal priorities go by the emitters' names, and then parents before their pieces. The order of the list doesn't matter.
 - An emitter's name must be unique, and keyframes must be in order.
-- A setting that's a float must be within a million of zero, since positions are 32-bit floats. For the same reason, a circle can be missed by a path that's millions of times longer than its radius.
+- A setting that's a float must be within a million of zero, since positions are 32-bit floats.
 - The frame rate is at least 1, and a radius at least a millionth. Changing the frame rate or the steps per frame changes the paths.
 - A particle first shows on the frame of its birth if it's due in that frame's first step, and otherwise on the next.
 - Whether a particle will burst is settled at its birth. Any contact with an obstacle counts as landing, and pieces don't inherit its velocity.

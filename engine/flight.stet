@@ -130,7 +130,8 @@ inline fn look_around(
 
   for lane in 0..lane_count {
     placement = scenery.nearby.placement(found[lane], block.position.at(lane), reach[lane])
-    is_simple = placement.is_over & (not has_lane(fragile, lane))
+    is_short = reach[lane] <= scenery.ledges.longest_path
+    is_simple = placement.is_over & is_short & (not has_lane(fragile, lane))
     around.ledge[lane] = if is_simple { found[lane] & scenery.ledges.groups } else { 0 }
     around.groups[lane] = if placement.is_clear { 0 } else { found[lane] ^ around.ledge[lane] }
   }

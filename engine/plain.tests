@@ -122,7 +122,7 @@ fn Mote.step(edit self, dynamics: Dynamics, air: Air, scenery: Group, margin: F3
 fn first_hit(scenery: Group, from: Point, path: Point) -> Hit? {
   hits = scenery.faces.filter_map(face => face_hit(face, from, path))
     + scenery.discs.filter_map(disc => disc_hit(disc, from, path))
-  hits.filter(hit => hit.share < 1.0).min_by(hit => hit.share)
+  hits.min_by(hit => hit.share)
 }
 
 fn is_breached(scenery: Group, from: Point, to: Point) -> Bool {
@@ -148,16 +148,21 @@ fn is_disc_breached(disc: Disc, from: Point, to: Point) -> Bool {
 fn face_hit(face: Face, from: Point, path: Point) -> Hit? {
   height = face.normal.dot(from) - face.level
   descent = -face.normal.dot(path)
-  if descent <= 0.0 or descent <= height or height < -face.depth { return none }
-  share = larger(height, 0.0) / descent
+  if descent <= 0.0 or height < -face.depth { return none }
+  if descent + slack(descent, face.depth) <= height { return none }
+  share = min(larger(height, 0.0) / descent, 0.999_999_94)
   along = face.normal.quarter_turn().dot(from + path * share)
-  if along < face.start or along > face.end { return none }
+  extra = slack(face.normal.quarter_turn().dot(path * share).abs(), face.depth)
+  if along < face.start - extra or along > face.end + extra { return none }
   Hit { share, normal: face.normal, level: face.level, surface: face.surface }
 }
 
+fn slack(distance: F32, skin: F32) -> F32 { max(distance * 0.000_000_5 - skin, 0.0) }
+
 fn disc_hit(disc: Disc, from: Point, path: Point) -> Hit? {
   outward = from - disc.center
-  reach = disc.radius + path.x.abs() + path.y.abs()
+  skin = disc.radius - disc.core
+  reach = disc.radius + path.x.abs() + path.y.abs() + slack(path.taxicab_length(), skin)
   if not (disc.core * disc.core <= outward.dot(outward) <= reach * reach) { return none }
   if outward.dot(path) >= 0.0 { return none }
 
@@ -165,9 +170,14 @@ fn disc_hit(disc: Disc, from: Point, path: Point) -> Hit? {
   aside = outward.dot(path.quarter_turn()) * per_length
   half_chord_squared = disc.radius * disc.radius - aside * aside
   if not (half_chord_squared > 0.0) { return none }
-  share = larger(-outward.dot(path) * per_length - half_chord_squared.sqrt(), 0.0) * per_length
-  contact = outward + path * share
-  if not (contact.length() > 0.0) { return none }
+  distance = larger(-outward.dot(path) * per_length - half_chord_squared.sqrt(), 0.0)
+  if not ((distance - slack(distance, skin)) * per_length < 1.0) { return none }
+  share = min(distance * per_length, 0.999_999_94)
+  var contact = outward + path * share
+  if distance * 0.000_000_5 >= 0.1 * disc.radius {
+    contact = (path.quarter_turn() * aside - path * half_chord_squared.sqrt()) * per_length
+  }
+
   normal = contact * (1.0 / contact.length())
   Hit { share, normal, level: normal.dot(disc.center) + disc.radius, surface: disc.surface }
 }

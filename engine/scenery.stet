@@ -12,6 +12,12 @@ import ./nearby { Groups, Nearby, Outline, most_groups, place_of }
 // this fraction of the obstacle's coordinates, which is about a hundred roundings.
 const skin_share: F32 = 0.000_01
 
+// Rounding can misplace a point on a path by less than this fraction of the way to it.
+const blur_share: F32 = 0.000_000_5
+
+// The largest share of a path that still counts as a hit.
+const almost_all = F32(1.0).nextafter(0.0)
+
 // How many paths are tested at once.
 pub const batch_size = 16
 
@@ -44,6 +50,9 @@ pub data Ledges {
   level: [F32; most_groups] = [0.0; most_groups],
   bounce: [F32; most_groups] = [0.0; most_groups],
   friction: [F32; most_groups] = [0.0; most_groups],
+
+  // The longest path that needs no slack at any of them.
+  longest_path: F32 = F32.infinity(),
 }
 
 pub data Scenery {
@@ -117,6 +126,7 @@ fn Ledges.add(edit self, top: Face, group: Groups) {
   @level[place_of(group)] = top.level
   @bounce[place_of(group)] = top.surface.bounce
   @friction[place_of(group)] = top.surface.friction
+  @longest_path = min(@longest_path, top.depth / blur_share)
 }
 
 fn outline_of(shape: Shape) -> Outline? {
@@ -218,9 +228,13 @@ inline fn Hits.meet_face(
   if masks.bitmask_x16(lane => face.is_line_crossed(from.at(lane), path.at(lane))) == 0 { return }
   for lane in 0..batch_size {
     (start, move) = (from.at(lane), path.at(lane))
-    share = larger(face.normal.dot(start) - face.level, 0.0) / -face.normal.dot(move)
+    height = larger(face.normal.dot(start) - face.level, 0.0)
+    share = smaller(height / -face.normal.dot(move), almost_all)
     along = face.normal.quarter_turn().dot(start + move * share)
-    is_hit = face.is_line_crossed(start, move) & (face.start <= along) & (along <= face.end)
+    extra = slack(face.normal.quarter_turn().dot(move * share).abs(), face.depth)
+    is_hit = face.is_line_crossed(start, move)
+      & (face.start - extra <= along)
+      & (along <= face.end + extra)
     @keep_if_first(lane, is_hit, share, face.normal, face.level, face.surface)
   }
 }
@@ -228,8 +242,12 @@ inline fn Hits.meet_face(
 inline fn Face.is_line_crossed(self, start: Point, move: Point) -> Bool {
   height = @normal.dot(start) - @level
   descent = -@normal.dot(move)
-  (descent > 0.0) & (descent > height) & (height >= -@depth)
+  (descent > 0.0) & (descent + slack(descent, @depth) > height) & (height >= -@depth)
 }
+
+// How near a miss has to count as a hit, so far along a path. It's 0 unless the path is so long
+// that rounding could carry a particle through the whole skin.
+inline fn slack(distance: F32, skin: F32) -> F32 { larger(distance * blur_share - skin, 0.0) }
 
 inline fn Hits.meet_disc(
   edit self,
@@ -245,13 +263,20 @@ inline fn Hits.meet_disc(
     ahead = -outward.dot(move) * per_length
     aside = outward.dot(move.quarter_turn()) * per_length
     half_chord_squared = disc.radius * disc.radius - aside * aside
-    share = larger(ahead - half_chord_squared.sqrt(), 0.0) * per_length
-    contact = outward + move * share
-    distance = contact.length()
-    normal = contact * (1.0 / distance)
+    half_chord = half_chord_squared.sqrt()
+    distance = larger(ahead - half_chord, 0.0)
+    share = smaller(distance * per_length, almost_all)
 
-    // On a path that's millions of times longer than the radius, `contact` can round to the center.
-    is_hit = disc.is_within_reach(start, move) & (half_chord_squared > 0.0) & (distance > 0.0)
+    // From very far away, the end of the path could round to any side of the center.
+    contact = if distance * blur_share < 0.1 * disc.radius {
+      outward + move * share
+    } else {
+      (move.quarter_turn() * aside - move * half_chord) * per_length
+    }
+
+    normal = contact * (1.0 / contact.length())
+    is_reached = (distance - slack(distance, disc.radius - disc.core)) * per_length < 1.0
+    is_hit = disc.is_within_reach(start, move) & (half_chord_squared > 0.0) & is_reached
     @keep_if_first(lane, is_hit, share, normal, normal.dot(disc.center) + disc.radius, disc.surface)
   }
 }
@@ -260,7 +285,7 @@ inline fn Hits.meet_disc(
 inline fn Disc.is_within_reach(self, start: Point, move: Point) -> Bool {
   outward = start - @center
   distance_squared = outward.dot(outward)
-  reach = @radius + move.x.abs() + move.y.abs()
+  reach = @radius + move.x.abs() + move.y.abs() + slack(move.taxicab_length(), @radius - @core)
   (distance_squared >= @core * @core)
     & (outward.dot(move) < 0.0)
     & (distance_squared <= reach * reach)
