@@ -101,3 +101,11 @@ test "nothing leaks out of a funnel, or into the ball and box that are wedged in
     }
   }
 }
+
+test "a particle misses the edge of a huge box, beside it or above it" {
+  cliff = Shape.box(Point(-1e6, 50.0), Point(-8.0, 1e6))
+  expect is_near(after_a_second(180.0, 100.0, cliff), Point(0.0, 100.0), 0.01)
+
+  plateau = Shape.box(Point(50.0, 8.0), Point(1e6, 1e6))
+  expect is_near(after_a_second(90.0, 100.0, plateau), Point(100.0, 0.0), 0.01)
+}
