@@ -1,4 +1,5 @@
 import particles { Between, Effect, Emitter, Motion, Obstacle, Point, Shape }
+import random
 import ./helpers { is_near, one_throw, played, track }
 
 // Where a weightless particle is, a second after it leaves the origin.
@@ -108,4 +109,23 @@ test "a particle misses the edge of a huge box, beside it or above it" {
 
   plateau = Shape.box(Point(50.0, 8.0), Point(1e6, 1e6))
   expect is_near(after_a_second(90.0, 100.0, plateau), Point(100.0, 0.0), 0.01)
+}
+
+test "a shape of any size changes nothing for a particle that clears it by 0.1" (seed: u32) {
+  var rng = random.new(seed)
+  sizes = List.filled_by(2, _ => F32(900_000.0.pow(rng.float())))
+  quarter_turns = rng.below(4)
+  ahead = [Point(0.0, -1.0), Point(1.0, 0.0), Point(0.0, 1.0), Point(-1.0, 0.0)][quarter_turns]
+  aside = ahead.quarter_turn() * F32(2 * rng.below(2) - 1)
+  corner = ahead * 50.0 + aside * 0.1
+  far = corner + ahead * sizes[0] + aside * sizes[1]
+  shape = each(
+    Shape.box(
+      Point(min(corner.x, far.x), min(corner.y, far.y)),
+      Point(max(corner.x, far.x), max(corner.y, far.y)),
+    ),
+    :circle(corner + aside * sizes[1], sizes[1]),
+  )
+
+  expect is_near(after_a_second(90.0 * F32(quarter_turns), 100.0, shape), ahead * 100.0, 0.01)
 }
