@@ -12,6 +12,10 @@ import ./nearby { Groups, Nearby, Outline, most_groups, place_of }
 // this fraction of the obstacle's coordinates, which is about a hundred roundings.
 const skin_share: F32 = 0.000_01
 
+// A box's faces overhang it by its skin, so a thick one would show. This is one rounding at the
+// largest coordinate that's allowed.
+const thickest_box_skin: F32 = 0.0625
+
 // Rounding can misplace a point on a path by less than this fraction of the way to it.
 const blur_share: F32 = 0.000_000_5
 
@@ -166,7 +170,7 @@ fn side_of_box(corner: Point, opposite: Point, facing: F32, surface: Surface) ->
 }
 
 fn skin_of_box(corner: Point, opposite: Point) -> F32 {
-  max(corner.length(), opposite.length()) * skin_share
+  min(max(corner.length(), opposite.length()) * skin_share, thickest_box_skin)
 }
 
 // The corners of the boxes that are so thin that another's skin might reach through them.
