@@ -129,3 +129,21 @@ test "a shape of any size changes nothing for a particle that clears it by 0.1" 
 
   expect is_near(after_a_second(90.0 * F32(quarter_turns), 100.0, shape), ahead * 100.0, 0.01)
 }
+
+// Where a particle is, a second after it starts to slide over some ice.
+fn after_a_slide(from: Point, direction: F32, speed: F32, gravity: Point, ice: [Shape]) -> Point {
+  obstacles = ice.map(shape => Obstacle { shape, friction: 0.0 })
+  track(Effect {
+    ..one_throw(from, direction, speed),
+    frame_count: 31,
+    gravity,
+    obstacles,
+  })[30].position
+}
+
+test "a particle slides over the seam where a box is flush with its neighbor" {
+  first = each(Shape.box(Point(0.0, 700.0), Point(400.0, 720.0)), :floor(700.0))
+  second = Shape.box(Point(400.0, 700.0), Point(900.0, 720.0))
+  end = after_a_slide(Point(252.0, 700.0), 90.0, 300.0, Point(0.0, 600.0), [first, second])
+  expect is_near(end, Point(552.0, 700.0), 0.01)
+}
