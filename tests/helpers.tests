@@ -1,4 +1,6 @@
-import particles { Between, Bounds, Effect, Emitter, Frame, Motion, Particle, Point, Timeline }
+import particles {
+  Between, Bounds, Effect, Emitter, Frame, Motion, Particle, Point, Shape, Timeline,
+}
 
 // Every frame in order, with no help from checkpoints.
 pub fn played(effect: Effect) -> List<Frame> {
@@ -25,6 +27,14 @@ pub fn track(effect: Effect) -> List<Particle> {
 }
 
 pub fn is_near(a: Point, b: Point, tolerance: F32) -> Bool { (a - b).length() <= tolerance }
+
+// Up, and then each quarter turn clockwise.
+pub const compass = [Point(0.0, -1.0), Point(1.0, 0.0), Point(0.0, 1.0), Point(-1.0, 0.0)]
+
+// The box that has these as opposite corners.
+pub fn box_between(a: Point, b: Point) -> Shape {
+  :box(Point(min(a.x, b.x), min(a.y, b.y)), Point(max(a.x, b.x), max(a.y, b.y)))
+}
 
 // Works out bounds from what a caller would draw.
 pub fn plain_bounds(frames: [Frame]) -> Bounds? {

@@ -1,6 +1,6 @@
 import particles { Between, Effect, Emitter, Motion, Obstacle, Point, Shape }
 import random
-import ./helpers { is_near, one_throw, played, track }
+import ./helpers { box_between, compass, is_near, one_throw, played, track }
 
 // Where a weightless particle is, a second after it leaves the origin.
 fn after_a_second(direction: F32, speed: F32, shape: Shape, bounce: F32 = 1.0) -> Point {
@@ -115,18 +115,11 @@ test "a shape of any size changes nothing for a particle that clears it by 0.1" 
   var rng = random.new(seed)
   sizes = List.filled_by(2, _ => F32(900_000.0.pow(rng.float())))
   quarter_turns = rng.below(4)
-  ahead = [Point(0.0, -1.0), Point(1.0, 0.0), Point(0.0, 1.0), Point(-1.0, 0.0)][quarter_turns]
+  ahead = compass[quarter_turns]
   aside = ahead.quarter_turn() * F32(2 * rng.below(2) - 1)
   corner = ahead * 50.0 + aside * 0.1
   far = corner + ahead * sizes[0] + aside * sizes[1]
-  shape = each(
-    Shape.box(
-      Point(min(corner.x, far.x), min(corner.y, far.y)),
-      Point(max(corner.x, far.x), max(corner.y, far.y)),
-    ),
-    :circle(corner + aside * sizes[1], sizes[1]),
-  )
-
+  shape = each(box_between(corner, far), :circle(corner + aside * sizes[1], sizes[1]))
   expect is_near(after_a_second(90.0 * F32(quarter_turns), 100.0, shape), ahead * 100.0, 0.01)
 }
 
@@ -146,4 +139,29 @@ test "a particle slides over the seam where a box is flush with its neighbor" {
   second = Shape.box(Point(400.0, 700.0), Point(900.0, 720.0))
   end = after_a_slide(Point(252.0, 700.0), 90.0, 300.0, Point(0.0, 600.0), [first, second])
   expect is_near(end, Point(552.0, 700.0), 0.01)
+}
+
+test "a box that's flush with any shape is slid onto as an endless wall would be" (seed: u32) {
+  var rng = random.new(seed)
+  quarter_turns = rng.below(4)
+  facing = 90.0 * F32(quarter_turns)
+  above = compass[quarter_turns]
+  way = F32(2 * rng.below(2) - 1)
+  ahead = above.quarter_turn() * way
+  seam = Point(F32(rng.below(2000) - 1000), F32(rng.below(2000) - 1000))
+  thicknesses = List.filled_by(2, _ => [F32(0.001), 1.0, 300.0][rng.below(3)])
+  slope = F32(rng.below(60))
+  uphill = above * F32(F64(slope).to_radians().tan()) - ahead
+  (first, from) = each(
+    (box_between(seam, seam - ahead * 99.0 - above * thicknesses[0]), seam - ahead * 20.0),
+    (Shape.wall(seam, facing + slope * way), seam + uphill * 20.0),
+    (Shape.circle(seam - above * 5000.0, 5000.0), seam - ahead),
+  )
+
+  second = box_between(seam, seam + ahead * 2000.0 - above * thicknesses[1])
+  shapes = if rng.below(2) == 0 { [first, second] } else { [second, first] }
+  (direction, speed) = (facing + 90.0 * way, F32(40 + rng.below(200)))
+  seen = after_a_slide(from, direction, speed, above * -600.0, shapes)
+  expected = after_a_slide(from, direction, speed, above * -600.0, [first, :wall(seam, facing)])
+  expect is_near(seen, expected, 0.5)
 }

@@ -3,7 +3,7 @@
 import particles { Between, Effect, Emitter, Motion, Obstacle, Point, Shape }
 import random { Rng }
 import ./dice { Dice }
-import ./helpers { played }
+import ./helpers { box_between, compass, played }
 
 // How far inside a shape a point is. It's negative outside.
 fn depth(shape: Shape, point: Point) -> F64 {
@@ -107,7 +107,7 @@ data Side { shape: Shape, beyond: Shape, give: F64 }
 // A shape of any kind and size, whose surface is 50 from the middle of a room, and faces it.
 fn side_of_room(edit rng: Rng, middle: Point, quarter_turns: Size) -> Side {
   facing = 90.0 * F32(quarter_turns)
-  inward = [Point(0.0, -1.0), Point(1.0, 0.0), Point(0.0, 1.0), Point(-1.0, 0.0)][quarter_turns]
+  inward = compass[quarter_turns]
   surface = middle - inward * 50.0
   rounding = 0.000_01 * F64(middle.length() + 150.0)
   match rng.below(4) {
@@ -125,9 +125,8 @@ fn side_of_room(edit rng: Rng, middle: Point, quarter_turns: Size) -> Side {
     else => {
       thickness = max(F32(1e-8 * 1e10.pow(rng.float())), middle.length() * 1e-6 + 0.000_01)
       reach = inward.quarter_turn() * F32(150.0 * 5000.0.pow(rng.float() * F64(rng.below(2))))
-      (a, b) = (surface - reach, surface + reach - inward * thickness)
       Side {
-        shape: :box(Point(min(a.x, b.x), min(a.y, b.y)), Point(max(a.x, b.x), max(a.y, b.y))),
+        shape: box_between(surface - reach, surface + reach - inward * thickness),
         beyond: :wall(surface, facing),
         give: min(F64(thickness), rounding + 0.000_01 * reach.length()),
       }
@@ -229,7 +228,7 @@ test "a step of any length is stopped by a corner that it's aimed at from any si
 
   // The corner is at the origin, and the box lies ahead of it.
   far = Point(size.copysign(ahead.x), size.copysign(ahead.y))
-  box = Shape.box(Point(min(far.x, 0.0), min(far.y, 0.0)), Point(max(far.x, 0.0), max(far.y, 0.0)))
+  box = box_between(Point {}, far)
   (stride, scatter) = (F32(distance * (1.0 + 0.6 * rng.float())), F32(distance * 1e-6))
   ends = volley(box, -ahead * F32(distance), direction, stride, Point(scatter, scatter))
   expect ends.all(end => min(end.x / far.x, end.y / far.y) < 0.1)
