@@ -31,6 +31,10 @@ pub fn Outline.union(self, other: Outline) -> Outline {
   }
 }
 
+pub fn Outline.overlaps(self, other: Outline) -> Bool {
+  @left <= other.right and other.left <= @right and @top <= other.bottom and other.top <= @bottom
+}
+
 // Tables of this size are read by shuffles, for a whole row of lanes at once.
 const cell_count = 32
 

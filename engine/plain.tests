@@ -9,7 +9,7 @@ import ./effect { Effect }
 import ./frame { Frame, Layer, Particle }
 import ./geometry { Point, heading, larger, up }
 import ./plan { Kind, Plan }
-import ./scenery { Disc, Face, Group, Surface, slivers_among }
+import ./scenery { Disc, Face, Group, Surface }
 
 data Mote {
   id: u64,
@@ -50,7 +50,8 @@ data Swarm { places: List<Mote?> = [], landings: List<Landing> = [], born: Int =
 pub fn plain_frames(effect: Effect) -> List<Frame> {
   plan = Plan(effect)
   var scenery = Group {}
-  for obstacle in effect.obstacles { scenery.add(obstacle, slivers_among(effect.obstacles)) }
+  shapes = effect.obstacles.map(obstacle => obstacle.shape)
+  for obstacle in effect.obstacles { scenery.add(obstacle, shapes) }
   var swarms = List.filled(plan.kinds.size, Swarm {}), frames = List<Frame>()
   for step in 0..=Int(effect.frame_count - 1) * effect.steps_per_frame {
     if step > 0 { move_all(edit swarms, plan, scenery, step - 1) }

@@ -2,9 +2,11 @@
 //
 // The whole path is tested and not just its end, so a fast particle can't skip over a thin
 // obstacle.
+part joints
+
 import masks
 import ./effect { Obstacle, Shape }
-import ./geometry { Point, heading, larger, smaller }
+import ./geometry { Point, heading, larger, smaller, up }
 import ./lanes { Points, each_lane }
 import ./nearby { Groups, Nearby, Outline, most_groups, place_of }
 
@@ -72,14 +74,14 @@ pub data Scenery {
 }
 
 pub fn Scenery.of(obstacles: [Obstacle]) -> Scenery {
-  in_order = obstacles.sorted_by(obstacle => obstacle.shape is :circle(_, _))
-  slivers = slivers_among(obstacles)
+  circles_last = obstacles.sorted_by(obstacle => obstacle.shape is :circle(_, _))
+  districts = districts_of(obstacles)
   var groups = List<Group>(), outlines = List<Outline?>(), walls = List<(Face, Groups)>()
   var ledges = Ledges {}, extent: F32 = 0.0
-  for members in in_order.chunks(max(in_order.size.ceil_div(most_groups), 1)) {
+  for members in circles_last.chunks(max(obstacles.size.ceil_div(most_groups), 1)) {
     var group = Group {}, around: Outline? = none
     for obstacle in members {
-      group.add(obstacle, slivers)
+      group.add(obstacle, neighbors_of(obstacle.shape, districts))
       if outline_of(obstacle.shape) is some(outline) {
         around = outline.union(around else outline)
         extent = max(extent, outline.extent())
@@ -99,15 +101,14 @@ pub fn Scenery.of(obstacles: [Obstacle]) -> Scenery {
   Scenery { groups, nearby: Nearby.of(outlines), ledges, walls, margin: 3.0 * extent * skin_share }
 }
 
-pub fn Group.add(edit self, obstacle: Obstacle, slivers: [(Point, Point)]) {
+pub fn Group.add(edit self, obstacle: Obstacle, neighbors: [Shape]) {
   surface = Surface { bounce: obstacle.bounce, friction: obstacle.friction }
   match obstacle.shape {
     :floor(y) => @faces.push(wall(Point(0.0, y), 0.0, surface))
     :wall(through, facing) => @faces.push(wall(through, facing, surface))
     :box(top_left, bottom_right) => for facing in [F32(0.0), 90.0, 180.0, 270.0] {
-      var face = side_of_box(top_left, bottom_right, facing, surface)
-      face.depth = slivers.map(sliver => face.depth_short_of(sliver)).min() else face.depth
-      @faces.push(face)
+      face = side_of_box(top_left, bottom_right, facing, surface)
+      @faces.push(face.fitted_to(neighbors, skin_of_box(top_left, bottom_right)))
     }
     :circle(center, radius) => {
       skin = min((center.length() + radius) * skin_share, radius / 2.0)
@@ -155,13 +156,13 @@ fn side_of_box(corner: Point, opposite: Point, facing: F32, surface: Surface) ->
   normal = heading(facing)
   along = normal.quarter_turn()
   skin = skin_of_box(corner, opposite)
-  (a, b) = (along.dot(corner), along.dot(opposite))
+  corners = in_order(along.dot(corner), along.dot(opposite))
   Face {
     normal,
     level: max(normal.dot(corner), normal.dot(opposite)),
-    start: min(a, b) - skin,
-    end: max(a, b) + skin,
-    corners: (min(a, b), max(a, b)),
+    start: corners.0 - skin,
+    end: corners.1 + skin,
+    corners,
 
     // Any deeper, and a thin box's underside would catch a particle that's leaving its top.
     depth: min(skin, normal.dot(opposite - corner).abs() / 2.0),
@@ -171,24 +172,6 @@ fn side_of_box(corner: Point, opposite: Point, facing: F32, surface: Surface) ->
 
 fn skin_of_box(corner: Point, opposite: Point) -> F32 {
   min(max(corner.length(), opposite.length()) * skin_share, thickest_box_skin)
-}
-
-// The corners of the boxes that are so thin that another's skin might reach through them.
-pub fn slivers_among(obstacles: [Obstacle]) -> List<(Point, Point)> {
-  boxes = obstacles.filter_map(it => if it.shape is :box(a, b) { some((a, b)) } else { none })
-  skin = boxes.map(((a, b)) => skin_of_box(a, b)).max() else 0.0
-  boxes.filter(((a, b)) => min(b.x - a.x, b.y - a.y) < 2.0 * skin)
-}
-
-// A face puts a particle that's just behind it back on its surface. If a sliver is in between, as
-// where two hairlines meet at a corner, that would pull the particle through it.
-fn Face.depth_short_of(self, sliver: (Point, Point)) -> F32 {
-  (a, b) = sliver
-  along = @normal.quarter_turn()
-  is_behind = min(along.dot(a), along.dot(b)) <= @end and max(along.dot(a), along.dot(b)) >= @start
-  is_thin = @normal.dot(b - a).abs() < 2.0 * @depth
-  far_side = @level - min(@normal.dot(a), @normal.dot(b))
-  if is_behind and is_thin and 0.0 < far_side <= @depth { far_side / 2.0 } else { @depth }
 }
 
 // The first surface on each lane's path, as the line that touches it there.

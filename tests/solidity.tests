@@ -233,3 +233,33 @@ test "a step of any length is stopped by a corner that it's aimed at from any si
   ends = volley(box, -ahead * F32(distance), direction, stride, Point(scatter, scatter))
   expect ends.all(end => min(end.x / far.x, end.y / far.y) < 0.1)
 }
+
+test "no particle gets out of a cage of tiles, however their edges line up" (
+  seed: u32,
+  bounce: u8,
+) {
+  var rng = random.new(seed), dice = Dice(seed, is_wild: false)
+  outer = 50.0 + [F32(0.000_01), 0.000_1, 0.001, 0.01, 20.0][rng.below(5)]
+  var tiles = List<Shape>()
+  for outward in compass {
+    // A side may run into a corner, or only touch the next side at a point.
+    cuts = [-[50.0, outer][rng.below(2)], F32(rng.below(99) - 49), [50.0, outer][rng.below(2)]]
+    along = outward.quarter_turn()
+    for at in 0..2 {
+      tiles.push(
+        box_between(outward * 50.0 + along * cuts[at], outward * outer + along * cuts[at + 1])
+      )
+    }
+  }
+
+  rng.shuffle(edit tiles)
+  effect = Effect {
+    ..dice.effect(),
+    emitters: [hail(seed, [F32(100.0), 1e4, 1e6][rng.below(3)], 90.0)],
+    obstacles: tiles.map(shape => Obstacle { shape, bounce: F32(bounce) / 255.0, friction: 0.1 }),
+  }
+
+  for track in tracks(effect) {
+    expect track.all(point => max(point.x.abs(), point.y.abs()) <= outer)
+  }
+}

@@ -1,0 +1,98 @@
+// Fits a box's faces to the obstacles that touch it. A face reaches a skin's thickness behind its
+// surface and beyond its corners, and that mustn't act through a neighbor or stick out of one.
+part of scenery
+
+// Some obstacles that are next to each other in the list, and a rectangle around them.
+data District { outline: Outline, shapes: List<Shape> }
+
+// With these, a box needn't be compared with every other obstacle.
+fn districts_of(obstacles: [Obstacle]) -> List<District> {
+  obstacles.chunks(max(obstacles.size.isqrt(), 1)).map(members => {
+    var outline = room_for(members[0].shape)
+    for obstacle in members { outline = outline.union(room_for(obstacle.shape)) }
+    District { outline, shapes: members.map(obstacle => obstacle.shape) }
+  })
+}
+
+// The shapes that a box's skin might touch. It may name too many, and that changes nothing.
+fn neighbors_of(shape: Shape, districts: [District]) -> List<Shape> {
+  if shape is not :box(_, _) { return [] }
+  room = room_for(shape)
+  var neighbors = List<Shape>()
+  for district in districts {
+    if not district.outline.overlaps(room) { continue }
+    neighbors.append(district.shapes.filter(other => room_for(other).overlaps(room)))
+  }
+
+  neighbors
+}
+
+// A rectangle around a shape, with more to spare than any box's skin.
+fn room_for(shape: Shape) -> Outline {
+  (far, spare) = (F32.infinity(), 2.0 * thickest_box_skin)
+  Outline { left, top, right, bottom } =
+    outline_of(shape) else return Outline(Point(-far, -far), Point(far, far))
+  Outline(Point(left - spare, top - spare), Point(right + spare, bottom + spare))
+}
+
+fn Face.fitted_to(self, neighbors: [Shape], skin: F32) -> Face {
+  // Surfaces that are this close are meant to be flush, and only differ by rounding.
+  leeway = min(skin / 8.0, (@corners.1 - @corners.0) / 4.0)
+  var fitted = copy self
+  for shape in neighbors {
+    if shape is :box(a, b) { fitted.depth = min(fitted.depth, @depth_short_of(a, b)) }
+
+    // If just the overhang sticks out of a neighbor, it would trip whatever slides over the seam.
+    // So the face ends a little way inside that neighbor instead.
+    (low, high) = @stretch_inside(shape, leeway) else continue
+    middle = (low + high) / 2.0
+    if @start < low <= @corners.0 + leeway {
+      fitted.start = max(fitted.start, min(low + skin, middle))
+    }
+
+    if @corners.1 - leeway <= high < @end { fitted.end = min(fitted.end, max(high - skin, middle)) }
+  }
+
+  fitted
+}
+
+// A face puts a particle that's just behind it back on its surface. If a thin box is in between, as
+// where two hairlines meet at a corner, that would pull the particle through it.
+fn Face.depth_short_of(self, a: Point, b: Point) -> F32 {
+  along = @normal.quarter_turn()
+  is_behind = min(along.dot(a), along.dot(b)) <= @end and max(along.dot(a), along.dot(b)) >= @start
+  is_thin = @normal.dot(b - a).abs() < 2.0 * @depth
+  far_side = @level - min(@normal.dot(a), @normal.dot(b))
+  if is_behind and is_thin and 0.0 < far_side <= @depth { far_side / 2.0 } else { @depth }
+}
+
+// Where a shape starts and stops covering the endless line that a face is on. A box has to be in
+// front of that line, with a gap of at most `leeway`.
+fn Face.stretch_inside(self, shape: Shape, leeway: F32) -> (F32, F32)? {
+  along = @normal.quarter_turn()
+  match shape {
+    :floor(y) => @stretch_behind(Point(0.0, y), up)
+    :wall(through, facing) => @stretch_behind(through, heading(facing))
+    :box(a, b) => {
+      (near, far) = in_order(@normal.dot(a) - @level, @normal.dot(b) - @level)
+      if near <= leeway and far > 0.0 { in_order(along.dot(a), along.dot(b)) } else { none }
+    }
+    :circle(center, radius) => {
+      distance = (@normal.dot(center) - @level).abs()
+      if distance >= radius { return none }
+      half_chord = ((radius - distance) * (radius + distance)).sqrt()
+      (along.dot(center) - half_chord, along.dot(center) + half_chord)
+    }
+  }
+}
+
+// The same for a wall, given a point on it and the way that it faces.
+fn Face.stretch_behind(self, through: Point, outward: Point) -> (F32, F32)? {
+  along = @normal.quarter_turn()
+  slope = outward.dot(along)
+  if slope == 0.0 { return none }
+  edge = along.dot(through) + (@normal.dot(through) - @level) * outward.dot(@normal) / slope
+  in_order(edge, F32.infinity().copysign(-slope))
+}
+
+fn in_order(a: F32, b: F32) -> (F32, F32) { (min(a, b), max(a, b)) }
