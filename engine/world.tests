@@ -3,8 +3,10 @@
 import bytes
 import sim
 import ../tests/dice { Dice }
+import ../tests/helpers { spare_room }
+import ./chance { Between }
 import ./checkpoints { Checkpoints }
-import ./effect { Effect, Emitter, Motion }
+import ./effect { Burst, Effect, Emitter, Motion, Obstacle }
 
 fn expect_true_sizes(plan: Plan) {
   var world = World.at_start(plan), checkpoints = Checkpoints(1 << 40), asked_for = 0
@@ -47,4 +49,25 @@ test "a page of each size is counted" {
 
 test "a crowd that's packed on several cores is counted" {
   expect_true_sizes(puffs(1, count: least_crowd))
+}
+
+test "a few survivors don't keep the memory of the crowd that they were in" {
+  emitter = Emitter {
+    name: "a",
+    count: 4000,
+    motion: Motion { direction: 180.0, spread: 0.0, life: Between.exactly(9.0) },
+    bursts: [Burst { count: 0, chance: 0.9995 }],
+  }
+
+  plan = Plan(Effect {
+    frame_count: 9,
+    emitters: [emitter],
+    obstacles: [Obstacle { shape: :floor(0.0) }],
+  })
+
+  var world = World.at_start(plan)
+  world.advance(plan)
+  edit page = world.slots[0].page
+  expect page.blocks.size == 1
+  expect spare_room(edit page.blocks) <= 4 and spare_room(edit page.landings) == 0
 }

@@ -1,6 +1,7 @@
 import particles {
   Between, Bounds, Effect, Emitter, Frame, Motion, Particle, Point, Shape, Timeline,
 }
+import sim
 
 // Every frame in order, with no help from checkpoints.
 pub fn played(effect: Effect) -> List<Frame> {
@@ -34,6 +35,13 @@ pub const compass = [Point(0.0, -1.0), Point(1.0, 0.0), Point(0.0, 1.0), Point(-
 // The box that has these as opposite corners.
 pub fn box_between(a: Point, b: Point) -> Shape {
   :box(Point(min(a.x, b.x), min(a.y, b.y)), Point(max(a.x, b.x), max(a.y, b.y)))
+}
+
+// How many more items a list has memory for. Finding out gives it room for another.
+pub fn spare_room<T>(edit list: List<T>) -> Size {
+  var spare: Size = 0
+  while sim.bytes_allocated(() => list.reserve_exact(spare + 1)) == 0 { spare += 1 }
+  spare
 }
 
 // Works out bounds from what a caller would draw.
