@@ -2,7 +2,7 @@
 // what's asked of the heap, and what that comes to once the allocator has rounded it up.
 import bytes
 import sim
-import ../tests/dice { Dice }
+import ../tests/dice { Dice, FrameNumber }
 import ../tests/helpers { spare_room }
 import ./chance { Between }
 import ./checkpoints { Checkpoints }
@@ -70,4 +70,30 @@ test "a few survivors don't keep the memory of the crowd that they were in" {
   edit page = world.slots[0].page
   expect page.blocks.size == 1
   expect spare_room(edit page.blocks) <= 4 and spare_room(edit page.landings) == 0
+}
+
+test "a world's memory follows its particles, whether it's played or restored" (
+  seed: u32,
+  saved: FrameNumber,
+  later: FrameNumber,
+  is_restored: Bool,
+) {
+  var dice = Dice(seed, is_wild: false)
+  var effect = dice.effect()
+  for edit emitter in effect.emitters { emitter.count *= 20 }
+  plan = Plan(effect)
+  var world = World.at_start(plan)
+  for _ in 0..saved { world.advance(plan) }
+  snapshot = world.snapshot(plan)
+  for _ in 0..later % 8 { world.advance(plan) }
+  if is_restored { world.restore(plan, snapshot) }
+
+  for edit slot in world.slots {
+    edit page = slot.page
+
+    // Every run of 16 lanes has a particle, so every block but the last has four.
+    expect page.blocks.size <= page.live_count.ceil_div(4)
+    expect spare_room(edit page.blocks) <= 3 * page.blocks.size
+    expect spare_room(edit page.landings) == 0
+  }
 }
