@@ -386,6 +386,7 @@ pub fn refill_page(edit page: Page, births: Births, share: Share, breed: Breed) 
     done += size
   }
 
-  page.landings.clear()
+  // Clearing the list would keep its memory.
+  page.landings = []
   page.free_empty_runs(full_blocks)
 }

@@ -6,7 +6,7 @@
 import ./births { recall }
 import ./breed { Breed }
 import ./lanes { Points }
-import ./page { Block, Lane, Marks, Page, lane_count }
+import ./page { Block, Lane, Marks, Page, drop_blocks, lane_count }
 import ./traits { Cohort, traits_of }
 
 type Row = [u32; lane_count]
@@ -133,7 +133,7 @@ pub simd fn PackedPage.unpack(self, edit page: Page, breed: Breed, step: Int) {
   page.landings.clear()
   page.marks.clear()
   page.marks.extend(@marks)
-  page.blocks.truncate(@marks.size)
+  drop_blocks(edit page.blocks, @marks.size)
   page.blocks.grow_to(@marks.size, Block {})
 
   row_count = rows_per_block(breed)

@@ -284,8 +284,18 @@ pub simd fn Page.free_empty_runs(edit self, first_block: Size) {
   }
 
   @run_count = kept
-  @blocks.truncate(kept.ceil_div(runs_per_block))
+  drop_blocks(edit @blocks, kept.ceil_div(runs_per_block))
   @marks.truncate(@blocks.size)
+}
+
+// Keeps at most the first `count`. Their spare memory is freed each time that they come down to a
+// power of two, so a few stragglers don't hold on to the room of a crowd.
+pub fn drop_blocks(edit blocks: List<Block>, count: Size) {
+  claim identical(blocks, (old blocks)[..min(count, old blocks.size)])
+
+  is_halved = u64(max(count - 1, 0)).bit_width() < u64(max(blocks.size - 1, 0)).bit_width()
+  blocks.truncate(count)
+  if is_halved { blocks.shrink_to_fit() }
 }
 
 // Which of a run's lanes are live.
