@@ -122,3 +122,14 @@ test "looks and the shutter are checked" {
     .starts_with("emitters[0].bursts[0].look.{setting} ")
   expect_checked("shutter", (edit it, bad) => { it.shutter = bad })
 }
+
+test "an effect is refused if it could skip more births than can be counted" {
+  expect verdict((edit it) => {
+    (it.frame_count, it.steps_per_frame) = (25_000, 1)
+    it.obstacles = [Obstacle { shape: :floor(0.0) }]
+    it.emitters[0].count = 2_500_000_000
+    it.emitters[0].duration = 25_000
+    it.emitters[0].motion = Motion { direction: 180.0, spread: 0.0 }
+    it.emitters[0].bursts = [effect.Burst { count: u32.max_value(), priority: -1 }]
+  }) == "emitters[0].bursts[0].count could make more births than can be counted"
+}
