@@ -1,3 +1,5 @@
+import random
+
 // What's said about a valid effect after one change to it.
 fn verdict(change: fn(edit Effect)) -> Text {
   var effect = Effect { frame_count: 10, emitters: [Emitter { name: "sparks", count: 5 }] }
@@ -132,4 +134,42 @@ test "an effect is refused if it could skip more births than can be counted" {
     it.emitters[0].motion = Motion { direction: 180.0, spread: 0.0 }
     it.emitters[0].bursts = [effect.Burst { count: u32.max_value(), priority: -1 }]
   }) == "emitters[0].bursts[0].count could make more births than can be counted"
+}
+
+// All the births, born or skipped, if every particle lands a step after its birth. There's an
+// emitter for each list of counts, and its own count comes first.
+fn births_in(steps: Int, limit: Int, families: [List<u32>]) -> i128 {
+  var total: i128 = 0, landing = families.map(_ => 1)
+  for generation in 0..steps {
+    var room = limit
+    for at, counts in families {
+      due = i128(landing[at]) * (counts.get(generation) else 0)
+      total += due
+      landing[at] = Int(min(due, room))
+      room -= landing[at]
+    }
+  }
+
+  total
+}
+
+test "an effect is accepted only if its counts fit, and always if they'd fit with no limit" (
+  seed: u32,
+) {
+  var rng = random.new(seed)
+  families = List.filled_by(1 + rng.below(3), _ => {
+    List.filled_by(1 + rng.below(4), _ => u32.max_value() >> [0, 0, 1, 2, 17, 31][rng.below(6)])
+  })
+
+  limit = u32.max_value() >> rng.below(4)
+  emitters = List.filled_by(families.size, at => Emitter {
+    name: "{at}",
+    count: families[at][0],
+    bursts: families[at][1..].map(count => effect.Burst { count }),
+  })
+
+  is_accepted =
+    verdict((edit it) => { (it.particle_limit, it.emitters) = (limit, emitters) }) == "valid"
+  expect not is_accepted or births_in(4, limit, families) <= Int.max_value()
+  expect is_accepted or births_in(4, Int.max_value(), families) > Int.max_value()
 }
