@@ -46,6 +46,28 @@ pub fn check_effect(effect: Effect) {
     names.add(emitter.name)
     check_emitter(setting, emitter, effect.steps_per_second())
   }
+
+  check_births_can_be_counted(effect)
+}
+
+// A frame's counts are Ints. Skipped births take no time, so billions of landings with billions of
+// pieces each would overflow them.
+fn check_births_can_be_counted(effect: Effect) {
+  most_born = i128(effect.particle_limit) * effect.frame_count * effect.steps_per_frame
+  var total = i128(effect.emitters.sum(emitter => Int(emitter.count)))
+  for index, emitter in effect.emitters {
+    var due = i128(emitter.count)
+    for nth, burst in emitter.bursts {
+      due = min(due, most_born) * burst.count
+      total += due
+      if total > Int.max_value() {
+        refuse(
+          "emitters[{index}].bursts[{nth}].count",
+          "could make more births than can be counted",
+        )
+      }
+    }
+  }
 }
 
 fn check_emitter(setting: Str, emitter: Emitter, steps_per_second: F32) {
