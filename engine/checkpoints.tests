@@ -1,3 +1,4 @@
+import ../tests/helpers { spare_room }
 import ./effect { Effect, Emitter }
 
 // Offers every frame of an effect with no particles, whose worlds are all the same size.
@@ -58,4 +59,18 @@ test "stepping back makes room for the frames on the way, and a later play takes
   }
 
   expect checkpoints.frames() == [32, 64, 96, 128]
+}
+
+test "the list doesn't keep the places of many small checkpoints that a large one replaced" {
+  late = Emitter { name: "a", count: each(500, 1000, 1400), start_frame: 1024 }
+  plan = Plan(Effect { frame_count: 10_000, emitters: [late] })
+  var world = World.at_start(plan), checkpoints = Checkpoints(45_000)
+  for _ in 0..1024 {
+    world.advance(plan)
+    checkpoints.offer(world, plan)
+  }
+
+  // A snapshot's allowance pays for its own place, and for one spare one.
+  expect checkpoints.frames().last() == 1024 and checkpoints.snapshots.size < 200
+  expect spare_room(edit checkpoints.snapshots) <= checkpoints.snapshots.size
 }
