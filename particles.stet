@@ -11,7 +11,7 @@ import ./engine/effect
 import ./engine/frame
 import ./engine/geometry
 import ./engine/keyframes
-import ./engine/plan { Plan }
+import ./engine/plan { Plan, usual_runs_per_page }
 import ./engine/validation
 import ./engine/world { World }
 
@@ -77,6 +77,9 @@ pub fn Timeline.new(take effect: Effect, memory_budget: Size = 256 << 20) -> Tim
   claim if succeeds {
     identical(result.plan.effect, effect) and result.checkpoints.budget == memory_budget
   }
+
+  // Any two timelines cut their pages alike, which `emitters_are_independent` requires.
+  claim if succeeds { result.plan.stage.runs_per_page == usual_runs_per_page }
 
   Timeline.of(Plan(effect), memory_budget)
 }

@@ -55,8 +55,12 @@ pub type Plan {
   claim every kind in @kinds { kind.is_of(@effect, @stage) and kind.is_linked(@kinds) }
   claim every emitter in 0..@effect.emitters.size { own_kinds(@kinds, emitter) == 1 }
 
-pub fn Plan.new(take effect: Effect, runs_per_page: Size = 256) -> Plan {
-  claim if succeeds { identical(result.effect, effect) }
+pub const usual_runs_per_page = 256
+
+pub fn Plan.new(take effect: Effect, runs_per_page: Size = usual_runs_per_page) -> Plan {
+  claim if succeeds {
+    identical(result.effect, effect) and result.stage.runs_per_page == runs_per_page
+  }
 
   check_effect(effect)
 
