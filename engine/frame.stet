@@ -8,7 +8,7 @@ import ./color { Color }
 import ./effect { Effect, Emitter }
 import ./geometry { Point }
 import ./lanes { Points, each_lane, has_lane }
-import ./plan { Plan, own_kinds }
+import ./plan { Plan, kinds_for }
 import ./release { due_by }
 import ./page { Block, Lane, Page, lane_count, live_lanes }
 import ./slot { Slot, live_in, population }
@@ -174,7 +174,7 @@ fn empty_layers(world: World, plan: Plan) -> List<Layer> {
   for index, kind in plan.kinds {
     invariant if world.is_sound(plan) {
       every at, emitter in plan.effect.emitters {
-        is_counted = own_kinds(plan.kinds[..index], at) > 0
+        is_counted = kinds_for(plan.kinds[..index], at, 0) > 0
         layers[at].counts(
           if is_counted { due_by(world.frame, emitter, plan.effect.steps_per_frame) } else { 0 },
           emitter,
@@ -182,6 +182,8 @@ fn empty_layers(world: World, plan: Plan) -> List<Layer> {
       }
     }
 
+    prove kinds_for(plan.kinds, kind.emitter, 0) == 1
+    prove if kind.breed.generation == 0 { kinds_for(plan.kinds[..index], kind.emitter, 0) == 0 }
     proof release.counts_by_frame(
       kind.breed.release,
       plan.effect.emitters[kind.emitter],

@@ -33,9 +33,16 @@ pub spec fn Kind.is_linked(self, kinds: [Kind]) -> Bool {
     and parent.breed.generation == @breed.generation - 1
 }
 
-// How many of the kinds are an emitter's own particles, and not their pieces.
-pub spec fn own_kinds(kinds: [Kind], emitter: Int) -> Int {
-  kinds.count(kind => kind.emitter == emitter and kind.breed.generation == 0)
+// How many of the kinds are one generation of one emitter.
+pub spec fn kinds_for(kinds: [Kind], emitter: Int, generation: Int) -> Int {
+  kinds.count(kind => kind.emitter == emitter and kind.breed.generation == generation)
+}
+
+// Whether each emitter has one kind for its own particles, and one for each of its bursts.
+pub spec fn are_complete(kinds: [Kind], effect: Effect) -> Bool {
+  every at, emitter in effect.emitters {
+    every generation in 0..=emitter.bursts.size { kinds_for(kinds, at, generation) == 1 }
+  }
 }
 
 pub type Plan {
@@ -53,7 +60,7 @@ pub type Plan {
   claim @stage.steps_per_frame == @effect.steps_per_frame
   claim identical(some(@stage), known_stage(without_emitters(@effect), @stage.runs_per_page))
   claim every kind in @kinds { kind.is_of(@effect, @stage) and kind.is_linked(@kinds) }
-  claim every emitter in 0..@effect.emitters.size { own_kinds(@kinds, emitter) == 1 }
+  claim are_complete(@kinds, @effect)
 
 pub const usual_runs_per_page = 256
 
@@ -72,12 +79,16 @@ pub fn Plan.new(take effect: Effect, runs_per_page: Size = usual_runs_per_page) 
 
 fn all_kinds(effect: Effect, stage: Stage) -> List<Kind> {
   claim every kind in result { kind.is_of(effect, stage) and kind.is_linked(result) }
-  claim every emitter in 0..effect.emitters.size { own_kinds(result, emitter) == 1 }
+  claim are_complete(result, effect)
 
   var kinds = List<Kind>()
   for index in 0..effect.emitters.size {
     invariant every kind in kinds { kind.is_of(effect, stage) }
-    invariant every at in 0..effect.emitters.size { own_kinds(kinds, at) == Int(at < index) }
+    invariant every at, emitter in effect.emitters {
+      every generation in 0..=emitter.bursts.size {
+        kinds_for(kinds, at, generation) == Int(at < index)
+      }
+    }
 
     kinds.append(kinds_of(effect, stage, index))
   }
@@ -98,13 +109,19 @@ fn in_turn(kinds: [Kind], effect: Effect) -> List<Size> {
 
 fn kinds_of(effect: Effect, stage: Stage, index: Size) -> List<Kind> {
   claim every kind in result { kind.is_of(effect, stage) }
-  claim every at in 0..effect.emitters.size { own_kinds(result, at) == Int(at == index) }
+  claim every at, emitter in effect.emitters {
+    every generation in 0..=emitter.bursts.size {
+      kinds_for(result, at, generation) == Int(at == index)
+    }
+  }
 
   emitter = effect.emitters[index]
   var kinds = List<Kind>()
   for generation in 0..emitter.bursts.size + 1 {
     invariant every at in 0..effect.emitters.size {
-      own_kinds(kinds, at) == Int(at == index and generation > 0)
+      every other: Size {
+        kinds_for(kinds, at, other) == Int(at == index and other < generation)
+      }
     }
 
     priority = emitter.bursts.get(generation - 1)?.priority else emitter.priority
@@ -119,7 +136,12 @@ fn link_parents(edit kinds: [Kind]) {
     identical(kind, Kind { ..(old kinds)[at], parents: kind.parents })
   }
 
-  claim every emitter: Size { own_kinds(kinds, emitter) == own_kinds(old kinds, emitter) }
+  claim every emitter: Size {
+    every generation: Size {
+      kinds_for(kinds, emitter, generation) == kinds_for(old kinds, emitter, generation)
+    }
+  }
+
   claim every kind in kinds { kind.is_linked(kinds) }
 
   var places = Map<(Int, Int), Size>()
