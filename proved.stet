@@ -34,8 +34,7 @@ pub proof fn emitters_are_independent(a: Plan, b: Plan, in_a: Size, in_b: Size, 
     }
   }
 
-  prove identical(a.stage, b.stage)
-
+  // Each effect by itself plays its emitters as if they were alone.
   plays_as_if_alone(a, number)
   plays_as_if_alone(b, number)
   if played_to(a, number) is some(first) and played_to(b, number) is some(second) {

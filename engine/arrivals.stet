@@ -175,7 +175,6 @@ pub fn Arrivals.admit(
     }
   } by {
     refills_by_kind(arrivals, slots, at, pages_of(old slots, at), granted[at], plan)
-    prove are_due(arrivals.births[at], old slots, kind, step)
   }
 
   arrivals

@@ -183,7 +183,6 @@ fn empty_layers(world: World, plan: Plan) -> List<Layer> {
     }
 
     prove kinds_for(plan.kinds, kind.emitter, 0) == 1
-    prove if kind.breed.generation == 0 { kinds_for(plan.kinds[..index], kind.emitter, 0) == 0 }
     proof release.counts_by_frame(
       kind.breed.release,
       plan.effect.emitters[kind.emitter],

@@ -94,8 +94,6 @@ fn take_off(edit slots: [Slot], plan: Plan, air: Air, step: ProofOnly<Int>) {
   }
 
   each_slot(edit slots, population(slots), (at, edit slot) => {
-    invariant are_counted(slots) and live_in(slots) <= live_in(old slots)
-    invariant every i in at..slots.size { identical(slots[i], (old slots)[i]) }
     invariant every i in 0..at {
       slots[i].kind == (old slots)[i].kind
         and identical(slots[i], flown_slot((old slots)[i].without_streaks(), plan, air))
