@@ -88,7 +88,7 @@ Two things are slower than those times suggest:
 
 ## What's proved
 These hold for every effect that's accepted, and every call that returns. The claims are in [particles.stet](particles.stet), unless another file is named.
-- **Any way to a frame.** Every frame of the effect can be asked for, and no other. It's bit for bit what playing straight from the start gives, whatever you asked for before and whatever the budget. A checkpoint is only ever one that was held before, or of the frame that was just played. Both sides of this proof use the engine's own steps, so it doesn't say that those are right, or that a later version will give the same.
+- **Any way to a frame.** Every frame of the effect can be asked for, and no other. It's bit for bit what playing straight from the start gives, whatever you asked for before and whatever the budget. A checkpoint is only ever one that was held before, or of the frame that was just played. Both sides of this proof use the engine's own steps, so it doesn't say that those are right, that a frame lists every live particle, or that a later version will give the same.
 - **Bounds.** A frame's bounds hold each of its particles at its full size, at both ends of its streak. The effect's bounds hold every particle of every frame, and are bit for bit the same whatever you asked for first. Edges are worked out in 32-bit floats. That each particle's numbers are finite and its size isn't negative, which this relies on, is only tested. So is that the bounds are no larger than they need be.
 - **The limit.** No frame has more particles than the limit, and nor does any step in between. At each step, every birth that's due is counted once, as born or as skipped. None is skipped while there's room, or for one of lower priority ([engine/arrivals.stet](engine/arrivals.stet)). That births take their turns in order of priority is checked at each step. How ties go is only tested.
 - **The counts.** In the layer of an emitter with no bursts, born plus skipped is exactly what its settings make due by that frame. With bursts it's at least that, and each step adds a burst's count for each landing that was recorded. That the right particles land and expire is only tested.
@@ -98,10 +98,10 @@ These hold for every effect that's accepted, and every call that returns. The cl
 The proofs take it that a loop on several cores gives what it would on one.
 
 ## What's only tested
-- **The same tomorrow.** The 300 shots in [approved/](approved/shots.stet) use every setting. All their frames, bounds and counts have to match recorded fingerprints, with AVX2 and with AVX-512, and the first 40 without vectors too. The demo's and the session's are also recorded, and the demo's are checked on one core and on several. Only x86-64 has been tried.
-- **Memory.** Each checkpoint's size is compared with what it asks of the heap, and with Stet's own estimate of how the allocator rounds that. The allocator may also hold on to freed memory, which added up to 10% of the budget when it was measured by hand.
-- **Obstacles.** Particles stay out of generated obstacles, and inside cages of thin boxes at any speed, by geometry that shares nothing with the engine.
+- **The same tomorrow.** The 300 shots in [approved/](approved/shots.stet) use every setting. All their frames, bounds and counts have to match recorded fingerprints, with AVX2 and with AVX-512, and the first 40 without vectors too. The demo's and the session's are also recorded, and the demo's are checked on one core and on several. The 300 also matched as JavaScript and as Wasm, when those were run by hand. No processor but x86-64 has been tried.
+- **Memory.** Each checkpoint's size is compared with what it asks of the heap, and with Stet's own estimate of how the allocator rounds that. That estimate leaves out a list's spare room, so the list of checkpoints and the live particles' pages are checked for that separately. The allocator may also hold on to freed memory, which added up to 10% of the budget when it was measured by hand.
+- **Obstacles.** Particles that are born in the open stay out of generated obstacles, and inside rooms made of walls, circles and boxes of any size, at any speed. Very long steps are stopped by the faces and corners that they're aimed at. Near misses fly on, and flush seams are smooth. These tests share no geometry with the engine.
 - **Motion and drawing.** Forces and bounces match cases that were worked out by hand. Whole frames agree bit for bit with a plain version that moves one particle at a time and tries every obstacle, though it shares the engine's faces, air and dynamics. Births, bursts and the limit agree with a model.
-- **Settings.** Good ones are accepted, bad ones are refused by name, and extreme ones give finite numbers.
+- **Settings.** Good ones are accepted, bad ones are refused by name, and extreme ones give finite numbers. An effect is refused if a model says that its counts could overflow.
 
 Indexes and integer overflow are checked at run time where they aren't proved.
