@@ -1,13 +1,7 @@
 # Notes
 
 ## Open questions
-- **May mending a collision change an approved shot?** For now it may, so rule 6 wins over rule 1, and a mend changes only what was wrong. A shot that was approved with an earlier version can differ if it has flush boxes, a box that reaches over 6,250 from the origin, or a particle that leaked at a joint or at great speed. The alternative is a version number in each effect, with the old faults kept.
-- **What should happen to a particle that's born behind a floor or a wall?** It may fly out, and is put on the surface as soon as it heads deeper, even if that takes it into another obstacle or through one. So rule 6 only covers particles that are born in the open. Leaving it free, as in a box, would change every shot that has such a birth.
-- **Should a circle that only touches another obstacle seal the gap?** It doesn't. Particles have no width, so they drain through the point of contact, and an overlap stops them. Sealing it would change every shot that has such a pocket.
-- **May an important birth push out a particle that's already alive?** The spec only speaks of skipping births, so it may not: nothing vanishes in mid-air. Priority decides among the births of one step, and a low-priority emitter that filled the room earlier keeps it until its particles expire.
-- **Two dimensions or three?** Two, with y pointing down, as on a screen.
-- **What does "keyframed" cover?** Wind, swirls and drag. Emitters and obstacles stand still.
-- **What does the memory budget cover?** The checkpoints. The live particles and the frames that the caller holds are bounded by the particle limit instead.
+None.
 
 ## Rules that must always hold
 1. A frame looks exactly the same whether I play, jump or rewind to it, today or tomorrow, with any memory budget.
@@ -15,19 +9,32 @@
 3. There are never more particles than my limit. Lower-priority births are skipped first, none is skipped while there's room, and every skipped birth is counted.
 4. Checkpoints never take more memory than my budget.
 5. Nothing is drawn outside the bounds that I'm given.
-6. No particle passes through an obstacle, however fast it goes.
+6. No particle that's born in the open passes through an obstacle, however fast it goes.
+7. Editing a path, aim or rate after one of its keys never changes a frame before that key, bit for bit.
+8. An effect with no path, aim, rate or inherit looks exactly as it did before there were any, and is no slower.
+9. A mend may change only shots in which a rule was broken, and these notes must say which. So far, those are shots with flush boxes, with a box that reaches over 6,250 from the origin, or with a particle that leaked at a joint or at great speed.
 
 ## Other rules that a user would notice
 - The particle limit holds at every step, so births can be skipped at a peak between two frames. A skipped birth isn't made up later, and doesn't change the ones after it.
+- No birth pushes out a living particle, so priority only decides among the births of one step.
 - Equal priorities go by the emitters' names, and then parents before their pieces. The order of the list doesn't matter.
 - In a layer, generations are listed highest priority first, so a burst's priority also decides what's drawn on top.
 - An effect is refused if its births, with the skipped ones, could add up to more than an Int holds.
 - An emitter's name must be unique, and keyframes must be in order.
 - A setting that's a float must be within a million of zero, since positions are 32-bit floats.
 - The frame rate is at least 1, and a radius at least a millionth. Changing the frame rate or the steps per frame changes the paths.
-- A particle first shows on the frame of its birth if it's due in that frame's first step, and otherwise on the next.
+- A particle first shows on the frame of its birth if it's due in that frame's first step, and otherwise on the next. With a path, it's not shown before its due moment, and until then is in no bounds or fingerprint. It still takes its room, and counts as born, from the step that it's due in.
+- A particle takes its place, aim and inherited velocity from its own due moment, even inside a step. After that its emitter has no hold on it, and its pieces take nothing from the path or the aim.
+- An aim is added to the emitter's direction, by as many turns as its keys say, and doesn't turn its rectangle.
+- A path's velocity on a key is that of the stretch which starts there. It's zero before the first key, from the last on, and through a hold.
+- A rate is added up from the emitter's start frame, and particle n is due when the total goes above n, until the count runs out. Born plus skipped is within one of the exact number, however long the shot, and a rate of 0 releases nothing.
+- A rate can't be negative or go with a duration other than 0, and an inherit is from 0 to 1. With no path, an inherit does nothing.
+- A path with a key on each of 10,000 frames plays about as fast as one with two.
 - Whether a particle will burst is settled at its birth. Any contact with an obstacle counts as landing, and pieces don't inherit its velocity.
-- A particle that's born inside a box or a circle is free to leave.
+- Obstacles stand still, and a path goes through them freely.
+- A particle that's born inside a box or a circle is free to leave. One that's born behind a floor or a wall is put on its surface as soon as it heads deeper, even if that takes it into another obstacle or through one.
+- A circle that only touches another obstacle doesn't seal the gap.
 - A particle that passes very near a box's corner may hit it. That's within a sixteenth of a unit, or within the rounding of an extremely long step.
 - A particle slides freely from one surface onto a box that's flush with it.
 - A streak is straight, even in a frame with a bounce, so it may cut across an obstacle's edge.
+- The memory budget covers only checkpoints. The particle limit bounds the live particles and each frame.
