@@ -11,12 +11,14 @@ import ./traits { Cohort, bits_for, drag_for, life_for, traits_of }
 // The births of one kind that are due at one step, whether or not there's room for them.
 pub type Births { pub readonly count: BirthCount, source: Source }
 
-// An emitter's births are numbered on from those before them. A burst has so many at each landing.
-type Source = emitter(Size) | burst(List<Landing>)
+// An emitter's births are numbered on from those before them, and are due at a step. A burst has so
+// many at each landing.
+type Source = emitter(Size, Int) | burst(List<Landing>)
 
 pub spec fn Births.are_of(self, breed: Breed, step: Int) -> Bool {
   match @source {
-    :emitter(earlier) => breed.generation == 0
+    :emitter(earlier, due_step) => breed.generation == 0
+      and due_step == step
       and earlier == breed.release.count_before(step)
       and earlier + @count == breed.release.count_before(step + 1)
     :burst(_) => breed.generation > 0
@@ -28,7 +30,7 @@ pub spec fn births_of(breed: Breed, landings: [Landing], step: Int) -> Births? {
   if breed.generation == 0 {
     earlier = breed.release.count_before(step)
     count = try BirthCount.of(breed.release.count_before(step + 1) - earlier)
-    return Births { count, source: :emitter(earlier) }
+    return Births { count, source: :emitter(earlier, try Int.of(step)) }
   }
 
   if landings.size > 1 << 48 { return none }
@@ -41,7 +43,7 @@ pub fn Births.from_emitter(breed: Breed, step: Int) -> Births {
   claim result.count == breed.release.count_before(step + 1) - breed.release.count_before(step)
 
   earlier = breed.release.due_before(step)
-  Births { count: breed.release.due_before(step + 1) - earlier, source: :emitter(earlier) }
+  Births { count: breed.release.due_before(step + 1) - earlier, source: :emitter(earlier, step) }
 }
 
 pub fn Births.from_landings(breed: Breed, take landings: List<Landing>) -> Births {
@@ -68,8 +70,13 @@ pub simd fn Births.make(self, edit litter: Litter, breed: Breed, first: Size) {
 
   // The unit vector that a direction of 0 stands for.
   var outward = Points { x: [up.x; litter_size], y: [up.y; litter_size] }
+  motion = breed.motion
+  var directions = [motion.direction; litter_size]
   match @source {
-    :emitter(earlier) => emit(edit born, breed, u32(earlier + first))
+    :emitter(earlier, step) => {
+      emit(edit born, breed, u32(earlier + first))
+      if breed.animation is some(animation) { animation.turn(edit directions, born, step) }
+    }
     :burst(landings) => {
       pieces = breed.pieces
       var parents = [u64(0); litter_size], nths = [u32(0); litter_size]
@@ -86,10 +93,9 @@ pub simd fn Births.make(self, edit litter: Litter, breed: Breed, first: Size) {
     }
   }
 
-  motion = breed.motion
   (aims, speeds) = (draws(born.id, breed, :aim), draws(born.id, breed, :speed))
   for lane in 0..litter_size {
-    aim = heading(motion.direction + scatter(aims[lane], motion.spread))
+    aim = heading(directions[lane] + scatter(aims[lane], motion.spread))
     direction = outward.at(lane).quarter_turn() * aim.x - outward.at(lane) * aim.y
     born.velocity.set(lane, direction * motion.speed.at(fraction_of(speeds[lane])))
   }

@@ -13,7 +13,7 @@ fn Plan.due_by_step(self) -> List<Int> {
 // The emitter's particles from the nth on.
 fn Plan.litter(self, nth: Size) -> Particles<litter_size> {
   var litter = Litter {}
-  Births { count: 1, source: :emitter(nth) }.make(edit litter, @kinds[0].breed, 0)
+  Births { count: 1, source: :emitter(nth, 0) }.make(edit litter, @kinds[0].breed, 0)
   litter.particles
 }
 

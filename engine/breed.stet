@@ -1,5 +1,6 @@
 // All that's needed to launch, fly and draw one generation of an emitter's particles. It says
 // nothing of the emitter's place in its effect, so it's the same whatever else is there.
+import ./animation { Animation }
 import ./chance
 import ./color { Color, Gradient, gradient, shades_of }
 import ./dynamics { Dynamics }
@@ -18,6 +19,9 @@ pub data Breed {
   position: Point,
   width: F32,
   height: F32,
+
+  // Pieces have none.
+  animation: Animation?,
 
   // How many there are for each of the generation before that bursts.
   pieces: u32,
@@ -45,6 +49,7 @@ pub fn Breed.of(emitter: Emitter, generation: Size, stage: Stage) -> Breed {
     position: emitter.position,
     width: emitter.width,
     height: emitter.height,
+    animation: if generation == 0 { Animation.of(emitter, stage) } else { none },
     pieces: burst?.count else 0,
     motion,
     steps_per_second: stage.steps_per_second,

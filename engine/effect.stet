@@ -74,6 +74,10 @@ pub data Emitter {
   position: Point = Point {},
   width: F32 = 0.0,
   height: F32 = 0.0,
+
+  // Degrees that are added to the motion's direction, as they are at the moment when a particle is
+  // due. From 0 to 720 is two turns. The rectangle doesn't turn.
+  aim: List<Keyframe<F32>> = [],
   motion: Motion = Motion {},
   look: Look = Look {},
 

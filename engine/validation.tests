@@ -46,6 +46,15 @@ test "an emitter's numbers are checked" {
   expect_checked("emitters[0].height", (edit it, bad) => { it.emitters[0].height = bad })
 }
 
+test "an aim's keys are checked" {
+  expect_checked("emitters[0].aim[0].value", (edit it, bad) => {
+    it.emitters[0].aim = [Keyframe(0, bad)]
+  })
+
+  expect verdict((edit it) => { it.emitters[0].aim = [Keyframe(5, 1.0), Keyframe(4, 2.0)] })
+    == "emitters[0].aim[1].frame must be later than the key before it"
+}
+
 test "a motion's numbers are checked" {
   bad = F32.nan()
   (setting, motion) = each(

@@ -1,5 +1,5 @@
 import particles {
-  Between, Bounds, Effect, Emitter, Frame, Motion, Particle, Point, Shape, Timeline,
+  Between, Bounds, Effect, Emitter, Frame, Look, Motion, Particle, Point, Shape, Timeline,
 }
 import sim
 
@@ -59,5 +59,35 @@ pub fn plain_bounds(frames: [Frame]) -> Bounds? {
   Bounds {
     top_left: Point(try xs.min(), try ys.min()),
     bottom_right: Point(try xs.max(), try ys.max()),
+  }
+}
+
+// An emitter whose particles stay where they're born, for ten seconds.
+pub const dots = Emitter {
+  name: "dots",
+  count: 0,
+  motion: Motion {
+    speed: Between.exactly(0.0),
+    drag: Between.exactly(0.0),
+    life: Between.exactly(10.0),
+  },
+  look: Look { size: Between.exactly(4.0) },
+}
+
+// Two seconds of one emitter, with no gravity.
+pub fn weightless(emitter: Emitter) -> Effect {
+  Effect { frame_count: 61, gravity: Point {}, emitters: [emitter] }
+}
+
+pub fn frame_at(effect: Effect, number: Int) -> Frame {
+  var timeline = Timeline(effect)
+  timeline.frame(number)
+}
+
+// Expects a frame to show just these places, in this order.
+pub fn expect_places(frame: Frame, places: [Point]) {
+  expect frame.particle_count() == places.size
+  for nth, particle in frame.layers[0].particles {
+    expect is_near(particle.position, places[nth], 0.01)
   }
 }
