@@ -1,15 +1,51 @@
 // What an emitter's keys give each of its particles, at the moment when that one is due.
 import ./effect { Emitter }
+import ./geometry { Point }
 import ./keyframes { Keyframe, stretch_at }
+import ./lanes { Points }
 import ./page { Particles, litter_size }
 import ./stage { Stage }
 
-pub type Animation { aim: List<Keyframe<F32>>, steps_per_frame: u8 }
+pub type Animation {
+  path: List<Keyframe<Point>>,
+  inherit: F32,
+  aim: List<Keyframe<F32>>,
+  steps_per_frame: u8,
+  steps_per_second: F32,
+}
 
 // This is none if the emitter has nothing to animate.
 pub fn Animation.of(emitter: Emitter, stage: Stage) -> Animation? {
-  if emitter.aim.is_empty() { return none }
-  Animation { aim: emitter.aim, steps_per_frame: stage.steps_per_frame }
+  Emitter { path, inherit, aim, .. } = emitter
+  Stage { steps_per_frame, steps_per_second, .. } = stage
+  if path.is_empty() and aim.is_empty() { return none }
+  Animation { path, inherit, aim, steps_per_frame, steps_per_second }
+}
+
+// Puts the rectangles of some particles that are due at a step on the path.
+pub inline fn Animation.place(
+  self,
+  edit middles: Points<litter_size>,
+  born: Particles<litter_size>,
+  step: Int,
+) {
+  path = stretch_at(@path, step, @steps_per_frame) else return
+  (across, down) = (F64(path.to.x) - path.from.x, F64(path.to.y) - path.from.y)
+  for lane in 0..litter_size {
+    share = path.share(delay_of(born, lane))
+    middles.set(lane, Point(F32(path.from.x + across * share), F32(path.from.y + down * share)))
+  }
+}
+
+// Adds their share of the path's velocity.
+pub inline fn Animation.fling(self, edit born: Particles<litter_size>, step: Int) {
+  if @inherit == 0.0 { return }
+  path = stretch_at(@path, step, @steps_per_frame) else return
+  way = (path.to - path.from) * @inherit
+  for lane in 0..litter_size {
+    per_second = F32(path.pace(delay_of(born, lane)) * @steps_per_second)
+    born.velocity.set(lane, born.velocity.at(lane) + way * per_second)
+  }
 }
 
 // Adds the aim to the directions of some particles that are due at a step.

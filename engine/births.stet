@@ -74,7 +74,7 @@ pub simd fn Births.make(self, edit litter: Litter, breed: Breed, first: Size) {
   var directions = [motion.direction; litter_size]
   match @source {
     :emitter(earlier, step) => {
-      emit(edit born, breed, u32(earlier + first))
+      emit(edit born, breed, u32(earlier + first), step)
       if breed.animation is some(animation) { animation.turn(edit directions, born, step) }
     }
     :burst(landings) => {
@@ -100,6 +100,10 @@ pub simd fn Births.make(self, edit litter: Litter, breed: Breed, first: Size) {
     born.velocity.set(lane, direction * motion.speed.at(fraction_of(speeds[lane])))
   }
 
+  if breed.animation is some(animation) and @source is :emitter(_, step) {
+    animation.fling(edit born, step)
+  }
+
   give_traits(edit born, breed)
   (born.previous, born.steps_left, born.gust) = (born.position, born.life, Points {})
   fragility = draws(born.id, breed, :fragility)
@@ -107,7 +111,7 @@ pub simd fn Births.make(self, edit litter: Litter, breed: Breed, first: Size) {
 }
 
 // `first` is the first lane's serial number.
-inline fn emit(edit born: Particles<litter_size>, breed: Breed, first: u32) {
+inline fn emit(edit born: Particles<litter_size>, breed: Breed, first: u32, step: Int) {
   claim every lane, serial in born.serial {
     serial == first +% u32(lane)
       and born.id[lane] == child_id(breed.emitter_id, serial)
@@ -123,10 +127,12 @@ inline fn emit(edit born: Particles<litter_size>, breed: Breed, first: u32) {
     born.next_move[lane] = breed.release.first_move(born.serial[lane])
   }
 
+  var middles = Points { x: [breed.position.x; litter_size], y: [breed.position.y; litter_size] }
+  if breed.animation is some(animation) { animation.place(edit middles, born, step) }
   (across, down) = (draws(born.id, breed, :across), draws(born.id, breed, :down))
   for lane in 0..litter_size {
     offset = Point(scatter(across[lane], breed.width), scatter(down[lane], breed.height))
-    born.position.set(lane, breed.position + offset)
+    born.position.set(lane, middles.at(lane) + offset)
   }
 }
 

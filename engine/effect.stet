@@ -75,6 +75,14 @@ pub data Emitter {
   width: F32 = 0.0,
   height: F32 = 0.0,
 
+  // Points that take the place of `position`. Each particle starts from where the path is at the
+  // moment when it's due. A path goes through obstacles freely.
+  path: List<Keyframe<Point>> = [],
+
+  // The share of the path's velocity that's added to a particle's launch, from 0 to 1. On a key,
+  // that's the velocity of the stretch which starts there. A hold has none.
+  inherit: F32 = 0.0,
+
   // Degrees that are added to the motion's direction, as they are at the moment when a particle is
   // due. From 0 to 720 is two turns. The rectangle doesn't turn.
   aim: List<Keyframe<F32>> = [],

@@ -67,3 +67,13 @@ pub inline fn Stretch.share(self, delay: F64) -> F64 {
     :hold => 0.0
   }
 }
+
+// How fast that share is growing, per step.
+pub inline fn Stretch.pace(self, delay: F64) -> F64 {
+  progress = (@elapsed + delay) / @steps
+  match @ease {
+    :linear => 1.0 / @steps
+    :smooth => 6.0 * progress * (1.0 - progress) / @steps
+    :hold => 0.0
+  }
+}

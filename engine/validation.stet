@@ -74,6 +74,8 @@ fn check_emitter(setting: Str, emitter: Emitter, steps_per_second: F32) {
   check_point("{setting}.position", emitter.position)
   check_number("{setting}.width", emitter.width, low: 0.0)
   check_number("{setting}.height", emitter.height, low: 0.0)
+  check_keys("{setting}.path", emitter.path, check_point)
+  check_number("{setting}.inherit", emitter.inherit, low: 0.0, high: 1.0)
   check_keys("{setting}.aim", emitter.aim, (key, degrees) => check_number(key, degrees))
   check_motion("{setting}.motion", emitter.motion, steps_per_second)
   check_look("{setting}.look", emitter.look)

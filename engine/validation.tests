@@ -46,6 +46,23 @@ test "an emitter's numbers are checked" {
   expect_checked("emitters[0].height", (edit it, bad) => { it.emitters[0].height = bad })
 }
 
+test "a path's keys are checked" {
+  expect_checked("emitters[0].path[0].value.y", (edit it, bad) => {
+    it.emitters[0].path = [Keyframe(0, Point(0.0, bad))]
+  })
+
+  expect verdict((edit it) => {
+    it.emitters[0].path = [Keyframe(5, Point {}), Keyframe(5, Point {})]
+  }) == "emitters[0].path[1].frame must be later than the key before it"
+}
+
+test "an inherit is from 0 to 1" {
+  expect_checked("emitters[0].inherit", (edit it, bad) => { it.emitters[0].inherit = bad })
+  inherit = each(F32(-0.1), 1.5)
+  expect verdict((edit it) => { it.emitters[0].inherit = inherit })
+    == "emitters[0].inherit is {inherit}, and must be from 0 to 1"
+}
+
 test "an aim's keys are checked" {
   expect_checked("emitters[0].aim[0].value", (edit it, bad) => {
     it.emitters[0].aim = [Keyframe(0, bad)]

@@ -1,5 +1,6 @@
 import particles {
-  Between, Bounds, Effect, Emitter, Frame, Look, Motion, Particle, Point, Shape, Timeline,
+  Between, Bounds, Ease, Effect, Emitter, Frame, Keyframe, Look, Motion, Particle, Point, Shape,
+  Timeline,
 }
 import sim
 
@@ -72,6 +73,11 @@ pub const dots = Emitter {
     life: Between.exactly(10.0),
   },
   look: Look { size: Between.exactly(4.0) },
+}
+
+// From the origin to x = 300, in the first 30 frames.
+pub fn line(ease: Ease = :linear) -> List<Keyframe<Point>> {
+  [Keyframe(0, Point {}, ease), Keyframe(30, Point(300.0, 0.0))]
 }
 
 // Two seconds of one emitter, with no gravity.

@@ -1,0 +1,63 @@
+import particles { Between, Burst, Emitter, Keyframe, Motion, Obstacle, Point }
+import ./helpers { dots, expect_places, frame_at, line, played, weightless }
+
+const trail = Emitter { ..dots, count: 300, duration: 30, path: line() }
+
+// Expects a frame to have its particles at these places on the x axis.
+fn expect_xs(emitter: Emitter, number: Int, xs: [F32]) {
+  expect_places(frame_at(weightless(emitter), number), xs.map(x => Point(x, 0.0)))
+}
+
+test "a path takes the place of the position, and its trail has no clumps" {
+  position = each(Point {}, Point(70.0, 80.0))
+  expect_xs(Emitter { ..trail, position }, 30, List.filled_by(300, nth => F32(nth)))
+}
+
+test "a particle inherits a share of the path's velocity" {
+  expect_xs(Emitter { ..trail, inherit: 1.0 }, 30, List.filled(300, 300.0))
+  expect_xs(Emitter { ..trail, inherit: 0.5 }, 30, List.filled_by(300, n => 150.0 + F32(n) / 2.0))
+}
+
+test "a hold's jump flings nothing and leaves no trail" {
+  jump = Emitter { ..dots, count: 600, duration: 60, path: line(:hold), inherit: 1.0 }
+  expect_xs(jump, 60, List.filled_by(600, nth => F32(nth / 300 * 300)))
+}
+
+test "a smooth path eases both its place and its velocity" {
+  eased = Emitter { ..trail, count: 4, path: line(:smooth) }
+  expect_xs(eased, 30, [0.0, 46.875, 150.0, 253.125])
+  expect_xs(Emitter { ..eased, inherit: 1.0 }, 30, [0.0, 300.0, 375.0, 337.5])
+}
+
+test "on a key, the velocity is that of the stretch which starts there" {
+  // They're due on frames 0, 10, 20 and 30.
+  path = [Keyframe(10, Point(5.0, 0.0)), Keyframe(20, Point(15.0, 0.0)), Keyframe(30, Point {})]
+  wand = Emitter { ..dots, count: 4, duration: 40, path, inherit: 1.0 }
+  expect_xs(wand, 60, [5.0, 55.0, -45.0, 0.0])
+}
+
+test "keys are in the effect's frames, whenever the emitter starts" {
+  expect_xs(Emitter { ..trail, count: 2, start_frame: 12, duration: 6 }, 30, [120.0, 150.0])
+}
+
+test "with no path, an inherit does nothing" {
+  still = Emitter { name: "a", count: 50, duration: 9 }
+  expect played(weightless(Emitter { ..still, inherit: 1.0 })) == played(weightless(still))
+}
+
+test "a path goes through obstacles, and pieces start from where their parents landed" {
+  var effect = weightless(Emitter {
+    ..trail,
+    count: 2,
+    inherit: 0.1,
+    motion: Motion { ..dots.motion, direction: 180.0, spread: 0.0, speed: Between.exactly(30.0) },
+    bursts: [Burst { count: 1, motion: dots.motion }],
+  })
+
+  effect.obstacles = [
+    Obstacle { shape: :box(Point(60.0, -9.0), Point(90.0, 9.0)) },
+    Obstacle { shape: :floor(20.0) },
+  ]
+
+  expect_places(frame_at(effect, 60), [Point(20.0, 20.0), Point(170.0, 20.0)])
+}
