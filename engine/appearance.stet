@@ -1,11 +1,21 @@
 // What a lane's particle looks like. Its color, size and spin are drawn from its id for each frame
 // that's shown, so they take no room in checkpoints and no time in a jump.
+import ./breed { Breed }
 import ./chance { fraction_of, lane_stream_step, scrambled }
 import ./effect { Look }
 import ./geometry { Point }
+import ./lanes { mask_where }
 import ./page { Block, Lane, lane_count }
 
 type Draw = color | size | angle | spin
+
+// Which of a block's live lanes are in its frame. A particle that's due later in the step would be
+// ahead of its emitter's path, so it waits for the next frame.
+pub inline fn shown_lanes(block: Block, live: u64, breed: Breed) -> u64 {
+  claim result.count_ones() <= live.count_ones()
+
+  if breed.has_path { live & mask_where(lane => block.next_move[lane] == 1.0) } else { live }
+}
 
 // The bits of each id that are used. They're narrowed in a loop of their own, so that the loops
 // that use them get vectors of the full width.

@@ -1,5 +1,6 @@
 // The smallest rectangle that holds every particle at its full size, all along its streak.
-import ./appearance
+import ./appearance { shown_lanes }
+import ./breed { Breed }
 import ./effect { Look }
 import ./geometry { Point, larger, smaller }
 import ./lanes { Points, has_lane }
@@ -60,11 +61,12 @@ pub spec fn sprite_of(block: Block, lane: Lane, look: Look, shutter: F32) -> Spr
   }
 }
 
-pub spec fn page_fits_in(bounds: Bounds?, page: Page, look: Look, shutter: F32) -> Bool {
+pub spec fn page_fits_in(bounds: Bounds?, page: Page, breed: Breed, shutter: F32) -> Bool {
   every at, block in page.blocks {
     every lane in 0..lane_count {
-      if page.marks.get(at) is some(marks) and has_bit(marks.live, lane) {
-        sprite_of(block, lane, look, shutter).fits_in(bounds)
+      if page.marks.get(at) is some(marks)
+          and has_bit(shown_lanes(block, marks.live, breed), lane) {
+        sprite_of(block, lane, breed.look, shutter).fits_in(bounds)
       }
     }
   }
@@ -84,20 +86,21 @@ pub fn union(first: Bounds?, second: Bounds?) -> Bounds? {
   }
 }
 
-pub simd fn bounds_of_page(page: Page, look: Look, shutter: F32) -> Bounds? {
-  claim has_no_nan(result) and page_fits_in(result, page, look, shutter)
+pub simd fn bounds_of_page(page: Page, breed: Breed, shutter: F32) -> Bounds? {
+  claim has_no_nan(result) and page_fits_in(result, page, breed, shutter)
 
+  look = breed.look
   var extents = Extents()
   for at, block in page.blocks {
-    invariant extents.holds_blocks(page, at, look, shutter)
+    invariant extents.holds_blocks(page, at, breed, shutter)
 
-    (live, seeds) = (page.marks[at].live, appearance.seeds_of(block))
+    (shown, seeds) = (shown_lanes(block, page.marks[at].live, breed), appearance.seeds_of(block))
     for lane in 0..lane_count {
-      invariant extents.holds_lanes(block, live, lane, look, shutter)
+      invariant extents.holds_lanes(block, shown, lane, look, shutter)
 
       size = appearance.size(seeds[lane], appearance.age_of(block, lane), look)
       tail = appearance.streak_from(block, lane, shutter)
-      extents.widen(lane, has_lane(live, lane), block.position.at(lane), tail, size)
+      extents.widen(lane, has_lane(shown, lane), block.position.at(lane), tail, size)
     }
   }
 
@@ -118,22 +121,22 @@ pub spec fn Extents.of_lane(self, lane: Lane) -> Bounds {
 pub spec fn Extents.holds_lanes(
   self,
   block: Block,
-  live: u64,
+  shown: u64,
   count: Int,
   look: Look,
   shutter: F32,
 ) -> Bool {
   every lane in 0..min(count, lane_count) {
-    if has_bit(live, lane) {
+    if has_bit(shown, lane) {
       sprite_of(block, lane, look, shutter).fits_in(@of_lane(lane))
     }
   }
 }
 
-pub spec fn Extents.holds_blocks(self, page: Page, count: Int, look: Look, shutter: F32) -> Bool {
+pub spec fn Extents.holds_blocks(self, page: Page, count: Int, breed: Breed, shutter: F32) -> Bool {
   every at, block in page.blocks {
     if at < count and page.marks.get(at) is some(marks) {
-      @holds_lanes(block, marks.live, lane_count, look, shutter)
+      @holds_lanes(block, shown_lanes(block, marks.live, breed), lane_count, breed.look, shutter)
     }
   }
 }
@@ -150,17 +153,17 @@ pub inline fn Extents.new() -> Extents {
 pub inline fn Extents.widen(
   edit self,
   lane: Lane,
-  is_live: Bool,
+  is_shown: Bool,
   head: Point,
   tail: Point,
   size: F32,
 ) {
-  claim if is_live { Sprite { head, tail, size }.fits_in(@of_lane(lane)) }
+  claim if is_shown { Sprite { head, tail, size }.fits_in(@of_lane(lane)) }
   claim every other in 0..lane_count { covers(@of_lane(other), (old self).of_lane(other)) }
 
-  // This leaves a vacant lane out, whatever else is in it.
-  radius = if is_live { 0.5 * size } else { -far }
-  proof if is_live and Sprite { head, tail, size }.is_drawable() {
+  // This leaves a vacant or hidden lane out, whatever else is in it.
+  radius = if is_shown { 0.5 * size } else { -far }
+  proof if is_shown and Sprite { head, tail, size }.is_drawable() {
     edges_keep_their_order(head.x, tail.x, radius)
     edges_keep_their_order(head.y, tail.y, radius)
   }

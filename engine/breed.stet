@@ -20,8 +20,9 @@ pub data Breed {
   width: F32,
   height: F32,
 
-  // Pieces have none.
+  // Pieces have neither.
   animation: Animation?,
+  has_path: Bool,
 
   // How many there are for each of the generation before that bursts.
   pieces: u32,
@@ -50,6 +51,7 @@ pub fn Breed.of(emitter: Emitter, generation: Size, stage: Stage) -> Breed {
     width: emitter.width,
     height: emitter.height,
     animation: if generation == 0 { Animation.of(emitter, stage) } else { none },
+    has_path: generation == 0 and not emitter.path.is_empty(),
     pieces: burst?.count else 0,
     motion,
     steps_per_second: stage.steps_per_second,

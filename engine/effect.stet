@@ -76,7 +76,7 @@ pub data Emitter {
   height: F32 = 0.0,
 
   // Points that take the place of `position`. Each particle starts from where the path is at the
-  // moment when it's due. A path goes through obstacles freely.
+  // moment when it's due, and isn't shown before then. A path goes through obstacles freely.
   path: List<Keyframe<Point>> = [],
 
   // The share of the path's velocity that's added to a particle's launch, from 0 to 1. On a key,

@@ -1,7 +1,7 @@
 // What the caller gets to draw.
 import parallel
 import splitmix
-import ./appearance
+import ./appearance { shown_lanes }
 import ./bounds { Bounds, Extents, Sprite, has_no_nan, page_fits_in, sprite_of, union }
 import ./breed { Breed }
 import ./color { Color }
@@ -24,7 +24,8 @@ pub data Layer {
   // Any two particles stay in the same order for as long as both are alive.
   particles: List<Particle> = [],
 
-  // The births from frame 0 to this one, and those that were skipped at the particle limit.
+  // The births from frame 0 to this one, and those that were skipped at the particle limit. With a
+  // path, the last few that count as born may not be shown until the next frame.
   born: Int = 0,
   skipped: Int = 0,
 }
@@ -244,12 +245,7 @@ fn draw(slots: [Slot], plan: Plan) -> Drawing {
       plan.effect.shutter,
     )
     drawing.bounds = union(drawing.bounds, bounds)
-    prove page_fits_in(
-      drawing.bounds,
-      slot.page,
-      plan.kinds[slot.kind].breed.look,
-      plan.effect.shutter,
-    )
+    prove page_fits_in(drawing.bounds, slot.page, plan.kinds[slot.kind].breed, plan.effect.shutter)
   }
 
   drawing
@@ -263,9 +259,9 @@ simd fn add_particles(
   shutter: F32,
 ) -> Bounds? {
   claim particles.size <= old particles.size + live_lanes(page.marks)
-  claim has_no_nan(result) and page_fits_in(result, page, breed.look, shutter)
+  claim has_no_nan(result) and page_fits_in(result, page, breed, shutter)
   claim every bounds: Bounds? {
-    if all_fit_in(bounds, old particles) and page_fits_in(bounds, page, breed.look, shutter) {
+    if all_fit_in(bounds, old particles) and page_fits_in(bounds, page, breed, shutter) {
       all_fit_in(bounds, particles)
     }
   }
@@ -275,13 +271,13 @@ simd fn add_particles(
   var extents = Extents(), rows = Rows {}
   for at, block in page.blocks {
     invariant at <= page.marks.size
-      and particles.size == old particles.size + live_lanes(page.marks[..at])
-    invariant extents.holds_blocks(page, at, breed.look, shutter)
+      and particles.size <= old particles.size + live_lanes(page.marks[..at])
+    invariant extents.holds_blocks(page, at, breed, shutter)
 
-    (live, seeds) = (page.marks[at].live, appearance.seeds_of(block))
+    (shown, seeds) = (shown_lanes(block, page.marks[at].live, breed), appearance.seeds_of(block))
     for lane in 0..lane_count {
-      invariant extents.holds_blocks(page, at, breed.look, shutter)
-      invariant extents.holds_lanes(block, live, lane, breed.look, shutter)
+      invariant extents.holds_blocks(page, at, breed, shutter)
+      invariant extents.holds_lanes(block, shown, lane, breed.look, shutter)
       invariant every done in 0..lane {
         identical(rows.sprite(block, done), sprite_of(block, done, breed.look, shutter))
       }
@@ -289,7 +285,7 @@ simd fn add_particles(
       age = appearance.age_of(block, lane)
       size = appearance.size(seeds[lane], age, breed.look)
       tail = appearance.streak_from(block, lane, shutter)
-      extents.widen(lane, has_lane(live, lane), block.position.at(lane), tail, size)
+      extents.widen(lane, has_lane(shown, lane), block.position.at(lane), tail, size)
       (rows.ages[lane], rows.sizes[lane]) = (age, size)
       rows.tails.set(lane, tail)
       rows.angles[lane] = appearance.angle(seeds[lane], block.airtime[lane], breed.look)
@@ -306,7 +302,7 @@ simd fn add_particles(
       rows.push_to(
         edit particles,
         block,
-        live,
+        shown,
         generation,
         (color, tint) => shades[color * 256 + tint],
       )
@@ -314,7 +310,7 @@ simd fn add_particles(
       rows.push_to(
         edit particles,
         block,
-        live,
+        shown,
         generation,
         (color, tint) => breed.look.colors[color].tinted(breed.tints[tint]),
       )
@@ -342,20 +338,20 @@ inline fn Rows.push_to(
   self,
   edit particles: List<Particle>,
   block: Block,
-  live: u64,
+  shown: u64,
   generation: u32,
   shade_of: fn(Int, Int) -> Color,
 ) {
-  claim particles.size == old particles.size + live.count_ones()
+  claim particles.size == old particles.size + shown.count_ones()
   claim every bounds: Bounds? {
     if all_fit_in(bounds, old particles) and every lane in 0..lane_count {
-      not has_bit(live, lane) or @sprite(block, lane).fits_in(bounds)
+      not has_bit(shown, lane) or @sprite(block, lane).fits_in(bounds)
     } {
       all_fit_in(bounds, particles)
     }
   }
 
-  each_lane(live, lane => particles.push(Particle {
+  each_lane(shown, lane => particles.push(Particle {
     id: block.id[lane],
     generation,
     position: block.position.at(lane),

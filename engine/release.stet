@@ -1,6 +1,10 @@
 // When each of an emitter's particles is due. Its nth is due nth * steps / count steps after the
 // start. That's worked out afresh from integers, so no rounding builds up over a long shot.
 import ./effect { Emitter }
+import ./geometry { smaller }
+
+// The largest F32 below 1.
+const almost_whole: F32 = 0.999_999_94
 
 pub type Release {
   pub readonly start: Size,
@@ -15,6 +19,10 @@ pub type Release {
   spare_steps: u32 = 0,
   high_bits: u32 = 0,
   low_bits: u32 = 0,
+
+  // The longest first move of a particle that's due after the start of its step. With a path it
+  // mustn't round up to 1, which would show the particle too soon.
+  longest_late_move: F32 = 1.0,
 }
   claim if @count > 0 {
     @whole_steps == @steps / @count % (1 << 32)
@@ -47,6 +55,7 @@ pub fn Release.of(emitter: Emitter, steps_per_frame: u8) -> Release {
     spare_steps,
     high_bits: u32(shifted / count),
     low_bits,
+    longest_late_move: if emitter.path.is_empty() { 1.0 } else { almost_whole },
   }
 }
 
@@ -91,7 +100,8 @@ pub inline fn Release.age_at(self, step: Int, nth: u32) -> i32 {
 pub inline fn Release.first_move(self, nth: u32) -> F32 {
   // The products may wrap, but their difference is less than the count.
   remainder = nth *% @spare_steps -% @carried(nth) *% @count
-  1.0 - F32(remainder) / F32(@count)
+  move = smaller(1.0 - F32(remainder) / F32(@count), @longest_late_move)
+  if remainder == 0 { 1.0 } else { move }
 }
 
 inline fn Release.carried(self, nth: u32) -> u32 {

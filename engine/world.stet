@@ -280,7 +280,7 @@ fn join_small_pages(edit slots: List<Slot>, plan: Plan, step: ProofOnly<Int>) {
 pub spec fn pages_fit_in(bounds: Bounds?, slots: [Slot], plan: Plan) -> Bool {
   every slot in slots {
     if plan.kinds.get(slot.kind) is some(kind) {
-      page_fits_in(bounds, slot.page, kind.breed.look, plan.effect.shutter)
+      page_fits_in(bounds, slot.page, kind.breed, plan.effect.shutter)
     }
   }
 }
@@ -291,7 +291,7 @@ pub fn World.bounds(self, plan: Plan) -> Bounds? {
 
   of_pages = map_slots(
     @slots,
-    slot => bounds_of_page(slot.page, plan.kinds[slot.kind].breed.look, plan.effect.shutter),
+    slot => bounds_of_page(slot.page, plan.kinds[slot.kind].breed, plan.effect.shutter),
   )
   var bounds: Bounds? = none
   for at, found in of_pages {

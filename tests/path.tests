@@ -1,4 +1,4 @@
-import particles { Between, Burst, Emitter, Keyframe, Motion, Obstacle, Point }
+import particles { Between, Burst, Effect, Emitter, Keyframe, Motion, Obstacle, Point, Timeline }
 import ./helpers { dots, expect_places, frame_at, line, played, weightless }
 
 const trail = Emitter { ..dots, count: 300, duration: 30, path: line() }
@@ -11,6 +11,36 @@ fn expect_xs(emitter: Emitter, number: Int, xs: [F32]) {
 test "a path takes the place of the position, and its trail has no clumps" {
   position = each(Point {}, Point(70.0, 80.0))
   expect_xs(Emitter { ..trail, position }, 30, List.filled_by(300, nth => F32(nth)))
+}
+
+test "no particle is shown ahead of the wand, though it counts as born" {
+  expect_xs(trail, 10, List.filled_by(101, nth => F32(nth)))
+  frame = frame_at(weightless(trail), 10)
+  expect frame.bounds?.bottom_right.x == 102.0 and frame.layers[0].born == 105
+
+  var timeline = Timeline(Effect { ..weightless(trail), frame_count: 11 })
+  expect timeline.bounds() == frame.bounds
+}
+
+test "a hidden particle takes its room, and is in no bounds or fingerprint" {
+  // The second is due a quarter of a frame after frame 1, when the first has expired.
+  brief = Motion { ..dots.motion, life: Between.exactly(0.0) }
+  var effect = weightless(Emitter { ..trail, count: 4, duration: 5, motion: brief })
+  effect.emitters.push(Emitter { ..dots, name: "late", count: 1, start_frame: 1, priority: -1 })
+  frame = frame_at(Effect { ..effect, particle_limit: 1 }, 1)
+  expect frame.layers.map(layer => (layer.born, layer.skipped)) == [(2, 0), (0, 1)]
+  expect frame.particle_count() == 0 and frame.bounds is none and frame.fingerprint() == 0
+}
+
+test "a particle is hidden even if it's due a billionth of a frame later" {
+  flood = Emitter { ..trail, count: 4_000_000_000, duration: 1 }
+  frame = frame_at(Effect { ..weightless(flood), particle_limit: 99 }, 0)
+  expect frame.layers[0].born == 99 and frame.particle_count() == 1
+}
+
+test "with only an aim, a particle shows from the start of its step as usual" {
+  aimed = Emitter { ..trail, path: [], aim: [Keyframe(0, 9.0)] }
+  expect frame_at(weightless(aimed), 10).particle_count() == 105
 }
 
 test "a particle inherits a share of the path's velocity" {
