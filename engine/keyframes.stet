@@ -38,29 +38,36 @@ fn eased(ease: Ease, progress: F32) -> F32 {
 
 // The way from one key to the next, as it stands at the start of a step. Before the first key and
 // from the last on, it's a hold. It works in 64 bits, since a long one has very many births on it.
-pub data Stretch<T: Plain> { from: T, to: T, ease: Ease, elapsed: F64 = 0.0, steps: F64 = 1.0 }
+pub data Stretch<T: Plain> {
+  keys_passed: Size,
+  from: T,
+  to: T,
+  ease: Ease = :hold,
+
+  // The steps since its key, or since frame 0 if it's before the first, and all that it takes.
+  elapsed: Int,
+  steps: Int = 1,
+}
 
 // Keys are on frames, so one stretch covers a whole step. Finding it by integers means that no
 // rounding can take a birth across a key. With no keys, there's none.
 pub fn stretch_at<T: Plain>(keys: [Keyframe<T>], step: Int, steps_per_frame: u8) -> Stretch<T>? {
-  passed = keys.partition_point(key => Int(key.frame) * steps_per_frame <= step)
-  if keys.get(passed - 1) is some(from) and keys.get(passed) is some(to) {
-    return Stretch {
-      from: from.value,
-      to: to.value,
-      ease: from.ease,
-      elapsed: F64(step - Int(from.frame) * steps_per_frame),
-      steps: F64((Int(to.frame) - from.frame) * steps_per_frame),
-    }
+  keys_passed = keys.partition_point(key => Int(key.frame) * steps_per_frame <= step)
+  from = keys.get(keys_passed - 1) else {
+    first = try keys.first()
+    return Stretch { keys_passed, from: first.value, to: first.value, elapsed: step }
   }
 
-  nearest = try keys.get(max(passed - 1, 0))
-  Stretch { from: nearest.value, to: nearest.value, ease: :hold }
+  elapsed = step - Int(from.frame) * steps_per_frame
+  to = keys.get(keys_passed)
+    else return Stretch { keys_passed, from: from.value, to: from.value, elapsed }
+  steps = (Int(to.frame) - from.frame) * steps_per_frame
+  Stretch { keys_passed, from: from.value, to: to.value, ease: from.ease, elapsed, steps }
 }
 
 // How much of the way the value has gone, when `delay` of the step is over.
 pub inline fn Stretch.share(self, delay: F64) -> F64 {
-  progress = (@elapsed + delay) / @steps
+  progress = (F64(@elapsed) + delay) / F64(@steps)
   match @ease {
     :linear => progress
     :smooth => progress * progress * (3.0 - 2.0 * progress)
@@ -70,10 +77,10 @@ pub inline fn Stretch.share(self, delay: F64) -> F64 {
 
 // How fast that share is growing, per step.
 pub inline fn Stretch.pace(self, delay: F64) -> F64 {
-  progress = (@elapsed + delay) / @steps
+  progress = (F64(@elapsed) + delay) / F64(@steps)
   match @ease {
-    :linear => 1.0 / @steps
-    :smooth => 6.0 * progress * (1.0 - progress) / @steps
+    :linear => 1.0 / F64(@steps)
+    :smooth => 6.0 * progress * (1.0 - progress) / F64(@steps)
     :hold => 0.0
   }
 }
