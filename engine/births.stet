@@ -123,8 +123,12 @@ inline fn emit(edit born: Particles<litter_size>, breed: Breed, first: u32, step
     born.id[lane] = child_id(breed.emitter_id, born.serial[lane])
   }
 
-  for lane in 0..litter_size {
-    born.next_move[lane] = breed.release.first_move(born.serial[lane])
+  if breed.release.rate is some(rate) {
+    born.next_move = rate.first_moves(step, first)
+  } else {
+    for lane in 0..litter_size {
+      born.next_move[lane] = breed.release.first_move(born.serial[lane])
+    }
   }
 
   var middles = Points { x: [breed.position.x; litter_size], y: [breed.position.y; litter_size] }
@@ -137,7 +141,8 @@ inline fn emit(edit born: Particles<litter_size>, breed: Breed, first: u32, step
 }
 
 // Works out the rest of what particles were born with, as it stands at a step. An emitter's own
-// only need their serial numbers, and pieces need their ids and the steps that they have left.
+// only need their serial numbers, and with a rate, their next moves and the steps that they have
+// left. Pieces need their ids and those steps.
 // `elders` is how many of the emitter's were due before that step.
 pub inline fn recall(edit block: Block, breed: Breed, step: Int, elders: u32) {
   spec cohort = Cohort { breed, step }
@@ -160,13 +165,13 @@ pub inline fn recall(edit block: Block, breed: Breed, step: Int, elders: u32) {
   }
 
   give_traits(edit block, breed)
-  if breed.generation == 0 {
+  if breed.is_timed_by_serial() {
     for lane in 0..lane_count {
       first_move = breed.release.first_move(block.serial[lane])
       block.steps_left[lane] = block.life[lane] -% breed.release.age_at(step, block.serial[lane])
       block.next_move[lane] = if block.serial[lane] < elders { 1.0 } else { first_move }
     }
-  } else {
+  } else if breed.generation > 0 {
     (block.next_move, block.serial) = ([1.0; lane_count], [0; lane_count])
   }
 

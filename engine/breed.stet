@@ -46,7 +46,7 @@ pub fn Breed.of(emitter: Emitter, generation: Size, stage: Stage) -> Breed {
   Breed {
     generation,
     emitter_id: chance.emitter_id(emitter.name, emitter.seed),
-    release: Release.of(emitter, stage.steps_per_frame),
+    release: Release.of(emitter, stage.steps_per_frame, stage.frames_per_second),
     position: emitter.position,
     width: emitter.width,
     height: emitter.height,
@@ -64,6 +64,9 @@ pub fn Breed.of(emitter: Emitter, generation: Size, stage: Stage) -> Breed {
 }
 
 pub inline fn Breed.flutters(self) -> Bool { @dynamics.flutters }
+
+// Whether a particle's serial number is all that it takes to work out when it was due.
+pub inline fn Breed.is_timed_by_serial(self) -> Bool { @generation == 0 and @release.is_even() }
 
 // To a proof, this is none if there's no such generation.
 pub fn known_breed(emitter: Emitter, generation: Size, stage: Stage) -> Breed? {

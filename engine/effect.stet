@@ -58,7 +58,8 @@ pub type Shape =
   // The center and the radius.
   | circle(Point, F32)
 
-// Releases `count` particles evenly over `duration` frames, or all at once if that's 0.
+// Releases `count` particles evenly over `duration` frames, or all at once if that's 0, unless it
+// has a rate. Its keys are in the effect's frames, whenever it starts.
 pub data Emitter {
   // The name and the seed decide the emitter's random numbers. Change either for another take.
   name: Text,
@@ -66,6 +67,11 @@ pub data Emitter {
   count: u32,
   start_frame: u32 = 0,
   duration: u32 = 0,
+
+  // Particles a second, which take the place of the even release, so the duration has to be 0. The
+  // rate is added up from `start_frame`, and particle n, counting from 0, is due at the moment when
+  // that total goes above n. `count` is then the most that are ever due.
+  rate: List<Keyframe<F32>> = [],
 
   // When a step's births don't all fit, higher priorities go first, and then earlier names.
   priority: Int = 0,

@@ -25,7 +25,7 @@ const marks_bytes = 24
 const packed_page_bytes = 96
 
 fn rows_per_block(breed: Breed) -> Size {
-  5 + (if breed.flutters() { 2 } else { 0 }) + (if breed.generation == 0 { 1 } else { 3 })
+  5 + (if breed.flutters() { 2 } else { 0 }) + (if breed.is_timed_by_serial() { 1 } else { 3 })
 }
 
 // The memory that a page takes once it's packed. The allocator rounds its rows up by as much as a
@@ -95,6 +95,11 @@ inline fn push_block(edit rows: List<Row>, block: Block, breed: Breed) {
   }
 
   if breed.generation == 0 {
+    if not breed.release.is_even() {
+      rows.push(bits_of(block.next_move))
+      rows.push(row_of(lane => u32.wrap(block.steps_left[lane])))
+    }
+
     rows.push(block.serial)
   } else {
     rows.push(row_of(lane => u32.wrap(block.id[lane])))
@@ -171,6 +176,10 @@ inline fn unpack_block(edit block: Block, rows: [Row], breed: Breed, step: Int, 
   last = rows[rows.size - 1]
   if breed.generation == 0 {
     block.serial = last
+    if not breed.release.is_even() {
+      block.next_move = floats_of(rows[rows.size - 3])
+      for lane in 0..lane_count { block.steps_left[lane] = i32.wrap(rows[rows.size - 2][lane]) }
+    }
   } else {
     (lows, highs) = (rows[rows.size - 3], rows[rows.size - 2])
     for lane in 0..lane_count { block.id[lane] = u64(highs[lane]) << 32 | lows[lane] }

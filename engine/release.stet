@@ -1,7 +1,9 @@
-// When each of an emitter's particles is due. Its nth is due nth * steps / count steps after the
-// start. That's worked out afresh from integers, so no rounding builds up over a long shot.
+// When each of an emitter's particles is due. Unless it has a rate, its nth is due
+// nth * steps / count steps after the start. That's worked out afresh from integers, so no rounding
+// builds up over a long shot.
 import ./effect { Emitter }
 import ./geometry { smaller }
+import ./rate { Rate }
 
 // The largest F32 below 1.
 const almost_whole: F32 = 0.999_999_94
@@ -10,6 +12,7 @@ pub type Release {
   pub readonly start: Size,
   pub readonly steps: Size,
   pub readonly count: u32,
+  pub readonly rate: Rate?,
 
   // The low bits of steps / count.
   whole_steps: u32 = 0,
@@ -36,13 +39,14 @@ pub spec fn Release.is_of(self, emitter: Emitter, steps_per_frame: u8) -> Bool {
     and @steps == emitter.duration * steps_per_frame
 }
 
-pub fn Release.of(emitter: Emitter, steps_per_frame: u8) -> Release {
+pub fn Release.of(emitter: Emitter, steps_per_frame: u8, frames_per_second: F32) -> Release {
   claim result.is_of(emitter, steps_per_frame)
 
   count = emitter.count
   start = Int(emitter.start_frame) * steps_per_frame
   steps = Int(emitter.duration) * steps_per_frame
-  if count == 0 { return Release { start, steps, count } }
+  rate = Rate.of(emitter.rate, start, steps_per_frame, frames_per_second)
+  if count == 0 { return Release { start, steps, count, rate } }
 
   spare_steps = u32(steps % count)
   shifted = u64(spare_steps) << 32
@@ -51,6 +55,7 @@ pub fn Release.of(emitter: Emitter, steps_per_frame: u8) -> Release {
     start,
     steps,
     count,
+    rate,
     whole_steps: u32.wrap(steps / count),
     spare_steps,
     high_bits: u32(shifted / count),
@@ -59,7 +64,9 @@ pub fn Release.of(emitter: Emitter, steps_per_frame: u8) -> Release {
   }
 }
 
-// The step at which the nth particle is due.
+pub inline fn Release.is_even(self) -> Bool { @rate is none }
+
+// The step at which the nth particle of an even release is due.
 pub spec fn Release.step_of(self, nth: Int) -> Int {
   if @count == 0 { @start } else { @start + nth * @steps / @count }
 }
@@ -81,12 +88,13 @@ pub fn Release.due_before(self, step: Int) -> Size {
 
   elapsed = step - @start
   if elapsed <= 0 { return 0 }
+  if @rate is some(rate) { return min(rate.due_before(step), @count) }
   if elapsed >= @steps { return @count }
   Int(@count).mul_div(elapsed, @steps, :ceiling) else never
 }
 
-// The steps from the nth particle's birth to a step in its life. The terms may wrap, but a life
-// fits.
+// The steps from the nth particle's birth to a step in its life, if the release is even. The terms
+// may wrap, but a life fits.
 pub inline fn Release.age_at(self, step: Int, nth: u32) -> i32 {
   claim if nth < @count { result == i32.wrap(step - @step_of(nth)) }
 
@@ -96,7 +104,7 @@ pub inline fn Release.age_at(self, step: Int, nth: u32) -> i32 {
   i32.wrap(u32.wrap(step - @start) -% nth *% @whole_steps -% @carried(nth))
 }
 
-// How much of its first step the nth particle is there for.
+// How much of its first step the nth particle is there for, if the release is even.
 pub inline fn Release.first_move(self, nth: u32) -> F32 {
   // The products may wrap, but their difference is less than the count.
   remainder = nth *% @spare_steps -% @carried(nth) *% @count

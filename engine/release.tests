@@ -1,7 +1,7 @@
 const most = u32.max_value()
 
 fn release(count: u32, duration: u32, steps_per_frame: u8) -> Release {
-  Release.of(Emitter { name: "", count, duration }, steps_per_frame)
+  Release.of(Emitter { name: "", count, duration }, steps_per_frame, 30.0)
 }
 
 fn expect_as_by_division(release: Release, nth: u32) {

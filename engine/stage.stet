@@ -5,6 +5,7 @@ import ./keyframes { Keyframe }
 import ./scenery { Scenery }
 
 pub data Stage {
+  frames_per_second: F32,
   steps_per_frame: u8,
   steps_per_second: F32,
   gravity: Point,
@@ -19,6 +20,7 @@ pub data Stage {
 
 pub fn Stage.of(effect: Effect, runs_per_page: Size) -> Stage {
   Stage {
+    frames_per_second: effect.frames_per_second,
     steps_per_frame: effect.steps_per_frame,
     steps_per_second: effect.steps_per_second(),
     gravity: effect.gravity,

@@ -71,6 +71,11 @@ fn check_births_can_be_counted(effect: Effect) {
 }
 
 fn check_emitter(setting: Str, emitter: Emitter, steps_per_second: F32) {
+  check_keys("{setting}.rate", emitter.rate, (key, rate) => check_number(key, rate, low: 0.0))
+  if not emitter.rate.is_empty() and emitter.duration != 0 {
+    refuse("{setting}.rate", "needs a duration of 0, and not {emitter.duration}")
+  }
+
   check_point("{setting}.position", emitter.position)
   check_number("{setting}.width", emitter.width, low: 0.0)
   check_number("{setting}.height", emitter.height, low: 0.0)

@@ -63,6 +63,21 @@ test "an inherit is from 0 to 1" {
     == "emitters[0].inherit is {inherit}, and must be from 0 to 1"
 }
 
+test "a rate's keys are checked, and it can't have a duration too" {
+  expect_checked("emitters[0].rate[0].value", (edit it, bad) => {
+    it.emitters[0].rate = [Keyframe(0, bad)]
+  })
+
+  expect verdict((edit it) => { it.emitters[0].rate = [Keyframe(0, -1.0)] })
+    == "emitters[0].rate[0].value is -1, and must be from 0 to 1000000"
+  expect verdict((edit it) => { it.emitters[0].rate = [Keyframe(5, 1.0), Keyframe(5, 2.0)] })
+    == "emitters[0].rate[1].frame must be later than the key before it"
+  expect verdict((edit it) => {
+    it.emitters[0].rate = [Keyframe(0, 1.0)]
+    it.emitters[0].duration = 30
+  }) == "emitters[0].rate needs a duration of 0, and not 30"
+}
+
 test "an aim's keys are checked" {
   expect_checked("emitters[0].aim[0].value", (edit it, bad) => {
     it.emitters[0].aim = [Keyframe(0, bad)]
