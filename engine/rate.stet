@@ -52,10 +52,12 @@ fn Rate.total_before(self, step: Int) -> i128 {
 
 // How much of a step each of the particles from `first` on is there for, if it's due in that step.
 pub inline fn Rate.first_moves(self, step: Int, first: u32) -> [F32; litter_size] {
-  // How many particles' worth the step has to release before each one is due.
-  lead = F64(@per_particle * first - @total_before(step)) / F64(@per_particle)
+  // How many particles' worth the step has to release before each one is due. The whole ones are
+  // added up first, so that the rounding is the same whichever lane a particle gets.
+  lead = @per_particle * first - @total_before(step)
+  (whole, part) = (F64(lead / @per_particle), F64(lead % @per_particle) / F64(@per_particle))
   var waits = [0.0; litter_size], delays = [0.0; litter_size]
-  for lane in 0..litter_size { waits[lane] = lead + F64(i32(lane)) }
+  for lane in 0..litter_size { waits[lane] = (whole + F64(i32(lane))) + part }
 
   (a, b, c, d) = @release_during(step)
   var stride = 0.5

@@ -120,3 +120,13 @@ test "each particle's moment is the one at which the total comes to its number" 
     expect fine.due_before(moment - 1) <= first + lane < fine.due_before(moment + 2)
   }
 }
+
+test "a particle's moment doesn't depend on its place in a litter" {
+  // Litters start wherever a page's vacancies do, which skipped births can change.
+  steady = rate([Keyframe(0, F32(500 + 20 * each(0..75)))])
+  step = each(0..6)
+  first = u32(steady.due_before(step))
+  for lane, move in steady.first_moves(step, first) {
+    expect steady.first_moves(step, first + u32(lane))[0] == move
+  }
+}
