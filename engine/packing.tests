@@ -12,7 +12,7 @@ test "a snapshot plays on as its world does, whatever it's unpacked over" (
   saved: Frames,
   other: Frames,
 ) {
-  var dice = Dice(seed, is_wild)
+  var dice = Dice.both_ways(seed, is_wild)
   plan = Plan(dice.effect(), runs_per_page: 2)
   var world = World.at_start(plan), restored = World.at_start(plan)
   for _ in 0..saved { world.advance(plan) }
@@ -27,7 +27,7 @@ test "a snapshot plays on as its world does, whatever it's unpacked over" (
 }
 
 test "a page's size covers its rows, and the allocator's rounding" (seed: u32) {
-  var dice = Dice(seed, is_wild: false)
+  var dice = Dice.both_ways(seed, is_wild: false)
   plan = Plan(dice.effect())
   var world = World.at_start(plan)
   for _ in 0..12 { world.advance(plan) }

@@ -5,10 +5,12 @@ import ../tests/helpers { plain_bounds }
 import ./air { Air }
 import ./chance { Between, child_id, fraction_of, lane_stream_step, scrambled }
 import ./dynamics { Dynamics }
-import ./effect { Effect }
+import ./effect { Effect, Emitter }
 import ./frame { Frame, Layer, Particle }
 import ./geometry { Point, heading, larger, up }
+import ./keyframes { stretch_at }
 import ./plan { Kind, Plan }
+import ./rate { Rate }
 import ./scenery { Disc, Face, Group, Surface }
 
 data Mote {
@@ -22,6 +24,7 @@ data Mote {
   steps_left: i32,
   is_fragile: Bool,
   next_move: F32 = 1.0,
+  is_hidden: Bool = false,
   gust: Point = Point {},
   airtime: F32 = 0.0,
 }
@@ -91,7 +94,7 @@ fn Mote.step(edit self, dynamics: Dynamics, air: Air, scenery: Group, margin: F3
   pull = @drag * air.drag * seconds
   @velocity =
     (@velocity + (dynamics.gravity + @gust) * seconds + wind * pull) * (1.0 / (1.0 + pull))
-  @next_move = 1.0
+  (@next_move, @is_hidden) = (1.0, false)
   @steps_left -= 1
 
   for bounces in 0..3 {
@@ -230,23 +233,60 @@ fn emitted(effect: Effect, kind: Kind, step: Int, earlier: Int) -> List<Mote> {
   emitter = effect.emitters[kind.emitter]
   var motes = List<Mote>()
   for nth in earlier..emitter.count {
-    delay = nth * emitter.duration * effect.steps_per_frame
-    if Int(emitter.start_frame) * effect.steps_per_frame + delay / emitter.count > step { break }
+    (next_move, is_late) = timing(effect, emitter, nth, step) else break
+    delay = 1.0 - F64(next_move)
+    var middle = emitter.position, inherited: Point? = none, direction = emitter.motion.direction
+    if stretch_at(emitter.path, step, effect.steps_per_frame) is some(path) {
+      (from, to, share) = (path.from, path.to, path.share(delay))
+      middle.x = F32(from.x + (F64(to.x) - from.x) * share)
+      middle.y = F32(from.y + (F64(to.y) - from.y) * share)
+      pace = F32(path.pace(delay) * effect.steps_per_second())
+      if emitter.inherit > 0.0 { inherited = (to - from) * emitter.inherit * pace }
+    }
+
+    if stretch_at(emitter.aim, step, effect.steps_per_frame) is some(aim) {
+      degrees = aim.from + (F64(aim.to) - aim.from) * aim.share(delay)
+      direction += F32(degrees - (degrees / 360.0).round_half_even() * 360.0)
+    }
 
     id = child_id(kind.breed.emitter_id, nth)
     var stream = Stream(id)
     offset = Point(stream.scatter(emitter.width), stream.scatter(emitter.height))
-    mote = launched(effect, kind, id, stream, emitter.position + offset, up)
-    motes.push(Mote { ..mote, next_move: 1.0 - F32(delay % emitter.count) / F32(emitter.count) })
+    var mote = launched(effect, kind, id, stream, middle + offset, up, direction)
+    if inherited is some(velocity) { mote.velocity = mote.velocity + velocity }
+    motes.push(Mote { ..mote, next_move, is_hidden: is_late and not emitter.path.is_empty() })
   }
 
   motes
 }
 
+// How much of a step the nth particle is there for, and whether it's due after the step's start.
+// This is none if it's due in a later step.
+fn timing(effect: Effect, emitter: Emitter, nth: Int, step: Int) -> (F32, Bool)? {
+  start = Int(emitter.start_frame) * effect.steps_per_frame
+  if Rate.of(emitter.rate, start, effect.steps_per_frame, effect.frames_per_second) is some(rate) {
+    if rate.due_before(step + 1) <= nth { return none }
+    next_move = rate.first_moves(step, u32(nth))[0]
+    return (next_move, next_move < 1.0)
+  }
+
+  delay = nth * emitter.duration * effect.steps_per_frame
+  if start + delay / emitter.count > step { return none }
+  (1.0 - F32(delay % emitter.count) / F32(emitter.count), delay % emitter.count > 0)
+}
+
 fn pieces_of(landing: Landing, effect: Effect, kind: Kind) -> List<Mote> {
   List.filled_by(effect.emitters[kind.emitter].bursts[kind.breed.generation - 1].count, nth => {
     id = child_id(landing.id, nth)
-    launched(effect, kind, id, Stream(id), landing.position, landing.normal)
+    launched(
+      effect,
+      kind,
+      id,
+      Stream(id),
+      landing.position,
+      landing.normal,
+      kind.breed.motion.direction,
+    )
   })
 }
 
@@ -257,9 +297,10 @@ fn launched(
   take stream: Stream,
   position: Point,
   outward: Point,
+  direction: F32,
 ) -> Mote {
   motion = kind.breed.motion
-  aim = heading(motion.direction + stream.scatter(motion.spread))
+  aim = heading(direction + stream.scatter(motion.spread))
   speed = stream.pick(motion.speed)
   life = max(i32((stream.pick(motion.life) * effect.steps_per_second()).round_half_even()), 1)
   Mote {
@@ -282,7 +323,9 @@ fn picture(swarms: [Swarm], plan: Plan, number: Size) -> Frame {
     layer.born += swarms[at].born
     layer.skipped += swarms[at].due - swarms[at].born
     for place in swarms[at].places {
-      if place is some(mote) { layer.particles.push(mote.drawn(kind, plan.effect.shutter)) }
+      if place is some(mote) and not mote.is_hidden {
+        layer.particles.push(mote.drawn(kind, plan.effect.shutter))
+      }
     }
   }
 

@@ -35,7 +35,7 @@ fn puffs(emitter_count: Size, count: Size, flutter: F32 = 0.0) -> Plan {
 }
 
 test "checkpoints take no more memory than they're counted as" (seed: u32, is_wild: Bool) {
-  var dice = Dice(seed, is_wild)
+  var dice = Dice.both_ways(seed, is_wild)
   expect_true_sizes(Plan(dice.effect(), runs_per_page: 1 + seed % 9))
 }
 
@@ -78,7 +78,7 @@ test "a world's memory follows its particles, whether it's played or restored" (
   later: FrameNumber,
   is_restored: Bool,
 ) {
-  var dice = Dice(seed, is_wild: false)
+  var dice = Dice.both_ways(seed, is_wild: false)
   var effect = dice.effect()
   for edit emitter in effect.emitters { emitter.count *= 20 }
   plan = Plan(effect)

@@ -26,7 +26,7 @@ test "a generated effect agrees with the plain version" (
   budget: u16,
   numbers: List<FrameNumber>,
 ) {
-  var dice = Dice(seed, is_wild)
+  var dice = Dice.both_ways(seed, is_wild)
   effect = Effect { ..dice.effect(), particle_limit: u32(limit else 255) * 2 }
   expect_agreement(effect, budget, numbers)
 }

@@ -51,7 +51,7 @@ test "an effect's bounds are the same whatever was asked for first" (
   budget: u16,
   numbers: List<FrameNumber>,
 ) {
-  var dice = Dice(seed, is_wild)
+  var dice = Dice.both_ways(seed, is_wild)
   effect = dice.effect()
   var timeline = Timeline(effect, budget)
   for number in numbers.first_items(4) { _ = timeline.frame(number) }

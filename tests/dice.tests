@@ -9,10 +9,16 @@ pub const frame_count = 32
 
 pub type FrameNumber = Int where 0 <= it < frame_count
 
-// Makes up settings. A wild one often goes to the ends of what's allowed.
-pub type Dice { rng: Rng, is_wild: Bool }
+// Makes up settings. A wild one often goes to the ends of what's allowed, and an animated one
+// gives most emitters keys.
+pub type Dice { rng: Rng, is_wild: Bool, is_animated: Bool }
 
-pub fn Dice.new(seed: u32, is_wild: Bool) -> Dice { Dice { rng: random.new(seed), is_wild } }
+pub fn Dice.new(seed: u32, is_wild: Bool, is_animated: Bool = false) -> Dice {
+  Dice { rng: random.new(seed), is_wild, is_animated }
+}
+
+// Runs the rest of a test with emitters that stand still, and then with animated ones.
+pub fn Dice.both_ways(seed: u32, is_wild: Bool) -> Dice { Dice(seed, is_wild, each(false, true)) }
 
 fn Dice.number(edit self, usual_most: F32, allowed_most: F32 = 1e6) -> F32 {
   if @is_wild and @rng.below(2) == 0 { return [F32(0.0), 1e-30, allowed_most][@rng.below(3)] }
@@ -54,8 +60,30 @@ pub fn Dice.look(edit self) -> Look {
   }
 }
 
-pub fn Dice.emitter(edit self, name: Str) -> Emitter {
+// A third of the time there are none.
+fn Dice.key_times(edit self) -> List<(u32, Ease)> {
+  spacing = [1, 5, 9][@rng.below(3)]
+  List.filled_by(max(@rng.below(6) - 1, 0), nth => {
+    (u32(nth * spacing + @rng.below(spacing)), Ease.all[@rng.below(3)])
+  })
+}
+
+pub fn Dice.animated(edit self, emitter: Emitter) -> Emitter {
+  if not @is_animated { return emitter }
+  rate =
+    @key_times().map(((frame, ease)) => Keyframe(frame, @number(4.0 * F32(emitter.count)), ease))
   Emitter {
+    ..emitter,
+    duration: if rate.is_empty() { emitter.duration } else { 0 },
+    rate,
+    path: @key_times().map(((frame, ease)) => Keyframe(frame, @point(100.0), ease)),
+    inherit: @number(1.0, 1.0),
+    aim: @key_times().map(((frame, ease)) => Keyframe(frame, @signed(720.0), ease)),
+  }
+}
+
+pub fn Dice.emitter(edit self, name: Str) -> Emitter {
+  still = Emitter {
     name,
     count: u32(@rng.below(40)),
     start_frame: u32(@rng.below(9)),
@@ -75,6 +103,8 @@ pub fn Dice.emitter(edit self, name: Str) -> Emitter {
       }
     }),
   }
+
+  @animated(still)
 }
 
 fn Dice.obstacles(edit self) -> List<Obstacle> {

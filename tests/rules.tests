@@ -10,7 +10,7 @@ test "scrubbing a crowded effect shows what playing did" (
   budget: u16,
   numbers: List<FrameNumber>,
 ) {
-  var dice = Dice(seed, is_wild)
+  var dice = Dice.both_ways(seed, is_wild)
   effect = Effect { ..dice.effect(), particle_limit: limit }
   frames = played(effect)
   var timeline = Timeline(effect, budget)
@@ -26,7 +26,7 @@ test "another emitter changes nothing if there's just room for it" (
   is_wild: Bool,
   place: u8,
 ) {
-  var dice = Dice(seed, is_wild)
+  var dice = Dice.both_ways(seed, is_wild)
   var effect = dice.effect()
   before = played(effect)
   effect.emitters.insert(place % 3, dice.emitter("b"))
@@ -40,7 +40,7 @@ test "another emitter changes nothing if there's just room for it" (
 }
 
 test "every particle is finite, and the bounds fit exactly" (seed: u32, is_wild: Bool) {
-  var dice = Dice(seed, is_wild)
+  var dice = Dice.both_ways(seed, is_wild)
   for frame in played(dice.effect()) {
     expect frame.bounds == plain_bounds([frame])
     for it in frame.layers.flat_map(layer => layer.particles) {

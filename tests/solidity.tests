@@ -37,18 +37,28 @@ fn hail(seed: u32, top_speed: F32, width: F32) -> Emitter {
 }
 
 test "a particle that's born in the open never gets inside an obstacle" (seed: u32, speed: u16) {
-  var dice = Dice(seed, is_wild: false)
+  var dice = Dice.both_ways(seed, is_wild: false)
   obstacles = dice.clutter()
-  for track in tracks(Effect {
+  effect = Effect {
     ..dice.effect(),
-    emitters: [hail(seed, F32(speed), 300.0)],
+    emitters: [dice.animated(hail(seed, F32(speed), 300.0))],
     obstacles,
-  }) {
-    if obstacles.any(obstacle => depth(obstacle.shape, track[0]) > 0.0) { continue }
-    for point in track {
+  }
+
+  // With the shutter wide open, a particle's first streak starts where it was born.
+  var is_in_the_open = Map<u64, Bool>()
+  for frame in played(Effect { ..effect, shutter: 1.0 }) {
+    for particle in frame.layers[0].particles {
+      is_free = is_in_the_open.get_or_insert_by(particle.id, () => {
+        obstacles.all(obstacle => depth(obstacle.shape, particle.streak_from) < -0.01)
+          or obstacles.all(obstacle => depth(obstacle.shape, particle.position) <= 0.0)
+      })
+
+      if not is_free { continue }
+
       // Rounding grows with the distance from the origin.
-      tolerance = 0.01 + 0.000_01 * F64(point.length())
-      expect obstacles.all(obstacle => depth(obstacle.shape, point) < tolerance)
+      tolerance = 0.01 + 0.000_01 * F64(particle.position.length())
+      expect obstacles.all(obstacle => depth(obstacle.shape, particle.position) < tolerance)
     }
   }
 }
