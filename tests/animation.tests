@@ -1,0 +1,140 @@
+// Tries generated paths, aims and rates against a model in 64 bits, which shares no code with the
+// package, and against edits of their later keys.
+import particles { Between, Ease, Effect, Emitter, Keyframe, Motion, Point }
+import ./dice { Dice, FrameNumber }
+import ./helpers { dots, played, weightless }
+
+// The value at a moment, and how much it grows in a frame.
+fn value_and_slope(keys: [Keyframe<F32>], moment: F64) -> (F64, F64) {
+  at = keys.find_last_where(key => F64(key.frame) <= moment)
+    else return (F64(keys.first()?.value else 0.0), 0.0)
+  from = keys[at]
+  to = keys.get(at + 1) else return (F64(from.value), 0.0)
+  (frames, rise) = (F64(to.frame - from.frame), F64(to.value) - from.value)
+  t = (moment - F64(from.frame)) / frames
+  (share, slope) = match from.ease {
+    :linear => (t, 1.0)
+    :smooth => (3.0 * t * t - 2.0 * t * t * t, 6.0 * t - 6.0 * t * t)
+    :hold => (0.0, 0.0)
+  }
+
+  (from.value + rise * share, rise * slope / frames)
+}
+
+// The particles that a rate releases in some of one frame, by Gauss's rule for a cubic.
+fn released(rate: [Keyframe<F32>], frame: Int, length: F64) -> F64 {
+  [-1.0, 1.0]
+      .map(side => {
+        value_and_slope(rate, F64(frame) + length * (0.5 + side / 12.0.sqrt())).0
+      })
+      .sum()
+    * length / 60.0
+}
+
+// When each particle is due, in frames.
+fn moments(emitter: Emitter) -> List<F64> {
+  start = Int(emitter.start_frame)
+  if emitter.rate.is_empty() {
+    return List.filled_by(emitter.count, nth => {
+      F64(start) + F64(nth * emitter.duration) / F64(emitter.count)
+    })
+  }
+
+  var due = List<F64>(), total = 0.0
+  for frame in start..70 {
+    whole = released(emitter.rate, frame, 1.0)
+    while total + whole > F64(due.size) and due.size < emitter.count {
+      billionths = (1 << 30).partition_point(it => {
+        total + released(emitter.rate, frame, F64(it + 1) / F64(1 << 30)) <= F64(due.size)
+      })
+
+      due.push(F64(frame) + F64(billionths) / F64(1 << 30))
+    }
+
+    total += whole
+  }
+
+  due
+}
+
+// Where a particle that's due at a moment is on a frame.
+fn place(emitter: Emitter, moment: F64, frame: Int) -> Point {
+  path = if emitter.path.is_empty() { [Keyframe(0, emitter.position)] } else { copy emitter.path }
+  (x, across) = value_and_slope(path.map(key => Keyframe(key.frame, key.value.x, key.ease)), moment)
+  (y, down) = value_and_slope(path.map(key => Keyframe(key.frame, key.value.y, key.ease)), moment)
+  angle = (emitter.motion.direction + value_and_slope(emitter.aim, moment).0).to_radians()
+  flown = max(F64(frame) - moment, 0.0)
+  Point(
+    F32(x + (angle.sin() + across * emitter.inherit) * flown),
+    F32(y + (down * emitter.inherit - angle.cos()) * flown),
+  )
+}
+
+test "every frame agrees with the model" (seed: u32, count: u8, start: u8, duration: u8) {
+  // They fly at one unit a frame.
+  motion = Motion { ..dots.motion, direction: 25.0, spread: 0.0, speed: Between.exactly(30.0) }
+  var dice = Dice(seed, is_wild: false, is_animated: true)
+  emitter = dice.animated(Emitter {
+    ..dots,
+    count,
+    start_frame: start % 12,
+    duration: duration % 40,
+    position: Point(3.0, 4.0),
+    motion,
+  })
+
+  steps_per_frame = u8(1 + seed % 3)
+  due = moments(emitter)
+  for frame in played(Effect { ..weightless(emitter), frame_count: 40, steps_per_frame }) {
+    born = due.filter(moment => (moment - F64(frame.number)) * F64(steps_per_frame) < 1.0 - 1e-12)
+    shown = born.filter(moment => emitter.path.is_empty() or moment <= F64(frame.number))
+    expect (frame.layers[0].born, frame.particle_count()) == (born.size, shown.size)
+    for nth, particle in frame.layers[0].particles {
+      // Each step of flight rounds to 32 bits, which adds up for one that's flung thousands away.
+      expected = place(emitter, shown[nth], frame.number)
+      rounding = F32(frame.number * steps_per_frame) * expected.length() * F32.epsilon() / 2.0
+      expect (particle.position - expected).length() <= 0.01 + rounding
+    }
+  }
+}
+
+// Keeps the keys up to one on `frame`, changes that one's ease, and has others follow it.
+fn reworked<T: Plain>(keys: [Keyframe<T>], frame: u32, others: [Keyframe<T>]) -> List<Keyframe<T>> {
+  var kept = keys.filter(key => key.frame <= frame)
+  kept[kept.size - 1].ease = Ease.all[others.size % 3]
+  kept + others.map(key => Keyframe { ..key, frame: frame + 1 + key.frame })
+}
+
+fn key_frame<T: Plain>(keys: [Keyframe<T>], choice: u8) -> u32? {
+  if keys.is_empty() { none } else { keys[choice % keys.size].frame }
+}
+
+test "an edit after a key never changes a frame before it" (
+  seed: u32,
+  is_wild: Bool,
+  limit: u8?,
+  choice: u8,
+) {
+  var dice = Dice(seed, is_wild, is_animated: true)
+  effect = Effect { ..dice.effect(), particle_limit: u32(limit else 255) * 2 }
+  (first, other) = (effect.emitters[0], dice.emitter("other"))
+  setting = each(0..3)
+  frame = [
+    key_frame(first.path, choice),
+    key_frame(first.aim, choice),
+    key_frame(first.rate, choice),
+  ][setting] else return
+
+  var edited = Effect { ..effect, frame_count: frame + 1 }
+  match setting {
+    0 => edited.emitters[0].path = reworked(first.path, frame, other.path)
+    1 => edited.emitters[0].aim = reworked(first.aim, frame, other.aim)
+    else => edited.emitters[0].rate = reworked(first.rate, frame, other.rate)
+  }
+
+  (before, after) = (played(Effect { ..effect, frame_count: frame + 1 }), played(edited))
+  for number in 0..Int(frame) {
+    expect after[number] == before[number]
+    expect after[number].fingerprint() == before[number].fingerprint()
+  }
+}
