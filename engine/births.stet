@@ -115,7 +115,9 @@ inline fn emit(edit born: Particles<litter_size>, breed: Breed, first: u32, step
   claim every lane, serial in born.serial {
     serial == first +% u32(lane)
       and born.id[lane] == child_id(breed.emitter_id, serial)
-      and identical(born.next_move[lane], breed.release.first_move(serial))
+      and if breed.release.is_even() {
+        identical(born.next_move[lane], breed.release.first_move(serial))
+      }
   }
 
   for lane in 0..litter_size { born.serial[lane] = first +% u32(lane) }
@@ -154,6 +156,9 @@ pub inline fn recall(edit block: Block, breed: Breed, step: Int, elders: u32) {
 
   claim if breed.generation == 0 {
     block.serial == old block.serial
+      and (breed.release.is_even()
+        or (block.steps_left == old block.steps_left
+          and identical(block.next_move, old block.next_move)))
   } else {
     block.id == old block.id and block.steps_left == old block.steps_left
   }

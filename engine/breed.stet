@@ -37,7 +37,8 @@ pub data Breed {
 
 pub fn Breed.of(emitter: Emitter, generation: Size, stage: Stage) -> Breed {
   require generation <= emitter.bursts.size
-  claim result.generation == generation and result.release.is_of(emitter, stage.steps_per_frame)
+  claim result.generation == generation
+    and result.release.is_of(emitter, stage.steps_per_frame, stage.frames_per_second)
   claim result.pieces == (emitter.bursts.get(generation - 1)?.count else 0)
 
   burst = emitter.bursts.get(generation - 1)

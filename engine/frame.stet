@@ -103,7 +103,7 @@ pub spec fn particles_in(layers: [Layer]) -> Int { layers.sum(layer => layer.par
 // has bursts, its layer counts their pieces too.
 pub spec fn Frame.counts_births(self, effect: Effect) -> Bool {
   @layers.size == effect.emitters.size and every at, emitter in effect.emitters {
-    @layers[at].counts(due_by(@number, emitter, effect.steps_per_frame), emitter)
+    @layers[at].counts(due_by(@number, emitter, effect), emitter)
   }
 }
 
@@ -177,7 +177,7 @@ fn empty_layers(world: World, plan: Plan) -> List<Layer> {
       every at, emitter in plan.effect.emitters {
         is_counted = kinds_for(plan.kinds[..index], at, 0) > 0
         layers[at].counts(
-          if is_counted { due_by(world.frame, emitter, plan.effect.steps_per_frame) } else { 0 },
+          if is_counted { due_by(world.frame, emitter, plan.effect) } else { 0 },
           emitter,
         )
       }
@@ -187,7 +187,7 @@ fn empty_layers(world: World, plan: Plan) -> List<Layer> {
     proof release.counts_by_frame(
       kind.breed.release,
       plan.effect.emitters[kind.emitter],
-      plan.effect.steps_per_frame,
+      plan.effect,
       world.frame,
     )
     edit layer = layers[kind.emitter]

@@ -55,9 +55,13 @@ spec fn are_rows_of(rows: [Row], block: Block, breed: Breed) -> Bool {
     and are_bits_of(rows[4], block.airtime)
     and (not breed.flutters()
       or (are_bits_of(rows[5], block.gust.x) and are_bits_of(rows[6], block.gust.y)))
+    and (breed.generation > 0
+      or breed.release.is_even()
+      or are_bits_of(rows[count - 3], block.next_move))
     and every lane in 0..lane_count {
       if breed.generation == 0 {
         rows[count - 1][lane] == block.serial[lane]
+          and (breed.release.is_even() or i32.wrap(rows[count - 2][lane]) == block.steps_left[lane])
       } else {
         (u64(rows[count - 2][lane]) << 32 | rows[count - 3][lane]) == block.id[lane]
           and i32.wrap(rows[count - 1][lane]) == block.steps_left[lane]

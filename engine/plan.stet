@@ -21,7 +21,7 @@ pub spec fn Kind.is_of(self, effect: Effect, stage: Stage) -> Bool {
   effect.emitters.get(@emitter) is some(emitter)
     and generation <= emitter.bursts.size
     and identical(some(@breed), known_breed(emitter, generation, stage))
-    and @breed.release.is_of(emitter, stage.steps_per_frame)
+    and @breed.release.is_of(emitter, stage.steps_per_frame, stage.frames_per_second)
     and @priority == (emitter.bursts.get(generation - 1)?.priority else emitter.priority)
 }
 
@@ -58,6 +58,7 @@ pub type Plan {
   claim is_permutation(@by_priority, range_list(0, @kinds.size))
   claim @effect.frame_count > 0 and @effect.steps_per_frame > 0
   claim @stage.steps_per_frame == @effect.steps_per_frame
+  claim identical(@stage.frames_per_second, @effect.frames_per_second)
   claim identical(some(@stage), known_stage(without_emitters(@effect), @stage.runs_per_page))
   claim every kind in @kinds { kind.is_of(@effect, @stage) and kind.is_linked(@kinds) }
   claim are_complete(@kinds, @effect)

@@ -1,9 +1,9 @@
 // When each of an emitter's particles is due. Unless it has a rate, its nth is due
 // nth * steps / count steps after the start. That's worked out afresh from integers, so no rounding
 // builds up over a long shot.
-import ./effect { Emitter }
+import ./effect { Effect, Emitter }
 import ./geometry { smaller }
-import ./rate { Rate }
+import ./rate { Rate, due_at_rate, never_falls }
 
 // The largest F32 below 1.
 const almost_whole: F32 = 0.999_999_94
@@ -33,14 +33,25 @@ pub type Release {
       and 0 <= ((Int(@high_bits) << 32) + @low_bits) * @count - (Int(@spare_steps) << 64) < @count
   }
 
-pub spec fn Release.is_of(self, emitter: Emitter, steps_per_frame: u8) -> Bool {
+pub spec fn Release.is_of(
+  self,
+  emitter: Emitter,
+  steps_per_frame: u8,
+  frames_per_second: F32,
+) -> Bool {
   @count == emitter.count
     and @start == emitter.start_frame * steps_per_frame
     and @steps == emitter.duration * steps_per_frame
+    and if @rate is some(rate) {
+      not emitter.rate.is_empty()
+        and rate.is_of(emitter.rate, @start, steps_per_frame, frames_per_second)
+    } else {
+      emitter.rate.is_empty()
+    }
 }
 
 pub fn Release.of(emitter: Emitter, steps_per_frame: u8, frames_per_second: F32) -> Release {
-  claim result.is_of(emitter, steps_per_frame)
+  claim result.is_of(emitter, steps_per_frame, frames_per_second)
 
   count = emitter.count
   start = Int(emitter.start_frame) * steps_per_frame
@@ -76,9 +87,12 @@ pub spec fn Release.count_before(self, step: Int) -> Int {
   opaque
 
   claim 0 <= result <= @count
-  claim every nth in 0..@count { (nth < result) == (@step_of(nth) < step) }
+  claim if @is_even() {
+    every nth in 0..@count { (nth < result) == (@step_of(nth) < step) }
+  }
 
   if step <= @start { return 0 }
+  if @rate is some(rate) { return min(rate.count_before(step), @count) }
   if step >= @start + @steps { return @count }
   (@count * (step - @start)).ceil_div(@steps)
 }
@@ -122,8 +136,17 @@ inline fn Release.carried(self, nth: u32) -> u32 {
 }
 
 // How many of an emitter's particles are due by a frame, in terms of its settings alone.
-pub spec fn due_by(frame: Int, emitter: Emitter, steps_per_frame: u8) -> Int {
+pub spec fn due_by(frame: Int, emitter: Emitter, effect: Effect) -> Int {
   opaque
+
+  Effect { steps_per_frame, frames_per_second, .. } = effect
+  if not emitter.rate.is_empty() {
+    (start, end) = (emitter.start_frame * steps_per_frame, frame * steps_per_frame + 1)
+    return min(
+      due_at_rate(emitter.rate, start, end, steps_per_frame, frames_per_second),
+      emitter.count,
+    )
+  }
 
   range_list(0, emitter.count).count(nth => {
     nth * (emitter.duration * steps_per_frame) / emitter.count
@@ -131,9 +154,20 @@ pub spec fn due_by(frame: Int, emitter: Emitter, steps_per_frame: u8) -> Int {
   })
 }
 
-pub proof fn counts_by_frame(release: Release, emitter: Emitter, steps_per_frame: u8, frame: Int) {
-  require release.is_of(emitter, steps_per_frame)
-  claim release.count_before(frame * steps_per_frame + 1) == due_by(frame, emitter, steps_per_frame)
+pub proof fn counts_by_frame(release: Release, emitter: Emitter, effect: Effect, frame: Int) {
+  require release.is_of(emitter, effect.steps_per_frame, effect.frames_per_second)
+  claim release.count_before(frame * effect.steps_per_frame + 1) == due_by(frame, emitter, effect)
+
+  Effect { steps_per_frame, frames_per_second, .. } = effect
+  (start, end) = (release.start, frame * steps_per_frame + 1)
+  if not release.is_even() {
+    if end <= start {
+      never_falls(emitter.rate, start, end, start, steps_per_frame, frames_per_second)
+    }
+
+    unfold due_by(frame, emitter, effect)
+    return
+  }
 
   due = release.count_before(frame * steps_per_frame + 1)
   prove range_list(0, due).count(nth => nth < due) == due
@@ -145,7 +179,7 @@ pub proof fn counts_by_frame(release: Release, emitter: Emitter, steps_per_frame
         <= (frame - emitter.start_frame) * steps_per_frame)
   }
 
-  unfold due_by(frame, emitter, steps_per_frame)
+  unfold due_by(frame, emitter, effect)
 }
 
 proof fn fraction_is_exact(nth: Int, spare: Int, count: Int, fraction: Int) {

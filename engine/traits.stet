@@ -72,8 +72,10 @@ pub spec fn Cohort.explains(self, lane: Traits) -> Bool {
     and @could_hold(lane)
     and if @breed.generation == 0 {
       lane.id == child_id(@breed.emitter_id, lane.serial)
-        and lane.steps_left == i32.wrap(lane.life - (@step - release.step_of(lane.serial)))
-        and identical(lane.next_move, next_move)
+        and if release.is_even() {
+          lane.steps_left == i32.wrap(lane.life - (@step - release.step_of(lane.serial)))
+            and identical(lane.next_move, next_move)
+        }
     } else {
       lane.serial == 0 and identical(lane.next_move, 1.0)
     }
@@ -82,7 +84,7 @@ pub spec fn Cohort.explains(self, lane: Traits) -> Bool {
 // Whether what a checkpoint keeps of a lane makes sense.
 pub spec fn Cohort.could_hold(self, lane: Traits) -> Bool {
   (@breed.flutters() or identical(lane.gust, Point {}))
-    and (@breed.generation > 0 or lane.serial < @breed.release.count_before(@step + 1))
+    and (not @breed.is_timed_by_serial() or lane.serial < @breed.release.count_before(@step + 1))
 }
 
 pub spec fn Cohort.explains_first<n>(self, particles: Particles<n>, count: Int) -> Bool {
