@@ -134,6 +134,85 @@ pub proof fn never_falls(
   prove poured(keys, steps_per_frame, step) <= poured(keys, steps_per_frame, later)
 }
 
+// Nothing comes due while a rate stays at 0 from one of its keys to the next, or from its last on.
+pub proof fn zero_releases_nothing(
+  keys: [Keyframe<F32>],
+  at: Size,
+  start: Int,
+  step: Int,
+  later: Int,
+  steps_per_frame: u8,
+  frames_per_second: F32,
+) {
+  require are_in_order(keys), steps_per_frame > 0, at < keys.size, keys[at].value == 0.0
+  require keys[at].frame * steps_per_frame <= step <= later
+  require if keys.get(at + 1) is some(next) {
+    later <= next.frame * steps_per_frame and (keys[at].ease is :hold or next.value == 0.0)
+  }
+
+  claim due_at_rate(keys, start, step, steps_per_frame, frames_per_second)
+    == due_at_rate(keys, start, later, steps_per_frame, frames_per_second)
+
+  prove units(keys[at].value) == 0
+  prove if keys.get(at + 1) is some(next) and next.value == 0.0 { units(next.value) == 0 }
+  prove every other in 0..keys.size + 1 {
+    poured_before_key(keys, other, steps_per_frame, step)
+      == poured_before_key(keys, other, steps_per_frame, later)
+  } by {
+    cases other == at + 1
+  }
+
+  prove poured(keys, steps_per_frame, step) == poured(keys, steps_per_frame, later)
+}
+
+// What's due before a key doesn't depend on that key's ease, or on any later key.
+pub proof fn later_keys_make_no_difference(
+  a: [Keyframe<F32>],
+  b: [Keyframe<F32>],
+  at: Size,
+  start: Int,
+  step: Int,
+  steps_per_frame: u8,
+  frames_per_second: F32,
+) {
+  require are_in_order(a), are_in_order(b), steps_per_frame > 0, at < a.size, at < b.size
+  require identical(a[..at], b[..at]), identical(Keyframe { ..a[at], ease: b[at].ease }, b[at])
+  require step <= a[at].frame * steps_per_frame
+  claim due_at_rate(a, start, step, steps_per_frame, frames_per_second)
+    == due_at_rate(b, start, step, steps_per_frame, frames_per_second)
+
+  if step <= start {
+    never_falls(a, start, step, start, steps_per_frame, frames_per_second)
+    never_falls(b, start, step, start, steps_per_frame, frames_per_second)
+    return
+  }
+
+  prove every early in [start, step] {
+    poured(a, steps_per_frame, early) == poured(b, steps_per_frame, early)
+  } by {
+    poured_up_to_key(a, at, steps_per_frame, early)
+    poured_up_to_key(b, at, steps_per_frame, early)
+    prove every other in 0..at + 1 {
+      poured_before_key(a, other, steps_per_frame, early)
+        == poured_before_key(b, other, steps_per_frame, early)
+    }
+  }
+}
+
+proof fn poured_up_to_key(keys: [Keyframe<F32>], last: Size, steps_per_frame: u8, step: Int) {
+  require are_in_order(keys), last < keys.size, step <= keys[last].frame * steps_per_frame
+  claim poured(keys, steps_per_frame, step)
+    == range_list(0, last + 1).sum(at => poured_before_key(keys, at, steps_per_frame, step))
+
+  prove every at in last + 1..keys.size + 1 {
+    poured_before_key(keys, at, steps_per_frame, step) == 0
+  }
+
+  prove range_list(last + 1, keys.size + 1)
+      .sum(at => poured_before_key(keys, at, steps_per_frame, step))
+    == 0
+}
+
 proof fn stretch_never_falls(
   keys: [Keyframe<F32>],
   at: Int,
