@@ -1,5 +1,6 @@
 // Which particles are due at a step, and how each one starts.
 import masks
+import ./animation { Animation }
 import ./breed { Breed }
 import ./chance { child_id, draw, fraction_of, lane_stream_step, scatter }
 import ./geometry { Point, heading, up }
@@ -68,17 +69,19 @@ pub simd fn Births.make(self, edit litter: Litter, breed: Breed, first: Size) {
 
   edit born = litter.particles
 
-  // The unit vector that a direction of 0 stands for.
-  var outward = Points { x: [up.x; litter_size], y: [up.y; litter_size] }
-  motion = breed.motion
-  var directions = [motion.direction; litter_size]
   match @source {
     :emitter(earlier, step) => {
       emit(edit born, breed, u32(earlier + first), step)
-      if breed.animation is some(animation) { animation.turn(edit directions, born, step) }
+      if breed.animation is some(animation) {
+        launch_animated(edit born, breed, animation, step)
+      } else {
+        spread_out(edit born, breed, Points.filled(breed.position))
+        launch(edit born, breed, Points.filled(up), [breed.motion.direction; litter_size])
+      }
     }
     :burst(landings) => {
       pieces = breed.pieces
+      var outward = Points<litter_size>.filled(up)
       var parents = [u64(0); litter_size], nths = [u32(0); litter_size]
       var at = first / pieces, nth = u32(first % pieces)
       for lane in 0..min(@count - first, litter_size) {
@@ -90,18 +93,8 @@ pub simd fn Births.make(self, edit litter: Litter, breed: Breed, first: Size) {
 
       for lane in 0..litter_size { born.id[lane] = child_id(parents[lane], nths[lane]) }
       (born.next_move, born.serial) = ([1.0; litter_size], [0; litter_size])
+      launch(edit born, breed, outward, [breed.motion.direction; litter_size])
     }
-  }
-
-  (aims, speeds) = (draws(born.id, breed, :aim), draws(born.id, breed, :speed))
-  for lane in 0..litter_size {
-    aim = heading(directions[lane] + scatter(aims[lane], motion.spread))
-    direction = outward.at(lane).quarter_turn() * aim.x - outward.at(lane) * aim.y
-    born.velocity.set(lane, direction * motion.speed.at(fraction_of(speeds[lane])))
-  }
-
-  if breed.animation is some(animation) and @source is :emitter(_, step) {
-    animation.fling(edit born, step)
   }
 
   give_traits(edit born, breed)
@@ -132,13 +125,50 @@ inline fn emit(edit born: Particles<litter_size>, breed: Breed, first: u32, step
       born.next_move[lane] = breed.release.first_move(born.serial[lane])
     }
   }
+}
 
-  var middles = Points { x: [breed.position.x; litter_size], y: [breed.position.y; litter_size] }
-  if breed.animation is some(animation) { animation.place(edit middles, born, step) }
+inline fn launch_animated(
+  edit born: Particles<litter_size>,
+  breed: Breed,
+  animation: Animation,
+  step: Int,
+) {
+  var middles = Points<litter_size>.filled(breed.position)
+  animation.place(edit middles, born, step)
+  spread_out(edit born, breed, middles)
+
+  var directions = [breed.motion.direction; litter_size]
+  animation.turn(edit directions, born, step)
+  launch(edit born, breed, Points.filled(up), directions)
+  animation.fling(edit born, step)
+}
+
+// Puts each particle somewhere in its emitter's rectangle.
+inline fn spread_out(
+  edit born: Particles<litter_size>,
+  breed: Breed,
+  middles: Points<litter_size>,
+) {
   (across, down) = (draws(born.id, breed, :across), draws(born.id, breed, :down))
   for lane in 0..litter_size {
     offset = Point(scatter(across[lane], breed.width), scatter(down[lane], breed.height))
     born.position.set(lane, middles.at(lane) + offset)
+  }
+}
+
+// `outward` is the unit vector that a direction of 0 stands for.
+inline fn launch(
+  edit born: Particles<litter_size>,
+  breed: Breed,
+  outward: Points<litter_size>,
+  directions: [F32; litter_size],
+) {
+  motion = breed.motion
+  (aims, speeds) = (draws(born.id, breed, :aim), draws(born.id, breed, :speed))
+  for lane in 0..litter_size {
+    aim = heading(directions[lane] + scatter(aims[lane], motion.spread))
+    direction = outward.at(lane).quarter_turn() * aim.x - outward.at(lane) * aim.y
+    born.velocity.set(lane, direction * motion.speed.at(fraction_of(speeds[lane])))
   }
 }
 

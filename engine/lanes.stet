@@ -5,6 +5,10 @@ import ./geometry { Point }
 // A Point for each of n lanes.
 pub data Points<n> { x: [F32; n] = [0.0; n], y: [F32; n] = [0.0; n] }
 
+pub inline fn Points.filled(point: Point) -> Points<n> {
+  Points { x: [point.x; n], y: [point.y; n] }
+}
+
 pub inline fn Points.at(self, lane: Int) -> Point { Point(@x[lane], @y[lane]) }
 
 pub inline fn Points.set(edit self, lane: Int, point: Point) {

@@ -83,7 +83,7 @@ fn Rate.total_before(self, step: Int) -> i128 {
 }
 
 // How much of a step each of the particles from `first` on is there for, if it's due in that step.
-pub inline fn Rate.first_moves(self, step: Int, first: u32) -> [F32; litter_size] {
+pub simd fn Rate.first_moves(self, step: Int, first: u32) -> [F32; litter_size] {
   // How many particles' worth the step has to release before each one is due. The whole ones are
   // added up first, so that the rounding is the same whichever lane a particle gets.
   lead = @per_particle * first - @total_before(step)

@@ -97,7 +97,7 @@ pub spec fn Release.count_before(self, step: Int) -> Int {
   (@count * (step - @start)).ceil_div(@steps)
 }
 
-pub fn Release.due_before(self, step: Int) -> Size {
+pub inline fn Release.due_before(self, step: Int) -> Size {
   claim result == @count_before(step)
 
   elapsed = step - @start
