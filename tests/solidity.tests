@@ -1,6 +1,6 @@
 // Looks for particles that get into obstacles or through them. It works out where those are in 64
 // bits, from the effect's own settings, and so shares no geometry with the engine.
-import particles { Between, Effect, Emitter, Motion, Obstacle, Point, Shape }
+import particles { Between, Effect, Emitter, Keyframe, Motion, Obstacle, Point, Shape }
 import random { Rng }
 import ./dice { Dice }
 import ./helpers { box_between, compass, played }
@@ -76,16 +76,36 @@ test "a particle isn't pulled through the corner where two hairlines meet" {
   expect_caged(0, thickness: 0.000_1, bounce: 0, steps_per_frame: 1)
 }
 
-fn expect_caged(seed: u32, thickness: F32, bounce: u8, steps_per_frame: u8) {
-  var dice = Dice(seed, is_wild: false)
-  (inner, outer) = (F32(50.0), 50.0 + thickness)
-  sides: List<Shape> = [
+test "no particle is flung out of a cage by the fastest path" (seed: u32, along: i16, bounce: u8) {
+  far = Point(F32(along) * 30.0, [F32(-1e6), 1e6][seed % 2])
+  path = [Keyframe(0, Point {}), Keyframe(1, far)]
+  effect = Effect {
+    frame_count: 9,
+    frames_per_second: each(1.0, 1e6),
+    steps_per_frame: 1,
+    emitters: [Emitter { ..hail(seed, 100.0, 90.0), path, inherit: 1.0 }],
+    obstacles: cage(50.5).map(shape => Obstacle { shape, bounce: F32(bounce) / 255.0 }),
+  }
+
+  for track in tracks(effect) {
+    expect track.all(point => point.x.abs() <= 50.5 and point.y.abs() <= 50.5)
+  }
+}
+
+fn cage(outer: F32) -> List<Shape> {
+  inner = F32(50.0)
+  [
     :box(Point(-outer, -outer), Point(outer, -inner)),
     :box(Point(-outer, inner), Point(outer, outer)),
     :box(Point(-outer, -outer), Point(-inner, outer)),
     :box(Point(inner, -outer), Point(outer, outer)),
   ]
+}
 
+fn expect_caged(seed: u32, thickness: F32, bounce: u8, steps_per_frame: u8) {
+  var dice = Dice(seed, is_wild: false)
+  outer = 50.0 + thickness
+  sides = cage(outer)
   effect = Effect {
     ..dice.effect(),
     steps_per_frame,
