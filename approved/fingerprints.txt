@@ -298,3 +298,103 @@
 297 4ba92c8117596e42
 298 581f51cbfabd6bd7
 299 1f1d9e6e25172951
+300 22efc33b33095b7f
+301 e15c94c489099c9f
+302 3c9f767fcb64f2fb
+303 d8ac0e0c21247e13
+304 8dacac8d1fb7a2de
+305 08cef8624bfac370
+306 d5bf1d516c358a77
+307 030367a0b3038779
+308 5069b19efc367931
+309 03f580132c362be4
+310 5f8a951015487b5f
+311 fff3d55c09b37ae1
+312 c13339247af12f89
+313 57565b6c6059bb06
+314 aa60e8a555520bd1
+315 aa809f7c3fd045ae
+316 b2578e0f85aadeb2
+317 841e4d8ddeebb895
+318 3d6bd03cdec833ff
+319 611205488b8e12df
+320 a704ee93d54cb14b
+321 3f911c51ff1870a7
+322 0c4959d8862b422a
+323 dd5e194bbb8096c2
+324 267fd3b79cf6f735
+325 bf5321195d52fe78
+326 b02aa6736586d92b
+327 258b98f0dbd27102
+328 b629c9ab994e4536
+329 7ec6fbbf8635c7b6
+330 b20bf04f106eb085
+331 25d87bc9f6827588
+332 ba19ad804f15b7d3
+333 285aa3f3628ab90a
+334 8df1451980b8b30a
+335 9452d5fb2aa0e264
+336 dafac3da61f10576
+337 c1af66aa87e4387c
+338 5155e659d5c44afd
+339 9fe7476d7fec15b5
+340 735a9c1e33c5093a
+341 92f616a1fdf0f8b3
+342 c12d5156367d9500
+343 daab09f027f43ffa
+344 1b4bf3537a961c13
+345 1b5355862545613f
+346 9a8165f490940ccd
+347 5669c746378fb045
+348 c9ae3e169ccbc467
+349 6b220797e6d9f634
+350 080bda9f3b49f598
+351 f6b65d44ed195ea7
+352 8f6325af6f77a113
+353 3cb3f75f1069e23c
+354 7128bc8992d4f233
+355 56924629fff2d796
+356 978ca8ad64b8f17a
+357 7866f1ae92de867a
+358 2fc4a83ff01fcded
+359 98b1aa726c8d7002
+360 5aa65f06963ffa9b
+361 8895485cd7008c2c
+362 3aa092fa311237fc
+363 bfb92083fca3272a
+364 d649249ccd4c6b00
+365 09af0f7dd8de0770
+366 83afa55935febec6
+367 55c25e5daeda0063
+368 d3fde3f82ab67ac6
+369 c83a64d185146ae0
+370 f06e786982d8134c
+371 9c58a624cd0f3220
+372 3241ee71b2cece64
+373 77ff7b611110bac0
+374 2cdbe0c99d1cf630
+375 d8884cd995ce98ac
+376 3a3c1515464533ae
+377 a757a9a8a9199133
+378 5298840621e7d690
+379 9a92a6a002a8e6e6
+380 86d4777c6024a96e
+381 560be08332cda7d9
+382 216848498e2bee3d
+383 ab5c574156fa9cb5
+384 c2d5b51908385056
+385 e67883dd5b75abb8
+386 7a16ccfaf539d521
+387 aee88bebf47d9b1b
+388 bfabb6bba12511d9
+389 135985aad565c4fa
+390 8531d825e16066c3
+391 2d42eec3692edc8a
+392 a973783766d76e88
+393 9171c88a1abebbce
+394 4a7b001c0eb03ed6
+395 b7114f337e5b1c61
+396 20a3670c72157705
+397 27cc3ff97e3a1ea6
+398 e8806417b4d53eae
+399 c7c3ad9a31a70a7c

@@ -9,7 +9,9 @@ import particles {
   Shape, Swirl, Timeline,
 }
 
-pub const shot_count = 300
+// The shots from this one on have paths, aims and rates.
+pub const first_animated = 300
+pub const shot_count = 400
 
 // A hash of all that a caller can see of a shot.
 pub fn fingerprint(effect: Effect) -> Text {
@@ -37,7 +39,12 @@ fn with_bounds(hash: u64, bounds: Bounds?) -> u64 {
 
 pub fn shot(number: Int) -> Effect {
   var designer = Designer { rng: random.new(number) }
-  designer.effect()
+  var effect = designer.effect()
+  if number >= first_animated {
+    for edit emitter in effect.emitters { designer.animate(edit emitter, effect.frames_per_second) }
+  }
+
+  effect
 }
 
 type Designer { rng: Rng }
@@ -83,6 +90,16 @@ fn Designer.emitter(edit self, name: Str, seconds: F32) -> Emitter {
       look: @look(),
     }),
   }
+}
+
+fn Designer.animate(edit self, edit emitter: Emitter, frames_per_second: F32) {
+  emitter.path = @key_times(0).map(((frame, ease)) => Keyframe(frame, @point(150.0), ease))
+  emitter.inherit = @maybe(1.0)
+  emitter.aim = @key_times(0).map(((frame, ease)) => Keyframe(frame, @number(-900.0, 900.0), ease))
+  if @rng.below(3) == 0 { return }
+  emitter.rate =
+    @key_times(1).map(((frame, ease)) => Keyframe(frame, @maybe(9.0) * frames_per_second, ease))
+  emitter.duration = 0
 }
 
 fn Designer.motion(edit self, seconds: F32) -> Motion {
