@@ -35,18 +35,58 @@ fn main() {
 }
 ```
 
+## A sparkler
+An emitter can follow a `path`, turn by an `aim`, pour at a `rate`, and let its particles `inherit` some of the path's velocity. This one writes a Z, and then sputters out.
+
+```stet
+import studio/particles { Between, Color, Effect, Emitter, Keyframe, Look, Motion, Point, Timeline }
+
+fn main() {
+  sparkler = Emitter {
+    name: "sparkler",
+    count: 10_000,  // With a rate, this is the most that are ever due.
+    rate: [Keyframe(0, 0.0, :smooth), Keyframe(10, 900.0, :hold), Keyframe(70, 900.0), Keyframe(90, 0.0)],
+    path: [
+      Keyframe(10, Point(400.0, 200.0), :smooth),
+      Keyframe(30, Point(800.0, 200.0), :smooth),
+      Keyframe(50, Point(400.0, 500.0), :smooth),
+      Keyframe(70, Point(800.0, 500.0)),
+    ],
+    inherit: 0.1,
+    aim: [Keyframe(0, 0.0), Keyframe(90, 720.0)],
+    motion: Motion { spread: 240.0, speed: Between(5.0, 40.0), life: Between(1.5, 2.5), weight: 0.02 },
+    look: Look { colors: [Color(0xfff3c4)], size: Between(2.0, 4.0), end_scale: 0.0 },
+  }
+
+  var timeline = Timeline(Effect { frame_count: 150, emitters: [sparkler] })
+  for number in [20, 70, 100] {
+    frame = timeline.frame(number)
+    Console.print("{number}: {frame.layers[0].born} born, and {frame.particle_count()} shown")
+  }
+}
+```
+
+- Keys work as wind's do, and are in the effect's frames. Editing after a key never changes a frame before it, so you can rework the end of an approved shot.
+- Each particle takes its place, aim and inherited velocity from the moment when it's due, so a fast trail has no clumps. A hold's jump flings nothing and leaves no trail.
+- With a path, no particle is shown before that moment. It counts as born, and takes its room, from the start of that step.
+- A rate is in particles a second, and is added up from the emitter's start frame. Its `duration` has to be 0.
+
 ## What you define
 y points down, speeds are per second, and angles are degrees clockwise from up. The defaults suit pixels. [engine/effect.stet](engine/effect.stet) explains every setting.
 
 | Type | What it sets |
 |-|-|
 | `Effect` | Length, frame rate, shutter, gravity, keyframed wind and drag, and the particle limit (100,000 by default) |
-| `Emitter` | Where, when and how many, and their priority. Its name and seed pick the take, so renaming it changes its particles |
+| `Emitter` | Where, when and how many, and their priority. Its path, aim and rate can be keyframed. Its name and seed pick the take, so renaming it changes its particles |
 | `Motion` | Direction, speed, life, weight, drag and flutter |
 | `Look` | A palette, tints over a particle's life, size and spin |
 | `Burst` | What a particle turns into when it lands. Pieces can burst in turn |
 | `Swirl` | A whirl of air, with a keyframed center and speed |
 | `Obstacle` | A floor, a slanted wall, a box or a circle, with bounce and friction |
+
+Obstacles stand still, and stop any particle that's born in the open. Watch out for two things:
+- **Births behind a floor or a wall.** Such a particle is put on the surface as soon as it heads deeper, even if that takes it into another obstacle or through one. A path goes through obstacles freely, so it can make such births.
+- **A circle that only touches another obstacle.** Particles have no width, so they drain through the point of contact. A slight overlap seals the gap.
 
 ## What you get
 | Call | What it returns |
@@ -82,26 +122,31 @@ A checkpoint takes 25 to 42 bytes for each lane, so only eight fit in the last r
 
 bench/session.stet times an animator's session with a shot of 600 frames, twelve emitters and up to 250,000 particles. It jumps, asks for the bounds, plays, jumps 100 times and steps back 120 times. That takes about 1.7 s in all, and 315 MiB with the default budget.
 
-Two things are slower than those times suggest:
+bench/traced.stet plays a shot with a key on each of 10,000 frames, which takes about as long as with two keys.
+
+Three things are slower than those times suggest:
 - Each emitter and each burst takes a whole block, so one with only a few particles still costs about a microsecond a frame.
+- A birth with a path, an aim and a rate takes about 50 ns longer. With a rate, a checkpoint also keeps 8 more bytes for each lane.
 - Up to 32 obstacles are found one by one. Beyond that, neighbors in the list are tested together, so list those that stand together next to each other.
 
 ## What's proved
 These hold for every effect that's accepted, and every call that returns. The claims are in [particles.stet](particles.stet), unless another file is named.
-- **Any way to a frame.** Every frame of the effect can be asked for, and no other. It's bit for bit what playing straight from the start gives, whatever you asked for before and whatever the budget. A checkpoint is only ever one that was held before, or of the frame that was just played. Both sides of this proof use the engine's own steps, so it doesn't say that those are right, that a frame lists every live particle, or that a later version will give the same.
+- **Any way to a frame.** Every frame of the effect can be asked for, and no other. It's bit for bit what playing straight from the start gives, whatever you asked for before and whatever the budget. A checkpoint is only ever one that was held before, or of the frame that was just played. Both sides of this proof use the engine's own steps, so it doesn't say that those are right, that a frame lists every live particle that it should, or that a later version will give the same.
 - **Bounds.** A frame's bounds hold each of its particles at its full size, at both ends of its streak. The effect's bounds hold every particle of every frame, and are bit for bit the same whatever you asked for first. Edges are worked out in 32-bit floats. That each particle's numbers are finite and its size isn't negative, which this relies on, is only tested. So is that the bounds are no larger than they need be.
 - **The limit.** No frame has more particles than the limit, and nor does any step in between. At each step, every birth that's due is counted once, as born or as skipped. None is skipped while there's room, or for one of lower priority ([engine/arrivals.stet](engine/arrivals.stet)). That births take their turns in order of priority is checked at each step. How ties go is only tested.
 - **The counts.** In the layer of an emitter with no bursts, born plus skipped is exactly what its settings make due by that frame. With bursts it's at least that, and each step adds a burst's count for each landing that was recorded. That the right particles land and expire is only tested.
+- **Rates.** What a rate makes due is the integral of its keys, rounded up, until the count runs out. That never falls, doesn't grow while the keys hold the rate at 0, and up to a key doesn't depend on any later one ([engine/proofs/rate.stet](engine/proofs/rate.stet)). The proof and the engine use the same formulas for the integral and for turning a float into a whole number, so that those are right is only tested.
 - **Other emitters.** Take one emitter in two effects whose other emitters, order, length and limit may differ. While its layer has skipped nothing in either, the engine holds the same particles for it in both, bit for bit ([proved.stet](proved.stet)). Drawing those as a layer is only tested.
 - **The budget.** The checkpoints' sizes never add up to more than the budget ([engine/checkpoints.stet](engine/checkpoints.stet)). That each size covers its real memory is only tested.
 
 The proofs take it that a loop on several cores gives what it would on one.
 
 ## What's only tested
-- **The same tomorrow.** The 300 shots in [approved/](approved/shots.stet) use every setting. All their frames, bounds and counts have to match recorded fingerprints, with AVX2 and with AVX-512, and the first 40 without vectors too. The demo's and the session's are also recorded, and the demo's are checked on one core and on several. The 300 also matched as JavaScript and as Wasm, when those were run by hand. No processor but x86-64 has been tried.
+- **The same tomorrow.** The 400 shots in [approved/](approved/shots.stet) use every setting. All their frames, bounds and counts have to match recorded fingerprints, with AVX2 and with AVX-512, and 80 of them without vectors too. The demo's and the session's are also recorded, and the demo's are checked on one core and on several. The first 300, which have no animated emitter, also matched as JavaScript and as Wasm, when those were run by hand. No processor but x86-64 has been tried.
 - **Memory.** Each checkpoint's size is compared with what it asks of the heap, and with Stet's own estimate of how the allocator rounds that. That estimate leaves out a list's spare room, so the list of checkpoints and the live particles' pages are checked for that separately. The allocator may also hold on to freed memory, which added up to 10% of the budget when it was measured by hand.
 - **Obstacles.** Particles that are born in the open stay out of generated obstacles, and inside rooms made of walls, circles and boxes of any size, at any speed. Very long steps are stopped by the faces and corners that they're aimed at. Near misses fly on, and flush seams are smooth. These tests share no geometry with the engine.
 - **Motion and drawing.** Forces and bounces match cases that were worked out by hand. Whole frames agree bit for bit with a plain version that moves one particle at a time and tries every obstacle, though it shares the engine's faces, air and dynamics. Births, bursts and the limit agree with a model.
+- **Animated emitters.** Each particle's place, aim and inherited velocity, and the first frame that shows it, agree with a model that shares no code with the engine. A rate's count agrees with exact fractions, over billions of frames. An edit after a key leaves every earlier frame as it was, bit for bit. The plain version has animated emitters too, but shares the engine's eases and its adding up of a rate.
 - **Settings.** Good ones are accepted, bad ones are refused by name, and extreme ones give finite numbers. An effect is refused if a model says that its counts could overflow.
 
 Indexes and integer overflow are checked at run time where they aren't proved.
