@@ -150,7 +150,6 @@ fn totals_of(keys: [Keyframe<F32>], steps_per_frame: u8) -> List<i128> {
       area_at_ends(units(from.value), units(to.value), from.ease, steps)
     }
 
-    prove whole_stretch(keys, at, steps_per_frame) == (units(from.value) + units(end)) * steps
     totals.push(totals[at] + (units_of(from.value) + units_of(end)) * steps)
   }
 
@@ -165,9 +164,6 @@ fn total_at(keys: [Keyframe<F32>], totals: [i128], steps_per_frame: u8, step: In
 
   stretch = stretch_at(keys, step, steps_per_frame) else panic("a rate has a key")
   proof poured_splits(keys, stretch.keys_passed, steps_per_frame, step)
-  prove stretch.steps >= 1
-  prove poured_before_key(keys, stretch.keys_passed, steps_per_frame, step)
-    == area(units(stretch.from), units(stretch.to), stretch.ease, stretch.elapsed, stretch.steps)
   totals[stretch.keys_passed] + total_along(stretch)
 }
 

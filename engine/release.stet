@@ -165,12 +165,10 @@ pub proof fn counts_by_frame(release: Release, emitter: Emitter, effect: Effect,
       never_falls(emitter.rate, start, end, start, steps_per_frame, frames_per_second)
     }
 
-    unfold due_by(frame, emitter, effect)
     return
   }
 
   due = release.count_before(frame * steps_per_frame + 1)
-  prove range_list(0, due).count(nth => nth < due) == due
   prove range_list(due, emitter.count).count(nth => nth < due) == 0
   prove range_list(0, emitter.count).count(nth => nth < due) == due
   prove every nth in 0..emitter.count {
@@ -178,8 +176,6 @@ pub proof fn counts_by_frame(release: Release, emitter: Emitter, effect: Effect,
       == (nth * (emitter.duration * steps_per_frame) / emitter.count
         <= (frame - emitter.start_frame) * steps_per_frame)
   }
-
-  unfold due_by(frame, emitter, effect)
 }
 
 proof fn fraction_is_exact(nth: Int, spare: Int, count: Int, fraction: Int) {

@@ -158,11 +158,7 @@ pub proof fn zero_releases_nothing(
   prove every other in 0..keys.size + 1 {
     poured_before_key(keys, other, steps_per_frame, step)
       == poured_before_key(keys, other, steps_per_frame, later)
-  } by {
-    cases other == at + 1
   }
-
-  prove poured(keys, steps_per_frame, step) == poured(keys, steps_per_frame, later)
 }
 
 // What's due before a key doesn't depend on that key's ease, or on any later key.
@@ -237,10 +233,7 @@ proof fn area_never_falls(from: Int, to: Int, ease: Ease, x: Int, y: Int, whole:
   claim area(from, to, ease, x, whole) <= area(from, to, ease, y, whole)
 
   match ease {
-    :linear => {
-      prove 0 <= y * y - x * x <= 2 * (y - x) * whole
-      blend_never_falls(from, to, x, y, x * x, y * y, whole)
-    }
+    :linear => blend_never_falls(from, to, x, y, x * x, y * y, whole)
     :smooth => {
       smooth_gain_is_bounded(x, y, whole)
       blend_never_falls(
@@ -263,8 +256,6 @@ proof fn blend_never_falls(from: Int, to: Int, x: Int, y: Int, at_x: Int, at_y: 
   claim 2 * from * x + rounded_up((to - from) * at_x, scale)
     <= 2 * from * y + rounded_up((to - from) * at_y, scale)
 
-  prove from * (at_y - at_x) <= from * (2 * (y - x) * scale)
-  prove to * (at_y - at_x) >= 0
   prove (to - from) * at_x <= (to - from) * at_y + 2 * from * (y - x) * scale
 }
 
@@ -283,7 +274,7 @@ proof fn smooth_gain_rises(x: Int, y: Int, whole: Int) {
   require 0 <= x <= y <= whole
   claim (2 * whole - x) * (x * x * x) <= (2 * whole - y) * (y * y * y)
 
+  // The difference is a product of two terms that can't be negative.
   slope = (2 * whole - x - y) * (x * x + y * y) + 2 * whole * (x * y)
-  prove slope >= 0
   prove (2 * whole - y) * (y * y * y) - (2 * whole - x) * (x * x * x) == (y - x) * slope
 }
