@@ -126,7 +126,7 @@ bench/traced.stet plays a shot with a key on each of 10,000 frames, which takes 
 
 Three things are slower than those times suggest:
 - Each emitter and each burst takes a whole block, so one with only a few particles still costs about a microsecond a frame.
-- A birth with a path, an aim and a rate takes about 50 ns longer. With a rate, a checkpoint also keeps 8 more bytes for each lane.
+- A birth with a path, an aim and a rate takes about 30 ns longer. With a rate, a checkpoint also keeps 8 more bytes for each lane.
 - Up to 32 obstacles are found one by one. Beyond that, neighbors in the list are tested together, so list those that stand together next to each other.
 
 ## What's proved
