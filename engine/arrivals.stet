@@ -189,7 +189,12 @@ fn due_births(slots: [Slot], plan: Plan, kind: Kind, step: Int) -> Births {
   parents = kind.parents else panic("a plan links each burst to its parents")
   (start, end) = (start_of(slots, parents), start_of(slots, parents + 1))
   landings = slots[start..end].flat_map(slot => slot.page.landings)
-  prove landings.size == slots.sum(slot => landings_of(slot, kind.parents))
+  prove landings.size == slots.sum(slot => landings_of(slot, kind.parents)) by {
+    // Only the parents' pages have landings that count. Saying so saves a long search.
+    prove slots[..start].sum(slot => landings_of(slot, kind.parents)) == 0
+    prove slots[end..].sum(slot => landings_of(slot, kind.parents)) == 0
+    prove landings.size == slots[start..end].sum(slot => landings_of(slot, kind.parents))
+  }
 
   prove identical(landings, parents_of(slots, kind).flat_map(page => page.landings)) by {
     pages_are_together(slots, parents, start, end)
