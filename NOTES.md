@@ -1,7 +1,7 @@
 # Notes
 
 ## Open questions
-None.
+- Should rule 7 hold for curved paths too? The ticket doesn't lift it, so it does, and a curve never looks ahead to a later key. So the first stretch of a curved run is straight, and a corner is rounded after its key, by overshooting it. Turning before the key would let an edit change the stretch before it.
 
 ## Rules that must always hold
 1. A frame looks exactly the same whether I play, jump or rewind to it, today or tomorrow, with any memory budget.
@@ -10,9 +10,11 @@ None.
 4. Checkpoints never take more memory than my budget.
 5. Nothing is drawn outside the bounds that I'm given.
 6. No particle that's born in the open passes through an obstacle, however fast it goes.
-7. Editing a path, aim or rate after one of its keys never changes a frame before that key, bit for bit.
+7. Editing a path, aim or rate after one of its keys never changes a frame before that key, bit for bit, even if the path is curved.
 8. An effect with no path, aim, rate or inherit looks exactly as it did before there were any, and is no slower.
 9. A mend may change only shots in which a rule was broken, and these notes must say which. So far, those are shots with flush boxes, with a box that reaches over 6,250 from the origin, or with a particle that leaked at a joint or at great speed.
+10. A curved path goes through every key, with no corner between two curved stretches.
+11. An effect that doesn't use `curved` looks exactly as it did before there were curves, and is no slower.
 
 ## Other rules that a user would notice
 - The particle limit holds at every step, so births can be skipped at a peak between two frames. A skipped birth isn't made up later, and doesn't change the ones after it.
@@ -29,7 +31,10 @@ None.
 - A path's velocity on a key is that of the stretch which starts there. It's zero before the first key, from the last on, and through a hold.
 - A rate is added up from the emitter's start frame, and particle n is due when the total goes above n, until the count runs out. Born plus skipped is within one of the exact number, however long the shot, and a rate of 0 releases nothing.
 - A rate can't be negative or go with a duration other than 0, and an inherit is from 0 to 1. With no path, an inherit does nothing.
-- A path with a key on each of 10,000 frames plays about as fast as one with two.
+- `curved` bends a path's linear stretches, and nothing else. The velocity doesn't jump within a run of them, but may where the run starts or ends. A run's first stretch is straight, and so a lone one is.
+- A curve is never further from the straight path, at the same moment, than half the longer of its stretch and the one before, apart from rounding to 32 bits. Keys along a line at an even pace give that line and pace.
+- A linear stretch between two equal keys is curved too, so the path overshoots and comes back. A hold stops it dead.
+- A path with a key on each of 10,000 frames plays about as fast as one with two, curved or not.
 - Whether a particle will burst is settled at its birth. Any contact with an obstacle counts as landing, and pieces don't inherit its velocity.
 - Obstacles stand still, and a path goes through them freely.
 - A particle that's born inside a box or a circle is free to leave. One that's born behind a floor or a wall is put on its surface as soon as it heads deeper, even if that takes it into another obstacle or through one.
