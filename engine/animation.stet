@@ -1,4 +1,5 @@
 // What an emitter's keys give each of its particles, at the moment when that one is due.
+import ./curve { Curve }
 import ./effect { Emitter }
 import ./geometry { Point }
 import ./keyframes { Keyframe, stretch_at }
@@ -8,6 +9,9 @@ import ./stage { Stage }
 
 pub type Animation {
   path: List<Keyframe<Point>>,
+
+  // The curve that starts at each of the path's keys. This is empty unless the path is curved.
+  curves: List<Curve?>,
   inherit: F32,
   aim: List<Keyframe<F32>>,
   steps_per_frame: u8,
@@ -19,7 +23,8 @@ pub fn Animation.of(emitter: Emitter, stage: Stage) -> Animation? {
   Emitter { path, inherit, aim, .. } = emitter
   Stage { steps_per_frame, steps_per_second, .. } = stage
   if path.is_empty() and aim.is_empty() { return none }
-  Animation { path, inherit, aim, steps_per_frame, steps_per_second }
+  curves = List.filled_by(if emitter.curved { path.size } else { 0 }, at => Curve.of(path, at))
+  Animation { path, curves, inherit, aim, steps_per_frame, steps_per_second }
 }
 
 // Puts the rectangles of some particles that are due at a step on the path.
@@ -30,6 +35,14 @@ pub inline fn Animation.place(
   step: Int,
 ) {
   path = stretch_at(@path, step, @steps_per_frame) else return
+  if @curves.get(path.keys_passed - 1) is some(some(curve)) {
+    for lane in 0..litter_size {
+      middles.set(lane, curve.point(path.share(delay_of(born, lane))))
+    }
+
+    return
+  }
+
   (across, down) = (F64(path.to.x) - path.from.x, F64(path.to.y) - path.from.y)
   for lane in 0..litter_size {
     share = path.share(delay_of(born, lane))
@@ -41,6 +54,16 @@ pub inline fn Animation.place(
 pub inline fn Animation.fling(self, edit born: Particles<litter_size>, step: Int) {
   if @inherit == 0.0 { return }
   path = stretch_at(@path, step, @steps_per_frame) else return
+  if @curves.get(path.keys_passed - 1) is some(some(curve)) {
+    scale = F64(@inherit) * @steps_per_second / F64(path.steps)
+    for lane in 0..litter_size {
+      inherited = curve.velocity(path.share(delay_of(born, lane)), scale)
+      born.velocity.set(lane, born.velocity.at(lane) + inherited)
+    }
+
+    return
+  }
+
   way = (path.to - path.from) * @inherit
   for lane in 0..litter_size {
     per_second = F32(path.pace(delay_of(born, lane)) * @steps_per_second)

@@ -85,6 +85,11 @@ pub data Emitter {
   // moment when it's due, and isn't shown before then. A path goes through obstacles freely.
   path: List<Keyframe<Point>> = [],
 
+  // Rounds off the path's corners. Each linear stretch that follows another becomes a curve, which
+  // leaves its key at the velocity that the path arrived with. The path is still at every key on
+  // its frame.
+  curved: Bool = false,
+
   // The share of the path's velocity that's added to a particle's launch, from 0 to 1. On a key,
   // that's the velocity of the stretch which starts there. A hold has none.
   inherit: F32 = 0.0,
