@@ -37,7 +37,7 @@ pub inline fn Animation.place(
   path = stretch_at(@path, step, @steps_per_frame) else return
   if @curves.get(path.keys_passed - 1) is some(some(curve)) {
     for lane in 0..litter_size {
-      middles.set(lane, curve.point(path.share(delay_of(born, lane))))
+      middles.set(lane, curve.point(path.progress(delay_of(born, lane))))
     }
 
     return
@@ -57,7 +57,7 @@ pub inline fn Animation.fling(self, edit born: Particles<litter_size>, step: Int
   if @curves.get(path.keys_passed - 1) is some(some(curve)) {
     scale = F64(@inherit) * @steps_per_second / F64(path.steps)
     for lane in 0..litter_size {
-      inherited = curve.velocity(path.share(delay_of(born, lane)), scale)
+      inherited = curve.velocity(path.progress(delay_of(born, lane)), scale)
       born.velocity.set(lane, born.velocity.at(lane) + inherited)
     }
 

@@ -65,9 +65,12 @@ pub fn stretch_at<T: Plain>(keys: [Keyframe<T>], step: Int, steps_per_frame: u8)
   Stretch { keys_passed, from: from.value, to: to.value, ease: from.ease, elapsed, steps }
 }
 
-// How much of the way the value has gone, when `delay` of the step is over.
+// How much of the stretch's time is over, when `delay` of the step is.
+pub inline fn Stretch.progress(self, delay: F64) -> F64 { (F64(@elapsed) + delay) / F64(@steps) }
+
+// How much of the way the value has gone by then.
 pub inline fn Stretch.share(self, delay: F64) -> F64 {
-  progress = (F64(@elapsed) + delay) / F64(@steps)
+  progress = @progress(delay)
   match @ease {
     :linear => progress
     :smooth => progress * progress * (3.0 - 2.0 * progress)
@@ -77,7 +80,7 @@ pub inline fn Stretch.share(self, delay: F64) -> F64 {
 
 // How fast that share is growing, per step.
 pub inline fn Stretch.pace(self, delay: F64) -> F64 {
-  progress = (F64(@elapsed) + delay) / F64(@steps)
+  progress = @progress(delay)
   match @ease {
     :linear => 1.0 / F64(@steps)
     :smooth => 6.0 * progress * (1.0 - progress) / F64(@steps)
