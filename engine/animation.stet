@@ -43,9 +43,12 @@ pub inline fn Animation.place(
     return
   }
 
+  // As one loop, these two wouldn't use vectors.
+  var shares = [0.0; litter_size]
+  for lane in 0..litter_size { shares[lane] = path.share(delay_of(born, lane)) }
+
   (across, down) = (F64(path.to.x) - path.from.x, F64(path.to.y) - path.from.y)
-  for lane in 0..litter_size {
-    share = path.share(delay_of(born, lane))
+  for lane, share in shares {
     middles.set(lane, Point(F32(path.from.x + across * share), F32(path.from.y + down * share)))
   }
 }
