@@ -4,6 +4,7 @@ import splitmix
 import ../tests/helpers { plain_bounds }
 import ./air { Air }
 import ./chance { Between, child_id, fraction_of, lane_stream_step, scrambled }
+import ./curve { Curve }
 import ./dynamics { Dynamics }
 import ./effect { Effect, Emitter }
 import ./frame { Frame, Layer, Particle }
@@ -242,6 +243,11 @@ fn emitted(effect: Effect, kind: Kind, step: Int, earlier: Int) -> List<Mote> {
       middle.y = F32(from.y + (F64(to.y) - from.y) * share)
       pace = F32(path.pace(delay) * effect.steps_per_second())
       if emitter.inherit > 0.0 { inherited = (to - from) * emitter.inherit * pace }
+      if emitter.curved and Curve.of(emitter.path, path.keys_passed - 1) is some(curve) {
+        middle = curve.point(share)
+        scale = F64(emitter.inherit) * effect.steps_per_second() / F64(path.steps)
+        if emitter.inherit > 0.0 { inherited = curve.velocity(share, scale) }
+      }
     }
 
     if stretch_at(emitter.aim, step, effect.steps_per_frame) is some(aim) {

@@ -21,6 +21,50 @@ fn value_and_slope(keys: [Keyframe<F32>], moment: F64) -> (F64, F64) {
   (from.value + rise * share, rise * slope / frames)
 }
 
+data Pair { x: F64 = 0.0, y: F64 = 0.0 }
+
+Pair is vector
+
+fn Pair.length(self) -> F64 { @x.hypot(@y) }
+
+// The velocity and the frames of a straight stretch, if a linear one starts at that key.
+fn straight(path: [Keyframe<Point>], at: Int) -> (Pair, F64)? {
+  if not (0 <= at < path.size - 1) or path[at].ease != :linear { return none }
+  (from, to, frames) =
+    (path[at].value, path[at + 1].value, F64(path[at + 1].frame - path[at].frame))
+  (Pair { x: F64(to.x) - from.x, y: F64(to.y) - from.y } / frames, frames)
+}
+
+// The velocity at the end of a linear stretch, on a curved path.
+fn final_velocity(path: [Keyframe<Point>], at: Int) -> Pair? {
+  (mean, frames) = try straight(path, at)
+  (earlier, earlier_frames) = straight(path, at - 1) else return mean
+
+  // On a parabola, a stretch has its mean velocity halfway through.
+  acceleration = (mean - earlier) / (earlier_frames / 2.0 + frames / 2.0)
+  gain = acceleration * (frames / 2.0)
+  if gain.length() <= mean.length() {
+    mean + gain
+  } else {
+    mean + gain / gain.length() * mean.length()
+  }
+}
+
+// What curving adds to a path's place and velocity at a moment, by Hermite's cubics.
+fn swerve(path: [Keyframe<Point>], moment: F64) -> (Pair, Pair)? {
+  at = try path.find_last_where(key => F64(key.frame) <= moment)
+  ((mean, frames), (earlier, earlier_frames)) = (try straight(path, at), try straight(path, at - 1))
+  (first, last) = ((try final_velocity(path, at - 1)) - mean, (try final_velocity(path, at)) - mean)
+  longest = max(mean.length() * frames, earlier.length() * earlier_frames)
+  turn = if longest > 0.0 { min(frames, 2.0 * longest / first.length()) } else { frames }
+  elapsed = moment - F64(path[at].frame)
+  (s, t) = (min(elapsed / turn, 1.0), elapsed / frames)
+  (
+    first * turn * (s * s * s - 2.0 * s * s + s) + last * frames * (t * t * t - t * t),
+    first * (3.0 * s * s - 4.0 * s + 1.0) + last * (3.0 * t * t - 2.0 * t),
+  )
+}
+
 // The particles that a rate releases in some of one frame, by Gauss's rule for a cubic.
 fn released(rate: [Keyframe<F32>], frame: Int, length: F64) -> F64 {
   [-1.0, 1.0]
@@ -62,11 +106,13 @@ fn place(emitter: Emitter, moment: F64, frame: Int) -> Point {
   path = if emitter.path.is_empty() { [Keyframe(0, emitter.position)] } else { copy emitter.path }
   (x, across) = value_and_slope(path.map(key => Keyframe(key.frame, key.value.x, key.ease)), moment)
   (y, down) = value_and_slope(path.map(key => Keyframe(key.frame, key.value.y, key.ease)), moment)
+  (aside, extra) =
+    (if emitter.curved { swerve(path, moment) } else { none }) else (Pair {}, Pair {})
   angle = (emitter.motion.direction + value_and_slope(emitter.aim, moment).0).to_radians()
   flown = max(F64(frame) - moment, 0.0)
   Point(
-    F32(x + (angle.sin() + across * emitter.inherit) * flown),
-    F32(y + (down * emitter.inherit - angle.cos()) * flown),
+    F32(x + aside.x + (angle.sin() + (across + extra.x) * emitter.inherit) * flown),
+    F32(y + aside.y + ((down + extra.y) * emitter.inherit - angle.cos()) * flown),
   )
 }
 

@@ -68,11 +68,26 @@ fn Dice.key_times(edit self) -> List<(u32, Ease)> {
   })
 }
 
+// Most of its stretches are linear, so that it has runs of them, and their timing is uneven.
+pub fn Dice.handwriting(edit self) -> List<Keyframe<Point>> {
+  var frame = @rng.below(4), place = Point {}
+  List.filled_by(@rng.below(9), _ => {
+    if @rng.below(6) > 0 { place = @point(100.0) }
+    key = Keyframe(
+      u32(frame),
+      place,
+      if @rng.below(4) > 0 { :linear } else { Ease.all[@rng.below(3)] },
+    )
+    frame += [1, 2, 5, 14][@rng.below(4)]
+    key
+  })
+}
+
 pub fn Dice.animated(edit self, emitter: Emitter) -> Emitter {
   if not @is_animated { return emitter }
   rate =
     @key_times().map(((frame, ease)) => Keyframe(frame, @number(4.0 * F32(emitter.count)), ease))
-  Emitter {
+  keyed = Emitter {
     ..emitter,
     duration: if rate.is_empty() { emitter.duration } else { 0 },
     rate,
@@ -80,6 +95,8 @@ pub fn Dice.animated(edit self, emitter: Emitter) -> Emitter {
     inherit: @number(1.0, 1.0),
     aim: @key_times().map(((frame, ease)) => Keyframe(frame, @signed(720.0), ease)),
   }
+
+  if @rng.below(2) == 0 { keyed } else { Emitter { ..keyed, path: @handwriting(), curved: true } }
 }
 
 pub fn Dice.emitter(edit self, name: Str) -> Emitter {
