@@ -1,4 +1,5 @@
-import particles { Between, Ease, Emitter, Keyframe, Motion, Point }
+import particles { Between, Ease, Effect, Emitter, Keyframe, Motion, Point }
+import ./dice { Dice }
 import ./helpers { dots, expect_places, frame_at, is_near, played, weightless }
 
 // Particle n is due at frame n / 10.
@@ -103,4 +104,56 @@ test "with no path, curved does nothing" {
 
   expect played(weightless(cannon)).map(frame => frame.fingerprint())
     == played(weightless(Emitter { ..cannon, curved: false })).map(frame => frame.fingerprint())
+}
+
+test "reworking what follows a key changes no earlier frame" {
+  approved = Emitter { ..pen, path: circle(), inherit: 0.4 }
+  var reworked = copy approved
+  match each(0..4) {
+    0 => reworked.path[11].value = Point(-900.0, 40.0)
+    1 => reworked.path[11].frame = 21
+    2 => reworked.path[10].ease = :hold
+    else => reworked.path.truncate(11)
+  }
+
+  (before, after) = (played(weightless(approved)), played(weightless(reworked)))
+  expect after[..20] == before[..20] and after[23] != before[23]
+}
+
+// The rest ask only what any curve has to do, and know nothing of which one this is.
+
+test "handwriting goes through every key, and doesn't swing wide" (seed: u32) {
+  var dice = Dice(seed, is_wild: false)
+  path = dice.handwriting().filter(it => it.frame < 60)
+  wand = Emitter { ..pen, path }
+  (curved, straight) = (places(wand), straight_places(wand))
+  lengths =
+    List.filled_by(max(path.size - 1, 0), at => (path[at + 1].value - path[at].value).length())
+  for it in path { expect curved[it.frame * 10] == it.value }
+  for at in 0..lengths.size {
+    longest = lengths[max(at - 1, 0)..min(at + 2, lengths.size)].max() else 0.0
+    for nth in path[at].frame * 10..path[at + 1].frame * 10 {
+      expect is_near(curved[nth], straight[nth], longest / 2.0)
+    }
+  }
+}
+
+// The velocities that are inherited at each thousandth of a frame, from the frame before to the
+// next.
+fn velocities_around(path: [Keyframe<Point>], frame: u32) -> List<Point> {
+  wand = Emitter { ..pen, count: 2_000, start_frame: frame - 1, duration: 2, path, inherit: 1.0 }
+  effect = Effect { ..weightless(wand), frame_count: frame + 3, shutter: 1.0 }
+  frame_at(effect, frame + 2).layers[0].particles.map(it => it.position - it.streak_from)
+}
+
+test "handwriting has no corner between two linear stretches" (seed: u32, choice: u8) {
+  var dice = Dice(seed, is_wild: false)
+  path = dice.handwriting()
+  if path.size < 3 { return }
+  at = 1 + choice % (path.size - 2)
+  if path[at - 1].ease != :linear or path[at].ease != :linear { return }
+
+  // Particle 1,000 is due on the key. A jump would dwarf the change just before it.
+  velocities = velocities_around(path, path[at].frame)
+  expect widest_gap(velocities[999..=1000]) <= 2.0 * widest_gap(velocities[998..=999]) + 0.001
 }

@@ -79,11 +79,24 @@ test "a particle isn't pulled through the corner where two hairlines meet" {
 test "no particle is flung out of a cage by the fastest path" (seed: u32, along: i16, bounce: u8) {
   far = Point(F32(along) * 30.0, [F32(-1e6), 1e6][seed % 2])
   path = [Keyframe(0, Point {}), Keyframe(1, far)]
+  expect_caged_wand(Emitter { ..hail(seed, 100.0, 90.0), path, inherit: 1.0 }, bounce)
+}
+
+test "no particle is flung out of a cage by the fastest curve" (seed: u32, along: i16, bounce: u8) {
+  far = Point(F32(along) * 30.0, [F32(-1e6), 1e6][seed % 2])
+
+  // It comes to the middle of the cage on frame 2, where they're all born, at two million a frame.
+  path = [Keyframe(0, far), Keyframe(1, -far), Keyframe(2, Point {}), Keyframe(3, -far)]
+  wand = Emitter { ..hail(seed, 100.0, 90.0), start_frame: 2, path, curved: true, inherit: 1.0 }
+  expect_caged_wand(wand, bounce)
+}
+
+fn expect_caged_wand(wand: Emitter, bounce: u8) {
   effect = Effect {
     frame_count: 9,
     frames_per_second: each(1.0, 1e6),
     steps_per_frame: 1,
-    emitters: [Emitter { ..hail(seed, 100.0, 90.0), path, inherit: 1.0 }],
+    emitters: [wand],
     obstacles: cage(50.5).map(shape => Obstacle { shape, bounce: F32(bounce) / 255.0 }),
   }
 
