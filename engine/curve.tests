@@ -50,14 +50,21 @@ test "a curve goes from its key to the next" (seed: u32) {
 }
 
 test "a curve leaves a key at the velocity that the path arrived with" (seed: u32) {
-  (keys, at) = (uneven_keys(seed), each(1..6))
+  expect_no_corner(uneven_keys(seed), each(1..6))
+}
 
-  // Both are in lengths per this stretch.
+test "so does one whose velocity is too small for an F32" {
+  expect_no_corner(uneven_keys(2_373_906_642), each(1..6))
+}
+
+fn expect_no_corner(keys: [Keyframe<Point>], at: Int) {
+  // Both are in lengths per this stretch, and are scaled up so that the slowest doesn't underflow.
+  scale = F64(1 << 40)
   ratio = F64(keys[at + 1].frame - keys[at].frame) / F64(keys[at].frame - keys[at - 1].frame)
-  arriving = Curve.of(keys, at - 1).map(curve => curve.velocity(1.0, ratio))
-    else (keys[at].value - keys[at - 1].value) * F32(ratio)
-  expect distance(curve_at(keys, at).velocity(0.0, 1.0), arriving)
-    <= 1e-6 * distance(arriving, Point {}) + 1e-15 * longest(keys, at)
+  arriving = Curve.of(keys, at - 1).map(curve => curve.velocity(1.0, ratio * scale))
+    else (keys[at].value - keys[at - 1].value) * F32(ratio * scale)
+  expect distance(curve_at(keys, at).velocity(0.0, scale), arriving)
+    <= 1e-6 * distance(arriving, Point {}) + 1e-15 * longest(keys, at) * scale
 }
 
 test "a curve's velocity is the rate at which its place changes, and has no jump" (seed: u32) {
