@@ -147,13 +147,22 @@ fn velocities_around(path: [Keyframe<Point>], frame: u32) -> List<Point> {
 }
 
 test "handwriting has no corner between two linear stretches" (seed: u32, choice: u8) {
+  expect_no_corner(seed, choice)
+}
+
+test "a swerve that ends a moment before a key makes no corner" {
+  expect_no_corner(337_409_615, 121)
+}
+
+fn expect_no_corner(seed: u32, choice: u8) {
   var dice = Dice(seed, is_wild: false)
   path = dice.handwriting()
   if path.size < 3 { return }
   at = 1 + choice % (path.size - 2)
   if path[at - 1].ease != :linear or path[at].ease != :linear { return }
 
-  // Particle 1,000 is due on the key. A jump would dwarf the change just before it.
+  // Particle 1,000 is due on the key. A jump would dwarf the changes on either side of it.
   velocities = velocities_around(path, path[at].frame)
-  expect widest_gap(velocities[999..=1000]) <= 2.0 * widest_gap(velocities[998..=999]) + 0.001
+  beside = max(widest_gap(velocities[998..=999]), widest_gap(velocities[1000..=1001]))
+  expect widest_gap(velocities[999..=1000]) <= 2.0 * beside + 0.001
 }
