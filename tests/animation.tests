@@ -184,3 +184,21 @@ test "an edit after a key never changes a frame before it" (
     expect after[number].fingerprint() == before[number].fingerprint()
   }
 }
+
+// Few of those effects show a particle from the curve just before the key.
+test "an edit after a key never changes a curve before it" (seed: u32, choice: u8) {
+  var dice = Dice(seed, is_wild: false)
+  wand = Emitter {
+    ..dots,
+    count: 300,
+    duration: 99,
+    path: dice.handwriting(),
+    curved: true,
+    inherit: 0.4,
+  }
+
+  frame = key_frame(wand.path, choice) else return
+  edited = Emitter { ..wand, path: reworked(wand.path, frame, dice.handwriting()) }
+  (before, after) = (played(weightless(wand)), played(weightless(edited)))
+  expect after.first_items(frame) == before.first_items(frame)
+}
