@@ -1,5 +1,7 @@
 // Rounds off a path's corners. Editing after a key must never change a frame before it, so unlike
 // the usual splines, this one never looks past the key that it's heading for.
+part proofs/curve
+
 import ./geometry { Point }
 import ./keyframes { Keyframe }
 
