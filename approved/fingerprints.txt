@@ -398,3 +398,103 @@
 397 27cc3ff97e3a1ea6
 398 e8806417b4d53eae
 399 c7c3ad9a31a70a7c
+400 54f95ca5328e441e
+401 f2b219edb85a3db1
+402 8959c26740af2fc5
+403 fb9e85b16ebb2c56
+404 48948d4fd95bed8a
+405 ca46a28edc6dd059
+406 4115a91ed99a6867
+407 cee7c9f5293b3a2b
+408 e22c79b3fad6329f
+409 6b70193aab525ffd
+410 cde6c6aa5da36247
+411 0ceebbe4af226a51
+412 8df5da120a9781b7
+413 de52a4454a2178eb
+414 e8118d8089edaa33
+415 7ed2ea18b07439a5
+416 82d298fa7e221359
+417 cb8ffe5f0abca3a7
+418 4f0ba5aaa65f925e
+419 bb7198c85ecbf001
+420 5f7bfc9b00844403
+421 3079db76f9f4c35b
+422 84e7f1ab657c97b8
+423 276fdb997230bbaa
+424 401f4e45e6545ef1
+425 7f4c93cae12f837a
+426 f7041078f06621ec
+427 7926ac367ce48373
+428 0cb4a98a08a56efb
+429 3d502573ecac8a1e
+430 d56e7355b85b4728
+431 e240d447fa57b2d6
+432 3a26e355c4c350a5
+433 32deec69f7d8a2dc
+434 216f73aa8dddf85f
+435 db37bdc2644e321b
+436 ab6e32a517d63c8e
+437 a8c3b37ade5ef045
+438 2c1b5561da623fa8
+439 36a75a42c1296e0e
+440 a7a7f1bcbf537da1
+441 eaa8a915777cefd9
+442 d2bdab1ac474ca74
+443 c96fd8ca2ba65397
+444 0d09512dde54b8da
+445 d75511395d08977a
+446 ed16d973a7ef8ee4
+447 55fe19b41fcf8ffe
+448 87491d95dc3a8545
+449 dd310e4cb90762f3
+450 35d34473e5476aca
+451 67d857dc0e392c05
+452 b811023d2d43ba8f
+453 951ab14469dd242c
+454 4291c0ccdf10ffa8
+455 a5b30f73cebcbb10
+456 d871e82f329494ab
+457 9d983f3cb939e5f5
+458 8c8877a6c13c4430
+459 628198db91b95004
+460 6a8f59126019a3c6
+461 2b507abfb65024f1
+462 6869346adbefe018
+463 0000000000000000
+464 d1a9b6b23f8cee23
+465 87d60c7d4742c0c0
+466 4bb8b94484f49c52
+467 0000000000000000
+468 6b9d53cb9c3ed60d
+469 0a6c00f4825cbc88
+470 cbb228976b966a1f
+471 4f6c864d6d1742d8
+472 5daa444c83bdc772
+473 efb826b3c9110e18
+474 cf36b011f3833be4
+475 22e6e181b668491a
+476 72ded74750d05dd0
+477 782c48aa8f6cf18f
+478 7588a596ebe3510b
+479 30a3b2b2da63394a
+480 9531683cc18e2ce0
+481 39938238fa1aab85
+482 c4aac04c7d3bd7c2
+483 3c51cad70212733b
+484 834b0eed4f1e6efd
+485 7171cd750bb8b5af
+486 6df7fdfd4b8eb2f4
+487 89f13437db910327
+488 354ffba16113e8bc
+489 b9b9fc9e27370244
+490 6592c8554374c788
+491 327d489b4bde5dbc
+492 48905ccbb3d056d0
+493 3d1f1482a518e45c
+494 1ab419375825e51b
+495 2f5c1030d08141fc
+496 dc2e1e9bba4a4fae
+497 2398053025148e9f
+498 ca2a4e14373a0d9d
+499 de39d9bbda153654

@@ -11,7 +11,10 @@ import particles {
 
 // The shots from this one on have paths, aims and rates.
 pub const first_animated = 300
-pub const shot_count = 400
+
+// From this one on, their paths are curved.
+pub const first_curved = 400
+pub const shot_count = 500
 
 // A hash of all that a caller can see of a shot.
 pub fn fingerprint(effect: Effect) -> Text {
@@ -42,6 +45,10 @@ pub fn shot(number: Int) -> Effect {
   var effect = designer.effect()
   if number >= first_animated {
     for edit emitter in effect.emitters { designer.animate(edit emitter, effect.frames_per_second) }
+  }
+
+  if number >= first_curved {
+    for edit emitter in effect.emitters { designer.curve(edit emitter) }
   }
 
   effect
@@ -100,6 +107,17 @@ fn Designer.animate(edit self, edit emitter: Emitter, frames_per_second: F32) {
   emitter.rate =
     @key_times(1).map(((frame, ease)) => Keyframe(frame, @maybe(9.0) * frames_per_second, ease))
   emitter.duration = 0
+}
+
+fn Designer.curve(edit self, edit emitter: Emitter) {
+  var frame = @rng.below(4)
+  emitter.curved = true
+  emitter.path = List.filled_by(3 + @rng.below(8), _ => {
+    ease = if @rng.below(6) > 0 { :linear } else { @one_of<Ease>([:smooth, :hold]) }
+    key = Keyframe(u32(frame), @point(150.0), ease)
+    frame += @one_of([1, 2, 3, 5, 15])
+    key
+  })
 }
 
 fn Designer.motion(edit self, seconds: F32) -> Motion {
