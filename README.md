@@ -71,6 +71,45 @@ fn main() {
 - With a path, no particle is shown before that moment. It counts as born, and takes its room, from the start of that step.
 - A rate is in particles a second, and is added up from the emitter's start frame. Its `duration` has to be 0.
 
+## Handwriting
+With `curved`, a path's linear stretches become curves. It's still at each key on that key's frame, but its velocity doesn't jump there, so a few keys make a loop, and inherited sparks leave no gaps.
+
+```stet
+import studio/particles { Effect, Emitter, Keyframe, Point, Timeline }
+
+fn main() {
+  pen = Emitter {
+    name: "pen",
+    count: 2_000,
+    duration: 40,
+    path: [
+      Keyframe(0, Point(400.0, 500.0)),
+      Keyframe(8, Point(520.0, 440.0)),
+      Keyframe(16, Point(580.0, 260.0)),
+      Keyframe(24, Point(500.0, 260.0)),
+      Keyframe(32, Point(560.0, 440.0)),
+      Keyframe(40, Point(680.0, 500.0)),
+    ],
+    curved: true,
+    inherit: 0.4,
+  }
+
+  var timeline = Timeline(Effect { frame_count: 90, emitters: [pen] })
+  Console.print("{timeline.frame(20).particle_count()} sparks at the top of the loop")
+}
+```
+
+Editing after a key still never changes a frame before it. So unlike most splines, this one doesn't look ahead:
+- **A corner is rounded after its key.** The path overshoots a sharp turn, or a pause between two equal keys, and comes back. To stop dead, use a hold.
+- **The first of a run of linear stretches is straight,** as a lone one is. To bend it too, put a key before it, and start the emitter after that.
+- Smooth and hold stretches stay as they are, and the velocity may jump where a run starts or ends.
+
+The curve is a cubic Hermite spline. Each stretch leaves its key at the velocity that the path arrived with, and reaches the next at the velocity of a parabola through that key and the two before it. The acceleration can jump, so flung sparks may trace scallops. Two limits keep the curve from swinging wide:
+- The velocity that it arrives with differs from the straight stretch's by no more than that stretch's speed.
+- If the velocity that it leaves with differs by enough to go twice the longer of this stretch and the one before, it sheds that difference in the time which that would take, and not over the whole stretch.
+
+So it's never further from where the straight path would be than 4/9 of that longer length, apart from rounding to 32 bits.
+
 ## What you define
 y points down, speeds are per second, and angles are degrees clockwise from up. The defaults suit pixels. [engine/effect.stet](engine/effect.stet) explains every setting.
 
@@ -85,7 +124,7 @@ y points down, speeds are per second, and angles are degrees clockwise from up. 
 | `Obstacle` | A floor, a slanted wall, a box or a circle, with bounce and friction |
 
 Obstacles stand still, and stop any particle that's born in the open. Watch out for two things:
-- **Births behind a floor or a wall.** Such a particle is put on the surface as soon as it heads deeper, even if that takes it into another obstacle or through one. A path goes through obstacles freely, so it can make such births.
+- **Births behind a floor or a wall.** Such a particle is put on the surface as soon as it heads deeper, even if that takes it into another obstacle or through one. A path goes through obstacles freely, so it can make such births. A curved one can dip behind a floor even if no key does.
 - **A circle that only touches another obstacle.** Particles have no width, so they drain through the point of contact. A slight overlap seals the gap.
 
 ## What you get
@@ -122,7 +161,7 @@ A checkpoint takes 25 to 42 bytes for each lane, so only eight fit in the last r
 
 bench/session.stet times an animator's session with a shot of 600 frames, twelve emitters and up to 250,000 particles. It jumps, asks for the bounds, plays, jumps 100 times and steps back 120 times. That takes about 1.7 s in all, and 315 MiB with the default budget.
 
-bench/traced.stet plays a shot with a key on each of 10,000 frames, which takes about as long as with two keys.
+bench/traced.stet plays a shot with a key on each of 10,000 frames, which takes about as long as with two keys, curved or not.
 
 Three things are slower than those times suggest:
 - Each emitter and each burst takes a whole block, so one with only a few particles still costs about a microsecond a frame.
@@ -136,17 +175,19 @@ These hold for every effect that's accepted, and every call that returns. The cl
 - **The limit.** No frame has more particles than the limit, and nor does any step in between. At each step, every birth that's due is counted once, as born or as skipped. None is skipped while there's room, or for one of lower priority ([engine/arrivals.stet](engine/arrivals.stet)). That births take their turns in order of priority is checked at each step. How ties go is only tested.
 - **The counts.** In the layer of an emitter with no bursts, born plus skipped is exactly what its settings make due by that frame. With bursts it's at least that, and each step adds a burst's count for each landing that was recorded. That the right particles land and expire is only tested.
 - **Rates.** What a rate makes due is the integral of its keys, rounded up, until the count runs out. That never falls, doesn't grow while the keys hold the rate at 0, and up to a key doesn't depend on any later one ([engine/proofs/rate.stet](engine/proofs/rate.stet)). The proof and the engine use the same formulas for the integral and for turning a float into a whole number, so that those are right is only tested.
+- **Curves.** A curve is worked out for each linear stretch that follows another, and for no other stretch. Up to a key, the curves don't depend on its ease or on any later key ([engine/proofs/curve.stet](engine/proofs/curve.stet)). Their shape, and that each birth uses the right one, are only tested.
 - **Other emitters.** Take one emitter in two effects whose other emitters, order, length and limit may differ. While its layer has skipped nothing in either, the engine holds the same particles for it in both, bit for bit ([proved.stet](proved.stet)). Drawing those as a layer is only tested.
 - **The budget.** The checkpoints' sizes never add up to more than the budget ([engine/checkpoints.stet](engine/checkpoints.stet)). That each size covers its real memory is only tested.
 
 The proofs take it that a loop on several cores gives what it would on one.
 
 ## What's only tested
-- **The same tomorrow.** The 400 shots in [approved/](approved/shots.stet) use every setting. All their frames, bounds and counts have to match recorded fingerprints, with AVX2 and with AVX-512, and 80 of them without vectors too. The demo's and the session's are also recorded, and the demo's are checked on one core and on several. The first 300, which have no animated emitter, also matched as JavaScript and as Wasm, when those were run by hand. No processor but x86-64 has been tried.
+- **The same tomorrow.** The 500 shots in [approved/](approved/shots.stet) use every setting. All their frames, bounds and counts have to match recorded fingerprints, with AVX2 and with AVX-512, and 120 of them without vectors too. The demo's and the session's are also recorded, and the demo's are checked on one core and on several. The first 300, which have no animated emitter, also matched as JavaScript and as Wasm, when those were run by hand. No processor but x86-64 has been tried.
 - **Memory.** Each checkpoint's size is compared with what it asks of the heap, and with Stet's own estimate of how the allocator rounds that. That estimate leaves out a list's spare room, so the list of checkpoints and the live particles' pages are checked for that separately. The allocator may also hold on to freed memory, which added up to 10% of the budget when it was measured by hand.
 - **Obstacles.** Particles that are born in the open stay out of generated obstacles, and inside rooms made of walls, circles and boxes of any size, at any speed. Very long steps are stopped by the faces and corners that they're aimed at. Near misses fly on, and flush seams are smooth. These tests share no geometry with the engine.
 - **Motion and drawing.** Forces and bounces match cases that were worked out by hand. Whole frames agree bit for bit with a plain version that moves one particle at a time and tries every obstacle, though it shares the engine's faces, air and dynamics. Births, bursts and the limit agree with a model.
-- **Animated emitters.** Each particle's place, aim and inherited velocity, and the first frame that shows it, agree with a model that shares no code with the engine. A rate's count agrees with exact fractions, over billions of frames. An edit after a key leaves every earlier frame as it was, bit for bit. The plain version has animated emitters too, but shares the engine's eases and its adding up of a rate.
+- **Animated emitters.** Each particle's place, aim and inherited velocity, and the first frame that shows it, agree with a model that shares no code with the engine. A rate's count agrees with exact fractions, over billions of frames. An edit after a key leaves every earlier frame as it was, bit for bit. The plain version has animated emitters too, but shares the engine's eases, its curves and its adding up of a rate.
+- **Curved paths.** They go through their keys, have no jump in velocity and don't swing wide, on generated keys from one frame to hundreds of millions apart. The model and the edits above cover them too.
 - **Settings.** Good ones are accepted, bad ones are refused by name, and extreme ones give finite numbers. An effect is refused if a model says that its counts could overflow.
 
 Indexes and integer overflow are checked at run time where they aren't proved.

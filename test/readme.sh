@@ -20,3 +20,6 @@ diff - sparkler <<'END'
 70: 1965 born, and 1737 shown
 100: 2250 born, and 1182 shown
 END
+
+stet run example3.stet > handwriting
+grep -qx '1001 sparks at the top of the loop' handwriting
