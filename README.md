@@ -170,16 +170,16 @@ Three things are slower than those times suggest:
 
 ## What's proved
 These hold for every effect that's accepted, and every call that returns. The claims are in [particles.stet](particles.stet), unless another file is named.
-- **Any way to a frame.** Every frame of the effect can be asked for, and no other. It's bit for bit what playing straight from the start gives, whatever you asked for before and whatever the budget. A checkpoint is only ever one that was held before, or of the frame that was just played. Both sides of this proof use the engine's own steps, so it doesn't say that those are right, that a frame lists every live particle that it should, or that a later version will give the same.
-- **Bounds.** A frame's bounds hold each of its particles at its full size, at both ends of its streak. The effect's bounds hold every particle of every frame, and are bit for bit the same whatever you asked for first. Edges are worked out in 32-bit floats. That each particle's numbers are finite and its size isn't negative, which this relies on, is only tested. So is that the bounds are no larger than they need be.
-- **The limit.** No frame has more particles than the limit, and nor does any step in between. At each step, every birth that's due is counted once, as born or as skipped. None is skipped while there's room, or for one of lower priority ([engine/arrivals.stet](engine/arrivals.stet)). That births take their turns in order of priority is checked at each step. How ties go is only tested.
-- **The counts.** In the layer of an emitter with no bursts, born plus skipped is exactly what its settings make due by that frame. With bursts it's at least that, and each step adds a burst's count for each landing that was recorded. That the right particles land and expire is only tested.
-- **Rates.** What a rate makes due is the integral of its keys, rounded up, until the count runs out. That never falls, doesn't grow while the keys hold the rate at 0, and up to a key doesn't depend on any later one ([engine/proofs/rate.stet](engine/proofs/rate.stet)). The proof and the engine use the same formulas for the integral and for turning a float into a whole number, so that those are right is only tested.
-- **Curves.** A curve is worked out for each linear stretch that follows another, and for no other stretch. Up to a key, the curves don't depend on its ease or on any later key ([engine/proofs/curve.stet](engine/proofs/curve.stet)). Their shape, and that each birth uses the right one, are only tested.
-- **Other emitters.** Take one emitter in two effects whose other emitters, order, length and limit may differ. While its layer has skipped nothing in either, the engine holds the same particles for it in both, bit for bit ([proved.stet](proved.stet)). Drawing those as a layer is only tested.
-- **The budget.** The checkpoints' sizes never add up to more than the budget ([engine/checkpoints.stet](engine/checkpoints.stet)). That each size covers its real memory is only tested.
+- **Any way to a frame.** You can ask for every frame of the effect, and no other. It's bit for bit what playing straight from the start gives, whatever you asked for before and whatever the budget. That a later version gives the same is only tested.
+- **Bounds.** A frame's bounds hold each of its particles at its full size, at both ends of its streak. The effect's bounds do that for every frame, and are the same whatever you asked for first. This holds to 32-bit precision, for particles whose numbers are finite and whose size isn't negative. That all are like that, and that the bounds are no larger than they need be, is only tested.
+- **The limit.** There are never more particles than the limit, in a frame or between two. No birth is skipped while there's room. Among the births of one step, lower priorities are skipped first, but a living particle never makes way for a birth ([engine/arrivals.stet](engine/arrivals.stet)). The proof relies on the order of priorities, which is checked at every step. How ties go is only tested.
+- **The counts.** If an emitter has no bursts, its layer's `born` plus `skipped` is exactly the number that are due by the end of the frame's first step. With bursts, it's at least that. How a layer splits that total between the two, and that it counts every piece of a burst, are only tested.
+- **Rates.** The number that a rate has made due is the rate added up over time and rounded up, until the count runs out. It never falls, doesn't grow while the keys hold the rate at 0, and up to a key doesn't depend on any later one ([engine/proofs/rate.stet](engine/proofs/rate.stet)). The proof adds up by the same formulas as the engine, so that those are right is only tested. So is each particle's moment within its step.
+- **Curves.** Only a linear stretch that follows another linear one has a curve, and every such stretch does. The curves before a key don't depend on its ease or on any later key ([engine/proofs/curve.stet](engine/proofs/curve.stet)). That they go through the keys with no corner, and that particles follow them just when `curved` is on, are only tested.
+- **Other emitters.** Adding, removing or reordering other emitters, or changing the effect's length or limit, leaves an emitter's particles the same, bit for bit. That holds for as long as its layer has skipped nothing, with or without the change ([proved.stet](proved.stet)). It's proved of the particles in the engine, and only tested of the layer that you get.
+- **The budget.** The checkpoints' estimated sizes never add up to more than the budget ([engine/checkpoints.stet](engine/checkpoints.stet)). That each estimate covers the real memory is only tested.
 
-The proofs take it that a loop on several cores gives what it would on one.
+None of this proves that particles move, bounce, burst or expire as they should, or that a frame lists all that it should. The proofs also take it that a loop on several cores gives what it would on one.
 
 ## What's only tested
 - **The same tomorrow.** The 500 shots in [approved/](approved/shots.stet) use every setting. All their frames, bounds and counts have to match recorded fingerprints, with AVX2 and with AVX-512, and 120 of them without vectors too. The demo's and the session's are also recorded, and the demo's are checked on one core and on several. The first 300, which have no animated emitter, also matched as JavaScript and as Wasm, when those were run by hand. No processor but x86-64 has been tried.
