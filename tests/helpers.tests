@@ -1,6 +1,6 @@
 import particles {
-  Between, Bounds, Ease, Effect, Emitter, Frame, Keyframe, Look, Motion, Particle, Point, Shape,
-  Timeline,
+  Between, Bounds, Ease, Effect, Emitter, Frame, Keyframe, Look, Motion, Obstacle, Particle, Point,
+  Shape, Timeline,
 }
 import sim
 
@@ -97,3 +97,11 @@ pub fn expect_places(frame: Frame, places: [Point]) {
     expect is_near(particle.position, places[nth], 0.01)
   }
 }
+
+// Where a frame's particles are.
+pub fn places(frame: Frame) -> List<Point> {
+  frame.layers.flat_map(layer => layer.particles.map(particle => particle.position))
+}
+
+// Obstacles with the default bounce and friction.
+pub fn obstacles_of(shapes: [Shape]) -> List<Obstacle> { shapes.map(shape => Obstacle { shape }) }

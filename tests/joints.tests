@@ -1,0 +1,39 @@
+// What particles do where one obstacle touches another.
+import particles { Between, Effect, Emitter, Keyframe, Motion, Point, Shape }
+import ./helpers { obstacles_of, places, played }
+
+const any_way = Motion { life: Between.exactly(20.0) }
+const rightward = Motion { ..any_way, direction: 90.0, spread: 0.0 }
+
+// A thousand particles, in a wind that blows to the right.
+fn windy(frame_count: u32, position: Point, motion: Motion, shapes: [Shape]) -> Effect {
+  Effect {
+    frame_count,
+    wind: [Keyframe(0, Point(400.0, 0.0))],
+    emitters: [Emitter { name: "a", count: 1000, position, motion }],
+    obstacles: obstacles_of(shapes),
+  }
+}
+
+test "a ball at the foot of a post lets nothing through the post" {
+  post = Shape.box(Point(800.0, 0.0), Point(802.0, 700.0))
+  ball = Shape.circle(Point(800.0, 650.0), 50.0)
+  motion = Motion { life: Between.exactly(10.0) }
+  for frame in played(windy(120, Point(640.0, 600.0), motion, [:floor(700.0), post, ball])) {
+    expect places(frame).count(place => place.x > 800.01) == 0
+  }
+}
+
+test "nothing gets into a log with round ends" {
+  shapes: List<Shape> = [
+    :floor(700.0),
+    :box(Point(800.0, 600.0), Point(1000.0, 700.0)),
+    :circle(Point(800.0, 650.0), 50.0),
+    :circle(Point(1000.0, 650.0), 50.0),
+  ]
+
+  motion = Motion { ..rightward, life: Between.exactly(10.0) }
+  for frame in played(windy(120, Point(640.0, 690.0), motion, shapes)) {
+    expect places(frame).count(place => 800.01 < place.x < 999.99 and place.y > 600.01) == 0
+  }
+}
