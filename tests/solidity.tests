@@ -306,3 +306,54 @@ test "no particle gets out of a cage of tiles, however their edges line up" (
     expect track.all(point => max(point.x.abs(), point.y.abs()) <= outer)
   }
 }
+
+// A side of a room that's 100 wide. A box may run into a corner, or only touch the next side there.
+fn square_side(edit rng: Rng, middle: Point, quarter_turns: Size) -> Shape {
+  inward = compass[quarter_turns]
+  surface = middle - inward * 50.0
+  if rng.below(4) == 0 { return :wall(surface, 90.0 * F32(quarter_turns)) }
+  thickness = [F32(0.001), 0.02, 2.0, 20.0][rng.below(4)]
+  ends = List.filled_by(2, _ => [50.0, 50.0 + thickness, 5000.0][rng.below(3)])
+  along = inward.quarter_turn()
+  box_between(surface - along * ends[0], surface + along * ends[1] - inward * thickness)
+}
+
+// A shape that stands against one of that room's sides, and reaches the next, give or take a hair.
+// It keeps clear of the room's middle.
+fn furniture(edit rng: Rng, middle: Point) -> Shape {
+  quarter_turns = rng.below(4)
+  (inward, way) = (compass[quarter_turns], F32(2 * rng.below(2) - 1))
+  along = inward.quarter_turn() * way
+  hair = [F32(0.0), 0.0, 0.000_01, 0.001, 0.005][rng.below(5)] * F32(2 * rng.below(2) - 1)
+  corner = middle - inward * 50.0 + along * (50.0 + hair)
+  size = F32(1 + rng.below(35))
+  match rng.below(5) {
+    0 => box_between(corner, corner + (inward - along) * size)
+    1 => :wall(corner, 90.0 * F32(quarter_turns) + way * size)
+    else => :circle(corner - along * size, size)
+  }
+}
+
+test "no obstacle that's added to a room opens a hole in it" (seed: u32, bounce: u8) {
+  var rng = random.new(seed)
+  middle = [Point {}, Point(50.0, -50.0), Point(800.0, 650.0)][rng.below(3)]
+  var shapes = List.filled_by(4, turns => square_side(edit rng, middle, turns))
+  shapes.append(List.filled_by(1 + rng.below(4), _ => furniture(edit rng, middle)))
+  rng.shuffle(edit shapes)
+
+  // The two emitters' particles fall into opposite corners, or onto opposite sides.
+  motion = Motion { life: Between.exactly(9.0), flutter: 100.0 }
+  emitter = Emitter { name: "down", seed, count: 16, position: middle, motion }
+  effect = Effect {
+    frame_count: 40,
+    gravity: compass[rng.below(4)] * 600.0 + compass[rng.below(4)] * 400.0,
+    emitters: [
+      emitter,
+      Emitter { ..emitter, name: "up", motion: Motion { ..motion, weight: -1.0 } },
+    ],
+    obstacles: shapes.map(shape => Obstacle { shape, bounce: F32(bounce) / 255.0, friction: 0.1 }),
+  }
+
+  room = box_between(middle - 50.0, middle + 50.0)
+  for track in tracks(effect) { expect track.all(point => depth(room, point) > -0.01) }
+}
