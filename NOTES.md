@@ -9,10 +9,12 @@
 3. There are never more particles than my limit. Lower-priority births are skipped first, none is skipped while there's room, and every skipped birth is counted.
 4. Checkpoints never take more memory than my budget.
 5. Nothing is drawn outside the bounds that I'm given.
-6. No particle that's born in the open passes through an obstacle, however fast it goes.
+6. No particle that's born in the open passes through an obstacle, however fast it goes, and whatever other obstacles touch it.
 7. Editing a path, aim or rate after one of its keys never changes a frame before that key, bit for bit, even if the path is curved.
 8. An effect with no path, aim, rate or inherit looks exactly as it did before there were any, and is no slower.
-9. A mend may change only shots in which a rule was broken, and these notes must say which. So far, those are shots with flush boxes, with a box that reaches over 6,250 from the origin, or with a particle that leaked at a joint or at great speed.
+9. A mend may change only shots in which a rule was broken, and these notes must say which. So far, those are shots with:
+   - flush boxes, a box that reaches over 6,250 from the origin, or a particle that leaked at a joint or at great speed;
+   - a particle that got under a box, or past its corner, where a circle or another shape reached that corner.
 10. A curved path goes through every key, with no corner between two curved stretches.
 11. An effect that doesn't use `curved` looks exactly as it did before there were curves, and is no slower.
 

@@ -53,6 +53,16 @@ fn Face.fitted_to(self, neighbors: [Shape], skin: F32) -> Face {
     if @corners.1 - leeway <= high < @end { fitted.end = min(fitted.end, max(high - skin, middle)) }
   }
 
+  // But it still has to reach into whatever else its overhang did, such as a floor that the box
+  // stands on. Particles slide along that, and would pass under a face that ended short of it.
+  for shape in neighbors {
+    (low, high) = @stretch_inside(shape, skin) else continue
+    if high < @start or @end < low { continue }
+    middle = (low + high) / 2.0
+    fitted.start = min(fitted.start, max(@start, max(high - skin, middle)))
+    fitted.end = max(fitted.end, min(@end, min(low + skin, middle)))
+  }
+
   fitted
 }
 

@@ -334,6 +334,12 @@ fn furniture(edit rng: Rng, middle: Point) -> Shape {
   }
 }
 
+// How far a particle may be put from where it touched a shape. It grows with a box's coordinates.
+fn rounding_at(shape: Shape) -> F64 {
+  :box(low, high) = shape else return 0.01
+  max(0.01, 0.000_01 * F64(max(low.length(), high.length())))
+}
+
 test "no obstacle that's added to a room opens a hole in it" (seed: u32, bounce: u8) {
   var rng = random.new(seed)
   middle = [Point {}, Point(50.0, -50.0), Point(800.0, 650.0)][rng.below(3)]
@@ -355,5 +361,6 @@ test "no obstacle that's added to a room opens a hole in it" (seed: u32, bounce:
   }
 
   room = box_between(middle - 50.0, middle + 50.0)
-  for track in tracks(effect) { expect track.all(point => depth(room, point) > -0.01) }
+  give = shapes.map(rounding_at).max() else 0.0
+  for track in tracks(effect) { expect track.all(point => depth(room, point) > -give) }
 }
