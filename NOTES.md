@@ -1,8 +1,5 @@
 # Notes
 
-## Open questions
-- Should rule 7 hold for curved paths too? The ticket doesn't lift it, so it does, and a curve never looks ahead to a later key. So the first stretch of a curved run is straight, and a corner is rounded after its key, by overshooting it. Turning before the key would let an edit change the stretch before it.
-
 ## Rules that must always hold
 1. A frame looks exactly the same whether I play, jump or rewind to it, today or tomorrow, with any memory budget.
 2. Adding an emitter never changes another's particles while there is room for both.
@@ -10,7 +7,7 @@
 4. Checkpoints never take more memory than my budget.
 5. Nothing is drawn outside the bounds that I'm given.
 6. No particle that's born in the open passes through an obstacle, however fast it goes, and whatever other obstacles touch it.
-7. Editing a path, aim or rate after one of its keys never changes a frame before that key, bit for bit, even if the path is curved.
+7. Editing a path, aim or rate after one of its keys never changes a frame before that key, bit for bit, even if the path is curved. So a curve never looks ahead to a later key.
 8. An effect with no path, aim, rate or inherit looks exactly as it did before there were any, and is no slower.
 9. A mend may change only shots in which a rule was broken, and these notes must say which. So far, those are shots with:
    - flush boxes, a box that reaches over 6,250 from the origin, or a particle that leaked at a joint or at great speed;
