@@ -37,3 +37,16 @@ test "nothing gets into a log with round ends" {
     expect places(frame).count(place => 800.01 < place.x < 999.99 and place.y > 600.01) == 0
   }
 }
+
+test "a long box doesn't pull a particle out through the corner where a short one touches it" {
+  shapes: List<Shape> = [
+    :box(Point(-500.0, 0.0), Point(0.0, 20.0)),
+    :box(Point(0.0, -2000.0), Point(20.0, 0.015)),
+    :wall(Point(-50.0, 0.0), 90.0),
+  ]
+
+  motion = Motion { ..any_way, speed: Between(0.0, 10.0), flutter: 600.0 }
+  var effect = windy(60, Point(-1.0, -1.0), motion, shapes)
+  for edit obstacle in effect.obstacles { obstacle.bounce = 0.9 }
+  for frame in played(effect) { expect places(frame).count(place => place.y > 0.1) == 0 }
+}
