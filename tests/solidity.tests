@@ -364,3 +364,35 @@ test "no obstacle that's added to a room opens a hole in it" (seed: u32, bounce:
   give = shapes.map(rounding_at).max() else 0.0
   for track in tracks(effect) { expect track.all(point => depth(room, point) > -give) }
 }
+
+test "no particle is pressed through a corner, however its two boxes overlap" (seed: u32) {
+  var rng = random.new(seed)
+  corner = [Point {}, Point(50.0, 50.0), Point(800.0, 700.0)][rng.below(3)]
+  first = rng.below(4)
+  ways = [compass[first], compass[(first + 1) % 4]]
+  boxes = List.filled_by(2, nth => {
+    (outward, along) = (ways[nth], ways[1 - nth])
+    length = F32(60.0 * 200.0.pow(rng.float()))
+    overlap = length * 0.000_01 * F32(rng.float()) * F32(rng.below(2))
+    thickness = F32(0.01 * 2000.0.pow(rng.float()))
+    box_between(corner - along * length, corner + along * overlap + outward * thickness)
+  })
+
+  bounce = F32(rng.float())
+
+  // These keep the particles from going around the boxes' other ends.
+  walls = List.filled_by(2, nth => Shape.wall(corner - ways[nth] * 50.0, 90.0 * F32(first + nth)))
+  motion = Motion { speed: Between(0.0, 10.0), life: Between.exactly(9.0), flutter: 600.0 }
+  effect = Effect {
+    frame_count: 60,
+    gravity: ways[0] * 600.0 + ways[1] * 400.0,
+    emitters: [
+      Emitter { name: "a", seed, count: 64, position: corner - ways[0] - ways[1], motion },
+    ],
+    obstacles: (boxes + walls).map(shape => Obstacle { shape, bounce, friction: 0.3 }),
+  }
+
+  for track in tracks(effect) {
+    expect track.all(point => ways.all(way => way.dot(point - corner) < 0.1))
+  }
+}
