@@ -55,15 +55,40 @@ fn Face.fitted_to(self, neighbors: [Shape], skin: F32) -> Face {
 
   // But it still has to reach into whatever else its overhang did, such as a floor that the box
   // stands on. Particles slide along that, and would pass under a face that ended short of it.
+  shields = neighbors.filter_map(shape => @shield_from(shape))
   for shape in neighbors {
     (low, high) = @stretch_inside(shape, skin) else continue
-    if high < @start or @end < low { continue }
     middle = (low + high) / 2.0
-    fitted.start = min(fitted.start, max(@start, max(high - skin, middle)))
-    fitted.end = max(fitted.end, min(@end, min(low + skin, middle)))
+    (start, end) = (max(@start, max(high - skin, middle)), min(@end, min(low + skin, middle)))
+    if @start <= high and start < fitted.start {
+      inner = max(fitted.start, high)
+      if not shields.any(it => it.low - it.overhang <= high and inner < it.high) {
+        fitted.start = start
+      }
+    }
+
+    if low <= @end and fitted.end < end {
+      inner = min(fitted.end, low)
+      if not shields.any(it => it.low < inner and low <= it.high + it.overhang) { fitted.end = end }
+    }
   }
 
   fitted
+}
+
+// A stretch of a face's line that a neighbor keeps particles from, and how far past its ends.
+data Shield { low: F32, high: F32, overhang: F32 }
+
+// A circle isn't one, since particles slip past it where it only touches what they slide along.
+fn Face.shield_from(self, shape: Shape) -> Shield? {
+  overhang: F32 = match shape {
+    :floor(_) | :wall(_, _) => 0.0
+    :box(a, b) => skin_of_box(a, b)
+    :circle(_, _) => return none
+  }
+
+  (low, high) = try @stretch_inside(shape, overhang)
+  Shield { low, high, overhang }
 }
 
 // A face puts a particle that's just behind it back on its surface. If a thin box is in between, as

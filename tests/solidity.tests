@@ -318,8 +318,8 @@ fn square_side(edit rng: Rng, middle: Point, quarter_turns: Size) -> Shape {
   box_between(surface - along * ends[0], surface + along * ends[1] - inward * thickness)
 }
 
-// A shape that stands against one of that room's sides, and reaches the next, give or take a hair.
-// It keeps clear of the room's middle.
+// A shape that stands against one of that room's sides and reaches the next, or is sunk in the next
+// and flush with it, give or take a hair. It keeps clear of the room's middle.
 fn furniture(edit rng: Rng, middle: Point) -> Shape {
   quarter_turns = rng.below(4)
   (inward, way) = (compass[quarter_turns], F32(2 * rng.below(2) - 1))
@@ -327,9 +327,10 @@ fn furniture(edit rng: Rng, middle: Point) -> Shape {
   hair = [F32(0.0), 0.0, 0.000_01, 0.001, 0.005][rng.below(5)] * F32(2 * rng.below(2) - 1)
   corner = middle - inward * 50.0 + along * (50.0 + hair)
   size = F32(1 + rng.below(35))
-  match rng.below(5) {
+  match rng.below(6) {
     0 => box_between(corner, corner + (inward - along) * size)
-    1 => :wall(corner, 90.0 * F32(quarter_turns) + way * size)
+    1 => box_between(corner, corner + (inward + along) * size)
+    2 => :wall(corner, 90.0 * F32(quarter_turns) + way * size)
     else => :circle(corner - along * size, size)
   }
 }
