@@ -11,7 +11,8 @@
 8. An effect with no path, aim, rate or inherit looks exactly as it did before there were any, and is no slower.
 9. A mend may change only shots in which a rule was broken, and these notes must say which. So far, those are shots with:
    - flush boxes, a box that reaches over 6,250 from the origin, or a particle that leaked at a joint or at great speed;
-   - a particle that got under a box, or past its corner, where a circle or another shape reached that corner.
+   - a particle that got to a box's corner, where a circle or a sliver of a gap had opened its joint with another obstacle;
+   - a particle that one box pulled along its seam with another, from the corner between them.
 10. A curved path goes through every key, with no corner between two curved stretches.
 11. An effect that doesn't use `curved` looks exactly as it did before there were curves, and is no slower.
 

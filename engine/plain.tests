@@ -138,6 +138,8 @@ fn is_breached(scenery: Group, from: Point, to: Point) -> Bool {
 fn is_face_breached(face: Face, from: Point, to: Point) -> Bool {
   (was, now) = (face.level - face.normal.dot(from), face.level - face.normal.dot(to))
   if was > face.depth or now <= was or now <= face.depth / 2.0 { return false }
+  ends = [from, to].map(end => face.normal.quarter_turn().dot(end))
+  if now > face.depth and ends.all(end => face.start <= end <= face.end) { return true }
   share_back = min((now - face.depth / 2.0) / face.normal.dot(from - to), 1.0)
   face.corners.0 < face.normal.quarter_turn().dot(to + (from - to) * share_back) < face.corners.1
 }

@@ -314,7 +314,10 @@ pub inline fn Scenery.breaches(
     for face in @groups[at].faces {
       sinking = masks.bitmask_x16(lane => face.is_sunk_into(from.at(lane), to.at(lane)))
       if sinking == 0 { continue }
-      lanes |= sinking & masks.bitmask_x16(lane => face.is_spanning(from.at(lane), to.at(lane)))
+      lanes |= sinking & masks.bitmask_x16(lane => {
+        (start, end) = (from.at(lane), to.at(lane))
+        face.is_spanning(start, end) | face.is_passed_at_corner(start, end)
+      })
     }
 
     for disc in @groups[at].discs {
@@ -336,6 +339,13 @@ inline fn Face.is_spanning(self, from: Point, to: Point) -> Bool {
   crossing = to + (from - to) * smaller(excess / @normal.dot(from - to), 1.0)
   along = @normal.quarter_turn().dot(crossing)
   (@corners.0 < along) & (along < @corners.1)
+}
+
+// A particle in the nook between two boxes is right on their corners, or in an overhang. If one box
+// pulled it all the way through the other's skin there, it could get out along their seam.
+inline fn Face.is_passed_at_corner(self, from: Point, to: Point) -> Bool {
+  (was, now) = (@normal.quarter_turn().dot(from), @normal.quarter_turn().dot(to))
+  (@normal.dot(to) - @level < -@depth) & (@start <= smaller(was, now)) & (larger(was, now) <= @end)
 }
 
 // This works back from the line's end, which is where it matters that rounding is slight.
