@@ -50,3 +50,20 @@ test "a long box doesn't pull a particle out through the corner where a short on
   for edit obstacle in effect.obstacles { obstacle.bounce = 0.9 }
   for frame in played(effect) { expect places(frame).count(place => place.y > 0.1) == 0 }
 }
+
+const crate = Shape.box(Point(500.0, 600.0), Point(780.0, 700.0))
+
+fn any_ground() -> Shape {
+  each(Shape.floor(700.0), :box(Point(-5000.0, 700.0), Point(50_000.0, 800.0)))
+}
+
+test "particles that are born in a box on the ground blow out of it" {
+  frames = played(windy(300, Point(640.0, 650.0), any_way, [any_ground(), crate]))
+  expect places(frames[150]).count(place => place.x > 781.0 and place.y <= 700.01) == 1000
+}
+
+test "a box on the ground keeps out particles that are born outside it" {
+  for frame in played(windy(300, Point(300.0, 690.0), rightward, [any_ground(), crate])) {
+    expect places(frame).count(place => place.x > 500.01) == 0
+  }
+}
