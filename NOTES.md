@@ -1,5 +1,8 @@
 # Notes
 
+## Open questions
+- Should a particle that's born in the open be able to leave the foot of a box? If it slides or lands right in the nook between a box and the floor that it stands on, it stays there for life, even if the wind turns. It's the same pinning that held particles inside such a box. But no rule is broken, so by rule 9 those shots stay as they are.
+
 ## Rules that must always hold
 1. A frame looks exactly the same whether I play, jump or rewind to it, today or tomorrow, with any memory budget.
 2. Adding an emitter never changes another's particles while there is room for both.
@@ -12,7 +15,8 @@
 9. A mend may change only shots in which a rule was broken, and these notes must say which. So far, those are shots with:
    - flush boxes, a box that reaches over 6,250 from the origin, or a particle that leaked at a joint or at great speed;
    - a particle that got to a box's corner, where a circle or a sliver of a gap had opened its joint with another obstacle;
-   - a particle that one box pulled along its seam with another, from the corner between them.
+   - a particle that one box pulled along its seam with another, from the corner between them;
+   - a particle that was born inside a box, and reached a side that's flush with a floor, a wall or another box.
 10. A curved path goes through every key, with no corner between two curved stretches.
 11. An effect that doesn't use `curved` looks exactly as it did before there were curves, and is no slower.
 
@@ -37,7 +41,8 @@
 - A path with a key on each of 10,000 frames plays about as fast as one with two, curved or not.
 - Whether a particle will burst is settled at its birth. Any contact with an obstacle counts as landing, and pieces don't inherit its velocity.
 - Obstacles stand still, and a path goes through them freely.
-- A particle that's born inside a box or a circle is free to leave. One that's born behind a floor or a wall is put on its surface as soon as it heads deeper, even if that takes it into another obstacle or through one.
+- A particle that's born inside a box or a circle is free to leave, whatever the box stands on or touches. Other boxes still keep it out, but may stop it up to 3/16 of a unit early. One that's born right on the joint of two boxes is in the one that gravity presses on the other, or else in the upper or left one.
+- A particle that's born behind a floor or a wall is put on its surface as soon as it heads deeper, even if that takes it into another obstacle or through one.
 - A circle that only touches another obstacle doesn't seal the gap.
 - A particle that passes very near a box's corner may hit it. That's within a sixteenth of a unit, or within the rounding of an extremely long step.
 - A particle slides freely from one surface onto a box that's flush with it.

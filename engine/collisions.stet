@@ -6,7 +6,7 @@ import ./geometry { Point, larger }
 import ./lanes { Points, each_lane, has_lane }
 import ./nearby { Groups }
 import ./page { Block, Lane, Marks, lane_count, live_lanes }
-import ./scenery { Hits, Scenery, Surface, batch_size }
+import ./scenery { Hits, Scenery, Surface, batch_size, breaches, first_hits }
 import ./traits { has_only_moved }
 
 // A particle that's wedged in a corner could bounce forever. After this many bounces in one step,
@@ -33,13 +33,14 @@ pub type Batch {
   // Each one's lane, counting from the first of the blocks.
   homes: [u32; batch_size] = [0; batch_size],
   fragile: u16 = 0,
+  is_for_insiders: Bool,
 
   // The groups that any of them is near.
   groups: Groups = 0,
   pub readonly count: Int where 0 <= it <= batch_size = 0,
 }
 
-pub fn Batch.new() -> Batch { Batch {} }
+pub fn Batch.new(is_for_insiders: Bool) -> Batch { Batch { is_for_insiders } }
 
 pub inline fn Batch.add(
   edit self,
@@ -109,12 +110,13 @@ inline fn Batch.travel(edit self, dynamics: Dynamics, scenery: Scenery) -> u16 {
     leash[lane] = leash_share * (velocity.at(lane) * seconds_left[lane]).taxicab_length()
   }
 
+  surfaces = if @is_for_insiders { scenery.sunk_groups[..] } else { scenery.groups[..] }
   var touched: u16 = 0, groups = @groups
   for _ in 0..most_bounces {
     var path = Points<batch_size> {}
     for lane in 0..batch_size { path.set(lane, velocity.at(lane) * seconds_left[lane]) }
     if @is_straying(position, path, leash) { groups = scenery.all_groups() }
-    hits = scenery.first_hits(groups, position, path)
+    hits = first_hits(surfaces, groups, position, path)
     from = copy position
     for lane in 0..batch_size {
       position.set(lane, position.at(lane) + path.at(lane) * hits.share[lane])
@@ -134,7 +136,7 @@ inline fn Batch.travel(edit self, dynamics: Dynamics, scenery: Scenery) -> u16 {
     // A large circle rounds coarsely, so its surface may seem to be inside a small neighbor. A
     // particle that would be put there bounces from where it was instead.
     if @is_straying(position, Points {}, leash) { groups = scenery.all_groups() }
-    each_lane(touching & scenery.breaches(groups, from, position), lane => {
+    each_lane(touching & breaches(surfaces, groups, from, position), lane => {
       if not scenery.is_buried(from.at(lane), hits.normal.at(lane), hits.level[lane]) {
         position.set(lane, from.at(lane))
       }

@@ -6,7 +6,7 @@ import ./dynamics { Dynamics }
 import ./geometry { Point, larger, up }
 import ./lanes { Points, each_lane, has_lane, mask_where, prefetch }
 import ./nearby { Groups, place_of }
-import ./page { Block, Page, lane_count, live_lanes }
+import ./page { Block, Marks, Page, lane_count, live_lanes }
 import ./scenery { Ledges, Scenery, Surface, batch_size }
 import ./traits { has_only_moved, is_a_step_after }
 
@@ -21,8 +21,10 @@ pub simd fn fly(edit page: Page, dynamics: Dynamics, air: Air, scenery: Scenery)
   edit blocks = page.blocks[..]
   edit marks = page.marks[..]
 
-  // There's a batch for each group of obstacles, so that most batches need to test only one.
-  var batches = List.filled(scenery.groups.size, Batch())
+  // There's a batch for each group of obstacles, so that most batches need to test only one. The
+  // last is for insiders.
+  for_insiders = scenery.groups.size
+  var batches = List.filled_by(for_insiders + 1, nth => Batch(is_for_insiders: nth == for_insiders))
   var near = [Groups(0); lane_count], seconds = [F32(0.0); lane_count]
   for at in 0..blocks.size {
     invariant live_lanes(marks) <= old page.live_count
@@ -56,13 +58,15 @@ pub simd fn fly(edit page: Page, dynamics: Dynamics, air: Air, scenery: Scenery)
     prefetch(blocks[next].airtime)
     prefetch(blocks[next].steps_left)
 
-    move_freely(edit blocks[at], around, seconds, dynamics, scenery.ledges)
     near = around.groups
+    marks[at].insiders = insiders_of(blocks[at], marks[at], near, scenery)
+    move_freely(edit blocks[at], around, seconds, dynamics, scenery.ledges)
     waiting = mask_where(lane => around.groups[lane] != 0) & marks[at].live
     marks[at].live &= grow_older(edit blocks[at])
     marks[at].burst = 0
     each_lane(waiting, lane => {
-      edit batch = batches[near[lane].trailing_zeros()]
+      is_insider = has_lane(marks[at].insiders, lane)
+      edit batch = batches[if is_insider { for_insiders } else { near[lane].trailing_zeros() }]
       batch.add(blocks, marks, at, lane, seconds[lane], near[lane])
       if batch.count == batch_size { batch.move(edit blocks, edit marks, dynamics, scenery) }
     })
@@ -124,7 +128,7 @@ inline fn look_around(
   var reach = [F32(0.0); lane_count], found = [Groups(0); lane_count]
   for lane in 0..lane_count {
     path = block.velocity.at(lane) * seconds[lane]
-    reach[lane] = path.taxicab_length() * reach_share + scenery.margin
+    reach[lane] = path.taxicab_length() * reach_share + (scenery.margin + scenery.sinking)
     found[lane] = scenery.nearby.groups_near(block.position.at(lane), reach[lane])
   }
 
@@ -145,6 +149,26 @@ inline fn look_around(
   }
 
   around
+}
+
+// The lanes that are insiders for this step, given the groups that each is near.
+inline fn insiders_of(
+  block: Block,
+  marks: Marks,
+  near: [Groups; lane_count],
+  scenery: Scenery,
+) -> u64 {
+  if scenery.jointed == 0 { return 0 }
+  at_joints = mask_where(lane => (near[lane] & scenery.jointed) != 0) & marks.live
+  if at_joints == 0 { return 0 }
+  newborns = mask_where(lane => block.steps_left[lane] == block.life[lane])
+  var insiders: u64 = 0
+  each_lane(at_joints & (newborns | marks.insiders), lane => {
+    is_insider = scenery.is_insider(near[lane], block.position.at(lane), has_lane(newborns, lane))
+    insiders |= u64(is_insider) << lane
+  })
+
+  insiders
 }
 
 // Moves the particles that don't need a batch. One bounce is enough for a ledge, since they leave

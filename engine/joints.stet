@@ -2,6 +2,10 @@
 // surface and beyond its corners, and that mustn't act through a neighbor or stick out of one.
 part of scenery
 
+// Surfaces that are within this fraction of a skin are meant to be flush, and only differ by
+// rounding.
+const flush_share: F32 = 0.125
+
 // Some obstacles that are next to each other in the list, and a rectangle around them.
 data District { outline: Outline, shapes: List<Shape> }
 
@@ -36,8 +40,7 @@ fn room_for(shape: Shape) -> Outline {
 }
 
 fn Face.fitted_to(self, neighbors: [Shape], skin: F32) -> Face {
-  // Surfaces that are this close are meant to be flush, and only differ by rounding.
-  leeway = min(skin / 8.0, (@corners.1 - @corners.0) / 4.0)
+  leeway = min(skin * flush_share, (@corners.1 - @corners.0) / 4.0)
   var fitted = copy self
   for shape in neighbors {
     if shape is :box(a, b) { fitted.depth = min(fitted.depth, @depth_short_of(a, b)) }
@@ -81,12 +84,8 @@ data Shield { low: F32, high: F32, overhang: F32 }
 
 // A circle isn't one, since particles slip past it where it only touches what they slide along.
 fn Face.shield_from(self, shape: Shape) -> Shield? {
-  overhang: F32 = match shape {
-    :floor(_) | :wall(_, _) => 0.0
-    :box(a, b) => skin_of_box(a, b)
-    :circle(_, _) => return none
-  }
-
+  if shape is :circle(_, _) { return none }
+  overhang = skin_of(shape)
   (low, high) = try @stretch_inside(shape, overhang)
   Shield { low, high, overhang }
 }

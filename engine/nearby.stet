@@ -31,6 +31,13 @@ pub fn Outline.union(self, other: Outline) -> Outline {
   }
 }
 
+// The same rectangle with x and y swapped.
+pub fn Outline.transposed(self) -> Outline {
+  Outline { left: @top, top: @left, right: @bottom, bottom: @right }
+}
+
+pub fn Outline.has(self, point: Point) -> Bool { @overlaps(Outline(point, point)) }
+
 pub fn Outline.overlaps(self, other: Outline) -> Bool {
   @left <= other.right and other.left <= @right and @top <= other.bottom and other.top <= @bottom
 }

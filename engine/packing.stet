@@ -21,7 +21,7 @@ pub type PackedPage {
 
 // The language can't say what these take.
 const row_bytes = 4 * lane_count
-const marks_bytes = 24
+const marks_bytes = 32
 const packed_page_bytes = 96
 
 fn rows_per_block(breed: Breed) -> Size {

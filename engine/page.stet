@@ -56,6 +56,9 @@ pub data Marks {
   // burst is refilled, its velocity holds the normal of the surface that it hit.
   fragile: u64 = 0,
   burst: u64 = 0,
+
+  // The lanes that haven't yet left a box that they were born in, if it has a joint.
+  insiders: u64 = 0,
 }
 
 pub inline fn Marks.burst_lane(edit self, lane: Lane) {
@@ -319,11 +322,12 @@ inline fn Page.move_run(edit self, from: Size, to: Size) {
   copy_lanes(edit run, 0, @blocks[from_block], first_lane(from), run_size)
   copy_lanes(edit @blocks[to_block], first_lane(to), run, 0, run_size)
 
-  Marks { live, fragile, .. } = @marks[from_block]
+  Marks { live, fragile, insiders, .. } = @marks[from_block]
   @marks[from_block].live = with_run_bits(live, from, 0)
   edit marks = @marks[to_block]
   marks.live = with_run_bits(marks.live, to, run_bits(live, from))
   marks.fragile = with_run_bits(marks.fragile, to, run_bits(fragile, from))
+  marks.insiders = with_run_bits(marks.insiders, to, run_bits(insiders, from))
 }
 
 // Runs are numbered through the whole page, and this says where one begins in its block.

@@ -6,13 +6,13 @@ import ./air { Air }
 import ./chance { Between, child_id, fraction_of, lane_stream_step, scrambled }
 import ./curve { Curve }
 import ./dynamics { Dynamics }
-import ./effect { Effect, Emitter }
+import ./effect { Effect, Emitter, Obstacle }
 import ./frame { Frame, Layer, Particle }
 import ./geometry { Point, heading, larger, up }
 import ./keyframes { stretch_at }
 import ./plan { Kind, Plan }
 import ./rate { Rate }
-import ./scenery { Disc, Face, Group, Surface }
+import ./scenery { Disc, Face, Group, Interior, Surface, sinking_for, sunk }
 
 data Mote {
   id: u64,
@@ -26,6 +26,7 @@ data Mote {
   is_fragile: Bool,
   next_move: F32 = 1.0,
   is_hidden: Bool = false,
+  is_insider: Bool = false,
   gust: Point = Point {},
   airtime: F32 = 0.0,
 }
@@ -51,11 +52,26 @@ data Landing { id: u64, position: Point, normal: Point }
 // The places set the order of drawing. They're added and freed 16 at a time.
 data Swarm { places: List<Mote?> = [], landings: List<Landing> = [], born: Int = 0, due: Int = 0 }
 
+// All the obstacles, as most particles meet them and as insiders do.
+data Views { outside: Group, inside: Group, interiors: List<Interior>, sinking: F32 }
+
 pub fn plain_frames(effect: Effect) -> List<Frame> {
   plan = Plan(effect)
-  var scenery = Group {}
   shapes = effect.obstacles.map(obstacle => obstacle.shape)
-  for obstacle in effect.obstacles { scenery.add(obstacle, shapes) }
+  interiors = shapes.filter_map(shape => Interior.of(shape, shapes))
+  sinking = sinking_for(interiors)
+  sunk_obstacles = effect.obstacles.map(it => Obstacle {
+    ..it,
+    shape: sunk(it.shape, shapes, effect.gravity, sinking),
+  })
+
+  scenery = Views {
+    outside: group_of(effect.obstacles),
+    inside: group_of(sunk_obstacles),
+    interiors,
+    sinking,
+  }
+
   var swarms = List.filled(plan.kinds.size, Swarm {}), frames = List<Frame>()
   for step in 0..=Int(effect.frame_count - 1) * effect.steps_per_frame {
     if step > 0 { move_all(edit swarms, plan, scenery, step - 1) }
@@ -66,7 +82,14 @@ pub fn plain_frames(effect: Effect) -> List<Frame> {
   frames
 }
 
-fn move_all(edit swarms: [Swarm], plan: Plan, scenery: Group, step: Int) {
+fn group_of(obstacles: [Obstacle]) -> Group {
+  var group = Group {}
+  shapes = obstacles.map(obstacle => obstacle.shape)
+  for obstacle in obstacles { group.add(obstacle, shapes) }
+  group
+}
+
+fn move_all(edit swarms: [Swarm], plan: Plan, scenery: Views, step: Int) {
   air = Air.at(plan.stage, (F64(step) + 0.5) / F64(plan.effect.steps_per_frame))
   for at, edit swarm in swarms {
     dynamics = Dynamics.of(plan.stage, plan.kinds[at].breed.motion)
@@ -74,7 +97,13 @@ fn move_all(edit swarms: [Swarm], plan: Plan, scenery: Group, step: Int) {
     for edit place in swarm.places {
       edit mote = place else continue
       if step % plan.effect.steps_per_frame == 0 { mote.previous = mote.position }
-      if mote.step(dynamics, air, scenery, plan.stage.scenery.margin) is some(landing) {
+      mote.is_insider = scenery.interiors.any(interior => {
+        if mote.steps_left == mote.life { return interior.is_birthplace(mote.position) }
+        mote.is_insider and interior.keeps(mote.position, scenery.sinking)
+      })
+
+      view = if mote.is_insider { scenery.inside } else { scenery.outside }
+      if mote.step(dynamics, air, view, plan.stage.scenery.margin) is some(landing) {
         swarm.landings.push(landing)
       }
 

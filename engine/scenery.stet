@@ -2,7 +2,7 @@
 //
 // The whole path is tested and not just its end, so a fast particle can't skip over a thin
 // obstacle.
-part joints
+part interiors, joints
 
 import masks
 import ./effect { Obstacle, Shape }
@@ -71,14 +71,23 @@ pub data Scenery {
 
   // How far beyond its outline any obstacle might act, by its skin and by rounding.
   margin: F32,
+
+  // Each group's interiors, and the groups as insiders meet them. Without any, both are empty.
+  interiors: List<List<Interior>> = [],
+  sunk_groups: List<Group> = [],
+  sinking: F32 = 0.0,
+
+  // The groups that have an interior.
+  jointed: Groups = 0,
 }
 
-pub fn Scenery.of(obstacles: [Obstacle]) -> Scenery {
+pub fn Scenery.of(obstacles: [Obstacle], gravity: Point) -> Scenery {
   circles_last = obstacles.sorted_by(obstacle => obstacle.shape is :circle(_, _))
   districts = districts_of(obstacles)
   var groups = List<Group>(), outlines = List<Outline?>(), walls = List<(Face, Groups)>()
   var ledges = Ledges {}, extent: F32 = 0.0
-  for members in circles_last.chunks(max(obstacles.size.ceil_div(most_groups), 1)) {
+  group_size = max(obstacles.size.ceil_div(most_groups), 1)
+  for members in circles_last.chunks(group_size) {
     var group = Group {}, around: Outline? = none
     for obstacle in members {
       group.add(obstacle, neighbors_of(obstacle.shape, districts))
@@ -98,7 +107,54 @@ pub fn Scenery.of(obstacles: [Obstacle]) -> Scenery {
     outlines.push(around)
   }
 
-  Scenery { groups, nearby: Nearby.of(outlines), ledges, walls, margin: 3.0 * extent * skin_share }
+  margin = 3.0 * extent * skin_share
+  var scenery = Scenery { groups, nearby: Nearby.of(outlines), ledges, walls, margin }
+  scenery.open_joints(circles_last, group_size, districts, gravity)
+  scenery
+}
+
+// Works out what insiders need. The obstacles are in the order of their groups.
+fn Scenery.open_joints(
+  edit self,
+  obstacles: [Obstacle],
+  group_size: Size,
+  districts: [District],
+  gravity: Point,
+) {
+  interiors = obstacles.chunks(group_size).map(members => {
+    members.filter_map(it => Interior.of(it.shape, neighbors_of(it.shape, districts)))
+  })
+
+  for at, some_interiors in interiors { @jointed |= u32(not some_interiors.is_empty()) << at }
+  if @jointed == 0 { return }
+  sinking = sinking_for(interiors.flat_map(it => it))
+  sunk_obstacles = obstacles.map(it => {
+    Obstacle { ..it, shape: sunk(it.shape, neighbors_of(it.shape, districts), gravity, sinking) }
+  })
+
+  sunk_districts = districts_of(sunk_obstacles)
+  for members in sunk_obstacles.chunks(group_size) {
+    var group = Group {}
+    for obstacle in members {
+      group.add(obstacle, neighbors_of(obstacle.shape, sunk_districts))
+    }
+
+    @sunk_groups.push(group)
+  }
+
+  (@interiors, @sinking) = (interiors, sinking)
+}
+
+// Whether a particle that's a newborn or an insider, and is near some groups, is an insider now.
+pub fn Scenery.is_insider(self, among: Groups, point: Point, is_newborn: Bool) -> Bool {
+  var is_inside = false
+  each_lane(among & @jointed, at => {
+    is_inside = is_inside or @interiors[at].any(interior => {
+      if is_newborn { interior.is_birthplace(point) } else { interior.keeps(point, @sinking) }
+    })
+  })
+
+  is_inside
 }
 
 pub fn Group.add(edit self, obstacle: Obstacle, neighbors: [Shape]) {
@@ -191,16 +247,16 @@ pub inline fn Face.is_near(self, point: Point, reach: F32) -> Bool {
   @normal.dot(point) - @level <= reach + point.taxicab_length() * skin_share
 }
 
-pub inline fn Scenery.first_hits(
-  self,
+pub inline fn first_hits(
+  groups: [Group],
   among: Groups,
   from: Points<batch_size>,
   path: Points<batch_size>,
 ) -> Hits {
   var hits = Hits {}
   each_lane(among, at => {
-    for face in @groups[at].faces { hits.meet_face(face, from, path) }
-    for disc in @groups[at].discs { hits.meet_disc(disc, from, path) }
+    for face in groups[at].faces { hits.meet_face(face, from, path) }
+    for disc in groups[at].discs { hits.meet_disc(disc, from, path) }
   })
 
   hits
@@ -303,15 +359,15 @@ pub inline fn Scenery.is_buried(self, point: Point, normal: Point, level: F32) -
 
 // The lanes that would go over halfway through the skin of a box or a circle, on a straight line
 // from one point to another. Once a particle is all the way through, nothing stops it.
-pub inline fn Scenery.breaches(
-  self,
+pub inline fn breaches(
+  groups: [Group],
   among: Groups,
   from: Points<batch_size>,
   to: Points<batch_size>,
 ) -> u16 {
   var lanes: u16 = 0
   each_lane(among, at => {
-    for face in @groups[at].faces {
+    for face in groups[at].faces {
       sinking = masks.bitmask_x16(lane => face.is_sunk_into(from.at(lane), to.at(lane)))
       if sinking == 0 { continue }
       lanes |= sinking & masks.bitmask_x16(lane => {
@@ -320,7 +376,7 @@ pub inline fn Scenery.breaches(
       })
     }
 
-    for disc in @groups[at].discs {
+    for disc in groups[at].discs {
       lanes |= masks.bitmask_x16(lane => disc.is_breached(from.at(lane), to.at(lane)))
     }
   })

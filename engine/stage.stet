@@ -27,7 +27,7 @@ pub fn Stage.of(effect: Effect, runs_per_page: Size) -> Stage {
     wind: effect.wind,
     swirls: effect.swirls,
     drag: effect.drag,
-    scenery: Scenery.of(effect.obstacles),
+    scenery: Scenery.of(effect.obstacles, effect.gravity),
     runs_per_page,
   }
 }

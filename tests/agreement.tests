@@ -1,8 +1,10 @@
 // Compares whole frames with the plain version of the engine.
-import particles { Between, Burst, Effect, Emitter, Motion, Obstacle, Point, Timeline }
+import particles { Between, Burst, Effect, Emitter, Motion, Obstacle, Point, Shape, Timeline }
+import random
 import ../demo/celebration { celebration }
 import ../engine/plain { plain_frames }
 import ./dice { Dice, FrameNumber }
+import ./helpers { obstacles_of }
 
 // Unlike ==, a fingerprint tells -0.0 from 0.0.
 fn expect_agreement(effect: Effect, budget: Size, numbers: [Int]) {
@@ -106,4 +108,17 @@ test "slow particles in the skin at a far box's corner agree with the plain vers
   emitter = Emitter { name: "a", count: 64, position: corner, width: 20.0, height: 20.0, motion }
   box = Obstacle { shape: :box(corner, corner + Point(100.0, 100.0)) }
   expect_agreement(Effect { frame_count: 30, emitters: [emitter], obstacles: [box] }, 0, [])
+}
+
+test "particles in and around boxes that line up agree with the plain version" (seed: u32) {
+  var rng = random.new(seed), dice = Dice(seed, is_wild: false)
+  boxes = List.filled_by([3, 12, 40][rng.below(3)], _ => {
+    corner = Point(F32(rng.below(6) - 3), F32(rng.below(6) - 3)) * 20.0
+    Shape.box(corner, corner + Point(F32(1 + rng.below(2)), F32(1 + rng.below(2))) * 20.0)
+  })
+
+  walls: List<Shape> = [:floor(60.0), :wall(Point(-60.0, 0.0), 90.0)]
+  expect_agreement(Effect { ..dice.effect(), obstacles: obstacles_of(boxes + walls) }, 9000, [
+    20, 5,
+  ])
 }

@@ -1,6 +1,6 @@
 // Shots that come near a fault where particles meet obstacles, and don't show it. Each fingerprint
 // is from before those faults were mended, so if one changes, users' approved shots have too.
-import particles { Between, Effect, Emitter, Motion, Point, Shape }
+import particles { Between, Burst, Effect, Emitter, Motion, Point, Shape }
 import ../approved/shots { fingerprint }
 import ./helpers { obstacles_of }
 
@@ -19,4 +19,23 @@ test "a crate that stands on one tile of a floor" {
   ]
 
   expect fingerprint(shot(60, Point(780.0, 690.0), any_way, shapes)) == "16327b12dbc3f45f"
+}
+
+const crate = Shape.box(Point(500.0, 600.0), Point(780.0, 700.0))
+
+test "sparks that burst around a crate, and slide up to its foot" {
+  var effect = shot(90, Point(490.0, 680.0), any_way, [:floor(700.0), crate])
+  effect.emitters[0].bursts = [Burst { count: 9, chance: 0.5, motion: any_way }]
+  expect fingerprint(effect) == "8e650be7dec80c3a"
+}
+
+test "a cannon that's hidden in a crate" {
+  motion = Motion { ..any_way, spread: 60.0, speed: Between(700.0, 800.0) }
+  expect fingerprint(shot(120, Point(510.0, 690.0), motion, [:floor(700.0), crate]))
+    == "db578bb6db01a240"
+}
+
+test "births in a crate that's a little above the floor, or sunk in it" {
+  (floor, expected) = each((F32(701.0), "cb67ea04c7911fa3"), (699.0, "934b6e28cf99d660"))
+  expect fingerprint(shot(60, Point(770.0, 650.0), any_way, [:floor(floor), crate])) == expected
 }
