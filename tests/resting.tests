@@ -1,5 +1,9 @@
 // Particles that are held against an obstacle come to rest, and stop spinning.
-import particles { Between, Effect, Emitter, Keyframe, Motion, Obstacle, Point, Timeline }
+import particles {
+  Between, Effect, Emitter, Keyframe, Motion, Obstacle, Point, Shape, Swirl, Timeline,
+}
+import random
+import ./helpers { box_between, compass }
 
 const lasting = Motion { life: Between.exactly(60.0) }
 
@@ -37,4 +41,45 @@ test "confetti that the wind presses against a floor stops spinning" {
   floor = Obstacle { shape: :floor(700.0), bounce: 0.6 }
   effect = long_shot(Point(640.0, 600.0), Motion { ..lasting, weight: 0.1 }, floor)
   expect_rest(Effect { ..effect, wind: [Keyframe(0, Point(0.0, 200.0))] }, 1200, 1500)
+}
+
+test "any steady mix of gravity, wind and swirl that presses on a rough surface settles confetti" (
+  seed: u32,
+) {
+  var rng = random.new(seed)
+  quarter_turns = rng.below(4)
+  (above, middle) = (compass[quarter_turns], Point(640.0, 360.0))
+  along = above.quarter_turn()
+  shape: Shape = match rng.below(4) {
+    0 => :wall(middle, 90.0 * F32(quarter_turns))
+    1 => :wall(middle, 90.0 * F32(quarter_turns) + F32(rng.float()) * 20.0 - 10.0)
+    2 => :circle(middle - above * 900.0, 900.0)
+    else => box_between(middle - along * 900.0, middle + along * 900.0 - above * 50.0)
+  }
+
+  // Gravity may help the air, or pull the other way with less force.
+  gravity = above * [F32(0.0), -60.0, -600.0, 100.0][rng.below(4)] + along * F32(rng.below(60))
+  motion = Motion {
+    ..lasting,
+    speed: Between(0.0, 50.0),
+    drag: Between(1.0, F32(1 + rng.below(9))),
+  }
+
+  var effect = Effect {
+    frame_count: 421,
+    steps_per_frame: u8(1 + rng.below(4)),
+    gravity,
+    emitters: [Emitter { name: "a", seed, count: 32, position: middle + above * 20.0, motion }],
+    obstacles: [Obstacle { shape, bounce: F32(rng.below(10)) / 10.0, friction: 1000.0 }],
+  }
+
+  speed = F32(300 + rng.below(900))
+  if rng.below(3) == 0 {
+    center = [Keyframe(0, middle - along * 2000.0)]
+    effect.swirls = [Swirl { center, radius: 2000.0, speed: [Keyframe(0, speed)] }]
+  } else {
+    effect.wind = [Keyframe(0, above * -speed)]
+  }
+
+  expect_rest(effect, 360, 420)
 }
