@@ -11,14 +11,16 @@
 5. Nothing is drawn outside the bounds that I'm given.
 6. No particle that's born in the open passes through an obstacle, however fast it goes, and whatever other obstacles touch it.
 7. Editing a path, aim or rate after one of its keys never changes a frame before that key, bit for bit, even if the path is curved. So a curve never looks ahead to a later key.
-8. An effect with no path, aim, rate or inherit looks exactly as it did before there were any, and is no slower.
+8. An effect with no path, aim, rate or inherit looks exactly as it did before there were any, apart from the mends of rule 9, and is no slower.
 9. A mend may change only shots in which a rule was broken, and these notes must say which. So far, those are shots with:
    - flush boxes, a box that reaches over 6,250 from the origin, or a particle that leaked at a joint or at great speed;
    - a particle that got to a box's corner, where a circle or a sliver of a gap had opened its joint with another obstacle;
    - a particle that one box pulled along its seam with another, from the corner between them;
-   - a particle that was born inside a box, and reached a side that's flush with a floor, a wall or another box.
+   - a particle that was born inside a box, and reached a side that's flush with a floor, a wall or another box;
+   - a particle that wind or a swirl pressed against an obstacle, in one of its last small hops, as README.md defines them.
 10. A curved path goes through every key, with no corner between two curved stretches.
-11. An effect that doesn't use `curved` looks exactly as it did before there were curves, and is no slower.
+11. An effect that doesn't use `curved` looks exactly as it did before there were curves, apart from those mends, and is no slower.
+12. A particle that gravity or steady air holds against an obstacle, with enough friction, comes to rest and stops spinning. For air, that's at any bounce up to 0.9.
 
 ## Other rules that a user would notice
 - The particle limit holds at every step, so births can be skipped at a peak between two frames. A skipped birth isn't made up later, and doesn't change the ones after it.

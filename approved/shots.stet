@@ -1,7 +1,8 @@
 // Shots that stand for those that users have had approved. Between them they use every setting.
 //
 // fingerprints.txt has what each one showed. If the engine gives anything else, users' shots have
-// changed too. So never edit a shot or a line there. For a new setting, add shots at the end.
+// changed too. So never edit a shot, and only edit a line for a mend that NOTES.md allows, in a
+// commit that says which fault that shot showed. For a new setting, add shots at the end.
 import random { Rng }
 import splitmix
 import particles {

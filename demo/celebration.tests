@@ -5,5 +5,5 @@ import particles { Timeline }
 test "the celebration looks as it did when it was approved" {
   var timeline = Timeline(celebration())
   expect [190, 18, 110].map(number => timeline.frame(number).fingerprint().hex(16))
-    == ["969cb428062c6f78", "e4de47795464ad49", "88ea7af193594b2a"]
+    == ["ae02390f47a25dbc", "e4de47795464ad49", "3a4aa5e1c776a83e"]
 }

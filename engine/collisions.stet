@@ -2,7 +2,7 @@
 // gathered from many blocks into full batches, and put back afterward.
 import masks
 import ./dynamics { Dynamics }
-import ./geometry { Point, larger }
+import ./geometry { Point, larger, smaller }
 import ./lanes { Points, each_lane, has_lane }
 import ./nearby { Groups }
 import ./page { Block, Lane, Marks, lane_count, live_lanes }
@@ -17,6 +17,10 @@ const most_bounces = 3
 // rounding could make it hit again at once, and stick. Much more would show as extra friction.
 const least_lift: F32 = 0.000_002
 
+// The greatest bounce that's sure to die down. A greater one counts as this in deciding which hops
+// are the last, since at 1, any hop would be.
+const liveliest_bounce: F32 = 0.9
+
 // Obstacles are looked for within this many times the taxicab length of a particle's path. A bounce
 // adds no speed, so that almost always covers where it goes afterward too.
 pub const reach_share: F32 = 1.5
@@ -28,6 +32,7 @@ const leash_share: F32 = 1.45
 pub type Batch {
   position: Points<batch_size> = Points {},
   velocity: Points<batch_size> = Points {},
+  push: Points<batch_size> = Points {},
   seconds: [F32; batch_size] = [0.0; batch_size],
 
   // Each one's lane, counting from the first of the blocks.
@@ -48,6 +53,7 @@ pub inline fn Batch.add(
   marks: [Marks],
   at: Size,
   lane: Lane,
+  push: Point,
   seconds: F32,
   groups: Groups,
 ) {
@@ -55,6 +61,7 @@ pub inline fn Batch.add(
 
   @position.set(@count, blocks[at].position.at(lane))
   @velocity.set(@count, blocks[at].velocity.at(lane))
+  @push.set(@count, push)
   @seconds[@count] = seconds
   @homes[@count] = u32(at * lane_count + lane)
   @fragile |= u16(has_lane(marks[at].fragile, lane)) << @count
@@ -130,7 +137,8 @@ inline fn Batch.travel(edit self, dynamics: Dynamics, scenery: Scenery) -> u16 {
       (is_hit, normal) = (hits.share[lane] < 1.0, hits.normal.at(lane))
       surface = Surface { bounce: hits.bounce[lane], friction: hits.friction[lane] }
       position.set_if(is_hit, lane, onto_surface(position.at(lane), normal, hits.level[lane]))
-      velocity.set_if(is_hit, lane, rebounded(velocity.at(lane), normal, surface, dynamics))
+      away = rebounded(velocity.at(lane), @push.at(lane), normal, surface, dynamics)
+      velocity.set_if(is_hit, lane, away)
     }
 
     // A large circle rounds coarsely, so its surface may seem to be inside a small neighbor. A
@@ -175,9 +183,11 @@ pub inline fn onto_surface(position: Point, normal: Point, level: F32) -> Point 
   position - normal * (normal.dot(position) - level)
 }
 
-// The velocity that a particle leaves a surface with.
+// The velocity that a particle leaves a surface with. `push` is what gravity and the air would give
+// it in this step, if it started at rest.
 pub inline fn rebounded(
   velocity: Point,
+  push: Point,
   normal: Point,
   surface: Surface,
   dynamics: Dynamics,
@@ -188,7 +198,12 @@ pub inline fn rebounded(
   // The velocity has the whole step's gravity in it, however early the hit came. Unless that's
   // taken off, it feeds a small hop that never dies down.
   from_gravity = normal.dot(dynamics.gravity).abs() * dynamics.seconds
-  rebound = larger(impact * surface.bounce - from_gravity, 0.0)
+
+  // So does the air's push, if the bounce takes less speed than a step gives back. Only then is the
+  // whole push taken off, since a larger hop dies down anyway.
+  pressed = larger(-normal.dot(push), from_gravity)
+  is_fed = impact * (1.0 - smaller(surface.bounce, liveliest_bounce)) + from_gravity < pressed
+  rebound = larger(impact * surface.bounce - (if is_fed { pressed } else { from_gravity }), 0.0)
   slide = larger(along.dot(velocity).abs() - (impact + rebound) * surface.friction, 0.0)
   normal * larger(rebound, slide * least_lift) + along * slide.copysign(along.dot(velocity))
 }

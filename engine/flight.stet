@@ -48,7 +48,7 @@ pub simd fn fly(edit page: Page, dynamics: Dynamics, air: Air, scenery: Scenery)
       seconds[lane] = blocks[at].next_move[lane] * dynamics.seconds
     }
 
-    accelerate(edit blocks[at], seconds, dynamics, air)
+    pushes = accelerate(edit blocks[at], seconds, dynamics, air)
     blocks[next].position.prefetch()
     prefetch(blocks[next].next_move)
     prefetch(blocks[next].drag)
@@ -60,14 +60,14 @@ pub simd fn fly(edit page: Page, dynamics: Dynamics, air: Air, scenery: Scenery)
 
     near = around.groups
     marks[at].insiders = insiders_of(blocks[at], marks[at], near, scenery)
-    move_freely(edit blocks[at], around, seconds, dynamics, scenery.ledges)
+    move_freely(edit blocks[at], around, pushes, seconds, dynamics, scenery.ledges)
     waiting = mask_where(lane => around.groups[lane] != 0) & marks[at].live
     marks[at].live &= grow_older(edit blocks[at])
     marks[at].burst = 0
     each_lane(waiting, lane => {
       is_insider = has_lane(marks[at].insiders, lane)
       edit batch = batches[if is_insider { for_insiders } else { near[lane].trailing_zeros() }]
-      batch.add(blocks, marks, at, lane, seconds[lane], near[lane])
+      batch.add(blocks, marks, at, lane, pushes.at(lane), seconds[lane], near[lane])
       if batch.count == batch_size { batch.move(edit blocks, edit marks, dynamics, scenery) }
     })
   }
@@ -88,7 +88,13 @@ inline fn flutter(edit block: Block, dynamics: Dynamics) {
   }
 }
 
-inline fn accelerate(edit block: Block, seconds: [F32; lane_count], dynamics: Dynamics, air: Air) {
+// Returns the velocity that gravity and the air would give each particle if it started at rest.
+inline fn accelerate(
+  edit block: Block,
+  seconds: [F32; lane_count],
+  dynamics: Dynamics,
+  air: Air,
+) -> Points<lane_count> {
   var wind = Points<lane_count> {}
   for lane in 0..lane_count { wind.set(lane, air.wind) }
   for vortex in air.vortices {
@@ -98,12 +104,24 @@ inline fn accelerate(edit block: Block, seconds: [F32; lane_count], dynamics: Dy
   }
 
   // Drag is solved for the velocity at the end of the step, so no amount of it can overshoot.
+  var blown = Points<lane_count> {}, kept = [F32(0.0); lane_count]
   for lane in 0..lane_count {
     pull = block.drag[lane] * air.drag * seconds[lane]
-    push = (dynamics.gravity + block.gust.at(lane)) * seconds[lane]
-    velocity = block.velocity.at(lane) + push + wind.at(lane) * pull
-    block.velocity.set(lane, velocity * (1.0 / (1.0 + pull)))
+    blown.set(lane, wind.at(lane) * pull)
+    kept[lane] = 1.0 / (1.0 + pull)
   }
+
+  for lane in 0..lane_count {
+    thrown = (dynamics.gravity + block.gust.at(lane)) * seconds[lane]
+    block.velocity.set(lane, (block.velocity.at(lane) + thrown + blown.at(lane)) * kept[lane])
+  }
+
+  var pushes = Points<lane_count> {}
+  for lane in 0..lane_count {
+    pushes.set(lane, (dynamics.gravity * seconds[lane] + blown.at(lane)) * kept[lane])
+  }
+
+  pushes
 }
 
 // What each lane's particle might meet in this step. At most one of its two sets has anything in
@@ -176,6 +194,7 @@ inline fn insiders_of(
 inline fn move_freely(
   edit block: Block,
   around: Surroundings,
+  pushes: Points<lane_count>,
   seconds: [F32; lane_count],
   dynamics: Dynamics,
   ledges: Ledges,
@@ -199,7 +218,7 @@ inline fn move_freely(
     height = larger(-position.y - ledges.level[place], 0.0)
     share = height / path.y
     contact = onto_surface(position + path * share, up, ledges.level[place])
-    away = rebounded(velocity, up, surface, dynamics)
+    away = rebounded(velocity, pushes.at(lane), up, surface, dynamics)
 
     is_hit = (around.ledge[lane] != 0) & (path.y > height)
     is_free = (around.groups[lane] == 0) & (not is_hit)

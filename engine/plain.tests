@@ -124,6 +124,7 @@ fn Mote.step(edit self, dynamics: Dynamics, air: Air, scenery: Group, margin: F3
   pull = @drag * air.drag * seconds
   @velocity =
     (@velocity + (dynamics.gravity + @gust) * seconds + wind * pull) * (1.0 / (1.0 + pull))
+  push = (dynamics.gravity * seconds + wind * pull) * (1.0 / (1.0 + pull))
   (@next_move, @is_hidden) = (1.0, false)
   @steps_left -= 1
 
@@ -146,7 +147,7 @@ fn Mote.step(edit self, dynamics: Dynamics, air: Air, scenery: Group, margin: F3
       return Landing { id: @id, position: @position + hit.normal * 0.0, normal: hit.normal }
     }
 
-    @velocity = rebounded(@velocity, hit, dynamics)
+    @velocity = rebounded(@velocity, push, hit, dynamics)
     seconds *= 1.0 - hit.share
   }
 
@@ -218,10 +219,13 @@ fn disc_hit(disc: Disc, from: Point, path: Point) -> Hit? {
   Hit { share, normal, level: normal.dot(disc.center) + disc.radius, surface: disc.surface }
 }
 
-fn rebounded(velocity: Point, hit: Hit, dynamics: Dynamics) -> Point {
+fn rebounded(velocity: Point, push: Point, hit: Hit, dynamics: Dynamics) -> Point {
   impact = -hit.normal.dot(velocity)
   from_gravity = hit.normal.dot(dynamics.gravity).abs() * dynamics.seconds
-  rebound = larger(impact * hit.surface.bounce - from_gravity, 0.0)
+  lost = impact * (1.0 - min(hit.surface.bounce, 0.9)) + from_gravity
+  pressed = -hit.normal.dot(push)
+  taken = if lost < pressed { max(pressed, from_gravity) } else { from_gravity }
+  rebound = larger(impact * hit.surface.bounce - taken, 0.0)
   along = hit.normal.quarter_turn()
   slide = larger(along.dot(velocity).abs() - (impact + rebound) * hit.surface.friction, 0.0)
   hit.normal * larger(rebound, slide * 0.000_002) + along * slide.copysign(along.dot(velocity))

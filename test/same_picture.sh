@@ -17,12 +17,12 @@ expect_picture() {
   test "$(grep -c "frame 110 is $fingerprint" "$folder/report")" = 4
 }
 
-approved=88ea7af193594b2a # demo/celebration.tests has this one too.
+approved=3a4aa5e1c776a83e # demo/celebration.tests has this one too.
 expect_picture $approved "$folder/wide" 1
 expect_picture $approved "$folder/narrow" 1
 
-crowded=c46e6fc74374f612
+crowded=1947151b8851c853
 expect_picture $crowded "$folder/wide" 50
 expect_picture $crowded env STET_CORES=1 "$folder/narrow" 50
 
-expect_picture 67944b3778612b40 "$folder/wide" 500
+expect_picture 493429f24906f363 "$folder/wide" 500

@@ -1,8 +1,8 @@
 // Shots that come near a fault where particles meet obstacles, and don't show it. Each fingerprint
 // is from before those faults were mended, so if one changes, users' approved shots have too.
-import particles { Between, Burst, Effect, Emitter, Motion, Point, Shape }
+import particles { Between, Burst, Effect, Emitter, Keyframe, Motion, Obstacle, Point, Shape }
 import ../approved/shots { fingerprint }
-import ./helpers { obstacles_of }
+import ./helpers { frame_at, obstacles_of, places }
 
 const any_way = Motion { life: Between.exactly(60.0) }
 
@@ -38,4 +38,26 @@ test "a cannon that's hidden in a crate" {
 test "births in a crate that's a little above the floor, or sunk in it" {
   (floor, expected) = each((F32(701.0), "cb67ea04c7911fa3"), (699.0, "934b6e28cf99d660"))
   expect fingerprint(shot(60, Point(770.0, 650.0), any_way, [:floor(floor), crate])) == expected
+}
+
+test "a hard bounce off a wall, against the wind" {
+  motion = Motion { ..any_way, direction: 90.0, spread: 0.0, speed: Between(900.0, 1200.0) }
+  effect = Effect {
+    ..shot(15, Point(640.0, 300.0), motion, []),
+    wind: [Keyframe(0, Point(600.0, 0.0))],
+    obstacles: [Obstacle { shape: :wall(Point(800.0, 0.0), 270.0), bounce: 0.6 }],
+  }
+
+  expect places(frame_at(effect, 14)).all(place => 645.36 < place.x < 734.52)
+  expect fingerprint(effect) == "a2bc98c33d2fd9ec"
+}
+
+test "confetti that settles on a floor anyway, in a wind that's along it, lifting or light" {
+  (wind, expected) = each(
+    (Point(300.0, 0.0), "a5465a40d1bce44c"),
+    (Point(0.0, -200.0), "af47f720344610e5"),
+    (Point(0.0, 400.0), "57259376faa5cdef"),
+  )
+  effect = shot(120, Point(640.0, 600.0), any_way, [:floor(700.0)])
+  expect fingerprint(Effect { ..effect, wind: [Keyframe(0, wind)] }) == expected
 }
