@@ -127,3 +127,29 @@ test "a particle that's born in a box moves as if it weren't there, whatever it 
     expect above.dot(end - foot) > -0.01 * scale * scale
   }
 }
+
+// Where particles are after sliding for seven seconds on a row of icy tiles, from half its start.
+fn after_tiles(count: Size, start: F32, size: F32, gravity: F32, speed: F32) -> List<Point> {
+  motion = Motion { ..rightward, speed: Between(speed, 2.0 * speed), drag: Between.exactly(0.0) }
+  effect = Effect {
+    frame_count: 211,
+    gravity: Point(0.0, gravity),
+    emitters: [Emitter { name: "a", count: 1000, position: Point(start / 2.0, 0.0), motion }],
+    obstacles: List.filled_by(count, nth => {
+      x = start + F32(nth) * size
+      Obstacle { shape: :box(Point(x, 0.0), Point(x + size, size)), friction: 0.0 }
+    }),
+  }
+
+  places(frame_at(effect, 210))
+}
+
+test "particles slide over level tiles near the origin, in pixels" {
+  ends = after_tiles(300, start: -960.0, size: 6.4, gravity: 600.0, speed: 100.0)
+  expect ends.count(end => 219.0 < end.x < 921.0 and end.y.abs() <= 0.01) == 1000
+}
+
+test "particles slide over level tiles near the origin, in meters" {
+  ends = after_tiles(200, start: -10.0, size: 0.1, gravity: 9.8, speed: 1.0)
+  expect ends.count(end => 1.99 < end.x < 9.01 and end.y.abs() <= 0.000_1) == 1000
+}
