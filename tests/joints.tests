@@ -1,7 +1,7 @@
 // What particles do where one obstacle touches another.
 import particles { Between, Effect, Emitter, Keyframe, Motion, Obstacle, Point, Shape }
 import random { Rng }
-import ./helpers { box_between, compass, frame_at, obstacles_of, places, played }
+import ./helpers { box_between, compass, frame_at, is_near, obstacles_of, places, played }
 
 const any_way = Motion { life: Between.exactly(20.0) }
 const rightward = Motion { ..any_way, direction: 90.0, spread: 0.0 }
@@ -152,4 +152,79 @@ test "particles slide over level tiles near the origin, in pixels" {
 test "particles slide over level tiles near the origin, in meters" {
   ends = after_tiles(200, start: -10.0, size: 0.1, gravity: 9.8, speed: 1.0)
   expect ends.count(end => 1.99 < end.x < 9.01 and end.y.abs() <= 0.000_1) == 1000
+}
+
+// A line for tiles of any size, from meters to pixels, which faces any way.
+data Row { middle: Point, above: Point, ahead: Point, size: F32, seed: u32 }
+
+fn Row.new(edit rng: Rng, seed: u32) -> Row {
+  above = compass[rng.below(4)]
+  size = F32(0.05 * 1000.0.pow(rng.float()))
+  middle =
+    Point(F32(rng.float()), F32(rng.float())) * size * [F32(0.0), 0.0, 3.0, 5000.0][rng.below(4)]
+  Row { middle, above, ahead: above.quarter_turn() * F32(2 * rng.below(2) - 1), size, seed }
+}
+
+// Tiles that are laid as a caller would, by adding up in 32 bits from one end.
+fn Row.tiles(self, count: Size, thickness: F32) -> List<Shape> {
+  first = @middle - @ahead * (@size * F32(count / 2))
+  List.filled_by(count, nth => {
+    corner = first + @ahead * (F32(nth) * @size)
+    box_between(corner, corner + @ahead * @size - @above * (@size * thickness))
+  })
+}
+
+// Where particles are after a second on some ice. They start from `from`, at up to `speed` tiles a
+// second along the row.
+fn Row.ends(self, shapes: [Shape], from: Point, speed: F32) -> List<Point> {
+  motion = Motion {
+    ..rightward,
+    direction: 90.0 * F32(compass.find(@ahead) else panic("a row is upright or level")),
+    speed: Between(0.0, speed * @size),
+    drag: Between.exactly(0.0),
+  }
+
+  effect = Effect {
+    frame_count: 31,
+    gravity: @above * (-100.0 * @size),
+    emitters: [Emitter { name: "a", seed: @seed, count: 64, position: from, motion }],
+    obstacles: shapes.map(shape => Obstacle { shape, friction: 0.0 }),
+  }
+
+  places(frame_at(effect, 30))
+}
+
+test "a row of level tiles is slid on as one long box would be, wherever it is" (seed: u32) {
+  var rng = random.new(seed)
+  row = Row(edit rng, seed)
+  tiles = row.tiles([100, 300, 3000][rng.below(3)], thickness: [F32(0.01), 1.0, 5.0][rng.below(3)])
+  half = row.ahead * (50.0 * row.size)
+  slab = box_between(row.middle - half, row.middle + half - row.above * row.size)
+  from = row.middle - row.ahead * (10.0 * row.size)
+  expected = row.ends([slab], from, speed: 40.0)
+  for nth, end in row.ends(tiles, from, speed: 40.0) {
+    expect is_near(end, expected[nth], 0.01 * row.size + 0.000_001 * row.middle.length())
+  }
+}
+
+test "a gap that's within the README's width is a seam, and one of three times that isn't" (
+  seed: u32,
+) {
+  var rng = random.new(seed)
+  row = Row(edit rng, seed)
+
+  // Two tiles beside the gap, and one that's level with them and takes the row further.
+  (along, below) = (row.ahead * row.size, row.above * -row.size)
+  far = row.middle + along * F32(30 + rng.below(3000))
+  width = min(0.000_01 * max(far.length(), row.middle.length()), 0.0625)
+  (is_seam, half_gap) = each((true, row.ahead * (0.4 * width)), (false, row.ahead * (1.5 * width)))
+  shapes = [
+    box_between(row.middle - half_gap, row.middle - along * 2.0 + below),
+    box_between(row.middle + half_gap, row.middle + along * 9.0 + below),
+    box_between(far, far + along + below),
+  ]
+
+  for end in row.ends(shapes, row.middle - below, speed: 0.0) {
+    expect (row.above.dot(end - row.middle) > -0.5 * row.size) == is_seam
+  }
 }
