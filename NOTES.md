@@ -17,7 +17,8 @@
    - a particle that got to a box's corner, where a circle or a sliver of a gap had opened its joint with another obstacle;
    - a particle that one box pulled along its seam with another, from the corner between them;
    - a particle that was born inside a box, and reached a side that's flush with a floor, a wall or another box;
-   - a particle that wind or a swirl pressed against an obstacle, in one of its last small hops, as README.md defines them.
+   - a particle that wind or a swirl pressed against an obstacle, in one of its last small hops, as README.md defines them;
+   - a particle that stopped at a seam between level boxes, or fell through one, as README.md defines a seam.
 10. A curved path goes through every key, with no corner between two curved stretches.
 11. An effect that doesn't use `curved` looks exactly as it did before there were curves, apart from those mends, and is no slower.
 12. A particle that gravity or steady air holds against an obstacle, with enough friction, comes to rest and stops spinning. For air, that's at any bounce up to 0.9.
@@ -47,6 +48,6 @@
 - A particle that's born behind a floor or a wall is put on its surface as soon as it heads deeper, even if that takes it into another obstacle or through one.
 - A circle that only touches another obstacle doesn't seal the gap.
 - A particle that passes very near a box's corner may hit it. That's within a sixteenth of a unit, or within the rounding of an extremely long step.
-- A particle slides freely from one surface onto a box that's flush with it.
+- A particle slides freely from one surface onto a box that's flush with it, or over a seam. Seams count on any side of a box, so a wall or a ceiling of tiles is smooth too.
 - A streak is straight, even in a frame with a bounce, so it may cut across an obstacle's edge.
 - The memory budget covers only checkpoints. The particle limit bounds the live particles and each frame.

@@ -39,26 +39,57 @@ fn room_for(shape: Shape) -> Outline {
   Outline(Point(left - spare, top - spare), Point(right + spare, bottom + spare))
 }
 
-fn Face.fitted_to(self, neighbors: [Shape], skin: F32) -> Face {
+// The boxes that have a side on one line are a row. A caller lays a row by adding up from one end,
+// so even its seams near the origin are as wide as the rounding at its furthest box.
+pub type Rows { thickest_skins: Map<Line, F32> }
+
+// The way that a side faces, and the bits of its level.
+type Line = (i8, i8, u32)
+
+fn line_of(normal: Point, level: F32) -> Line { (i8(normal.x), i8(normal.y), (level + 0.0).bits()) }
+
+pub fn Rows.of(obstacles: [Obstacle]) -> Rows {
+  var thickest_skins = Map<Line, F32>()
+  for obstacle in obstacles {
+    :box(a, b) = obstacle.shape else continue
+    for normal in box_facings.map(heading) {
+      edit thickest =
+        thickest_skins.get_or_insert(line_of(normal, max(normal.dot(a), normal.dot(b))), 0.0)
+      thickest = max(thickest, skin_of_box(a, b))
+    }
+  }
+
+  Rows { thickest_skins }
+}
+
+// The widest gap that counts as a seam in the row that a box's side is in.
+fn Rows.widest_seam(self, normal: Point, level: F32) -> F32 {
+  @thickest_skins.get(line_of(normal, level)) else panic("every box is in the rows")
+}
+
+fn Face.fitted_to(self, neighbors: [Shape], skin: F32, rows: Rows) -> Face {
   leeway = min(skin * flush_share, (@corners.1 - @corners.0) / 4.0)
+  along = @normal.quarter_turn()
+  seams = (rows.widest_seam(-along, -@corners.0), rows.widest_seam(along, @corners.1))
   var fitted = copy self
   for shape in neighbors {
     if shape is :box(a, b) { fitted.depth = min(fitted.depth, @depth_short_of(a, b)) }
 
     // If just the overhang sticks out of a neighbor, it would trip whatever slides over the seam.
     // So the face ends a little way inside that neighbor instead.
-    (low, high) = @stretch_inside(shape, leeway) else continue
-    middle = (low + high) / 2.0
-    if @start < low <= @corners.0 + leeway {
-      fitted.start = max(fitted.start, min(low + skin, middle))
+    if @stretch_inside(shape, seams.0) is some((low, high))
+        and @start < low <= @corners.0 + leeway {
+      fitted.start = max(fitted.start, min(low + skin, (low + high) / 2.0))
     }
 
-    if @corners.1 - leeway <= high < @end { fitted.end = min(fitted.end, max(high - skin, middle)) }
+    if @stretch_inside(shape, seams.1) is some((low, high)) and @corners.1 - leeway <= high < @end {
+      fitted.end = min(fitted.end, max(high - skin, (low + high) / 2.0))
+    }
   }
 
   // But it still has to reach into whatever else its overhang did, such as a floor that the box
   // stands on. Particles slide along that, and would pass under a face that ended short of it.
-  shields = neighbors.filter_map(shape => @shield_from(shape))
+  shields = neighbors.filter_map(shape => @shield_from(shape, skin))
   for shape in neighbors {
     (low, high) = @stretch_inside(shape, skin) else continue
     middle = (low + high) / 2.0
@@ -76,6 +107,16 @@ fn Face.fitted_to(self, neighbors: [Shape], skin: F32) -> Face {
     }
   }
 
+  // It also bridges a seam in its own row that's wider than its overhang.
+  seam = rows.widest_seam(@normal, @level)
+  for shape in neighbors {
+    :box(a, b) = shape else continue
+    if (max(@normal.dot(a), @normal.dot(b)) - @level).abs() > leeway { continue }
+    (low, high) = in_order(along.dot(a), along.dot(b))
+    if @corners.0 - seam <= high < @start { fitted.start = min(fitted.start, high) }
+    if @end < low <= @corners.1 + seam { fitted.end = max(fitted.end, low) }
+  }
+
   fitted
 }
 
@@ -83,10 +124,10 @@ fn Face.fitted_to(self, neighbors: [Shape], skin: F32) -> Face {
 data Shield { low: F32, high: F32, overhang: F32 }
 
 // A circle isn't one, since particles slip past it where it only touches what they slide along.
-fn Face.shield_from(self, shape: Shape) -> Shield? {
+fn Face.shield_from(self, shape: Shape, skin: F32) -> Shield? {
   if shape is :circle(_, _) { return none }
   overhang = skin_of(shape)
-  (low, high) = try @stretch_inside(shape, overhang)
+  (low, high) = try @stretch_inside(shape, min(overhang, skin))
   Shield { low, high, overhang }
 }
 
@@ -101,15 +142,15 @@ fn Face.depth_short_of(self, a: Point, b: Point) -> F32 {
 }
 
 // Where a shape starts and stops covering the endless line that a face is on. A box has to be in
-// front of that line, with a gap of at most `leeway`.
-fn Face.stretch_inside(self, shape: Shape, leeway: F32) -> (F32, F32)? {
+// front of that line, with a gap of at most `widest_gap`.
+fn Face.stretch_inside(self, shape: Shape, widest_gap: F32) -> (F32, F32)? {
   along = @normal.quarter_turn()
   match shape {
     :floor(y) => @stretch_behind(Point(0.0, y), up)
     :wall(through, facing) => @stretch_behind(through, heading(facing))
     :box(a, b) => {
       (near, far) = in_order(@normal.dot(a) - @level, @normal.dot(b) - @level)
-      if near <= leeway and far > 0.0 { in_order(along.dot(a), along.dot(b)) } else { none }
+      if near <= widest_gap and far > 0.0 { in_order(along.dot(a), along.dot(b)) } else { none }
     }
     :circle(center, radius) => {
       distance = (@normal.dot(center) - @level).abs()

@@ -12,7 +12,7 @@ import ./geometry { Point, heading, larger, up }
 import ./keyframes { stretch_at }
 import ./plan { Kind, Plan }
 import ./rate { Rate }
-import ./scenery { Disc, Face, Group, Interior, Surface, sinking_for, sunk }
+import ./scenery { Disc, Face, Group, Interior, Rows, Surface, sinking_for, sunk }
 
 data Mote {
   id: u64,
@@ -85,7 +85,8 @@ pub fn plain_frames(effect: Effect) -> List<Frame> {
 fn group_of(obstacles: [Obstacle]) -> Group {
   var group = Group {}
   shapes = obstacles.map(obstacle => obstacle.shape)
-  for obstacle in obstacles { group.add(obstacle, shapes) }
+  rows = Rows.of(obstacles)
+  for obstacle in obstacles { group.add(obstacle, shapes, rows) }
   group
 }
 

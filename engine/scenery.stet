@@ -24,6 +24,9 @@ const blur_share: F32 = 0.000_000_5
 // The largest share of a path that still counts as a hit.
 const almost_all = F32(1.0).nextafter(0.0)
 
+// A box's top comes first, since that's its ledge.
+const box_facings = [F32(0.0), 90.0, 180.0, 270.0]
+
 // How many paths are tested at once.
 pub const batch_size = 16
 
@@ -83,14 +86,14 @@ pub data Scenery {
 
 pub fn Scenery.of(obstacles: [Obstacle], gravity: Point) -> Scenery {
   circles_last = obstacles.sorted_by(obstacle => obstacle.shape is :circle(_, _))
-  districts = districts_of(obstacles)
+  (districts, rows) = (districts_of(obstacles), Rows.of(obstacles))
   var groups = List<Group>(), outlines = List<Outline?>(), walls = List<(Face, Groups)>()
   var ledges = Ledges {}, extent: F32 = 0.0
   group_size = max(obstacles.size.ceil_div(most_groups), 1)
   for members in circles_last.chunks(group_size) {
     var group = Group {}, around: Outline? = none
     for obstacle in members {
-      group.add(obstacle, neighbors_of(obstacle.shape, districts))
+      group.add(obstacle, neighbors_of(obstacle.shape, districts), rows)
       if outline_of(obstacle.shape) is some(outline) {
         around = outline.union(around else outline)
         extent = max(extent, outline.extent())
@@ -132,11 +135,11 @@ fn Scenery.open_joints(
     Obstacle { ..it, shape: sunk(it.shape, neighbors_of(it.shape, districts), gravity, sinking) }
   })
 
-  sunk_districts = districts_of(sunk_obstacles)
+  (sunk_districts, rows) = (districts_of(sunk_obstacles), Rows.of(sunk_obstacles))
   for members in sunk_obstacles.chunks(group_size) {
     var group = Group {}
     for obstacle in members {
-      group.add(obstacle, neighbors_of(obstacle.shape, sunk_districts))
+      group.add(obstacle, neighbors_of(obstacle.shape, sunk_districts), rows)
     }
 
     @sunk_groups.push(group)
@@ -157,14 +160,14 @@ pub fn Scenery.is_insider(self, among: Groups, point: Point, is_newborn: Bool) -
   is_inside
 }
 
-pub fn Group.add(edit self, obstacle: Obstacle, neighbors: [Shape]) {
+pub fn Group.add(edit self, obstacle: Obstacle, neighbors: [Shape], rows: Rows) {
   surface = Surface { bounce: obstacle.bounce, friction: obstacle.friction }
   match obstacle.shape {
     :floor(y) => @faces.push(wall(Point(0.0, y), 0.0, surface))
     :wall(through, facing) => @faces.push(wall(through, facing, surface))
-    :box(top_left, bottom_right) => for facing in [F32(0.0), 90.0, 180.0, 270.0] {
+    :box(top_left, bottom_right) => for facing in box_facings {
       face = side_of_box(top_left, bottom_right, facing, surface)
-      @faces.push(face.fitted_to(neighbors, skin_of_box(top_left, bottom_right)))
+      @faces.push(face.fitted_to(neighbors, skin_of_box(top_left, bottom_right), rows))
     }
     :circle(center, radius) => {
       skin = min((center.length() + radius) * skin_share, radius / 2.0)

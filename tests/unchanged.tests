@@ -61,3 +61,19 @@ test "confetti that settles on a floor anyway, in a wind that's along it, liftin
   effect = shot(120, Point(640.0, 600.0), any_way, [:floor(700.0)])
   expect fingerprint(Effect { ..effect, wind: [Keyframe(0, wind)] }) == expected
 }
+
+test "particles that fall through a real gap between two boxes" {
+  shapes: List<Shape> = [
+    :box(Point(-100.0, 0.0), Point(-0.05, 6.4)),
+    :box(Point(0.05, 0.0), Point(100.0, 6.4)),
+  ]
+
+  effect = shot(
+    61,
+    Point(0.0, -50.0),
+    Motion { speed: Between.exactly(0.0), life: Between.exactly(20.0) },
+    shapes,
+  )
+  expect places(frame_at(effect, 60)).all(place => place.y > 6.4)
+  expect fingerprint(effect) == "9b5b7c8ad3ad844e"
+}
