@@ -83,3 +83,21 @@ test "any steady mix of gravity, wind and swirl that presses on a rough surface 
 
   expect_rest(effect, 360, 420)
 }
+
+const strewn = Motion { speed: Between.exactly(0.0), life: Between.exactly(40.0) }
+
+fn on_a_hill(radius: F32, weight: F32) -> Effect {
+  hill = Obstacle { shape: :circle(Point(960.0, 900.0 + radius), radius) }
+  var effect = long_shot(Point(960.0, 890.0), Motion { ..strewn, weight }, hill)
+  effect.emitters[0].width = 1000.0
+  effect
+}
+
+test "confetti that lies on a hill doesn't spin" {
+  effect = Effect { ..on_a_hill(5000.0, weight: 0.1), frames_per_second: 60.0, steps_per_frame: 8 }
+  expect_rest(effect, 1440, 1740)
+}
+
+test "very light confetti that lies on a very wide hill doesn't spin" {
+  expect_rest(on_a_hill(20_000.0, weight: 0.02), 720, 870)
+}
