@@ -2,7 +2,7 @@
 import particles {
   Between, Effect, Emitter, Keyframe, Motion, Obstacle, Point, Shape, Swirl, Timeline,
 }
-import random
+import random { Rng }
 import ./helpers { box_between, compass }
 
 const lasting = Motion { life: Between.exactly(60.0) }
@@ -101,3 +101,48 @@ test "confetti that lies on a hill doesn't spin" {
 test "very light confetti that lies on a very wide hill doesn't spin" {
   expect_rest(on_a_hill(20_000.0, weight: 0.02), 720, 870)
 }
+
+// A circle or a wall whose surface goes through a point, and faces so many degrees from up there.
+fn ground_through(edit rng: Rng, point: Point, facing: F32) -> Shape {
+  if rng.below(3) == 0 { return :wall(point, facing) }
+  (angle, radius) = (F64(facing).to_radians(), F32(1000.0 * 300.0.pow(rng.float())))
+  :circle(point - Point(F32(angle.sin()), -F32(angle.cos())) * radius, radius)
+}
+
+test "confetti of any weight comes to rest on any ground, at any number of steps" (seed: u32) {
+  var rng = random.new(seed)
+  spot = Point(F32(rng.float()), F32(rng.float())) * [F32(20.0), 2000.0][rng.below(2)]
+  tilt = F32(rng.below(2) * (rng.below(41) - 20))
+
+  // In a valley, or against a post, it's held even where friction isn't enough.
+  (shapes, friction): (List<Shape>, F32) = match rng.below(4) {
+    0 => ([ground_through(edit rng, spot, 40.0), ground_through(edit rng, spot, -50.0)], 0.1)
+    1 => ([ground_through(edit rng, spot, 40.0), :wall(spot + Point(1.0, 0.0), 270.0)], 0.1)
+    else => ([ground_through(edit rng, spot, tilt)], 0.6)
+  }
+
+  (pull, bounce) = (F32(30.0 * 20.0.pow(rng.float())), F32(3 * rng.below(4)) / 10.0)
+  is_blown = rng.below(3) == 0
+  emitter = Emitter {
+    name: "a",
+    seed,
+    count: 32,
+    position: spot + up_by(1.0),
+    width: 1.0,
+    motion: strewn,
+  }
+
+  effect = Effect {
+    frame_count: 721,
+    frames_per_second: 60.0,
+    steps_per_frame: [u8(1), 2, 8, 16][rng.below(4)],
+    gravity: up_by(if is_blown { 0.0 } else { -pull }),
+    wind: [Keyframe(0, up_by(if is_blown { -pull } else { 0.0 }))],
+    emitters: [emitter],
+    obstacles: shapes.map(shape => Obstacle { shape, bounce, friction }),
+  }
+
+  expect_rest(effect, 480, 720)
+}
+
+fn up_by(amount: F32) -> Point { Point(0.0, -amount) }
