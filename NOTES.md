@@ -18,10 +18,11 @@
    - a particle that one box pulled along its seam with another, from the corner between them;
    - a particle that was born inside a box, and reached a side that's flush with a floor, a wall or another box;
    - a particle that wind or a swirl pressed against an obstacle, in one of its last small hops, as README.md defines them;
-   - a particle that stopped at a seam between level boxes, or fell through one, as README.md defines a seam.
+   - a particle that stopped at a seam between level boxes, or fell through one, as README.md defines a seam;
+   - a particle that rounding kept off a surface that it lay on, or kept hopping there. That takes a very large circle, a very light particle or very many steps, so that a step from rest goes no further than a few roundings. In such a shot, a hop no higher than rounding is left out even if it would have died down.
 10. A curved path goes through every key, with no corner between two curved stretches.
 11. An effect that doesn't use `curved` looks exactly as it did before there were curves, apart from those mends, and is no slower.
-12. A particle that gravity or steady air holds against an obstacle, with enough friction, comes to rest and stops spinning. For air, that's at any bounce up to 0.9.
+12. A particle that gravity or steady air holds against an obstacle, with enough friction, comes to rest, and one at rest doesn't turn, whatever it lies on. For air, that's at any bounce up to 0.9.
 
 ## Other rules that a user would notice
 - The particle limit holds at every step, so births can be skipped at a peak between two frames. A skipped birth isn't made up later, and doesn't change the ones after it.
@@ -49,5 +50,6 @@
 - A circle that only touches another obstacle doesn't seal the gap.
 - A particle that passes very near a box's corner may hit it. That's within a sixteenth of a unit, or within the rounding of an extremely long step.
 - A particle slides freely from one surface onto a box that's flush with it, or over a seam. Seams count on any side of a box, so a wall or a ceiling of tiles is smooth too.
+- On a circle with a radius of over 100,000, a particle at rest may still shift by a rounding or two, which is over 0.05. It doesn't turn.
 - A streak is straight, even in a frame with a bounce, so it may cut across an obstacle's edge.
 - The memory budget covers only checkpoints. The particle limit bounds the live particles and each frame.

@@ -129,7 +129,7 @@ Obstacles stand still, and stop any particle that's born in the open. Watch out 
 
 **Seams.** Boxes whose tops are level make a row. A gap in it is a *seam* if it's no wider than a hundred-thousandth of the distance from the origin to the row's furthest corner, and at most 1/16. That's about 0.01 for a row that reaches 1,000 pixels, and 0.1 mm for one that reaches 10 meters. Particles slide over a seam, and don't fall through it. They do fall through a gap that's over twice that wide.
 
-**Settling in wind.** A bounce is one of a particle's *last small hops* if it takes less speed from the particle than gravity and the air press back into it in one step. Such a hop would never die down, so it loses that step's push, and the particle settles. Any larger hop is left alone. A bounce over 0.9 counts as 0.9 in this rule, so above that a particle may hop on for ever.
+**Settling in wind.** A bounce is one of a particle's *last small hops* if it takes less speed from the particle than gravity and the air press back into it in one step, give or take rounding. Such a hop would never die down, so it loses that step's push, and the particle settles. Any larger hop is left alone. A bounce over 0.9 counts as 0.9 in this rule, so above that a particle may hop on for ever.
 
 ## What you get
 | Call | What it returns |

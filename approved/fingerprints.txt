@@ -1,12 +1,12 @@
 0 9d3d5dca1e4cfc0e
 1 8b9bd6a58cacb756
 2 e7c81d103159c447
-3 be311c93df911403
+3 c742883af6e0588f
 4 bd9bcd6587842feb
 5 d8a21f85075b726a
 6 b1cd9d6922387557
 7 f7ba9d674eccdc45
-8 9cf2949e32fd538e
+8 fb5022dfc555d70d
 9 5d893a4676d56b5d
 10 00e6d1db5f548ec9
 11 9339c6d29b9a7bb2
@@ -49,26 +49,26 @@
 48 46bdeb839676c3f9
 49 aee8dad60b67f708
 50 138d3a6faa4144fd
-51 511d721ffdb9738b
+51 9da9e49df3b190e9
 52 ca6700335dc0f749
 53 1d4c2c21c911b732
 54 8463b6452d1af39a
 55 c258e546a8e0a885
 56 5b408862aebc807f
-57 14a74fe45d23af9e
+57 380d7521a3a83804
 58 fca8d4d32bf38984
 59 5d66be5163e685cf
 60 6be0ecb7c1a45146
-61 416148f55101f421
+61 e20d355207a6aa71
 62 4c5b3857a3f55a87
-63 c4bf135edab363fa
+63 4f501d9be38899a2
 64 8e5ddd6508dc026b
 65 b766b6afb5f68477
 66 edd3bcb30e05f833
 67 f602b16eaeb2b3b7
 68 f067b2fe23febb9d
 69 9a7da194255ed7e3
-70 2d1a8d3ca6147ee7
+70 0882bedcbd0c9e79
 71 f0431dfe37919d30
 72 98e4abdca808f713
 73 7aa073555ce5c7f9
@@ -100,7 +100,7 @@
 99 81d67fce8fe77a1c
 100 b6dc09194c5d217c
 101 b019d895406eb806
-102 25f4485eee694483
+102 017e6cc5dc82c680
 103 0632c7c2a1843d24
 104 8f0dbd300c27248f
 105 2ff74dde79de3a1d
@@ -110,7 +110,7 @@
 109 639b4f950c1bf814
 110 550d9228717542f3
 111 374ed3475c83b11d
-112 ab5f5a99d4e4b211
+112 3deae36935006cc8
 113 a5ae6e913e037dab
 114 5be6865b764a1319
 115 cf57de527a2ddb53
@@ -126,7 +126,7 @@
 125 5caf6342ef53e6eb
 126 cd5f34e39422a897
 127 cfa642f23d08c0b5
-128 4f0495fdde1391bc
+128 bfdbd52a6c946720
 129 51e150941b0c285a
 130 b156bab31da573a4
 131 3f863238cc7567ce
@@ -154,7 +154,7 @@
 153 817d8f6747aea556
 154 6036354677dbdbb1
 155 f65337fce77b8cce
-156 da797008e9dde8d8
+156 fac5c9a8a8560859
 157 1eea2d4e9b8c1736
 158 88d659c8a0670f78
 159 8c25dbe69c79904a
@@ -166,12 +166,12 @@
 165 db494b13340fd3c0
 166 74efc95f0b174970
 167 2cf9963dd5893751
-168 cf31991059134b9e
+168 9e3d86edf11ddbb8
 169 35b9016488783557
 170 edcb56535aebae5c
 171 c9f6bc07cb1d3df1
 172 2096dbf42c04d58a
-173 0dd8d3d14f566848
+173 525625879bd76b4d
 174 992aea558b5f82e7
 175 86a8a6092cb28fc9
 176 5a899dcb182b2272
@@ -209,7 +209,7 @@
 208 f1788721c73905ca
 209 653b1e563b7a9185
 210 54497742270ae4ca
-211 5aa0590bfd16a542
+211 48d6d32ab7e09308
 212 3f59d9f12b52fe2a
 213 a3a4b7d8857e640b
 214 cc848094305dbf58
@@ -223,7 +223,7 @@
 222 5f6409e18508dd6d
 223 e699eab371e4fe79
 224 132f70f76b89640a
-225 a35b23855c76a88d
+225 0f1408bdaf1dfe94
 226 ad5b26a9e464116c
 227 db63f1effe439b8e
 228 3e813ce7e58be0d6
@@ -285,10 +285,10 @@
 284 139b18ea80b86816
 285 71bdc848564c3c44
 286 d3bcd94c27d51888
-287 9c808b822fc6354a
+287 e0dfa016ad1dc5b0
 288 fb590df795b4d5d3
 289 9d5929a5c1eefa9d
-290 43109ed4f2e46154
+290 2da7ca37b38615bb
 291 26e82a8a69f9feb9
 292 6341caa82fc9c7d1
 293 4d6ac5770f4844e1
@@ -388,7 +388,7 @@
 387 aee88bebf47d9b1b
 388 bfabb6bba12511d9
 389 135985aad565c4fa
-390 be04cbab82cb38b8
+390 b6061cf89bd667f4
 391 2d42eec3692edc8a
 392 a973783766d76e88
 393 06b63d0624b1203c

@@ -6,6 +6,7 @@ import ./geometry { Point, larger, smaller }
 import ./lanes { Points, each_lane, has_lane }
 import ./nearby { Groups }
 import ./page { Block, Lane, Marks, lane_count, live_lanes }
+import ./resting { Starts, grain_at, is_gentle, rounding_of_circle }
 import ./scenery { Hits, Scenery, Surface, batch_size, breaches, first_hits }
 import ./traits { has_only_moved }
 
@@ -38,6 +39,9 @@ pub type Batch {
   // Each one's lane, counting from the first of the blocks.
   homes: [u32; batch_size] = [0; batch_size],
   fragile: u16 = 0,
+
+  // The lanes that had no velocity at all before this step's push.
+  stopped: u16 = 0,
   is_for_insiders: Bool,
 
   // The groups that any of them is near.
@@ -54,6 +58,7 @@ pub inline fn Batch.add(
   at: Size,
   lane: Lane,
   push: Point,
+  was_stopped: Bool,
   seconds: F32,
   groups: Groups,
 ) {
@@ -65,6 +70,7 @@ pub inline fn Batch.add(
   @seconds[@count] = seconds
   @homes[@count] = u32(at * lane_count + lane)
   @fragile |= u16(has_lane(marks[at].fragile, lane)) << @count
+  @stopped |= u16(was_stopped) << @count
   @groups |= groups
   @count += 1
 }
@@ -87,11 +93,19 @@ pub simd fn Batch.move(
     @seconds[nth] = if i32(nth) < i32(count) { @seconds[nth] } else { 0.0 }
   }
 
+  starts = Starts {
+    position: @position,
+    velocity: @velocity,
+    push: @push,
+    seconds: dynamics.seconds,
+  }
+
   touched = @travel(dynamics, scenery)
+  grounded = touched | @keep_resting(starts, touched, scenery)
 
   var airtime = [F32(0.0); batch_size]
   for nth in 0..batch_size {
-    airtime[nth] = if has_lane(touched, nth) { 0.0 } else { dynamics.seconds }
+    airtime[nth] = if has_lane(grounded, nth) { 0.0 } else { dynamics.seconds }
   }
 
   for nth in 0..count {
@@ -106,7 +120,7 @@ pub simd fn Batch.move(
     marks[Int(@homes[nth]) / lane_count].burst_lane(Int(@homes[nth]) % lane_count)
   })
 
-  (@fragile, @groups, @count) = (0, 0, 0)
+  (@fragile, @stopped, @groups, @count) = (0, 0, 0, 0)
 }
 
 // Returns a mask of the lanes that touched an obstacle.
@@ -137,8 +151,10 @@ inline fn Batch.travel(edit self, dynamics: Dynamics, scenery: Scenery) -> u16 {
       (is_hit, normal) = (hits.share[lane] < 1.0, hits.normal.at(lane))
       surface = Surface { bounce: hits.bounce[lane], friction: hits.friction[lane] }
       position.set_if(is_hit, lane, onto_surface(position.at(lane), normal, hits.level[lane]))
-      away = rebounded(velocity.at(lane), @push.at(lane), normal, surface, dynamics)
-      velocity.set_if(is_hit, lane, away)
+      grain = grain_at(position.at(lane), normal)
+      rounding = grain + rounding_of_circle(hits.radius[lane])
+      contact = Contact { normal, surface, pressed: -normal.dot(@push.at(lane)), grain, rounding }
+      velocity.set_if(is_hit, lane, rebounded(velocity.at(lane), contact, dynamics))
     }
 
     // A large circle rounds coarsely, so its surface may seem to be inside a small neighbor. A
@@ -163,6 +179,29 @@ inline fn Batch.travel(edit self, dynamics: Dynamics, scenery: Scenery) -> u16 {
   touched
 }
 
+// Puts back each particle that had stopped, and that only rounding has moved. Returns a mask of the
+// lanes that are at rest, whether or not they touched anything.
+inline fn Batch.keep_resting(edit self, starts: Starts, touched: u16, scenery: Scenery) -> u16 {
+  if @groups & scenery.rounded == 0 { return 0 }
+
+  // Most particles are pushed so hard that they're only worth a look if they've stopped and missed.
+  sturdy = u16((1 << @count) - 1) & ~@fragile
+  light = masks.bitmask_x16(lane => {
+    stride = starts.push.at(lane).taxicab_length() * starts.seconds
+    16.0 * stride < scenery.margin_at(starts.position.at(lane))
+  })
+
+  if sturdy & (light | (@stopped & ~touched)) == 0 { return 0 }
+  lying = starts.lying_on(scenery.groups, @groups & scenery.rounded)
+  held = sturdy & @stopped & ((lying.gripped & ~touched) | lying.jostled)
+  for lane in 0..batch_size {
+    @position.set_if(has_lane(held, lane), lane, starts.position.at(lane))
+    @velocity.set_if(has_lane(held, lane), lane, Point {})
+  }
+
+  held | (sturdy & lying.wedged)
+}
+
 // Whether any lane has got so far, or is about to, that it might meet a group that it wasn't near.
 inline fn Batch.is_straying(
   self,
@@ -183,27 +222,52 @@ pub inline fn onto_surface(position: Point, normal: Point, level: F32) -> Point 
   position - normal * (normal.dot(position) - level)
 }
 
-// The velocity that a particle leaves a surface with. `push` is what gravity and the air would give
-// it in this step, if it started at rest.
-pub inline fn rebounded(
-  velocity: Point,
-  push: Point,
+// Where a particle touches a surface.
+pub data Contact {
   normal: Point,
   surface: Surface,
-  dynamics: Dynamics,
-) -> Point {
+
+  // The speed into the surface that gravity and the air would give it in this step, from rest.
+  pressed: F32,
+
+  // How far its own position rounds across the surface, and how far off the surface it may be put.
+  grain: F32,
+  rounding: F32,
+}
+
+// The velocity that a particle leaves a surface with.
+pub inline fn rebounded(velocity: Point, contact: Contact, dynamics: Dynamics) -> Point {
+  Contact { normal, surface, .. } = contact
   along = normal.quarter_turn()
-  impact = -normal.dot(velocity)
+  (impact, skim) = (-normal.dot(velocity), along.dot(velocity))
+  rebound = rebound_speed(impact, skim.abs(), contact, dynamics)
+  slide = larger(skim.abs() - (impact + rebound) * surface.friction, 0.0)
+  normal * larger(rebound, slide * least_lift) + along * slide.copysign(skim)
+}
 
-  // The velocity has the whole step's gravity in it, however early the hit came. Unless that's
-  // taken off, it feeds a small hop that never dies down.
+// Gravity, the air and rounding can each feed a small hop, so that it never dies down. `skim` is
+// the particle's speed along the surface.
+inline fn rebound_speed(impact: F32, skim: F32, contact: Contact, dynamics: Dynamics) -> F32 {
+  Contact { normal, surface, pressed, grain, rounding } = contact
+  lost = impact * (1.0 - smaller(surface.bounce, liveliest_bounce))
+
+  // Being put above the surface adds this much to the square of the next impact.
+  from_rounding = pressed * rounding * (2.0 * dynamics.steps_per_second)
+
+  // The velocity has the whole step's gravity in it, however early the hit came.
   from_gravity = normal.dot(dynamics.gravity).abs() * dynamics.seconds
+  hop = larger(impact * surface.bounce - from_gravity, 0.0)
 
-  // So does the air's push, if the bounce takes less speed than a step gives back. Only then is the
-  // whole push taken off, since a larger hop dies down anyway.
-  pressed = larger(-normal.dot(push), from_gravity)
-  is_fed = impact * (1.0 - smaller(surface.bounce, liveliest_bounce)) + from_gravity < pressed
-  rebound = larger(impact * surface.bounce - (if is_fed { pressed } else { from_gravity }), 0.0)
-  slide = larger(along.dot(velocity).abs() - (impact + rebound) * surface.friction, 0.0)
-  normal * larger(rebound, slide * least_lift) + along * slide.copysign(along.dot(velocity))
+  // It has the air's push too. That's only taken off if the bounce loses less than a step gives
+  // back, since a larger hop dies down anyway.
+  from_air = pressed - from_gravity
+  is_blown = (from_air > 0.0) & ((lost - from_air) * (impact + hop) < from_rounding)
+  fading = if is_blown { larger(impact * surface.bounce - pressed, 0.0) } else { hop }
+
+  // If rounding alone could make up for what's lost, here and in each step of the hop, then the
+  // particle doesn't hop at all. One that's skimming past isn't settling, and is left as it is.
+  is_noise = is_gentle(pressed * dynamics.seconds, rounding)
+    & (skim <= impact * (4.0 + surface.friction))
+    & ((lost - grain * (0.5 * dynamics.steps_per_second)) * (impact + fading) < from_rounding)
+  if is_noise { 0.0 } else { fading }
 }

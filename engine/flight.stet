@@ -1,7 +1,7 @@
 // Advances blocks of particles by one step. No lane's result depends on another lane.
 import ./air { Air }
 import ./chance { fraction_of, lane_stream_step, scrambled }
-import ./collisions { Batch, onto_surface, reach_share, rebounded }
+import ./collisions { Batch, Contact, onto_surface, reach_share, rebounded }
 import ./dynamics { Dynamics }
 import ./geometry { Point, larger, up }
 import ./lanes { Points, each_lane, has_lane, mask_where, prefetch }
@@ -48,6 +48,7 @@ pub simd fn fly(edit page: Page, dynamics: Dynamics, air: Air, scenery: Scenery)
       seconds[lane] = blocks[at].next_move[lane] * dynamics.seconds
     }
 
+    stopped = mask_where(lane => blocks[at].velocity.at(lane).taxicab_length() == 0.0)
     pushes = accelerate(edit blocks[at], seconds, dynamics, air)
     blocks[next].position.prefetch()
     prefetch(blocks[next].next_move)
@@ -67,7 +68,16 @@ pub simd fn fly(edit page: Page, dynamics: Dynamics, air: Air, scenery: Scenery)
     each_lane(waiting, lane => {
       is_insider = has_lane(marks[at].insiders, lane)
       edit batch = batches[if is_insider { for_insiders } else { near[lane].trailing_zeros() }]
-      batch.add(blocks, marks, at, lane, pushes.at(lane), seconds[lane], near[lane])
+      batch.add(
+        blocks,
+        marks,
+        at,
+        lane,
+        pushes.at(lane),
+        has_lane(stopped, lane),
+        seconds[lane],
+        near[lane],
+      )
       if batch.count == batch_size { batch.move(edit blocks, edit marks, dynamics, scenery) }
     })
   }
@@ -218,7 +228,9 @@ inline fn move_freely(
     height = larger(-position.y - ledges.level[place], 0.0)
     share = height / path.y
     contact = onto_surface(position + path * share, up, ledges.level[place])
-    away = rebounded(velocity, pushes.at(lane), up, surface, dynamics)
+    grain = contact.y.abs() * F32.epsilon()
+    touch = Contact { normal: up, surface, pressed: pushes.y[lane], grain, rounding: grain }
+    away = rebounded(velocity, touch, dynamics)
 
     is_hit = (around.ledge[lane] != 0) & (path.y > height)
     is_free = (around.groups[lane] == 0) & (not is_hit)

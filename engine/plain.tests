@@ -45,7 +45,7 @@ fn Stream.pick(edit self, range: Between) -> F32 { range.at(@fraction()) }
 // Picks a number from a range of this width whose middle is zero.
 fn Stream.scatter(edit self, width: F32) -> F32 { (@fraction() - 0.5) * width }
 
-data Hit { share: F32, normal: Point, level: F32, surface: Surface }
+data Hit { share: F32, normal: Point, level: F32, surface: Surface, radius: F32 = 0.0 }
 
 data Landing { id: u64, position: Point, normal: Point }
 
@@ -119,6 +119,7 @@ fn Mote.step(edit self, dynamics: Dynamics, air: Air, scenery: Group, margin: F3
   draw = Point(fraction_of(bits) - 0.5, fraction_of(bits <<% 16) - 0.5)
   @gust = @gust * dynamics.gust_kept + draw * dynamics.gust_added
 
+  was_stopped = @velocity == Point {}
   var wind = air.wind
   for vortex in air.vortices { wind = wind + vortex.wind_at(@position) }
   var seconds = @next_move * dynamics.seconds
@@ -129,11 +130,27 @@ fn Mote.step(edit self, dynamics: Dynamics, air: Air, scenery: Group, margin: F3
   (@next_move, @is_hidden) = (1.0, false)
   @steps_left -= 1
 
+  var is_wedged = false
+  for bed in if @is_fragile { [] } else { beds_at(scenery, @position) } {
+    stride = push.taxicab_length() * dynamics.seconds
+    is_jostled = stride < 2.0 * bed.radius * F32.epsilon()
+    is_missed = first_hit(scenery, @position, @velocity * seconds) is none
+    if was_stopped and bed.grips(@velocity) and (is_missed or is_jostled) {
+      @velocity = Point {}
+      return none
+    }
+
+    is_gentle = 0.0 < push.length() * dynamics.seconds < 3.0 * bed.rounding
+    if is_gentle and bed.normal.dot(push) < 0.0 and not bed.grips(push) {
+      is_wedged = is_wedged or @is_slower_than_a_fall(push, dynamics, 4.0 * bed.rounding)
+    }
+  }
+
   for bounces in 0..3 {
     path = @velocity * seconds
     hit = first_hit(scenery, @position, path) else {
       @position = @position + path
-      if bounces == 0 { @airtime += dynamics.seconds }
+      if bounces == 0 and not is_wedged { @airtime += dynamics.seconds }
       break
     }
 
@@ -148,11 +165,46 @@ fn Mote.step(edit self, dynamics: Dynamics, air: Air, scenery: Group, margin: F3
       return Landing { id: @id, position: @position + hit.normal * 0.0, normal: hit.normal }
     }
 
-    @velocity = rebounded(@velocity, push, hit, dynamics)
+    @velocity = rebounded(@velocity, push, landed, hit, dynamics)
     seconds *= 1.0 - hit.share
   }
 
   none
+}
+
+fn Mote.is_slower_than_a_fall(self, push: Point, dynamics: Dynamics, distance: F32) -> Bool {
+  @velocity.dot(@velocity) * dynamics.seconds <= 2.0 * push.taxicab_length() * distance
+}
+
+// A circle or a slanted wall that's within a few roundings of a particle.
+data Bed { normal: Point, radius: F32, rounding: F32, friction: F32 }
+
+fn beds_at(scenery: Group, point: Point) -> List<Bed> {
+  slopes = scenery.faces.filter(face => face.normal.x != 0.0 and face.normal.y != 0.0)
+  slopes.filter_map(
+    it => bed_at(point, it.normal.dot(point) - it.level, it.normal, 0.0, it.surface)
+  )
+    + scenery.discs.filter_map(disc => {
+      distance = (point - disc.center).length()
+      normal = (point - disc.center) * (1.0 / distance)
+      bed_at(point, distance - disc.radius, normal, disc.radius, disc.surface)
+    })
+}
+
+fn bed_at(point: Point, height: F32, normal: Point, radius: F32, surface: Surface) -> Bed? {
+  bed = Bed {
+    normal,
+    radius,
+    rounding: rounding(point, normal, radius),
+    friction: surface.friction,
+  }
+
+  if height.abs() <= 4.0 * bed.rounding { bed } else { none }
+}
+
+fn Bed.grips(self, velocity: Point) -> Bool {
+  impact = -@normal.dot(velocity)
+  impact > 0.0 and @normal.quarter_turn().dot(velocity).abs() <= impact * @friction
 }
 
 fn first_hit(scenery: Group, from: Point, path: Point) -> Hit? {
@@ -217,17 +269,34 @@ fn disc_hit(disc: Disc, from: Point, path: Point) -> Hit? {
   }
 
   normal = contact * (1.0 / contact.length())
-  Hit { share, normal, level: normal.dot(disc.center) + disc.radius, surface: disc.surface }
+  level = normal.dot(disc.center) + disc.radius
+  Hit { share, normal, level, surface: disc.surface, radius: disc.radius }
 }
 
-fn rebounded(velocity: Point, push: Point, hit: Hit, dynamics: Dynamics) -> Point {
-  impact = -hit.normal.dot(velocity)
+fn rounding(point: Point, normal: Point, radius: F32) -> F32 {
+  ((normal.x * point.x).abs() + (normal.y * point.y).abs()) * F32.epsilon()
+    + 2.0 * radius * F32.epsilon()
+}
+
+fn rebounded(velocity: Point, push: Point, place: Point, hit: Hit, dynamics: Dynamics) -> Point {
+  (impact, pressed) = (-hit.normal.dot(velocity), -hit.normal.dot(push))
   from_gravity = hit.normal.dot(dynamics.gravity).abs() * dynamics.seconds
-  lost = impact * (1.0 - min(hit.surface.bounce, 0.9)) + from_gravity
-  pressed = -hit.normal.dot(push)
-  taken = if lost < pressed { max(pressed, from_gravity) } else { from_gravity }
-  rebound = larger(impact * hit.surface.bounce - taken, 0.0)
+  lost = impact * (1.0 - min(hit.surface.bounce, 0.9))
+  lift = rounding(place, hit.normal, hit.radius)
+  gain = pressed * lift * (2.0 * dynamics.steps_per_second)
+  var rebound = larger(impact * hit.surface.bounce - from_gravity, 0.0)
+  if pressed > from_gravity and (lost - (pressed - from_gravity)) * (impact + rebound) < gain {
+    rebound = larger(impact * hit.surface.bounce - pressed, 0.0)
+  }
+
+  blur = 0.5 * rounding(place, hit.normal, 0.0) * dynamics.steps_per_second
   along = hit.normal.quarter_turn()
+  if 0.0 < pressed * dynamics.seconds < 3.0 * lift
+      and along.dot(velocity).abs() <= impact * (4.0 + hit.surface.friction)
+      and (lost - blur) * (impact + rebound) < gain {
+    rebound = 0.0
+  }
+
   slide = larger(along.dot(velocity).abs() - (impact + rebound) * hit.surface.friction, 0.0)
   hit.normal * larger(rebound, slide * 0.000_002) + along * slide.copysign(along.dot(velocity))
 }

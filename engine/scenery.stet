@@ -75,6 +75,9 @@ pub data Scenery {
   // How far beyond its outline any obstacle might act, by its skin and by rounding.
   margin: F32,
 
+  // The groups with a circle or a slanted wall. Other surfaces put a particle exactly on them.
+  rounded: Groups,
+
   // Each group's interiors, and the groups as insiders meet them. Without any, both are empty.
   interiors: List<List<Interior>> = [],
   sunk_groups: List<Group> = [],
@@ -88,7 +91,7 @@ pub fn Scenery.of(obstacles: [Obstacle], gravity: Point) -> Scenery {
   circles_last = obstacles.sorted_by(obstacle => obstacle.shape is :circle(_, _))
   (districts, rows) = (districts_of(obstacles), Rows.of(obstacles))
   var groups = List<Group>(), outlines = List<Outline?>(), walls = List<(Face, Groups)>()
-  var ledges = Ledges {}, extent: F32 = 0.0
+  var ledges = Ledges {}, extent: F32 = 0.0, rounded: Groups = 0
   group_size = max(obstacles.size.ceil_div(most_groups), 1)
   for members in circles_last.chunks(group_size) {
     var group = Group {}, around: Outline? = none
@@ -106,12 +109,14 @@ pub fn Scenery.of(obstacles: [Obstacle], gravity: Point) -> Scenery {
       ledges.add(group.faces[0], u32(1) << groups.size)
     }
 
+    is_rounded = not group.discs.is_empty() or group.faces.any(face => face.is_slanted())
+    rounded |= u32(is_rounded) << groups.size
     groups.push(group)
     outlines.push(around)
   }
 
   margin = 3.0 * extent * skin_share
-  var scenery = Scenery { groups, nearby: Nearby.of(outlines), ledges, walls, margin }
+  var scenery = Scenery { groups, nearby: Nearby.of(outlines), ledges, walls, margin, rounded }
   scenery.open_joints(circles_last, group_size, districts, gravity)
   scenery
 }
@@ -239,11 +244,14 @@ pub data Hits {
   share: [F32; batch_size] = [1.0; batch_size],
   normal: Points<batch_size> = Points {},
   level: [F32; batch_size] = [0.0; batch_size],
+  radius: [F32; batch_size] = [0.0; batch_size],
   bounce: [F32; batch_size] = [0.0; batch_size],
   friction: [F32; batch_size] = [0.0; batch_size],
 }
 
 pub inline fn Scenery.all_groups(self) -> Groups { u32((1 << @groups.size) - 1) }
+
+pub inline fn Face.is_slanted(self) -> Bool { @normal.x != 0.0 and @normal.y != 0.0 }
 
 // Whether a particle might meet this wall within `reach` of a point.
 pub inline fn Face.is_near(self, point: Point, reach: F32) -> Bool {
@@ -281,7 +289,7 @@ inline fn Hits.meet_face(
     is_hit = face.is_line_crossed(start, move)
       & (face.start - extra <= along)
       & (along <= face.end + extra)
-    @keep_if_first(lane, is_hit, share, face.normal, face.level, face.surface)
+    @keep_if_first(lane, is_hit, share, face.normal, face.level, 0.0, face.surface)
   }
 }
 
@@ -323,7 +331,8 @@ inline fn Hits.meet_disc(
     normal = contact * (1.0 / contact.length())
     is_reached = (distance - slack(distance, disc.radius - disc.core)) * per_length < 1.0
     is_hit = disc.is_within_reach(start, move) & (half_chord_squared > 0.0) & is_reached
-    @keep_if_first(lane, is_hit, share, normal, normal.dot(disc.center) + disc.radius, disc.surface)
+    level = normal.dot(disc.center) + disc.radius
+    @keep_if_first(lane, is_hit, share, normal, level, disc.radius, disc.surface)
   }
 }
 
@@ -344,12 +353,14 @@ inline fn Hits.keep_if_first(
   share: F32,
   normal: Point,
   level: F32,
+  radius: F32,
   surface: Surface,
 ) {
   is_first = is_hit & (share < @share[lane])
   @share[lane] = if is_first { share } else { @share[lane] }
   @normal.set_if(is_first, lane, normal)
   @level[lane] = if is_first { level } else { @level[lane] }
+  @radius[lane] = if is_first { radius } else { @radius[lane] }
   @bounce[lane] = if is_first { surface.bounce } else { @bounce[lane] }
   @friction[lane] = if is_first { surface.friction } else { @friction[lane] }
 }
@@ -357,7 +368,12 @@ inline fn Hits.keep_if_first(
 // Whether a point is further behind a surface than rounding could have left it. Only a particle
 // that was born behind a floor or a wall can be.
 pub inline fn Scenery.is_buried(self, point: Point, normal: Point, level: F32) -> Bool {
-  level - normal.dot(point) > @margin + point.taxicab_length() * skin_share
+  level - normal.dot(point) > @margin_at(point)
+}
+
+// Over 50 times what any surface could round by at a point.
+pub inline fn Scenery.margin_at(self, point: Point) -> F32 {
+  @margin + point.taxicab_length() * skin_share
 }
 
 // The lanes that would go over halfway through the skin of a box or a circle, on a straight line

@@ -9,12 +9,12 @@ stet build bench/session.stet -o "$folder/wide"
 stet build bench/session.stet --no-avx512 -o "$folder/narrow"
 
 cat > "$folder/expected" <<'END'
-jump to 400: 0001081e9a856b88
+jump to 400: 0001081e9a85585a
 bounds: Bounds { top_left: Point { x: -720.05725, y: -124.88493 }, bottom_right: Point { x: 2575.4998, y: 1045.9999 } }
-play: 264fa78e18206d4b
-jump around: aec711b7030bc13c
-step back: 4b5a0bfe0e273ecd
-frame 599 is f3f3d0565935baa4, with 243275 births skipped
+play: 9a27d9bad7c88e5e
+jump around: 914b49c34eb86d71
+step back: 0231cde067ecc78f
+frame 599 is 5ee42c0b42aff59f, with 243275 births skipped
 END
 
 for program in wide narrow; do

@@ -21,8 +21,8 @@ approved=3a4aa5e1c776a83e # demo/celebration.tests has this one too.
 expect_picture $approved "$folder/wide" 1
 expect_picture $approved "$folder/narrow" 1
 
-crowded=1947151b8851c853
+crowded=154c3cd9239203ae
 expect_picture $crowded "$folder/wide" 50
 expect_picture $crowded env STET_CORES=1 "$folder/narrow" 50
 
-expect_picture 493429f24906f363 "$folder/wide" 500
+expect_picture 7cee643d4c33740e "$folder/wide" 500

@@ -122,3 +122,32 @@ test "particles in and around boxes that line up agree with the plain version" (
     20, 5,
   ])
 }
+
+test "light particles that settle on wide hills agree with the plain version" (seed: u32) {
+  var rng = random.new(seed)
+  radius = F32(1000.0 * 500.0.pow(rng.float()))
+  shapes: List<Shape> = [
+    :circle(Point(900.0, 900.0) + Point(-0.6, 0.8) * radius, radius),
+    :wall(Point(900.0, 900.0), [F32(-90.0), -40.0, 0.0][rng.below(3)]),
+  ]
+
+  motion = Motion { speed: Between(0.0, 1.0), flutter: F32(rng.below(2) * 20) }
+  emitter = Emitter {
+    name: "a",
+    seed,
+    count: 40,
+    position: Point(900.0, 899.0),
+    width: 1.0,
+    motion,
+  }
+
+  effect = Effect {
+    frame_count: 40,
+    steps_per_frame: u8(1 + rng.below(30)),
+    gravity: Point(0.0, 60.0),
+    emitters: [Emitter { ..emitter, bursts: [Burst { count: 1, chance: 0.2, motion }] }],
+    obstacles: shapes.map(shape => Obstacle { shape, friction: F32(rng.float()) * 2.0 }),
+  }
+
+  expect_agreement(effect, 0, [])
+}

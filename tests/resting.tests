@@ -7,14 +7,20 @@ import ./helpers { box_between, compass }
 
 const lasting = Motion { life: Between.exactly(60.0) }
 
-// Between these frames, no particle moves by more than 0.05, and none turns.
+// Between these frames, no particle turns, and none moves by more than 0.05. On a circle with a
+// radius of over 100,000, a few roundings are more than that.
 fn expect_rest(effect: Effect, first: Int, last: Int) {
+  var give: F32 = 0.05
+  for obstacle in effect.obstacles {
+    if obstacle.shape is :circle(_, radius) { give = max(give, 0.000_000_5 * radius) }
+  }
+
   var timeline = Timeline(effect, memory_budget: 0)
   before = timeline.frame(first).layers[0].particles
   expect before.size == effect.emitters[0].count
   for number in [first + 1, (first + last) / 2, last] {
     for nth, now in timeline.frame(number).layers[0].particles {
-      expect (now.position - before[nth].position).length() <= 0.05
+      expect (now.position - before[nth].position).length() <= give
       expect now.angle == before[nth].angle
     }
   }

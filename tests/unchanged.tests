@@ -77,3 +77,13 @@ test "particles that fall through a real gap between two boxes" {
   expect places(frame_at(effect, 60)).all(place => place.y > 6.4)
   expect fingerprint(effect) == "9b5b7c8ad3ad844e"
 }
+
+test "confetti that settles anyway, being heavy for its hill or on a floor" {
+  hill = Shape.circle(Point(960.0, 5900.0), 5000.0)
+  (shape, weight, expected) =
+    each((hill, F32(1.0), "79c516c5b9d9bdf3"), (Shape.floor(900.0), F32(0.1), "a3573d22f5e17a12"))
+  motion = Motion { ..any_way, speed: Between.exactly(0.0), weight }
+  var effect = shot(180, Point(960.0, 890.0), motion, [shape])
+  (effect.frames_per_second, effect.steps_per_frame, effect.emitters[0].width) = (60.0, 8, 1000.0)
+  expect fingerprint(effect) == expected
+}
