@@ -131,7 +131,7 @@ inline fn Batch.travel(edit self, dynamics: Dynamics, scenery: Scenery) -> u16 {
     leash[lane] = leash_share * (velocity.at(lane) * seconds_left[lane]).taxicab_length()
   }
 
-  surfaces = if @is_for_insiders { scenery.sunk_groups[..] } else { scenery.groups[..] }
+  surfaces = if @is_for_insiders { scenery.insides.groups[..] } else { scenery.groups[..] }
   var touched: u16 = 0, groups = @groups
   for _ in 0..most_bounces {
     var path = Points<batch_size> {}

@@ -7,7 +7,7 @@ import ./geometry { Point, larger, up }
 import ./lanes { Points, each_lane, has_lane, mask_where, prefetch }
 import ./nearby { Groups, place_of }
 import ./page { Block, Marks, Page, lane_count, live_lanes }
-import ./scenery { Ledges, Scenery, Surface, batch_size }
+import ./scenery { Insides, Ledges, Scenery, Surface, batch_size }
 import ./traits { has_only_moved, is_a_step_after }
 
 pub simd fn fly(edit page: Page, dynamics: Dynamics, air: Air, scenery: Scenery) {
@@ -60,7 +60,7 @@ pub simd fn fly(edit page: Page, dynamics: Dynamics, air: Air, scenery: Scenery)
     prefetch(blocks[next].steps_left)
 
     near = around.groups
-    marks[at].insiders = insiders_of(blocks[at], marks[at], near, scenery)
+    marks[at].insiders = insiders_of(blocks[at], marks[at], near, scenery.insides)
     move_freely(edit blocks[at], around, pushes, seconds, dynamics, scenery.ledges)
     waiting = mask_where(lane => around.groups[lane] != 0) & marks[at].live
     marks[at].live &= grow_older(edit blocks[at])
@@ -156,7 +156,7 @@ inline fn look_around(
   var reach = [F32(0.0); lane_count], found = [Groups(0); lane_count]
   for lane in 0..lane_count {
     path = block.velocity.at(lane) * seconds[lane]
-    reach[lane] = path.taxicab_length() * reach_share + (scenery.margin + scenery.sinking)
+    reach[lane] = path.taxicab_length() * reach_share + (scenery.margin + scenery.insides.sinking)
     found[lane] = scenery.nearby.groups_near(block.position.at(lane), reach[lane])
   }
 
@@ -184,15 +184,15 @@ inline fn insiders_of(
   block: Block,
   marks: Marks,
   near: [Groups; lane_count],
-  scenery: Scenery,
+  insides: Insides,
 ) -> u64 {
-  if scenery.jointed == 0 { return 0 }
-  at_joints = mask_where(lane => (near[lane] & scenery.jointed) != 0) & marks.live
+  if insides.jointed == 0 { return 0 }
+  at_joints = mask_where(lane => (near[lane] & insides.jointed) != 0) & marks.live
   if at_joints == 0 { return 0 }
   newborns = mask_where(lane => block.steps_left[lane] == block.life[lane])
   var insiders: u64 = 0
   each_lane(at_joints & (newborns | marks.insiders), lane => {
-    is_insider = scenery.is_insider(near[lane], block.position.at(lane), has_lane(newborns, lane))
+    is_insider = insides.has(near[lane], block.position.at(lane), has_lane(newborns, lane))
     insiders |= u64(is_insider) << lane
   })
 

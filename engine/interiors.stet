@@ -5,24 +5,80 @@
 // set of faces, in which one side of each joint is sunk a little way into the other.
 part of scenery
 
+// What insiders need. If no box has a joint, it's all empty.
+pub data Insides {
+  // Each group's interiors, and the groups that have any.
+  interiors: List<List<Interior>> = [],
+  jointed: Groups = 0,
+
+  // The groups as insiders meet them, and how far their boxes are sunk.
+  groups: List<Group> = [],
+  sinking: F32 = 0.0,
+}
+
+// Takes the obstacles in the order of their groups, and the interior of each.
+fn Insides.of(obstacles: [Obstacle], interiors: [Interior?], group_size: Size) -> Insides {
+  if interiors.all(interior => interior is none) { return Insides {} }
+  var insides = Insides { sinking: sinking_for(interiors) }
+  for at, members in interiors.chunks(group_size) {
+    insides.interiors.push(members.filter_map(interior => interior))
+    insides.jointed |= u32(not insides.interiors[at].is_empty()) << at
+  }
+
+  sunk_obstacles = sunk(obstacles, interiors, insides.sinking)
+  (districts, rows) = (districts_of(sunk_obstacles), Rows.of(sunk_obstacles))
+  for members in sunk_obstacles.chunks(group_size) {
+    var group = Group {}
+    for obstacle in members {
+      group.add(obstacle, neighbors_of(obstacle.shape, districts), rows)
+    }
+
+    insides.groups.push(group)
+  }
+
+  insides
+}
+
+// Whether a newborn or an insider is an insider now, given the groups that it's near.
+pub fn Insides.has(self, among: Groups, point: Point, is_newborn: Bool) -> Bool {
+  var is_inside = false
+  each_lane(among & @jointed, at => {
+    is_inside = is_inside or @interiors[at].any(interior => {
+      if is_newborn { interior.is_birthplace(point) } else { interior.keeps(point, @sinking) }
+    })
+  })
+
+  is_inside
+}
+
 // A box that's flush with some neighbor.
 pub data Interior {
   outline: Outline,
   skin: F32,
 
-  // Its own outline, and those of the boxes, floors and upright walls beside it.
+  // The boxes, floors and upright walls beside it.
   solids: List<Outline>,
+
+  // The directions that it's sunk in.
+  ways: List<Point>,
 }
 
-// This is none unless the shape is such a box.
-pub fn Interior.of(shape: Shape, neighbors: [Shape]) -> Interior? {
+// This is none unless the shape is such a box. Of two boxes, the one that gravity presses on the
+// other is sunk, so that particles lie on the real surface.
+pub fn Interior.of(shape: Shape, neighbors: [Shape], gravity: Point) -> Interior? {
   :box(a, b) = shape else return none
-  if not neighbors.any(other => joint_of(shape, other) is not none) { return none }
-  Interior {
-    outline: Outline(a, b),
-    skin: skin_of_box(a, b),
-    solids: neighbors.filter_map(solid_of),
+  downhill =
+    Point(if gravity.x < 0.0 { -1.0 } else { 1.0 }, if gravity.y < 0.0 { -1.0 } else { 1.0 })
+  var has_joint = false, ways = List<Point>()
+  for other in neighbors {
+    way = joint_of(shape, other) else continue
+    has_joint = true
+    if other is not :box(_, _) or way.dot(downhill) > 0.0 { ways.push_unique(way) }
   }
+
+  if not has_joint { return none }
+  solids = neighbors.filter_map(solid_of)
+  Interior { outline: Outline(a, b), skin: skin_of_box(a, b), solids, ways }
 }
 
 // Whether a particle that's born at a point is inside. On a joint it is, but not on an open
@@ -44,26 +100,23 @@ fn Interior.solid_corners(self, point: Point, reach: F32) -> Size {
   })
 }
 
-// How far boxes are sunk, which is over two skins. It's the same for all, so that a row stays
-// level.
-pub fn sinking_for(interiors: [Interior]) -> F32 {
-  3.0 * (interiors.map(interior => interior.skin).max() else 0.0)
+// How far boxes are sunk. It's over two skins, and the same for all, so that a row stays level.
+pub fn sinking_for(interiors: [Interior?]) -> F32 {
+  3.0 * (interiors.filter_map(interior => interior?.skin).max() else 0.0)
 }
 
-// A shape as insiders meet it. Of two boxes, the one that gravity presses on the other is sunk, so
-// that particles lie on the real surface.
-pub fn sunk(shape: Shape, neighbors: [Shape], gravity: Point, sinking: F32) -> Shape {
-  :box(a, b) = shape else return shape
-  downhill =
-    Point(if gravity.x < 0.0 { -1.0 } else { 1.0 }, if gravity.y < 0.0 { -1.0 } else { 1.0 })
-  var outline = Outline(a, b)
-  for other in neighbors {
-    way = joint_of(shape, other) else continue
-    if other is :box(_, _) and way.dot(downhill) < 0.0 { continue }
-    outline = outline.union(Outline(a + way * sinking, b + way * sinking))
-  }
+// The obstacles as insiders meet them, given the interior of each.
+pub fn sunk(obstacles: [Obstacle], interiors: [Interior?], sinking: F32) -> List<Obstacle> {
+  List.filled_by(obstacles.size, at => {
+    interior = interiors[at] else return obstacles[at]
+    Outline { left, top, right, bottom } = interior.outline
+    var low = Point(left, top), high = Point(right, bottom)
+    for way in interior.ways {
+      if way.x + way.y < 0.0 { low = low + way * sinking } else { high = high + way * sinking }
+    }
 
-  :box(Point(outline.left, outline.top), Point(outline.right, outline.bottom))
+    Obstacle { ..obstacles[at], shape: :box(low, high) }
+  })
 }
 
 // The way from a box to a neighbor that's flush with one of its sides. They may overlap by a skin,

@@ -58,17 +58,12 @@ data Views { outside: Group, inside: Group, interiors: List<Interior>, sinking: 
 pub fn plain_frames(effect: Effect) -> List<Frame> {
   plan = Plan(effect)
   shapes = effect.obstacles.map(obstacle => obstacle.shape)
-  interiors = shapes.filter_map(shape => Interior.of(shape, shapes))
+  interiors = shapes.map(shape => Interior.of(shape, shapes, effect.gravity))
   sinking = sinking_for(interiors)
-  sunk_obstacles = effect.obstacles.map(it => Obstacle {
-    ..it,
-    shape: sunk(it.shape, shapes, effect.gravity, sinking),
-  })
-
   scenery = Views {
     outside: group_of(effect.obstacles),
-    inside: group_of(sunk_obstacles),
-    interiors,
+    inside: group_of(sunk(effect.obstacles, interiors, sinking)),
+    interiors: interiors.filter_map(interior => interior),
     sinking,
   }
 

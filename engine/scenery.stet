@@ -77,26 +77,21 @@ pub data Scenery {
 
   // The groups with a circle or a slanted wall. Other surfaces put a particle exactly on them.
   rounded: Groups,
-
-  // Each group's interiors, and the groups as insiders meet them. Without any, both are empty.
-  interiors: List<List<Interior>> = [],
-  sunk_groups: List<Group> = [],
-  sinking: F32 = 0.0,
-
-  // The groups that have an interior.
-  jointed: Groups = 0,
+  insides: Insides,
 }
 
 pub fn Scenery.of(obstacles: [Obstacle], gravity: Point) -> Scenery {
   circles_last = obstacles.sorted_by(obstacle => obstacle.shape is :circle(_, _))
   (districts, rows) = (districts_of(obstacles), Rows.of(obstacles))
   var groups = List<Group>(), outlines = List<Outline?>(), walls = List<(Face, Groups)>()
-  var ledges = Ledges {}, extent: F32 = 0.0, rounded: Groups = 0
+  var ledges = Ledges {}, extent: F32 = 0.0, rounded: Groups = 0, interiors = List<Interior?>()
   group_size = max(obstacles.size.ceil_div(most_groups), 1)
   for members in circles_last.chunks(group_size) {
     var group = Group {}, around: Outline? = none
     for obstacle in members {
-      group.add(obstacle, neighbors_of(obstacle.shape, districts), rows)
+      neighbors = neighbors_of(obstacle.shape, districts)
+      group.add(obstacle, neighbors, rows)
+      interiors.push(Interior.of(obstacle.shape, neighbors, gravity))
       if outline_of(obstacle.shape) is some(outline) {
         around = outline.union(around else outline)
         extent = max(extent, outline.extent())
@@ -116,53 +111,8 @@ pub fn Scenery.of(obstacles: [Obstacle], gravity: Point) -> Scenery {
   }
 
   margin = 3.0 * extent * skin_share
-  var scenery = Scenery { groups, nearby: Nearby.of(outlines), ledges, walls, margin, rounded }
-  scenery.open_joints(circles_last, group_size, districts, gravity)
-  scenery
-}
-
-// Works out what insiders need. The obstacles are in the order of their groups.
-fn Scenery.open_joints(
-  edit self,
-  obstacles: [Obstacle],
-  group_size: Size,
-  districts: [District],
-  gravity: Point,
-) {
-  interiors = obstacles.chunks(group_size).map(members => {
-    members.filter_map(it => Interior.of(it.shape, neighbors_of(it.shape, districts)))
-  })
-
-  for at, some_interiors in interiors { @jointed |= u32(not some_interiors.is_empty()) << at }
-  if @jointed == 0 { return }
-  sinking = sinking_for(interiors.flat_map(it => it))
-  sunk_obstacles = obstacles.map(it => {
-    Obstacle { ..it, shape: sunk(it.shape, neighbors_of(it.shape, districts), gravity, sinking) }
-  })
-
-  (sunk_districts, rows) = (districts_of(sunk_obstacles), Rows.of(sunk_obstacles))
-  for members in sunk_obstacles.chunks(group_size) {
-    var group = Group {}
-    for obstacle in members {
-      group.add(obstacle, neighbors_of(obstacle.shape, sunk_districts), rows)
-    }
-
-    @sunk_groups.push(group)
-  }
-
-  (@interiors, @sinking) = (interiors, sinking)
-}
-
-// Whether a particle that's a newborn or an insider, and is near some groups, is an insider now.
-pub fn Scenery.is_insider(self, among: Groups, point: Point, is_newborn: Bool) -> Bool {
-  var is_inside = false
-  each_lane(among & @jointed, at => {
-    is_inside = is_inside or @interiors[at].any(interior => {
-      if is_newborn { interior.is_birthplace(point) } else { interior.keeps(point, @sinking) }
-    })
-  })
-
-  is_inside
+  insides = Insides.of(circles_last, interiors, group_size)
+  Scenery { groups, nearby: Nearby.of(outlines), ledges, walls, margin, rounded, insides }
 }
 
 pub fn Group.add(edit self, obstacle: Obstacle, neighbors: [Shape], rows: Rows) {
