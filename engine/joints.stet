@@ -69,14 +69,23 @@ fn Rows.widest_seam(self, normal: Point, level: F32) -> F32 {
 
 fn Face.fitted_to(self, neighbors: [Shape], skin: F32, rows: Rows) -> Face {
   leeway = min(skin * flush_share, (@corners.1 - @corners.0) / 4.0)
-  along = @normal.quarter_turn()
-  seams = (rows.widest_seam(-along, -@corners.0), rows.widest_seam(along, @corners.1))
   var fitted = copy self
   for shape in neighbors {
     if shape is :box(a, b) { fitted.depth = min(fitted.depth, @depth_short_of(a, b)) }
+  }
 
-    // If just the overhang sticks out of a neighbor, it would trip whatever slides over the seam.
-    // So the face ends a little way inside that neighbor instead.
+  @trim(edit fitted, neighbors, skin, leeway, rows)
+  @keep_sealed(edit fitted, neighbors, skin)
+  @bridge(edit fitted, neighbors, leeway, rows.widest_seam(@normal, @level))
+  fitted
+}
+
+// If just the overhang sticks out of a neighbor, it would trip whatever slides over the seam. So
+// the face ends a little way inside that neighbor instead.
+fn Face.trim(self, edit fitted: Face, neighbors: [Shape], skin: F32, leeway: F32, rows: Rows) {
+  along = @normal.quarter_turn()
+  seams = (rows.widest_seam(-along, -@corners.0), rows.widest_seam(along, @corners.1))
+  for shape in neighbors {
     if @stretch_inside(shape, seams.0) is some((low, high))
         and @start < low <= @corners.0 + leeway {
       fitted.start = max(fitted.start, min(low + skin, (low + high) / 2.0))
@@ -86,9 +95,12 @@ fn Face.fitted_to(self, neighbors: [Shape], skin: F32, rows: Rows) -> Face {
       fitted.end = min(fitted.end, max(high - skin, (low + high) / 2.0))
     }
   }
+}
 
-  // But it still has to reach into whatever else its overhang did, such as a floor that the box
-  // stands on. Particles slide along that, and would pass under a face that ended short of it.
+// A trimmed face still has to reach into whatever else its overhang did, such as a floor that the
+// box stands on. Particles slide along that, and would pass under the face unless something shields
+// it.
+fn Face.keep_sealed(self, edit fitted: Face, neighbors: [Shape], skin: F32) {
   shields = neighbors.filter_map(shape => @shield_from(shape, skin))
   for shape in neighbors {
     (low, high) = @stretch_inside(shape, skin) else continue
@@ -106,18 +118,18 @@ fn Face.fitted_to(self, neighbors: [Shape], skin: F32, rows: Rows) -> Face {
       if not shields.any(it => it.low < inner and low <= it.high + it.overhang) { fitted.end = end }
     }
   }
+}
 
-  // It also bridges a seam in its own row that's wider than its overhang.
-  seam = rows.widest_seam(@normal, @level)
+// Carries a face over a seam in its own row that's wider than its overhang.
+fn Face.bridge(self, edit fitted: Face, neighbors: [Shape], leeway: F32, widest_seam: F32) {
+  along = @normal.quarter_turn()
   for shape in neighbors {
     :box(a, b) = shape else continue
     if (max(@normal.dot(a), @normal.dot(b)) - @level).abs() > leeway { continue }
     (low, high) = in_order(along.dot(a), along.dot(b))
-    if @corners.0 - seam <= high < @start { fitted.start = min(fitted.start, high) }
-    if @end < low <= @corners.1 + seam { fitted.end = max(fitted.end, low) }
+    if @corners.0 - widest_seam <= high < @start { fitted.start = min(fitted.start, high) }
+    if @end < low <= @corners.1 + widest_seam { fitted.end = max(fitted.end, low) }
   }
-
-  fitted
 }
 
 // A stretch of a face's line that a neighbor keeps particles from, and how far past its ends.
