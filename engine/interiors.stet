@@ -56,8 +56,9 @@ pub data Interior {
   outline: Outline,
   skin: F32,
 
-  // The boxes, floors and upright walls beside it.
+  // The boxes, floors and upright walls beside it, and those of them that are flush with it.
   solids: List<Outline>,
+  flush: List<Outline>,
 
   // The directions that it's sunk in.
   ways: List<Point>,
@@ -69,35 +70,43 @@ pub fn Interior.of(shape: Shape, neighbors: [Shape], gravity: Point) -> Interior
   :box(a, b) = shape else return none
   downhill =
     Point(if gravity.x < 0.0 { -1.0 } else { 1.0 }, if gravity.y < 0.0 { -1.0 } else { 1.0 })
-  var has_joint = false, ways = List<Point>()
+  var flush = List<Shape>(), ways = List<Point>()
   for other in neighbors {
     way = joint_of(shape, other) else continue
-    has_joint = true
+    flush.push(other)
     if other is not :box(_, _) or way.dot(downhill) > 0.0 { ways.push_unique(way) }
   }
 
-  if not has_joint { return none }
-  solids = neighbors.filter_map(solid_of)
-  Interior { outline: Outline(a, b), skin: skin_of_box(a, b), solids, ways }
+  if flush.is_empty() { return none }
+  Interior {
+    outline: Outline(a, b),
+    skin: skin_of_box(a, b),
+    solids: neighbors.filter_map(solid_of),
+    flush: flush.filter_map(solid_of),
+    ways,
+  }
 }
 
-// Whether a particle that's born at a point is inside. On a joint it is, but not on an open
-// surface.
-pub fn Interior.is_birthplace(self, point: Point) -> Bool { @solid_corners(point, @skin) == 4 }
-
-// Whether an insider is still one. The nook beside a joint counts, since a face overhangs it.
-pub fn Interior.keeps(self, point: Point, sinking: F32) -> Bool {
-  Outline { left, top, right, bottom } = @outline
-  (left < point.x < right and top < point.y < bottom) or @solid_corners(point, sinking) >= 3
-}
-
-// How many corners of a square around a point are in a solid. It's 0 if the square misses the box.
-fn Interior.solid_corners(self, point: Point, reach: F32) -> Size {
-  (rising, falling) = (Point(reach, -reach), Point(reach, reach))
-  if not @outline.overlaps(Outline(point - falling, point + falling)) { return 0 }
-  [point - rising, point + rising, point - falling, point + falling].count(corner => {
+// Whether a particle that's born at a point is inside, with something solid all around it. On a
+// joint it is, but not on an open surface.
+pub fn Interior.is_birthplace(self, point: Point) -> Bool {
+  if not @outline.overlaps(square_around(point, @skin)) { return false }
+  (rising, falling) = (Point(@skin, -@skin), Point(@skin, @skin))
+  [point - rising, point + rising, point - falling, point + falling].all(corner => {
     @outline.has(corner) or @solids.any(solid => solid.has(corner))
   })
+}
+
+// Whether an insider is still one. Just outside a joint it is, since the faces overhang that.
+pub fn Interior.keeps(self, point: Point, sinking: F32) -> Bool {
+  Outline { left, top, right, bottom } = @outline
+  if left < point.x < right and top < point.y < bottom { return true }
+  square = square_around(point, sinking)
+  square.overlaps(@outline) and @flush.any(neighbor => square.overlaps(neighbor))
+}
+
+fn square_around(point: Point, reach: F32) -> Outline {
+  Outline(point - Point(reach, reach), point + Point(reach, reach))
 }
 
 // How far boxes are sunk. It's over two skins, and the same for all, so that a row stays level.

@@ -63,6 +63,25 @@ test "particles that are born in a box on the ground blow out of it" {
   expect places(frames[150]).count(place => place.x > 781.0 and place.y <= 700.01) == 1000
 }
 
+test "particles leave a box that stands on a hairline, or on a plinth that ends where it does" {
+  ground = each(
+    Shape.box(Point(0.0, 700.0), Point(9000.0, 700.001)),
+    :box(Point(500.0, 700.0), Point(780.0, 750.0)),
+  )
+
+  frame = frame_at(windy(151, Point(640.0, 650.0), any_way, [ground, crate]), 150)
+  expect places(frame).count(place => place.x > 781.0) == 1000
+}
+
+test "particles that are born in the ground stay out of a box on it" {
+  slab = Shape.box(Point(0.0, 700.0), Point(2000.0, 800.0))
+  effect = windy(60, Point(400.0, 750.0), Motion { ..any_way, weight: -0.5 }, [slab, crate])
+  for frame in played(effect) {
+    expect places(frame).count(place => 500.01 < place.x < 779.99 and 600.01 < place.y < 699.99)
+      == 0
+  }
+}
+
 test "a box on the ground keeps out particles that are born outside it" {
   for frame in played(windy(300, Point(300.0, 690.0), rightward, [any_ground(), crate])) {
     expect places(frame).count(place => place.x > 500.01) == 0
