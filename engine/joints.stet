@@ -108,14 +108,12 @@ fn Face.keep_sealed(self, edit fitted: Face, neighbors: [Shape], skin: F32) {
     (start, end) = (max(@start, max(high - skin, middle)), min(@end, min(low + skin, middle)))
     if @start <= high and start < fitted.start {
       inner = max(fitted.start, high)
-      if not shields.any(it => it.low - it.overhang <= high and inner < it.high) {
-        fitted.start = start
-      }
+      if not shields.any(it => it.start <= high and inner < it.high) { fitted.start = start }
     }
 
     if low <= @end and fitted.end < end {
       inner = min(fitted.end, low)
-      if not shields.any(it => it.low < inner and low <= it.high + it.overhang) { fitted.end = end }
+      if not shields.any(it => it.low < inner and low <= it.end) { fitted.end = end }
     }
   }
 }
@@ -132,15 +130,23 @@ fn Face.bridge(self, edit fitted: Face, neighbors: [Shape], leeway: F32, widest_
   }
 }
 
-// A stretch of a face's line that a neighbor keeps particles from, and how far past its ends.
-data Shield { low: F32, high: F32, overhang: F32 }
+// A neighbor that covers a face's line from `low` to `high`, and does the face's job from `start`
+// to `end`.
+data Shield { low: F32, high: F32, start: F32, end: F32 }
 
 // A circle isn't one, since particles slip past it where it only touches what they slide along.
 fn Face.shield_from(self, shape: Shape, skin: F32) -> Shield? {
   if shape is :circle(_, _) { return none }
   overhang = skin_of(shape)
   (low, high) = try @stretch_inside(shape, min(overhang, skin))
-  Shield { low, high, overhang }
+
+  // If it goes as far as the box's corner, then any slit beyond that is a real one, past them both.
+  Shield {
+    low,
+    high,
+    start: if low <= @corners.0 { min(low - overhang, @start) } else { low - overhang },
+    end: if @corners.1 <= high { max(high + overhang, @end) } else { high + overhang },
+  }
 }
 
 // A face puts a particle that's just behind it back on its surface. If a thin box is in between, as

@@ -73,6 +73,17 @@ test "particles leave a box that stands on a hairline, or on a plinth that ends 
   expect places(frame).count(place => place.x > 781.0) == 1000
 }
 
+test "particles leave a box that's a hair above a row of tiles" {
+  tiles = List.filled_by(300, nth => {
+    corner = Point(F32(nth) * 6.4, 700.0)
+    Shape.box(corner, corner + 6.4)
+  })
+
+  raised = Shape.box(Point(500.0, 600.0), Point(780.0, 699.99))
+  frame = frame_at(windy(151, Point(640.0, 650.0), any_way, tiles + [raised]), 150)
+  expect places(frame).count(place => place.x > 781.0) == 1000
+}
+
 test "particles that are born in the ground stay out of a box on it" {
   slab = Shape.box(Point(0.0, 700.0), Point(2000.0, 800.0))
   effect = windy(60, Point(400.0, 750.0), Motion { ..any_way, weight: -0.5 }, [slab, crate])

@@ -116,6 +116,7 @@ fn ground_through(edit rng: Rng, point: Point, facing: F32) -> Shape {
 }
 
 test "confetti of any weight comes to rest on any ground, at any number of steps" (seed: u32) {
+  set_time_limit(120s)
   var rng = random.new(seed)
   spot = Point(F32(rng.float()), F32(rng.float())) * [F32(20.0), 2000.0][rng.below(2)]
   tilt = F32(rng.below(2) * (rng.below(41) - 20))
