@@ -11,7 +11,7 @@
 5. Nothing is drawn outside the bounds that I'm given.
 6. No particle that's born in the open passes through an obstacle, however fast it goes, and whatever other obstacles touch it.
 7. Editing a path, aim or rate after one of its keys never changes a frame before that key, bit for bit, even if the path is curved. So a curve never looks ahead to a later key.
-8. An effect with no path, aim, rate or inherit looks exactly as it did before there were any, apart from the mends of rule 9, and is no slower.
+8. An effect with no path, aim, rate or inherit looks exactly as it did before there were any, and is no slower, apart from the mends of rule 9.
 9. A mend may change only shots in which a rule was broken, and these notes must say which. So far, those are shots with:
    - flush boxes, a box that reaches over 6,250 from the origin, or a particle that leaked at a joint or at great speed;
    - a particle that got to a box's corner, where a circle or a sliver of a gap had opened its joint with another obstacle;
@@ -21,7 +21,7 @@
    - a particle that stopped at a seam between level boxes, or fell through one, as README.md defines a seam;
    - a particle that rounding kept off a surface that it lay on, or kept hopping there. That takes a very large circle, a very light particle or very many steps, so that a step from rest goes no further than a few roundings. In such a shot, a hop no higher than rounding is left out even if it would have died down.
 10. A curved path goes through every key, with no corner between two curved stretches.
-11. An effect that doesn't use `curved` looks exactly as it did before there were curves, apart from those mends, and is no slower.
+11. An effect that doesn't use `curved` looks exactly as it did before there were curves, and is no slower, apart from those mends.
 12. A particle that gravity or steady air holds against an obstacle, with enough friction, comes to rest, and one at rest doesn't turn, whatever it lies on. For air, that's at any bounce up to 0.9.
 
 ## Other rules that a user would notice

@@ -1,4 +1,5 @@
 # Reviews
+Bugs 1 to 5 have been mended, and their inputs are in tests/joints.tests and tests/resting.tests. The owner has left the other points as they are.
 
 ## 2027-01-09, at 6f68e66
 I called the package from a program that had added it as a user would. Settings that aren't given below are the defaults.
