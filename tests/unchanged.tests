@@ -87,3 +87,33 @@ test "confetti that settles anyway, being heavy for its hill or on a floor" {
   (effect.frames_per_second, effect.steps_per_frame, effect.emitters[0].width) = (60.0, 8, 1000.0)
   expect fingerprint(effect) == expected
 }
+
+test "confetti that's blown to the foot of a box which is sunk in the floor, and away again" {
+  shapes: List<Shape> = [:floor(700.0), :box(Point(800.0, 300.0), Point(1000.0, 701.0))]
+  var effect = shot(450, Point(640.0, 600.0), Motion { life: Between.exactly(20.0) }, shapes)
+  effect.wind = [Keyframe(0, Point(400.0, 0.0), :hold), Keyframe(150, Point(-400.0, 0.0), :hold)]
+  expect fingerprint(effect) == "47a81fff9f065eb3"
+}
+
+test "particles that bounce off a box well above its foot" {
+  shapes: List<Shape> = [:floor(700.0), :box(Point(800.0, 300.0), Point(1000.0, 700.0))]
+  motion = Motion {
+    direction: 90.0,
+    spread: 0.0,
+    speed: Between(900.0, 1200.0),
+    life: Between.exactly(20.0),
+  }
+
+  expect fingerprint(shot(150, Point(640.0, 400.0), motion, shapes)) == "86937e6e3a9b3435"
+}
+
+test "particles that rise from behind a floor, under a row of tiles that lies on it" {
+  tiles = List.filled_by(100, nth => {
+    corner = Point(F32(nth) * 8.0, 692.0)
+    Shape.box(corner, corner + 8.0)
+  })
+
+  motion = Motion { ..any_way, spread: 60.0, speed: Between(300.0, 400.0) }
+  expect fingerprint(shot(20, Point(400.0, 740.0), motion, tiles + [Shape.floor(700.0)]))
+    == "3eed1d793c29c989"
+}
