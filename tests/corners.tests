@@ -1,6 +1,7 @@
 // Particles rest in the corner where a box meets another obstacle, and leave it again.
 import particles { Between, Ease, Effect, Emitter, Keyframe, Motion, Obstacle, Point, Shape }
-import ./helpers { frame_at, is_near, obstacles_of, places, played }
+import random { Rng }
+import ./helpers { box_between, compass, frame_at, is_near, obstacles_of, places, played }
 
 const any_way = Motion { life: Between.exactly(20.0) }
 const floor = Shape.floor(700.0)
@@ -104,4 +105,123 @@ test "confetti rests at the foot of a box while the wind holds it there" {
       expect is_near(now.position, before[nth].position, 0.05) and now.angle == before[nth].angle
     }
   }
+}
+
+// A corner of any size, from meters to pixels, which faces any way. `down` leads into the ground
+// there, and `ahead` into the box. Each is one `unit` long.
+data Corner { point: Point, down: Point, ahead: Point, unit: F32, seed: u32 }
+
+fn Corner.new(edit rng: Rng, seed: u32) -> Corner {
+  unit = [F32(1.0), 0.01][rng.below(2)]
+  down = compass[rng.below(4)] * unit
+  point = [Point {}, Point(3.0, 0.0), Point(800.0, 700.0), Point(-5000.0, 0.1)][rng.below(4)] * unit
+  Corner { point, down, ahead: down.quarter_turn() * F32(2 * rng.below(2) - 1), unit, seed }
+}
+
+// The place that's so many units ahead and down.
+fn Corner.at(self, ahead: F32, down: F32) -> Point { @point + @ahead * ahead + @down * down }
+
+// An endless wall through the corner, which faces the way that's given.
+fn Corner.wall(self, outward: Point) -> Shape {
+  :wall(@point, F32(F64(outward.x).atan2(-F64(outward.y)).to_degrees()))
+}
+
+// How many units of rounding the README allows a box that reaches to a point.
+fn Corner.rounding(self, furthest: Point) -> F32 {
+  min(0.000_01 * max(furthest.length(), @point.length()), 0.0625) / @unit
+}
+
+// A box from a hairline to a slab, whose foot is on the ground, give or take rounding.
+fn Corner.standing_box(self, edit rng: Rng) -> Shape {
+  top = @at(any_thickness(edit rng), -[F32(100.0), 400.0, 9000.0][rng.below(3)])
+  sunk_by = [F32(0.0), 0.0, -0.9, 3.0][rng.below(4)] * F32(rng.float()) * @rounding(top)
+  box_between(@at(0.0, sunk_by), top)
+}
+
+fn any_thickness(edit rng: Rng) -> F32 { [F32(0.004), 0.05, 20.0, 200.0][rng.below(4)] }
+
+// A wall, a slab or a row of tiles, which goes on under the box.
+fn Corner.ground(self, edit rng: Rng) -> List<Shape> {
+  (thickness, length) = (any_thickness(edit rng), [F32(100.0), 9000.0][rng.below(2)])
+  match rng.below(4) {
+    0 => [@wall(-@down)]
+    1 => [box_between(@at(-length, 0.0), @at([F32(1.0), 300.0][rng.below(2)], thickness))]
+    else => {
+      // A seam is within a few roundings of the box's foot.
+      end = @rounding(@at(-10.0, 0.0)) * F32(rng.below(13) - 6) / 2.0
+      tiles: List<(F32, F32)> = [(-length, -10.0), (-10.0, end), (end, 10.0), (10.0, length)]
+      tiles.map(((from, to)) => box_between(@at(from, 0.0), @at(to, thickness)))
+    }
+  }
+}
+
+// Expects the box and the ground to treat particles as two endless walls would. Some are blown into
+// the corner, and out again in any direction. Others slide into it, along the ground or the box.
+fn Corner.expect_ideal(self, edit rng: Rng, box: Shape, ground: [Shape]) {
+  (bounces, frictions) = ([F32(0.0), 0.3, 0.5], [F32(0.0), 0.1, 0.3])
+  for_box = Obstacle {
+    shape: @wall(-@ahead),
+    bounce: bounces[rng.below(3)],
+    friction: frictions[rng.below(3)],
+  }
+
+  for_ground = Obstacle {
+    shape: @wall(-@down),
+    bounce: bounces[rng.below(3)],
+    friction: frictions[rng.below(3)],
+  }
+
+  var obstacles = ground.map(shape => Obstacle { ..for_ground, shape })
+  obstacles.push(Obstacle { ..for_box, shape: box })
+  rng.shuffle(edit obstacles)
+  for shot in [@blown(edit rng), @slid(edit rng)] {
+    seen = played(Effect { ..shot, obstacles })
+    for frame in seen {
+      for place in places(frame) {
+        expect [@down, @ahead].all(way => way.dot(place - @point) <= 0.01 * @unit * @unit)
+      }
+    }
+
+    expected = places(frame_at(Effect { ..shot, obstacles: [for_box, for_ground] }, seen.size - 1))
+    for nth, end in places(seen[seen.size - 1]) { expect is_near(end, expected[nth], 2.0 * @unit) }
+  }
+}
+
+// Two seconds of wind into the corner, and then half a second of wind that leads out of it.
+fn Corner.blown(self, edit rng: Rng) -> Effect {
+  motion = Motion { ..any_way, speed: Between(0.0, 30.0 * @unit), drag: Between(3.0, 5.0) }
+  (ahead, down) = [(-1.0, 0.0), (-1.0, 0.5), (-1.0, -1.0), (0.5, -1.0), (0.0, -1.0)][rng.below(5)]
+  Effect {
+    frame_count: 76,
+    gravity: Point {},
+    wind: gusts(60, [(@ahead + @down) * 200.0, (@ahead * F32(ahead) + @down * F32(down)) * 200.0]),
+    emitters: [Emitter { name: "a", seed: @seed, count: 32, position: @at(-9.0, -9.0), motion }],
+  }
+}
+
+// Half a second, in which particles slide along one of the two surfaces and bounce off the other.
+fn Corner.slid(self, edit rng: Rng) -> Effect {
+  (way, under) = [(@ahead, @down), (@down, @ahead)][rng.below(2)]
+  motion = Motion {
+    ..any_way,
+    direction: F32(F64(way.x).atan2(-F64(way.y)).to_degrees()),
+    spread: 0.0,
+    speed: Between(80.0 * @unit, 160.0 * @unit),
+    drag: Between.exactly(0.0),
+  }
+
+  Effect {
+    frame_count: 16,
+    gravity: under * 60.0,
+    emitters: [Emitter { name: "a", seed: @seed, count: 32, position: @point - way * 5.0, motion }],
+  }
+}
+
+test "the foot of a box acts as the corner of two endless walls, whatever it stands on" (
+  seed: u32,
+) {
+  var rng = random.new(seed)
+  corner = Corner(edit rng, seed)
+  (box, ground) = (corner.standing_box(edit rng), corner.ground(edit rng))
+  corner.expect_ideal(edit rng, box, ground)
 }
