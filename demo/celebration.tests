@@ -5,5 +5,5 @@ import particles { Timeline }
 test "the celebration looks as it did when it was approved" {
   var timeline = Timeline(celebration())
   expect [190, 18, 110].map(number => timeline.frame(number).fingerprint().hex(16))
-    == ["ae02390f47a25dbc", "e4de47795464ad49", "3a4aa5e1c776a83e"]
+    == ["0de96cfcb8f249e1", "e4de47795464ad49", "76c460f1e40c0ba5"]
 }

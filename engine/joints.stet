@@ -77,6 +77,7 @@ fn Face.fitted_to(self, neighbors: [Shape], skin: F32, rows: Rows) -> Face {
   @trim(edit fitted, neighbors, skin, leeway, rows)
   @keep_sealed(edit fitted, neighbors, skin)
   @bridge(edit fitted, neighbors, leeway, rows.widest_seam(@normal, @level))
+  @tuck(edit fitted, neighbors, skin, leeway, rows)
   fitted
 }
 
@@ -125,8 +126,22 @@ fn Face.bridge(self, edit fitted: Face, neighbors: [Shape], leeway: F32, widest_
     :box(a, b) = shape else continue
     if (max(@normal.dot(a), @normal.dot(b)) - @level).abs() > leeway { continue }
     (low, high) = in_order(along.dot(a), along.dot(b))
-    if @corners.0 - widest_seam <= high < @start { fitted.start = min(fitted.start, high) }
-    if @end < low <= @corners.1 + widest_seam { fitted.end = max(fitted.end, low) }
+
+    // Beyond a trimmed end, the seam is at the foot of that neighbor. If its own overhang closes
+    // the seam, then that's what particles should bounce off.
+    overhang = skin_of(shape) - leeway
+    is_closed = (
+      @start < fitted.start and @corners.0 <= high + overhang,
+      fitted.end < @end and low - overhang <= @corners.1,
+    )
+
+    if @corners.0 - widest_seam <= high < @start and not is_closed.0 {
+      fitted.start = min(fitted.start, high)
+    }
+
+    if @end < low <= @corners.1 + widest_seam and not is_closed.1 {
+      fitted.end = max(fitted.end, low)
+    }
   }
 }
 

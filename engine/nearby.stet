@@ -36,6 +36,12 @@ pub fn Outline.transposed(self) -> Outline {
   Outline { left: @top, top: @left, right: @bottom, bottom: @right }
 }
 
+// Where it starts and ends along a direction, which is up, down, left or right.
+pub fn Outline.span(self, way: Point) -> (F32, F32) {
+  (low, high) = if way.x != 0.0 { (@left, @right) } else { (@top, @bottom) }
+  if way.x + way.y > 0.0 { (low, high) } else { (-high, -low) }
+}
+
 pub fn Outline.has(self, point: Point) -> Bool { @overlaps(Outline(point, point)) }
 
 pub fn Outline.overlaps(self, other: Outline) -> Bool {

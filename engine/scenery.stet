@@ -2,7 +2,7 @@
 //
 // The whole path is tested and not just its end, so a fast particle can't skip over a thin
 // obstacle.
-part interiors, joints
+part corners, interiors, joints
 
 import masks
 import ./effect { Obstacle, Shape }

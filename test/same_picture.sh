@@ -17,12 +17,12 @@ expect_picture() {
   test "$(grep -c "frame 110 is $fingerprint" "$folder/report")" = 4
 }
 
-approved=3a4aa5e1c776a83e # demo/celebration.tests has this one too.
+approved=76c460f1e40c0ba5 # demo/celebration.tests has this one too.
 expect_picture $approved "$folder/wide" 1
 expect_picture $approved "$folder/narrow" 1
 
-crowded=154c3cd9239203ae
+crowded=53baf93461770f48
 expect_picture $crowded "$folder/wide" 50
 expect_picture $crowded env STET_CORES=1 "$folder/narrow" 50
 
-expect_picture 7cee643d4c33740e "$folder/wide" 500
+expect_picture bdabff28cbacf1ac "$folder/wide" 500

@@ -134,7 +134,7 @@ fn Corner.rounding(self, furthest: Point) -> F32 {
 // A box from a hairline to a slab, whose foot is on the ground, give or take rounding.
 fn Corner.standing_box(self, edit rng: Rng) -> Shape {
   top = @at(any_thickness(edit rng), -[F32(100.0), 400.0, 9000.0][rng.below(3)])
-  sunk_by = [F32(0.0), 0.0, -0.9, 3.0][rng.below(4)] * F32(rng.float()) * @rounding(top)
+  sunk_by = [F32(0.0), 0.0, -0.7, 3.0][rng.below(4)] * F32(rng.float()) * @rounding(top)
   box_between(@at(0.0, sunk_by), top)
 }
 

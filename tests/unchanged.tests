@@ -26,7 +26,9 @@ const crate = Shape.box(Point(500.0, 600.0), Point(780.0, 700.0))
 test "sparks that burst around a crate, and slide up to its foot" {
   var effect = shot(90, Point(490.0, 680.0), any_way, [:floor(700.0), crate])
   effect.emitters[0].bursts = [Burst { count: 9, chance: 0.5, motion: any_way }]
-  expect fingerprint(effect) == "8e650be7dec80c3a"
+
+  // This one is from after the mend of corners, since a few sparks get into one at (500, 700).
+  expect fingerprint(effect) == "a3e4968fea265e12"
 }
 
 test "a cannon that's hidden in a crate" {

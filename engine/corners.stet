@@ -1,0 +1,62 @@
+// Keeps the corner where a box meets another obstacle from holding particles.
+//
+// A box's face reaches a skin's thickness behind its surface and beyond its ends. At the foot of a
+// box, its underside would so catch the particles that lie beside it, and pin them to the ground.
+part of scenery
+
+// One end of a box's face. `inward` leads from there along the face, which is `length` long.
+data End { corner: Point, normal: Point, inward: Point, length: F32, skin: F32 }
+
+// Where a face lies on the ground at a corner, it stops a skin short. The next face keeps particles
+// out of that stretch, since it reaches into the ground and is a skin deep.
+fn Face.tuck(self, edit fitted: Face, neighbors: [Shape], skin: F32, leeway: F32, rows: Rows) {
+  (along, middle) = (@normal.quarter_turn(), @normal * @level)
+  length = @corners.1 - @corners.0
+  start = End { corner: middle + along * @corners.0, normal: @normal, inward: along, length, skin }
+  end = End { ..start, corner: middle + along * @corners.1, inward: -along }
+  if start.is_on_ground(neighbors, leeway, rows) and not start.is_walled_in(neighbors) {
+    fitted.start = max(fitted.start, @corners.0 + skin)
+  }
+
+  if end.is_on_ground(neighbors, leeway, rows) and not end.is_walled_in(neighbors) {
+    fitted.end = min(fitted.end, @corners.1 - skin)
+  }
+}
+
+// A neighbor that a face lies on, from `low` to `high` as measured inward from one end.
+data Footing { low: F32, high: F32, skin: F32, widest_seam: F32 }
+
+// Whether the ground goes from outside the box to well under it, with at most a seam on the way.
+fn End.is_on_ground(self, neighbors: [Shape], leeway: F32, rows: Rows) -> Bool {
+  footings = neighbors.filter_map(shape => @footing_on(shape, rows))
+  footings.any(
+    outer => outer.low < -leeway and footings.any(inner => {
+      inner.low <= outer.high + outer.widest_seam
+        and inner.high >= min(@skin + inner.skin, @length - leeway)
+    })
+  )
+}
+
+// The gap may be as wide as the next face can seal. If the overlap is deeper than a skin, no
+// particle on the ground is within this face's reach.
+fn End.footing_on(self, shape: Shape, rows: Rows) -> Footing? {
+  solid = try solid_of(shape)
+  (level, skin) = (@normal.dot(@corner), skin_of(shape))
+  (near, far) = solid.span(@normal)
+  if not (level - max(@skin, skin) <= near <= level + @skin and level < far) { return none }
+  (low, high) = solid.span(@inward)
+  Footing {
+    low: low - @inward.dot(@corner),
+    high: high - @inward.dot(@corner),
+    skin,
+    widest_seam: if shape is :box(_, _) { rows.widest_seam(-@normal, -near) } else { 0.0 },
+  }
+}
+
+// Whether a neighbor that's flush with the next face fills the corner, so that there isn't one.
+fn End.is_walled_in(self, neighbors: [Shape]) -> Bool {
+  neighbors.filter_map(solid_of).any(solid => {
+    solid.has(@corner - (@normal + @inward) * @skin)
+      and solid.span(@inward).1 <= @inward.dot(@corner) + @skin
+  })
+}
