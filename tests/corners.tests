@@ -107,6 +107,44 @@ test "confetti rests at the foot of a box while the wind holds it there" {
   }
 }
 
+test "confetti blows away from where two boxes meet only at their corners" {
+  expect_blown_back([:box(Point(-4000.0, 700.0), Point(800.0, 800.0)), crate])
+}
+
+// Its four sides meet only at their corners.
+const room: List<Shape> = [
+  :box(Point(400.0, 280.0), Point(800.0, 300.0)),
+  :box(Point(400.0, 700.0), Point(800.0, 720.0)),
+  :box(Point(380.0, 300.0), Point(400.0, 700.0)),
+  :box(Point(800.0, 300.0), Point(820.0, 700.0)),
+]
+
+// A thousand particles are blown around that room, and none may get out.
+fn around_the_room(start: Point) -> List<List<Point>> {
+  effect = Effect {
+    frame_count: 270,
+    wind: gusts(90, [Point(2000.0, 0.0), Point(-2000.0, -2000.0), Point(2000.0, -2000.0)]),
+    emitters: [Emitter { name: "a", count: 1000, position: start, motion: any_way }],
+    obstacles: obstacles_of(room),
+  }
+
+  frames = played(effect).map(places)
+  for frame in frames {
+    expect frame.count(it => 399.99 <= it.x <= 800.01 and 299.99 <= it.y <= 700.01) == 1000
+  }
+
+  frames
+}
+
+test "confetti is blown from corner to corner of a room, even if it's born right in one" {
+  frames = around_the_room(
+    each(Point(600.0, 500.0), Point(400.0, 700.0), Point(400.001, 300.0), Point(799.999, 699.999))
+  )
+
+  expect frames[179].count(place => is_near(place, Point(400.0, 300.0), 0.1)) == 1000
+  expect frames[269].count(place => is_near(place, Point(800.0, 300.0), 0.1)) == 1000
+}
+
 // A corner of any size, from meters to pixels, which faces any way. `down` leads into the ground
 // there, and `ahead` into the box. Each is one `unit` long.
 data Corner { point: Point, down: Point, ahead: Point, unit: F32, seed: u32 }
