@@ -159,6 +159,11 @@ fn Corner.new(edit rng: Rng, seed: u32) -> Corner {
 // The place that's so many units ahead and down.
 fn Corner.at(self, ahead: F32, down: F32) -> Point { @point + @ahead * ahead + @down * down }
 
+// How many units a place is from the corner, in one of its directions.
+fn Corner.units_along(self, way: Point, place: Point) -> F32 {
+  way.dot(place - @point) / (@unit * @unit)
+}
+
 // An endless wall through the corner, which faces the way that's given.
 fn Corner.wall(self, outward: Point) -> Shape {
   :wall(@point, F32(F64(outward.x).atan2(-F64(outward.y)).to_degrees()))
@@ -185,9 +190,10 @@ fn Corner.ground(self, edit rng: Rng) -> List<Shape> {
     0 => [@wall(-@down)]
     1 => [box_between(@at(-length, 0.0), @at([F32(1.0), 300.0][rng.below(2)], thickness))]
     else => {
-      // A seam is within a few roundings of the box's foot.
-      end = @rounding(@at(-10.0, 0.0)) * F32(rng.below(13) - 6) / 2.0
-      tiles: List<(F32, F32)> = [(-length, -10.0), (-10.0, end), (end, 10.0), (10.0, length)]
+      // A seam is within a few roundings of the box's foot, and may be as wide as its row allows.
+      seam = 0.7 * @rounding(@at(-length, 0.0)) * F32(rng.float()) * F32(rng.below(2))
+      end = max(seam, @rounding(@at(-10.0, 0.0))) * F32(rng.below(13) - 6) / 2.0
+      tiles: List<(F32, F32)> = [(-length, -10.0), (-10.0, end), (end + seam, 10.0), (10.0, length)]
       tiles.map(((from, to)) => box_between(@at(from, 0.0), @at(to, thickness)))
     }
   }
@@ -216,7 +222,7 @@ fn Corner.expect_ideal(self, edit rng: Rng, box: Shape, ground: [Shape]) {
     seen = played(Effect { ..shot, obstacles })
     for frame in seen {
       for place in places(frame) {
-        expect [@down, @ahead].all(way => way.dot(place - @point) <= 0.01 * @unit * @unit)
+        expect [@down, @ahead].all(way => @units_along(way, place) <= 0.01)
       }
     }
 
@@ -262,4 +268,48 @@ test "the foot of a box acts as the corner of two endless walls, whatever it sta
   corner = Corner(edit rng, seed)
   (box, ground) = (corner.standing_box(edit rng), corner.ground(edit rng))
   corner.expect_ideal(edit rng, box, ground)
+}
+
+// Two boxes that meet only at the corner, give or take rounding. The first stands on the second.
+fn Corner.diagonal_boxes(self, edit rng: Rng) -> (Shape, Shape) {
+  far = @at(-[F32(100.0), 400.0, 9000.0][rng.below(3)], any_thickness(edit rng))
+  overlap = [F32(0.0), 0.0, -0.7, 3.0][rng.below(4)] * F32(rng.float()) * @rounding(far)
+  (@standing_box(edit rng), box_between(far, @at(overlap, 0.0)))
+}
+
+test "two boxes that meet only at their corners act as two endless walls" (seed: u32) {
+  var rng = random.new(seed)
+  corner = Corner(edit rng, seed)
+  (box, ground) = corner.diagonal_boxes(edit rng)
+  corner.expect_ideal(edit rng, box, [ground])
+}
+
+test "particles that are born in a box leave by its corner, but not into the box there" (
+  seed: u32,
+) {
+  var rng = random.new(seed)
+  corner = Corner(edit rng, seed)
+  boxes =
+    [corner.at(100.0, -100.0), corner.at(-400.0, 400.0)].map(far => box_between(corner.point, far))
+
+  // They're blown straight at the corner, and then to each side of it in turn.
+  (straight, aside) = ((corner.down - corner.ahead) * 100.0, (corner.down + corner.ahead) * 100.0)
+  motion = Motion { ..any_way, speed: Between.exactly(0.0), drag: Between(3.0, 5.0) }
+  (position, width) = (corner.at(0.1, -0.1), corner.unit * [F32(0.0), 0.02, 0.2][rng.below(3)])
+  effect = Effect {
+    frame_count: 45,
+    gravity: Point {},
+    wind: gusts(15, [straight, aside, -aside]),
+    emitters: [Emitter { name: "a", seed, count: 64, position, width, height: width, motion }],
+    obstacles: obstacles_of(boxes),
+  }
+
+  frames = played(effect).map(places)
+  for nth in 0..64 {
+    track = frames.map(frame => frame[nth])
+    expect track[15..].any(place => not is_near(place, track[15], 10.0 * corner.unit))
+    for place in track {
+      expect [corner.down, -corner.ahead].any(way => corner.units_along(way, place) <= 0.01)
+    }
+  }
 }
