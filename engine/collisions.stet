@@ -7,7 +7,7 @@ import ./lanes { Points, each_lane, has_lane }
 import ./nearby { Groups }
 import ./page { Block, Lane, Marks, lane_count, live_lanes }
 import ./resting { Starts, grain_at, is_gentle, rounding_of_circle }
-import ./scenery { Hits, Scenery, Surface, batch_size, breaches, first_hits }
+import ./scenery { Group, Hits, Scenery, Surface, batch_size, breaches, first_hits }
 import ./traits { has_only_moved }
 
 // A particle that's wedged in a corner could bounce forever. After this many bounces in one step,
@@ -93,6 +93,13 @@ pub simd fn Batch.move(
     @seconds[nth] = if i32(nth) < i32(count) { @seconds[nth] } else { 0.0 }
   }
 
+  surfaces = if @is_for_insiders { scenery.insides.groups[..] } else { scenery.groups[..] }
+  each_lane(@groups, at => {
+    for plug in surfaces[at].plugs {
+      for nth in 0..batch_size { @position.set(nth, plug.cleared(@position.at(nth))) }
+    }
+  })
+
   starts = Starts {
     position: @position,
     velocity: @velocity,
@@ -100,7 +107,7 @@ pub simd fn Batch.move(
     seconds: dynamics.seconds,
   }
 
-  touched = @travel(dynamics, scenery)
+  touched = @travel(dynamics, scenery, surfaces)
   grounded = touched | @keep_resting(starts, touched, scenery)
 
   var airtime = [F32(0.0); batch_size]
@@ -124,14 +131,13 @@ pub simd fn Batch.move(
 }
 
 // Returns a mask of the lanes that touched an obstacle.
-inline fn Batch.travel(edit self, dynamics: Dynamics, scenery: Scenery) -> u16 {
+inline fn Batch.travel(edit self, dynamics: Dynamics, scenery: Scenery, surfaces: [Group]) -> u16 {
   var position = @position, velocity = @velocity, seconds_left = copy @seconds
   var leash = [F32(0.0); batch_size]
   for lane in 0..batch_size {
     leash[lane] = leash_share * (velocity.at(lane) * seconds_left[lane]).taxicab_length()
   }
 
-  surfaces = if @is_for_insiders { scenery.insides.groups[..] } else { scenery.groups[..] }
   var touched: u16 = 0, groups = @groups
   for _ in 0..most_bounces {
     var path = Points<batch_size> {}

@@ -26,15 +26,16 @@ fn Face.tuck(self, edit fitted: Face, neighbors: [Shape], skin: F32, leeway: F32
 // A neighbor that a face lies on, from `low` to `high` as measured inward from one end.
 data Footing { low: F32, high: F32, skin: F32, widest_seam: F32 }
 
-// Whether the ground goes from outside the box to well under it, with at most a seam on the way.
+// Whether the ground goes from outside the box to well under it. A seam on the way is left to a
+// plug, unless it's so wide that the box doesn't meet the tile before it.
 fn End.is_on_ground(self, neighbors: [Shape], leeway: F32, rows: Rows) -> Bool {
   footings = neighbors.filter_map(shape => @footing_on(shape, rows))
-  footings.any(
-    outer => outer.low < -leeway and footings.any(inner => {
-      inner.low <= outer.high + outer.widest_seam
-        and inner.high >= min(@skin + inner.skin, @length - leeway)
+  footings.any(outer => {
+    seam = if outer.high < -(@skin + outer.skin) { outer.widest_seam } else { 0.0 }
+    outer.low < -leeway and footings.any(inner => {
+      inner.low <= outer.high + seam and inner.high >= min(@skin + inner.skin, @length - leeway)
     })
-  )
+  })
 }
 
 // The gap may be as wide as the next face can seal. If the overlap is deeper than a skin, no

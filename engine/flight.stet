@@ -156,7 +156,7 @@ inline fn look_around(
   var reach = [F32(0.0); lane_count], found = [Groups(0); lane_count]
   for lane in 0..lane_count {
     path = block.velocity.at(lane) * seconds[lane]
-    reach[lane] = path.taxicab_length() * reach_share + (scenery.margin + scenery.insides.sinking)
+    reach[lane] = path.taxicab_length() * reach_share + scenery.outreach
     found[lane] = scenery.nearby.groups_near(block.position.at(lane), reach[lane])
   }
 

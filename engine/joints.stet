@@ -7,25 +7,25 @@ part of scenery
 const flush_share: F32 = 0.125
 
 // Some obstacles that are next to each other in the list, and a rectangle around them.
-data District { outline: Outline, shapes: List<Shape> }
+data District { outline: Outline, members: List<Obstacle> }
 
 // With these, a box needn't be compared with every other obstacle.
 fn districts_of(obstacles: [Obstacle]) -> List<District> {
   obstacles.chunks(max(obstacles.size.isqrt(), 1)).map(members => {
     var outline = room_for(members[0].shape)
     for obstacle in members { outline = outline.union(room_for(obstacle.shape)) }
-    District { outline, shapes: members.map(obstacle => obstacle.shape) }
+    District { outline, members }
   })
 }
 
-// The shapes that a box's skin might touch. It may name too many, and that changes nothing.
-fn neighbors_of(shape: Shape, districts: [District]) -> List<Shape> {
+// The obstacles that a box's skin might touch. It may name too many, and that changes nothing.
+fn neighbors_of(shape: Shape, districts: [District]) -> List<Obstacle> {
   if shape is not :box(_, _) { return [] }
   room = room_for(shape)
-  var neighbors = List<Shape>()
+  var neighbors = List<Obstacle>()
   for district in districts {
     if not district.outline.overlaps(room) { continue }
-    neighbors.append(district.shapes.filter(other => room_for(other).overlaps(room)))
+    neighbors.append(district.members.filter(other => room_for(other.shape).overlaps(room)))
   }
 
   neighbors

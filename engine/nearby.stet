@@ -16,6 +16,9 @@ pub fn Outline.new(top_left: Point, bottom_right: Point) -> Outline {
   Outline { left: top_left.x, top: top_left.y, right: bottom_right.x, bottom: bottom_right.y }
 }
 
+// The rectangle that has these as opposite corners.
+pub fn Outline.between(a: Point, b: Point) -> Outline { Outline(a, a).union(Outline(b, b)) }
+
 // How far from zero its furthest finite side is.
 pub fn Outline.extent(self) -> F32 {
   [@left, @top, @right, @bottom].filter(side => side.is_finite()).map(side => side.abs()).max()
@@ -30,6 +33,28 @@ pub fn Outline.union(self, other: Outline) -> Outline {
     bottom: max(@bottom, other.bottom),
   }
 }
+
+// The part of it that's inside another, which it overlaps.
+pub fn Outline.within(self, other: Outline) -> Outline {
+  Outline {
+    left: max(@left, other.left),
+    top: max(@top, other.top),
+    right: min(@right, other.right),
+    bottom: min(@bottom, other.bottom),
+  }
+}
+
+// Moves each side out by an amount, and by at least a rounding.
+pub fn Outline.grown(self, amount: F32) -> Outline {
+  Outline {
+    left: -raised(-@left, amount),
+    top: -raised(-@top, amount),
+    right: raised(@right, amount),
+    bottom: raised(@bottom, amount),
+  }
+}
+
+fn raised(side: F32, amount: F32) -> F32 { max(side + amount, side.nextafter(F32.infinity())) }
 
 // The same rectangle with x and y swapped.
 pub fn Outline.transposed(self) -> Outline {

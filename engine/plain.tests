@@ -79,9 +79,8 @@ pub fn plain_frames(effect: Effect) -> List<Frame> {
 
 fn group_of(obstacles: [Obstacle]) -> Group {
   var group = Group {}
-  shapes = obstacles.map(obstacle => obstacle.shape)
   rows = Rows.of(obstacles)
-  for obstacle in obstacles { group.add(obstacle, shapes, rows) }
+  for obstacle in obstacles { group.add(obstacle, obstacles, rows) }
   group
 }
 
@@ -124,6 +123,7 @@ fn Mote.step(edit self, dynamics: Dynamics, air: Air, scenery: Group, margin: F3
   push = (dynamics.gravity * seconds + wind * pull) * (1.0 / (1.0 + pull))
   (@next_move, @is_hidden) = (1.0, false)
   @steps_left -= 1
+  for plug in scenery.plugs { @position = plug.cleared(@position) }
 
   var is_wedged = false
   for bed in if @is_fragile { [] } else { beds_at(scenery, @position) } {
@@ -205,12 +205,14 @@ fn Bed.grips(self, velocity: Point) -> Bool {
 fn first_hit(scenery: Group, from: Point, path: Point) -> Hit? {
   hits = scenery.faces.filter_map(face => face_hit(face, from, path))
     + scenery.discs.filter_map(disc => disc_hit(disc, from, path))
+    + scenery.plugs.flat_map(plug => plug.faces.filter_map(face => face_hit(face, from, path)))
   hits.min_by(hit => hit.share)
 }
 
 fn is_breached(scenery: Group, from: Point, to: Point) -> Bool {
   scenery.faces.any(face => is_face_breached(face, from, to))
     or scenery.discs.any(disc => is_disc_breached(disc, from, to))
+    or scenery.plugs.any(plug => plug.faces.any(face => is_face_breached(face, from, to)))
 }
 
 fn is_face_breached(face: Face, from: Point, to: Point) -> Bool {

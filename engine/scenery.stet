@@ -2,7 +2,7 @@
 //
 // The whole path is tested and not just its end, so a fast particle can't skip over a thin
 // obstacle.
-part corners, interiors, joints
+part corners, interiors, joints, plugs
 
 import masks
 import ./effect { Obstacle, Shape }
@@ -32,6 +32,10 @@ pub const batch_size = 16
 
 pub data Surface { bounce: F32, friction: F32 }
 
+fn Surface.of(obstacle: Obstacle) -> Surface {
+  Surface { bounce: obstacle.bounce, friction: obstacle.friction }
+}
+
 // The points whose dot product with `normal` is `level`, and with its quarter turn is from `start`
 // to `end`. It stops a particle that's heading into it, unless that's over `depth` behind it.
 pub data Face {
@@ -49,8 +53,9 @@ pub data Face {
 // A particle that's within `core` of the center was born there, and is free to leave.
 pub data Disc { center: Point, radius: F32, core: F32, surface: Surface }
 
-// Of two surfaces that are hit at once, the earlier wins, and faces come before discs.
-pub data Group { faces: List<Face> = [], discs: List<Disc> = [] }
+// Of two surfaces that are hit at once, the earlier wins, and faces come before discs. Plugs come
+// after all of those, in any group.
+pub data Group { faces: List<Face> = [], discs: List<Disc> = [], plugs: List<Plug> = [] }
 
 // Floors and the tops of boxes, by their groups' places. That's where particles come to rest, and
 // so where most contacts are. A ledge has to be a group by itself.
@@ -75,6 +80,9 @@ pub data Scenery {
   // How far beyond its outline any obstacle might act, by its skin and by rounding.
   margin: F32,
 
+  // The same, with room for sunk boxes and for plugs.
+  outreach: F32,
+
   // The groups with a circle or a slanted wall. Other surfaces put a particle exactly on them.
   rounded: Groups,
   insides: Insides,
@@ -91,7 +99,7 @@ pub fn Scenery.of(obstacles: [Obstacle], gravity: Point) -> Scenery {
     for obstacle in members {
       neighbors = neighbors_of(obstacle.shape, districts)
       group.add(obstacle, neighbors, rows)
-      interiors.push(Interior.of(obstacle.shape, neighbors, gravity))
+      interiors.push(Interior.of(obstacle.shape, neighbors.map(it => it.shape), gravity))
       if outline_of(obstacle.shape) is some(outline) {
         around = outline.union(around else outline)
         extent = max(extent, outline.extent())
@@ -112,17 +120,26 @@ pub fn Scenery.of(obstacles: [Obstacle], gravity: Point) -> Scenery {
 
   margin = 3.0 * extent * skin_share
   insides = Insides.of(circles_last, interiors, group_size)
-  Scenery { groups, nearby: Nearby.of(outlines), ledges, walls, margin, rounded, insides }
+  plug_reaches = [groups[..], insides.groups[..]].flat_map(
+    view => view.flat_map(group => group.plugs.map(plug => plug.reach))
+  )
+  outreach = margin + insides.sinking + (plug_reaches.max() else 0.0)
+  Scenery { groups, nearby: Nearby.of(outlines), ledges, walls, margin, outreach, rounded, insides }
 }
 
-pub fn Group.add(edit self, obstacle: Obstacle, neighbors: [Shape], rows: Rows) {
-  surface = Surface { bounce: obstacle.bounce, friction: obstacle.friction }
+pub fn Group.add(edit self, obstacle: Obstacle, neighbors: [Obstacle], rows: Rows) {
+  surface = Surface.of(obstacle)
   match obstacle.shape {
     :floor(y) => @faces.push(wall(Point(0.0, y), 0.0, surface))
     :wall(through, facing) => @faces.push(wall(through, facing, surface))
-    :box(top_left, bottom_right) => for facing in box_facings {
-      face = side_of_box(top_left, bottom_right, facing, surface)
-      @faces.push(face.fitted_to(neighbors, skin_of_box(top_left, bottom_right), rows))
+    :box(top_left, bottom_right) => {
+      (skin, shapes) = (skin_of_box(top_left, bottom_right), neighbors.map(it => it.shape))
+      faces = box_facings.map(facing => {
+        side_of_box(top_left, bottom_right, facing, surface).fitted_to(shapes, skin, rows)
+      })
+
+      @plugs.append(plugs_of(faces, skin, neighbors))
+      @faces.append(faces)
     }
     :circle(center, radius) => {
       skin = min((center.length() + radius) * skin_share, radius / 2.0)
@@ -218,6 +235,13 @@ pub inline fn first_hits(
   each_lane(among, at => {
     for face in groups[at].faces { hits.meet_face(face, from, path) }
     for disc in groups[at].discs { hits.meet_disc(disc, from, path) }
+  })
+
+  each_lane(among, at => {
+    for plug in groups[at].plugs {
+      if not plug.is_near(from, lane => path.at(lane)) { continue }
+      for face in plug.faces { hits.meet_face(face, from, path) }
+    }
   })
 
   hits
@@ -336,21 +360,27 @@ pub inline fn breaches(
 ) -> u16 {
   var lanes: u16 = 0
   each_lane(among, at => {
-    for face in groups[at].faces {
-      sinking = masks.bitmask_x16(lane => face.is_sunk_into(from.at(lane), to.at(lane)))
-      if sinking == 0 { continue }
-      lanes |= sinking & masks.bitmask_x16(lane => {
-        (start, end) = (from.at(lane), to.at(lane))
-        face.is_spanning(start, end) | face.is_passed_at_corner(start, end)
-      })
-    }
-
+    for face in groups[at].faces { lanes |= face.breaches(from, to) }
     for disc in groups[at].discs {
       lanes |= masks.bitmask_x16(lane => disc.is_breached(from.at(lane), to.at(lane)))
+    }
+
+    for plug in groups[at].plugs {
+      if not plug.is_near(from, lane => to.at(lane) - from.at(lane)) { continue }
+      for face in plug.faces { lanes |= face.breaches(from, to) }
     }
   })
 
   lanes
+}
+
+inline fn Face.breaches(self, from: Points<batch_size>, to: Points<batch_size>) -> u16 {
+  sinking = masks.bitmask_x16(lane => @is_sunk_into(from.at(lane), to.at(lane)))
+  if sinking == 0 { return 0 }
+  sinking & masks.bitmask_x16(lane => {
+    (start, end) = (from.at(lane), to.at(lane))
+    @is_spanning(start, end) | @is_passed_at_corner(start, end)
+  })
 }
 
 inline fn Face.is_sunk_into(self, from: Point, to: Point) -> Bool {

@@ -4,7 +4,7 @@ import random
 import ../demo/celebration { celebration }
 import ../engine/plain { plain_frames }
 import ./dice { Dice, FrameNumber }
-import ./helpers { obstacles_of }
+import ./helpers { box_between, obstacles_of }
 
 // Unlike ==, a fingerprint tells -0.0 from 0.0.
 fn expect_agreement(effect: Effect, budget: Size, numbers: [Int]) {
@@ -121,6 +121,22 @@ test "particles in and around boxes that line up agree with the plain version" (
   expect_agreement(Effect { ..dice.effect(), obstacles: obstacles_of(boxes + walls) }, 9000, [
     20, 5,
   ])
+}
+
+test "particles around the point where two boxes meet agree with the plain version" (seed: u32) {
+  var rng = random.new(seed), dice = Dice(seed, is_wild: false)
+  point = Point(0.8, 0.6) * [F32(0.0), 1000.0, 900_000.0][rng.below(3)]
+  boxes = [F32(1.0), -1.0].map(way => {
+    size = [F32(0.25), 20.0, 9000.0][rng.below(3)]
+    tip = point + Point(F32(rng.below(5) - 2), F32(rng.below(5) - 2)) * min(size * 0.000_01, 0.06)
+    box_between(tip, tip + Point(size, -size) * way)
+  })
+
+  width = [F32(0.0), 0.02, 0.5][rng.below(3)]
+  motion = Motion { speed: Between(0.0, F32(3 * rng.below(100))), flutter: 300.0 }
+  emitter = Emitter { name: "a", seed, count: 40, position: point, width, height: width, motion }
+  effect = Effect { ..dice.effect(), emitters: [emitter], obstacles: obstacles_of(boxes) }
+  expect_agreement(effect, 0, [])
 }
 
 test "light particles that settle on wide hills agree with the plain version" (seed: u32) {

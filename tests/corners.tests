@@ -278,6 +278,14 @@ fn Corner.diagonal_boxes(self, edit rng: Rng) -> (Shape, Shape) {
 }
 
 test "two boxes that meet only at their corners act as two endless walls" (seed: u32) {
+  expect_ideal_point(seed)
+}
+
+test "two hairlines that overlap one way and miss the other act as two endless walls" {
+  expect_ideal_point(1_647_932_967)
+}
+
+fn expect_ideal_point(seed: u32) {
   var rng = random.new(seed)
   corner = Corner(edit rng, seed)
   (box, ground) = corner.diagonal_boxes(edit rng)
@@ -287,6 +295,14 @@ test "two boxes that meet only at their corners act as two endless walls" (seed:
 test "particles that are born in a box leave by its corner, but not into the box there" (
   seed: u32,
 ) {
+  expect_way_out_at_corner(seed)
+}
+
+test "a particle that's born exactly a skin inside a box leaves by its corner" {
+  expect_way_out_at_corner(1_185_728_115)
+}
+
+fn expect_way_out_at_corner(seed: u32) {
   var rng = random.new(seed)
   corner = Corner(edit rng, seed)
   boxes =

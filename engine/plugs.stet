@@ -1,0 +1,122 @@
+// Keeps particles out of the point where a box's corner only just meets another obstacle.
+//
+// There's a nook on each side of such a point. A particle that got right to it would be in both,
+// and the faces of one would pin it to those of the other. Shortening them would open a hole. So
+// they're left whole, and a tiny box, the plug, stops particles before they get there.
+part of scenery
+
+// A plug is this fraction of a skin larger than its core.
+const rim_share: F32 = 0.25
+
+pub data Plug {
+  // Where the obstacles meet, and all that the faces there can reach around it.
+  center: Point,
+  core: Outline,
+  outline: Outline,
+  faces: List<Face>,
+
+  // None of it is further than this from the center, along either axis.
+  reach: F32,
+}
+
+// The corner of a box, and the one that's opposite.
+data Tip { point: Point, opposite: Point, skin: F32, surface: Surface }
+
+// The plugs at a box's corners, given its fitted faces in clockwise order. If two boxes meet, each
+// has the same plug.
+fn plugs_of(faces: [Face], skin: F32, neighbors: [Obstacle]) -> List<Plug> {
+  var plugs = List<Plug>()
+  for nth, face in faces {
+    next = faces[(nth + 1) % faces.size]
+
+    // A face that stops short of the corner is covered there, so there's at most one nook.
+    if face.end < face.corners.1 or next.corners.0 < next.start { continue }
+    point = next.normal * face.corners.1 - face.normal * next.corners.0
+    opposite = next.normal * face.corners.0 - face.normal * next.corners.1
+    tip = Tip { point, opposite, skin, surface: face.surface }
+    for neighbor in neighbors {
+      if tip.met_by(neighbor) is some(other) { plugs.push(Plug.between(tip, other)) }
+    }
+  }
+
+  plugs
+}
+
+// The direction that it points in, as 1 or -1 along each axis.
+fn Tip.outward(self) -> Point {
+  Point(F32(1.0).copysign(@point.x - @opposite.x), F32(1.0).copysign(@point.y - @opposite.y))
+}
+
+fn Tip.square(self) -> Outline { square_around(@point, @skin) }
+
+// The corner of a neighbor that points the other way, if their skins touch and it lies beyond.
+fn Tip.met_by(self, neighbor: Obstacle) -> Tip? {
+  :box(a, b) = neighbor.shape else return none
+  outward = @outward()
+  (near_x, far_x) = if outward.x > 0.0 { (a.x, b.x) } else { (b.x, a.x) }
+  (near_y, far_y) = if outward.y > 0.0 { (a.y, b.y) } else { (b.y, a.y) }
+  other = Tip {
+    point: Point(near_x, near_y),
+    opposite: Point(far_x, far_y),
+    skin: skin_of_box(a, b),
+    surface: Surface.of(neighbor),
+  }
+
+  apart = other.inside(0.5) - @inside(0.5)
+  is_beyond = apart.x * outward.x > 0.0 and apart.y * outward.y > 0.0
+  if is_beyond and other.square().overlaps(@square()) { other } else { none }
+}
+
+// The point that's some share of the way into its box.
+fn Tip.inside(self, share: F32) -> Point { @point + (@opposite - @point) * share }
+
+// It ends inside a box that's thinner than it is, so that the box's back stays smooth.
+fn Plug.between(own: Tip, other: Tip) -> Plug {
+  skin = max(own.skin, other.skin)
+  limits = Outline.between(own.inside(0.75), other.inside(0.75))
+  core =
+    own.square().union(other.square()).within(Outline.between(own.inside(0.5), other.inside(0.5)))
+  outline = core.grown(skin * rim_share).within(limits)
+  overhung = outline.grown(skin * rim_share).within(limits)
+  faces = box_facings.map(heading).map(normal => {
+    (along, level) = (normal.quarter_turn(), outline.span(normal).1)
+    (start, end) = overhung.span(along)
+
+    // Each side stands in for the obstacle's face that it's parallel to.
+    surface = if normal.dot(own.outward()) > 0.0 { own.surface } else { other.surface }
+
+    // If it reached the core, it could pin a particle to a face that reaches the core's edge.
+    depth = (level - core.span(normal).1).nextafter(0.0)
+    Face { normal, level, start, end, depth, surface, corners: outline.span(along) }
+  })
+
+  reach = (overhung.right - overhung.left) + (overhung.bottom - overhung.top) + skin
+  Plug { center: (own.point + other.point) * 0.5, core, outline, faces, reach }
+}
+
+// Whether any lane's path might meet it.
+inline fn Plug.is_near(self, from: Points<batch_size>, path: fn(masks.Lane16) -> Point) -> Bool {
+  near = masks.bitmask_x16(lane => {
+    offset = from.at(lane) - @center
+    larger(offset.x.abs(), offset.y.abs()) <= @reach + 1.001 * path(lane).taxicab_length()
+  })
+
+  near != 0
+}
+
+// Where a particle starts its step from. One that was born in the core is put on the surface, on
+// its own side of the center. From the very center, it goes to the top.
+pub inline fn Plug.cleared(self, point: Point) -> Point {
+  offset = point - @center
+  is_sideways = offset.x.abs() > offset.y.abs()
+  x = if offset.x > 0.0 { @outline.right } else { @outline.left }
+  y = if offset.y > 0.0 { @outline.bottom } else { @outline.top }
+  is_inside = (@core.left <= point.x)
+    & (point.x <= @core.right)
+    & (@core.top <= point.y)
+    & (point.y <= @core.bottom)
+  Point(
+    if is_inside & is_sideways { x } else { point.x },
+    if is_inside & (not is_sideways) { y } else { point.y },
+  )
+}
