@@ -36,6 +36,7 @@ fn Insides.of(obstacles: [Obstacle], interiors: [Interior?], group_size: Size) -
     insides.groups.push(group)
   }
 
+  drop_repeated_plugs(edit insides.groups)
   insides
 }
 

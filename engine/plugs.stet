@@ -42,6 +42,24 @@ fn plugs_of(faces: [Face], skin: F32, neighbors: [Obstacle]) -> List<Plug> {
   plugs
 }
 
+// The first of two equal plugs wins every tie, so the second only costs time.
+fn drop_repeated_plugs(edit groups: [Group]) {
+  var by_center = Map<(u32, u32), List<Plug>>()
+  for edit group in groups {
+    group.plugs.retain(plug => {
+      edit seen = by_center.get_or_insert((plug.center.x.bits(), plug.center.y.bits()), [])
+      is_new = not seen.has(plug)
+      if is_new { seen.push(plug) }
+      is_new
+    })
+  }
+}
+
+// The furthest that any of their plugs reaches.
+fn plug_reach(groups: [Group]) -> F32 {
+  groups.flat_map(group => group.plugs.map(plug => plug.reach)).max() else 0.0
+}
+
 // The direction that it points in, as 1 or -1 along each axis.
 fn Tip.outward(self) -> Point {
   Point(F32(1.0).copysign(@point.x - @opposite.x), F32(1.0).copysign(@point.y - @opposite.y))

@@ -118,12 +118,10 @@ pub fn Scenery.of(obstacles: [Obstacle], gravity: Point) -> Scenery {
     outlines.push(around)
   }
 
+  drop_repeated_plugs(edit groups)
   margin = 3.0 * extent * skin_share
   insides = Insides.of(circles_last, interiors, group_size)
-  plug_reaches = [groups[..], insides.groups[..]].flat_map(
-    view => view.flat_map(group => group.plugs.map(plug => plug.reach))
-  )
-  outreach = margin + insides.sinking + (plug_reaches.max() else 0.0)
+  outreach = margin + insides.sinking + max(plug_reach(groups), plug_reach(insides.groups))
   Scenery { groups, nearby: Nearby.of(outlines), ledges, walls, margin, outreach, rounded, insides }
 }
 
@@ -358,6 +356,11 @@ pub inline fn breaches(
   from: Points<batch_size>,
   to: Points<batch_size>,
 ) -> u16 {
+  // Particles that are at rest in a corner touch it without going anywhere.
+  if masks.bitmask_x16(lane => (to.at(lane) - from.at(lane)).taxicab_length() != 0.0) == 0 {
+    return 0
+  }
+
   var lanes: u16 = 0
   each_lane(among, at => {
     for face in groups[at].faces { lanes |= face.breaches(from, to) }
