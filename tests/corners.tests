@@ -145,6 +145,20 @@ test "confetti is blown from corner to corner of a room, even if it's born right
   expect frames[269].count(place => is_near(place, Point(800.0, 300.0), 0.1)) == 1000
 }
 
+test "a gale lifts confetti from a box whose corner is on a slope or a hill" {
+  ground = each(
+    Shape.wall(Point(800.0, 700.0), 10.0),
+    :wall(Point(800.0, 699.995), -2.0),
+    :circle(Point(800.0, 5700.0), 5000.0),
+    :circle(Point(200.0, 5663.87), 5000.0),
+  )
+
+  var effect = there_and_back([ground, crate])
+  effect.wind = gusts(150, [Point(800.0, 0.0), Point(0.0, -2000.0)])
+  expect places(frame_at(effect, 149)).all(place => is_near(place, Point(800.0, 700.0), 0.1))
+  expect places(frame_at(effect, 299)).count(place => place.y < -4800.0) == 1000
+}
+
 // A corner of any size, from meters to pixels, which faces any way. `down` leads into the ground
 // there, and `ahead` into the box. Each is one `unit` long.
 data Corner { point: Point, down: Point, ahead: Point, unit: F32, seed: u32 }
