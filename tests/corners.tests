@@ -343,3 +343,37 @@ fn expect_way_out_at_corner(seed: u32) {
     }
   }
 }
+
+// A slanted wall or a circle, whose surface goes through the corner. It may rise or fall there.
+fn Corner.sloping_ground(self, edit rng: Rng) -> Shape {
+  tilt = [0.0, 0.01, 1.0, 30.0, 45.0, 70.0][rng.below(6)].to_radians() * F64(2 * rng.below(2) - 1)
+  outward = @ahead * F32(tilt.sin()) - @down * F32(tilt.cos())
+  if rng.below(2) == 0 { return @wall(outward) }
+  radius = F32(20 + rng.below(400))
+  :circle(@point - outward * radius, radius * @unit)
+}
+
+test "a box whose corner is on a slope or a hill keeps particles out, and lets them go" (
+  seed: u32,
+) {
+  var rng = random.new(seed)
+  corner = Corner(edit rng, seed)
+  (box, ground) = (corner.standing_box(edit rng), corner.sloping_ground(edit rng))
+  var obstacles = [box, ground].map(shape => Obstacle { shape, friction: F32(rng.float()) })
+  rng.shuffle(edit obstacles)
+
+  // They're blown into the corner, and then along the box or a little away from it.
+  var shot = Effect { ..corner.blown(edit rng), obstacles }
+  shot.emitters[0].position = corner.at(-1.0, -9.0)
+  shot.wind[0].value = (corner.ahead * 4.0 + corner.down) * 50.0
+  shot.wind[1].value = (corner.ahead * F32(rng.below(2)) * -0.1 - corner.down) * 200.0
+  frames = played(shot).map(places)
+  for frame in frames {
+    expect frame.all(place => corner.units_along(corner.ahead, place) <= 0.01)
+  }
+
+  for nth, end in frames[75] {
+    expect corner.units_along(corner.down, frames[60][nth]) - corner.units_along(corner.down, end)
+      > 30.0
+  }
+}
