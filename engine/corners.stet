@@ -7,18 +7,18 @@ part of scenery
 // One end of a box's face. `inward` leads from there along the face, which is `length` long.
 data End { corner: Point, normal: Point, inward: Point, length: F32, skin: F32 }
 
-// Where a face lies on the ground at a corner, it stops a skin short. The next face keeps particles
-// out of that stretch, since it reaches into the ground and is a skin deep.
-fn Face.tuck(self, edit fitted: Face, neighbors: [Shape], skin: F32, leeway: F32, rows: Rows) {
+// Where a face is covered at a corner, it stops a skin short. The next face keeps particles out of
+// that stretch, since it reaches into the ground and is a skin deep.
+fn Face.tuck(self, edit fitted: Face, neighbors: [Shape], skin: F32, is_covered: fn(End) -> Bool) {
   (along, middle) = (@normal.quarter_turn(), @normal * @level)
   length = @corners.1 - @corners.0
   start = End { corner: middle + along * @corners.0, normal: @normal, inward: along, length, skin }
   end = End { ..start, corner: middle + along * @corners.1, inward: -along }
-  if start.is_on_ground(neighbors, leeway, rows) and not start.is_walled_in(neighbors) {
+  if is_covered(start) and not start.is_walled_in(neighbors) {
     fitted.start = max(fitted.start, @corners.0 + skin)
   }
 
-  if end.is_on_ground(neighbors, leeway, rows) and not end.is_walled_in(neighbors) {
+  if is_covered(end) and not end.is_walled_in(neighbors) {
     fitted.end = min(fitted.end, @corners.1 - skin)
   }
 }
@@ -60,4 +60,40 @@ fn End.is_walled_in(self, neighbors: [Shape]) -> Bool {
     solid.has(@corner - (@normal + @inward) * @skin)
       and solid.span(@inward).1 <= @inward.dot(@corner) + @skin
   })
+}
+
+// The surface of a wall or a circle near a point, which is `height` above it.
+data Slope { normal: Point, height: F32, rounding: F32 }
+
+fn Slope.near(shape: Shape, point: Point) -> Slope? {
+  match shape {
+    :floor(_) | :box(_, _) => none
+    :wall(through, facing) => {
+      normal = heading(facing)
+      height = normal.dot(point) - normal.dot(through)
+      Slope { normal, height, rounding: grain_at(point, normal) }
+    }
+    :circle(center, radius) => {
+      distance = (point - center).length()
+      normal = (point - center) * (1.0 / distance)
+      rounding = grain_at(point, normal) + rounding_of_circle(radius)
+      Slope { normal, height: distance - radius, rounding }
+    }
+  }
+}
+
+// Whether it passes through the square that a skin makes around that point.
+fn Slope.is_within(self, skin: F32) -> Bool { @height.abs() <= skin * @normal.taxicab_length() }
+
+// Whether a wall or a circle meets the corner and closes in on the face from there. The next face
+// has to reach into it by more than it rounds.
+fn End.is_on_slope(self, shape: Shape) -> Bool {
+  slope = Slope.near(shape, @corner) else return false
+  slope.is_within(@skin)
+    and slope.normal.dot(@normal) < 0.0
+    and slope.normal.dot(@inward) <= 0.0
+    and [@normal, @normal + @inward].all(way => {
+      Slope.near(shape, @corner + way * @skin) is some(below)
+        and below.height <= -roundings_away * below.rounding
+    })
 }

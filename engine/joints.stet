@@ -75,9 +75,12 @@ fn Face.fitted_to(self, neighbors: [Shape], skin: F32, rows: Rows) -> Face {
   }
 
   @trim(edit fitted, neighbors, skin, leeway, rows)
+
+  // Particles slip past a circle that only touches the ground, so sealing can undo this.
+  @tuck(edit fitted, neighbors, skin, end => neighbors.any(shape => end.is_on_slope(shape)))
   @keep_sealed(edit fitted, neighbors, skin)
   @bridge(edit fitted, neighbors, leeway, rows.widest_seam(@normal, @level))
-  @tuck(edit fitted, neighbors, skin, leeway, rows)
+  @tuck(edit fitted, neighbors, skin, end => end.is_on_ground(neighbors, leeway, rows))
   fitted
 }
 

@@ -69,7 +69,7 @@ fn Tip.square(self) -> Outline { square_around(@point, @skin) }
 
 // The corner of a neighbor that points the other way, if their skins touch and it lies beyond.
 fn Tip.met_by(self, neighbor: Obstacle) -> Tip? {
-  :box(a, b) = neighbor.shape else return none
+  :box(a, b) = neighbor.shape else return @met_by_slope(neighbor)
   outward = @outward()
   (near_x, far_x) = if outward.x > 0.0 { (a.x, b.x) } else { (b.x, a.x) }
   (near_y, far_y) = if outward.y > 0.0 { (a.y, b.y) } else { (b.y, a.y) }
@@ -80,10 +80,21 @@ fn Tip.met_by(self, neighbor: Obstacle) -> Tip? {
     surface: Surface.of(neighbor),
   }
 
-  apart = other.inside(0.5) - @inside(0.5)
-  is_beyond = apart.x * outward.x > 0.0 and apart.y * outward.y > 0.0
+  is_beyond = is_same_quarter(other.inside(0.5) - @inside(0.5), outward)
   if is_beyond and other.square().overlaps(@square()) { other } else { none }
 }
+
+// A wall or a circle that leaves both of its faces open counts as a box that meets it exactly.
+fn Tip.met_by_slope(self, neighbor: Obstacle) -> Tip? {
+  (slope, outward) = (try Slope.near(neighbor.shape, @point), @outward())
+
+  // A circle that's all but level with a face soon curves away from it.
+  lean = if neighbor.shape is :circle(_, _) { outward * 0.02 } else { Point {} }
+  if not (slope.is_within(@skin) and is_same_quarter(lean - slope.normal, outward)) { return none }
+  Tip { ..self, opposite: @point + outward, surface: Surface.of(neighbor) }
+}
+
+fn is_same_quarter(a: Point, b: Point) -> Bool { a.x * b.x > 0.0 and a.y * b.y > 0.0 }
 
 // The point that's some share of the way into its box.
 fn Tip.inside(self, share: F32) -> Point { @point + (@opposite - @point) * share }

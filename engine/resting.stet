@@ -21,7 +21,7 @@ pub inline fn is_gentle(stride: F32, rounding: F32) -> Bool {
 }
 
 // A particle within this many roundings of a surface may be lying on it.
-const roundings_away: F32 = 4.0
+pub const roundings_away: F32 = 4.0
 
 // A batch's particles as they start a step. `push` is what gravity and the air add to one at rest.
 pub data Starts {

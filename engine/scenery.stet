@@ -9,6 +9,7 @@ import ./effect { Obstacle, Shape }
 import ./geometry { Point, heading, larger, smaller, up }
 import ./lanes { Points, each_lane }
 import ./nearby { Groups, Nearby, Outline, most_groups, place_of }
+import ./resting { grain_at, rounding_of_circle, roundings_away }
 
 // Rounding can leave a resting particle just inside an obstacle. It still counts as outside down to
 // this fraction of the obstacle's coordinates, which is about a hundred roundings.

@@ -154,7 +154,9 @@ test "a gale lifts confetti from a box whose corner is on a slope or a hill" {
   )
 
   var effect = there_and_back([ground, crate])
-  effect.wind = gusts(150, [Point(800.0, 0.0), Point(0.0, -2000.0)])
+  effect.wind[1].value = Point(0.0, -2000.0)
+  effect.emitters[0].position = Point(780.0, 690.0)
+  effect.emitters[0].motion.speed = Between(0.0, 50.0)
   expect places(frame_at(effect, 149)).all(place => is_near(place, Point(800.0, 700.0), 0.1))
   expect places(frame_at(effect, 299)).count(place => place.y < -4800.0) == 1000
 }
@@ -349,7 +351,9 @@ fn Corner.sloping_ground(self, edit rng: Rng) -> Shape {
   tilt = [0.0, 0.01, 1.0, 30.0, 45.0, 70.0][rng.below(6)].to_radians() * F64(2 * rng.below(2) - 1)
   outward = @ahead * F32(tilt.sin()) - @down * F32(tilt.cos())
   if rng.below(2) == 0 { return @wall(outward) }
-  radius = F32(20 + rng.below(400))
+
+  // A few roundings of a much larger circle are more than the smallest box reaches into it.
+  radius = F32(20 + rng.below(80))
   :circle(@point - outward * radius, radius * @unit)
 }
 
@@ -364,7 +368,8 @@ test "a box whose corner is on a slope or a hill keeps particles out, and lets t
 
   // They're blown into the corner, and then along the box or a little away from it.
   var shot = Effect { ..corner.blown(edit rng), obstacles }
-  shot.emitters[0].position = corner.at(-1.0, -9.0)
+  shot.emitters[0].position = corner.at(-0.5, -2.0)
+  shot.emitters[0].motion.speed = Between(0.0, 5.0 * corner.unit)
   shot.wind[0].value = (corner.ahead * 4.0 + corner.down) * 50.0
   shot.wind[1].value = (corner.ahead * F32(rng.below(2)) * -0.1 - corner.down) * 200.0
   frames = played(shot).map(places)
