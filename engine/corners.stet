@@ -9,18 +9,32 @@ data End { corner: Point, normal: Point, inward: Point, length: F32, skin: F32 }
 
 // Where a face is covered at a corner, it stops a skin short. The next face keeps particles out of
 // that stretch, since it reaches into the ground and is a skin deep.
-fn Face.tuck(self, edit fitted: Face, neighbors: [Shape], skin: F32, is_covered: fn(End) -> Bool) {
+fn Face.tuck(edit self, neighbors: [Shape], skin: F32, is_covered: fn(End) -> Bool) {
   (along, middle) = (@normal.quarter_turn(), @normal * @level)
   length = @corners.1 - @corners.0
   start = End { corner: middle + along * @corners.0, normal: @normal, inward: along, length, skin }
   end = End { ..start, corner: middle + along * @corners.1, inward: -along }
   if is_covered(start) and not start.is_walled_in(neighbors) {
-    fitted.start = max(fitted.start, @corners.0 + skin)
+    @start = max(@start, @corners.0 + skin)
   }
 
-  if is_covered(end) and not end.is_walled_in(neighbors) {
-    fitted.end = min(fitted.end, @corners.1 - skin)
-  }
+  if is_covered(end) and not end.is_walled_in(neighbors) { @end = min(@end, @corners.1 - skin) }
+}
+
+// Tucks a box's fitted faces wherever they lie on a floor, an upright wall or another box.
+fn tucked_on_ground(faces: [Face], neighbors: [Shape], skin: F32, rows: Rows) -> List<Face> {
+  faces.map(face => {
+    var tucked = copy face
+    tucked.tuck(neighbors, skin, end => {
+      next = faces.first_where(it => it.normal == -end.inward) else panic("a box has four faces")
+
+      // A gap has to be sealed by the next face, since particles from either side can get into it.
+      is_sealed = next.start <= next.normal.quarter_turn().dot(end.corner) <= next.end
+      end.is_on_ground(neighbors, if is_sealed { skin } else { skin * flush_share }, rows)
+    })
+
+    tucked
+  })
 }
 
 // A neighbor that a face lies on, from `low` to `high` as measured inward from one end.
@@ -28,8 +42,9 @@ data Footing { low: F32, high: F32, skin: F32, widest_seam: F32 }
 
 // Whether the ground goes from outside the box to well under it. A seam on the way is left to a
 // plug, unless it's so wide that the box doesn't meet the tile before it.
-fn End.is_on_ground(self, neighbors: [Shape], leeway: F32, rows: Rows) -> Bool {
-  footings = neighbors.filter_map(shape => @footing_on(shape, rows))
+fn End.is_on_ground(self, neighbors: [Shape], widest_gap: F32, rows: Rows) -> Bool {
+  leeway = leeway_for(@skin, @length)
+  footings = neighbors.filter_map(shape => @footing_on(shape, widest_gap, rows))
   footings.any(outer => {
     seam = if outer.high < -(@skin + outer.skin) { outer.widest_seam } else { 0.0 }
     outer.low < -leeway and footings.any(inner => {
@@ -38,13 +53,12 @@ fn End.is_on_ground(self, neighbors: [Shape], leeway: F32, rows: Rows) -> Bool {
   })
 }
 
-// The gap may be as wide as the next face can seal. If the overlap is deeper than a skin, no
-// particle on the ground is within this face's reach.
-fn End.footing_on(self, shape: Shape, rows: Rows) -> Footing? {
+// If the overlap is deeper than a skin, no particle on the ground is within this face's reach.
+fn End.footing_on(self, shape: Shape, widest_gap: F32, rows: Rows) -> Footing? {
   solid = try solid_of(shape)
   (level, skin) = (@normal.dot(@corner), skin_of(shape))
   (near, far) = solid.span(@normal)
-  if not (level - max(@skin, skin) <= near <= level + @skin and level < far) { return none }
+  if not (level - max(@skin, skin) <= near <= level + widest_gap and level < far) { return none }
   (low, high) = solid.span(@inward)
   Footing {
     low: low - @inward.dot(@corner),

@@ -67,8 +67,11 @@ fn Rows.widest_seam(self, normal: Point, level: F32) -> F32 {
   @thickest_skins.get(line_of(normal, level)) else panic("every box is in the rows")
 }
 
+// How far from a face's corner a neighbor may end, and still be flush with it.
+fn leeway_for(skin: F32, length: F32) -> F32 { min(skin * flush_share, length / 4.0) }
+
 fn Face.fitted_to(self, neighbors: [Shape], skin: F32, rows: Rows) -> Face {
-  leeway = min(skin * flush_share, (@corners.1 - @corners.0) / 4.0)
+  leeway = leeway_for(skin, @corners.1 - @corners.0)
   var fitted = copy self
   for shape in neighbors {
     if shape is :box(a, b) { fitted.depth = min(fitted.depth, @depth_short_of(a, b)) }
@@ -77,10 +80,9 @@ fn Face.fitted_to(self, neighbors: [Shape], skin: F32, rows: Rows) -> Face {
   @trim(edit fitted, neighbors, skin, leeway, rows)
 
   // Particles slip past a circle that only touches the ground, so sealing can undo this.
-  @tuck(edit fitted, neighbors, skin, end => neighbors.any(shape => end.is_on_slope(shape)))
+  fitted.tuck(neighbors, skin, end => neighbors.any(shape => end.is_on_slope(shape)))
   @keep_sealed(edit fitted, neighbors, skin)
   @bridge(edit fitted, neighbors, leeway, rows.widest_seam(@normal, @level))
-  @tuck(edit fitted, neighbors, skin, end => end.is_on_ground(neighbors, leeway, rows))
   fitted
 }
 

@@ -133,10 +133,11 @@ pub fn Group.add(edit self, obstacle: Obstacle, neighbors: [Obstacle], rows: Row
     :wall(through, facing) => @faces.push(wall(through, facing, surface))
     :box(top_left, bottom_right) => {
       (skin, shapes) = (skin_of_box(top_left, bottom_right), neighbors.map(it => it.shape))
-      faces = box_facings.map(facing => {
+      fitted = box_facings.map(facing => {
         side_of_box(top_left, bottom_right, facing, surface).fitted_to(shapes, skin, rows)
       })
 
+      faces = tucked_on_ground(fitted, shapes, skin, rows)
       @plugs.append(plugs_of(faces, skin, neighbors))
       @faces.append(faces)
     }
