@@ -52,6 +52,18 @@ test "a long box doesn't pull a particle out through the corner where a short on
   for frame in played(effect) { expect places(frame).count(place => place.y > 0.1) == 0 }
 }
 
+test "particles don't slide into a tile that's a rounding higher, if a hairline lies across it" {
+  shapes: List<Shape> = [
+    :box(Point(600.0, 700.0), Point(800.0, 720.0)),
+    :box(Point(800.0, 699.999), Point(1000.0, 720.0)),
+    :box(Point(900.0, 699.99), Point(950.0, 700.0)),
+  ]
+
+  for frame in played(windy(120, Point(780.0, 700.0), rightward, shapes)) {
+    expect places(frame).count(place => 800.01 < place.x < 999.99 and place.y > 700.01) == 0
+  }
+}
+
 const crate = Shape.box(Point(500.0, 600.0), Point(780.0, 700.0))
 
 fn any_ground() -> Shape {
