@@ -397,3 +397,40 @@ test "no particle is pressed through a corner, however its two boxes overlap" (s
     expect track.all(point => ways.all(way => way.dot(point - corner) < 0.1))
   }
 }
+
+test "no particle slides into a row of uneven tiles, whatever hairlines lie across them" (
+  seed: u32,
+) {
+  var rng = random.new(seed)
+  down = compass[rng.below(4)]
+  ahead = down.quarter_turn() * F32(2 * rng.below(2) - 1)
+  start = [Point {}, Point(800.0, 700.0), Point(-4000.0, 100.0)][rng.below(3)]
+  rounding = 0.000_001 * (start.length() + 50.0)
+  levels = List.filled_by(4, _ => start + down * (rounding * F32(rng.below(4))))
+  tiles = List.filled_by(4, nth => {
+    box_between(
+      levels[nth] + ahead * F32(20 * nth),
+      start + ahead * F32(20 * nth + 20) + down * 20.0,
+    )
+  })
+
+  hairlines = List.filled_by(rng.below(3), _ => {
+    corner = levels[rng.below(4)] + ahead * F32(10 * rng.below(8))
+    box_between(corner, corner + ahead * 10.0 - down * (rounding * F32(1 + rng.below(20))))
+  })
+
+  motion = Motion { speed: Between(0.0, 10.0), life: Between.exactly(9.0) }
+  effect = Effect {
+    frame_count: 30,
+    gravity: down * 600.0,
+    wind: [Keyframe(0, ahead * 100.0)],
+    emitters: [
+      Emitter { name: "a", seed, count: 16, position: start + ahead * 5.0 - down, motion },
+    ],
+    obstacles: (tiles + hairlines).map(shape => Obstacle { shape, friction: 0.0 }),
+  }
+
+  for track in tracks(effect) {
+    for tile in tiles { expect track.all(point => depth(tile, point) < 0.1) }
+  }
+}
