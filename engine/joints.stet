@@ -70,14 +70,39 @@ fn Rows.widest_seam(self, normal: Point, level: F32) -> F32 {
 // How far from a face's corner a neighbor may end, and still be flush with it.
 fn leeway_for(skin: F32, length: F32) -> F32 { min(skin * flush_share, length / 4.0) }
 
-fn Face.fitted_to(self, neighbors: [Shape], skin: F32, rows: Rows) -> Face {
+// Takes a box's four sides, in clockwise order.
+fn fitted_sides(sides: [Face], neighbors: [Shape], skin: F32, rows: Rows) -> List<Face> {
+  faces = sides.map(side => {
+    var face = copy side
+    for shape in neighbors {
+      if shape is :box(a, b) { face.depth = min(face.depth, side.depth_short_of(a, b)) }
+    }
+
+    face
+  })
+
+  fitted = List.filled_by(4, nth => {
+    next_depths = (faces[(nth + 3) % 4].depth, faces[(nth + 1) % 4].depth)
+    faces[nth].fitted_to(neighbors, skin, next_depths, rows)
+  })
+
+  tucked_on_ground(fitted, neighbors, skin, rows)
+}
+
+// `next_depths` are those of the faces that it meets, at its start and at its end.
+fn Face.fitted_to(
+  self,
+  neighbors: [Shape],
+  skin: F32,
+  next_depths: (F32, F32),
+  rows: Rows,
+) -> Face {
   leeway = leeway_for(skin, @corners.1 - @corners.0)
   var fitted = copy self
-  for shape in neighbors {
-    if shape is :box(a, b) { fitted.depth = min(fitted.depth, @depth_short_of(a, b)) }
-  }
 
-  @trim(edit fitted, neighbors, skin, leeway, rows)
+  // A step can only be smoothed over if the next face is deep enough to lift particles up it.
+  steps = (min(leeway, next_depths.0), min(leeway, next_depths.1))
+  @trim(edit fitted, neighbors, skin, steps, rows)
 
   // Particles slip past a circle that only touches the ground, so sealing can undo this.
   fitted.tuck(neighbors, skin, end => neighbors.any(shape => end.is_on_slope(shape)))
@@ -87,17 +112,26 @@ fn Face.fitted_to(self, neighbors: [Shape], skin: F32, rows: Rows) -> Face {
 }
 
 // If just the overhang sticks out of a neighbor, it would trip whatever slides over the seam. So
-// the face ends a little way inside that neighbor instead.
-fn Face.trim(self, edit fitted: Face, neighbors: [Shape], skin: F32, leeway: F32, rows: Rows) {
+// the face ends a little way inside that neighbor instead. At each end, the neighbor may fall short
+// of the corner by one of `steps`.
+fn Face.trim(
+  self,
+  edit fitted: Face,
+  neighbors: [Shape],
+  skin: F32,
+  steps: (F32, F32),
+  rows: Rows,
+) {
   along = @normal.quarter_turn()
   seams = (rows.widest_seam(-along, -@corners.0), rows.widest_seam(along, @corners.1))
   for shape in neighbors {
     if @stretch_inside(shape, seams.0) is some((low, high))
-        and @start < low <= @corners.0 + leeway {
+        and @start < low <= @corners.0 + steps.0 {
       fitted.start = max(fitted.start, min(low + skin, (low + high) / 2.0))
     }
 
-    if @stretch_inside(shape, seams.1) is some((low, high)) and @corners.1 - leeway <= high < @end {
+    if @stretch_inside(shape, seams.1) is some((low, high))
+        and @corners.1 - steps.1 <= high < @end {
       fitted.end = min(fitted.end, max(high - skin, (low + high) / 2.0))
     }
   }

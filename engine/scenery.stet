@@ -133,11 +133,8 @@ pub fn Group.add(edit self, obstacle: Obstacle, neighbors: [Obstacle], rows: Row
     :wall(through, facing) => @faces.push(wall(through, facing, surface))
     :box(top_left, bottom_right) => {
       (skin, shapes) = (skin_of_box(top_left, bottom_right), neighbors.map(it => it.shape))
-      fitted = box_facings.map(facing => {
-        side_of_box(top_left, bottom_right, facing, surface).fitted_to(shapes, skin, rows)
-      })
-
-      faces = tucked_on_ground(fitted, shapes, skin, rows)
+      sides = box_facings.map(facing => side_of_box(top_left, bottom_right, facing, surface))
+      faces = fitted_sides(sides, shapes, skin, rows)
       @plugs.append(plugs_of(faces, skin, neighbors))
       @faces.append(faces)
     }
