@@ -6,7 +6,7 @@
 part of scenery
 
 // A plug is this fraction of a skin larger than its core.
-const rim_share: F32 = 0.25
+const rim_share: F32 = 0.125
 
 pub data Plug {
   // Where the obstacles meet, and all that the faces there can reach around it.

@@ -97,7 +97,8 @@ test "particles that slide into a box on ice bounce back" {
 }
 
 test "confetti rests at the foot of a box while the wind holds it there" {
-  frames = played(Effect { ..there_and_back([floor, crate]), wind: gusts(0, [Point(400.0, 0.0)]) })
+  ground = each(floor, :box(Point(-40_000.0, 700.0), Point(800.0, 800.0)))
+  frames = played(Effect { ..there_and_back([ground, crate]), wind: gusts(0, [Point(400.0, 0.0)]) })
   expect places(frames[449]).count(place => is_near(place, Point(800.0, 700.0), 0.1)) == 1000
   before = frames[300].layers[0].particles
   for frame in frames[300..] {
