@@ -64,6 +64,20 @@ test "particles don't slide into a tile that's a rounding higher, if a hairline 
   }
 }
 
+test "particles slide from a gentle ramp onto a box that's a rounding higher, and not into it" {
+  shapes: List<Shape> = [
+    :wall(Point(800.0, 700.001), 1.0),
+    :box(Point(800.0, 700.0), Point(2000.0, 800.0)),
+  ]
+
+  effect = Effect {
+    ..windy(31, Point(780.0, 695.0), rightward, []),
+    obstacles: shapes.map(shape => Obstacle { shape, bounce: 0.0, friction: 0.0 }),
+  }
+
+  expect places(frame_at(effect, 30)).count(end => end.x > 900.0 and end.y <= 700.01) == 1000
+}
+
 const crate = Shape.box(Point(500.0, 600.0), Point(780.0, 700.0))
 
 fn any_ground() -> Shape {
