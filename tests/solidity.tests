@@ -434,3 +434,42 @@ test "no particle slides into a row of uneven tiles, whatever hairlines lie acro
     for tile in tiles { expect track.all(point => depth(tile, point) < 0.1) }
   }
 }
+
+test "no particle skims into a box whose top is flush with its neighbor, give or take rounding" (
+  seed: u32,
+) {
+  var rng = random.new(seed)
+  quarter_turns = rng.below(4)
+  (above, way) = (compass[quarter_turns], F32(2 * rng.below(2) - 1))
+  ahead = above.quarter_turn() * way
+  corner = [Point {}, Point(800.0, 700.0), Point(-4000.0, 100.0)][rng.below(3)]
+  box = box_between(corner, corner + ahead * 300.0 - above * 50.0)
+
+  // The neighbor is level, or falls toward the box by up to ten degrees.
+  joint = corner - above * (0.000_001 * (corner.length() + 300.0) * F32(rng.float()))
+  tilt = 10.0 * 0.001.pow(rng.float())
+  outward = above * F32(tilt.to_radians().cos()) + ahead * F32(tilt.to_radians().sin())
+  neighbor = each(
+    box_between(joint, joint - ahead * 300.0 - above * 50.0),
+    Shape.wall(joint, 90.0 * F32(quarter_turns) + F32(tilt) * way),
+    Shape.circle(joint - outward * 3000.0, 3000.0),
+  )
+
+  // They're thrown at a shallow angle, to land all around the joint.
+  motion = Motion {
+    direction: 90.0 * F32(quarter_turns) + 90.0 * way,
+    spread: 0.0,
+    speed: Between(300.0, 1500.0),
+    drag: Between.exactly(0.0),
+  }
+
+  position = joint - ahead * 20.0 + above * F32(20.0 * tilt.to_radians().tan() + 0.1)
+  effect = Effect {
+    frame_count: 6,
+    gravity: above * -600.0,
+    emitters: [Emitter { name: "a", seed, count: 256, position, motion }],
+    obstacles: [box, neighbor].map(shape => Obstacle { shape, bounce: 0.0, friction: 0.0 }),
+  }
+
+  for track in tracks(effect) { expect track.all(point => depth(box, point) < 0.1) }
+}
