@@ -184,6 +184,24 @@ fn Face.bridge(self, edit fitted: Face, neighbors: [Shape], leeway: F32, widest_
   }
 }
 
+// Over a step that's been smoothed, a particle can get just under a face without crossing it. If
+// it's heading down, one move could take it through the skin. So such a face has a second one at
+// its full depth, which only those particles reach.
+fn Face.backstop(self, neighbors: [Shape], skin: F32) -> Face? {
+  corners = [@corners.0, @corners.1].map(at => @normal * @level + @normal.quarter_turn() * at)
+  has_step = neighbors.any(shape => {
+    if solid_of(shape) is some(solid) { return 0.0 < @level - solid.span(@normal).1 <= skin }
+
+    corners.any(corner => Slope.near(shape, corner) is some(slope) and slope.is_within(skin))
+  })
+
+  if not has_step { return none }
+
+  // However it rounds, the first face has to reach whatever this one stops.
+  level = (@level - @depth).nextafter(@level)
+  Face { ..self, level, start: max(@start, @corners.0), end: min(@end, @corners.1), depth: 0.0 }
+}
+
 // A neighbor that covers a face's line from `low` to `high`, and does the face's job from `start`
 // to `end`.
 data Shield { low: F32, high: F32, start: F32, end: F32 }

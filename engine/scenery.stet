@@ -136,7 +136,8 @@ pub fn Group.add(edit self, obstacle: Obstacle, neighbors: [Obstacle], rows: Row
       sides = box_facings.map(facing => side_of_box(top_left, bottom_right, facing, surface))
       faces = fitted_sides(sides, shapes, skin, rows)
       @plugs.append(plugs_of(faces, skin, neighbors))
-      @faces.append(faces)
+      @faces.extend(faces)
+      @faces.append(faces.filter_map(face => face.backstop(shapes, skin)))
     }
     :circle(center, radius) => {
       skin = min((center.length() + radius) * skin_share, radius / 2.0)
