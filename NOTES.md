@@ -1,7 +1,8 @@
 # Notes
 
 ## Open questions
-- Should a particle that's born in the open be able to leave the foot of a box? If it slides or lands right in the nook between a box and the floor that it stands on, it stays there for life, even if the wind turns. It's the same pinning that held particles inside such a box. But no rule is broken, so by rule 9 those shots stay as they are.
+- Should rule 13 cover a box's outer corners too? A particle that comes down within rounding of one, while the wind presses it toward the box, can stay on that point until the wind turns. No other obstacle is involved, so by rule 9 those shots stay as they are.
+- Which should give way on a very large circle, rule 6 or rule 13? Where such a circle meets a small box's corner, it rounds too coarsely for the corner to be both sealed and free. It stays sealed, so it may still hold particles.
 
 ## Rules that must always hold
 1. A frame looks exactly the same whether I play, jump or rewind to it, today or tomorrow, with any memory budget.
@@ -19,10 +20,13 @@
    - a particle that was born inside a box, and reached a side that's flush with a floor, a wall or another box;
    - a particle that wind or a swirl pressed against an obstacle, in one of its last small hops, as README.md defines them;
    - a particle that stopped at a seam between level boxes, or fell through one, as README.md defines a seam;
-   - a particle that rounding kept off a surface that it lay on, or kept hopping there. That takes a very large circle, a very light particle or very many steps, so that a step from rest goes no further than a few roundings. In such a shot, a hop no higher than rounding is left out even if it would have died down.
+   - a particle that rounding kept off a surface that it lay on, or kept hopping there. That takes a very large circle, a very light particle or very many steps, so that a step from rest goes no further than a few roundings. In such a shot, a hop no higher than rounding is left out even if it would have died down;
+   - a particle that got into a corner where a box meets another obstacle, exactly or within rounding, as README.md defines those. That goes for old shots and new ones;
+   - a particle that got to a step of a few roundings at a box's corner, where it could slip in under the box's surface.
 10. A curved path goes through every key, with no corner between two curved stretches.
 11. An effect that doesn't use `curved` looks exactly as it did before there were curves, and is no slower, apart from those mends.
 12. A particle that gravity or steady air holds against an obstacle, with enough friction, comes to rest, and one at rest doesn't turn, whatever it lies on. For air, that's at any bounce up to 0.9.
+13. No corner holds a particle that gravity, the air or a bounce would carry out of it. Where a box meets another obstacle, a particle rests, slides, bounces and leaves as if the two overlapped a little.
 
 ## Other rules that a user would notice
 - The particle limit holds at every step, so births can be skipped at a peak between two frames. A skipped birth isn't made up later, and doesn't change the ones after it.
@@ -46,10 +50,12 @@
 - Whether a particle will burst is settled at its birth. Any contact with an obstacle counts as landing, and pieces don't inherit its velocity.
 - Obstacles stand still, and a path goes through them freely.
 - A particle that's born inside a box or a circle is free to leave, whatever the box stands on or touches. Other boxes still keep it out, but may stop it up to 3/16 of a unit early. One that's born right on the joint of two boxes is in the one that gravity presses on the other, or else in the upper or left one.
+- One that's born in a circle, or in a box that's a hair away from another box, may slip into that other box at its very corner. That's within a sixteenth of a unit.
+- One that's born within rounding of the point where two obstacles meet is moved just clear of it, on its own side. From the very point, it goes to the upper side.
 - A particle that's born behind a floor or a wall is put on its surface as soon as it heads deeper, even if that takes it into another obstacle or through one.
 - A circle that only touches another obstacle doesn't seal the gap.
 - A particle that passes very near a box's corner may hit it. That's within a sixteenth of a unit, or within the rounding of an extremely long step.
-- A particle slides freely from one surface onto a box that's flush with it, or over a seam. Seams count on any side of a box, so a wall or a ceiling of tiles is smooth too.
+- A particle slides freely from one surface onto a box that's flush with it, or over a seam. Seams count on any side of a box, so a wall or a ceiling of tiles is smooth too. But a step of a few roundings may stop it, if a box that's no thicker than a seam lies across the higher surface.
 - On a circle with a radius of over 100,000, a particle at rest may still shift by a rounding or two, which is over 0.05. It doesn't turn.
 - A streak is straight, even in a frame with a bounce, so it may cut across an obstacle's edge.
 - The memory budget covers only checkpoints. The particle limit bounds the live particles and each frame.

@@ -123,10 +123,11 @@ y points down, speeds are per second, and angles are degrees clockwise from up. 
 | `Swirl` | A whirl of air, with a keyframed center and speed |
 | `Obstacle` | A floor, a slanted wall, a box or a circle, with bounce and friction |
 
-Obstacles stand still, and stop any particle that's born in the open. One that's born inside a box or a circle is free to leave. Watch out for three things:
+Obstacles stand still, and stop any particle that's born in the open. One that's born inside a box or a circle is free to leave. Watch out for two things:
 - **Births behind a floor or a wall.** Such a particle is put on the surface as soon as it heads deeper, even if that takes it into another obstacle or through one. A path goes through obstacles freely, so it can make such births. A curved one can dip behind a floor even if no key does.
 - **A circle that only touches another obstacle.** Particles have no width, so they drain through the point of contact. A slight overlap seals the gap.
-- **The foot of a box.** A particle that gets right into the nook between a box and the floor that it stands on stays there, even if the wind turns.
+
+**Corners.** A box can stand exactly on a floor, a wall, a circle or another box, or meet one only at a point. It may also overlap or miss by rounding, which is about a hundred-thousandth of its distance from the origin, and at most 1/16. Particles rest in such a corner, bounce out of it and leave it as if the two overlapped a little, and none gets through. Where the two meet at a point, particles stop about that far short of it. But a circle that's several times larger than the box's distance from the origin rounds so coarsely that their corner may still hold particles.
 
 **Seams.** Boxes whose tops are level make a row. A gap in it is a *seam* if it's no wider than a hundred-thousandth of the distance from the origin to the row's furthest corner, and at most 1/16. That's about 0.01 for a row that reaches 1,000 pixels, and 0.1 mm for one that reaches 10 meters. Particles slide over a seam, and don't fall through it. They do fall through a gap that's over twice that wide.
 
@@ -187,11 +188,12 @@ These hold for every effect that's accepted, and every call that returns. The cl
 None of this proves that particles move, bounce, burst or expire as they should, or that a frame lists all that it should. The proofs also take it that a loop on several cores gives what it would on one.
 
 ## What's only tested
-- **The same tomorrow.** The 500 shots in [approved/](approved/shots.stet) use every setting. All their frames, bounds and counts have to match recorded fingerprints, with AVX2 and with AVX-512, and 120 of them without vectors too. The demo's and the session's are also recorded, and the demo's are checked on one core and on several. All 500 also matched as JavaScript and as Wasm, when those were run by hand. A mend that NOTES.md allows may rewrite a fingerprint. Other shots come near each such fault without showing it, and keep their fingerprints from before the mend ([tests/unchanged.tests](tests/unchanged.tests)). No processor but x86-64 has been tried.
+- **The same tomorrow.** The 500 shots in [approved/](approved/shots.stet) use every setting. All their frames, bounds and counts have to match recorded fingerprints, with AVX2 and with AVX-512, and 120 of them without vectors too. The demo's and the session's are also recorded, and the demo's are checked on one core and on several. All 500 also matched as JavaScript and as Wasm, when those were run by hand. A mend that NOTES.md allows may rewrite a fingerprint. Other shots come near each such fault without showing it, and keep their fingerprints from before its mend ([tests/unchanged.tests](tests/unchanged.tests)). No processor but x86-64 has been tried.
 - **Memory.** Each checkpoint's size is compared with what it asks of the heap, and with Stet's own estimate of how the allocator rounds that. That estimate leaves out a list's spare room, so the list of checkpoints and the live particles' pages are checked for that separately. The allocator may also hold on to freed memory, which added up to 10% of the budget when it was measured by hand.
-- **Obstacles.** Particles that are born in the open stay out of generated obstacles, and inside rooms made of walls, circles and boxes of any size, at any speed, whatever else is put against those sides. Very long steps are stopped by the faces and corners that they're aimed at. Near misses fly on, and flush seams are smooth. A row of tiles acts as one long box, and a particle that's born in a box gets as far as it would with no box. These tests share no geometry with the engine.
+- **Obstacles.** Particles that are born in the open stay out of generated obstacles, and inside rooms made of walls, circles and boxes of any size, at any speed, whatever else is put against those sides. Very long steps are stopped by the faces and corners that they're aimed at. Near misses fly on, and flush seams are smooth. A row of tiles acts as one long box, nothing skims into a box that's a rounding higher than its neighbor, and a particle that's born in a box gets as far as it would with no box. These tests share no geometry with the engine.
+- **Corners.** A box of any thickness, on a wall, a slab or a seam, or meeting another box at a point, treats particles as two endless walls do. On a slope or a hill, it keeps them out and lets them go. Particles leave a room's corners, even if they're born right in one.
 - **Rest.** Confetti comes to rest and stops spinning on floors, walls, slopes and hills, and in valleys, under gravity, wind or a swirl, at bounces of up to 0.9 and up to 960 steps a second.
-- **Motion and drawing.** Forces and bounces match cases that were worked out by hand. Whole frames agree bit for bit with a plain version that moves one particle at a time and tries every obstacle, though it shares the engine's faces, its test for being inside a box, its air and its dynamics. Births, bursts and the limit agree with a model.
+- **Motion and drawing.** Forces and bounces match cases that were worked out by hand. Whole frames agree bit for bit with a plain version that moves one particle at a time and tries every obstacle, though it shares the engine's faces and plugs, its test for being inside a box, its air and its dynamics. Births, bursts and the limit agree with a model.
 - **Animated emitters.** Each particle's place, aim and inherited velocity, and the first frame that shows it, agree with a model that shares no code with the engine. A rate's count agrees with exact fractions, over billions of frames. An edit after a key leaves every earlier frame as it was, bit for bit. The plain version has animated emitters too, but shares the engine's eases, its curves and its adding up of a rate.
 - **Curved paths.** They go through their keys, have no jump in velocity and don't swing wide, on generated keys from one frame to hundreds of millions apart. The model and the edits above cover them too.
 - **Settings.** Good ones are accepted, bad ones are refused by name, and extreme ones give finite numbers. An effect is refused if a model says that its counts could overflow.

@@ -1,5 +1,5 @@
 // Shots that come near a fault where particles meet obstacles, and don't show it. Each fingerprint
-// is from before those faults were mended, so if one changes, users' approved shots have too.
+// is from before that fault was mended, so if one changes, users' approved shots have too.
 import particles { Between, Burst, Effect, Emitter, Keyframe, Motion, Obstacle, Point, Shape }
 import ../approved/shots { fingerprint }
 import ./helpers { frame_at, obstacles_of, places }
