@@ -1,32 +1,19 @@
 # Notes
 
-## Open questions
-- Should rule 13 cover a box's outer corners too? A particle that comes down within rounding of one, while the wind presses it toward the box, can stay on that point until the wind turns. No other obstacle is involved, so by rule 9 those shots stay as they are.
-- Which should give way on a very large circle, rule 6 or rule 13? Where such a circle meets a small box's corner, it rounds too coarsely for the corner to be both sealed and free. It stays sealed, so it may still hold particles.
-
 ## Rules that must always hold
 1. A frame looks exactly the same whether I play, jump or rewind to it, today or tomorrow, with any memory budget.
-2. Adding an emitter never changes another's particles while there is room for both.
-3. There are never more particles than my limit. Lower-priority births are skipped first, none is skipped while there's room, and every skipped birth is counted.
-4. Checkpoints never take more memory than my budget.
-5. Nothing is drawn outside the bounds that I'm given.
-6. No particle that's born in the open passes through an obstacle, however fast it goes, and whatever other obstacles touch it.
+2. A mend may change only shots in which a rule was broken, and README.md must say which, under "If an approved shot has changed".
+3. Adding an emitter never changes another's particles while there is room for both.
+4. There are never more particles than my limit. Lower-priority births are skipped first, none is skipped while there's room, and every skipped birth is counted.
+5. Checkpoints never take more memory than my budget.
+6. Nothing is drawn outside the bounds that I'm given.
 7. Editing a path, aim or rate after one of its keys never changes a frame before that key, bit for bit, even if the path is curved. So a curve never looks ahead to a later key.
-8. An effect with no path, aim, rate or inherit looks exactly as it did before there were any, and is no slower, apart from the mends of rule 9.
-9. A mend may change only shots in which a rule was broken, and these notes must say which. So far, those are shots with:
-   - flush boxes, a box that reaches over 6,250 from the origin, or a particle that leaked at a joint or at great speed;
-   - a particle that got to a box's corner, where a circle or a sliver of a gap had opened its joint with another obstacle;
-   - a particle that one box pulled along its seam with another, from the corner between them;
-   - a particle that was born inside a box, and reached a side that's flush with a floor, a wall or another box;
-   - a particle that wind or a swirl pressed against an obstacle, in one of its last small hops, as README.md defines them;
-   - a particle that stopped at a seam between level boxes, or fell through one, as README.md defines a seam;
-   - a particle that rounding kept off a surface that it lay on, or kept hopping there. That takes a very large circle, a very light particle or very many steps, so that a step from rest goes no further than a few roundings. In such a shot, a hop no higher than rounding is left out even if it would have died down;
-   - a particle that got into a corner where a box meets another obstacle, exactly or within rounding, as README.md defines those. That goes for old shots and new ones;
-   - a particle that got to a step of a few roundings at a box's corner, where it could slip in under the box's surface.
-10. A curved path goes through every key, with no corner between two curved stretches.
-11. An effect that doesn't use `curved` looks exactly as it did before there were curves, and is no slower, apart from those mends.
-12. A particle that gravity or steady air holds against an obstacle, with enough friction, comes to rest, and one at rest doesn't turn, whatever it lies on. For air, that's at any bounce up to 0.9.
-13. No corner holds a particle that gravity, the air or a bounce would carry out of it. Where a box meets another obstacle, a particle rests, slides, bounces and leaves as if the two overlapped a little.
+8. A curved path goes through every key, with no corner between two curved stretches.
+9. No particle that's born in the open passes through an obstacle, however fast it goes, and whatever other obstacles touch it.
+10. A particle that gravity or steady air holds against an obstacle, with enough friction, comes to rest, and one at rest doesn't turn, whatever it lies on. For air, that's at any bounce up to 0.9.
+11. No corner holds a particle that gravity, the air or a bounce would carry out of it. Where a box meets another obstacle, a particle rests, slides, bounces and leaves as if the two overlapped a little. There are two exceptions:
+    - A box's outer corner may hold a particle that lands within rounding of it.
+    - Where a box's corner is on a very large circle, staying sealed comes before letting go, so that corner may hold particles.
 
 ## Other rules that a user would notice
 - The particle limit holds at every step, so births can be skipped at a peak between two frames. A skipped birth isn't made up later, and doesn't change the ones after it.
@@ -56,6 +43,7 @@
 - A circle that only touches another obstacle doesn't seal the gap.
 - A particle that passes very near a box's corner may hit it. That's within a sixteenth of a unit, or within the rounding of an extremely long step.
 - A particle slides freely from one surface onto a box that's flush with it, or over a seam. Seams count on any side of a box, so a wall or a ceiling of tiles is smooth too. But a step of a few roundings may stop it, if a box that's no thicker than a seam lies across the higher surface.
+- Where a step from rest goes no further than a few roundings, a hop no higher than rounding is left out, even if it would have died down. That takes a very large circle, a very light particle or very many steps.
 - On a circle with a radius of over 100,000, a particle at rest may still shift by a rounding or two, which is over 0.05. It doesn't turn.
 - A streak is straight, even in a frame with a bounce, so it may cut across an obstacle's edge.
 - The memory budget covers only checkpoints. The particle limit bounds the live particles and each frame.

@@ -188,7 +188,7 @@ These hold for every effect that's accepted, and every call that returns. The cl
 None of this proves that particles move, bounce, burst or expire as they should, or that a frame lists all that it should. The proofs also take it that a loop on several cores gives what it would on one.
 
 ## What's only tested
-- **The same tomorrow.** The 500 shots in [approved/](approved/shots.stet) use every setting. All their frames, bounds and counts have to match recorded fingerprints, with AVX2 and with AVX-512, and 120 of them without vectors too. The demo's and the session's are also recorded, and the demo's are checked on one core and on several. All 500 also matched as JavaScript and as Wasm, when those were run by hand. A mend that NOTES.md allows may rewrite a fingerprint. Other shots come near each such fault without showing it, and keep their fingerprints from before its mend ([tests/unchanged.tests](tests/unchanged.tests)). No processor but x86-64 has been tried.
+- **The same tomorrow.** The 500 shots in [approved/](approved/shots.stet) use every setting. All their frames, bounds and counts have to match recorded fingerprints, with AVX2 and with AVX-512, and 120 of them without vectors too. The demo's and the session's are also recorded, and the demo's are checked on one core and on several. All 500 also matched as JavaScript and as Wasm, when those were run by hand. Only a mend that's listed below may rewrite a fingerprint. Other shots come near each such fault without showing it, and keep their fingerprints from before its mend ([tests/unchanged.tests](tests/unchanged.tests)). No processor but x86-64 has been tried.
 - **Memory.** Each checkpoint's size is compared with what it asks of the heap, and with Stet's own estimate of how the allocator rounds that. That estimate leaves out a list's spare room, so the list of checkpoints and the live particles' pages are checked for that separately. The allocator may also hold on to freed memory, which added up to 10% of the budget when it was measured by hand.
 - **Obstacles.** Particles that are born in the open stay out of generated obstacles, and inside rooms made of walls, circles and boxes of any size, at any speed, whatever else is put against those sides. Very long steps are stopped by the faces and corners that they're aimed at. Near misses fly on, and flush seams are smooth. A row of tiles acts as one long box, nothing skims into a box that's a rounding higher than its neighbor, and a particle that's born in a box gets as far as it would with no box. These tests share no geometry with the engine.
 - **Corners.** A box of any thickness, on a wall, a slab or a seam, or meeting another box at a point, treats particles as two endless walls do. On a slope or a hill, it keeps them out and lets them go. Particles leave a room's corners, even if they're born right in one.
@@ -199,3 +199,16 @@ None of this proves that particles move, bounce, burst or expire as they should,
 - **Settings.** Good ones are accepted, bad ones are refused by name, and extreme ones give finite numbers. An effect is refused if a model says that its counts could overflow.
 
 Indexes and integer overflow are checked at run time where they aren't proved.
+
+## If an approved shot has changed
+A later version may change a shot only by mending a fault that the shot showed. Every such mend is recorded here, so add to this list when you make one. So far, a shot may have changed if it has:
+- boxes that are flush, or a box that reaches over 6,250 from the origin;
+- a particle that leaked at a joint between obstacles, or at great speed;
+- a particle that got to a box's corner, where a circle or a sliver of a gap had opened its joint with another obstacle;
+- a particle that one box pulled along its seam with another, from the corner between them;
+- a particle that was born inside a box, and reached a side that's flush with a floor, a wall or another box;
+- a particle that wind or a swirl pressed against an obstacle, in one of its last small hops;
+- a particle that stopped at a seam between level boxes, or fell through one;
+- a particle that rounding kept off a surface that it lay on, or kept hopping there, or that made a hop no higher than rounding. That takes a very large circle, a very light particle or very many steps;
+- a particle that got into a corner where a box meets another obstacle, exactly or within rounding;
+- a particle that got to a step of a few roundings at a box's corner, where it could slip in under the box's surface.

@@ -1,7 +1,7 @@
 // Shots that stand for those that users have had approved. Between them they use every setting.
 //
 // fingerprints.txt has what each one showed. If the engine gives anything else, users' shots have
-// changed too. So never edit a shot, and only edit a line for a mend that NOTES.md allows, in a
+// changed too. So never edit a shot, and only edit a line for a mend that README.md lists, in a
 // commit that says which fault that shot showed. For a new setting, add shots at the end.
 import random { Rng }
 import splitmix
