@@ -70,3 +70,11 @@ test "pieces have their emitter's priority, unless they have their own" {
   effect.emitters.push(particles.Emitter { name: "rival", count: 10, start_frame: 10, priority: 2 })
   expect played(effect)[10].layers.map(layer => layer.particles.size) == expected
 }
+
+test "a burst's priority decides what's drawn on top" {
+  (whole, pieces) = (List.filled(46, u32(0)), List.filled(54, u32(1)))
+  (priority, expected) = each<(Int?, List<u32>)>((none, whole + pieces), (1, pieces + whole))
+  var effect = drop(100, [Burst { count: 1, chance: 0.5, priority }])
+  effect.emitters[0].name = "a"
+  expect played(effect)[10].layers[0].particles.map(particle => particle.generation) == expected
+}

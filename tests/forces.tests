@@ -47,6 +47,16 @@ test "a swirl carries a particle clockwise at its speed" {
   expect is_near(ball[120].position, Point(200.0, 100.0), 1.0)
 }
 
+test "a swirl can turn the other way, and swirls add up" {
+  var effect = Effect { ..mote(Point(0.0, -100.0), 1_000_000.0), steps_per_frame: 100 }
+  backward = Swirl { center: [Keyframe(0, Point {})], radius: 100.0, speed: [Keyframe(0, -157.08)] }
+  effect.swirls = [backward]
+  expect is_near(track(effect)[30].position, Point(-100.0, 0.0), 0.1)
+
+  effect.swirls.push(Swirl { ..backward, speed: [Keyframe(0, 157.08)] })
+  expect is_near(track(effect)[30].position, Point(0.0, -100.0), 0.01)
+}
+
 test "each particle flutters its own way, as widely with fine steps as with coarse ones" {
   var effect = mote(Point {}, 5.0)
   effect.frame_count = 31

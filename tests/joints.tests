@@ -1,7 +1,9 @@
 // What particles do where one obstacle touches another.
 import particles { Between, Effect, Emitter, Keyframe, Motion, Obstacle, Point, Shape }
 import random { Rng }
-import ./helpers { box_between, compass, frame_at, is_near, obstacles_of, places, played }
+import ./helpers {
+  box_between, compass, frame_at, is_near, obstacles_of, one_throw, places, played, track,
+}
 
 const any_way = Motion { life: Between.exactly(20.0) }
 const rightward = Motion { ..any_way, direction: 90.0, spread: 0.0 }
@@ -283,4 +285,16 @@ test "a gap that's within the README's width is a seam, and one of three times t
   for end in row.ends(shapes, row.middle - below, speed: 0.0) {
     expect (row.above.dot(end - row.middle) > -0.5 * row.size) == is_seam
   }
+}
+
+test "a seam's width goes by a box's top left and bottom right corners, and not by the others" {
+  // The first box's bottom left corner is 1,414 from the origin, and those two are 1,000 from it.
+  (gap, x, is_seam) = each<(F32, F32, Bool)>((0.013, 0.012, false), (0.009, 0.008, true))
+  var effect = one_throw(Point(x, -10.0), 0.0, 0.0)
+  effect.obstacles = obstacles_of([
+    :box(Point(-1000.0, 0.0), Point(0.0, 1000.0)),
+    :box(Point(gap, 0.0), Point(10.0, 10.0)),
+  ])
+
+  expect (track(effect)[30].position.y <= 0.01) == is_seam
 }

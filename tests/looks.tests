@@ -47,3 +47,11 @@ test "a streak covers the time that the shutter was open, and a newborn has none
   expect ball[0].streak_from == Point(7.0, 1.0)
   expect is_near(ball[5].streak_from, Point(57.0 - 10.0 * shutter, 1.0), 0.001)
 }
+
+test "a streak is straight across a bounce" {
+  var effect = Effect { ..one_throw(Point {}, 180.0, 300.0), gravity: Point {}, shutter: 1.0 }
+  effect.obstacles = [Obstacle { shape: :floor(24.0), bounce: 1.0, friction: 0.0 }]
+  ball = track(effect)[3]
+  expect is_near(ball.position, Point(0.0, 18.0), 0.01)
+  expect is_near(ball.streak_from, Point(0.0, 20.0), 0.01)
+}

@@ -1,6 +1,8 @@
 import particles { Between, Effect, Emitter, Motion, Obstacle, Point, Shape }
 import random
-import ./helpers { box_between, compass, is_near, one_throw, played, track }
+import ./helpers {
+  box_between, compass, dots, frame_at, is_near, obstacles_of, one_throw, places, played, track,
+}
 
 // Where a weightless particle is, a second after it leaves the origin.
 fn after_a_second(direction: F32, speed: F32, shape: Shape, bounce: F32 = 1.0) -> Point {
@@ -44,6 +46,14 @@ test "a particle that starts under the floor and heads down is put on it" {
   expect after_a_second(180.0, 100.0, :floor(-20.0), bounce: 0.0) == Point(0.0, -20.0)
 }
 
+test "a birth behind a floor is put on its surface, even inside a box" {
+  var effect = one_throw(Point(0.0, 800.0), 0.0, 0.0)
+  effect.obstacles = obstacles_of([:floor(700.0), :box(Point(-50.0, 600.0), Point(50.0, 750.0))])
+  ball = track(effect)
+  expect ball[0].position == Point(0.0, 800.0)
+  expect [1, 30].all(number => is_near(ball[number].position, Point(0.0, 700.0), 0.01))
+}
+
 test "the fastest particle doesn't skip a thin obstacle" {
   shape = each(Shape.box(Point(500.0, -5.0), Point(500.001, 5.0)), :circle(Point(500.0, 0.0), 0.1))
   expect after_a_second(90.0, 1_000_000.0, shape).x < -900_000.0
@@ -56,6 +66,29 @@ test "a bouncing particle comes to a dead stop" {
   ball = track(effect)
   expect ball[110].position.y == 100.0
   expect ball[110..].all(later => later.position == ball[110].position)
+}
+
+test "a bounce of 1 dies out" {
+  var effect = Effect { ..one_throw(Point {}, 0.0, 0.0), frame_count: 901 }
+  effect.obstacles = [Obstacle { shape: :floor(100.0), bounce: 1.0, friction: 0.0 }]
+  ball = track(effect)
+  expect ball[30..=44].any(it => it.position.y < 10.0)
+  expect ball[750..=900].all(it => is_near(it.position, Point(0.0, 100.0), 0.01))
+}
+
+// Where a thousand particles are, ten seconds after they're dropped between two icy circles whose
+// centers are 100 apart.
+fn between_circles(radius: F32) -> List<Point> {
+  motion = Motion { ..dots.motion, spread: 0.0, life: Between.exactly(60.0) }
+  emitter = Emitter { name: "a", count: 1000, position: Point(0.0, -60.0), width: 40.0, motion }
+  obstacles =
+    [F32(-50.0), 50.0].map(x => Obstacle { shape: :circle(Point(x, 0.0), radius), friction: 0.0 })
+  places(frame_at(Effect { frame_count: 301, emitters: [emitter], obstacles }, 300))
+}
+
+test "circles that only touch don't seal their gap, and a slight overlap does" {
+  expect between_circles(50.0).count(place => place.y > 50.0) == 1000
+  expect between_circles(50.5).count(place => place.y.is_near(-7.09, 0.01)) == 1000
 }
 
 test "a particle slides down a slope unless friction holds it" {

@@ -38,6 +38,17 @@ test "a particle is hidden even if it's due a billionth of a frame later" {
   expect frame.layers[0].born == 99 and frame.particle_count() == 1
 }
 
+test "on a path, a life of one step may never be seen" {
+  across = [Keyframe(0, Point {}), Keyframe(60, Point(600.0, 0.0))]
+  (path, expected) = each<(List<Keyframe<Point>>, Int)>(([], 600), (across, 60))
+  motion = Motion { ..dots.motion, spread: 0.0, life: Between.exactly(0.0) }
+  emitter = Emitter { name: "a", count: 600, duration: 60, path, motion }
+  frames = played(Effect { ..weightless(emitter), frame_count: 70, steps_per_frame: 1 })
+  shown = frames.flat_map(frame => frame.layers[0].particles.map(particle => particle.id))
+  expect Set.of(shown).size == expected
+  expect frames[69].layers[0].born == 600 and frames[69].skipped() == 0
+}
+
 test "with only an aim, a particle shows from the start of its step as usual" {
   aimed = Emitter { ..trail, path: [], aim: [Keyframe(0, 9.0)] }
   expect frame_at(weightless(aimed), 10).particle_count() == 105
