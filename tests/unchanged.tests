@@ -119,3 +119,16 @@ test "particles that rise from behind a floor, under a row of tiles that lies on
   expect fingerprint(shot(20, Point(400.0, 740.0), motion, tiles + [Shape.floor(700.0)]))
     == "3eed1d793c29c989"
 }
+
+// Here the sign of the zero in a face's level decides that of some particles' x.
+test "particles that are born at -0.0, in a crack between a box and two walls" {
+  start = Point(-0.0, -5.0)
+  shapes: List<Shape> = [
+    :wall(start, 0.0),
+    :wall(start, 15.0),
+    :box(Point(-20.0, -20.0), Point(-0.0, 20.0)),
+  ]
+  var effect = Effect { ..shot(2, start, any_way, shapes), steps_per_frame: 1 }
+  for edit obstacle in effect.obstacles { obstacle.friction = 0.0 }
+  expect fingerprint(effect) == "49ab5338d9fac95e"
+}
