@@ -6,7 +6,8 @@ import ./geometry { Point, larger, smaller }
 import ./lanes { Points, each_lane, has_lane }
 import ./nearby { Groups }
 import ./page { Block, Lane, Marks, lane_count, live_lanes }
-import ./resting { Starts, grain_at, is_gentle, rounding_of_circle }
+import ./resting { Starts, is_gentle }
+import ./rounding { grain_at, rounding_of_circle }
 import ./scenery { Group, Hits, Scenery, Surface, batch_size, breaches, first_hits }
 import ./traits { has_only_moved }
 

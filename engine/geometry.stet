@@ -48,3 +48,5 @@ pub inline fn larger(a: F32, b: F32) -> F32 {
 pub inline fn smaller(a: F32, b: F32) -> F32 {
   if a < b { a } else { b }
 }
+
+pub fn in_order(a: F32, b: F32) -> (F32, F32) { (min(a, b), max(a, b)) }

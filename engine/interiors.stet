@@ -91,7 +91,7 @@ pub fn Interior.of(shape: Shape, neighbors: [Shape], gravity: Point) -> Interior
 // Whether a particle that's born at a point is inside, with something solid all around it. On a
 // joint it is, but not on an open surface.
 pub fn Interior.is_birthplace(self, point: Point) -> Bool {
-  if not @outline.overlaps(square_around(point, @skin)) { return false }
+  if not @outline.overlaps(Outline.around(point, @skin)) { return false }
   (rising, falling) = (Point(@skin, -@skin), Point(@skin, @skin))
   [point - rising, point + rising, point - falling, point + falling].all(corner => {
     @outline.has(corner) or @solids.any(solid => solid.has(corner))
@@ -102,12 +102,8 @@ pub fn Interior.is_birthplace(self, point: Point) -> Bool {
 pub fn Interior.keeps(self, point: Point, sinking: F32) -> Bool {
   Outline { left, top, right, bottom } = @outline
   if left < point.x < right and top < point.y < bottom { return true }
-  square = square_around(point, sinking)
+  square = Outline.around(point, sinking)
   square.overlaps(@outline) and @flush.any(neighbor => square.overlaps(neighbor))
-}
-
-fn square_around(point: Point, reach: F32) -> Outline {
-  Outline(point - Point(reach, reach), point + Point(reach, reach))
 }
 
 // How far boxes are sunk. It's over two skins, and the same for all, so that a row stays level.

@@ -2,10 +2,6 @@
 // surface and beyond its corners, and that mustn't act through a neighbor or stick out of one.
 part of scenery
 
-// Surfaces that are within this fraction of a skin are meant to be flush, and only differ by
-// rounding.
-const flush_share: F32 = 0.125
-
 // Some obstacles that are next to each other in the list, and a rectangle around them.
 data District { outline: Outline, members: List<Obstacle> }
 
@@ -259,5 +255,3 @@ fn Face.stretch_behind(self, through: Point, outward: Point) -> (F32, F32)? {
   edge = along.dot(through) + (@normal.dot(through) - @level) * outward.dot(@normal) / slope
   in_order(edge, F32.infinity().copysign(-slope))
 }
-
-fn in_order(a: F32, b: F32) -> (F32, F32) { (min(a, b), max(a, b)) }

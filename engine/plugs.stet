@@ -65,7 +65,7 @@ fn Tip.outward(self) -> Point {
   Point(F32(1.0).copysign(@point.x - @opposite.x), F32(1.0).copysign(@point.y - @opposite.y))
 }
 
-fn Tip.square(self) -> Outline { square_around(@point, @skin) }
+fn Tip.square(self) -> Outline { Outline.around(@point, @skin) }
 
 // The corner of a neighbor that points the other way, if their skins touch and it lies beyond.
 fn Tip.met_by(self, neighbor: Obstacle) -> Tip? {

@@ -4,9 +4,7 @@
 import ./effect { Effect, Emitter }
 import ./geometry { smaller }
 import ./rate { Rate, due_at_rate, never_falls }
-
-// The largest F32 below 1.
-const almost_whole: F32 = 0.999_999_94
+import ./rounding { almost_one }
 
 pub type Release {
   pub readonly start: Size,
@@ -71,7 +69,7 @@ pub fn Release.of(emitter: Emitter, steps_per_frame: u8, frames_per_second: F32)
     spare_steps,
     high_bits: u32(shifted / count),
     low_bits,
-    longest_late_move: if emitter.path.is_empty() { 1.0 } else { almost_whole },
+    longest_late_move: if emitter.path.is_empty() { 1.0 } else { almost_one },
   }
 }
 

@@ -4,24 +4,14 @@ import masks
 import ./geometry { Point }
 import ./lanes { Points, each_lane }
 import ./nearby { Groups }
+import ./rounding { grain_at, rounding_of_circle, roundings_away }
 import ./scenery { Group, batch_size }
-
-// How far a point's own coordinates round in some direction.
-pub inline fn grain_at(point: Point, normal: Point) -> F32 {
-  ((normal.x * point.x).abs() + (normal.y * point.y).abs()) * F32.epsilon()
-}
-
-// How much further than that a particle may be put off a circle.
-pub inline fn rounding_of_circle(radius: F32) -> F32 { radius * (2.0 * F32.epsilon()) }
 
 // Whether a step from rest goes toward a surface, but so little that its rounding can matter. No
 // particle has been seen to spin at rest with a step of over 2.5 roundings.
 pub inline fn is_gentle(stride: F32, rounding: F32) -> Bool {
   (0.0 < stride) & (stride < 3.0 * rounding)
 }
-
-// A particle within this many roundings of a surface may be lying on it.
-pub const roundings_away: F32 = 4.0
 
 // A batch's particles as they start a step. `push` is what gravity and the air add to one at rest.
 pub data Starts {

@@ -6,24 +6,17 @@ part corners, interiors, joints, plugs
 
 import masks
 import ./effect { Obstacle, Shape }
-import ./geometry { Point, heading, larger, smaller, up }
+import ./geometry { Point, heading, in_order, larger, smaller, up }
 import ./lanes { Points, each_lane }
-import ./nearby { Groups, Nearby, Outline, most_groups, place_of }
-import ./resting { grain_at, rounding_of_circle, roundings_away }
-
-// Rounding can leave a resting particle just inside an obstacle. It still counts as outside down to
-// this fraction of the obstacle's coordinates, which is about a hundred roundings.
-const skin_share: F32 = 0.000_01
+import ./nearby { Groups, Nearby, most_groups, place_of }
+import ./rounding {
+  almost_one, blur_share, flush_share, grain_at, rounding_of_circle, roundings_away, skin_share,
+}
+import ./outline { Outline }
 
 // A box's faces overhang it by its skin, so a thick one would show. This is one rounding at the
 // largest coordinate that's allowed.
 const thickest_box_skin: F32 = 0.0625
-
-// Rounding can misplace a point on a path by less than this fraction of the way to it.
-const blur_share: F32 = 0.000_000_5
-
-// The largest share of a path that still counts as a hit.
-const almost_all = F32(1.0).nextafter(0.0)
 
 // A box's top comes first, since that's its ledge.
 const box_facings = [F32(0.0), 90.0, 180.0, 270.0]
@@ -255,7 +248,7 @@ inline fn Hits.meet_face(
   for lane in 0..batch_size {
     (start, move) = (from.at(lane), path.at(lane))
     height = larger(face.normal.dot(start) - face.level, 0.0)
-    share = smaller(height / -face.normal.dot(move), almost_all)
+    share = smaller(height / -face.normal.dot(move), almost_one)
     along = face.normal.quarter_turn().dot(start + move * share)
     extra = slack(face.normal.quarter_turn().dot(move * share).abs(), face.depth)
     is_hit = face.is_line_crossed(start, move)
@@ -291,7 +284,7 @@ inline fn Hits.meet_disc(
     half_chord_squared = disc.radius * disc.radius - aside * aside
     half_chord = half_chord_squared.sqrt()
     distance = larger(ahead - half_chord, 0.0)
-    share = smaller(distance * per_length, almost_all)
+    share = smaller(distance * per_length, almost_one)
 
     // From very far away, the end of the path could round to any side of the center.
     contact = if distance * blur_share < 0.1 * disc.radius {
