@@ -1,6 +1,7 @@
 // Moves the particles that are near obstacles. Only a few of a block's lanes are, so they're
 // gathered from many blocks into full batches, and put back afterward.
 import masks
+import ./bodies { Surface }
 import ./dynamics { Dynamics }
 import ./geometry { Point, larger, smaller }
 import ./lanes { Points, each_lane, has_lane }
@@ -8,7 +9,7 @@ import ./nearby { Groups }
 import ./page { Block, Lane, Marks, lane_count, live_lanes }
 import ./resting { Starts, is_gentle }
 import ./rounding { grain_at, rounding_of_circle }
-import ./scenery { Group, Hits, Scenery, Surface, batch_size, breaches, first_hits }
+import ./scenery { Group, Hits, Scenery, batch_size, breaches, first_hits }
 import ./traits { has_only_moved }
 
 // A particle that's wedged in a corner could bounce forever. After this many bounces in one step,

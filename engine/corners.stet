@@ -9,7 +9,7 @@ data End { corner: Point, normal: Point, inward: Point, length: F32, skin: F32 }
 
 // Where a face is covered at a corner, it stops a skin short. The next face keeps particles out of
 // that stretch, since it reaches into the ground and is a skin deep.
-fn Face.tuck(edit self, neighbors: [Shape], skin: F32, is_covered: fn(End) -> Bool) {
+fn Face.tuck(edit self, neighbors: [Body], skin: F32, is_covered: fn(End) -> Bool) {
   (along, middle) = (@normal.quarter_turn(), @normal * @level)
   length = @corners.1 - @corners.0
   start = End { corner: middle + along * @corners.0, normal: @normal, inward: along, length, skin }
@@ -22,7 +22,7 @@ fn Face.tuck(edit self, neighbors: [Shape], skin: F32, is_covered: fn(End) -> Bo
 }
 
 // Tucks a box's fitted faces wherever they lie on a floor, an upright wall or another box.
-fn tucked_on_ground(faces: [Face], neighbors: [Shape], skin: F32, rows: Rows) -> List<Face> {
+fn tucked_on_ground(faces: [Face], neighbors: [Body], skin: F32, rows: Rows) -> List<Face> {
   faces.map(face => {
     var tucked = copy face
     tucked.tuck(neighbors, skin, end => {
@@ -42,9 +42,9 @@ data Footing { low: F32, high: F32, skin: F32, widest_seam: F32 }
 
 // Whether the ground goes from outside the box to well under it. A seam on the way is left to a
 // plug, unless it's so wide that the box doesn't meet the tile before it.
-fn End.is_on_ground(self, neighbors: [Shape], widest_gap: F32, rows: Rows) -> Bool {
+fn End.is_on_ground(self, neighbors: [Body], widest_gap: F32, rows: Rows) -> Bool {
   leeway = leeway_for(@skin, @length)
-  footings = neighbors.filter_map(shape => @footing_on(shape, widest_gap, rows))
+  footings = neighbors.filter_map(other => @footing_on(other, widest_gap, rows))
   footings.any(outer => {
     seam = if outer.high < -(@skin + outer.skin) { outer.widest_seam } else { 0.0 }
     outer.low < -leeway and footings.any(inner => {
@@ -54,9 +54,9 @@ fn End.is_on_ground(self, neighbors: [Shape], widest_gap: F32, rows: Rows) -> Bo
 }
 
 // If the overlap is deeper than a skin, no particle on the ground is within this face's reach.
-fn End.footing_on(self, shape: Shape, widest_gap: F32, rows: Rows) -> Footing? {
-  solid = try solid_of(shape)
-  (level, skin) = (@normal.dot(@corner), skin_of(shape))
+fn End.footing_on(self, other: Body, widest_gap: F32, rows: Rows) -> Footing? {
+  if not other.fills_outline { return none }
+  (solid, level, skin) = (other.outline, @normal.dot(@corner), other.skin)
   (near, far) = solid.span(@normal)
   if not (level - max(@skin, skin) <= near <= level + widest_gap and level < far) { return none }
   (low, high) = solid.span(@inward)
@@ -64,50 +64,28 @@ fn End.footing_on(self, shape: Shape, widest_gap: F32, rows: Rows) -> Footing? {
     low: low - @inward.dot(@corner),
     high: high - @inward.dot(@corner),
     skin,
-    widest_seam: if shape is :box(_, _) { rows.widest_seam(-@normal, -near) } else { 0.0 },
+    widest_seam: if other.is_box() { rows.widest_seam(-@normal, -near) } else { 0.0 },
   }
 }
 
 // Whether a neighbor that's flush with the next face fills the corner, so that there isn't one.
-fn End.is_walled_in(self, neighbors: [Shape]) -> Bool {
-  neighbors.filter_map(solid_of).any(solid => {
-    solid.has(@corner - (@normal + @inward) * @skin)
-      and solid.span(@inward).1 <= @inward.dot(@corner) + @skin
+fn End.is_walled_in(self, neighbors: [Body]) -> Bool {
+  neighbors.any(other => {
+    other.fills_outline
+      and other.outline.has(@corner - (@normal + @inward) * @skin)
+      and other.outline.span(@inward).1 <= @inward.dot(@corner) + @skin
   })
 }
 
-// The surface of a wall or a circle near a point, which is `height` above it.
-data Slope { normal: Point, height: F32, rounding: F32 }
-
-fn Slope.near(shape: Shape, point: Point) -> Slope? {
-  match shape {
-    :floor(_) | :box(_, _) => none
-    :wall(through, facing) => {
-      normal = heading(facing)
-      height = normal.dot(point) - normal.dot(through)
-      Slope { normal, height, rounding: grain_at(point, normal) }
-    }
-    :circle(center, radius) => {
-      distance = (point - center).length()
-      normal = (point - center) * (1.0 / distance)
-      rounding = grain_at(point, normal) + rounding_of_circle(radius)
-      Slope { normal, height: distance - radius, rounding }
-    }
-  }
-}
-
-// Whether it passes through the square that a skin makes around that point.
-fn Slope.is_within(self, skin: F32) -> Bool { @height.abs() <= skin * @normal.taxicab_length() }
-
 // Whether a wall or a circle meets the corner and closes in on the face from there. The next face
 // has to reach into it by more than it rounds.
-fn End.is_on_slope(self, shape: Shape) -> Bool {
-  slope = Slope.near(shape, @corner) else return false
+fn End.is_on_slope(self, other: Body) -> Bool {
+  slope = Slope.near(other.shape, @corner) else return false
   slope.is_within(@skin)
     and slope.normal.dot(@normal) < 0.0
     and slope.normal.dot(@inward) <= 0.0
     and [@normal, @normal + @inward].all(way => {
-      Slope.near(shape, @corner + way * @skin) is some(below)
+      Slope.near(other.shape, @corner + way * @skin) is some(below)
         and below.height <= -roundings_away * below.rounding
     })
 }

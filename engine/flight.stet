@@ -1,5 +1,6 @@
 // Advances blocks of particles by one step. No lane's result depends on another lane.
 import ./air { Air }
+import ./bodies { Surface }
 import ./chance { fraction_of, lane_stream_step, scrambled }
 import ./collisions { Batch, Contact, onto_surface, reach_share, rebounded }
 import ./dynamics { Dynamics }
@@ -7,7 +8,7 @@ import ./geometry { Point, larger, up }
 import ./lanes { Points, each_lane, has_lane, mask_where, prefetch }
 import ./nearby { Groups, place_of }
 import ./page { Block, Marks, Page, lane_count, live_lanes }
-import ./scenery { Insides, Ledges, Scenery, Surface, batch_size }
+import ./scenery { Insides, Ledges, Scenery, batch_size }
 import ./traits { has_only_moved, is_a_step_after }
 
 pub simd fn fly(edit page: Page, dynamics: Dynamics, air: Air, scenery: Scenery) {

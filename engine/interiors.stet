@@ -16,8 +16,8 @@ pub data Insides {
   sinking: F32 = 0.0,
 }
 
-// Takes the obstacles in the order of their groups, and the interior of each.
-fn Insides.of(obstacles: [Obstacle], interiors: [Interior?], group_size: Size) -> Insides {
+// Takes the bodies in the order of their groups, and the interior of each.
+fn Insides.of(ordered: [Body], interiors: [Interior?], group_size: Size) -> Insides {
   if interiors.all(interior => interior is none) { return Insides {} }
   var insides = Insides { sinking: sinking_for(interiors) }
   for at, members in interiors.chunks(group_size) {
@@ -25,14 +25,11 @@ fn Insides.of(obstacles: [Obstacle], interiors: [Interior?], group_size: Size) -
     insides.jointed |= u32(not insides.interiors[at].is_empty()) << at
   }
 
-  sunk_obstacles = sunk(obstacles, interiors, insides.sinking)
-  (districts, rows) = (districts_of(sunk_obstacles), Rows.of(sunk_obstacles))
-  for members in sunk_obstacles.chunks(group_size) {
+  sunk_bodies = sunk(ordered, interiors, insides.sinking)
+  (districts, rows) = (districts_of(sunk_bodies), Rows.of(sunk_bodies))
+  for members in sunk_bodies.chunks(group_size) {
     var group = Group {}
-    for obstacle in members {
-      group.add(obstacle, neighbors_of(obstacle.shape, districts), rows)
-    }
-
+    for body in members { group.add(body, neighbors_of(body, districts), rows) }
     insides.groups.push(group)
   }
 
@@ -65,27 +62,22 @@ pub data Interior {
   ways: List<Point>,
 }
 
-// This is none unless the shape is such a box. Of two boxes, the one that gravity presses on the
+// This is none unless the body is such a box. Of two boxes, the one that gravity presses on the
 // other is sunk, so that particles lie on the real surface.
-pub fn Interior.of(shape: Shape, neighbors: [Shape], gravity: Point) -> Interior? {
-  :box(a, b) = shape else return none
+pub fn Interior.of(box: Body, neighbors: [Body], gravity: Point) -> Interior? {
+  if not box.is_box() { return none }
   downhill =
     Point(if gravity.x < 0.0 { -1.0 } else { 1.0 }, if gravity.y < 0.0 { -1.0 } else { 1.0 })
-  var flush = List<Shape>(), ways = List<Point>()
+  var flush = List<Outline>(), ways = List<Point>()
   for other in neighbors {
-    way = joint_of(shape, other) else continue
-    flush.push(other)
-    if other is not :box(_, _) or way.dot(downhill) > 0.0 { ways.push_unique(way) }
+    way = joint_of(box, other) else continue
+    flush.push(other.outline)
+    if not other.is_box() or way.dot(downhill) > 0.0 { ways.push_unique(way) }
   }
 
   if flush.is_empty() { return none }
-  Interior {
-    outline: Outline(a, b),
-    skin: skin_of_box(a, b),
-    solids: neighbors.filter_map(solid_of),
-    flush: flush.filter_map(solid_of),
-    ways,
-  }
+  solids = neighbors.filter_map(other => if other.fills_outline { other.outline } else { none })
+  Interior { outline: box.outline, skin: box.skin, solids, flush, ways }
 }
 
 // Whether a particle that's born at a point is inside, with something solid all around it. On a
@@ -111,25 +103,25 @@ pub fn sinking_for(interiors: [Interior?]) -> F32 {
   3.0 * (interiors.filter_map(interior => interior?.skin).max() else 0.0)
 }
 
-// The obstacles as insiders meet them, given the interior of each.
-pub fn sunk(obstacles: [Obstacle], interiors: [Interior?], sinking: F32) -> List<Obstacle> {
-  List.filled_by(obstacles.size, at => {
-    interior = interiors[at] else return obstacles[at]
+// The bodies as insiders meet them, given the interior of each.
+pub fn sunk(originals: [Body], interiors: [Interior?], sinking: F32) -> List<Body> {
+  List.filled_by(originals.size, at => {
+    interior = interiors[at] else return originals[at]
     Outline { left, top, right, bottom } = interior.outline
     var low = Point(left, top), high = Point(right, bottom)
     for way in interior.ways {
       if way.x + way.y < 0.0 { low = low + way * sinking } else { high = high + way * sinking }
     }
 
-    Obstacle { ..obstacles[at], shape: :box(low, high) }
+    Body(:box(low, high), originals[at].surface)
   })
 }
 
 // The way from a box to a neighbor that's flush with one of its sides. They may overlap by a skin,
 // or be a few roundings apart.
-fn joint_of(box: Shape, neighbor: Shape) -> Point? {
-  (own, other) = (try solid_of(box), try solid_of(neighbor))
-  skin = max(skin_of(box), skin_of(neighbor))
+fn joint_of(box: Body, neighbor: Body) -> Point? {
+  if not neighbor.fills_outline { return none }
+  (own, other, skin) = (box.outline, neighbor.outline, max(box.skin, neighbor.skin))
   if stands_on(own, other, skin) { return Point(0.0, 1.0) }
   if stands_on(other, own, skin) { return Point(0.0, -1.0) }
   if stands_on(own.transposed(), other.transposed(), skin) { return Point(1.0, 0.0) }
@@ -142,27 +134,4 @@ fn stands_on(upper: Outline, lower: Outline, skin: F32) -> Bool {
     and upper.top < lower.top
     and upper.bottom < lower.bottom
     and max(upper.left, lower.left) < min(upper.right, lower.right)
-}
-
-// The rectangle that a shape fills, if it is one.
-fn solid_of(shape: Shape) -> Outline? {
-  far = F32.infinity()
-  match shape {
-    :floor(_) | :box(_, _) => outline_of(shape)
-    :circle(_, _) => none
-    :wall(through, facing) => {
-      Point { x, y } = heading(facing)
-      if x != 0.0 and y != 0.0 { return none }
-      Outline {
-        left: if x < 0.0 { through.x } else { -far },
-        top: if y < 0.0 { through.y } else { -far },
-        right: if x > 0.0 { through.x } else { far },
-        bottom: if y > 0.0 { through.y } else { far },
-      }
-    }
-  }
-}
-
-fn skin_of(shape: Shape) -> F32 {
-  if shape is :box(a, b) { skin_of_box(a, b) } else { 0.0 }
 }

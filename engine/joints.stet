@@ -2,37 +2,29 @@
 // surface and beyond its corners, and that mustn't act through a neighbor or stick out of one.
 part of scenery
 
-// Some obstacles that are next to each other in the list, and a rectangle around them.
-data District { outline: Outline, members: List<Obstacle> }
+// Some bodies that are next to each other in the list, and a rectangle around them.
+data District { outline: Outline, members: List<Body> }
 
 // With these, a box needn't be compared with every other obstacle.
-fn districts_of(obstacles: [Obstacle]) -> List<District> {
-  obstacles.chunks(max(obstacles.size.isqrt(), 1)).map(members => {
-    var outline = room_for(members[0].shape)
-    for obstacle in members { outline = outline.union(room_for(obstacle.shape)) }
+fn districts_of(listed: [Body]) -> List<District> {
+  listed.chunks(max(listed.size.isqrt(), 1)).map(members => {
+    var outline = members[0].room()
+    for member in members { outline = outline.union(member.room()) }
     District { outline, members }
   })
 }
 
-// The obstacles that a box's skin might touch. It may name too many, and that changes nothing.
-fn neighbors_of(shape: Shape, districts: [District]) -> List<Obstacle> {
-  if shape is not :box(_, _) { return [] }
-  room = room_for(shape)
-  var neighbors = List<Obstacle>()
+// The bodies that a box's skin might touch. It may name too many, and that changes nothing.
+fn neighbors_of(body: Body, districts: [District]) -> List<Body> {
+  if not body.is_box() { return [] }
+  room = body.room()
+  var neighbors = List<Body>()
   for district in districts {
     if not district.outline.overlaps(room) { continue }
-    neighbors.append(district.members.filter(other => room_for(other.shape).overlaps(room)))
+    neighbors.append(district.members.filter(other => other.room().overlaps(room)))
   }
 
   neighbors
-}
-
-// A rectangle around a shape, with more to spare than any box's skin.
-fn room_for(shape: Shape) -> Outline {
-  (far, spare) = (F32.infinity(), 2.0 * thickest_box_skin)
-  Outline { left, top, right, bottom } =
-    outline_of(shape) else return Outline(Point(-far, -far), Point(far, far))
-  Outline(Point(left - spare, top - spare), Point(right + spare, bottom + spare))
 }
 
 // The boxes that have a side on one line are a row. A caller lays a row by adding up from one end,
@@ -44,14 +36,13 @@ type Line = (i8, i8, u32)
 
 fn line_of(normal: Point, level: F32) -> Line { (i8(normal.x), i8(normal.y), (level + 0.0).bits()) }
 
-pub fn Rows.of(obstacles: [Obstacle]) -> Rows {
+pub fn Rows.of(listed: [Body]) -> Rows {
   var thickest_skins = Map<Line, F32>()
-  for obstacle in obstacles {
-    :box(a, b) = obstacle.shape else continue
+  for box in listed {
+    if not box.is_box() { continue }
     for normal in box_facings.map(heading) {
-      edit thickest =
-        thickest_skins.get_or_insert(line_of(normal, max(normal.dot(a), normal.dot(b))), 0.0)
-      thickest = max(thickest, skin_of_box(a, b))
+      edit thickest = thickest_skins.get_or_insert(line_of(normal, box.outline.span(normal).1), 0.0)
+      thickest = max(thickest, box.skin)
     }
   }
 
@@ -67,11 +58,13 @@ fn Rows.widest_seam(self, normal: Point, level: F32) -> F32 {
 fn leeway_for(skin: F32, length: F32) -> F32 { min(skin * flush_share, length / 4.0) }
 
 // Takes a box's four sides, in clockwise order.
-fn fitted_sides(sides: [Face], neighbors: [Shape], skin: F32, rows: Rows) -> List<Face> {
+fn fitted_sides(sides: [Face], neighbors: [Body], skin: F32, rows: Rows) -> List<Face> {
   faces = sides.map(side => {
     var face = copy side
-    for shape in neighbors {
-      if shape is :box(a, b) { face.depth = min(face.depth, side.depth_short_of(a, b)) }
+    for other in neighbors {
+      if other.is_box() {
+        face.depth = min(face.depth, side.depth_short_of(other.outline))
+      }
     }
 
     face
@@ -86,13 +79,7 @@ fn fitted_sides(sides: [Face], neighbors: [Shape], skin: F32, rows: Rows) -> Lis
 }
 
 // `next_depths` are those of the faces that it meets, at its start and at its end.
-fn Face.fitted_to(
-  self,
-  neighbors: [Shape],
-  skin: F32,
-  next_depths: (F32, F32),
-  rows: Rows,
-) -> Face {
+fn Face.fitted_to(self, neighbors: [Body], skin: F32, next_depths: (F32, F32), rows: Rows) -> Face {
   leeway = leeway_for(skin, @corners.1 - @corners.0)
   var fitted = copy self
 
@@ -101,7 +88,7 @@ fn Face.fitted_to(
   @trim(edit fitted, neighbors, skin, steps, rows)
 
   // Particles slip past a circle that only touches the ground, so sealing can undo this.
-  fitted.tuck(neighbors, skin, end => neighbors.any(shape => end.is_on_slope(shape)))
+  fitted.tuck(neighbors, skin, end => neighbors.any(other => end.is_on_slope(other)))
   @keep_sealed(edit fitted, neighbors, skin)
   @bridge(edit fitted, neighbors, leeway, rows.widest_seam(@normal, @level))
   fitted
@@ -110,23 +97,16 @@ fn Face.fitted_to(
 // If just the overhang sticks out of a neighbor, it would trip whatever slides over the seam. So
 // the face ends a little way inside that neighbor instead. At each end, the neighbor may fall short
 // of the corner by one of `steps`.
-fn Face.trim(
-  self,
-  edit fitted: Face,
-  neighbors: [Shape],
-  skin: F32,
-  steps: (F32, F32),
-  rows: Rows,
-) {
+fn Face.trim(self, edit fitted: Face, neighbors: [Body], skin: F32, steps: (F32, F32), rows: Rows) {
   along = @normal.quarter_turn()
   seams = (rows.widest_seam(-along, -@corners.0), rows.widest_seam(along, @corners.1))
-  for shape in neighbors {
-    if @stretch_inside(shape, seams.0) is some((low, high))
+  for other in neighbors {
+    if @stretch_inside(other, seams.0) is some((low, high))
         and @start < low <= @corners.0 + steps.0 {
       fitted.start = max(fitted.start, min(low + skin, (low + high) / 2.0))
     }
 
-    if @stretch_inside(shape, seams.1) is some((low, high))
+    if @stretch_inside(other, seams.1) is some((low, high))
         and @corners.1 - steps.1 <= high < @end {
       fitted.end = min(fitted.end, max(high - skin, (low + high) / 2.0))
     }
@@ -136,10 +116,10 @@ fn Face.trim(
 // A trimmed face still has to reach into whatever else its overhang did, such as a floor that the
 // box stands on. Particles slide along that, and would pass under the face unless something shields
 // it.
-fn Face.keep_sealed(self, edit fitted: Face, neighbors: [Shape], skin: F32) {
-  shields = neighbors.filter_map(shape => @shield_from(shape, skin))
-  for shape in neighbors {
-    (low, high) = @stretch_inside(shape, skin) else continue
+fn Face.keep_sealed(self, edit fitted: Face, neighbors: [Body], skin: F32) {
+  shields = neighbors.filter_map(other => @shield_from(other, skin))
+  for other in neighbors {
+    (low, high) = @stretch_inside(other, skin) else continue
     middle = (low + high) / 2.0
     (start, end) = (max(@start, max(high - skin, middle)), min(@end, min(low + skin, middle)))
     if @start <= high and start < fitted.start {
@@ -155,16 +135,15 @@ fn Face.keep_sealed(self, edit fitted: Face, neighbors: [Shape], skin: F32) {
 }
 
 // Carries a face over a seam in its own row that's wider than its overhang.
-fn Face.bridge(self, edit fitted: Face, neighbors: [Shape], leeway: F32, widest_seam: F32) {
+fn Face.bridge(self, edit fitted: Face, neighbors: [Body], leeway: F32, widest_seam: F32) {
   along = @normal.quarter_turn()
-  for shape in neighbors {
-    :box(a, b) = shape else continue
-    if (max(@normal.dot(a), @normal.dot(b)) - @level).abs() > leeway { continue }
-    (low, high) = in_order(along.dot(a), along.dot(b))
+  for other in neighbors {
+    if not other.is_box() or (other.outline.span(@normal).1 - @level).abs() > leeway { continue }
+    (low, high) = other.outline.span(along)
 
     // Beyond a trimmed end, the seam is at the foot of that neighbor. If its own overhang closes
     // the seam, then that's what particles should bounce off.
-    overhang = skin_of(shape) - leeway
+    overhang = other.skin - leeway
     is_closed = (
       @start < fitted.start and @corners.0 <= high + overhang,
       fitted.end < @end and low - overhang <= @corners.1,
@@ -183,12 +162,12 @@ fn Face.bridge(self, edit fitted: Face, neighbors: [Shape], leeway: F32, widest_
 // Over a step that's been smoothed, a particle can get just under a face without crossing it. If
 // it's heading down, one move could take it through the skin. So such a face has a second one at
 // its full depth, which only those particles reach.
-fn Face.backstop(self, neighbors: [Shape], skin: F32) -> Face? {
+fn Face.backstop(self, neighbors: [Body], skin: F32) -> Face? {
   corners = [@corners.0, @corners.1].map(at => @normal * @level + @normal.quarter_turn() * at)
-  has_step = neighbors.any(shape => {
-    if solid_of(shape) is some(solid) { return 0.0 < @level - solid.span(@normal).1 <= skin }
+  has_step = neighbors.any(other => {
+    if other.fills_outline { return 0.0 < @level - other.outline.span(@normal).1 <= skin }
 
-    corners.any(corner => Slope.near(shape, corner) is some(slope) and slope.is_within(skin))
+    corners.any(corner => Slope.near(other.shape, corner) is some(slope) and slope.is_within(skin))
   })
 
   if not has_step { return none }
@@ -203,10 +182,10 @@ fn Face.backstop(self, neighbors: [Shape], skin: F32) -> Face? {
 data Shield { low: F32, high: F32, start: F32, end: F32 }
 
 // A circle isn't one, since particles slip past it where it only touches what they slide along.
-fn Face.shield_from(self, shape: Shape, skin: F32) -> Shield? {
-  if shape is :circle(_, _) { return none }
-  overhang = skin_of(shape)
-  (low, high) = try @stretch_inside(shape, min(overhang, skin))
+fn Face.shield_from(self, other: Body, skin: F32) -> Shield? {
+  if other.shape is :circle(_, _) { return none }
+  overhang = other.skin
+  (low, high) = try @stretch_inside(other, min(overhang, skin))
 
   // If it goes as far as the box's corner, then any slit beyond that is a real one, past them both.
   Shield {
@@ -219,24 +198,25 @@ fn Face.shield_from(self, shape: Shape, skin: F32) -> Shield? {
 
 // A face puts a particle that's just behind it back on its surface. If a thin box is in between, as
 // where two hairlines meet at a corner, that would pull the particle through it.
-fn Face.depth_short_of(self, a: Point, b: Point) -> F32 {
-  along = @normal.quarter_turn()
-  is_behind = min(along.dot(a), along.dot(b)) <= @end and max(along.dot(a), along.dot(b)) >= @start
-  is_thin = @normal.dot(b - a).abs() < 2.0 * @depth
-  far_side = @level - min(@normal.dot(a), @normal.dot(b))
+fn Face.depth_short_of(self, box: Outline) -> F32 {
+  (low, high) = box.span(@normal.quarter_turn())
+  (back, front) = box.span(@normal)
+  is_behind = low <= @end and high >= @start
+  is_thin = front - back < 2.0 * @depth
+  far_side = @level - back
   if is_behind and is_thin and 0.0 < far_side <= @depth { far_side / 2.0 } else { @depth }
 }
 
 // Where a shape starts and stops covering the endless line that a face is on. A box has to be in
 // front of that line, with a gap of at most `widest_gap`.
-fn Face.stretch_inside(self, shape: Shape, widest_gap: F32) -> (F32, F32)? {
+fn Face.stretch_inside(self, other: Body, widest_gap: F32) -> (F32, F32)? {
   along = @normal.quarter_turn()
-  match shape {
+  match other.shape {
     :floor(y) => @stretch_behind(Point(0.0, y), up)
     :wall(through, facing) => @stretch_behind(through, heading(facing))
-    :box(a, b) => {
-      (near, far) = in_order(@normal.dot(a) - @level, @normal.dot(b) - @level)
-      if near <= widest_gap and far > 0.0 { in_order(along.dot(a), along.dot(b)) } else { none }
+    :box(_, _) => {
+      (near, far) = other.outline.span(@normal)
+      if near - @level <= widest_gap and far > @level { other.outline.span(along) } else { none }
     }
     :circle(center, radius) => {
       distance = (@normal.dot(center) - @level).abs()

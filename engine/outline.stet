@@ -1,5 +1,5 @@
 // Upright rectangles.
-import ./geometry { Point }
+import ./geometry { Point, in_order }
 
 // A rectangle around some obstacles. Its sides may be at infinity.
 pub data Outline { left: F32, top: F32, right: F32, bottom: F32 }
@@ -62,6 +62,12 @@ pub fn Outline.transposed(self) -> Outline {
 pub fn Outline.span(self, way: Point) -> (F32, F32) {
   (low, high) = if way.x != 0.0 { (@left, @right) } else { (@top, @bottom) }
   if way.x + way.y > 0.0 { (low, high) } else { (-high, -low) }
+}
+
+// The `span` of a finite one, as dot products give it. Only the sign of a zero may differ. A box's
+// own faces have to use this, since that sign can reach a particle and so a shot's fingerprint.
+pub fn Outline.projected(self, way: Point) -> (F32, F32) {
+  in_order(way.dot(Point(@left, @top)), way.dot(Point(@right, @bottom)))
 }
 
 pub fn Outline.has(self, point: Point) -> Bool { @overlaps(Outline(point, point)) }

@@ -3,16 +3,17 @@
 import splitmix
 import ../tests/helpers { plain_bounds }
 import ./air { Air }
+import ./bodies { Body, Surface }
 import ./chance { Between, child_id, fraction_of, lane_stream_step, scrambled }
 import ./curve { Curve }
 import ./dynamics { Dynamics }
-import ./effect { Effect, Emitter, Obstacle }
+import ./effect { Effect, Emitter }
 import ./frame { Frame, Layer, Particle }
 import ./geometry { Point, heading, larger, up }
 import ./keyframes { stretch_at }
 import ./plan { Kind, Plan }
 import ./rate { Rate }
-import ./scenery { Disc, Face, Group, Interior, Rows, Surface, sinking_for, sunk }
+import ./scenery { Disc, Face, Group, Interior, Rows, sinking_for, sunk }
 
 data Mote {
   id: u64,
@@ -57,12 +58,12 @@ data Views { outside: Group, inside: Group, interiors: List<Interior>, sinking: 
 
 pub fn plain_frames(effect: Effect) -> List<Frame> {
   plan = Plan(effect)
-  shapes = effect.obstacles.map(obstacle => obstacle.shape)
-  interiors = shapes.map(shape => Interior.of(shape, shapes, effect.gravity))
+  all = effect.obstacles.map(Body.of)
+  interiors = all.map(body => Interior.of(body, all, effect.gravity))
   sinking = sinking_for(interiors)
   scenery = Views {
-    outside: group_of(effect.obstacles),
-    inside: group_of(sunk(effect.obstacles, interiors, sinking)),
+    outside: group_of(all),
+    inside: group_of(sunk(all, interiors, sinking)),
     interiors: interiors.filter_map(interior => interior),
     sinking,
   }
@@ -77,10 +78,10 @@ pub fn plain_frames(effect: Effect) -> List<Frame> {
   frames
 }
 
-fn group_of(obstacles: [Obstacle]) -> Group {
+fn group_of(all: [Body]) -> Group {
   var group = Group {}
-  rows = Rows.of(obstacles)
-  for obstacle in obstacles { group.add(obstacle, obstacles, rows) }
+  rows = Rows.of(all)
+  for body in all { group.add(body, all, rows) }
   group
 }
 

@@ -24,7 +24,7 @@ data Tip { point: Point, opposite: Point, skin: F32, surface: Surface }
 
 // The plugs at a box's corners, given its fitted faces in clockwise order. If two boxes meet, each
 // has the same plug.
-fn plugs_of(faces: [Face], skin: F32, neighbors: [Obstacle]) -> List<Plug> {
+fn plugs_of(faces: [Face], skin: F32, neighbors: [Body]) -> List<Plug> {
   var plugs = List<Plug>()
   for nth, face in faces {
     next = faces[(nth + 1) % faces.size]
@@ -68,7 +68,7 @@ fn Tip.outward(self) -> Point {
 fn Tip.square(self) -> Outline { Outline.around(@point, @skin) }
 
 // The corner of a neighbor that points the other way, if their skins touch and it lies beyond.
-fn Tip.met_by(self, neighbor: Obstacle) -> Tip? {
+fn Tip.met_by(self, neighbor: Body) -> Tip? {
   :box(a, b) = neighbor.shape else return @met_by_slope(neighbor)
   outward = @outward()
   (near_x, far_x) = if outward.x > 0.0 { (a.x, b.x) } else { (b.x, a.x) }
@@ -76,8 +76,8 @@ fn Tip.met_by(self, neighbor: Obstacle) -> Tip? {
   other = Tip {
     point: Point(near_x, near_y),
     opposite: Point(far_x, far_y),
-    skin: skin_of_box(a, b),
-    surface: Surface.of(neighbor),
+    skin: neighbor.skin,
+    surface: neighbor.surface,
   }
 
   is_beyond = is_same_quarter(other.inside(0.5) - @inside(0.5), outward)
@@ -85,13 +85,13 @@ fn Tip.met_by(self, neighbor: Obstacle) -> Tip? {
 }
 
 // A wall or a circle that leaves both of its faces open counts as a box that meets it exactly.
-fn Tip.met_by_slope(self, neighbor: Obstacle) -> Tip? {
+fn Tip.met_by_slope(self, neighbor: Body) -> Tip? {
   (slope, outward) = (try Slope.near(neighbor.shape, @point), @outward())
 
   // A circle that's all but level with a face soon curves away from it.
   lean = if neighbor.shape is :circle(_, _) { outward * 0.02 } else { Point {} }
   if not (slope.is_within(@skin) and is_same_quarter(lean - slope.normal, outward)) { return none }
-  Tip { ..self, opposite: @point + outward, surface: Surface.of(neighbor) }
+  Tip { ..self, opposite: @point + outward, surface: neighbor.surface }
 }
 
 fn is_same_quarter(a: Point, b: Point) -> Bool { a.x * b.x > 0.0 and a.y * b.y > 0.0 }

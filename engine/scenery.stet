@@ -5,6 +5,7 @@
 part corners, interiors, joints, plugs
 
 import masks
+import ./bodies { Body, Slope, Surface }
 import ./effect { Obstacle, Shape }
 import ./geometry { Point, heading, in_order, larger, smaller, up }
 import ./lanes { Points, each_lane }
@@ -14,21 +15,11 @@ import ./rounding {
 }
 import ./outline { Outline }
 
-// A box's faces overhang it by its skin, so a thick one would show. This is one rounding at the
-// largest coordinate that's allowed.
-const thickest_box_skin: F32 = 0.0625
-
 // A box's top comes first, since that's its ledge.
 const box_facings = [F32(0.0), 90.0, 180.0, 270.0]
 
 // How many paths are tested at once.
 pub const batch_size = 16
-
-pub data Surface { bounce: F32, friction: F32 }
-
-fn Surface.of(obstacle: Obstacle) -> Surface {
-  Surface { bounce: obstacle.bounce, friction: obstacle.friction }
-}
 
 // The points whose dot product with `normal` is `level`, and with its quarter turn is from `start`
 // to `end`. It stops a particle that's heading into it, unless that's over `depth` behind it.
@@ -83,22 +74,23 @@ pub data Scenery {
 }
 
 pub fn Scenery.of(obstacles: [Obstacle], gravity: Point) -> Scenery {
-  circles_last = obstacles.sorted_by(obstacle => obstacle.shape is :circle(_, _))
-  (districts, rows) = (districts_of(obstacles), Rows.of(obstacles))
+  listed = obstacles.map(Body.of)
+  circles_last = listed.sorted_by(body => body.shape is :circle(_, _))
+  (districts, rows) = (districts_of(listed), Rows.of(listed))
   var groups = List<Group>(), outlines = List<Outline?>(), walls = List<(Face, Groups)>()
   var ledges = Ledges {}, extent: F32 = 0.0, rounded: Groups = 0, interiors = List<Interior?>()
   group_size = max(obstacles.size.ceil_div(most_groups), 1)
   for members in circles_last.chunks(group_size) {
     var group = Group {}, around: Outline? = none
-    for obstacle in members {
-      neighbors = neighbors_of(obstacle.shape, districts)
-      group.add(obstacle, neighbors, rows)
-      interiors.push(Interior.of(obstacle.shape, neighbors.map(it => it.shape), gravity))
-      if outline_of(obstacle.shape) is some(outline) {
-        around = outline.union(around else outline)
-        extent = max(extent, outline.extent())
-      } else {
+    for body in members {
+      neighbors = neighbors_of(body, districts)
+      group.add(body, neighbors, rows)
+      interiors.push(Interior.of(body, neighbors, gravity))
+      if body.shape is :wall(_, _) {
         walls.push((group.faces[group.faces.size - 1], u32(1) << groups.size))
+      } else {
+        around = body.outline.union(around else body.outline)
+        extent = max(extent, body.outline.extent())
       }
     }
 
@@ -119,18 +111,17 @@ pub fn Scenery.of(obstacles: [Obstacle], gravity: Point) -> Scenery {
   Scenery { groups, nearby: Nearby.of(outlines), ledges, walls, margin, outreach, rounded, insides }
 }
 
-pub fn Group.add(edit self, obstacle: Obstacle, neighbors: [Obstacle], rows: Rows) {
-  surface = Surface.of(obstacle)
-  match obstacle.shape {
+pub fn Group.add(edit self, body: Body, neighbors: [Body], rows: Rows) {
+  Body { shape, surface, .. } = body
+  match shape {
     :floor(y) => @faces.push(wall(Point(0.0, y), 0.0, surface))
     :wall(through, facing) => @faces.push(wall(through, facing, surface))
-    :box(top_left, bottom_right) => {
-      (skin, shapes) = (skin_of_box(top_left, bottom_right), neighbors.map(it => it.shape))
-      sides = box_facings.map(facing => side_of_box(top_left, bottom_right, facing, surface))
-      faces = fitted_sides(sides, shapes, skin, rows)
-      @plugs.append(plugs_of(faces, skin, neighbors))
+    :box(_, _) => {
+      sides = box_facings.map(facing => side_of_box(body, heading(facing)))
+      faces = fitted_sides(sides, neighbors, body.skin, rows)
+      @plugs.append(plugs_of(faces, body.skin, neighbors))
       @faces.extend(faces)
-      @faces.append(faces.filter_map(face => face.backstop(shapes, skin)))
+      @faces.append(faces.filter_map(face => face.backstop(neighbors, body.skin)))
     }
     :circle(center, radius) => {
       skin = min((center.length() + radius) * skin_share, radius / 2.0)
@@ -156,17 +147,6 @@ fn Ledges.add(edit self, top: Face, group: Groups) {
   @longest_path = min(@longest_path, top.depth / blur_share)
 }
 
-fn outline_of(shape: Shape) -> Outline? {
-  far = F32.infinity()
-  match shape {
-    :floor(y) => Outline(Point(-far, y), Point(far, far))
-    :wall(_, _) => none
-    :box(top_left, bottom_right) => Outline(top_left, bottom_right)
-    :circle(center, radius) =>
-      Outline(center - Point(radius, radius), center + Point(radius, radius))
-  }
-}
-
 fn wall(through: Point, facing: F32, surface: Surface) -> Face {
   normal = heading(facing)
   far = F32.infinity()
@@ -174,26 +154,20 @@ fn wall(through: Point, facing: F32, surface: Surface) -> Face {
   Face { normal, level, start: -far, end: far, depth: far, surface, corners: (-far, far) }
 }
 
-fn side_of_box(corner: Point, opposite: Point, facing: F32, surface: Surface) -> Face {
-  normal = heading(facing)
-  along = normal.quarter_turn()
-  skin = skin_of_box(corner, opposite)
-  corners = in_order(along.dot(corner), along.dot(opposite))
+fn side_of_box(box: Body, normal: Point) -> Face {
+  (back, level) = box.outline.projected(normal)
+  corners = box.outline.projected(normal.quarter_turn())
   Face {
     normal,
-    level: max(normal.dot(corner), normal.dot(opposite)),
-    start: corners.0 - skin,
-    end: corners.1 + skin,
+    level,
+    start: corners.0 - box.skin,
+    end: corners.1 + box.skin,
     corners,
 
     // Any deeper, and a thin box's underside would catch a particle that's leaving its top.
-    depth: min(skin, normal.dot(opposite - corner).abs() / 2.0),
-    surface,
+    depth: min(box.skin, (level - back) / 2.0),
+    surface: box.surface,
   }
-}
-
-fn skin_of_box(corner: Point, opposite: Point) -> F32 {
-  min(max(corner.length(), opposite.length()) * skin_share, thickest_box_skin)
 }
 
 // The first surface on each lane's path, as the line that touches it there.
