@@ -8,6 +8,10 @@ import ./rounding { grain_at, rounding_of_circle, skin_share }
 // largest coordinate that's allowed.
 const thickest_box_skin: F32 = 0.0625
 
+// The ways that a box's sides face, in clockwise order. Its top comes first, since that's its
+// ledge.
+pub const box_normals = [heading(0.0), heading(90.0), heading(180.0), heading(270.0)]
+
 pub data Surface { bounce: F32, friction: F32 }
 
 pub data Body {

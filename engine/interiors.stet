@@ -17,23 +17,16 @@ pub data Insides {
 }
 
 // Takes the bodies in the order of their groups, and the interior of each.
-fn Insides.of(ordered: [Body], interiors: [Interior?], group_size: Size) -> Insides {
+fn Insides.of(ordered: [Body], interiors: [Interior?]) -> Insides {
   if interiors.all(interior => interior is none) { return Insides {} }
   var insides = Insides { sinking: sinking_for(interiors) }
-  for at, members in interiors.chunks(group_size) {
+  for at, members in interiors.chunks(group_size_for(ordered.size)) {
     insides.interiors.push(members.filter_map(interior => interior))
     insides.jointed |= u32(not insides.interiors[at].is_empty()) << at
   }
 
   sunk_bodies = sunk(ordered, interiors, insides.sinking)
-  (districts, rows) = (districts_of(sunk_bodies), Rows.of(sunk_bodies))
-  for members in sunk_bodies.chunks(group_size) {
-    var group = Group {}
-    for body in members { group.add(body, neighbors_of(body, districts), rows) }
-    insides.groups.push(group)
-  }
-
-  drop_repeated_plugs(edit insides.groups)
+  insides.groups = groups_of(sunk_bodies, Layout.of(sunk_bodies), _ => {})
   insides
 }
 
@@ -64,7 +57,8 @@ pub data Interior {
 
 // This is none unless the body is such a box. Of two boxes, the one that gravity presses on the
 // other is sunk, so that particles lie on the real surface.
-pub fn Interior.of(box: Body, neighbors: [Body], gravity: Point) -> Interior? {
+pub fn Interior.of(site: Site, gravity: Point) -> Interior? {
+  (box, neighbors) = (site.body, site.neighbors[..])
   if not box.is_box() { return none }
   downhill =
     Point(if gravity.x < 0.0 { -1.0 } else { 1.0 }, if gravity.y < 0.0 { -1.0 } else { 1.0 })

@@ -2,58 +2,6 @@
 // surface and beyond its corners, and that mustn't act through a neighbor or stick out of one.
 part of scenery
 
-// Some bodies that are next to each other in the list, and a rectangle around them.
-data District { outline: Outline, members: List<Body> }
-
-// With these, a box needn't be compared with every other obstacle.
-fn districts_of(listed: [Body]) -> List<District> {
-  listed.chunks(max(listed.size.isqrt(), 1)).map(members => {
-    var outline = members[0].room()
-    for member in members { outline = outline.union(member.room()) }
-    District { outline, members }
-  })
-}
-
-// The bodies that a box's skin might touch. It may name too many, and that changes nothing.
-fn neighbors_of(body: Body, districts: [District]) -> List<Body> {
-  if not body.is_box() { return [] }
-  room = body.room()
-  var neighbors = List<Body>()
-  for district in districts {
-    if not district.outline.overlaps(room) { continue }
-    neighbors.append(district.members.filter(other => other.room().overlaps(room)))
-  }
-
-  neighbors
-}
-
-// The boxes that have a side on one line are a row. A caller lays a row by adding up from one end,
-// so even its seams near the origin are as wide as the rounding at its furthest box.
-pub type Rows { thickest_skins: Map<Line, F32> }
-
-// The way that a side faces, and the bits of its level.
-type Line = (i8, i8, u32)
-
-fn line_of(normal: Point, level: F32) -> Line { (i8(normal.x), i8(normal.y), (level + 0.0).bits()) }
-
-pub fn Rows.of(listed: [Body]) -> Rows {
-  var thickest_skins = Map<Line, F32>()
-  for box in listed {
-    if not box.is_box() { continue }
-    for normal in box_facings.map(heading) {
-      edit thickest = thickest_skins.get_or_insert(line_of(normal, box.outline.span(normal).1), 0.0)
-      thickest = max(thickest, box.skin)
-    }
-  }
-
-  Rows { thickest_skins }
-}
-
-// The widest gap that counts as a seam in the row that a box's side is in.
-fn Rows.widest_seam(self, normal: Point, level: F32) -> F32 {
-  @thickest_skins.get(line_of(normal, level)) else panic("every box is in the rows")
-}
-
 // How far from a face's corner a neighbor may end, and still be flush with it.
 fn leeway_for(skin: F32, length: F32) -> F32 { min(skin * flush_share, length / 4.0) }
 

@@ -11,9 +11,10 @@ import ./effect { Effect, Emitter }
 import ./frame { Frame, Layer, Particle }
 import ./geometry { Point, heading, larger, up }
 import ./keyframes { stretch_at }
+import ./layout { Rows, Site }
 import ./plan { Kind, Plan }
 import ./rate { Rate }
-import ./scenery { Disc, Face, Group, Interior, Rows, sinking_for, sunk }
+import ./scenery { Disc, Face, Group, Interior, sinking_for, sunk }
 
 data Mote {
   id: u64,
@@ -59,7 +60,8 @@ data Views { outside: Group, inside: Group, interiors: List<Interior>, sinking: 
 pub fn plain_frames(effect: Effect) -> List<Frame> {
   plan = Plan(effect)
   all = effect.obstacles.map(Body.of)
-  interiors = all.map(body => Interior.of(body, all, effect.gravity))
+  rows = Rows.of(all)
+  interiors = all.map(body => Interior.of(Site { body, neighbors: all, rows }, effect.gravity))
   sinking = sinking_for(interiors)
   scenery = Views {
     outside: group_of(all),
@@ -81,7 +83,7 @@ pub fn plain_frames(effect: Effect) -> List<Frame> {
 fn group_of(all: [Body]) -> Group {
   var group = Group {}
   rows = Rows.of(all)
-  for body in all { group.add(body, all, rows) }
+  for body in all { group.add(Site { body, neighbors: all, rows }) }
   group
 }
 

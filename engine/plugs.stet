@@ -107,7 +107,7 @@ fn Plug.between(own: Tip, other: Tip) -> Plug {
     own.square().union(other.square()).within(Outline.between(own.inside(0.5), other.inside(0.5)))
   outline = core.grown(skin * rim_share).within(limits)
   overhung = outline.grown(skin * rim_share).within(limits)
-  faces = box_facings.map(heading).map(normal => {
+  faces = box_normals.map(normal => {
     (along, level) = (normal.quarter_turn(), outline.span(normal).1)
     (start, end) = overhung.span(along)
 

@@ -5,18 +5,16 @@
 part corners, interiors, joints, plugs
 
 import masks
-import ./bodies { Body, Slope, Surface }
+import ./bodies { Body, Slope, Surface, box_normals }
 import ./effect { Obstacle, Shape }
 import ./geometry { Point, heading, in_order, larger, smaller, up }
 import ./lanes { Points, each_lane }
+import ./layout { Layout, Rows, Site }
 import ./nearby { Groups, Nearby, most_groups, place_of }
 import ./rounding {
   almost_one, blur_share, flush_share, grain_at, rounding_of_circle, roundings_away, skin_share,
 }
 import ./outline { Outline }
-
-// A box's top comes first, since that's its ledge.
-const box_facings = [F32(0.0), 90.0, 180.0, 270.0]
 
 // How many paths are tested at once.
 pub const batch_size = 16
@@ -75,49 +73,64 @@ pub data Scenery {
 
 pub fn Scenery.of(obstacles: [Obstacle], gravity: Point) -> Scenery {
   listed = obstacles.map(Body.of)
-  circles_last = listed.sorted_by(body => body.shape is :circle(_, _))
-  (districts, rows) = (districts_of(listed), Rows.of(listed))
-  var groups = List<Group>(), outlines = List<Outline?>(), walls = List<(Face, Groups)>()
-  var ledges = Ledges {}, extent: F32 = 0.0, rounded: Groups = 0, interiors = List<Interior?>()
-  group_size = max(obstacles.size.ceil_div(most_groups), 1)
-  for members in circles_last.chunks(group_size) {
-    var group = Group {}, around: Outline? = none
+  ordered = listed.sorted_by(body => body.shape is :circle(_, _))
+  var interiors = List<Interior?>()
+  groups = groups_of(ordered, Layout.of(listed), site => interiors.push(Interior.of(site, gravity)))
+  insides = Insides.of(ordered, interiors)
+
+  var outlines = List<Outline?>(), walls = List<(Face, Groups)>()
+  var ledges = Ledges {}, extent: F32 = 0.0, rounded: Groups = 0
+  for at, members in ordered.chunks(group_size_for(ordered.size)) {
+    (group, bit) = (groups[at], u32(1) << at)
+    var around: Outline? = none
     for body in members {
-      neighbors = neighbors_of(body, districts)
-      group.add(body, neighbors, rows)
-      interiors.push(Interior.of(body, neighbors, gravity))
-      if body.shape is :wall(_, _) {
-        walls.push((group.faces[group.faces.size - 1], u32(1) << groups.size))
+      if body.shape is :wall(through, facing) {
+        walls.push((wall(through, facing, body.surface), bit))
       } else {
         around = body.outline.union(around else body.outline)
         extent = max(extent, body.outline.extent())
       }
     }
 
-    if members is [only] and has_ledge(only.shape) {
-      ledges.add(group.faces[0], u32(1) << groups.size)
-    }
-
-    is_rounded = not group.discs.is_empty() or group.faces.any(face => face.is_slanted())
-    rounded |= u32(is_rounded) << groups.size
-    groups.push(group)
     outlines.push(around)
+    if members is [only] and has_ledge(only.shape) { ledges.add(group.faces[0], bit) }
+    if not group.discs.is_empty() or group.faces.any(face => face.is_slanted()) { rounded |= bit }
   }
 
-  drop_repeated_plugs(edit groups)
   margin = 3.0 * extent * skin_share
-  insides = Insides.of(circles_last, interiors, group_size)
   outreach = margin + insides.sinking + max(plug_reach(groups), plug_reach(insides.groups))
   Scenery { groups, nearby: Nearby.of(outlines), ledges, walls, margin, outreach, rounded, insides }
 }
 
-pub fn Group.add(edit self, body: Body, neighbors: [Body], rows: Rows) {
-  Body { shape, surface, .. } = body
+fn group_size_for(body_count: Size) -> Size { max(body_count.ceil_div(most_groups), 1) }
+
+// Cuts a list of bodies into groups, and fits each to its neighbors in a layout. Finding those is
+// slow, so `visit` is shown each body's site on the way.
+fn groups_of(ordered: [Body], layout: Layout, visit: fn(Site)) -> List<Group> {
+  var groups = List<Group>()
+  for members in ordered.chunks(group_size_for(ordered.size)) {
+    var group = Group {}
+    for body in members {
+      site = layout.site_of(body)
+      group.add(site)
+      visit(site)
+    }
+
+    groups.push(group)
+  }
+
+  drop_repeated_plugs(edit groups)
+  groups
+}
+
+pub fn Group.add(edit self, site: Site) {
+  Body { shape, surface, .. } = site.body
   match shape {
     :floor(y) => @faces.push(wall(Point(0.0, y), 0.0, surface))
     :wall(through, facing) => @faces.push(wall(through, facing, surface))
     :box(_, _) => {
-      sides = box_facings.map(facing => side_of_box(body, heading(facing)))
+      Site { body, neighbors, rows } = site
+      sides = box_normals.map(normal => side_of_box(body, normal))
       faces = fitted_sides(sides, neighbors, body.skin, rows)
       @plugs.append(plugs_of(faces, body.skin, neighbors))
       @faces.extend(faces)
