@@ -8,6 +8,14 @@ part of scenery
 // A plug is this fraction of a skin larger than its core.
 const rim_share: F32 = 0.125
 
+// A circle that's all but level with a face soon curves away from it. So it counts as leaving that
+// face open even if it leans toward it by this slope, which is about a degree.
+const circle_lean: F32 = 0.02
+
+// A path counts as this much longer in deciding whether it's near a plug. That covers its rounding,
+// and the slack that a very long one is given.
+const path_allowance: F32 = 1.001
+
 pub data Plug {
   // Where the obstacles meet, and all that the faces there can reach around it.
   center: Point,
@@ -22,24 +30,13 @@ pub data Plug {
 // The corner of a box, and the one that's opposite.
 data Tip { point: Point, opposite: Point, skin: F32, surface: Surface }
 
-// The plugs at a box's corners, given its fitted faces in clockwise order. If two boxes meet, each
+// The plugs at the corner where a box's face meets the next one clockwise. If two boxes meet, each
 // has the same plug.
-fn plugs_of(faces: [Face], skin: F32, neighbors: [Body]) -> List<Plug> {
-  var plugs = List<Plug>()
-  for nth, face in faces {
-    next = faces[(nth + 1) % faces.size]
-
-    // A face that stops short of the corner is covered there, so there's at most one nook.
-    if face.end < face.corners.1 or next.corners.0 < next.start { continue }
-    point = next.normal * face.corners.1 - face.normal * next.corners.0
-    opposite = next.normal * face.corners.0 - face.normal * next.corners.1
-    tip = Tip { point, opposite, skin, surface: face.surface }
-    for neighbor in neighbors {
-      if tip.met_by(neighbor) is some(other) { plugs.push(Plug.between(tip, other)) }
-    }
-  }
-
-  plugs
+fn plugs_between(face: Face, next: Face, site: Site) -> List<Plug> {
+  point = next.normal * face.corners.1 - face.normal * next.corners.0
+  opposite = next.normal * face.corners.0 - face.normal * next.corners.1
+  tip = Tip { point, opposite, skin: site.body.skin, surface: face.surface }
+  site.neighbors.filter_map(neighbor => Plug.between(tip, try tip.met_by(neighbor)))
 }
 
 // The first of two equal plugs wins every tie, so the second only costs time.
@@ -87,9 +84,7 @@ fn Tip.met_by(self, neighbor: Body) -> Tip? {
 // A wall or a circle that leaves both of its faces open counts as a box that meets it exactly.
 fn Tip.met_by_slope(self, neighbor: Body) -> Tip? {
   (slope, outward) = (try Slope.near(neighbor.shape, @point), @outward())
-
-  // A circle that's all but level with a face soon curves away from it.
-  lean = if neighbor.shape is :circle(_, _) { outward * 0.02 } else { Point {} }
+  lean = if neighbor.shape is :circle(_, _) { outward * circle_lean } else { Point {} }
   if not (slope.is_within(@skin) and is_same_quarter(lean - slope.normal, outward)) { return none }
   Tip { ..self, opposite: @point + outward, surface: neighbor.surface }
 }
@@ -127,7 +122,7 @@ fn Plug.between(own: Tip, other: Tip) -> Plug {
 inline fn Plug.is_near(self, from: Points<batch_size>, path: fn(masks.Lane16) -> Point) -> Bool {
   near = masks.bitmask_x16(lane => {
     offset = from.at(lane) - @center
-    larger(offset.x.abs(), offset.y.abs()) <= @reach + 1.001 * path(lane).taxicab_length()
+    larger(offset.x.abs(), offset.y.abs()) <= @reach + path_allowance * path(lane).taxicab_length()
   })
 
   near != 0

@@ -2,7 +2,7 @@
 //
 // The whole path is tested and not just its end, so a fast particle can't skip over a thin
 // obstacle.
-part corners, interiors, joints, plugs
+part corners, fitting, interiors, joints, plugs
 
 import masks
 import ./bodies { Body, Slope, Surface, box_normals }
@@ -129,12 +129,9 @@ pub fn Group.add(edit self, site: Site) {
     :floor(y) => @faces.push(wall(Point(0.0, y), 0.0, surface))
     :wall(through, facing) => @faces.push(wall(through, facing, surface))
     :box(_, _) => {
-      Site { body, neighbors, rows } = site
-      sides = box_normals.map(normal => side_of_box(body, normal))
-      faces = fitted_sides(sides, neighbors, body.skin, rows)
-      @plugs.append(plugs_of(faces, body.skin, neighbors))
-      @faces.extend(faces)
-      @faces.append(faces.filter_map(face => face.backstop(neighbors, body.skin)))
+      box = fitted_box(site)
+      @faces.append(take box.faces)
+      @plugs.append(take box.plugs)
     }
     :circle(center, radius) => {
       skin = min((center.length() + radius) * skin_share, radius / 2.0)
@@ -165,22 +162,6 @@ fn wall(through: Point, facing: F32, surface: Surface) -> Face {
   far = F32.infinity()
   level = normal.dot(through)
   Face { normal, level, start: -far, end: far, depth: far, surface, corners: (-far, far) }
-}
-
-fn side_of_box(box: Body, normal: Point) -> Face {
-  (back, level) = box.outline.projected(normal)
-  corners = box.outline.projected(normal.quarter_turn())
-  Face {
-    normal,
-    level,
-    start: corners.0 - box.skin,
-    end: corners.1 + box.skin,
-    corners,
-
-    // Any deeper, and a thin box's underside would catch a particle that's leaving its top.
-    depth: min(box.skin, (level - back) / 2.0),
-    surface: box.surface,
-  }
 }
 
 // The first surface on each lane's path, as the line that touches it there.
