@@ -9,7 +9,8 @@ import ./nearby { Groups }
 import ./page { Block, Lane, Marks, lane_count, live_lanes }
 import ./resting { Starts, is_gentle }
 import ./rounding { grain_at, rounding_of_circle }
-import ./scenery { Group, Hits, Scenery, batch_size, breaches, first_hits }
+import ./scenery { Scenery }
+import ./surfaces { Group, batch_size, breaches, first_hits }
 import ./traits { has_only_moved }
 
 // A particle that's wedged in a corner could bounce forever. After this many bounces in one step,

@@ -3,7 +3,7 @@
 //
 // A box's face reaches a skin's thickness behind its surface and beyond its ends. At the foot of a
 // box, its underside would so catch the particles that lie beside it, and pin them to the ground.
-part of scenery
+part of fitting
 
 // Where a face is covered at a corner, it stops a skin short. The next face keeps particles out of
 // that stretch, since it reaches into the ground and is a skin deep.

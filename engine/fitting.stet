@@ -15,9 +15,16 @@
 //
 // Passes 2 to 6 work on one `End` at a time. The finished faces then get their backstops, and a
 // corner that's still open gets its plugs. joints.stet has 2, 4 and 5, and corners.stet 3 and 6.
-part of scenery
+part corners, joints
 
-fn fitted_box(site: Site) -> Group {
+import ./bodies { Body, Slope, box_normals }
+import ./geometry { Point, heading, in_order, up }
+import ./layout { Site }
+import ./plugs { plugs_between }
+import ./rounding { flush_share, roundings_away }
+import ./surfaces { Face, Group }
+
+pub fn fitted_box(site: Site) -> Group {
   sides = fitted_sides(site)
   var group = Group { faces: sides.map(side => side.face(site)) }
   for nth, side in sides {

@@ -8,7 +8,8 @@ import ./geometry { Point, larger, up }
 import ./lanes { Points, each_lane, has_lane, mask_where, prefetch }
 import ./nearby { Groups, place_of }
 import ./page { Block, Marks, Page, lane_count, live_lanes }
-import ./scenery { Insides, Ledges, Scenery, batch_size }
+import ./scenery { Insides, Ledges, Scenery }
+import ./surfaces { batch_size }
 import ./traits { has_only_moved, is_a_step_after }
 
 pub simd fn fly(edit page: Page, dynamics: Dynamics, air: Air, scenery: Scenery) {

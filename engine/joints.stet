@@ -1,6 +1,6 @@
 // The passes that make a joint between a box and its neighbor smooth, and keep it sealed.
 // fitting.stet gives their order.
-part of scenery
+part of fitting
 
 // If just the overhang sticks out of a neighbor, it would trip whatever slides over the seam. So
 // the face ends a little way inside that neighbor instead.

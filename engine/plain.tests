@@ -14,7 +14,8 @@ import ./keyframes { stretch_at }
 import ./layout { Rows, Site }
 import ./plan { Kind, Plan }
 import ./rate { Rate }
-import ./scenery { Disc, Face, Group, Interior, sinking_for, sunk }
+import ./scenery { Interior, add_surfaces, sinking_for, sunk }
+import ./surfaces { Disc, Face, Group }
 
 data Mote {
   id: u64,
@@ -83,7 +84,10 @@ pub fn plain_frames(effect: Effect) -> List<Frame> {
 fn group_of(all: [Body]) -> Group {
   var group = Group {}
   rows = Rows.of(all)
-  for body in all { group.add(Site { body, neighbors: all, rows }) }
+  for body in all {
+    add_surfaces(edit group, Site { body, neighbors: all, rows })
+  }
+
   group
 }
 

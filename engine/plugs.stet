@@ -3,7 +3,13 @@
 // There's a nook on each side of such a point. A particle that got right to it would be in both,
 // and the faces of one would pin it to those of the other. Shortening them would open a hole. So
 // they're left whole, and a tiny box, the plug, stops particles before they get there.
-part of scenery
+import masks
+import ./bodies { Body, Slope, Surface, box_normals }
+import ./geometry { Point, larger }
+import ./lanes { Points }
+import ./layout { Site }
+import ./outline { Outline }
+import ./surfaces { Face, Group, batch_size }
 
 // A plug is this fraction of a skin larger than its core.
 const rim_share: F32 = 0.125
@@ -32,7 +38,7 @@ data Tip { point: Point, opposite: Point, skin: F32, surface: Surface }
 
 // The plugs at the corner where a box's face meets the next one clockwise. If two boxes meet, each
 // has the same plug.
-fn plugs_between(face: Face, next: Face, site: Site) -> List<Plug> {
+pub fn plugs_between(face: Face, next: Face, site: Site) -> List<Plug> {
   point = next.normal * face.corners.1 - face.normal * next.corners.0
   opposite = next.normal * face.corners.0 - face.normal * next.corners.1
   tip = Tip { point, opposite, skin: site.body.skin, surface: face.surface }
@@ -40,7 +46,7 @@ fn plugs_between(face: Face, next: Face, site: Site) -> List<Plug> {
 }
 
 // The first of two equal plugs wins every tie, so the second only costs time.
-fn drop_repeated_plugs(edit groups: [Group]) {
+pub fn drop_repeated_plugs(edit groups: [Group]) {
   var by_center = Map<(u32, u32), List<Plug>>()
   for edit group in groups {
     group.plugs.retain(plug => {
@@ -53,7 +59,7 @@ fn drop_repeated_plugs(edit groups: [Group]) {
 }
 
 // The furthest that any of their plugs reaches.
-fn plug_reach(groups: [Group]) -> F32 {
+pub fn plug_reach(groups: [Group]) -> F32 {
   groups.flat_map(group => group.plugs.map(plug => plug.reach)).max() else 0.0
 }
 
@@ -119,7 +125,11 @@ fn Plug.between(own: Tip, other: Tip) -> Plug {
 }
 
 // Whether any lane's path might meet it.
-inline fn Plug.is_near(self, from: Points<batch_size>, path: fn(masks.Lane16) -> Point) -> Bool {
+pub inline fn Plug.is_near(
+  self,
+  from: Points<batch_size>,
+  path: fn(masks.Lane16) -> Point,
+) -> Bool {
   near = masks.bitmask_x16(lane => {
     offset = from.at(lane) - @center
     larger(offset.x.abs(), offset.y.abs()) <= @reach + path_allowance * path(lane).taxicab_length()

@@ -5,7 +5,7 @@ import ./geometry { Point }
 import ./lanes { Points, each_lane }
 import ./nearby { Groups }
 import ./rounding { grain_at, rounding_of_circle, roundings_away }
-import ./scenery { Group, batch_size }
+import ./surfaces { Group, batch_size }
 
 // Whether a step from rest goes toward a surface, but so little that its rounding can matter. No
 // particle has been seen to spin at rest with a step of over 2.5 roundings.
