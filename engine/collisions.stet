@@ -10,7 +10,7 @@ import ./page { Block, Lane, Marks, lane_count, live_lanes }
 import ./resting { Starts, is_gentle }
 import ./rounding { grain_at, rounding_of_circle }
 import ./scenery { Scenery }
-import ./surfaces { Group, batch_size, breaches, first_hits }
+import ./surfaces { Group, Hits, batch_size, breaches, first_hits }
 import ./traits { has_only_moved }
 
 // A particle that's wedged in a corner could bounce forever. After this many bounces in one step,
@@ -54,27 +54,30 @@ pub type Batch {
 
 pub fn Batch.new(is_for_insiders: Bool) -> Batch { Batch { is_for_insiders } }
 
-pub inline fn Batch.add(
-  edit self,
-  blocks: [Block],
-  marks: [Marks],
-  at: Size,
-  lane: Lane,
-  push: Point,
-  was_stopped: Bool,
+// What a batch needs to know of a particle, besides what its block holds.
+pub data Traveler {
+  // Its lane, counting from the first of the blocks.
+  home: u32,
+
+  // How long it moves for, and what gravity and the air would give it in that time, from rest.
   seconds: F32,
-  groups: Groups,
-) {
+  push: Point,
+  is_fragile: Bool,
+  was_stopped: Bool,
+  near: Groups,
+}
+
+pub inline fn Batch.add(edit self, block: Block, lane: Lane, traveler: Traveler) {
   require @count < batch_size
 
-  @position.set(@count, blocks[at].position.at(lane))
-  @velocity.set(@count, blocks[at].velocity.at(lane))
-  @push.set(@count, push)
-  @seconds[@count] = seconds
-  @homes[@count] = u32(at * lane_count + lane)
-  @fragile |= u16(has_lane(marks[at].fragile, lane)) << @count
-  @stopped |= u16(was_stopped) << @count
-  @groups |= groups
+  @position.set(@count, block.position.at(lane))
+  @velocity.set(@count, block.velocity.at(lane))
+  @push.set(@count, traveler.push)
+  @seconds[@count] = traveler.seconds
+  @homes[@count] = traveler.home
+  @fragile |= u16(traveler.is_fragile) << @count
+  @stopped |= u16(traveler.was_stopped) << @count
+  @groups |= traveler.near
   @count += 1
 }
 
@@ -135,57 +138,108 @@ pub simd fn Batch.move(
 
 // Returns a mask of the lanes that touched an obstacle.
 inline fn Batch.travel(edit self, dynamics: Dynamics, scenery: Scenery, surfaces: [Group]) -> u16 {
-  var position = @position, velocity = @velocity, seconds_left = copy @seconds
-  var leash = [F32(0.0); batch_size]
-  for lane in 0..batch_size {
-    leash[lane] = leash_share * (velocity.at(lane) * seconds_left[lane]).taxicab_length()
-  }
-
+  var trip = Trip { position: @position, velocity: @velocity, seconds_left: @seconds }
+  leash = Leash.around(@position, trip.path())
   var touched: u16 = 0, groups = @groups
   for _ in 0..most_bounces {
-    var path = Points<batch_size> {}
-    for lane in 0..batch_size { path.set(lane, velocity.at(lane) * seconds_left[lane]) }
-    if @is_straying(position, path, leash) { groups = scenery.all_groups() }
-    hits = first_hits(surfaces, groups, position, path)
-    from = copy position
-    for lane in 0..batch_size {
-      position.set(lane, position.at(lane) + path.at(lane) * hits.share[lane])
-      seconds_left[lane] *= 1.0 - hits.share[lane]
-    }
+    (from, path) = (copy trip.position, trip.path())
+    if leash.is_strained(from, path) { groups = scenery.all_groups() }
+    hits = first_hits(surfaces, groups, from, path)
+    trip.advance(path, hits)
 
     touching = masks.bitmask_x16(lane => hits.share[lane] < 1.0)
     if touching == 0 { break }
     touched |= touching
-    for lane in 0..batch_size {
-      (is_hit, normal) = (hits.share[lane] < 1.0, hits.normal.at(lane))
-      surface = Surface { bounce: hits.bounce[lane], friction: hits.friction[lane] }
-      position.set_if(is_hit, lane, onto_surface(position.at(lane), normal, hits.level[lane]))
-      grain = grain_at(position.at(lane), normal)
-      rounding = grain + rounding_of_circle(hits.radius[lane])
-      contact = Contact { normal, surface, pressed: -normal.dot(@push.at(lane)), grain, rounding }
-      velocity.set_if(is_hit, lane, rebounded(velocity.at(lane), contact, dynamics))
-    }
+    trip.bounce(hits, @push, dynamics)
 
-    // A large circle rounds coarsely, so its surface may seem to be inside a small neighbor. A
-    // particle that would be put there bounces from where it was instead.
-    if @is_straying(position, Points {}, leash) { groups = scenery.all_groups() }
-    each_lane(touching & breaches(surfaces, groups, from, position), lane => {
-      if not scenery.is_buried(from.at(lane), hits.normal.at(lane), hits.level[lane]) {
-        position.set(lane, from.at(lane))
-      }
-    })
-
-    bursting = touching & @fragile
-    if bursting == 0 { continue }
-    for lane in 0..batch_size {
-      is_bursting = has_lane(bursting, lane)
-      velocity.set_if(is_bursting, lane, hits.normal.at(lane))
-      seconds_left[lane] = if is_bursting { 0.0 } else { seconds_left[lane] }
-    }
+    if leash.is_strained(trip.position, Points {}) { groups = scenery.all_groups() }
+    trip.put_back(touching & breaches(surfaces, groups, from, trip.position), from, hits, scenery)
+    trip.end_for(touching & @fragile, hits)
   }
 
-  (@position, @velocity) = (position, velocity)
+  (@position, @velocity) = (trip.position, trip.velocity)
   touched
+}
+
+// A batch's particles, partway through their step.
+data Trip {
+  position: Points<batch_size>,
+  velocity: Points<batch_size>,
+  seconds_left: [F32; batch_size],
+}
+
+// The rest of each lane's way, if nothing stops it.
+inline fn Trip.path(self) -> Points<batch_size> {
+  var path = Points<batch_size> {}
+  for lane in 0..batch_size { path.set(lane, @velocity.at(lane) * @seconds_left[lane]) }
+  path
+}
+
+// Moves each lane as far along its path as is clear.
+inline fn Trip.advance(edit self, path: Points<batch_size>, hits: Hits) {
+  for lane in 0..batch_size {
+    @position.set(lane, @position.at(lane) + path.at(lane) * hits.share[lane])
+    @seconds_left[lane] *= 1.0 - hits.share[lane]
+  }
+}
+
+// Puts each lane that hit a surface on it, with the velocity that it leaves with.
+inline fn Trip.bounce(edit self, hits: Hits, push: Points<batch_size>, dynamics: Dynamics) {
+  for lane in 0..batch_size {
+    (is_hit, normal) = (hits.share[lane] < 1.0, hits.normal.at(lane))
+    surface = Surface { bounce: hits.bounce[lane], friction: hits.friction[lane] }
+    @position.set_if(is_hit, lane, onto_surface(@position.at(lane), normal, hits.level[lane]))
+    grain = grain_at(@position.at(lane), normal)
+    rounding = grain + rounding_of_circle(hits.radius[lane])
+    contact = Contact { normal, surface, pressed: -normal.dot(push.at(lane)), grain, rounding }
+    @velocity.set_if(is_hit, lane, rebounded(@velocity.at(lane), contact, dynamics))
+  }
+}
+
+// A large circle rounds coarsely, so its surface may seem to be inside a small neighbor. A particle
+// that would be put there bounces from where it was instead, unless it's buried behind a wall.
+inline fn Trip.put_back(
+  edit self,
+  breaching: u16,
+  from: Points<batch_size>,
+  hits: Hits,
+  scenery: Scenery,
+) {
+  each_lane(breaching, lane => {
+    if not scenery.is_buried(from.at(lane), hits.normal.at(lane), hits.level[lane]) {
+      @position.set(lane, from.at(lane))
+    }
+  })
+}
+
+// A particle that bursts goes no further. Its velocity tells its pieces which way the surface
+// faces.
+inline fn Trip.end_for(edit self, bursting: u16, hits: Hits) {
+  if bursting == 0 { return }
+  for lane in 0..batch_size {
+    is_bursting = has_lane(bursting, lane)
+    @velocity.set_if(is_bursting, lane, hits.normal.at(lane))
+    @seconds_left[lane] = if is_bursting { 0.0 } else { @seconds_left[lane] }
+  }
+}
+
+// How far each lane can get from where it started, and still only meet groups that it was near.
+data Leash { start: Points<batch_size>, length: [F32; batch_size] }
+
+inline fn Leash.around(start: Points<batch_size>, path: Points<batch_size>) -> Leash {
+  var length = [F32(0.0); batch_size]
+  for lane in 0..batch_size { length[lane] = leash_share * path.at(lane).taxicab_length() }
+  Leash { start, length }
+}
+
+// Whether any lane has got further than that, or is about to.
+inline fn Leash.is_strained(self, position: Points<batch_size>, path: Points<batch_size>) -> Bool {
+  strays = masks.bitmask_x16(lane => {
+    so_far = position.at(lane) - @start.at(lane)
+    so_far.taxicab_length() + path.at(lane).taxicab_length() > @length[lane]
+  })
+
+  strays != 0
 }
 
 // Puts back each particle that had stopped, and that only rounding has moved. Returns a mask of the
@@ -209,21 +263,6 @@ inline fn Batch.keep_resting(edit self, starts: Starts, touched: u16, scenery: S
   }
 
   held | (sturdy & lying.wedged)
-}
-
-// Whether any lane has got so far, or is about to, that it might meet a group that it wasn't near.
-inline fn Batch.is_straying(
-  self,
-  position: Points<batch_size>,
-  path: Points<batch_size>,
-  leash: [F32; batch_size],
-) -> Bool {
-  strays = masks.bitmask_x16(lane => {
-    so_far = position.at(lane) - @position.at(lane)
-    so_far.taxicab_length() + path.at(lane).taxicab_length() > leash[lane]
-  })
-
-  strays != 0
 }
 
 // Going back onto the surface at each contact keeps rounding from sinking a particle into it.

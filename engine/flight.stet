@@ -2,7 +2,7 @@
 import ./air { Air }
 import ./bodies { Surface }
 import ./chance { fraction_of, lane_stream_step, scrambled }
-import ./collisions { Batch, Contact, onto_surface, reach_share, rebounded }
+import ./collisions { Batch, Contact, Traveler, onto_surface, reach_share, rebounded }
 import ./dynamics { Dynamics }
 import ./geometry { Point, larger, up }
 import ./lanes { Points, each_lane, has_lane, mask_where, prefetch }
@@ -70,16 +70,15 @@ pub simd fn fly(edit page: Page, dynamics: Dynamics, air: Air, scenery: Scenery)
     each_lane(waiting, lane => {
       is_insider = has_lane(marks[at].insiders, lane)
       edit batch = batches[if is_insider { for_insiders } else { near[lane].trailing_zeros() }]
-      batch.add(
-        blocks,
-        marks,
-        at,
-        lane,
-        pushes.at(lane),
-        has_lane(stopped, lane),
-        seconds[lane],
-        near[lane],
-      )
+      batch.add(blocks[at], lane, Traveler {
+        home: u32(at * lane_count + lane),
+        seconds: seconds[lane],
+        push: pushes.at(lane),
+        is_fragile: has_lane(marks[at].fragile, lane),
+        was_stopped: has_lane(stopped, lane),
+        near: near[lane],
+      })
+
       if batch.count == batch_size { batch.move(edit blocks, edit marks, dynamics, scenery) }
     })
   }
