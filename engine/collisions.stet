@@ -3,11 +3,11 @@
 import masks
 import ./bodies { Surface }
 import ./dynamics { Dynamics }
-import ./geometry { Point, larger, smaller }
+import ./geometry { Point, larger }
 import ./lanes { Points, each_lane, has_lane }
 import ./nearby { Groups }
-import ./page { Block, Lane, Marks, lane_count, live_lanes }
-import ./resting { Starts, is_gentle }
+import ./page { Block, Marks, lane_count, live_lanes }
+import ./resting { Starts, rebound_speed }
 import ./rounding { grain_at, rounding_of_circle }
 import ./scenery { Scenery }
 import ./surfaces { Group, Hits, batch_size, breaches, first_hits }
@@ -20,10 +20,6 @@ const most_bounces = 3
 // A sliding particle leaves its surface at this slope at least. If it went exactly along it,
 // rounding could make it hit again at once, and stick. Much more would show as extra friction.
 const least_lift: F32 = 0.000_002
-
-// The greatest bounce that's sure to die down. A greater one counts as this in deciding which hops
-// are the last, since at 1, any hop would be.
-const liveliest_bounce: F32 = 0.9
 
 // Obstacles are looked for within this many times the taxicab length of a particle's path. A bounce
 // adds no speed, so that almost always covers where it goes afterward too.
@@ -54,8 +50,11 @@ pub type Batch {
 
 pub fn Batch.new(is_for_insiders: Bool) -> Batch { Batch { is_for_insiders } }
 
-// What a batch needs to know of a particle, besides what its block holds.
+// What a batch needs to know of a particle.
 pub data Traveler {
+  position: Point,
+  velocity: Point,
+
   // Its lane, counting from the first of the blocks.
   home: u32,
 
@@ -67,11 +66,11 @@ pub data Traveler {
   near: Groups,
 }
 
-pub inline fn Batch.add(edit self, block: Block, lane: Lane, traveler: Traveler) {
+pub inline fn Batch.add(edit self, traveler: Traveler) {
   require @count < batch_size
 
-  @position.set(@count, block.position.at(lane))
-  @velocity.set(@count, block.velocity.at(lane))
+  @position.set(@count, traveler.position)
+  @velocity.set(@count, traveler.velocity)
   @push.set(@count, traveler.push)
   @seconds[@count] = traveler.seconds
   @homes[@count] = traveler.home
@@ -111,10 +110,13 @@ pub simd fn Batch.move(
     velocity: @velocity,
     push: @push,
     seconds: dynamics.seconds,
+    sturdy: u16((1 << count) - 1) & ~@fragile,
+    stopped: @stopped,
+    near: @groups,
   }
 
   touched = @travel(dynamics, scenery, surfaces)
-  grounded = touched | @keep_resting(starts, touched, scenery)
+  grounded = touched | starts.keep_resting(edit @position, edit @velocity, touched, scenery)
 
   var airtime = [F32(0.0); batch_size]
   for nth in 0..batch_size {
@@ -242,29 +244,6 @@ inline fn Leash.is_strained(self, position: Points<batch_size>, path: Points<bat
   strays != 0
 }
 
-// Puts back each particle that had stopped, and that only rounding has moved. Returns a mask of the
-// lanes that are at rest, whether or not they touched anything.
-inline fn Batch.keep_resting(edit self, starts: Starts, touched: u16, scenery: Scenery) -> u16 {
-  if @groups & scenery.rounded == 0 { return 0 }
-
-  // Most particles are pushed so hard that they're only worth a look if they've stopped and missed.
-  sturdy = u16((1 << @count) - 1) & ~@fragile
-  light = masks.bitmask_x16(lane => {
-    stride = starts.push.at(lane).taxicab_length() * starts.seconds
-    16.0 * stride < scenery.margin_at(starts.position.at(lane))
-  })
-
-  if sturdy & (light | (@stopped & ~touched)) == 0 { return 0 }
-  lying = starts.lying_on(scenery.groups, @groups & scenery.rounded)
-  held = sturdy & @stopped & ((lying.gripped & ~touched) | lying.jostled)
-  for lane in 0..batch_size {
-    @position.set_if(has_lane(held, lane), lane, starts.position.at(lane))
-    @velocity.set_if(has_lane(held, lane), lane, Point {})
-  }
-
-  held | (sturdy & lying.wedged)
-}
-
 // Going back onto the surface at each contact keeps rounding from sinking a particle into it.
 pub inline fn onto_surface(position: Point, normal: Point, level: F32) -> Point {
   position - normal * (normal.dot(position) - level)
@@ -291,31 +270,4 @@ pub inline fn rebounded(velocity: Point, contact: Contact, dynamics: Dynamics) -
   rebound = rebound_speed(impact, skim.abs(), contact, dynamics)
   slide = larger(skim.abs() - (impact + rebound) * surface.friction, 0.0)
   normal * larger(rebound, slide * least_lift) + along * slide.copysign(skim)
-}
-
-// Gravity, the air and rounding can each feed a small hop, so that it never dies down. `skim` is
-// the particle's speed along the surface.
-inline fn rebound_speed(impact: F32, skim: F32, contact: Contact, dynamics: Dynamics) -> F32 {
-  Contact { normal, surface, pressed, grain, rounding } = contact
-  lost = impact * (1.0 - smaller(surface.bounce, liveliest_bounce))
-
-  // Being put above the surface adds this much to the square of the next impact.
-  from_rounding = pressed * rounding * (2.0 * dynamics.steps_per_second)
-
-  // The velocity has the whole step's gravity in it, however early the hit came.
-  from_gravity = normal.dot(dynamics.gravity).abs() * dynamics.seconds
-  hop = larger(impact * surface.bounce - from_gravity, 0.0)
-
-  // It has the air's push too. That's only taken off if the bounce loses less than a step gives
-  // back, since a larger hop dies down anyway.
-  from_air = pressed - from_gravity
-  is_blown = (from_air > 0.0) & ((lost - from_air) * (impact + hop) < from_rounding)
-  fading = if is_blown { larger(impact * surface.bounce - pressed, 0.0) } else { hop }
-
-  // If rounding alone could make up for what's lost, here and in each step of the hop, then the
-  // particle doesn't hop at all. One that's skimming past isn't settling, and is left as it is.
-  is_noise = is_gentle(pressed * dynamics.seconds, rounding)
-    & (skim <= impact * (4.0 + surface.friction))
-    & ((lost - grain * (0.5 * dynamics.steps_per_second)) * (impact + fading) < from_rounding)
-  if is_noise { 0.0 } else { fading }
 }

@@ -8,6 +8,7 @@ import ./geometry { Point, larger, up }
 import ./lanes { Points, each_lane, has_lane, mask_where, prefetch }
 import ./nearby { Groups, place_of }
 import ./page { Block, Marks, Page, lane_count, live_lanes }
+import ./rounding { grain_on_ledge }
 import ./scenery { Insides, Ledges, Scenery }
 import ./surfaces { batch_size }
 import ./traits { has_only_moved, is_a_step_after }
@@ -70,7 +71,9 @@ pub simd fn fly(edit page: Page, dynamics: Dynamics, air: Air, scenery: Scenery)
     each_lane(waiting, lane => {
       is_insider = has_lane(marks[at].insiders, lane)
       edit batch = batches[if is_insider { for_insiders } else { near[lane].trailing_zeros() }]
-      batch.add(blocks[at], lane, Traveler {
+      batch.add(Traveler {
+        position: blocks[at].position.at(lane),
+        velocity: blocks[at].velocity.at(lane),
         home: u32(at * lane_count + lane),
         seconds: seconds[lane],
         push: pushes.at(lane),
@@ -229,7 +232,7 @@ inline fn move_freely(
     height = larger(-position.y - ledges.level[place], 0.0)
     share = height / path.y
     contact = onto_surface(position + path * share, up, ledges.level[place])
-    grain = contact.y.abs() * F32.epsilon()
+    grain = grain_on_ledge(contact)
     touch = Contact { normal: up, surface, pressed: pushes.y[lane], grain, rounding: grain }
     away = rebounded(velocity, touch, dynamics)
 

@@ -24,5 +24,9 @@ pub inline fn grain_at(point: Point, normal: Point) -> F32 {
   ((normal.x * point.x).abs() + (normal.y * point.y).abs()) * F32.epsilon()
 }
 
+// The same as `grain_at(point, up)`. That would still multiply x by 0 in every lane, since a
+// compiler has to allow for an x that isn't finite.
+pub inline fn grain_on_ledge(point: Point) -> F32 { point.y.abs() * F32.epsilon() }
+
 // How much further than that a particle may be put off a circle.
 pub inline fn rounding_of_circle(radius: F32) -> F32 { radius * (2.0 * F32.epsilon()) }

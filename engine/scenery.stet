@@ -83,7 +83,7 @@ pub inline fn Scenery.is_buried(self, point: Point, normal: Point, level: F32) -
   level - normal.dot(point) > @margin_at(point)
 }
 
-// Over 50 times what any surface could round by at a point.
+// Over 80 times what any surface could round by at a point.
 pub inline fn Scenery.margin_at(self, point: Point) -> F32 {
   @margin + point.taxicab_length() * skin_share
 }
