@@ -268,7 +268,7 @@ simd fn add_particles(
 
   generation = u32(breed.generation)
   color_count = u32(breed.look.colors.size)
-  var extents = Extents(), rows = Rows {}
+  var extents = Extents(), looks = Appearances {}
   for at, block in page.blocks {
     invariant at <= page.marks.size
       and particles.size <= old particles.size + live_lanes(page.marks[..at])
@@ -279,27 +279,27 @@ simd fn add_particles(
       invariant extents.holds_blocks(page, at, breed, shutter)
       invariant extents.holds_lanes(block, shown, lane, breed.look, shutter)
       invariant every done in 0..lane {
-        identical(rows.sprite(block, done), sprite_of(block, done, breed.look, shutter))
+        identical(looks.sprite(block, done), sprite_of(block, done, breed.look, shutter))
       }
 
       age = appearance.age_of(block, lane)
       size = appearance.size(seeds[lane], age, breed.look)
       tail = appearance.streak_from(block, lane, shutter)
       extents.widen(lane, has_lane(shown, lane), block.position.at(lane), tail, size)
-      (rows.ages[lane], rows.sizes[lane]) = (age, size)
-      rows.tails.set(lane, tail)
-      rows.angles[lane] = appearance.angle(seeds[lane], block.airtime[lane], breed.look)
+      (looks.ages[lane], looks.sizes[lane]) = (age, size)
+      looks.tails.set(lane, tail)
+      looks.angles[lane] = appearance.angle(seeds[lane], block.airtime[lane], breed.look)
 
       // A vacant lane's age could be anything.
-      rows.tints[lane] = u32((age * 255.0 + 0.5).to_int_clamped(0, 255))
+      looks.tints[lane] = u32((age * 255.0 + 0.5).to_int_clamped(0, 255))
     }
 
     for lane in 0..lane_count {
-      rows.colors[lane] = appearance.color_index(seeds[lane], color_count)
+      looks.colors[lane] = appearance.color_index(seeds[lane], color_count)
     }
 
     if breed.shades is some(shades) {
-      rows.push_to(
+      looks.push_to(
         edit particles,
         block,
         shown,
@@ -307,7 +307,7 @@ simd fn add_particles(
         (color, tint) => shades[color * 256 + tint],
       )
     } else {
-      rows.push_to(
+      looks.push_to(
         edit particles,
         block,
         shown,
@@ -321,7 +321,7 @@ simd fn add_particles(
 }
 
 // What a block's particles look like. Colors and tints are given by their places.
-data Rows {
+data Appearances {
   tails: Points<lane_count> = Points {},
   ages: [F32; lane_count] = [0.0; lane_count],
   sizes: [F32; lane_count] = [0.0; lane_count],
@@ -330,11 +330,11 @@ data Rows {
   tints: [u32; lane_count] = [0; lane_count],
 }
 
-spec fn Rows.sprite(self, block: Block, lane: Lane) -> Sprite {
+spec fn Appearances.sprite(self, block: Block, lane: Lane) -> Sprite {
   Sprite { head: block.position.at(lane), tail: @tails.at(lane), size: @sizes[lane] }
 }
 
-inline fn Rows.push_to(
+inline fn Appearances.push_to(
   self,
   edit particles: List<Particle>,
   block: Block,

@@ -1,4 +1,8 @@
 // Values that change over time. Before the first key and after the last, the value holds still.
+//
+// Keys are eased in two ways, which agree apart from rounding. Wind, swirls and drag use `eased`,
+// in 32 bits, and an emitter's keys use a `Stretch`, in 64. Approved shots need both: putting
+// either in place of the other changes 150 or more of those in approved/.
 import ./geometry { Point }
 
 // The ease says how the value gets from this key to the next.
@@ -28,6 +32,7 @@ fn value_at<T: Plain>(keys: [Keyframe<T>], frame: F64, blend: fn(T, T, F32) -> T
   blend(from.value, to.value, eased(from.ease, progress))
 }
 
+// `Stretch.share` is its twin in 64 bits.
 fn eased(ease: Ease, progress: F32) -> F32 {
   match ease {
     :linear => progress
@@ -68,7 +73,7 @@ pub fn stretch_at<T: Plain>(keys: [Keyframe<T>], step: Int, steps_per_frame: u8)
 // How much of the stretch's time is over, when `delay` of the step is.
 pub inline fn Stretch.progress(self, delay: F64) -> F64 { (F64(@elapsed) + delay) / F64(@steps) }
 
-// How much of the way the value has gone by then.
+// How much of the way the value has gone by then. `eased` is its twin in 32 bits.
 pub inline fn Stretch.share(self, delay: F64) -> F64 {
   progress = @progress(delay)
   match @ease {
