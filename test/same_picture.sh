@@ -1,6 +1,7 @@
 #!/bin/sh
-# The other tests run one lane at a time. This checks that real vector instructions of each width,
-# on one core or several, give the same picture. The last run has a million particles.
+# Checks that the demo's frame 110 is as recorded, with real vector instructions of each width, and
+# that a crowded version's is the same on one core and on several. The last run has a million
+# particles.
 set -e
 
 folder=$(mktemp -d)

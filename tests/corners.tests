@@ -2,10 +2,9 @@
 import particles { Between, Ease, Effect, Emitter, Keyframe, Motion, Obstacle, Point, Shape }
 import random { Rng }
 import ./helpers { box_between, compass, frame_at, is_near, obstacles_of, places, played }
+import ./scenes { any_way, breeze, crowd, rightward, tower }
 
-const any_way = Motion { life: Between.exactly(20.0) }
 const floor = Shape.floor(700.0)
-const crate = Shape.box(Point(800.0, 300.0), Point(1000.0, 700.0))
 
 // The wind changes to each of these in turn, after so many frames.
 fn gusts(frames_each: u32, winds: [Point]) -> List<Keyframe<Point>> {
@@ -14,12 +13,8 @@ fn gusts(frames_each: u32, winds: [Point]) -> List<Keyframe<Point>> {
 
 // A thousand particles are blown to the right for five seconds, and then back.
 fn there_and_back(shapes: [Shape]) -> Effect {
-  Effect {
-    frame_count: 450,
-    wind: gusts(150, [Point(400.0, 0.0), Point(-400.0, 0.0)]),
-    emitters: [Emitter { name: "a", count: 1000, position: Point(640.0, 600.0), motion: any_way }],
-    obstacles: obstacles_of(shapes),
-  }
+  wind = gusts(150, [Point(400.0, 0.0), Point(-400.0, 0.0)])
+  crowd(450, Point(640.0, 600.0), any_way, shapes, wind)
 }
 
 fn expect_blown_back(shapes: [Shape]) {
@@ -34,10 +29,10 @@ fn expect_blown_back(shapes: [Shape]) {
 test "confetti blows away from the foot of a box when the wind turns" {
   expect_blown_back(
     each<List<Shape>>(
-      [floor, crate],
+      [floor, tower],
       [floor, :box(Point(800.0, 300.0), Point(1000.0, 700.005))],
-      [:box(Point(-4000.0, 700.0), Point(2000.0, 800.0)), crate],
-      [floor, crate, :circle(Point(800.0, 650.0), 50.0)],
+      [:box(Point(-4000.0, 700.0), Point(2000.0, 800.0)), tower],
+      [floor, tower, :circle(Point(800.0, 650.0), 50.0)],
     )
   )
 }
@@ -50,7 +45,7 @@ test "confetti blows away from the foot of a step" {
 }
 
 test "confetti blows away from a box's other side" {
-  var effect = there_and_back([floor, crate])
+  var effect = there_and_back([floor, tower])
   effect.wind = gusts(150, [Point(-400.0, 0.0), Point(400.0, 0.0)])
   effect.emitters[0].position = Point(1160.0, 600.0)
   expect places(frame_at(effect, 449)).count(place => place.x > 1890.0) == 1000
@@ -58,37 +53,24 @@ test "confetti blows away from a box's other side" {
 
 test "confetti blows away from the foot of a box, in meters" {
   motion = Motion { ..any_way, speed: Between(1.0, 3.0) }
-  effect = Effect {
-    frame_count: 450,
-    gravity: Point(0.0, 9.8),
-    wind: gusts(150, [Point(6.0, 0.0), Point(-6.0, 0.0)]),
-    emitters: [Emitter { name: "a", count: 1000, position: Point(0.0, -1.0), motion }],
-    obstacles: obstacles_of([:floor(0.0), :box(Point(2.0, -4.0), Point(3.0, 0.0))]),
-  }
-
+  shapes: List<Shape> = [:floor(0.0), :box(Point(2.0, -4.0), Point(3.0, 0.0))]
+  wind = gusts(150, [Point(6.0, 0.0), Point(-6.0, 0.0)])
+  effect = Effect { ..crowd(450, Point(0.0, -1.0), motion, shapes, wind), gravity: Point(0.0, 9.8) }
   expect places(frame_at(effect, 449)).count(place => place.x < -7.8) == 1000
 }
 
 test "a gale lifts confetti from the foot of a box" {
-  var effect = there_and_back([floor, crate])
+  var effect = there_and_back([floor, tower])
   effect.wind[1].value = Point(0.0, -2000.0)
   expect places(frame_at(effect, 299)).count(place => place.y < -4800.0) == 1000
 }
 
 test "particles that slide into a box on ice bounce back" {
-  motion = Motion {
-    ..any_way,
-    direction: 90.0,
-    spread: 0.0,
-    speed: Between(160.0, 320.0),
-    drag: Between.exactly(0.0),
-  }
-
+  motion = Motion { ..rightward, speed: Between(160.0, 320.0), drag: Between.exactly(0.0) }
   ice = Obstacle { shape: floor, friction: 0.0 }
-  box = Obstacle { shape: crate, bounce: 0.5, friction: 0.0 }
+  box = Obstacle { shape: tower, bounce: 0.5, friction: 0.0 }
   effect = Effect {
-    frame_count: 91,
-    emitters: [Emitter { name: "a", count: 1000, position: Point(640.0, 700.0), motion }],
+    ..crowd(91, Point(640.0, 700.0), motion),
     obstacles: each<List<Obstacle>>([ice, box], [box, ice]),
   }
 
@@ -98,7 +80,7 @@ test "particles that slide into a box on ice bounce back" {
 
 test "confetti rests at the foot of a box while the wind holds it there" {
   ground = each(floor, :box(Point(-40_000.0, 700.0), Point(800.0, 800.0)))
-  frames = played(Effect { ..there_and_back([ground, crate]), wind: gusts(0, [Point(400.0, 0.0)]) })
+  frames = played(Effect { ..there_and_back([ground, tower]), wind: breeze })
   expect places(frames[449]).count(place => is_near(place, Point(800.0, 700.0), 0.1)) == 1000
   before = frames[300].layers[0].particles
   for frame in frames[300..] {
@@ -109,7 +91,7 @@ test "confetti rests at the foot of a box while the wind holds it there" {
 }
 
 test "confetti blows away from where two boxes meet only at their corners" {
-  expect_blown_back([:box(Point(-4000.0, 700.0), Point(800.0, 800.0)), crate])
+  expect_blown_back([:box(Point(-4000.0, 700.0), Point(800.0, 800.0)), tower])
 }
 
 // Its four sides meet only at their corners.
@@ -122,14 +104,8 @@ const room: List<Shape> = [
 
 // A thousand particles are blown around that room, and none may get out.
 fn around_the_room(start: Point) -> List<List<Point>> {
-  effect = Effect {
-    frame_count: 270,
-    wind: gusts(90, [Point(2000.0, 0.0), Point(-2000.0, -2000.0), Point(2000.0, -2000.0)]),
-    emitters: [Emitter { name: "a", count: 1000, position: start, motion: any_way }],
-    obstacles: obstacles_of(room),
-  }
-
-  frames = played(effect).map(places)
+  wind = gusts(90, [Point(2000.0, 0.0), Point(-2000.0, -2000.0), Point(2000.0, -2000.0)])
+  frames = played(crowd(270, start, any_way, room, wind)).map(places)
   for frame in frames {
     expect frame.count(it => 399.99 <= it.x <= 800.01 and 299.99 <= it.y <= 700.01) == 1000
   }
@@ -154,7 +130,7 @@ test "a gale lifts confetti from a box whose corner is on a slope or a hill" {
     :circle(Point(200.0, 5663.87), 5000.0),
   )
 
-  var effect = there_and_back([ground, crate])
+  var effect = there_and_back([ground, tower])
   effect.wind[1].value = Point(0.0, -2000.0)
   effect.emitters[0].position = Point(780.0, 690.0)
   effect.emitters[0].motion.speed = Between(0.0, 50.0)
@@ -170,12 +146,7 @@ test "particles that slide out of a box on a ramp stay out of the box that's a h
   ]
 
   motion = Motion { ..any_way, speed: Between(0.0, 30.0) }
-  emitter = Emitter { name: "a", count: 1000, position: Point(780.0, 670.0), motion }
-  for frame in played(Effect {
-    frame_count: 60,
-    emitters: [emitter],
-    obstacles: obstacles_of(shapes),
-  }) {
+  for frame in played(crowd(60, Point(780.0, 670.0), motion, shapes)) {
     expect places(frame).count(place => 800.01 < place.x < 899.99 and 700.01 < place.y < 799.99)
       == 0
   }

@@ -1,6 +1,6 @@
 import particles { Between, Ease, Effect, Emitter, Keyframe, Motion, Point }
 import ./dice { Dice }
-import ./helpers { dots, expect_places, frame_at, is_near, played, weightless }
+import ./helpers { dots, expect_places, frame_at, is_near, places, played, weightless }
 
 // Particle n is due at frame n / 10.
 const pen = Emitter { ..dots, count: 600, duration: 60, curved: true }
@@ -20,17 +20,15 @@ fn circle() -> List<Keyframe<Point>> {
 }
 
 // Where each particle is on frame 60.
-fn places(emitter: Emitter) -> List<Point> {
-  frame_at(weightless(emitter), 60).layers[0].particles.map(particle => particle.position)
-}
+fn trail(emitter: Emitter) -> List<Point> { places(frame_at(weightless(emitter), 60)) }
 
-fn straight_places(emitter: Emitter) -> List<Point> { places(Emitter { ..emitter, curved: false }) }
+fn straight_trail(emitter: Emitter) -> List<Point> { trail(Emitter { ..emitter, curved: false }) }
 
 fn is_at(place: Point, x: F32, y: F32) -> Bool { is_near(place, Point(x, y), 0.01) }
 
 test "a curved path goes through its keys, with no corner" {
   wand = Emitter { ..pen, path: bend() }
-  (curved, straight) = (places(wand), straight_places(wand))
+  (curved, straight) = (trail(wand), straight_trail(wand))
   expect curved[0] == Point {} and curved[300] == Point(300.0, 0.0)
   expect is_near(curved[300] - curved[299], curved[301] - curved[300], 0.1)
   expect is_at(straight[300] - straight[299], 1.0, 0.0)
@@ -39,7 +37,7 @@ test "a curved path goes through its keys, with no corner" {
 
 test "inherited velocity doesn't jump at a key" {
   wand = Emitter { ..pen, path: bend(), inherit: 1.0 }
-  (curved, straight) = (places(wand), straight_places(wand))
+  (curved, straight) = (trail(wand), straight_trail(wand))
   expect (curved[299] - curved[301]).length() < 20.0
   expect is_at(straight[299], 600.0, 0.0) and is_at(straight[301], 300.0, 300.0)
 }
@@ -55,43 +53,43 @@ test "keys along a line at an even pace give that line and pace" {
 
 test "keys round a circle give nearly that circle" {
   wand = Emitter { ..pen, path: circle() }
-  expect places(wand)[120..=480].all(place => (place.length() - 100.0).abs() <= 2.0)
-  expect straight_places(wand)[120..=480].any(place => place.length().is_near(96.59, 0.01))
+  expect trail(wand)[120..=480].all(place => (place.length() - 100.0).abs() <= 2.0)
+  expect straight_trail(wand)[120..=480].any(place => place.length().is_near(96.59, 0.01))
 }
 
 test "sparks that are flung from a traced loop leave no gaps" {
   wand = Emitter { ..pen, count: 6000, path: circle(), inherit: 0.4 }
-  expect widest_gap(places(wand)[1200..]) < 7.0
-  expect widest_gap(straight_places(wand)[1200..]) > 100.0
+  expect widest_gap(trail(wand)[1200..]) < 7.0
+  expect widest_gap(straight_trail(wand)[1200..]) > 100.0
 }
 
-fn widest_gap(trail: [Point]) -> F32 {
-  List.filled_by(trail.size - 1, nth => (trail[nth + 1] - trail[nth]).length()).max() else 0.0
+fn widest_gap(points: [Point]) -> F32 {
+  List.filled_by(points.size - 1, nth => (points[nth + 1] - points[nth]).length()).max() else 0.0
 }
 
 test "a smooth stretch, a hold, and a linear one with no linear neighbor stay as they are" {
   (ease, x) = each<(Ease, F32)>((:smooth, 46.875), (:hold, 0.0))
   wand = Emitter { ..pen, path: bend(ease) }
-  expect is_at(places(wand)[75], x, 0.0) and is_at(places(wand)[450], 300.0, 150.0)
+  expect is_at(trail(wand)[75], x, 0.0) and is_at(trail(wand)[450], 300.0, 150.0)
 
   flung = Emitter { ..wand, inherit: 0.7 }
-  expect places(flung) == straight_places(flung)
+  expect trail(flung) == straight_trail(flung)
 }
 
 test "a slow stretch after a quick one doesn't swing wide" {
   wand = Emitter { ..pen, path: [key(0, 0.0, 0.0), key(1, 100.0, 0.0), key(60, 100.0, 10.0)] }
-  straight = straight_places(wand)
-  for nth, place in places(wand) { expect is_near(place, straight[nth], 50.0) }
+  straight = straight_trail(wand)
+  for nth, place in trail(wand) { expect is_near(place, straight[nth], 50.0) }
 }
 
 test "a path overshoots two equal keys and comes to rest, unless it's told to hold" {
   var wand = Emitter { ..pen, path: List.filled_by(4, nth => key(u32(nth * 15), 270.0, 0.0)) }
   wand.path[0].value.x = 0.0
-  expect is_at(places(wand)[200], 310.0, 0.0)
-  expect places(Emitter { ..wand, inherit: 1.0 })[300..].all(place => place == Point(270.0, 0.0))
+  expect is_at(trail(wand)[200], 310.0, 0.0)
+  expect trail(Emitter { ..wand, inherit: 1.0 })[300..].all(place => place == Point(270.0, 0.0))
 
   wand.path[1].ease = :hold
-  expect places(wand) == straight_places(wand)
+  expect trail(wand) == straight_trail(wand)
 }
 
 test "with no path, curved does nothing" {
@@ -126,7 +124,7 @@ test "handwriting goes through every key, and doesn't swing wide" (seed: u32) {
   var dice = Dice(seed, is_wild: false)
   path = dice.handwriting().filter(it => it.frame < 60)
   wand = Emitter { ..pen, path }
-  (curved, straight) = (places(wand), straight_places(wand))
+  (curved, straight) = (trail(wand), straight_trail(wand))
   lengths =
     List.filled_by(max(path.size - 1, 0), at => (path[at + 1].value - path[at].value).length())
   for it in path { expect curved[it.frame * 10] == it.value }

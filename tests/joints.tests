@@ -4,25 +4,15 @@ import random { Rng }
 import ./helpers {
   box_between, compass, frame_at, is_near, obstacles_of, one_throw, places, played, track,
 }
-
-const any_way = Motion { life: Between.exactly(20.0) }
-const rightward = Motion { ..any_way, direction: 90.0, spread: 0.0 }
-
-// A thousand particles, in a wind that blows to the right.
-fn windy(frame_count: u32, position: Point, motion: Motion, shapes: [Shape]) -> Effect {
-  Effect {
-    frame_count,
-    wind: [Keyframe(0, Point(400.0, 0.0))],
-    emitters: [Emitter { name: "a", count: 1000, position, motion }],
-    obstacles: obstacles_of(shapes),
-  }
-}
+import ./scenes { any_way, breeze, crate, crowd, rightward }
 
 test "a ball at the foot of a post lets nothing through the post" {
   post = Shape.box(Point(800.0, 0.0), Point(802.0, 700.0))
   ball = Shape.circle(Point(800.0, 650.0), 50.0)
   motion = Motion { life: Between.exactly(10.0) }
-  for frame in played(windy(120, Point(640.0, 600.0), motion, [:floor(700.0), post, ball])) {
+  for frame in played(
+    crowd(120, Point(640.0, 600.0), motion, [:floor(700.0), post, ball], breeze)
+  ) {
     expect places(frame).count(place => place.x > 800.01) == 0
   }
 }
@@ -36,7 +26,7 @@ test "nothing gets into a log with round ends" {
   ]
 
   motion = Motion { ..rightward, life: Between.exactly(10.0) }
-  for frame in played(windy(120, Point(640.0, 690.0), motion, shapes)) {
+  for frame in played(crowd(120, Point(640.0, 690.0), motion, shapes, breeze)) {
     expect places(frame).count(place => 800.01 < place.x < 999.99 and place.y > 600.01) == 0
   }
 }
@@ -49,7 +39,7 @@ test "a long box doesn't pull a particle out through the corner where a short on
   ]
 
   motion = Motion { ..any_way, speed: Between(0.0, 10.0), flutter: 600.0 }
-  var effect = windy(60, Point(-1.0, -1.0), motion, shapes)
+  var effect = crowd(60, Point(-1.0, -1.0), motion, shapes, breeze)
   for edit obstacle in effect.obstacles { obstacle.bounce = 0.9 }
   for frame in played(effect) { expect places(frame).count(place => place.y > 0.1) == 0 }
 }
@@ -61,7 +51,7 @@ test "particles don't slide into a tile that's a rounding higher, if a hairline 
     :box(Point(900.0, 699.99), Point(950.0, 700.0)),
   ]
 
-  for frame in played(windy(120, Point(780.0, 700.0), rightward, shapes)) {
+  for frame in played(crowd(120, Point(780.0, 700.0), rightward, shapes, breeze)) {
     expect places(frame).count(place => 800.01 < place.x < 999.99 and place.y > 700.01) == 0
   }
 }
@@ -73,21 +63,19 @@ test "particles slide from a gentle ramp onto a box that's a rounding higher, an
   ]
 
   effect = Effect {
-    ..windy(31, Point(780.0, 695.0), rightward, []),
+    ..crowd(31, Point(780.0, 695.0), rightward, wind: breeze),
     obstacles: shapes.map(shape => Obstacle { shape, bounce: 0.0, friction: 0.0 }),
   }
 
   expect places(frame_at(effect, 30)).count(end => end.x > 900.0 and end.y <= 700.01) == 1000
 }
 
-const crate = Shape.box(Point(500.0, 600.0), Point(780.0, 700.0))
-
 fn any_ground() -> Shape {
   each(Shape.floor(700.0), :box(Point(-5000.0, 700.0), Point(50_000.0, 800.0)))
 }
 
 test "particles that are born in a box on the ground blow out of it" {
-  frames = played(windy(300, Point(640.0, 650.0), any_way, [any_ground(), crate]))
+  frames = played(crowd(300, Point(640.0, 650.0), any_way, [any_ground(), crate], breeze))
   expect places(frames[150]).count(place => place.x > 781.0 and place.y <= 700.01) == 1000
 }
 
@@ -97,7 +85,7 @@ test "particles leave a box that stands on a hairline, or on a plinth that ends 
     :box(Point(500.0, 700.0), Point(780.0, 750.0)),
   )
 
-  frame = frame_at(windy(151, Point(640.0, 650.0), any_way, [ground, crate]), 150)
+  frame = frame_at(crowd(151, Point(640.0, 650.0), any_way, [ground, crate], breeze), 150)
   expect places(frame).count(place => place.x > 781.0) == 1000
 }
 
@@ -108,13 +96,13 @@ test "particles leave a box that's a hair above a row of tiles" {
   })
 
   raised = Shape.box(Point(500.0, 600.0), Point(780.0, 699.99))
-  frame = frame_at(windy(151, Point(640.0, 650.0), any_way, tiles + [raised]), 150)
+  frame = frame_at(crowd(151, Point(640.0, 650.0), any_way, tiles + [raised], breeze), 150)
   expect places(frame).count(place => place.x > 781.0) == 1000
 }
 
 test "particles that are born in the ground stay out of a box on it" {
   slab = Shape.box(Point(0.0, 700.0), Point(2000.0, 800.0))
-  effect = windy(60, Point(400.0, 750.0), Motion { ..any_way, weight: -0.5 }, [slab, crate])
+  effect = crowd(60, Point(400.0, 750.0), Motion { ..any_way, weight: -0.5 }, [slab, crate], breeze)
   for frame in played(effect) {
     expect places(frame).count(place => 500.01 < place.x < 779.99 and 600.01 < place.y < 699.99)
       == 0
@@ -122,7 +110,7 @@ test "particles that are born in the ground stay out of a box on it" {
 }
 
 test "a box on the ground keeps out particles that are born outside it" {
-  for frame in played(windy(300, Point(300.0, 690.0), rightward, [any_ground(), crate])) {
+  for frame in played(crowd(300, Point(300.0, 690.0), rightward, [any_ground(), crate], breeze)) {
     expect places(frame).count(place => place.x > 500.01) == 0
   }
 }
@@ -190,9 +178,8 @@ test "a particle that's born in a box moves as if it weren't there, whatever it 
 fn after_tiles(count: Size, start: F32, size: F32, gravity: F32, speed: F32) -> List<Point> {
   motion = Motion { ..rightward, speed: Between(speed, 2.0 * speed), drag: Between.exactly(0.0) }
   effect = Effect {
-    frame_count: 211,
+    ..crowd(211, Point(start / 2.0, 0.0), motion),
     gravity: Point(0.0, gravity),
-    emitters: [Emitter { name: "a", count: 1000, position: Point(start / 2.0, 0.0), motion }],
     obstacles: List.filled_by(count, nth => {
       x = start + F32(nth) * size
       Obstacle { shape: :box(Point(x, 0.0), Point(x + size, size)), friction: 0.0 }

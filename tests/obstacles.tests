@@ -1,8 +1,9 @@
 import particles { Between, Effect, Emitter, Motion, Obstacle, Point, Shape }
 import random
 import ./helpers {
-  box_between, compass, dots, frame_at, is_near, obstacles_of, one_throw, places, played, track,
+  box_between, compass, frame_at, is_near, obstacles_of, one_throw, places, played, track,
 }
+import ./scenes { crowd, lasting }
 
 // Where a weightless particle is, a second after it leaves the origin.
 fn after_a_second(direction: F32, speed: F32, shape: Shape, bounce: F32 = 1.0) -> Point {
@@ -79,11 +80,18 @@ test "a bounce of 1 dies out" {
 // Where a thousand particles are, ten seconds after they're dropped between two icy circles whose
 // centers are 100 apart.
 fn between_circles(radius: F32) -> List<Point> {
-  motion = Motion { ..dots.motion, spread: 0.0, life: Between.exactly(60.0) }
-  emitter = Emitter { name: "a", count: 1000, position: Point(0.0, -60.0), width: 40.0, motion }
-  obstacles =
+  motion = Motion {
+    ..lasting,
+    spread: 0.0,
+    speed: Between.exactly(0.0),
+    drag: Between.exactly(0.0),
+  }
+
+  var effect = crowd(301, Point(0.0, -60.0), motion)
+  effect.emitters[0].width = 40.0
+  effect.obstacles =
     [F32(-50.0), 50.0].map(x => Obstacle { shape: :circle(Point(x, 0.0), radius), friction: 0.0 })
-  places(frame_at(Effect { frame_count: 301, emitters: [emitter], obstacles }, 300))
+  places(frame_at(effect, 300))
 }
 
 test "circles that only touch don't seal their gap, and a slight overlap does" {

@@ -4,8 +4,7 @@ import particles {
 }
 import random { Rng }
 import ./helpers { box_between, compass }
-
-const lasting = Motion { life: Between.exactly(60.0) }
+import ./scenes { crowd, lasting }
 
 // Between these frames, no particle turns, and none moves by more than 0.05. On a circle with a
 // radius of over 100,000, a few roundings are more than that.
@@ -26,12 +25,6 @@ fn expect_rest(effect: Effect, first: Int, last: Int) {
   }
 }
 
-// A minute of a thousand particles.
-fn long_shot(position: Point, motion: Motion, obstacle: Obstacle) -> Effect {
-  emitter = Emitter { name: "a", count: 1000, position, motion }
-  Effect { frame_count: 1800, emitters: [emitter], obstacles: [obstacle] }
-}
-
 test "confetti that the wind presses against a rough wall comes to rest" {
   wall = Obstacle {
     shape: :wall(Point(800.0, 0.0), 270.0),
@@ -39,14 +32,15 @@ test "confetti that the wind presses against a rough wall comes to rest" {
     friction: 1000.0,
   }
 
-  effect = long_shot(Point(640.0, 300.0), lasting, wall)
-  expect_rest(Effect { ..effect, wind: [Keyframe(0, Point(600.0, 0.0))] }, 1200, 1500)
+  effect = crowd(1800, Point(640.0, 300.0), lasting, wind: [Keyframe(0, Point(600.0, 0.0))])
+  expect_rest(Effect { ..effect, obstacles: [wall] }, 1200, 1500)
 }
 
 test "confetti that the wind presses against a floor stops spinning" {
   floor = Obstacle { shape: :floor(700.0), bounce: 0.6 }
-  effect = long_shot(Point(640.0, 600.0), Motion { ..lasting, weight: 0.1 }, floor)
-  expect_rest(Effect { ..effect, wind: [Keyframe(0, Point(0.0, 200.0))] }, 1200, 1500)
+  motion = Motion { ..lasting, weight: 0.1 }
+  effect = crowd(1800, Point(640.0, 600.0), motion, wind: [Keyframe(0, Point(0.0, 200.0))])
+  expect_rest(Effect { ..effect, obstacles: [floor] }, 1200, 1500)
 }
 
 test "any steady mix of gravity, wind and swirl that presses on a rough surface settles confetti" (
@@ -93,8 +87,8 @@ test "any steady mix of gravity, wind and swirl that presses on a rough surface 
 const strewn = Motion { speed: Between.exactly(0.0), life: Between.exactly(40.0) }
 
 fn on_a_hill(radius: F32, weight: F32) -> Effect {
-  hill = Obstacle { shape: :circle(Point(960.0, 900.0 + radius), radius) }
-  var effect = long_shot(Point(960.0, 890.0), Motion { ..strewn, weight }, hill)
+  hill = Shape.circle(Point(960.0, 900.0 + radius), radius)
+  var effect = crowd(1800, Point(960.0, 890.0), Motion { ..strewn, weight }, [hill])
   effect.emitters[0].width = 1000.0
   effect
 }

@@ -1,4 +1,5 @@
-// Tries the rules in NOTES.md on generated effects that use every feature at once.
+// Tries the rules on scrubbing, other emitters, the limit, the budget and bounds, on generated
+// effects that use every feature at once. It also checks which settings pick an emitter's take.
 import particles { Effect, Emitter, Point, Timeline }
 import ./dice { Dice, FrameNumber, frame_count }
 import ./helpers { plain_bounds, played }
