@@ -138,20 +138,6 @@ test "a gale lifts confetti from a box whose corner is on a slope or a hill" {
   expect places(frame_at(effect, 299)).count(place => place.y < -4800.0) == 1000
 }
 
-test "particles that slide out of a box on a ramp stay out of the box that's a hair below it" {
-  shapes: List<Shape> = [
-    :box(Point(700.0, 600.0), Point(900.0, 699.992)),
-    :box(Point(800.0, 700.0), Point(900.0, 800.0)),
-    :wall(Point(800.0, 700.0), 45.0),
-  ]
-
-  motion = Motion { ..any_way, speed: Between(0.0, 30.0) }
-  for frame in played(crowd(60, Point(780.0, 670.0), motion, shapes)) {
-    expect places(frame).count(place => 800.01 < place.x < 899.99 and 700.01 < place.y < 799.99)
-      == 0
-  }
-}
-
 // A corner of any size, from meters to pixels, which faces any way. `down` leads into the ground
 // there, and `ahead` into the box. Each is one `unit` long.
 data Corner { point: Point, down: Point, ahead: Point, unit: F32, seed: u32 }

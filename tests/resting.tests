@@ -3,7 +3,7 @@ import particles {
   Between, Effect, Emitter, Keyframe, Motion, Obstacle, Point, Shape, Swirl, Timeline,
 }
 import random { Rng }
-import ./helpers { box_between, compass }
+import ./helpers { box_between, compass, one_throw, track }
 import ./scenes { crowd, lasting }
 
 // Between these frames, no particle turns, and none moves by more than 0.05. On a circle with a
@@ -23,6 +23,15 @@ fn expect_rest(effect: Effect, first: Int, last: Int) {
       expect now.angle == before[nth].angle
     }
   }
+}
+
+test "a bouncing particle comes to a dead stop" {
+  var effect = one_throw(Point(0.0, 90.0), 90.0, 30.0)
+  effect.steps_per_frame = each(1, 2, 8)
+  effect.obstacles = [Obstacle { shape: :floor(100.0), bounce: each(0.0, 0.3, 0.6, 0.9) }]
+  ball = track(effect)
+  expect ball[110].position.y == 100.0
+  expect ball[110..].all(later => later.position == ball[110].position)
 }
 
 test "confetti that the wind presses against a rough wall comes to rest" {

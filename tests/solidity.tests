@@ -1,40 +1,10 @@
-// Looks for particles that get into obstacles or through them. It works out where those are in 64
-// bits, from the effect's own settings, and so shares no geometry with the engine.
+// No particle that's born in the open passes through an obstacle, however fast it goes.
+// leaks.tests has the other half of that rule.
 import particles { Between, Effect, Emitter, Keyframe, Motion, Obstacle, Point, Shape }
-import random { Rng }
+import random
 import ./dice { Dice }
-import ./helpers { box_between, compass, played }
-
-// How far inside a shape a point is. It's negative outside.
-fn depth(shape: Shape, point: Point) -> F64 {
-  (x, y) = (F64(point.x), F64(point.y))
-  match shape {
-    :floor(level) => y - level
-    :wall(through, facing) => {
-      angle = F64(facing).to_radians()
-      (y - through.y) * angle.cos() - (x - through.x) * angle.sin()
-    }
-    :box(low, high) => min(min(x - low.x, high.x - x), min(y - low.y, high.y - y))
-    :circle(center, radius) => radius - (x - center.x).hypot(y - center.y)
-  }
-}
-
-// Each particle's position in each frame of its life.
-fn tracks(effect: Effect) -> List<List<Point>> {
-  var by_id = Map<u64, List<Point>>()
-  for frame in played(effect) {
-    for particle in frame.layers.flat_map(layer => layer.particles) {
-      by_id.get_or_insert(particle.id, []).push(particle.position)
-    }
-  }
-
-  by_id.values()
-}
-
-fn hail(seed: u32, top_speed: F32, width: F32) -> Emitter {
-  motion = Motion { speed: Between(0.0, top_speed), life: Between.exactly(9.0), flutter: 300.0 }
-  Emitter { name: "hail", seed, count: 64, width, height: width, motion }
-}
+import ./helpers { box_between, played }
+import ./scenes { after_a_second, depth, hail, tracks }
 
 test "a particle that's born in the open never gets inside an obstacle" (seed: u32, speed: u16) {
   var dice = Dice.both_ways(seed, is_wild: false)
@@ -131,70 +101,9 @@ fn expect_caged(seed: u32, thickness: F32, bounce: u8, steps_per_frame: u8) {
   }
 }
 
-test "particles that slide down a wide hill are stopped by a post" {
-  hill = Shape.circle(Point(-6000.0, 8000.0), 10_000.0)
-  post = Shape.box(Point(0.0, -100.0), Point(20.0, 30.0))
-  motion = Motion { speed: Between(0.0, 50.0), life: Between.exactly(9.0), flutter: 300.0 }
-  effect = Effect {
-    frame_count: 120,
-    emitters: [Emitter { name: "a", count: 64, position: Point(-9.0, -20.0), motion }],
-    obstacles: [hill, post].map(shape => Obstacle { shape, friction: 0.1 }),
-  }
-
-  for track in tracks(effect) { expect track.all(point => point.x < 0.01) }
-}
-
-// One side of a room. A particle has got out if it's more than `give` deep in `beyond`.
-data Side { shape: Shape, beyond: Shape, give: F64 }
-
-// A shape of any kind and size, whose surface is 50 from the middle of a room, and faces it.
-fn side_of_room(edit rng: Rng, middle: Point, quarter_turns: Size) -> Side {
-  facing = 90.0 * F32(quarter_turns)
-  inward = compass[quarter_turns]
-  surface = middle - inward * 50.0
-  rounding = 0.000_01 * F64(middle.length() + 150.0)
-  match rng.below(4) {
-    0 => {
-      wall = Shape.wall(surface, facing + F32(rng.float()) * 20.0 - 10.0)
-
-      // The largest circle may round a particle a little way into it.
-      Side { shape: wall, beyond: wall, give: 0.5 }
-    }
-    1 => {
-      radius = F32(200.0 * 4000.0.pow(rng.float()))
-      circle = Shape.circle(surface - inward * radius, radius)
-      Side { shape: circle, beyond: circle, give: rounding + 0.000_02 * radius }
-    }
-    else => {
-      thickness = max(F32(1e-8 * 1e10.pow(rng.float())), middle.length() * 1e-6 + 0.000_01)
-      reach = inward.quarter_turn() * F32(150.0 * 5000.0.pow(rng.float() * F64(rng.below(2))))
-      Side {
-        shape: box_between(surface - reach, surface + reach - inward * thickness),
-        beyond: :wall(surface, facing),
-        give: min(F64(thickness), rounding + 0.000_01 * reach.length()),
-      }
-    }
-  }
-}
-
-test "no particle gets out of a room, whatever its sides are made of" (seed: u32, bounce: u8) {
-  var rng = random.new(seed), dice = Dice(seed, is_wild: false)
-  middle = Point(0.6, -0.8) * [F32(0.0), 80.0, 1000.0, 100_000.0][rng.below(4)]
-  sides = List.filled_by(4, turns => side_of_room(edit rng, middle, turns))
-  top_speed = [F32(100.0), 100.0, 1e4, 1e6][rng.below(4)]
-  effect = Effect {
-    ..dice.effect(),
-    emitters: [Emitter { ..hail(seed, top_speed, 70.0), position: middle }],
-    obstacles: sides.map(side => {
-      Obstacle { shape: side.shape, bounce: F32(bounce) / 255.0, friction: 0.1 }
-    }),
-  }
-
-  for track in tracks(effect) {
-    for side in sides {
-      expect track.all(point => depth(side.beyond, point) < side.give)
-    }
-  }
+test "the fastest particle doesn't skip a thin obstacle" {
+  shape = each(Shape.box(Point(500.0, -5.0), Point(500.001, 5.0)), :circle(Point(500.0, 0.0), 0.1))
+  expect after_a_second(90.0, 1_000_000.0, shape).x < -900_000.0
 }
 
 // Fires weightless particles from near a point, and returns where they are two frames later. A step
@@ -275,201 +184,4 @@ test "a step of any length is stopped by a corner that it's aimed at from any si
   (stride, scatter) = (F32(distance * (1.0 + 0.6 * rng.float())), F32(distance * 1e-6))
   ends = volley(box, -ahead * F32(distance), direction, stride, Point(scatter, scatter))
   expect ends.all(end => min(end.x / far.x, end.y / far.y) < 0.1)
-}
-
-test "no particle gets out of a cage of tiles, however their edges line up" (
-  seed: u32,
-  bounce: u8,
-) {
-  var rng = random.new(seed), dice = Dice(seed, is_wild: false)
-  outer = 50.0 + [F32(0.000_01), 0.000_1, 0.001, 0.01, 20.0][rng.below(5)]
-  var tiles = List<Shape>()
-  for outward in compass {
-    // A side may run into a corner, or only touch the next side at a point.
-    cuts = [-[50.0, outer][rng.below(2)], F32(rng.below(99) - 49), [50.0, outer][rng.below(2)]]
-    along = outward.quarter_turn()
-    for at in 0..2 {
-      tiles.push(
-        box_between(outward * 50.0 + along * cuts[at], outward * outer + along * cuts[at + 1])
-      )
-    }
-  }
-
-  rng.shuffle(edit tiles)
-  effect = Effect {
-    ..dice.effect(),
-    emitters: [hail(seed, [F32(100.0), 1e4, 1e6][rng.below(3)], 90.0)],
-    obstacles: tiles.map(shape => Obstacle { shape, bounce: F32(bounce) / 255.0, friction: 0.1 }),
-  }
-
-  for track in tracks(effect) {
-    expect track.all(point => max(point.x.abs(), point.y.abs()) <= outer)
-  }
-}
-
-// A side of a room that's 100 wide. A box may run into a corner, or only touch the next side there.
-fn square_side(edit rng: Rng, middle: Point, quarter_turns: Size) -> Shape {
-  inward = compass[quarter_turns]
-  surface = middle - inward * 50.0
-  if rng.below(4) == 0 { return :wall(surface, 90.0 * F32(quarter_turns)) }
-  thickness = [F32(0.001), 0.02, 2.0, 20.0][rng.below(4)]
-  ends = List.filled_by(2, _ => [50.0, 50.0 + thickness, 5000.0][rng.below(3)])
-  along = inward.quarter_turn()
-  box_between(surface - along * ends[0], surface + along * ends[1] - inward * thickness)
-}
-
-// A shape that stands against one of that room's sides and reaches the next, or is sunk in the next
-// and flush with it, give or take a hair. It keeps clear of the room's middle.
-fn furniture(edit rng: Rng, middle: Point) -> Shape {
-  quarter_turns = rng.below(4)
-  (inward, way) = (compass[quarter_turns], F32(2 * rng.below(2) - 1))
-  along = inward.quarter_turn() * way
-  hair = [F32(0.0), 0.0, 0.000_01, 0.001, 0.005][rng.below(5)] * F32(2 * rng.below(2) - 1)
-  corner = middle - inward * 50.0 + along * (50.0 + hair)
-  size = F32(1 + rng.below(35))
-  match rng.below(6) {
-    0 => box_between(corner, corner + (inward - along) * size)
-    1 => box_between(corner, corner + (inward + along) * size)
-    2 => :wall(corner, 90.0 * F32(quarter_turns) + way * size)
-    else => :circle(corner - along * size, size)
-  }
-}
-
-// How far a particle may be put from where it touched a shape. It grows with a box's coordinates.
-fn rounding_at(shape: Shape) -> F64 {
-  :box(low, high) = shape else return 0.01
-  max(0.01, 0.000_01 * F64(max(low.length(), high.length())))
-}
-
-test "no obstacle that's added to a room opens a hole in it" (seed: u32, bounce: u8) {
-  var rng = random.new(seed)
-  middle = [Point {}, Point(50.0, -50.0), Point(800.0, 650.0)][rng.below(3)]
-  var shapes = List.filled_by(4, turns => square_side(edit rng, middle, turns))
-  shapes.append(List.filled_by(1 + rng.below(4), _ => furniture(edit rng, middle)))
-  rng.shuffle(edit shapes)
-
-  // The two emitters' particles fall into opposite corners, or onto opposite sides.
-  motion = Motion { life: Between.exactly(9.0), flutter: 100.0 }
-  emitter = Emitter { name: "down", seed, count: 16, position: middle, motion }
-  effect = Effect {
-    frame_count: 40,
-    gravity: compass[rng.below(4)] * 600.0 + compass[rng.below(4)] * 400.0,
-    emitters: [
-      emitter,
-      Emitter { ..emitter, name: "up", motion: Motion { ..motion, weight: -1.0 } },
-    ],
-    obstacles: shapes.map(shape => Obstacle { shape, bounce: F32(bounce) / 255.0, friction: 0.1 }),
-  }
-
-  room = box_between(middle - 50.0, middle + 50.0)
-  give = shapes.map(rounding_at).max() else 0.0
-  for track in tracks(effect) { expect track.all(point => depth(room, point) > -give) }
-}
-
-test "no particle is pressed through a corner, however its two boxes overlap" (seed: u32) {
-  var rng = random.new(seed)
-  corner = [Point {}, Point(50.0, 50.0), Point(800.0, 700.0)][rng.below(3)]
-  first = rng.below(4)
-  ways = [compass[first], compass[(first + 1) % 4]]
-  boxes = List.filled_by(2, nth => {
-    (outward, along) = (ways[nth], ways[1 - nth])
-    length = F32(60.0 * 200.0.pow(rng.float()))
-    overlap = length * 0.000_01 * F32(rng.float()) * F32(rng.below(2))
-    thickness = F32(0.01 * 2000.0.pow(rng.float()))
-    box_between(corner - along * length, corner + along * overlap + outward * thickness)
-  })
-
-  bounce = F32(rng.float())
-
-  // These keep the particles from going around the boxes' other ends.
-  walls = List.filled_by(2, nth => Shape.wall(corner - ways[nth] * 50.0, 90.0 * F32(first + nth)))
-  motion = Motion { speed: Between(0.0, 10.0), life: Between.exactly(9.0), flutter: 600.0 }
-  effect = Effect {
-    frame_count: 60,
-    gravity: ways[0] * 600.0 + ways[1] * 400.0,
-    emitters: [
-      Emitter { name: "a", seed, count: 64, position: corner - ways[0] - ways[1], motion },
-    ],
-    obstacles: (boxes + walls).map(shape => Obstacle { shape, bounce, friction: 0.3 }),
-  }
-
-  for track in tracks(effect) {
-    expect track.all(point => ways.all(way => way.dot(point - corner) < 0.1))
-  }
-}
-
-test "no particle slides into a row of uneven tiles, whatever hairlines lie across them" (
-  seed: u32,
-) {
-  var rng = random.new(seed)
-  down = compass[rng.below(4)]
-  ahead = down.quarter_turn() * F32(2 * rng.below(2) - 1)
-  start = [Point {}, Point(800.0, 700.0), Point(-4000.0, 100.0)][rng.below(3)]
-  rounding = 0.000_001 * (start.length() + 50.0)
-  levels = List.filled_by(4, _ => start + down * (rounding * F32(rng.below(4))))
-  tiles = List.filled_by(4, nth => {
-    box_between(
-      levels[nth] + ahead * F32(20 * nth),
-      start + ahead * F32(20 * nth + 20) + down * 20.0,
-    )
-  })
-
-  hairlines = List.filled_by(rng.below(3), _ => {
-    corner = levels[rng.below(4)] + ahead * F32(10 * rng.below(8))
-    box_between(corner, corner + ahead * 10.0 - down * (rounding * F32(1 + rng.below(20))))
-  })
-
-  motion = Motion { speed: Between(0.0, 10.0), life: Between.exactly(9.0) }
-  effect = Effect {
-    frame_count: 30,
-    gravity: down * 600.0,
-    wind: [Keyframe(0, ahead * 100.0)],
-    emitters: [
-      Emitter { name: "a", seed, count: 16, position: start + ahead * 5.0 - down, motion },
-    ],
-    obstacles: (tiles + hairlines).map(shape => Obstacle { shape, friction: 0.0 }),
-  }
-
-  for track in tracks(effect) {
-    for tile in tiles { expect track.all(point => depth(tile, point) < 0.1) }
-  }
-}
-
-test "no particle skims into a box whose top is flush with its neighbor, give or take rounding" (
-  seed: u32,
-) {
-  var rng = random.new(seed)
-  quarter_turns = rng.below(4)
-  (above, way) = (compass[quarter_turns], F32(2 * rng.below(2) - 1))
-  ahead = above.quarter_turn() * way
-  corner = [Point {}, Point(800.0, 700.0), Point(-4000.0, 100.0)][rng.below(3)]
-  box = box_between(corner, corner + ahead * 300.0 - above * 50.0)
-
-  // The neighbor is level, or falls toward the box by up to ten degrees.
-  joint = corner - above * (0.000_001 * (corner.length() + 300.0) * F32(rng.float()))
-  tilt = 10.0 * 0.001.pow(rng.float())
-  outward = above * F32(tilt.to_radians().cos()) + ahead * F32(tilt.to_radians().sin())
-  neighbor = each(
-    box_between(joint, joint - ahead * 300.0 - above * 50.0),
-    Shape.wall(joint, 90.0 * F32(quarter_turns) + F32(tilt) * way),
-    Shape.circle(joint - outward * 3000.0, 3000.0),
-  )
-
-  // They're thrown at a shallow angle, to land all around the joint.
-  motion = Motion {
-    direction: 90.0 * F32(quarter_turns) + 90.0 * way,
-    spread: 0.0,
-    speed: Between(300.0, 1500.0),
-    drag: Between.exactly(0.0),
-  }
-
-  position = joint - ahead * 20.0 + above * F32(20.0 * tilt.to_radians().tan() + 0.1)
-  effect = Effect {
-    frame_count: 6,
-    gravity: above * -600.0,
-    emitters: [Emitter { name: "a", seed, count: 256, position, motion }],
-    obstacles: [box, neighbor].map(shape => Obstacle { shape, bounce: 0.0, friction: 0.0 }),
-  }
-
-  for track in tracks(effect) { expect track.all(point => depth(box, point) < 0.1) }
 }
